@@ -1,0 +1,77 @@
+// The types of the script language.
+
+// What a check can tell about a value by looking at it.
+pub table Kind | label: Str {
+  int          | "Int"
+  bool         | "Bool"
+  text         | "Text"
+  function     | "fn"
+}
+
+// A function takes one argument. One that's written with two returns a function of the second.
+pub type Type =
+  | untyped  // Scripts call this Any.
+  | int
+  | bool
+  | text
+  | function(parameter: Frozen<Type>, result: Frozen<Type>)
+
+pub fn function_type(take parameter: Type, take returned: Type) -> Type {
+  :function(Frozen.of(parameter), Frozen.of(returned))
+}
+
+// The kind of all this type's values, or none for Any, which has every kind.
+pub fn Type.kind(self) -> Kind? {
+  match self {
+    :untyped => none
+    :int => :int
+    :bool => :bool
+    :text => :text
+    :function(_, _) => :function
+  }
+}
+
+pub fn Type.admits(self, kind: Kind) -> Bool { self is :untyped or @kind() == kind }
+
+// What a function of this type takes. A function that's held as Any has to take anything.
+pub fn Type.parameter(self) -> Type {
+  if self is :function(parameter, _) { parameter.value } else { :untyped }
+}
+
+// What a function of this type returns. A function that's held as Any may return anything.
+pub fn Type.returned(self) -> Type {
+  if self is :function(_, returned) { returned.value } else { :untyped }
+}
+
+// Whether Any appears nowhere in this type.
+pub fn Type.is_fully_typed(self) -> Bool {
+  match self {
+    :untyped => false
+    :int | :bool | :text => true
+    :function(parameter, returned) => parameter.is_fully_typed() and returned.is_fully_typed()
+  }
+}
+
+// Whether the two types agree wherever neither is Any. Only then may one be used as the other.
+pub fn are_consistent(a: Type, b: Type) -> Bool {
+  match (a, b) {
+    (:untyped, _) | (_, :untyped) => true
+    (:function(a_takes, a_gives), :function(b_takes, b_gives)) =>
+      are_consistent(a_takes.value, b_takes.value) and are_consistent(a_gives.value, b_gives.value)
+    else => a.kind() == b.kind()
+  }
+}
+
+// The type as a script would write it.
+pub fn Type.written(self) -> Text {
+  kind = @kind() else return "Any"
+  if kind is not :function { return kind.label }
+
+  var parameters = List<Text>(), rest = self
+  while rest is :function(parameter, returned) {
+    parameters.push(parameter.written())
+    rest = returned.value
+  }
+
+  "fn({parameters.join(", ")}) -> {rest.written()}"
+}
