@@ -1,0 +1,97 @@
+// Checks: how a boundary between two types becomes one, and how two of them merge.
+//
+// A check is kept in a normal form, so that any number of them in a row merge into one that's no
+// deeper than the deepest.
+import ./source { Span }
+import ./types { Kind, Type }
+
+// A place in the script where a value of one type is used as another.
+pub data Boundary {
+  span: Span,
+  role: Text,  // What the value is used for, as in "argument 1 of discount".
+  from: Type,
+  to: Type,
+}
+
+// A way into a function: to what it's given, or to what it returns.
+pub type Step = argument | result
+
+// What a boundary promised of one value. If `path` is empty, that's the value that crossed it.
+// Otherwise a function crossed it, and the path leads to a value that's passed later.
+pub data Promise { kind: Kind, boundary: Frozen<Boundary>, path: List<Step> }
+
+// The promises that one value has to keep. However many are stacked, only two can matter: the
+// first, and the first that wants another kind, since no value gets past both.
+pub type Gate = open | one(Frozen<Promise>) | two(Frozen<Promise>, Frozen<Promise>)
+
+// A value goes through the gate at once. If it's a function, it then gets the wrapper.
+pub data Check { gate: Gate = :open, wrapper: Frozen<Wrapper>? = none }
+
+// The checks that are made on each later call of a function.
+pub data Wrapper { argument: Check, result: Check }
+
+// The first promise that a value of this kind breaks.
+pub fn Gate.broken_by(self, kind: Kind) -> Frozen<Promise>? {
+  match self {
+    :one(first) | :two(first, _) if first.kind != kind => first
+    :two(_, second) if second.kind != kind => second
+    else => none
+  }
+}
+
+pub fn Check.is_empty(self) -> Bool { @gate is :open and @wrapper is none }
+
+// The check on a function's argument.
+pub fn Check.argument(self) -> Check {
+  if @wrapper is some(wrapper) { wrapper.argument } else { Check {} }
+}
+
+// The check on a function's result.
+pub fn Check.returned(self) -> Check {
+  if @wrapper is some(wrapper) { wrapper.result } else { Check {} }
+}
+
+// Leaves out a wrapper that would check nothing.
+fn check_of(take gate: Gate, take argument: Check, take returned: Check) -> Check {
+  if argument.is_empty() and returned.is_empty() { return Check { gate } }
+  Check { gate, wrapper: Frozen.of(Wrapper { argument, result: returned }) }
+}
+
+// The check that holds a boundary to its promise.
+pub fn at_boundary(boundary: Frozen<Boundary>) -> Check {
+  between(boundary.from, boundary.to, boundary, [])
+}
+
+fn between(from: Type, to: Type, boundary: Frozen<Boundary>, path: List<Step>) -> Check {
+  var gate = Gate.open
+  if to.kind() is some(kind) and from.kind() != kind {
+    gate = :one(Frozen.of(Promise { kind, boundary, path }))
+  }
+
+  if from is not :function(_, _) and to is not :function(_, _) { return Check { gate } }
+
+  // An argument crosses the boundary the other way.
+  argument = between(to.parameter(), from.parameter(), boundary, path + [:argument])
+  returned = between(from.returned(), to.returned(), boundary, path + [:result])
+  check_of(gate, argument, returned)
+}
+
+// One check that does what `first` and then `second` would.
+pub fn merge(first: Check, second: Check) -> Check {
+  gate = merge_gates(first.gate, second.gate)
+  inner = first.wrapper else return Check { gate, wrapper: second.wrapper }
+  outer = second.wrapper else return Check { gate, wrapper: inner }
+
+  // An argument meets the outer wrapper first, and a result the inner one.
+  check_of(gate, merge(outer.argument, inner.argument), merge(inner.result, outer.result))
+}
+
+fn merge_gates(first: Gate, second: Gate) -> Gate {
+  match first {
+    :open => second
+    :one(leading) | :two(leading, _) => {
+      conflict = first.broken_by(leading.kind) else second.broken_by(leading.kind)
+      if conflict is some(promise) { :two(leading, promise) } else { :one(leading) }
+    }
+  }
+}
