@@ -2,6 +2,8 @@
 //
 // A check is kept in a normal form, so that any number of them in a row merge into one that's no
 // deeper than the deepest.
+part check_meaning
+
 import ./source { Span }
 import ./types { Kind, Type }
 
@@ -71,13 +73,23 @@ fn between(from: Type, to: Type, boundary: Frozen<Boundary>, path: List<Step>) -
   if from is not :function(_, _) and to is not :function(_, _) { return Check { gate } }
 
   // An argument crosses the boundary the other way.
-  argument = between(to.parameter(), from.parameter(), boundary, path + [:argument])
-  returned = between(from.returned(), to.returned(), boundary, path + [:result])
+  argument = between(to.parameter(), from.parameter(), boundary, copy path + [:argument])
+  returned = between(from.returned(), to.returned(), boundary, copy path + [:result])
   check_of(gate, argument, returned)
 }
 
 // One check that does what `first` and then `second` would.
 pub fn merge(first: Check, second: Check) -> Check {
+  // Whatever value turns up, now or in a later call, the same promise is blamed, or else none.
+  claim every path: List<Step> {
+    every kind: Kind {
+      broken_at(result, path, kind) == broken_in_stack(first, second, path, kind)
+    }
+  }
+
+  // Wrappers don't pile up.
+  claim depth(result) <= max(depth(first), depth(second))
+
   gate = merge_gates(first.gate, second.gate)
   inner = first.wrapper else return Check { gate, wrapper: second.wrapper }
   outer = second.wrapper else return Check { gate, wrapper: inner }
@@ -87,6 +99,10 @@ pub fn merge(first: Check, second: Check) -> Check {
 }
 
 fn merge_gates(first: Gate, second: Gate) -> Gate {
+  claim every kind: Kind {
+    result.broken_by(kind) == (first.broken_by(kind) else second.broken_by(kind))
+  }
+
   match first {
     :open => second
     :one(leading) | :two(leading, _) => {
