@@ -42,3 +42,32 @@ proof fn empty_check_passes(path: [Step], kind: Kind) {
   about broken_at(Check {}, path, kind)
   claim broken_at(Check {}, path, kind) is none
 }
+
+// Whether the types allow a value of this kind to get past the check's gates.
+pub spec fn lets_through(check: Check, from: Type, kind: Kind) -> Bool {
+  from.admits(kind) and check.gate.broken_by(kind) is none
+}
+
+// Whether a value of this kind can turn up at the end of the path, if the supplier keeps to `from`
+// and the receiver keeps to `to`.
+pub spec fn can_arrive(check: Check, from: Type, to: Type, path: [Step], kind: Kind) -> Bool {
+  decreases path.size
+
+  if path.is_empty() { return from.admits(kind) }
+  lets_through(check, from, :function) and match path[0] {
+    :argument => can_arrive(check.argument(), to.parameter(), from.parameter(), path[1..], kind)
+    :result => can_arrive(check.returned(), from.returned(), to.returned(), path[1..], kind)
+  }
+}
+
+// Whether each gate can stop some value that the types allow, and each wrapper has such a gate.
+pub spec fn is_all_needed(check: Check, from: Type, to: Type) -> Bool {
+  can_fail = any kind: Kind { from.admits(kind) and check.gate.broken_by(kind) is not none }
+  if check.gate is not :open and not can_fail { return false }
+
+  wrapper = check.wrapper else return true
+  lets_through(check, from, :function)
+    and not (wrapper.argument.is_empty() and wrapper.result.is_empty())
+    and is_all_needed(wrapper.argument, to.parameter(), from.parameter())
+    and is_all_needed(wrapper.result, from.returned(), to.returned())
+}

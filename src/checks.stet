@@ -111,3 +111,31 @@ fn merge_gates(first: Gate, second: Gate) -> Gate {
     }
   }
 }
+
+// Drops the parts of a check that can't fail, where a value of type `from` is used as a `to`.
+pub fn trim(check: Check, from: Type, to: Type) -> Check {
+  // Every value that can really turn up is treated as it was.
+  claim every path: List<Step> {
+    every kind: Kind {
+      if can_arrive(check, from, to, path, kind) {
+        broken_at(result, path, kind) == broken_at(check, path, kind)
+      }
+    }
+  }
+
+  claim is_all_needed(result, from, to)
+  claim depth(result) <= depth(check)
+
+  gate = if from.kind() is some(kind) {
+    if check.gate.broken_by(kind) is some(promise) { Gate.one(promise) } else { Gate.open }
+  } else {
+    check.gate
+  }
+
+  wrapper = check.wrapper else return Check { gate }
+  if not from.admits(:function) or gate.broken_by(:function) is not none { return Check { gate } }
+
+  argument = trim(wrapper.argument, to.parameter(), from.parameter())
+  returned = trim(wrapper.result, from.returned(), to.returned())
+  check_of(gate, argument, returned)
+}

@@ -62,3 +62,27 @@ test "a second round trip adds nothing to the first" (a: Type, b: Type) {
   trip = merge(named("there", a, b), named("back", b, a))
   expect merge(trip, trip) == trip
 }
+
+// What's left of the checks for using a `from` as an Any, and then that as a `to`.
+fn through_any(from: Type, to: Type) -> Check {
+  trim(merge(named("there", from, :untyped), named("back", :untyped, to)), from, to)
+}
+
+test "a value that comes back as its own type needs no check" (same: Type) {
+  expect through_any(same, same).is_empty()
+}
+
+test "a check that's sure to fail is kept" {
+  expect through_any(:int, :text).blames(:int) == "back"
+}
+
+test "only the part of a wrapper that can fail is kept" {
+  check = through_any(function_type(:int, :untyped), int_to_int())
+  expect check.gate is :open and check.argument().is_empty()
+  expect check.returned().blames(:text) == "back"
+}
+
+test "a wrapper that no function can reach is dropped" {
+  expect through_any(int_to_int(), :int).wrapper is none
+  expect through_any(:int, int_to_int()).wrapper is none
+}
