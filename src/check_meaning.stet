@@ -71,3 +71,20 @@ pub spec fn is_all_needed(check: Check, from: Type, to: Type) -> Bool {
     and is_all_needed(wrapper.argument, to.parameter(), from.parameter())
     and is_all_needed(wrapper.result, from.returned(), to.returned())
 }
+
+// The type of the value at the end of the path, as declared by the side that supplies it. With
+// `from` and `to` swapped, it's the type as declared by the side that receives it.
+pub spec fn supplier_type(from: Type, to: Type, path: [Step]) -> Type {
+  decreases path.size
+
+  if path.is_empty() { return from }
+  match path[0] {
+    :argument => supplier_type(to.parameter(), from.parameter(), path[1..])
+    :result => supplier_type(from.returned(), to.returned(), path[1..])
+  }
+}
+
+proof fn untyped_throughout(path: [Step]) {
+  about supplier_type(:untyped, :untyped, path)
+  claim supplier_type(:untyped, :untyped, path) is :untyped
+}

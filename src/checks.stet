@@ -5,7 +5,7 @@
 part check_meaning
 
 import ./source { Span }
-import ./types { Kind, Type }
+import ./types { Kind, Type, agree }
 
 // A place in the script where a value of one type is used as another.
 pub data Boundary {
@@ -61,10 +61,50 @@ fn check_of(take gate: Gate, take argument: Check, take returned: Check) -> Chec
 
 // The check that holds a boundary to its promise.
 pub fn at_boundary(boundary: Frozen<Boundary>) -> Check {
+  // A value is stopped exactly when it isn't of the kind that its receiver was promised.
+  claim every path: List<Step> {
+    every kind: Kind {
+      if supplier_type(boundary.from, boundary.to, path).admits(kind) {
+        (broken_at(result, path, kind) is none)
+          == supplier_type(boundary.to, boundary.from, path).admits(kind)
+      }
+    }
+  }
+
+  // The blame names this boundary and that value, and the side that supplied it had no type for it.
+  claim every path: List<Step> {
+    every kind: Kind {
+      if broken_at(result, path, kind) is some(promise) {
+        promise.boundary == boundary
+          and promise.path == path
+          and (not agree(boundary.from, boundary.to)
+            or supplier_type(boundary.from, boundary.to, path) is :untyped)
+      }
+    }
+  }
+
   between(boundary.from, boundary.to, boundary, [])
 }
 
 fn between(from: Type, to: Type, boundary: Frozen<Boundary>, path: List<Step>) -> Check {
+  claim every rest: List<Step> {
+    every kind: Kind {
+      if supplier_type(from, to, rest).admits(kind) {
+        (broken_at(result, rest, kind) is none) == supplier_type(to, from, rest).admits(kind)
+      }
+    }
+  }
+
+  claim every rest: List<Step> {
+    every kind: Kind {
+      if broken_at(result, rest, kind) is some(promise) {
+        promise.boundary == boundary
+          and promise.path == path + rest
+          and (not agree(from, to) or supplier_type(from, to, rest) is :untyped)
+      }
+    }
+  }
+
   var gate = Gate.open
   if to.kind() is some(kind) and from.kind() != kind {
     gate = :one(Frozen.of(Promise { kind, boundary, path }))

@@ -52,8 +52,19 @@ pub fn Type.is_fully_typed(self) -> Bool {
   }
 }
 
-// Whether the two types agree wherever neither is Any. Only then may one be used as the other.
+// Whether the two types are the same wherever neither is Any.
+pub spec fn agree(a: Type, b: Type) -> Bool {
+  if a is :function(a_takes, a_gives) and b is :function(b_takes, b_gives) {
+    agree(a_takes.value, b_takes.value) and agree(a_gives.value, b_gives.value)
+  } else {
+    a is :untyped or b is :untyped or a == b
+  }
+}
+
+// Whether one type may be used as the other.
 pub fn are_consistent(a: Type, b: Type) -> Bool {
+  claim result == agree(a, b)
+
   match (a, b) {
     (:untyped, _) | (_, :untyped) => true
     (:function(a_takes, a_gives), :function(b_takes, b_gives)) =>
@@ -74,4 +85,9 @@ pub fn Type.written(self) -> Text {
   }
 
   "fn({parameters.join(", ")}) -> {rest.written()}"
+}
+
+pub proof fn agreement_is_mutual(a: Type, b: Type) {
+  about agree(a, b)
+  claim agree(a, b) == agree(b, a)
 }
