@@ -1,0 +1,220 @@
+// Reads a script, by recursive descent. README.md describes the language.
+import ./lexer { Token }
+import ./source { Rejection, Span }
+import ./syntax { Binary, Expression, Form, Function, Statement, max_nesting }
+import ./types { Type, function_type }
+
+// `at` never moves past the last token, which is `:end`.
+type Parser { tokens: List<Token>, at: Size = 0 }
+
+pub fn parse(script: Str) -> List<Statement> {
+  var parser = Parser { tokens: lexer.tokenize(script) }, statements = List<Statement>()
+  while parser.next().word is not :end {
+    statement = parser.statement() catch TooDeep(_) {
+      fail Rejection { span: parser.next().span, message: syntax.too_deep() }
+    }
+
+    statements.push(statement)
+  }
+
+  statements
+}
+
+fn Parser.statement(edit self) -> Statement {
+  keyword = @next().span
+  if @eat("print") {
+    return Statement { purpose: :print, span: keyword, declared: :untyped, value: @expression() }
+  }
+
+  if @eat("let") {
+    (name, span) = (@name(), @last_span())
+    declared = @annotation(":") else Type.untyped
+    @expect_symbol("=")
+    return Statement { purpose: :define_value(name), span, declared, value: @expression() }
+  }
+
+  if not @eat("fn") { fail @expected("`fn`, `let` or `print`") }
+  (name, span) = (@name(), @last_span())
+  @expect_symbol("(")
+  (value, declared) = @function(keyword, is_named: true)
+  Statement { purpose: :define_function(name), span, declared, value }
+}
+
+// Reads a function from one of its parameters on. Also returns the type that its head declares.
+fn Parser.function(edit self, start: Span, is_named: Bool) -> (Expression, Type) {
+  max_depth max_nesting
+
+  parameter = @name()
+  takes = @annotation(":") else Type.untyped
+  if @eat(",") {
+    (body, rest) = @function(start, is_named)
+    function = Function { parameter, takes, gives: none, body }
+    return (@node(:function(Frozen.of(function)), start), function_type(takes, rest))
+  }
+
+  @expect_symbol(")")
+  written = @annotation("->")
+  @expect_symbol(if is_named { "=" } else { "=>" })
+
+  // Callers see only a named function's head, so its result's type can't come from its body.
+  declared = written else Type.untyped
+  gives = if is_named { declared } else { written }
+  function = Function { parameter, takes, gives, body: @expression() }
+  (@node(:function(Frozen.of(function)), start), function_type(takes, declared))
+}
+
+// Reads an expression whose operators have this level or a higher one.
+fn Parser.expression(edit self, lowest: Int = 0) -> Expression {
+  max_depth max_nesting
+
+  var left = @operand()
+  start = left.span
+  while @eat("as") {
+    left = @node(:used_as(Frozen.of(left), @written_type()), start)
+  }
+
+  while Binary.all.first_where(each => each.level >= lowest and @sees(each.symbol))
+      is some(operator) {
+    @at += 1
+    right = @expression(operator.level + 1)
+    left = @node(:binary(operator, Frozen.of(left), Frozen.of(right)), start)
+  }
+
+  left
+}
+
+fn Parser.operand(edit self) -> Expression {
+  max_depth max_nesting
+
+  start = @next().span
+  if @eat("-") { return @node(:unary(:negate, Frozen.of(@operand())), start) }
+  if @eat("not") {
+    return @node(:unary(:invert, Frozen.of(@expression(Binary.equal.level))), start)
+  }
+
+  if @eat("if") { return @node(@branch(), start) }
+  if @eat("let") { return @node(@binding(), start) }
+  if @eat("fn") {
+    @expect_symbol("(")
+    return @function(start, is_named: false).0
+  }
+
+  var callee = @node(@atom(), start)
+  while @eat("(") {
+    loop {
+      argument = @expression()
+      is_last = @eat(")")
+      callee = @node(:call(Frozen.of(callee), Frozen.of(argument)), start)
+      if is_last { break }
+      if not @eat(",") { fail @expected("`,` or `)`") }
+    }
+  }
+
+  callee
+}
+
+fn Parser.branch(edit self) -> Form {
+  condition = @expression()
+  @expect_symbol("then")
+  yes = @expression()
+  @expect_symbol("else")
+  :branch(Frozen.of(condition), Frozen.of(yes), Frozen.of(@expression()))
+}
+
+fn Parser.binding(edit self) -> Form {
+  name = @name()
+  declared = @annotation(":")
+  @expect_symbol("=")
+  bound = @expression()
+  @expect_symbol("in")
+  :bind(name, declared, Frozen.of(bound), Frozen.of(@expression()))
+}
+
+fn Parser.atom(edit self) -> Form {
+  if @sees("(") { return @in_parentheses().form }
+  if @eat("show") { return :unary(:show, Frozen.of(@in_parentheses())) }
+
+  form: Form = match @next().word {
+    :number(number) => :constant(:int(number))
+    :text(text) => :constant(:text(Frozen.of(text)))
+    :symbol("true") => :constant(:bool(true))
+    :symbol("false") => :constant(:bool(false))
+    :name(name) => :name(name)
+    :symbol(_) | :end => fail @expected("an expression")
+  }
+
+  @at += 1
+  form
+}
+
+fn Parser.in_parentheses(edit self) -> Expression {
+  @expect_symbol("(")
+  inner = @expression()
+  @expect_symbol(")")
+  inner
+}
+
+// Reads a type, if the symbol that introduces one comes next.
+fn Parser.annotation(edit self, symbol: Str) -> Type? {
+  if @eat(symbol) { @written_type() } else { none }
+}
+
+fn Parser.written_type(edit self) -> Type {
+  if @eat("fn") {
+    @expect_symbol("(")
+    return @signature()
+  }
+
+  named: Type = match @next().word {
+    :name("Any") => :untyped
+    :name("Int") => :int
+    :name("Bool") => :bool
+    :name("Text") => :text
+    else => fail @expected("a type: `Int`, `Bool`, `Text`, `Any` or `fn(…) -> …`")
+  }
+
+  @at += 1
+  named
+}
+
+// Reads a function's type from one of its parameters on.
+fn Parser.signature(edit self) -> Type {
+  max_depth max_nesting
+
+  takes = @written_type()
+  if @eat(",") { return function_type(takes, @signature()) }
+  @expect_symbol(")")
+  @expect_symbol("->")
+  function_type(takes, @written_type())
+}
+
+fn Parser.name(edit self) -> Text {
+  :name(name) = copy @next().word else fail @expected("a name")
+  @at += 1
+  name
+}
+
+// An expression that runs from `start` to the last token that was read.
+fn Parser.node(self, take form: Form, start: Span) -> Expression {
+  Expression { form, span: start.through(@last_span()) }
+}
+
+fn Parser.next(self) -> read Token { @tokens[@at] }
+
+fn Parser.last_span(self) -> Span { @tokens[@at - 1].span }
+
+fn Parser.sees(self, symbol: Str) -> Bool { @next().word is :symbol(found) and found == symbol }
+
+fn Parser.eat(edit self, symbol: Str) -> Bool {
+  is_next = @sees(symbol)
+  if is_next { @at += 1 }
+  is_next
+}
+
+fn Parser.expect_symbol(edit self, symbol: Str) {
+  if not @eat(symbol) { fail @expected("`{symbol}`") }
+}
+
+fn Parser.expected(self, wanted: Str) -> Rejection {
+  Rejection { span: @next().span, message: "expected {wanted}" }
+}

@@ -1,0 +1,68 @@
+// The expression with each of its parts in parentheses.
+fn grouped(expression: Expression) -> Text {
+  match expression.form {
+    :constant(:int(number)) => "{number}"
+    :constant(:bool(truth)) => "{truth}"
+    :constant(:text(text)) => lexer.quoted(text.value)
+    :name(name) => name
+    :function(function) => "({function.parameter} => {grouped(function.body)})"
+    :call(callee, argument) => "({grouped(callee.value)} {grouped(argument.value)})"
+    :unary(operator, operand) => "({operator.name} {grouped(operand.value)})"
+    :binary(operator, left, right) =>
+      "({grouped(left.value)} {operator.symbol} {grouped(right.value)})"
+    :branch(condition, yes, no) =>
+      "(if {grouped(condition.value)} {grouped(yes.value)} {grouped(no.value)})"
+    :bind(name, _, bound, body) => "(let {name} {grouped(bound.value)} {grouped(body.value)})"
+    :used_as(inner, wanted) => "({grouped(inner.value)} as {wanted.written()})"
+  }
+}
+
+fn reading(expression: Str) -> Text { grouped(parse("print {expression}")[0].value) }
+
+test "operators bind by their levels, and from the left" {
+  expect reading("1 - 2 - 3 * -4") == "((1 - 2) - (3 * (negate 4)))"
+  expect reading("not a == b and c or d") == "(((invert (a == b)) and c) or d)"
+  expect reading(`"a" ++ show(1 + 2) == (b)`) == `(("a" ++ (show (1 + 2))) == b)`
+  expect reading("1 + f(x) as Any as Int * 2") == "(1 + ((((f x) as Any) as Int) * 2))"
+}
+
+test "if, let and fn reach as far as they can" {
+  expect reading("if true then 1 else 2 + 3") == "(if true 1 (2 + 3))"
+  expect reading("let a = fn(x) => x + 1 in a(2) * 3") == "(let a (x => (x + 1)) ((a 2) * 3))"
+}
+
+test "a function takes its arguments one at a time" {
+  expect reading("(fn(a, b) => a)(1, 2)(3)") == "((((a => (b => a)) 1) 2) 3)"
+}
+
+test "a definition has Any wherever it gives no type" {
+  script = "fn f(a: Int, b) = a  fn g(h: fn(Int, Text) -> Bool) -> Int = 1  let x = 1"
+  expect parse(script).map(statement => statement.declared.written())
+    == ["fn(Int, Any) -> Any", "fn(fn(Int, Text) -> Bool) -> Int", "Any"]
+}
+
+test "a mistake is reported with what was expected" {
+  expect parse("1") fails Rejection { message: "expected `fn`, `let` or `print`", .. }
+  expect parse("fn f() = 1") fails Rejection { message: "expected a name", .. }
+  expect parse("print f(1 2)") fails Rejection { message: "expected `,` or `)`", .. }
+  expect parse("let x: Price = 1") fails Rejection { span: Span { start: 7, end: 12 }, .. }
+  expect parse("print 1 +\n") fails Rejection { span: Span { start: 9, end: 9 }, .. }
+}
+
+test "nesting that's too deep is rejected" {
+  (opening, level) = each(
+    ("print ", "("),
+    ("print ", "-"),
+    ("print ", "not "),
+    ("print ", "f("),
+    ("print ", "fn(x) => "),
+    ("fn f(", "x, "),
+    ("let x: ", "fn("),
+    ("let x: fn(", "Int, "),
+  )
+
+  expect parse(opening + level.repeat(3_000)) fails Rejection {
+    message: "this nests more than 2,000 levels deep",
+    ..,
+  }
+}
