@@ -36,30 +36,30 @@ fn Parser.statement(edit self) -> Statement {
   if not @eat("fn") { fail @expected("`fn`, `let` or `print`") }
   (name, span) = (@name(), @last_span())
   @expect_symbol("(")
-  (value, declared) = @function(keyword, is_named: true)
+  (value, declared) = @function(keyword, name)
   Statement { purpose: :define_function(name), span, declared, value }
 }
 
 // Reads a function from one of its parameters on. Also returns the type that its head declares.
-fn Parser.function(edit self, start: Span, is_named: Bool) -> (Expression, Type) {
+fn Parser.function(edit self, start: Span, name: Text?) -> (Expression, Type) {
   max_depth max_nesting
 
   parameter = @name()
   takes = @annotation(":") else Type.untyped
   if @eat(",") {
-    (body, rest) = @function(start, is_named)
-    function = Function { parameter, takes, gives: none, body }
+    (body, rest) = @function(start, name)
+    function = Function { name, parameter, takes, gives: none, body }
     return (@node(:function(Frozen.of(function)), start), function_type(takes, rest))
   }
 
   @expect_symbol(")")
   written = @annotation("->")
-  @expect_symbol(if is_named { "=" } else { "=>" })
+  @expect_symbol(if name is not none { "=" } else { "=>" })
 
   // Callers see only a named function's head, so its result's type can't come from its body.
   declared = written else Type.untyped
-  gives = if is_named { declared } else { written }
-  function = Function { parameter, takes, gives, body: @expression() }
+  gives = if name is not none { declared } else { written }
+  function = Function { name, parameter, takes, gives, body: @expression() }
   (@node(:function(Frozen.of(function)), start), function_type(takes, declared))
 }
 
@@ -96,7 +96,7 @@ fn Parser.operand(edit self) -> Expression {
   if @eat("let") { return @node(@binding(), start) }
   if @eat("fn") {
     @expect_symbol("(")
-    return @function(start, is_named: false).0
+    return @function(start, name: none).0
   }
 
   var callee = @node(@atom(), start)

@@ -35,9 +35,13 @@ pub type Form =
 pub type Constant = int(Int) | bool(Bool) | text(Frozen<Text>)
 
 // A function of several parameters is a function of the first, whose body takes the others.
-pub data Function { parameter: Text, takes: Type, gives: Type?, body: Expression }
+pub data Function { name: Text?, parameter: Text, takes: Type, gives: Type?, body: Expression }
 
-pub type Unary = negate | invert | show
+pub table Unary | symbol: Str {
+  negate        | "-"
+  invert        | "not"
+  show          | "show"
+}
 
 // An operator with a higher level binds more tightly.
 pub table Binary   | symbol: Str | level: Int {

@@ -1,0 +1,221 @@
+// Works out a script's types, and inserts a check wherever a value is used as another type.
+import ./checks { Boundary }
+import ./source { Rejection, Span }
+import ./syntax { Binary, Expression, Function, Statement, max_nesting }
+import ./terms { Item, Term }
+import ./types { Type, are_consistent, function_type }
+
+// The names at the top of the script, with their slots, and the type in each slot.
+data Globals { slots: Map<Text, Size>, declared: List<Type> }
+
+// The local names that are in scope, innermost first.
+type Locals = empty | bound(name: Text, declared: Type, outer: Frozen<Locals>)
+
+// What a statement's code can see. `is_typed` says whether the statement is fully typed.
+data Context { globals: Frozen<Globals>, locals: Frozen<Locals>, is_typed: Bool }
+
+// What the code around an expression needs of it, and what for.
+data Use { wanted: Type, role: Text }
+
+pub fn compile(script: [Statement]) -> List<Item> {
+  globals = Frozen.of(globals_of(script))
+  all_are_typed = script.all(each => each.purpose is :print or each.declared.is_fully_typed())
+
+  var items = List<Item>()
+  for statement in script {
+    is_typed = all_are_typed or statement.declared.is_fully_typed()
+    context = Context { globals, locals: Frozen.of(Locals.empty), is_typed }
+    items.push(context.item(statement))
+  }
+
+  items
+}
+
+fn globals_of(script: [Statement]) -> Globals {
+  var slots = Map<Text, Size>()
+  for slot, statement in script {
+    name = statement.purpose.defined_name() else continue
+    if slots.has(name) {
+      fail Rejection { span: statement.span, message: "{name} is defined twice" }
+    }
+
+    slots[name] = slot
+  }
+
+  Globals { slots, declared: script.map(statement => statement.declared) }
+}
+
+fn Context.item(self, statement: Statement) -> Item {
+  use = statement.purpose.defined_name().map(name => value_use(name, statement.declared))
+  term = @term(statement.value, use) catch TooDeep(_) {
+    fail Rejection { span: statement.span, message: syntax.too_deep() }
+  }
+
+  Item { purpose: statement.purpose, term }
+}
+
+// Compiles an expression. With no use, it keeps the type that it has.
+fn Context.term(self, expression: Expression, use: Use?) -> Term {
+  max_depth max_nesting
+
+  span = expression.span
+  term = match expression.form {
+    :constant(value) => Term { action: :constant(value), gives: terms.constant_type(value), span }
+    :name(name) => @variable(name, span)
+    :function(function) => @function(function.value, span)
+    :call(callee, argument) => @call(callee.value, argument.value, span)
+    :unary(operator, operand) => @unary(operator, operand.value, span)
+    :binary(operator, left, right) => @binary(operator, left.value, right.value, span)
+    :used_as(inner, wanted) => @term(inner.value, Use { wanted, role: "the value before `as`" })
+
+    // These two hand the use on, so that the blame falls on the very part that gave the value.
+    :branch(condition, yes, no) => @branch(condition.value, yes.value, no.value, use, span)
+    :bind(name, declared, bound, body) => @bind(name, declared, bound.value, body.value, use, span)
+  }
+
+  if use is some(given) { convert(term, given, span) } else { term }
+}
+
+// Makes a term fit its use. If it ends in a check already, the two become one.
+fn convert(take term: Term, use: Use, span: Span) -> Term {
+  (from, to) = (term.gives, use.wanted)
+  if from == to { return term }
+  if not are_consistent(from, to) {
+    message = "{use.role} has to be {to.written()}, but this is {from.written()}"
+    fail Rejection { span, message }
+  }
+
+  check = checks.at_boundary(Frozen.of(Boundary { span, role: use.role, from, to }))
+  if term.action is :checked(inner, earlier) {
+    merged = checks.trim(checks.merge(earlier, check), inner.gives, to)
+    return Term { action: :checked(inner, merged), gives: to, span }
+  }
+
+  Term { action: :checked(Frozen.of(term), check), gives: to, span }
+}
+
+fn Context.variable(self, name: Str, span: Span) -> Term {
+  if @locals.find(name) is some((distance, declared)) {
+    return Term { action: :local(name, distance), gives: declared, span }
+  }
+
+  slot = @globals.slots.get(name) else fail Rejection { span, message: "{name} isn't defined" }
+  Term { action: :global(name, slot), gives: @globals.declared[slot], span }
+}
+
+fn Locals.find(self, wanted: Str) -> (Size, Type)? {
+  :bound(name, declared, outer) = self else return none
+  if name == wanted { return (0, declared) }
+  (distance, found) = try outer.find(wanted)
+  (distance + 1, found)
+}
+
+fn Context.with_local(self, name: Str, declared: Type) -> Context {
+  Context { ..self, locals: Frozen.of(Locals.bound(name, declared, @locals)) }
+}
+
+fn Context.function(self, function: Function, span: Span) -> Term {
+  owner = function.name else "a function"
+  use = function.gives.map(wanted => Use { wanted, role: "the result of {owner}" })
+  body = @with_local(function.parameter, function.takes).term(function.body, use)
+  gives = function_type(function.takes, body.gives)
+  Term { action: :function(function.parameter, Frozen.of(body)), gives, span }
+}
+
+fn Context.call(self, callee: Expression, argument: Expression, span: Span) -> Term {
+  var called = @term(callee, none)
+  if called.gives is :untyped {
+    use = Use { wanted: function_type(:untyped, :untyped), role: "a function that's called" }
+    called = convert(called, use, callee.span)
+  }
+
+  if called.gives is not :function(_, _) {
+    message = "only a function can be called, but this is {called.gives.written()}"
+    fail Rejection { span: callee.span, message }
+  }
+
+  given = @term(argument, Use { wanted: called.gives.parameter(), role: argument_role(callee, 1) })
+  gives = called.gives.returned()
+  Term { action: :call(Frozen.of(called), Frozen.of(given)), gives, span }
+}
+
+fn argument_role(callee: Expression, number: Int) -> Text {
+  match callee.form {
+    :call(earlier, _) => argument_role(earlier.value, number + 1)
+    :name(name) => "argument {number} of {name}"
+    else => "argument {number} of a call"
+  }
+}
+
+fn Context.unary(self, operator: syntax.Unary, operand: Expression, span: Span) -> Term {
+  signature = terms.unary_signature(operator)
+  inner = @term(operand, operand_use(operator.symbol, signature.takes))
+  Term { action: :unary(operator, Frozen.of(inner)), gives: signature.gives, span }
+}
+
+fn Context.binary(self, operator: Binary, left: Expression, right: Expression, span: Span) -> Term {
+  signature = terms.binary_signature(operator)
+  use = operand_use(operator.symbol, signature.takes)
+  (first, second) = (@term(left, use), @term(right, use))
+  if use is none and not can_compare(first.gives, second.gives) {
+    message = "{first.gives.written()} can't be compared with {second.gives.written()}"
+    fail Rejection { span, message }
+  }
+
+  Term {
+    action: :binary(operator, Frozen.of(first), Frozen.of(second)),
+    gives: signature.gives,
+    span,
+  }
+}
+
+fn can_compare(a: Type, b: Type) -> Bool {
+  are_consistent(a, b) and a is not :function(_, _) and b is not :function(_, _)
+}
+
+fn Context.branch(
+  self,
+  condition: Expression,
+  yes: Expression,
+  no: Expression,
+  use: Use?,
+  span: Span,
+) -> Term {
+  test = @term(condition, Use { wanted: :bool, role: "the condition of `if`" })
+  var first = @term(yes, use), second = @term(no, use)
+  if first.gives != second.gives {
+    // Untyped code may mix what it likes. In typed code, a mix would bring in an Any unasked.
+    if @is_typed and not are_consistent(first.gives, second.gives) {
+      message = "one branch is {first.gives.written()}, but the other is {second.gives.written()}"
+      fail Rejection { span, message }
+    }
+
+    mixed = Use { wanted: :untyped, role: "a branch of `if`" }
+    first = convert(first, mixed, yes.span)
+    second = convert(second, mixed, no.span)
+  }
+
+  gives = first.gives
+  Term { action: :branch(Frozen.of(test), Frozen.of(first), Frozen.of(second)), gives, span }
+}
+
+fn Context.bind(
+  self,
+  name: Str,
+  declared: Type?,
+  bound: Expression,
+  body: Expression,
+  use: Use?,
+  span: Span,
+) -> Term {
+  value = @term(bound, declared.map(wanted => value_use(name, wanted)))
+  rest = @with_local(name, value.gives).term(body, use)
+  gives = rest.gives
+  Term { action: :bind(name, Frozen.of(value), Frozen.of(rest)), gives, span }
+}
+
+fn value_use(name: Str, wanted: Type) -> Use { Use { wanted, role: "the value of {name}" } }
+
+fn operand_use(symbol: Str, takes: Type?) -> Use? {
+  Use { wanted: try takes, role: "an operand of `{symbol}`" }
+}

@@ -1,0 +1,83 @@
+import ./parser
+
+// The role of each boundary that has a promise in the check.
+fn roles_in(check: checks.Check) -> List<Text> {
+  own: List<Text> = match check.gate {
+    :open => []
+    :one(first) => [first.boundary.role]
+    :two(first, second) => [first.boundary.role, second.boundary.role]
+  }
+
+  wrapper = check.wrapper else return own
+  own + roles_in(wrapper.argument) + roles_in(wrapper.result)
+}
+
+// What each check in the term is for, inner ones first.
+fn checks_in(term: Term) -> List<Text> {
+  inner = term.parts().flat_map(part => checks_in(part.value))
+  :checked(_, check) = term.action else return inner
+  if check.is_empty() { inner } else { inner + [roles_in(check).join(" and ")] }
+}
+
+fn checks_for(script: Str) -> List<Text> {
+  compile(parser.parse(script)).flat_map(item => checks_in(item.term))
+}
+
+fn rejection_of(script: Str) -> Text {
+  _ = checks_for(script) catch rejection { return rejection.message }
+  "accepted"
+}
+
+test "an untyped value is checked wherever typed code uses it" {
+  expect checks_for("let x = 1  fn f(a: Int, b: Int) -> Int = x  print f(1, x)")
+    == ["the result of f", "argument 2 of f"]
+  expect checks_for("fn f(x) = if x then -x else x(1) ++ show(x == 1)") == [
+    "the condition of `if`",
+    "an operand of `-`",
+    "a function that's called",
+    "an operand of `++`",
+  ]
+}
+
+test "fully typed code gets no checks, even beside untyped code" {
+  script = """
+    fn legacy(x) = x
+    fn twice(f: fn(Int) -> Int, x: Int) -> Int = let once = f(x) in f(once)
+    print twice(fn(price: Int) => if price > 9 then price - 1 else price, 20)
+    """
+  expect checks_for(script).is_empty()
+}
+
+test "checks in a row become one" {
+  expect checks_for("fn f(x) -> Text = x as Int as Any")
+    == ["the value before `as` and the result of f"]
+}
+
+test "a check that can't fail is dropped" {
+  expect checks_for("fn f(x) -> Int = x as Int as Any") == ["the value before `as`"]
+  expect checks_for("fn f(x: Int) -> Int = x  let g: fn(Int) -> Int = f as Any").is_empty()
+}
+
+test "an inner name hides an outer one" {
+  expect checks_for("let x = 1  fn f(x: Int) -> Int = x").is_empty()
+  expect checks_for("fn f(x: Int) -> Int = let x: Any = x in x") == ["the result of f"]
+}
+
+test "only untyped code may mix the branches of an if" {
+  body = `let x = if true then 1 else "free" in 0`
+  expect rejection_of("fn f(a) = {body}") == "accepted"
+  expect rejection_of("fn f(a: Int) -> Int = {body}") == "one branch is Int, but the other is Text"
+  expect rejection_of("let a = 1  print {body}") == "accepted"
+  expect rejection_of("let a: Int = 1  print {body}") == "one branch is Int, but the other is Text"
+}
+
+test "a mistake that the types show is rejected" {
+  expect rejection_of(`fn f(a: Int) = a  print f("1")`)
+    == "argument 1 of f has to be Int, but this is Text"
+  expect rejection_of("print 1(2)") == "only a function can be called, but this is Int"
+  expect rejection_of("print 1 == true") == "Int can't be compared with Bool"
+  expect rejection_of("fn f(a) = f == a") == "fn(Any) -> Any can't be compared with Any"
+  expect rejection_of("print lamp") == "lamp isn't defined"
+  expect rejection_of("let a = 1  fn a(b) = b") == "a is defined twice"
+  expect rejection_of("print 1" + " + 1".repeat(3_000)) == "this nests more than 2,000 levels deep"
+}

@@ -1,0 +1,58 @@
+// The explicit program: each part has a type, each name is resolved, and each check is written out.
+import ./checks { Check }
+import ./source { Span }
+import ./syntax { Binary, Constant, Purpose, Unary }
+import ./types { Type }
+
+// A statement at the top of the program. A global's slot is its statement's position.
+pub data Item { purpose: Purpose, term: Term }
+
+pub data Term { action: Action, gives: Type, span: Span }
+
+pub type Action =
+  | constant(Constant)
+  | local(name: Text, distance: Size)  // The innermost local's distance is 0.
+  | global(name: Text, slot: Size)
+  | function(parameter: Text, body: Frozen<Term>)
+  | call(callee: Frozen<Term>, argument: Frozen<Term>)
+  | unary(Unary, Frozen<Term>)
+  | binary(Binary, Frozen<Term>, Frozen<Term>)
+  | branch(condition: Frozen<Term>, yes: Frozen<Term>, no: Frozen<Term>)
+  | bind(name: Text, bound: Frozen<Term>, body: Frozen<Term>)
+  | checked(Frozen<Term>, Check)  // The check is empty if all that changes is the type.
+
+// The type that an operator needs of its operands, or none if it takes them as they are, and the
+// type that it gives.
+pub data Signature { takes: Type?, gives: Type }
+
+pub table unary_signature(operator: Unary) -> Signature {
+  :negate => Signature { takes: :int, gives: :int }
+  :invert => Signature { takes: :bool, gives: :bool }
+  :show   => Signature { takes: none, gives: :text }
+}
+
+pub fn binary_signature(operator: Binary) -> Signature {
+  match operator {
+    :either | :both => Signature { takes: :bool, gives: :bool }
+    :equal | :unequal => Signature { takes: none, gives: :bool }
+    :less | :less_or_equal | :greater | :greater_or_equal => Signature { takes: :int, gives: :bool }
+    :join => Signature { takes: :text, gives: :text }
+    :add | :subtract | :multiply | :divide | :remainder => Signature { takes: :int, gives: :int }
+  }
+}
+
+pub table constant_type(constant: Constant) -> Type {
+  :int(_)  => :int
+  :bool(_) => :bool
+  :text(_) => :text
+}
+
+// The terms directly inside this one, from left to right.
+pub fn Term.parts(self) -> List<Frozen<Term>> {
+  match @action {
+    :constant(_) | :local(_, _) | :global(_, _) => []
+    :function(_, inner) | :unary(_, inner) | :checked(inner, _) => [inner]
+    :call(left, right) | :binary(_, left, right) | :bind(_, left, right) => [left, right]
+    :branch(condition, yes, no) => [condition, yes, no]
+  }
+}
