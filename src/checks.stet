@@ -41,6 +41,14 @@ pub fn Gate.broken_by(self, kind: Kind) -> Frozen<Promise>? {
   }
 }
 
+pub fn Gate.promises(self) -> List<Frozen<Promise>> {
+  match self {
+    :open => []
+    :one(first) => [first]
+    :two(first, second) => [first, second]
+  }
+}
+
 pub fn Check.is_empty(self) -> Bool { @gate is :open and @wrapper is none }
 
 // The check on a function's argument.

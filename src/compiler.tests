@@ -2,12 +2,7 @@ import ./parser
 
 // The role of each boundary that has a promise in the check.
 fn roles_in(check: checks.Check) -> List<Text> {
-  own: List<Text> = match check.gate {
-    :open => []
-    :one(first) => [first.boundary.role]
-    :two(first, second) => [first.boundary.role, second.boundary.role]
-  }
-
+  own = check.gate.promises().map(promise => promise.boundary.role)
   wrapper = check.wrapper else return own
   own + roles_in(wrapper.argument) + roles_in(wrapper.result)
 }

@@ -1,0 +1,59 @@
+// Numbers the boundaries that a program checks, in the order of the script.
+import scan
+import ./checks { Boundary, Check }
+import ./terms { Item, Term }
+
+// An expression is used in only one way, so its span identifies its boundary.
+type Place = (Size, Size)
+
+pub type Boundaries { in_order: List<Frozen<Boundary>>, numbers: Map<Place, Int> }
+
+pub fn Boundaries.of(program: [Item]) -> Boundaries {
+  var found = Map<Place, Frozen<Boundary>>()
+  for item in program { find_in_term(item.term, edit found) }
+
+  in_order = found.values().sorted_by(boundary => place_of(boundary.value))
+  var numbers = Map<Place, Int>()
+  for index, boundary in in_order { numbers[place_of(boundary.value)] = index + 1 }
+  Boundaries { in_order, numbers }
+}
+
+pub fn Boundaries.label(self, boundary: Boundary) -> Text {
+  number = @numbers.get(place_of(boundary)) else panic("every promise comes from the program")
+  "#{number}"
+}
+
+// A line for each boundary, which says where it is and what crosses it.
+pub fn Boundaries.listing(self, script: Str) -> Text {
+  if @in_order.is_empty() { return "none\n" }
+
+  lines = scan.LineIndex.new(script)
+  var listing = ""
+  for boundary in @in_order {
+    at = lines.position(boundary.span.start)
+    listing.add("{@label(boundary.value)} at {at.line}:{at.column}, {described(boundary.value)}\n")
+  }
+
+  listing
+}
+
+pub fn described(boundary: Boundary) -> Text {
+  "{boundary.role}: {boundary.from.written()} is used as {boundary.to.written()}"
+}
+
+fn place_of(boundary: Boundary) -> Place { (boundary.span.start, boundary.span.end) }
+
+fn find_in_term(term: Term, edit found: Map<Place, Frozen<Boundary>>) {
+  if term.action is :checked(_, check) { find_in_check(check, edit found) }
+  for part in term.parts() { find_in_term(part.value, edit found) }
+}
+
+fn find_in_check(check: Check, edit found: Map<Place, Frozen<Boundary>>) {
+  for promise in check.gate.promises() {
+    found[place_of(promise.boundary.value)] = promise.boundary
+  }
+
+  wrapper = check.wrapper else return
+  find_in_check(wrapper.argument, edit found)
+  find_in_check(wrapper.result, edit found)
+}

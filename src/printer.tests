@@ -1,0 +1,63 @@
+import ./compiler
+import ./parser
+
+fn printed(script: Str) -> Text {
+  program = compiler.compile(parser.parse(script))
+  explicit_program(program, Boundaries.of(program))
+}
+
+test "each type is written out, and a function's body has lines of its own" {
+  script = """
+    let fee = 2
+    fn price(age: Int) = let base = 40 in if age > 9 then base else if age > 4 then 1 else 2
+    print price(3)
+    """
+  expect printed(script) == """
+    let fee: Any = 2
+
+    fn price(age: Int) -> Any =
+      let base: Int = 40 in
+      if age > 9 then
+        base
+      else if age > 4 then
+        1
+      else
+        2
+
+    print price(3)
+
+    """
+}
+
+test "an expression has just the parentheses that it needs" {
+  line = each(
+    "print 1 - (2 - 3) - 4 * (5 + -(-6))\n",
+    "print (not true) == false and not 1 < 2 or not (true and false)\n",
+    "print (if true then 1 else 2) + (let a: Int = 1 in a)\n",
+    "print (fn(a: Int, b: Text) -> Text => b ++ show(a))(1, \"\\\"\\n\")\n",
+  )
+
+  expect printed(line) == line
+}
+
+fn last_line(script: Str) -> Text { printed(script).lines().last() else "" }
+
+test "a check is written like a type, with its boundaries' numbers" {
+  expect last_line("let x = 1  print x + x") == "print check<Int#1>(x) + check<Int#2>(x)"
+  expect last_line("let x = 1  print x as Int as Any as Text")
+    == "print check<Int#1 then Text#2>(x)"
+  expect last_line("let f = 1  print f as fn(Int) -> Bool") == "print check<fn#1(_) -> Bool#1>(f)"
+  expect last_line("fn f(a: Int, b: Text) = a  print f as Any")
+    == "print check<fn(Int#1, Text#1) -> _>(f)"
+  expect last_line("print (1 + 2) as Any as Int * 3") == "print (1 + 2) * 3"
+}
+
+test "the boundaries that are checked are listed in the script's order" {
+  script = "let x = 1\nprint x(\"é\" ++ x) as Int"
+  expect Boundaries.of(compiler.compile(parser.parse(script))).listing(script) == """
+    #1 at 2:7, a function that's called: Any is used as fn(Any) -> Any
+    #2 at 2:7, the value before `as`: Any is used as Int
+    #3 at 2:16, an operand of `++`: Any is used as Text
+
+    """
+}
