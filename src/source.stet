@@ -1,4 +1,7 @@
-// Places in a script's text.
+// Places in a script's text, and messages that point at them.
+import printf
+import scan
+import unicode
 
 // The bytes from `start` up to `end`.
 pub data Span { start: Size, end: Size }
@@ -8,3 +11,34 @@ pub fn Span.through(self, last: Span) -> Span { Span { start: @start, end: last.
 
 // Why a script can't be compiled.
 pub data Rejection { span: Span, message: Text }
+
+pub data Script { name: Text, text: Text }
+
+// The message after its file, line and column, and then the span's first line, underlined.
+pub fn Script.point_at(self, span: Span, message: Str) -> Text {
+  at = scan.position(@text, span.start)
+  line_start = @text[..span.start].find_last('\n').map(newline => newline + 1) else 0
+  rest_of_line = @text[span.start..].cut('\n').0.trim_end()
+  lead = printable(@text[line_start..span.start])
+  marked = printable(rest_of_line.first_bytes(span.end - span.start))
+
+  margin = " ".repeat("{at.line}".size)
+  carets = "^".repeat(max(unicode.display_width(marked), 1))
+  """
+    {@name}:{at.line}:{at.column}: {message}
+      {at.line} | {lead}{printable(rest_of_line)}
+      {margin} | {" ".repeat(unicode.display_width(lead))}{carets}
+    """
+}
+
+// A tab becomes spaces, so that the underline is in the right place on any terminal.
+fn printable(code: Str) -> Text { printf.replace_control_chars(code.replace("\t", "  ")) }
+
+test "the underline is under the span, after tabs and wide characters" {
+  script = Script { name: "a", text: "one\r\n\t\"机\" ++ two\r\nthree" }
+  expect script.point_at(Span { start: 15, end: 25 }, "look") == """
+    a:2:9: look
+      2 |   "机" ++ two
+        |           ^^^
+    """
+}
