@@ -1,0 +1,74 @@
+import ./compiler
+import ./parser
+import ./source
+import ./values { Blame }
+
+// What the script prints, and then what stopped it, if anything did.
+fn outcome(script: Str) -> List<Text> {
+  var lines = List<Text>()
+  run(compiler.compile(parser.parse(script)), line => lines.push(line)) catch e {
+    lines.push(match e {
+      Blame(blame) => "blame {blame.promise.boundary.role} for {blame.value.described()}"
+      Fault(fault) => fault.problem.name
+      source.Rejection(rejection) => rejection.message
+    })
+  }
+
+  lines
+}
+
+fn value_of(expression: Str) -> Text { outcome("print {expression}").join(" ") }
+
+test "the operators" {
+  (expression, expected) = each(
+    ("2 + 3 * 4 - -1", "15"),
+    ("show(-7 / 2) ++ show(-7 % 2)", "-3-1"),
+    ("1 < 2 and 2 <= 2 and 3 > 2 and 3 >= 3", "true"),
+    ("2 < 2 or 3 <= 2 or 2 > 2 or 2 >= 3 or not true", "false"),
+    (`"a" ++ "b" == "ab" and 1 != 2 and 1 as Any != "1"`, "true"),
+    ("true or 1 / 0 == 0", "true"),
+    ("false and 1 / 0 == 0", "false"),
+    ("show(fn(x) => x)", "<function>"),
+    ("(-9223372036854775807 - 1) % -1", "0"),
+  )
+
+  expect value_of(expression) == expected
+}
+
+test "an operator that has no answer stops the script" {
+  smallest = "(-9223372036854775807 - 1)"
+  expect value_of(each("1 / 0", "1 % 0")) == "division_by_zero"
+  expect value_of(each("{smallest} / -1", "-{smallest}", "{smallest} - 1", "{smallest} * 2"))
+    == "overflow"
+  expect value_of("9223372036854775807 + 1") == "overflow"
+  expect value_of("(fn(x) => x) as Any == 1") == "compared_function"
+}
+
+test "a function remembers the names around it" {
+  expect value_of("let a = 1 in let f = fn(b, c) => a + b * c in let a = 9 in f(2)(3) + a") == "16"
+}
+
+test "functions are defined first, and values in order" {
+  expect outcome("print f(1)  fn f(x) = x + 1") == ["2"]
+  expect outcome("let a = 1  print f(0)  fn f(x) = a + x") == ["1"]
+  expect outcome("print 0  print f(0)  let a = 1  fn f(x) = a") == ["0", "not_set_yet"]
+}
+
+test "a wrong value is stopped at the boundary" {
+  expect outcome(`fn f(x: Int) = x  let a = 1  let b = "2"  print f(a)  print f(b)  print 3`)
+    == ["1", `blame argument 1 of f for "2"`]
+  expect outcome("let a = 1  print a(2)") == ["blame a function that's called for 1"]
+}
+
+test "a wrapper blames its own boundary when the function is called, and not before" {
+  leaving = `fn f(x: Int) = x  let g = f  print 1  print g(true)`
+  expect outcome(leaving) == ["1", "blame the value of g for true"]
+
+  entering = `fn f(x) = "?"  let g: fn(Int) -> Int = f  print 1  print g(1)`
+  expect outcome(entering) == ["1", `blame the value of g for "?"`]
+}
+
+test "recursion can go deeper than the native stack" {
+  script = "fn sum(n) = if n == 0 then 0 else n + sum(n - 1)  print sum(100000)"
+  expect outcome(script) == ["5000050000"]
+}

@@ -1,0 +1,64 @@
+// What the operators do.
+import ./source { Span }
+import ./syntax { Binary, Unary }
+import ./values { Value }
+
+// What can stop a script, apart from a check.
+pub table Problem   | message: Str {
+  overflow          | "the result is too large for an Int"
+  division_by_zero  | "this divides by zero"
+  compared_function | "a function can't be compared"
+  not_set_yet       | "this is used before its `let` has run"
+}
+
+pub data Fault { problem: Problem, span: Span }
+
+pub fn unary(operator: Unary, operand: Value, span: Span) -> Value {
+  match operator {
+    :negate => int(0.checked_sub(operand.int()), span)
+    :invert => bool(not operand.bool())
+    :show => text(operand.shown())
+  }
+}
+
+// Whether the left operand is the answer already, so that the right one is skipped.
+pub fn settles(operator: Binary, left: Value) -> Bool {
+  (operator is :either and left.bool()) or (operator is :both and not left.bool())
+}
+
+pub fn binary(operator: Binary, left: Value, right: Value, span: Span) -> Value {
+  match operator {
+    :either => bool(left.bool() or right.bool())
+    :both => bool(left.bool() and right.bool())
+    :equal => bool(are_equal(left, right, span))
+    :unequal => bool(not are_equal(left, right, span))
+    :less => bool(left.int() < right.int())
+    :less_or_equal => bool(left.int() <= right.int())
+    :greater => bool(left.int() > right.int())
+    :greater_or_equal => bool(left.int() >= right.int())
+    :join => text(left.text() + right.text())
+    :add => int(left.int().checked_add(right.int()), span)
+    :subtract => int(left.int().checked_sub(right.int()), span)
+    :multiply => int(left.int().checked_mul(right.int()), span)
+    :divide => int(left.int().checked_div(divisor(right.int(), span)), span)
+    :remainder => int(Int.of(i128(left.int()) % divisor(right.int(), span)), span)
+  }
+}
+
+fn are_equal(left: Value, right: Value, span: Span) -> Bool {
+  (:constant(a), :constant(b)) = (left, right) else fail Fault { problem: :compared_function, span }
+  a == b
+}
+
+fn divisor(number: Int, span: Span) -> Int {
+  if number == 0 { fail Fault { problem: :division_by_zero, span } }
+  number
+}
+
+fn int(exact: Int?, span: Span) -> Value {
+  :constant(:int(exact else fail Fault { problem: :overflow, span }))
+}
+
+fn bool(truth: Bool) -> Value { :constant(:bool(truth)) }
+
+fn text(take content: Text) -> Value { :constant(:text(Frozen.of(content))) }
