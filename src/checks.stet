@@ -32,6 +32,13 @@ pub data Check { gate: Gate = :open, wrapper: Frozen<Wrapper>? = none }
 // The checks that are made on each later call of a function.
 pub data Wrapper { argument: Check, result: Check }
 
+// Whether it's the side that received a function that has to keep this promise.
+pub fn Promise.blames_receiver(self) -> Bool {
+  claim result == flows_back(@path)
+
+  @path.count(step => step is :argument) % 2 == 1
+}
+
 // The first promise that a value of this kind breaks.
 pub fn Gate.broken_by(self, kind: Kind) -> Frozen<Promise>? {
   match self {

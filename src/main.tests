@@ -26,9 +26,60 @@ const explicit_lamp = """
 
 test "a script comes from a file or from standard input" with scenarios {
   with_tool(() => {
+    stdout = "{explicit_lamp}\n-- output\n20\n"
     write_file("lamp.flea", "\u{feff}{lamp}")
-    expect run_command("lamp.flea") == CommandResult { stdout: explicit_lamp }
-    expect run_command("", input: lamp) == CommandResult { stdout: explicit_lamp }
+    expect run_command("lamp.flea") == CommandResult { stdout }
+    expect run_command("", input: lamp) == CommandResult { stdout }
+  })
+}
+
+test "either half of the output can be left out" with scenarios {
+  with_tool(() => {
+    expect run_command("--no-run", input: lamp) == CommandResult { stdout: explicit_lamp }
+    expect run_command("--quiet", input: lamp) == CommandResult { stdout: "20\n" }
+    expect run_command("-q -n", input: lamp).exit_code == 2
+  })
+}
+
+test "a value that breaks its promise is blamed" with scenarios {
+  stderr = """
+    <stdin>:3:13: check #1 failed: this has to be Int, but is "free"
+      3 | print halve(asking("lamp"))
+        |             ^^^^^^^^^^^^^^
+      boundary: argument 1 of halve: Any is used as Int
+      to blame: the underlined code
+
+    """
+  with_tool(() => {
+    expect run_command("-q", input: lamp.replace("40", `"free"`))
+      == CommandResult { exit_code: 1, stderr }
+  })
+}
+
+test "code that misuses a typed function is blamed, at the place where it got it" with scenarios {
+  script = """
+    fn halve(price: Int) -> Int = price / 2
+    fn apply(rule, price) = rule(price)
+    print apply(halve, 8)
+    print apply(halve, "8")
+    """
+  stderr = """
+    <stdin>:4:13: check #3 failed: argument 1 of this function has to be Int, but is "8"
+      4 | print apply(halve, "8")
+        |             ^^^^^
+      boundary: argument 1 of apply: fn(Int) -> Int is used as Any
+      to blame: the code that the underlined function was handed to
+
+    """
+  with_tool(() => {
+    expect run_command("-q", input: script) == CommandResult { exit_code: 1, stdout: "4\n", stderr }
+  })
+}
+
+test "a failure that's no boundary's fault has its own exit code" with scenarios {
+  stderr = "<stdin>:1:7: this divides by zero\n  1 | print 1 / 0\n    |       ^^^^^\n"
+  with_tool(() => {
+    expect run_command("-q", input: "print 1 / 0") == CommandResult { exit_code: 4, stderr }
   })
 }
 
