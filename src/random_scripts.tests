@@ -1,0 +1,170 @@
+// Makes random scripts that compile. Each expression is made for a type that has no Any. Parts of
+// its annotations are then blurred to Any, and a few values are swapped for ones of another type.
+import random
+import ./boundaries
+import ./compiler
+import ./machine
+import ./parser
+import ./types { Type, function_type }
+
+// `blur` has its own random numbers, so one seed gives the same script at every level of it.
+type Writer { shapes: random.Rng, blurs: random.Rng, blur: F64, mistakes: F64 }
+
+data Name { text: Text, meant: Type }
+
+pub fn random_script(seed: Int, blur: F64, mistakes: F64) -> Text {
+  var writer = Writer {
+    shapes: random.stream(seed, 0),
+    blurs: random.stream(seed, 1),
+    blur,
+    mistakes,
+  }
+
+  var script = "", names = List<Name>()
+  for index in 0..3 {
+    (takes, gives) = (writer.some_type(2), writer.some_type(1))
+    script.add(writer.countdown("loop{index}", takes, gives, names))
+    meant = function_type(takes, gives)
+    script.add("let g{index}{writer.annotation(": ", meant)} = loop{index}({index})\n")
+    names.push(Name { text: "g{index}", meant })
+    script.add("print {writer.expression(writer.some_type(0), names, 4)}\n")
+  }
+
+  script
+}
+
+// A function that calls itself in tail position, through checks.
+fn Writer.countdown(edit self, name: Str, takes: Type, gives: Type, outer: [Name]) -> Text {
+  names = outer + [Name { text: "x", meant: takes }]
+  head = "(n: Int, x{@annotation(": ", takes)}){@annotation(" -> ", gives)}"
+  last = @expression(gives, names, 2)
+  again = @through_casts("{name}(n - 1, {@expression(takes, names, 1)})", gives)
+  "fn {name}{head} = if n == 0 then {last} else {again}\n"
+}
+
+fn Writer.expression(edit self, meant: Type, names: [Name], depth: Int) -> Text {
+  if @shapes.chance(@mistakes) { return "({@plain(@altered(meant), names, 0)} as Any)" }
+  if depth <= 0 { return @plain(meant, names, 0) }
+
+  match @shapes.below(7) {
+    0 => @through_casts(@expression(meant, names, depth - 1), meant)
+    1 => {
+      condition = @expression(:bool, names, depth - 1)
+      (yes, no) = (@expression(meant, names, depth - 1), @expression(meant, names, depth - 1))
+      "(if {condition} then {yes} else {no})"
+    }
+    2 => {
+      name = @fresh_name(names)
+      bound =
+        "{name.text}{@annotation(": ", name.meant)} = {@expression(name.meant, names, depth - 1)}"
+      "(let {bound} in {@expression(meant, names + [name], depth - 1)})"
+    }
+    3 | 4 | 5 => {
+      // It calls a function that's in scope if it can, since that's how wrappers get used.
+      known =
+        names.filter(name => name.meant.kind() == :function and name.meant.returned() == meant)
+      takes = @shapes.choice(known)?.meant.parameter() else @some_type(2)
+      callee = @expression(function_type(takes, meant), names, depth - 1)
+      "{callee}({@expression(takes, names, depth - 1)})"
+    }
+    else => @plain(meant, names, depth)
+  }
+}
+
+// A name, a constant, an operation or a function.
+fn Writer.plain(edit self, meant: Type, names: [Name], depth: Int) -> Text {
+  fitting = names.filter(name => name.meant == meant)
+  if @shapes.choice(fitting) is some(name) and @shapes.chance(0.8) { return name.text }
+
+  match meant {
+    :function(takes, gives) => {
+      name = Name { text: "v{names.size}", meant: takes.value }
+      head = "({name.text}{@annotation(": ", takes.value)}){@annotation(" -> ", gives.value)}"
+      "(fn{head} => {@expression(gives.value, names + [name], max(depth - 1, @shapes.below(2)))})"
+    }
+    :int if depth > 0 => @operation(["+", "-", "*"], :int, names, depth)
+    :bool if depth > 1 => @operation(["and", "or"], :bool, names, depth)
+    :bool if depth > 0 => @operation(["<", ">="], :int, names, depth)
+    :text if depth > 1 => @operation(["++"], :text, names, depth)
+    :text if depth > 0 => "show({@expression(@some_type(1), names, 0)})"
+    :int => "{@shapes.below(10)}"
+    :bool => "{@shapes.chance(0.5)}"
+    :text => "\"t{@shapes.below(10)}\""
+    :untyped => panic("an expression is made for a type that has no Any")
+  }
+}
+
+fn Writer.operation(edit self, symbols: [Str], takes: Type, names: [Name], depth: Int) -> Text {
+  symbol = symbols[@shapes.below(symbols.size)]
+  "({@expression(takes, names, depth - 1)} {symbol} {@expression(takes, names, depth - 1)})"
+}
+
+fn Writer.through_casts(edit self, expression: Str, meant: Type) -> Text {
+  var casts = ""
+  for _ in 0..@shapes.between(1, 4) {
+    if @shapes.chance(@mistakes) {
+      casts.add(" as Any as {@blurred(@altered(meant)).written()} as Any")
+    }
+
+    casts.add(" as {@blurred(meant).written()}")
+  }
+
+  "({expression}{casts})"
+}
+
+fn Writer.fresh_name(edit self, names: [Name]) -> Name {
+  Name { text: "v{names.size}", meant: @some_type(2) }
+}
+
+fn Writer.annotation(edit self, symbol: Str, meant: Type) -> Text {
+  if @blurs.chance(@blur) { "" } else { symbol + @blurred(meant).written() }
+}
+
+fn Writer.some_type(edit self, depth: Int) -> Type {
+  if depth > 0 and @shapes.chance(0.6) {
+    return function_type(@some_type(depth - 1), @some_type(depth - 1))
+  }
+
+  match @shapes.below(4) {
+    0 => :bool
+    1 => :text
+    else => :int
+  }
+}
+
+fn Writer.blurred(edit self, meant: Type) -> Type {
+  if @blurs.chance(@blur) { return :untyped }
+  :function(takes, gives) = meant else return meant
+  function_type(@blurred(takes.value), @blurred(gives.value))
+}
+
+// The type with one of its parts replaced.
+fn Writer.altered(edit self, meant: Type) -> Type {
+  if meant is not :function(_, _) or @shapes.chance(0.1) { return @some_type(1) }
+  if @shapes.chance(0.5) {
+    return function_type(@altered(meant.parameter()), meant.returned())
+  }
+
+  function_type(meant.parameter(), @altered(meant.returned()))
+}
+
+fn output_of(script: Str) -> List<Text> {
+  var lines = List<Text>()
+  machine.run(compiler.compile(parser.parse(script)), line => lines.push(line))
+  lines
+}
+
+test "taking types out of a correct script doesn't change what it prints" {
+  for seed in 0..200 {
+    typed = output_of(random_script(seed, blur: 0.0, mistakes: 0.0))
+    for blur in [0.2, 0.5, 1.0] {
+      expect output_of(random_script(seed, blur, mistakes: 0.0)) == typed
+    }
+  }
+}
+
+test "a fully typed script has no boundary to check" (seed: Int) {
+  script = random_script(seed, blur: 0.0, mistakes: 0.0)
+  expect boundaries.Boundaries.of(compiler.compile(parser.parse(script))).listing(script)
+    == "none\n"
+}
