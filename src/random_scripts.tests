@@ -27,6 +27,7 @@ pub fn random_script(seed: Int, blur: F64, mistakes: F64) -> Text {
     meant = function_type(takes, gives)
     script.add("let g{index}{writer.annotation(": ", meant)} = loop{index}({index})\n")
     names.push(Name { text: "g{index}", meant })
+    script.add("print {writer.fully_called(names[index], names)}\n")
     script.add("print {writer.expression(writer.some_type(0), names, 4)}\n")
   }
 
@@ -35,15 +36,36 @@ pub fn random_script(seed: Int, blur: F64, mistakes: F64) -> Text {
 
 // A function that calls itself in tail position, through checks.
 fn Writer.countdown(edit self, name: Str, takes: Type, gives: Type, outer: [Name]) -> Text {
-  names = outer + [Name { text: "x", meant: takes }]
+  parameter = Name { text: "x", meant: takes }
   head = "(n: Int, x{@annotation(": ", takes)}){@annotation(" -> ", gives)}"
-  last = @expression(gives, names, 2)
-  again = @through_casts("{name}(n - 1, {@expression(takes, names, 1)})", gives)
+  last = @body(parameter, gives, outer, 2)
+  again = @through_casts("{name}(n - 1, {@expression(takes, outer + [parameter], 1)})", gives)
   "fn {name}{head} = if n == 0 then {last} else {again}\n"
 }
 
+// A wrapper only shows what it does when its function is called.
+fn Writer.fully_called(edit self, name: Name, names: [Name]) -> Text {
+  var call = name.text, rest = name.meant
+  while rest is :function(takes, gives) {
+    call.add("({@expression(takes.value, names, 0)})")
+    rest = gives.value
+  }
+
+  call
+}
+
+// A function's body, which often begins by calling the function that it was given.
+fn Writer.body(edit self, parameter: Name, gives: Type, outer: [Name], depth: Int) -> Text {
+  names = outer + [parameter]
+  rest = @expression(gives, names, depth)
+  if parameter.meant is not :function(_, _) or @shapes.chance(0.3) { return rest }
+  "(let unused = {@fully_called(parameter, [])} in {rest})"
+}
+
 fn Writer.expression(edit self, meant: Type, names: [Name], depth: Int) -> Text {
-  if @shapes.chance(@mistakes) { return "({@plain(@altered(meant), names, 0)} as Any)" }
+  // A mistake in a function is the likelier one, since it takes longer to come out.
+  chance = if meant is :function(_, _) { @mistakes } else { @mistakes / 10.0 }
+  if @shapes.chance(chance) { return "({@plain(@altered(meant), names, 0)} as Any)" }
   if depth <= 0 { return @plain(meant, names, 0) }
 
   match @shapes.below(7) {
@@ -80,7 +102,7 @@ fn Writer.plain(edit self, meant: Type, names: [Name], depth: Int) -> Text {
     :function(takes, gives) => {
       name = Name { text: "v{names.size}", meant: takes.value }
       head = "({name.text}{@annotation(": ", takes.value)}){@annotation(" -> ", gives.value)}"
-      "(fn{head} => {@expression(gives.value, names + [name], max(depth - 1, @shapes.below(2)))})"
+      "(fn{head} => {@body(name, gives.value, names, max(depth - 1, 0))})"
     }
     :int if depth > 0 => @operation(["+", "-", "*"], :int, names, depth)
     :bool if depth > 1 => @operation(["and", "or"], :bool, names, depth)

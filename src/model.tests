@@ -1,0 +1,217 @@
+// A plain model of the language, to compare the compiler and the machine with. It runs a script as
+// it was written. It makes every check on its own, even one that can't fail, and gives a function
+// one more wrapper at every boundary. It shares only the parser with the real code.
+import ./compiler
+import ./machine
+import ./parser
+import ./random_scripts { random_script }
+import ./source { Span }
+import ./syntax { Expression, Function, Statement }
+import ./types { Type }
+import ./values { Blame }
+
+type Plain =
+  | int(Int)
+  | bool(Bool)
+  | text(Text)
+  | function(Function, Frozen<List<Named>>)
+  | wrapped(Frozen<Plain>, from: Type, to: Type, Site)
+
+data Named { name: Text, declared: Type, held: Plain? }
+
+// A boundary, and the way from the value that crossed it to the one that's being checked.
+data Site { span: Span, path: Text }
+
+data Broken { site: Site, shown: Text }
+
+type Model { globals: List<Named> }
+
+fn arrow(takes: Type, gives: Type) -> Type { :function(Frozen.of(takes), Frozen.of(gives)) }
+
+fn halves(whole: Type) -> (Type, Type) {
+  if whole is :function(takes, gives) { (takes.value, gives.value) } else { (:untyped, :untyped) }
+}
+
+fn shown(value: Plain) -> Text {
+  match value {
+    :int(number) => "{number}"
+    :bool(truth) => "{truth}"
+    :text(text) => text
+    :function(_, _) | :wrapped(_, _, _, _) => "<function>"
+  }
+}
+
+fn cast(value: Plain, from: Type, to: Type, site: Site) -> Plain {
+  match (value, to) {
+    (:function(_, _) | :wrapped(_, _, _, _), :function(_, _) | :untyped) =>
+      :wrapped(Frozen.of(value), from, to, site)
+    (_, :untyped) | (:int(_), :int) | (:bool(_), :bool) | (:text(_), :text) => value
+    else => fail Broken { site, shown: shown(value) }
+  }
+}
+
+fn Model.find(self, name: Str, locals: [Named]) -> Named {
+  locals.last_where(each => each.name == name)
+    else @globals.first_where(each => each.name == name)
+    else panic("{name} isn't defined")
+}
+
+fn Model.type_of(self, expression: Expression, locals: [Named]) -> Type {
+  match expression.form {
+    :constant(:int(_)) | :unary(:negate, _) => :int
+    :binary(:add | :subtract | :multiply | :divide | :remainder, _, _) => :int
+    :constant(:text(_)) | :unary(:show, _) | :binary(:join, _, _) => :text
+    :constant(:bool(_)) | :unary(:invert, _) | :binary(_, _, _) => :bool
+    :name(name) => @find(name, locals).declared
+    :used_as(_, wanted) => wanted
+    :call(callee, _) => halves(@type_of(callee.value, locals)).1
+    :function(function) => {
+      inside = locals + [Named { name: function.parameter, declared: function.takes, held: none }]
+      arrow(function.takes, function.gives else @type_of(function.body, inside))
+    }
+    :branch(_, yes, no) => {
+      first = @type_of(yes.value, locals)
+      if first == @type_of(no.value, locals) { first } else { :untyped }
+    }
+    :bind(name, written, bound, body) => {
+      declared = written else @type_of(bound.value, locals)
+      @type_of(body.value, locals + [Named { name, declared, held: none }])
+    }
+  }
+}
+
+// Runs an expression whose value is used as `wanted`, or else as it is.
+fn Model.run(self, expression: Expression, locals: [Named], wanted: Type?) -> Plain {
+  own = @type_of(expression, locals)
+  value: Plain = match expression.form {
+    :branch(condition, yes, no) => {
+      :bool(truth) = @run(condition.value, locals, :bool) else panic("not a Bool")
+      chosen = if truth { yes.value } else { no.value }
+      if wanted is not none { return @run(chosen, locals, wanted) }
+
+      // Nothing around it asks for a type, so the branch as a whole is used as the `if`'s own.
+      site = Site { span: chosen.span, path: "" }
+      cast(@run(chosen, locals, none), @type_of(chosen, locals), own, site)
+    }
+    :bind(name, written, bound, body) => {
+      declared = written else @type_of(bound.value, locals)
+      held = @run(bound.value, locals, written)
+      return @run(body.value, locals + [Named { name, declared, held }], wanted)
+    }
+    :constant(:int(number)) => :int(number)
+    :constant(:bool(truth)) => :bool(truth)
+    :constant(:text(text)) => :text(text.value)
+    :name(name) => @find(name, locals).held else panic("{name} isn't set")
+    :function(function) => :function(function.value, Frozen.of(copy locals))
+    :used_as(inner, written) => @run(inner.value, locals, written)
+    :call(callee, argument) => {
+      callee_type = @type_of(callee.value, locals)
+      var function = @run(callee.value, locals, none)
+      (takes, gives) = halves(callee_type)
+      function =
+        cast(function, callee_type, arrow(takes, gives), Site { span: callee.span, path: "" })
+      @call(function, @run(argument.value, locals, takes))
+    }
+    :unary(:show, operand) => :text(shown(@run(operand.value, locals, none)))
+    :binary(operator, left, right) => @operate(operator, left.value, right.value, locals)
+    :unary(_, _) => panic("random scripts have no other unary operator")
+  }
+
+  if wanted is some(to) {
+    cast(value, own, to, Site { span: expression.span, path: "" })
+  } else {
+    value
+  }
+}
+
+fn Model.operate(
+  self,
+  operator: syntax.Binary,
+  left: Expression,
+  right: Expression,
+  locals: [Named],
+) -> Plain {
+  takes: Type = match operator {
+    :either | :both => :bool
+    :join => :text
+    else => :int
+  }
+
+  first = @run(left, locals, takes)
+  if (operator, first) is (:either, :bool(true)) | (:both, :bool(false)) { return first }
+
+  match (operator, first, @run(right, locals, takes)) {
+    (:either | :both, :bool(_), :bool(b)) => :bool(b)
+    (:join, :text(a), :text(b)) => :text(a + b)
+    (:add, :int(a), :int(b)) => :int(a + b)
+    (:subtract, :int(a), :int(b)) => :int(a - b)
+    (:multiply, :int(a), :int(b)) => :int(a * b)
+    (:less, :int(a), :int(b)) => :bool(a < b)
+    (:greater_or_equal, :int(a), :int(b)) => :bool(a >= b)
+    (:equal, :int(a), :int(b)) => :bool(a == b)
+    else => panic("an operand has the wrong type, or random scripts have a new operator")
+  }
+}
+
+fn Model.call(self, callee: Plain, argument: Plain) -> Plain {
+  match callee {
+    :function(function, locals) => {
+      parameter = Named { name: function.parameter, declared: function.takes, held: argument }
+      @run(function.body, locals.value + [parameter], function.gives)
+    }
+    :wrapped(inner, from, to, site) => {
+      given = cast(argument, halves(to).0, halves(from).0, Site { ..site, path: site.path + "a" })
+      returned = @call(inner.value, given)
+      cast(returned, halves(from).1, halves(to).1, Site { ..site, path: site.path + "r" })
+    }
+    else => panic("not a function")
+  }
+}
+
+// All that a user can see of a run.
+data Outcome { printed: List<Text> = [], broken: Broken? = none }
+
+// A random script uses only names that are defined above, so this can go in order.
+fn by_model(script: [Statement]) -> Outcome {
+  var model = Model { globals: [] }, outcome = Outcome {}
+  for statement in script {
+    name = statement.purpose.defined_name()
+    model.globals.push(Named { name: name else "", declared: statement.declared, held: none })
+    value = model.run(statement.value, [], name.map(_ => statement.declared)) catch broken {
+      return Outcome { ..outcome, broken }
+    }
+
+    model.globals[model.globals.size - 1].held = value
+    if name is none { outcome.printed.push(shown(value)) }
+  }
+
+  outcome
+}
+
+fn by_machine(script: [Statement]) -> Outcome {
+  var outcome = Outcome {}
+  machine.run(compiler.compile(script), line => outcome.printed.push(line)) catch Blame(blame) {
+    path = blame.promise.path.map(step => step.name.first_bytes(1)).join("")
+    site = Site { span: blame.promise.boundary.span, path }
+    outcome.broken = Broken { site, shown: blame.value.shown() }
+  }
+
+  outcome
+}
+
+test "merged checks give the same output and the same blame as separate ones" {
+  set_time_limit(120s)
+
+  var paths = Set<Text>(), finished = 0
+  for seed in 0..3_000 {
+    blur = [0.1, 0.3, 0.6][seed % 3]
+    script = parser.parse(random_script(seed, blur, mistakes: [0.02, 0.1][seed % 2]))
+    outcome = by_machine(script)
+    expect (seed, outcome) == (seed, by_model(script))
+    if outcome.broken is some(broken) { paths.add(broken.site.path) } else { finished += 1 }
+  }
+
+  // The scripts have to reach both endings, and blame deep inside wrappers.
+  expect 500 < finished < 2_500
+  expect ["", "a", "r", "aa", "ar", "ra", "rr"].all(path => paths.has(path))
+}
