@@ -119,6 +119,9 @@ fn Context.function(self, function: Function, span: Span) -> Term {
   use = function.gives.map(wanted => Use { wanted, role: "the result of {owner}" })
   body = @with_local(function.parameter, function.takes).term(function.body, use)
   gives = function_type(function.takes, body.gives)
+
+  // A type that's worked out can nest deeper than any that's written.
+  if gives.parameter_count() > max_nesting { fail Rejection { span, message: syntax.too_deep() } }
   Term { action: :function(function.parameter, Frozen.of(body)), gives, span }
 }
 

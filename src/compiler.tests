@@ -76,3 +76,10 @@ test "a mistake that the types show is rejected" {
   expect rejection_of("let a = 1  fn a(b) = b") == "a is defined twice"
   expect rejection_of("print 1" + " + 1".repeat(3_000)) == "this nests more than 2,000 levels deep"
 }
+
+test "a type can't grow past the limit by being worked out" {
+  wider = "let f = fn({"a, ".repeat(99)}a) => f in "
+  expect rejection_of("print let f = 1 in {wider.repeat(20)} f") == "accepted"
+  expect rejection_of("print let f = 1 in {wider.repeat(21)} f")
+    == "this nests more than 2,000 levels deep"
+}

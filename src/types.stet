@@ -43,6 +43,10 @@ pub fn Type.returned(self) -> Type {
   if self is :function(_, returned) { returned.value } else { :untyped }
 }
 
+pub fn Type.parameter_count(self) -> Int {
+  if self is :function(_, returned) { 1 + returned.parameter_count() } else { 0 }
+}
+
 // Whether Any appears nowhere in this type.
 pub fn Type.is_fully_typed(self) -> Bool {
   match self {
