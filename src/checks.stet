@@ -2,7 +2,7 @@
 //
 // A check is kept in a normal form, so that any number of them in a row merge into one that's no
 // deeper than the deepest.
-part check_meaning
+part check_meaning, check_types
 
 import ./source { Span }
 import ./types { Kind, Type, agree }
@@ -76,6 +76,8 @@ fn check_of(take gate: Gate, take argument: Check, take returned: Check) -> Chec
 
 // The check that holds a boundary to its promise.
 pub fn at_boundary(boundary: Frozen<Boundary>) -> Check {
+  claim converts(result, boundary.from, boundary.to)
+
   // A value is stopped exactly when it isn't of the kind that its receiver was promised.
   claim every path: List<Step> {
     every kind: Kind {
@@ -102,6 +104,7 @@ pub fn at_boundary(boundary: Frozen<Boundary>) -> Check {
 }
 
 fn between(from: Type, to: Type, boundary: Frozen<Boundary>, path: List<Step>) -> Check {
+  claim converts(result, from, to)
   claim every rest: List<Step> {
     every kind: Kind {
       if supplier_type(from, to, rest).admits(kind) {
@@ -145,6 +148,19 @@ pub fn merge(first: Check, second: Check) -> Check {
   // Wrappers don't pile up.
   claim depth(result) <= max(depth(first), depth(second))
 
+  claim every a: Type {
+    every b: Type {
+      every c: Type {
+        if converts(first, a, b) and converts(second, b, c) { converts(result, a, c) }
+      }
+    }
+  } by {
+    free_conversions_chain(first.argument(), c.parameter(), b.parameter(), a.parameter())
+    free_conversions_chain(second.argument(), c.parameter(), b.parameter(), a.parameter())
+    free_conversions_chain(first.returned(), a.returned(), b.returned(), c.returned())
+    free_conversions_chain(second.returned(), a.returned(), b.returned(), c.returned())
+  }
+
   gate = merge_gates(first.gate, second.gate)
   inner = first.wrapper else return Check { gate, wrapper: second.wrapper }
   outer = second.wrapper else return Check { gate, wrapper: inner }
@@ -180,6 +196,7 @@ pub fn trim(check: Check, from: Type, to: Type) -> Check {
 
   claim is_all_needed(result, from, to)
   claim depth(result) <= depth(check)
+  claim if converts(check, from, to) { converts(result, from, to) }
 
   gate = if from.kind() is some(kind) {
     if check.gate.broken_by(kind) is some(promise) { Gate.one(promise) } else { Gate.open }

@@ -47,6 +47,13 @@ pub fn Type.parameter_count(self) -> Int {
   if self is :function(_, returned) { 1 + returned.parameter_count() } else { 0 }
 }
 
+pub spec fn Type.height(self) -> Int {
+  claim result >= 0
+
+  :function(parameter, returned) = self else return 0
+  1 + max(parameter.height(), returned.height())
+}
+
 // Whether Any appears nowhere in this type.
 pub fn Type.is_fully_typed(self) -> Bool {
   match self {
