@@ -4,6 +4,7 @@ import ./source { Rejection, Span }
 import ./syntax { Binary, Expression, Function, Statement, max_nesting }
 import ./terms { Item, Term }
 import ./types { Type, are_consistent, function_type }
+import ./typing { is_well_typed, is_well_typed_program }
 
 // The names at the top of the script, with their slots, and the type in each slot.
 data Globals { slots: Map<Text, Size>, declared: List<Type> }
@@ -17,21 +18,46 @@ data Context { globals: Frozen<Globals>, locals: Frozen<Locals>, is_typed: Bool 
 // What the code around an expression needs of it, and what for.
 data Use { wanted: Type, role: Text }
 
+spec fn Locals.types(self) -> [Type] {
+  :bound(_, declared, outer) = self else return []
+  [declared] + outer.types()
+}
+
+// Whether the term is well typed here, and fits its use.
+spec fn Context.allows(self, term: Term, use: Use?) -> Bool {
+  is_well_typed(term, @locals.types(), @globals.declared)
+    and (use is none or use?.wanted == term.gives)
+}
+
 pub fn compile(script: [Statement]) -> List<Item> {
+  claim if succeeds { is_well_typed_program(result) }
+
   globals = Frozen.of(globals_of(script))
   all_are_typed = script.all(each => each.purpose is :print or each.declared.is_fully_typed())
 
   var items = List<Item>()
-  for statement in script {
+  for done, statement in script {
+    invariant items.size == done
+    invariant every i in 0..done {
+      is_well_typed(items[i].term, [], globals.declared)
+        and items[i].declared == globals.declared[i]
+        and typing.fits_its_slot(items[i])
+    }
+
     is_typed = all_are_typed or statement.declared.is_fully_typed()
     context = Context { globals, locals: Frozen.of(Locals.empty), is_typed }
     items.push(context.item(statement))
   }
 
+  prove typing.slot_types(items) == globals.declared
   items
 }
 
 fn globals_of(script: [Statement]) -> Globals {
+  claim if succeeds {
+    result.declared == script.map(statement => statement.declared)
+  }
+
   var slots = Map<Text, Size>()
   for slot, statement in script {
     name = statement.purpose.defined_name() else continue
@@ -46,17 +72,21 @@ fn globals_of(script: [Statement]) -> Globals {
 }
 
 fn Context.item(self, statement: Statement) -> Item {
+  claim if succeeds { @allows(result.term, none) and typing.fits_its_slot(result) }
+  claim if succeeds { result.declared == statement.declared }
+
   use = statement.purpose.defined_name().map(name => value_use(name, statement.declared))
   term = @term(statement.value, use) catch TooDeep(_) {
     fail Rejection { span: statement.span, message: syntax.too_deep() }
   }
 
-  Item { purpose: statement.purpose, term }
+  Item { purpose: statement.purpose, declared: statement.declared, term }
 }
 
 // Compiles an expression. With no use, it keeps the type that it has.
 fn Context.term(self, expression: Expression, use: Use?) -> Term {
   max_depth max_nesting
+  claim if succeeds { @allows(result, use) }
 
   span = expression.span
   term = match expression.form {
@@ -95,6 +125,8 @@ fn convert(take term: Term, use: Use, span: Span) -> Term {
 }
 
 fn Context.variable(self, name: Str, span: Span) -> Term {
+  claim if succeeds { @allows(result, none) }
+
   if @locals.find(name) is some((distance, declared)) {
     return Term { action: :local(name, distance), gives: declared, span }
   }
@@ -104,6 +136,8 @@ fn Context.variable(self, name: Str, span: Span) -> Term {
 }
 
 fn Locals.find(self, wanted: Str) -> (Size, Type)? {
+  claim if result is some((distance, found)) { @types().get(distance) == found }
+
   :bound(name, declared, outer) = self else return none
   if name == wanted { return (0, declared) }
   (distance, found) = try outer.find(wanted)
@@ -115,6 +149,8 @@ fn Context.with_local(self, name: Str, declared: Type) -> Context {
 }
 
 fn Context.function(self, function: Function, span: Span) -> Term {
+  claim if succeeds { @allows(result, none) }
+
   owner = function.name else "a function"
   use = function.gives.map(wanted => Use { wanted, role: "the result of {owner}" })
   body = @with_local(function.parameter, function.takes).term(function.body, use)
@@ -126,6 +162,8 @@ fn Context.function(self, function: Function, span: Span) -> Term {
 }
 
 fn Context.call(self, callee: Expression, argument: Expression, span: Span) -> Term {
+  claim if succeeds { @allows(result, none) }
+
   var called = @term(callee, none)
   if called.gives is :untyped {
     use = Use { wanted: function_type(:untyped, :untyped), role: "a function that's called" }
@@ -151,12 +189,16 @@ fn argument_role(callee: Expression, number: Int) -> Text {
 }
 
 fn Context.unary(self, operator: syntax.Unary, operand: Expression, span: Span) -> Term {
+  claim if succeeds { @allows(result, none) }
+
   signature = terms.unary_signature(operator)
   inner = @term(operand, operand_use(operator.symbol, signature.takes))
   Term { action: :unary(operator, Frozen.of(inner)), gives: signature.gives, span }
 }
 
 fn Context.binary(self, operator: Binary, left: Expression, right: Expression, span: Span) -> Term {
+  claim if succeeds { @allows(result, none) }
+
   signature = terms.binary_signature(operator)
   use = operand_use(operator.symbol, signature.takes)
   (first, second) = (@term(left, use), @term(right, use))
@@ -184,6 +226,8 @@ fn Context.branch(
   use: Use?,
   span: Span,
 ) -> Term {
+  claim if succeeds { @allows(result, none) }
+
   test = @term(condition, Use { wanted: :bool, role: "the condition of `if`" })
   var first = @term(yes, use), second = @term(no, use)
   if first.gives != second.gives {
@@ -211,6 +255,8 @@ fn Context.bind(
   use: Use?,
   span: Span,
 ) -> Term {
+  claim if succeeds { @allows(result, none) }
+
   value = @term(bound, declared.map(wanted => value_use(name, wanted)))
   rest = @with_local(name, value.gives).term(body, use)
   gives = rest.gives

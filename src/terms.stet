@@ -5,7 +5,7 @@ import ./syntax { Binary, Constant, Purpose, Unary }
 import ./types { Type }
 
 // A statement at the top of the program. A global's slot is its statement's position.
-pub data Item { purpose: Purpose, term: Term }
+pub data Item { purpose: Purpose, declared: Type, term: Term }
 
 pub data Term { action: Action, gives: Type, span: Span }
 

@@ -1,0 +1,56 @@
+// The typing rules of the explicit program. The compiler is proved to keep them, and the machine
+// relies on nothing else. They know no Any that's used as an Int: only a check changes a type.
+import ./checks { converts }
+import ./terms { Item, Term, binary_signature, constant_type, unary_signature }
+import ./types { Type }
+
+pub spec fn is_well_typed_program(program: [Item]) -> Bool {
+  every item in program {
+    is_well_typed(item.term, [], slot_types(program)) and fits_its_slot(item)
+  }
+}
+
+pub spec fn slot_types(program: [Item]) -> [Type] { program.map(item => item.declared) }
+
+pub spec fn fits_its_slot(item: Item) -> Bool {
+  item.purpose is :print or item.term.gives == item.declared
+}
+
+// `locals` has the innermost first.
+pub spec fn is_well_typed(term: Term, locals: [Type], globals: [Type]) -> Bool {
+  match term.action {
+    :constant(constant) => term.gives == constant_type(constant)
+    :local(_, distance) => distance < locals.size and term.gives == locals[distance]
+    :global(_, slot) => slot < globals.size and term.gives == globals[slot]
+    :function(_, body) => term.gives is :function(_, _)
+      and body.gives == term.gives.returned()
+      and is_well_typed(body.value, [term.gives.parameter()] + locals, globals)
+    :call(callee, argument) => callee.gives is :function(_, _)
+      and argument.gives == callee.gives.parameter()
+      and term.gives == callee.gives.returned()
+      and is_well_typed(callee.value, locals, globals)
+      and is_well_typed(argument.value, locals, globals)
+    :unary(operator, operand) => suits(operand.gives, unary_signature(operator).takes)
+      and term.gives == unary_signature(operator).gives
+      and is_well_typed(operand.value, locals, globals)
+    :binary(operator, left, right) => suits(left.gives, binary_signature(operator).takes)
+      and suits(right.gives, binary_signature(operator).takes)
+      and term.gives == binary_signature(operator).gives
+      and is_well_typed(left.value, locals, globals)
+      and is_well_typed(right.value, locals, globals)
+    :branch(condition, yes, no) => condition.gives is :bool
+      and term.gives == yes.gives
+      and term.gives == no.gives
+      and is_well_typed(condition.value, locals, globals)
+      and is_well_typed(yes.value, locals, globals)
+      and is_well_typed(no.value, locals, globals)
+    :bind(_, bound, body) => term.gives == body.gives
+      and is_well_typed(bound.value, locals, globals)
+      and is_well_typed(body.value, [bound.gives] + locals, globals)
+    :checked(inner, check) =>
+      converts(check, inner.gives, term.gives) and is_well_typed(inner.value, locals, globals)
+  }
+}
+
+// Whether a type is the one that's wanted, if any is.
+pub spec fn suits(given: Type, wanted: Type?) -> Bool { wanted is none or wanted == given }
