@@ -1,13 +1,17 @@
 // Works out a script's types, and inserts a check wherever a value is used as another type.
 import ./checks { Boundary }
+import ./fully_typed { has_no_any_if_given, has_no_checks, is_fully_typed }
 import ./source { Rejection, Span }
 import ./syntax { Binary, Expression, Function, Statement, max_nesting }
 import ./terms { Item, Term }
 import ./types { Type, are_consistent, function_type }
 import ./typing { is_well_typed, is_well_typed_program }
 
-// The names at the top of the script, with their slots, and the type in each slot.
-data Globals { slots: Map<Text, Size>, declared: List<Type> }
+// The script's statements, and the slot of each name that they define.
+type Globals { script: List<Statement>, slots: Map<Text, Size> }
+  claim every name, slot in @slots {
+    slot < @script.size and fully_typed.defines(@script[slot], name)
+  }
 
 // The local names that are in scope, innermost first.
 type Locals = empty | bound(name: Text, declared: Type, outer: Frozen<Locals>)
@@ -18,6 +22,8 @@ data Context { globals: Frozen<Globals>, locals: Frozen<Locals>, is_typed: Bool 
 // What the code around an expression needs of it, and what for.
 data Use { wanted: Type, role: Text }
 
+spec fn Globals.types(self) -> [Type] { @script.map(statement => statement.declared) }
+
 spec fn Locals.types(self) -> [Type] {
   :bound(_, declared, outer) = self else return []
   [declared] + outer.types()
@@ -25,12 +31,35 @@ spec fn Locals.types(self) -> [Type] {
 
 // Whether the term is well typed here, and fits its use.
 spec fn Context.allows(self, term: Term, use: Use?) -> Bool {
-  is_well_typed(term, @locals.types(), @globals.declared)
+  is_well_typed(term, @locals.types(), @globals.types())
     and (use is none or use?.wanted == term.gives)
 }
 
+spec fn Locals.has_no_any(self) -> Bool {
+  :bound(_, declared, outer) = self else return true
+  declared.has_no_any() and outer.has_no_any()
+}
+
+// Whether the expression is fully typed here, and so is its use.
+spec fn Context.is_static(self, expression: Expression, use: Use?) -> Bool {
+  @is_typed
+    and @locals.has_no_any()
+    and fully_typed.is_typed_code(expression, @globals.script)
+    and has_no_any_if_given(use?.wanted)
+}
+
+// What fully typed code compiles to.
+spec fn is_static_term(term: Term) -> Bool { has_no_checks(term) and term.gives.has_no_any() }
+
 pub fn compile(script: [Statement]) -> List<Item> {
-  claim if succeeds { is_well_typed_program(result) }
+  claim if succeeds { is_well_typed_program(result) and result.size == script.size }
+
+  // Fully typed code gets no checks.
+  claim if succeeds {
+    every i, statement in script {
+      if is_fully_typed(statement, script) { has_no_checks(result[i].term) }
+    }
+  }
 
   globals = Frozen.of(globals_of(script))
   all_are_typed = script.all(each => each.purpose is :print or each.declared.is_fully_typed())
@@ -39,9 +68,10 @@ pub fn compile(script: [Statement]) -> List<Item> {
   for done, statement in script {
     invariant items.size == done
     invariant every i in 0..done {
-      is_well_typed(items[i].term, [], globals.declared)
-        and items[i].declared == globals.declared[i]
+      is_well_typed(items[i].term, [], globals.types())
+        and items[i].declared == script[i].declared
         and typing.fits_its_slot(items[i])
+        and (not is_fully_typed(script[i], script) or has_no_checks(items[i].term))
     }
 
     is_typed = all_are_typed or statement.declared.is_fully_typed()
@@ -49,17 +79,19 @@ pub fn compile(script: [Statement]) -> List<Item> {
     items.push(context.item(statement))
   }
 
-  prove typing.slot_types(items) == globals.declared
+  prove typing.slot_types(items) == globals.types()
   items
 }
 
 fn globals_of(script: [Statement]) -> Globals {
-  claim if succeeds {
-    result.declared == script.map(statement => statement.declared)
-  }
+  claim if succeeds { result.script == script }
 
   var slots = Map<Text, Size>()
   for slot, statement in script {
+    invariant every known, at in slots {
+      at < script.size and fully_typed.defines(script[at], known)
+    }
+
     name = statement.purpose.defined_name() else continue
     if slots.has(name) {
       fail Rejection { span: statement.span, message: "{name} is defined twice" }
@@ -68,12 +100,15 @@ fn globals_of(script: [Statement]) -> Globals {
     slots[name] = slot
   }
 
-  Globals { slots, declared: script.map(statement => statement.declared) }
+  Globals { script, slots }
 }
 
 fn Context.item(self, statement: Statement) -> Item {
   claim if succeeds { @allows(result.term, none) and typing.fits_its_slot(result) }
   claim if succeeds { result.declared == statement.declared }
+  claim if succeeds and @is_static(statement.value, none) {
+    if statement.purpose is :print or statement.declared.has_no_any() { has_no_checks(result.term) }
+  }
 
   use = statement.purpose.defined_name().map(name => value_use(name, statement.declared))
   term = @term(statement.value, use) catch TooDeep(_) {
@@ -87,6 +122,7 @@ fn Context.item(self, statement: Statement) -> Item {
 fn Context.term(self, expression: Expression, use: Use?) -> Term {
   max_depth max_nesting
   claim if succeeds { @allows(result, use) }
+  claim if succeeds and @is_static(expression, use) { is_static_term(result) }
 
   span = expression.span
   term = match expression.form {
@@ -132,11 +168,12 @@ fn Context.variable(self, name: Str, span: Span) -> Term {
   }
 
   slot = @globals.slots.get(name) else fail Rejection { span, message: "{name} isn't defined" }
-  Term { action: :global(name, slot), gives: @globals.declared[slot], span }
+  Term { action: :global(name, slot), gives: @globals.script[slot].declared, span }
 }
 
 fn Locals.find(self, wanted: Str) -> (Size, Type)? {
   claim if result is some((distance, found)) { @types().get(distance) == found }
+  claim if result is some((_, found)) and @has_no_any() { found.has_no_any() }
 
   :bound(name, declared, outer) = self else return none
   if name == wanted { return (0, declared) }
@@ -150,6 +187,11 @@ fn Context.with_local(self, name: Str, declared: Type) -> Context {
 
 fn Context.function(self, function: Function, span: Span) -> Term {
   claim if succeeds { @allows(result, none) }
+  claim if succeeds and @is_static(function.body, none) {
+    if function.takes.has_no_any() and has_no_any_if_given(function.gives) {
+      is_static_term(result)
+    }
+  }
 
   owner = function.name else "a function"
   use = function.gives.map(wanted => Use { wanted, role: "the result of {owner}" })
@@ -163,6 +205,9 @@ fn Context.function(self, function: Function, span: Span) -> Term {
 
 fn Context.call(self, callee: Expression, argument: Expression, span: Span) -> Term {
   claim if succeeds { @allows(result, none) }
+  claim if succeeds and @is_static(callee, none) and @is_static(argument, none) {
+    is_static_term(result)
+  }
 
   var called = @term(callee, none)
   if called.gives is :untyped {
@@ -190,6 +235,7 @@ fn argument_role(callee: Expression, number: Int) -> Text {
 
 fn Context.unary(self, operator: syntax.Unary, operand: Expression, span: Span) -> Term {
   claim if succeeds { @allows(result, none) }
+  claim if succeeds and @is_static(operand, none) { is_static_term(result) }
 
   signature = terms.unary_signature(operator)
   inner = @term(operand, operand_use(operator.symbol, signature.takes))
@@ -198,6 +244,9 @@ fn Context.unary(self, operator: syntax.Unary, operand: Expression, span: Span) 
 
 fn Context.binary(self, operator: Binary, left: Expression, right: Expression, span: Span) -> Term {
   claim if succeeds { @allows(result, none) }
+  claim if succeeds and @is_static(left, none) and @is_static(right, none) {
+    is_static_term(result)
+  }
 
   signature = terms.binary_signature(operator)
   use = operand_use(operator.symbol, signature.takes)
@@ -227,6 +276,12 @@ fn Context.branch(
   span: Span,
 ) -> Term {
   claim if succeeds { @allows(result, none) }
+  claim if succeeds
+      and @is_static(condition, none)
+      and @is_static(yes, use)
+      and @is_static(no, use) {
+    is_static_term(result)
+  }
 
   test = @term(condition, Use { wanted: :bool, role: "the condition of `if`" })
   var first = @term(yes, use), second = @term(no, use)
@@ -256,6 +311,12 @@ fn Context.bind(
   span: Span,
 ) -> Term {
   claim if succeeds { @allows(result, none) }
+  claim if succeeds
+      and has_no_any_if_given(declared)
+      and @is_static(bound, none)
+      and @is_static(body, use) {
+    is_static_term(result)
+  }
 
   value = @term(bound, declared.map(wanted => value_use(name, wanted)))
   rest = @with_local(name, value.gives).term(body, use)

@@ -54,8 +54,14 @@ pub spec fn Type.height(self) -> Int {
   1 + max(parameter.height(), returned.height())
 }
 
-// Whether Any appears nowhere in this type.
+pub spec fn Type.has_no_any(self) -> Bool {
+  :function(parameter, returned) = self else return self is not :untyped
+  parameter.has_no_any() and returned.has_no_any()
+}
+
 pub fn Type.is_fully_typed(self) -> Bool {
+  claim result == @has_no_any()
+
   match self {
     :untyped => false
     :int | :bool | :text => true
@@ -101,4 +107,9 @@ pub fn Type.written(self) -> Text {
 pub proof fn agreement_is_mutual(a: Type, b: Type) {
   about agree(a, b)
   claim agree(a, b) == agree(b, a)
+}
+
+pub proof fn typed_types_agree_only_if_equal(a: Type, b: Type) {
+  about agree(a, b)
+  claim if a.has_no_any() and b.has_no_any() and agree(a, b) { a == b }
 }

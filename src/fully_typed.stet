@@ -1,0 +1,57 @@
+// What it means for code to be fully typed, and to have no checks.
+import ./syntax { Expression, Statement }
+import ./terms { Term }
+import ./types { Type }
+
+// A `print` has no head to give its type, so it counts once every definition of the script does.
+pub spec fn is_fully_typed(statement: Statement, script: [Statement]) -> Bool {
+  has_typed_head = if statement.purpose is :print {
+    every other in script { other.purpose is :print or other.declared.has_no_any() }
+  } else {
+    statement.declared.has_no_any()
+  }
+
+  has_typed_head and is_typed_code(statement.value, script)
+}
+
+// Whether each parameter has a type, no type that's written has an Any, and no name is one that
+// the script defines with an Any. A local `let` and a `fn(…) =>` needn't say what they give.
+pub spec fn is_typed_code(expression: Expression, script: [Statement]) -> Bool {
+  match expression.form {
+    :constant(_) => true
+    :name(name) => every other in script { not defines(other, name) or other.declared.has_no_any() }
+    :function(function) => function.takes.has_no_any()
+      and has_no_any_if_given(function.gives)
+      and is_typed_code(function.body, script)
+    :call(left, right) | :binary(_, left, right) =>
+      is_typed_code(left.value, script) and is_typed_code(right.value, script)
+    :unary(_, operand) => is_typed_code(operand.value, script)
+    :branch(condition, yes, no) => is_typed_code(condition.value, script)
+      and is_typed_code(yes.value, script)
+      and is_typed_code(no.value, script)
+    :bind(_, declared, bound, body) => has_no_any_if_given(declared)
+      and is_typed_code(bound.value, script)
+      and is_typed_code(body.value, script)
+    :used_as(inner, wanted) => wanted.has_no_any() and is_typed_code(inner.value, script)
+  }
+}
+
+pub spec fn defines(statement: Statement, name: Str) -> Bool {
+  statement.purpose.defined_name() == name
+}
+
+pub spec fn has_no_any_if_given(written: Type?) -> Bool {
+  if written is some(given) { given.has_no_any() } else { true }
+}
+
+pub spec fn has_no_checks(term: Term) -> Bool {
+  match term.action {
+    :checked(_, _) => false
+    :constant(_) | :local(_, _) | :global(_, _) => true
+    :function(_, inner) | :unary(_, inner) => has_no_checks(inner.value)
+    :call(left, right) | :binary(_, left, right) | :bind(_, left, right) =>
+      has_no_checks(left.value) and has_no_checks(right.value)
+    :branch(condition, yes, no) =>
+      has_no_checks(condition.value) and has_no_checks(yes.value) and has_no_checks(no.value)
+  }
+}
