@@ -3,9 +3,13 @@
 // The machine keeps its own stack, so a script can recurse as deep as memory allows. A check on a
 // result takes no room there. It's merged into the task's pending check, so a call in tail position
 // stays one, even across a boundary.
-import ./checks { Check }
+part machine_soundness
+
+import ./checks { Check, converts }
 import ./operators { Fault }
 import ./terms { Item, Term }
+import ./types { Type }
+import ./typing { is_well_typed, is_well_typed_program }
 import ./values { Closure, Scope, Value }
 
 // A term to work out, and the check that its value then has to pass.
@@ -17,42 +21,89 @@ data Frame { task: Task, first: Value? }
 // Either a task is about to begin, or a value is ready for the top frame.
 type State = begin(Task) | ready(Value)
 
+// The value in each slot, once it has been set.
+data Globals { held: List<Value?>, types: ProofOnly<List<Type>> }
+
+// The tasks that are waiting, and the type of the answer that the bottom one is working toward.
+data Stack { frames: List<Frame> = [], answer: ProofOnly<Type> }
+
 // Functions are defined first, so that they can call each other. The rest runs in order.
 pub fn run<E>(program: [Item], print: fn(Str) fails E) {
-  var globals = List<Value?>.filled(program.size, none)
+  proved require is_well_typed_program(program)
+
+  spec types = typing.slot_types(program)
+  var globals = Globals { held: List<Value?>.filled(program.size, none), types: proof_only(types) }
   for slot, item in program {
-    if item.purpose is :define_function(_) { globals[slot] = evaluate(item.term, globals) }
+    invariant globals.types == types and globals.is_sound()
+
+    if item.purpose is :define_function(_) { globals.held[slot] = evaluate(item.term, globals) }
   }
 
   for slot, item in program {
+    invariant globals.types == types and globals.is_sound()
+
     match item.purpose {
       :define_function(_) => {}
-      :define_value(_) => globals[slot] = evaluate(item.term, globals)
+      :define_value(_) => globals.held[slot] = evaluate(item.term, globals)
       :print => print(evaluate(item.term, globals).shown())
     }
   }
 }
 
-fn evaluate(term: Term, globals: [Value?]) -> Value {
-  var state = State.begin(Task { term: Frozen.of(term), scope: :empty }), frames = List<Frame>()
+fn evaluate(term: Term, globals: Globals) -> Value {
+  proved require globals.is_sound() and is_well_typed(term, [], globals.types)
+  claim if succeeds { result.has_type(term.gives, globals.types) }
+
+  // No operand is of the wrong kind, and no name is missing, since either would be a panic.
+  claim never panics except ["deep recursion"]
+
+  var state = State.begin(Task { term: Frozen.of(term), scope: :empty })
+  var stack = Stack { answer: proof_only(term.gives) }
   loop {
-    state = match take state {
-      :begin(task) => begin(task, edit frames, globals)
-      :ready(value) => resume(frames.pop() else return value, value, edit frames)
+    invariant state.is_sound(stack, globals) and stack.answer == term.gives
+
+    if stack.frames.is_empty() and state is :ready(value) { return value }
+    state = step(state, edit stack, globals)
+  }
+}
+
+fn step(take state: State, edit stack: Stack, globals: Globals) -> State {
+  proved require globals.is_sound() and state.is_sound(stack, globals)
+  proved require state is :begin(_) or not stack.frames.is_empty()
+  claim if succeeds {
+    result.is_sound(stack, globals) and stack.answer == old stack.answer
+  }
+
+  match take state {
+    :begin(task) => begin(task, edit stack, globals)
+    :ready(value) => {
+      frame = stack.frames.pop() else panic("the answer is taken before this")
+      resume(frame, value, edit stack, globals)
     }
   }
 }
 
-fn begin(take task: Task, edit frames: List<Frame>, globals: [Value?]) -> State {
+fn begin(take task: Task, edit stack: Stack, globals: Globals) -> State {
+  proved require globals.is_sound() and State.begin(task).is_sound(stack, globals)
+  claim if succeeds {
+    result.is_sound(stack, globals) and stack.answer == old stack.answer
+  }
+
   match task.term.action {
     :constant(constant) => finish(:constant(constant), task.pending)
     :local(_, distance) => finish(task.scope.local(distance), task.pending)
     :global(_, slot) => {
-      value = globals[slot] else fail Fault { problem: :not_set_yet, span: task.term.span }
+      value = globals.held[slot] else fail Fault { problem: :not_set_yet, span: task.term.span }
       finish(value, task.pending)
     }
     :function(_, body) => {
-      closure = Closure { body, scope: task.scope, passed: Check {} }
+      closure = Closure {
+        body,
+        scope: task.scope,
+        passed: Check {},
+        declared: proof_only(task.term.gives),
+      }
+
       finish(:function(Frozen.of(closure)), task.pending)
     }
     :checked(inner, check) =>
@@ -61,17 +112,24 @@ fn begin(take task: Task, edit frames: List<Frame>, globals: [Value?]) -> State 
       | :unary(_, part)
       | :binary(_, part, _)
       | :branch(part, _, _)
-      | :bind(_, part, _) => wait_for(part, Frame { task, first: none }, edit frames)
+      | :bind(_, part, _) => wait_for(part, Frame { task, first: none }, edit stack)
   }
 }
 
 // Goes on with a task, now that the part that it was waiting for has this value.
-fn resume(take frame: Frame, take value: Value, edit frames: List<Frame>) -> State {
+fn resume(take frame: Frame, take value: Value, edit stack: Stack, globals: Globals) -> State {
+  proved require frame.is_sound(globals.types) and value.has_type(frame.wants(), globals.types)
+  proved require globals.is_sound() and State.begin(frame.task).is_sound(stack, globals)
+  claim if succeeds {
+    result.is_sound(stack, globals) and stack.answer == old stack.answer
+  }
+
   Frame { task, first } = take frame
   match task.term.action {
-    :call(_, argument) => {
-      callee = first else return wait_for(argument, Frame { task, first: value }, edit frames)
-      call(callee.closure(), value, task.pending)
+    :call(function, argument) => {
+      callee = first else return wait_for(argument, Frame { task, first: value }, edit stack)
+      spec wanted = stack.wants_at(stack.frames.size)
+      call(callee, value, task.pending, globals, proof_only(function.gives), proof_only(wanted))
     }
     :unary(operator, _) => finish(operators.unary(operator, value, task.term.span), task.pending)
     :binary(operator, _, right) => {
@@ -80,18 +138,37 @@ fn resume(take frame: Frame, take value: Value, edit frames: List<Frame>) -> Sta
       }
 
       if operators.settles(operator, value) { return finish(value, task.pending) }
-      wait_for(right, Frame { task, first: value }, edit frames)
+      wait_for(right, Frame { task, first: value }, edit stack)
     }
     :branch(_, yes, no) => :begin(Task { ..task, term: if value.bool() { yes } else { no } })
-    :bind(_, _, body) =>
-      :begin(Task { term: body, scope: task.scope.with_local(value), pending: task.pending })
+    :bind(_, bound, body) => {
+      scope = task.scope.with_local(value, proof_only(bound.gives))
+      :begin(Task { term: body, scope, pending: task.pending })
+    }
     :constant(_) | :local(_, _) | :global(_, _) | :function(_, _) | :checked(_, _) =>
       panic("these never wait for a part")
   }
 }
 
-fn call(closure: Closure, take argument: Value, pending: Check) -> State {
-  scope = closure.scope.with_local(argument.checked(closure.passed.argument()))
+// `used_as` is the callee's type at this call, and `wanted` is the type after the pending check.
+fn call(
+  callee: Value,
+  take argument: Value,
+  pending: Check,
+  globals: Globals,
+  used_as: ProofOnly<Type>,
+  wanted: ProofOnly<Type>,
+) -> State {
+  proved require globals.is_sound()
+  proved require used_as is :function(_, _) and callee.has_type(used_as, globals.types)
+  proved require argument.has_type(used_as.parameter(), globals.types)
+  proved require converts(pending, used_as.returned(), wanted)
+  claim if succeeds { result is :begin(task) and task.gives(wanted, globals.types) }
+
+  closure = callee.closure()
+  given = argument.checked(closure.passed.argument())
+  prove given.has_type(closure.declared.parameter(), globals.types)
+  scope = closure.scope.with_local(given, proof_only(closure.declared.parameter()))
   :begin(Task {
     term: closure.body,
     scope,
@@ -99,9 +176,9 @@ fn call(closure: Closure, take argument: Value, pending: Check) -> State {
   })
 }
 
-fn wait_for(take part: Frozen<Term>, take frame: Frame, edit frames: List<Frame>) -> State {
+fn wait_for(take part: Frozen<Term>, take frame: Frame, edit stack: Stack) -> State {
   task = Task { term: part, scope: copy frame.task.scope }
-  frames.push(frame)
+  stack.frames.push(frame)
   :begin(task)
 }
 

@@ -12,6 +12,7 @@ import ./printer
 import ./report
 import ./source { Script }
 import ./terms { Item }
+import ./typing { is_well_typed_program }
 import ./values { Blame }
 
 // Prints a partly typed script with its checks written out, and runs it.
@@ -57,6 +58,8 @@ fn read_script(file: cli.File?) -> Script {
 }
 
 fn print_and_run(program: [Item], boundaries: Boundaries, script: Script, options: Options) {
+  proved require is_well_typed_program(program)
+
   if not options.quiet {
     io.write_stdout("-- explicit program\n{printer.explicit_program(program, boundaries)}")
     io.write_stdout("\n-- checked boundaries\n{boundaries.listing(script.text)}")

@@ -1,6 +1,8 @@
 // What the operators do.
 import ./source { Span }
 import ./syntax { Binary, Unary }
+import ./terms { binary_signature, unary_signature }
+import ./types { Type }
 import ./values { Value }
 
 // What can stop a script, apart from a check.
@@ -13,7 +15,14 @@ pub table Problem   | message: Str {
 
 pub data Fault { problem: Problem, span: Span }
 
+// Whether an operand is of the type that its operator needs, if it needs one.
+spec fn is_fit(operand: Value, takes: Type?) -> Bool {
+  if takes is some(wanted) { wanted.admits(operand.kind()) } else { true }
+}
+
 pub fn unary(operator: Unary, operand: Value, span: Span) -> Value {
+  proved require is_fit(operand, unary_signature(operator).takes)
+
   match operator {
     :negate => int(0.checked_sub(operand.int()), span)
     :invert => bool(not operand.bool())
@@ -23,10 +32,15 @@ pub fn unary(operator: Unary, operand: Value, span: Span) -> Value {
 
 // Whether the left operand is the answer already, so that the right one is skipped.
 pub fn settles(operator: Binary, left: Value) -> Bool {
+  proved require is_fit(left, binary_signature(operator).takes)
+
   (operator is :either and left.bool()) or (operator is :both and not left.bool())
 }
 
 pub fn binary(operator: Binary, left: Value, right: Value, span: Span) -> Value {
+  proved require is_fit(left, binary_signature(operator).takes)
+  proved require is_fit(right, binary_signature(operator).takes)
+
   match operator {
     :either => bool(left.bool() or right.bool())
     :both => bool(left.bool() and right.bool())

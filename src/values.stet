@@ -1,22 +1,46 @@
 // Values at run time, and what a check does to one.
-import ./checks { Check, Promise }
+import ./checks { Check, Promise, converts }
 import ./lexer
 import ./syntax { Constant }
 import ./terms { Term }
-import ./types { Kind }
+import ./types { Kind, Type }
+import ./typing { is_well_typed }
 
 pub type Value = constant(Constant) | function(Frozen<Closure>)
 
 // A function has no chain of wrappers. It has `passed`, which is every check that it has been
 // through, merged into one.
-pub data Closure { body: Frozen<Term>, scope: Scope, passed: Check }
+pub data Closure { body: Frozen<Term>, scope: Scope, passed: Check, declared: ProofOnly<Type> }
 
 // The values of the local names, innermost first.
 pub type Scope = empty | bound(Frozen<Binding>)
-pub data Binding { held: Value, outer: Scope }
+pub data Binding { held: Value, declared: ProofOnly<Type>, outer: Scope }
 
 // A promise, and the value that broke it.
 pub data Blame { promise: Frozen<Promise>, value: Value }
+
+// Whether the value can be trusted as this type, in a program whose globals have these types.
+pub spec fn Value.has_type(self, wanted: Type, globals: [Type]) -> Bool {
+  :function(closure) = self else return wanted.admits(@kind())
+  own = closure.declared
+  own is :function(_, _)
+    and closure.passed.gate.broken_by(:function) is none
+    and converts(closure.passed, own, wanted)
+    and closure.body.gives == own.returned()
+    and is_well_typed(closure.body.value, [own.parameter()] + closure.scope.types(), globals)
+    and closure.scope.is_sound(globals)
+}
+
+pub spec fn Scope.types(self) -> [Type] {
+  :bound(binding) = self else return []
+  [binding.declared] + binding.outer.types()
+}
+
+// Whether each local has the type that it was declared with.
+pub spec fn Scope.is_sound(self, globals: [Type]) -> Bool {
+  :bound(binding) = self else return true
+  binding.held.has_type(binding.declared, globals) and binding.outer.is_sound(globals)
+}
 
 pub fn Value.kind(self) -> Kind {
   match self {
@@ -28,6 +52,32 @@ pub fn Value.kind(self) -> Kind {
 }
 
 pub fn Value.checked(take self, check: Check) -> Value {
+  claim fails == (check.gate.broken_by((old self).kind()) is not none)
+  claim every from: Type {
+    every to: Type {
+      every globals: List<Type> {
+        if succeeds and (old self).has_type(from, globals) and converts(check, from, to) {
+          result.has_type(to, globals)
+        }
+      }
+    }
+  } by {
+    if old self is :function(closure) {
+      checks.free_conversions_chain(
+        closure.passed.argument(),
+        to.parameter(),
+        from.parameter(),
+        closure.declared.parameter(),
+      )
+      checks.free_conversions_chain(
+        closure.passed.returned(),
+        closure.declared.returned(),
+        from.returned(),
+        to.returned(),
+      )
+    }
+  }
+
   if check.gate.broken_by(@kind()) is some(promise) { fail Blame { promise, value: self } }
   if check.wrapper is not none and self is :function(closure) {
     return :function(Frozen.of(Closure {
@@ -39,24 +89,32 @@ pub fn Value.checked(take self, check: Check) -> Value {
   self
 }
 
-// Every operation gets at its operands through these four.
+// Every operation gets at its operands through these four, and each caller proves the kind.
 
 pub fn Value.int(self) -> Int {
+  proved require self is :constant(:int(_))
+
   :constant(:int(number)) = self else panic("a check lets only an Int get here")
   number
 }
 
 pub fn Value.bool(self) -> Bool {
+  proved require self is :constant(:bool(_))
+
   :constant(:bool(truth)) = self else panic("a check lets only a Bool get here")
   truth
 }
 
 pub fn Value.text(self) -> Str {
+  proved require self is :constant(:text(_))
+
   :constant(:text(text)) = self else panic("a check lets only a Text get here")
   text.value
 }
 
 pub fn Value.closure(self) -> read Closure {
+  proved require self is :function(_)
+
   :function(closure) = self else panic("a check lets only a function get here")
   closure.value
 }
@@ -80,11 +138,16 @@ pub fn Value.described(self) -> Text {
   }
 }
 
-pub fn Scope.with_local(self, take value: Value) -> Scope {
-  :bound(Frozen.of(Binding { held: value, outer: self }))
+pub fn Scope.with_local(self, take value: Value, declared: ProofOnly<Type>) -> Scope {
+  :bound(Frozen.of(Binding { held: value, declared, outer: self }))
 }
 
 pub fn Scope.local(self, distance: Size) -> Value {
+  proved require distance < @types().size
+  claim every globals: List<Type> {
+    if @is_sound(globals) { result.has_type(@types()[distance], globals) }
+  }
+
   :bound(binding) = self else panic("the compiler resolved this name")
   if distance == 0 { binding.held } else { binding.outer.local(distance - 1) }
 }

@@ -1,0 +1,57 @@
+// What stays true as the machine runs: every value has the type that the code expects of it.
+part of machine
+
+spec fn Globals.is_sound(self) -> Bool {
+  @held.size == @types.size and every slot, held in @held {
+    if held is some(value) { value.has_type(@types[slot], @types) }
+  }
+}
+
+// Whether the task, after its pending check, gives a value of this type.
+spec fn Task.gives(self, wanted: Type, globals: [Type]) -> Bool {
+  @scope.is_sound(globals)
+    and is_well_typed(@term.value, @scope.types(), globals)
+    and converts(@pending, @term.gives, wanted)
+}
+
+// The type of the part that the frame is waiting for.
+spec fn Frame.wants(self) -> Type {
+  match @task.term.action {
+    :call(left, right) | :binary(_, left, right) => if @first is none {
+      left.gives
+    } else {
+      right.gives
+    }
+    :unary(_, part) | :branch(part, _, _) | :bind(_, part, _) => part.gives
+    :constant(_) | :local(_, _) | :global(_, _) | :function(_, _) | :checked(_, _) => :untyped
+  }
+}
+
+spec fn Frame.is_sound(self, globals: [Type]) -> Bool {
+  match @task.term.action {
+    :call(left, _) | :binary(_, left, _) => if @first is some(value) {
+      value.has_type(left.gives, globals)
+    } else {
+      true
+    }
+    :unary(_, _) | :branch(_, _, _) | :bind(_, _, _) => true
+    :constant(_) | :local(_, _) | :global(_, _) | :function(_, _) | :checked(_, _) => false
+  }
+}
+
+// The type of the value that's awaited at this height of the stack.
+spec fn Stack.wants_at(self, height: Int) -> Type {
+  if 0 < height <= @frames.size { @frames[height - 1].wants() } else { @answer }
+}
+
+spec fn State.is_sound(self, stack: Stack, globals: Globals) -> Bool {
+  frames_are_sound = every height, frame in stack.frames {
+    frame.is_sound(globals.types) and frame.task.gives(stack.wants_at(height), globals.types)
+  }
+
+  wanted = stack.wants_at(stack.frames.size)
+  frames_are_sound and match self {
+    :begin(task) => task.gives(wanted, globals.types)
+    :ready(value) => value.has_type(wanted, globals.types)
+  }
+}
