@@ -3,7 +3,7 @@
 // The machine keeps its own stack, so a script can recurse as deep as memory allows. A check on a
 // result takes no room there. It's merged into the task's pending check, so a call in tail position
 // stays one, even across a boundary.
-part machine_soundness
+part machine_soundness, wrapper_limit
 
 import ./checks { Check, converts }
 import ./operators { Fault }
@@ -35,12 +35,18 @@ pub fn run<E>(program: [Item], print: fn(Str) fails E) {
   var globals = Globals { held: List<Value?>.filled(program.size, none), types: proof_only(types) }
   for slot, item in program {
     invariant globals.types == types and globals.is_sound()
+    invariant every limit: Size {
+      if is_program_within(program, limit) { globals.is_within(limit) }
+    }
 
     if item.purpose is :define_function(_) { globals.held[slot] = evaluate(item.term, globals) }
   }
 
   for slot, item in program {
     invariant globals.types == types and globals.is_sound()
+    invariant every limit: Size {
+      if is_program_within(program, limit) { globals.is_within(limit) }
+    }
 
     match item.purpose {
       :define_function(_) => {}
@@ -53,6 +59,9 @@ pub fn run<E>(program: [Item], print: fn(Str) fails E) {
 fn evaluate(term: Term, globals: Globals) -> Value {
   proved require globals.is_sound() and is_well_typed(term, [], globals.types)
   claim if succeeds { result.has_type(term.gives, globals.types) }
+  claim every limit: Size {
+    if succeeds and term.is_within(limit) and globals.is_within(limit) { result.is_within(limit) }
+  }
 
   // No operand is of the wrong kind, and no name is missing, since either would be a panic.
   claim never panics except ["deep recursion"]
@@ -61,6 +70,11 @@ fn evaluate(term: Term, globals: Globals) -> Value {
   var stack = Stack { answer: proof_only(term.gives) }
   loop {
     invariant state.is_sound(stack, globals) and stack.answer == term.gives
+
+    // However long it runs, no wrapper gets deeper than the deepest check in the program.
+    invariant every limit: Size {
+      if term.is_within(limit) and globals.is_within(limit) { state.is_within(stack, limit) }
+    }
 
     if stack.frames.is_empty() and state is :ready(value) { return value }
     state = step(state, edit stack, globals)
@@ -72,6 +86,12 @@ fn step(take state: State, edit stack: Stack, globals: Globals) -> State {
   proved require state is :begin(_) or not stack.frames.is_empty()
   claim if succeeds {
     result.is_sound(stack, globals) and stack.answer == old stack.answer
+  }
+
+  claim every limit: Size {
+    if succeeds and globals.is_within(limit) and (old state).is_within(old stack, limit) {
+      result.is_within(stack, limit)
+    }
   }
 
   match take state {
@@ -87,6 +107,12 @@ fn begin(take task: Task, edit stack: Stack, globals: Globals) -> State {
   proved require globals.is_sound() and State.begin(task).is_sound(stack, globals)
   claim if succeeds {
     result.is_sound(stack, globals) and stack.answer == old stack.answer
+  }
+
+  claim every limit: Size {
+    if succeeds and globals.is_within(limit) and State.begin(old task).is_within(old stack, limit) {
+      result.is_within(stack, limit)
+    }
   }
 
   match task.term.action {
@@ -122,6 +148,14 @@ fn resume(take frame: Frame, take value: Value, edit stack: Stack, globals: Glob
   proved require globals.is_sound() and State.begin(frame.task).is_sound(stack, globals)
   claim if succeeds {
     result.is_sound(stack, globals) and stack.answer == old stack.answer
+  }
+
+  claim every limit: Size {
+    if succeeds
+        and (old frame).is_within(limit)
+        and State.ready(old value).is_within(old stack, limit) {
+      result.is_within(stack, limit)
+    }
   }
 
   Frame { task, first } = take frame
@@ -164,6 +198,14 @@ fn call(
   proved require argument.has_type(used_as.parameter(), globals.types)
   proved require converts(pending, used_as.returned(), wanted)
   claim if succeeds { result is :begin(task) and task.gives(wanted, globals.types) }
+  claim every limit: Size {
+    if succeeds
+        and callee.is_within(limit)
+        and (old argument).is_within(limit)
+        and checks.depth(pending) <= limit {
+      result is :begin(task) and task.is_within(limit)
+    }
+  }
 
   closure = callee.closure()
   given = argument.checked(closure.passed.argument())

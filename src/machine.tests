@@ -72,3 +72,57 @@ test "recursion can go deeper than the native stack" {
   script = "fn sum(n) = if n == 0 then 0 else n + sum(n - 1)  print sum(100000)"
   expect outcome(script) == ["5000050000"]
 }
+
+// The size of a check, in promises and wrappers.
+fn size_of(check: Check) -> Int {
+  wrapper = check.wrapper else return check.gate.promises().size
+  check.gate.promises().size + 1 + size_of(wrapper.argument) + size_of(wrapper.result)
+}
+
+data Peak { frames: Int = 0, check_size: Int = 0 }
+
+// The most room that the script's last line needs at any step. The others define functions.
+fn peak_of(script: Str) -> Peak {
+  program = compiler.compile(parser.parse(script))
+  var globals = Globals { held: [], types: proof_only([]) }, peak = Peak {}
+  for item in program[..program.size - 1] { globals.held.push(evaluate(item.term, globals)) }
+
+  var stack = Stack { answer: proof_only(:untyped) }
+  var state = State.begin(Task { term: Frozen.of(program[program.size - 1].term), scope: :empty })
+  while state is :begin(_) or not stack.frames.is_empty() {
+    state = step(state, edit stack, globals)
+    size = match state {
+      :begin(task) => size_of(task.pending)
+      :ready(:function(closure)) => size_of(closure.passed)
+      :ready(:constant(_)) => 0
+    }
+
+    peak = Peak {
+      frames: max(peak.frames, stack.frames.size),
+      check_size: max(peak.check_size, size),
+    }
+  }
+
+  peak
+}
+
+test "a function that's passed back and forth needs no more room each time" {
+  script = """
+    fn typed(rule: fn(fn(Int) -> Int) -> Int, n: Int) -> Int =
+      if n == 0 then rule(fn(price: Int) => price) else untyped(rule, n - 1)
+    fn untyped(rule, n) = typed(rule, n)
+    print typed(fn(f) => f(40), TIMES)
+    """
+  few = peak_of(script.replace("TIMES", "3"))
+  expect few.check_size > 0 and peak_of(script.replace("TIMES", "3000")) == few
+}
+
+test "a tail call stays one across a boundary" {
+  script = """
+    fn is_even(n) = if n == 0 then true else is_odd(n - 1)
+    fn is_odd(n: Int) -> Bool = if n == 0 then false else is_even(n - 1)
+    print is_even(TIMES)
+    """
+  few = peak_of(script.replace("TIMES", "4"))
+  expect few.check_size == 1 and peak_of(script.replace("TIMES", "4000")) == few
+}

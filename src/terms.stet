@@ -56,3 +56,16 @@ pub fn Term.parts(self) -> List<Frozen<Term>> {
     :branch(condition, yes, no) => [condition, yes, no]
   }
 }
+
+// Whether no check in the term nests deeper than the limit.
+pub spec fn Term.is_within(self, limit: Int) -> Bool {
+  match @action {
+    :constant(_) | :local(_, _) | :global(_, _) => true
+    :checked(inner, check) => checks.depth(check) <= limit and inner.is_within(limit)
+    :function(_, inner) | :unary(_, inner) => inner.is_within(limit)
+    :call(left, right) | :binary(_, left, right) | :bind(_, left, right) =>
+      left.is_within(limit) and right.is_within(limit)
+    :branch(condition, yes, no) =>
+      condition.is_within(limit) and yes.is_within(limit) and no.is_within(limit)
+  }
+}

@@ -42,6 +42,19 @@ pub spec fn Scope.is_sound(self, globals: [Type]) -> Bool {
   binding.held.has_type(binding.declared, globals) and binding.outer.is_sound(globals)
 }
 
+// Whether no check that the value holds, or can reach, nests deeper than the limit.
+pub spec fn Value.is_within(self, limit: Int) -> Bool {
+  :function(closure) = self else return true
+  checks.depth(closure.passed) <= limit
+    and closure.body.is_within(limit)
+    and closure.scope.is_within(limit)
+}
+
+pub spec fn Scope.is_within(self, limit: Int) -> Bool {
+  :bound(binding) = self else return true
+  binding.held.is_within(limit) and binding.outer.is_within(limit)
+}
+
 pub fn Value.kind(self) -> Kind {
   match self {
     :constant(:int(_)) => :int
@@ -75,6 +88,12 @@ pub fn Value.checked(take self, check: Check) -> Value {
         from.returned(),
         to.returned(),
       )
+    }
+  }
+
+  claim every limit: Int {
+    if succeeds and (old self).is_within(limit) and checks.depth(check) <= limit {
+      result.is_within(limit)
     }
   }
 
@@ -146,6 +165,10 @@ pub fn Scope.local(self, distance: Size) -> Value {
   proved require distance < @types().size
   claim every globals: List<Type> {
     if @is_sound(globals) { result.has_type(@types()[distance], globals) }
+  }
+
+  claim every limit: Int {
+    if @is_within(limit) { result.is_within(limit) }
   }
 
   :bound(binding) = self else panic("the compiler resolved this name")
