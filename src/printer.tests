@@ -1,5 +1,6 @@
 import ./compiler
 import ./parser
+import ./source
 
 fn printed(script: Str) -> Text {
   program = compiler.compile(parser.parse(script))
@@ -60,4 +61,22 @@ test "the boundaries that are checked are listed in the script's order" {
     #3 at 2:16, an operand of `++`: Any is used as Text
 
     """
+}
+
+test "a damaged script is printed or rejected, and nothing else" (position: u16, byte: u8?) {
+  var bytes = copy """
+    // A sale.
+    fn cut(rule: fn(Int) -> Int, price) -> Int = let low = rule(price) in if low < 1 then 1 else low
+    let tag = "é\\n" ++ show(not true or -2 * 3 % 4 == 5)
+    print cut(fn(p) => p / 2, tag as Any)
+    """.bytes
+  index = Int(position) % bytes.size
+  if byte is some(new) { bytes[index] = new } else { bytes.truncate(index) }
+
+  script = source.Script { name: "a", text: bytes.utf8_lossy() }
+  shown = printed(script.text) catch rejection {
+    script.point_at(rejection.span, rejection.message)
+  }
+
+  expect not shown.is_empty() or parser.parse(script.text).is_empty()
 }

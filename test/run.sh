@@ -22,6 +22,13 @@ printf 'let x = 1\nprint x + 1\n' > script
 expect_exit 0 "$PROGRAM" script
 expect_text out 'print check<Int#1>(x) + 1'
 
+printf 'let x = "1"\nprint x + 1\n' > script
+expect_exit 1 "$PROGRAM" script
+expect_text err 'script:2:7: check #1 failed'
+
+printf 'print 1 / 0' > script
+expect_exit 4 "$PROGRAM" script
+
 printf 'print 1 +' > script
 expect_exit 3 "$PROGRAM" script
 expect_text err 'script:1:10: expected an expression'
