@@ -1,9 +1,9 @@
 // Works out a script's types, and inserts a check wherever a value is used as another type.
-import ./checks { Boundary }
+import ./checks { Boundary, Check }
 import ./fully_typed { has_no_any_if_given, has_no_checks, is_fully_typed }
 import ./source { Rejection, Span }
 import ./syntax { Binary, Expression, Function, Statement, max_nesting }
-import ./terms { Item, Term }
+import ./terms { Action, Item, Term }
 import ./types { Type, are_consistent, function_type }
 import ./typing { is_well_typed, is_well_typed_program }
 
@@ -139,11 +139,11 @@ fn Context.term(self, expression: Expression, use: Use?) -> Term {
     :bind(name, declared, bound, body) => @bind(name, declared, bound.value, body.value, use, span)
   }
 
-  if use is some(given) { convert(term, given, span) } else { term }
+  if use is some(given) { @convert(term, given, span) } else { term }
 }
 
-// Makes a term fit its use. If it ends in a check already, the two become one.
-fn convert(take term: Term, use: Use, span: Span) -> Term {
+// Makes a term fit its use.
+fn Context.convert(self, take term: Term, use: Use, span: Span) -> Term {
   (from, to) = (term.gives, use.wanted)
   if from == to { return term }
   if not are_consistent(from, to) {
@@ -152,12 +152,30 @@ fn convert(take term: Term, use: Use, span: Span) -> Term {
   }
 
   check = checks.at_boundary(Frozen.of(Boundary { span, role: use.role, from, to }))
-  if term.action is :checked(inner, earlier) {
-    merged = checks.trim(checks.merge(earlier, check), inner.gives, to)
-    return Term { action: :checked(inner, merged), gives: to, span }
+  @followed_by(term, check, to)
+}
+
+// Puts a check on each part that can give the term's value, so that it meets any that's there
+// already. The two then become one.
+fn Context.followed_by(self, term: Term, check: Check, to: Type) -> Term {
+  claim result.gives == to
+  claim if @allows(term, none) and checks.converts(check, term.gives, to) { @allows(result, none) }
+
+  action: Action = match term.action {
+    :branch(condition, yes, no) => {
+      (first, second) = (@followed_by(yes.value, check, to), @followed_by(no.value, check, to))
+      :branch(condition, Frozen.of(first), Frozen.of(second))
+    }
+    :bind(name, bound, body) => {
+      rest = @with_local(name, bound.gives).followed_by(body.value, check, to)
+      :bind(name, bound, Frozen.of(rest))
+    }
+    :checked(inner, earlier) =>
+      :checked(inner, checks.trim(checks.merge(earlier, check), inner.gives, to))
+    else => :checked(Frozen.of(term), check)
   }
 
-  Term { action: :checked(Frozen.of(term), check), gives: to, span }
+  Term { action, gives: to, span: term.span }
 }
 
 fn Context.variable(self, name: Str, span: Span) -> Term {
@@ -212,7 +230,7 @@ fn Context.call(self, callee: Expression, argument: Expression, span: Span) -> T
   var called = @term(callee, none)
   if called.gives is :untyped {
     use = Use { wanted: function_type(:untyped, :untyped), role: "a function that's called" }
-    called = convert(called, use, callee.span)
+    called = @convert(called, use, callee.span)
   }
 
   if called.gives is not :function(_, _) {
@@ -293,8 +311,8 @@ fn Context.branch(
     }
 
     mixed = Use { wanted: :untyped, role: "a branch of `if`" }
-    first = convert(first, mixed, yes.span)
-    second = convert(second, mixed, no.span)
+    first = @convert(first, mixed, yes.span)
+    second = @convert(second, mixed, no.span)
   }
 
   gives = first.gives

@@ -53,6 +53,12 @@ test "a check that can't fail is dropped" {
   expect checks_for("fn f(x: Int) -> Int = x  let g: fn(Int) -> Int = f as Any").is_empty()
 }
 
+test "checks meet through an if or a let" {
+  expect checks_for("print (if true then 1 else let a = 2 in a) as Any as Int").is_empty()
+  expect checks_for("fn f(x) -> Text = (let a = 1 in x as Int) as Any")
+    == ["the value before `as` and the result of f"]
+}
+
 test "an inner name hides an outer one" {
   expect checks_for("let x = 1  fn f(x: Int) -> Int = x").is_empty()
   expect checks_for("fn f(x: Int) -> Int = let x: Any = x in x") == ["the result of f"]
