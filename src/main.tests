@@ -106,3 +106,15 @@ test "a script that can't be read" with scenarios {
       == CommandResult { exit_code: 2, stderr: "checks: \"binary\": it isn't UTF-8 text\n" }
   })
 }
+
+const stall: [u8] = embed "../examples/stall.flea"
+
+test "the example in README.md" with scenarios {
+  with_tool(() => {
+    write_file("stall.flea", stall)
+    run = run_command("stall.flea")
+    expect run.exit_code == 1 and run.stdout.ends_with("-- output\n20\n20\n")
+    expect run.stdout.contains(`print on_sale(check<fn(Int#4) -> _>(halve), "radio")`)
+    expect run.stderr.starts_with("stall.flea:10:15: check #4 failed: argument 1 of this function")
+  })
+}
