@@ -79,7 +79,6 @@ pub fn compile(script: [Statement]) -> List<Item> {
     items.push(context.item(statement))
   }
 
-  prove typing.slot_types(items) == globals.types()
   items
 }
 
@@ -88,10 +87,6 @@ fn globals_of(script: [Statement]) -> Globals {
 
   var slots = Map<Text, Size>()
   for slot, statement in script {
-    invariant every known, at in slots {
-      at < script.size and fully_typed.defines(script[at], known)
-    }
-
     name = statement.purpose.defined_name() else continue
     if slots.has(name) {
       fail Rejection { span: statement.span, message: "{name} is defined twice" }

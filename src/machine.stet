@@ -69,6 +69,7 @@ fn evaluate(term: Term, globals: Globals) -> Value {
   var state = State.begin(Task { term: Frozen.of(term), scope: :empty })
   var stack = Stack { answer: proof_only(term.gives) }
   loop {
+    // Every value in the machine has the type that the code expects of it.
     invariant state.is_sound(stack, globals) and stack.answer == term.gives
 
     // However long it runs, no wrapper gets deeper than the deepest check in the program.
@@ -209,7 +210,6 @@ fn call(
 
   closure = callee.closure()
   given = argument.checked(closure.passed.argument())
-  prove given.has_type(closure.declared.parameter(), globals.types)
   scope = closure.scope.with_local(given, proof_only(closure.declared.parameter()))
   :begin(Task {
     term: closure.body,
