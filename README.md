@@ -55,7 +55,7 @@ local `let` and a `fn(…) =>` get theirs from their value. NOTES.md has the fin
   call. It names that boundary and that argument or result, and blames a side that had `Any` there.
 - **Two merged checks stop the same values and blame the same promise** as they would one after the
   other. Dropping the parts that can't fail changes nothing for any value that the types allow, and
-  each test that's left can stop some such value.
+  wherever a value is still tested, some such value would fail.
 - **Wrappers don't pile up.** A function has one merged check, and however long a script runs, no
   check gets deeper than the deepest one in its explicit program.
 
@@ -63,6 +63,8 @@ local `let` and a `fn(…) =>` get theirs from their value. NOTES.md has the fin
 - That a whole run prints and blames the same as if nothing were merged or dropped. The proofs about
   blame cover one check or one merge, and not how the compiler and the machine use them. So 3,000
   random scripts are compared with a plain model that stacks every check.
+- Which promise a single value breaks (`Gate.broken_by`), since the proofs take that as their meaning
+  of a check.
 - That correct scripts are accepted, and print the same with any of their types taken out.
 - That a tail call across a boundary takes no room on the stack.
 - Reading a script, what the operators work out, the printed program and the wording of messages.
