@@ -3,6 +3,7 @@
 // one more wrapper at every boundary. It shares only the parser with the real code.
 import ./compiler
 import ./machine
+import ./operators { Fault }
 import ./parser
 import ./random_scripts { random_script }
 import ./source { Span }
@@ -23,6 +24,9 @@ data Named { name: Text, declared: Type, held: Plain? }
 data Site { span: Span, path: Text }
 
 data Broken { site: Site, shown: Text }
+
+// What stopped a run, if it wasn't a check.
+data Stopped { problem: Text, span: Span }
 
 type Model { globals: List<Named> }
 
@@ -113,8 +117,13 @@ fn Model.run(self, expression: Expression, locals: [Named], wanted: Type?) -> Pl
       @call(function, @run(argument.value, locals, takes))
     }
     :unary(:show, operand) => :text(shown(@run(operand.value, locals, none)))
-    :binary(operator, left, right) => @operate(operator, left.value, right.value, locals)
-    :unary(_, _) => panic("random scripts have no other unary operator")
+    :unary(:negate, operand) => {
+      :int(number) = @run(operand.value, locals, :int) else panic("not an Int")
+      fitted(-i128(number), expression.span)
+    }
+    :unary(:invert, operand) => :bool(@run(operand.value, locals, :bool) is :bool(false))
+    :binary(operator, left, right) =>
+      @operate(operator, left.value, right.value, locals, expression.span)
   }
 
   if wanted is some(to) {
@@ -130,8 +139,10 @@ fn Model.operate(
   left: Expression,
   right: Expression,
   locals: [Named],
+  span: Span,
 ) -> Plain {
-  takes: Type = match operator {
+  takes: Type? = match operator {
+    :equal | :unequal => none
     :either | :both => :bool
     :join => :text
     else => :int
@@ -143,13 +154,33 @@ fn Model.operate(
   match (operator, first, @run(right, locals, takes)) {
     (:either | :both, :bool(_), :bool(b)) => :bool(b)
     (:join, :text(a), :text(b)) => :text(a + b)
-    (:add, :int(a), :int(b)) => :int(a + b)
-    (:subtract, :int(a), :int(b)) => :int(a - b)
-    (:multiply, :int(a), :int(b)) => :int(a * b)
+    (:add, :int(a), :int(b)) => fitted(i128(a) + b, span)
+    (:subtract, :int(a), :int(b)) => fitted(i128(a) - b, span)
+    (:multiply, :int(a), :int(b)) => fitted(i128(a) * b, span)
+    (:divide | :remainder, :int(_), :int(0)) => fail Stopped { problem: "division_by_zero", span }
+    (:divide, :int(a), :int(b)) => fitted(i128(a) / b, span)
+    (:remainder, :int(a), :int(b)) => fitted(i128(a) - i128(a) / b * b, span)
     (:less, :int(a), :int(b)) => :bool(a < b)
+    (:less_or_equal, :int(a), :int(b)) => :bool(a <= b)
+    (:greater, :int(a), :int(b)) => :bool(a > b)
     (:greater_or_equal, :int(a), :int(b)) => :bool(a >= b)
-    (:equal, :int(a), :int(b)) => :bool(a == b)
-    else => panic("an operand has the wrong type, or random scripts have a new operator")
+    (:equal, a, b) => :bool(is_same(a, b, span))
+    (:unequal, a, b) => :bool(not is_same(a, b, span))
+    else => panic("an operand has the wrong type")
+  }
+}
+
+fn fitted(exact: i128, span: Span) -> Plain {
+  :int(Int.of(exact) else fail Stopped { problem: "overflow", span })
+}
+
+fn is_same(left: Plain, right: Plain, span: Span) -> Bool {
+  match (left, right) {
+    (:int(a), :int(b)) => a == b
+    (:bool(a), :bool(b)) => a == b
+    (:text(a), :text(b)) => a == b
+    (:int(_) | :bool(_) | :text(_), :int(_) | :bool(_) | :text(_)) => false
+    else => fail Stopped { problem: "compared_function", span }
   }
 }
 
@@ -169,7 +200,7 @@ fn Model.call(self, callee: Plain, argument: Plain) -> Plain {
 }
 
 // All that a user can see of a run.
-data Outcome { printed: List<Text> = [], broken: Broken? = none }
+data Outcome { printed: List<Text> = [], broken: Broken? = none, stopped: Stopped? = none }
 
 // A random script uses only names that are defined above, so this can go in order.
 fn by_model(script: [Statement]) -> Outcome {
@@ -177,8 +208,11 @@ fn by_model(script: [Statement]) -> Outcome {
   for statement in script {
     name = statement.purpose.defined_name()
     model.globals.push(Named { name: name else "", declared: statement.declared, held: none })
-    value = model.run(statement.value, [], name.map(_ => statement.declared)) catch broken {
-      return Outcome { ..outcome, broken }
+    value = model.run(statement.value, [], name.map(_ => statement.declared)) catch e {
+      return match e {
+        Broken(broken) => Outcome { ..outcome, broken }
+        Stopped(stopped) => Outcome { ..outcome, stopped }
+      }
     }
 
     model.globals[model.globals.size - 1].held = value
@@ -190,10 +224,16 @@ fn by_model(script: [Statement]) -> Outcome {
 
 fn by_machine(script: [Statement]) -> Outcome {
   var outcome = Outcome {}
-  machine.run(compiler.compile(script), line => outcome.printed.push(line)) catch Blame(blame) {
-    path = blame.promise.path.map(step => step.name.first_bytes(1)).join("")
-    site = Site { span: blame.promise.boundary.span, path }
-    outcome.broken = Broken { site, shown: blame.value.shown() }
+  program = compiler.compile(script)
+  machine.run(program, line => outcome.printed.push(line)) catch e {
+    match e {
+      Blame(blame) => {
+        path = blame.promise.path.map(step => step.name.first_bytes(1)).join("")
+        site = Site { span: blame.promise.boundary.span, path }
+        outcome.broken = Broken { site, shown: blame.value.shown() }
+      }
+      Fault(fault) => outcome.stopped = Stopped { problem: fault.problem.name, span: fault.span }
+    }
   }
 
   outcome
@@ -202,16 +242,51 @@ fn by_machine(script: [Statement]) -> Outcome {
 test "merged checks give the same output and the same blame as separate ones" {
   set_time_limit(120s)
 
-  var paths = Set<Text>(), finished = 0
+  var paths = Set<Text>(), problems = Set<Text>(), finished = 0
   for seed in 0..3_000 {
     blur = [0.1, 0.3, 0.6][seed % 3]
     script = parser.parse(random_script(seed, blur, mistakes: [0.02, 0.1][seed % 2]))
     outcome = by_machine(script)
     expect (seed, outcome) == (seed, by_model(script))
-    if outcome.broken is some(broken) { paths.add(broken.site.path) } else { finished += 1 }
+    if outcome.broken is some(broken) {
+      paths.add(broken.site.path)
+    } else if outcome.stopped is some(stopped) {
+      problems.add(stopped.problem)
+    } else {
+      finished += 1
+    }
   }
 
-  // The scripts have to reach both endings, and blame deep inside wrappers.
+  // The scripts have to reach every ending, and blame deep inside wrappers.
   expect 500 < finished < 2_500
   expect ["", "a", "r", "aa", "ar", "ra", "rr"].all(path => paths.has(path))
+  expect ["overflow", "division_by_zero", "compared_function"].all(each => problems.has(each))
+}
+
+test "the model agrees on every operator, for untyped values of every kind" {
+  operands = [
+    "0",
+    "1",
+    "-1",
+    "7",
+    "-7",
+    "2",
+    "9223372036854775807",
+    "-9223372036854775807 - 1",
+    "true",
+    "false",
+    `""`,
+    `"1"`,
+    `"true"`,
+    "fn(x) => x",
+  ]
+  uses = syntax.Binary.all.map(operator => "a {operator.symbol} b") + ["-a", "not a", "show(a)"]
+  for a in operands {
+    for b in operands {
+      for use in uses {
+        script = parser.parse("let a = {a}  let b = {b}  print {use}")
+        expect (a, b, use, by_machine(script)) == (a, b, use, by_model(script))
+      }
+    }
+  }
 }

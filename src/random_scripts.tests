@@ -4,6 +4,7 @@ import random
 import ./boundaries
 import ./compiler
 import ./machine
+import ./operators { Fault }
 import ./parser
 import ./types { Type, function_type }
 
@@ -104,16 +105,43 @@ fn Writer.plain(edit self, meant: Type, names: [Name], depth: Int) -> Text {
       head = "({name.text}{@annotation(": ", takes.value)}){@annotation(" -> ", gives.value)}"
       "(fn{head} => {@body(name, gives.value, names, max(depth - 1, 0))})"
     }
-    :int if depth > 0 => @operation(["+", "-", "*"], :int, names, depth)
-    :bool if depth > 1 => @operation(["and", "or"], :bool, names, depth)
-    :bool if depth > 0 => @operation(["<", ">="], :int, names, depth)
+    :int if depth > 0 => @arithmetic(names, depth)
+    :bool if depth > 0 => @condition(names, depth)
     :text if depth > 1 => @operation(["++"], :text, names, depth)
     :text if depth > 0 => "show({@expression(@some_type(1), names, 0)})"
+    :int if @shapes.chance(0.005) => "{Int.max_value()}"
     :int => "{@shapes.below(10)}"
     :bool => "{@shapes.chance(0.5)}"
     :text => "\"t{@shapes.below(10)}\""
     :untyped => panic("an expression is made for a type that has no Any")
   }
+}
+
+fn Writer.arithmetic(edit self, names: [Name], depth: Int) -> Text {
+  match @shapes.below(6) {
+    0 => "(-{@expression(:int, names, depth - 1)})"
+    1 | 2 => @operation(["/", "%"], :int, names, depth)
+    else => @operation(["+", "-", "*"], :int, names, depth)
+  }
+}
+
+fn Writer.condition(edit self, names: [Name], depth: Int) -> Text {
+  match @shapes.below(6) {
+    0 => "(not {@expression(:bool, names, depth - 1)})"
+    1 => @operation(["and", "or"], :bool, names, depth)
+    2 => @operation(["==", "!="], @some_type(0), names, depth)
+    3 => {
+      symbol = if @shapes.chance(0.5) { "==" } else { "!=" }
+      "({@untyped_operand(names, depth - 1)} {symbol} {@untyped_operand(names, depth - 1)})"
+    }
+    else => @operation(["<", "<=", ">", ">="], :int, names, depth)
+  }
+}
+
+// Values of any two kinds can be compared as Any, but comparing a function is a mistake.
+fn Writer.untyped_operand(edit self, names: [Name], depth: Int) -> Text {
+  meant = @some_type(if @shapes.chance(@mistakes) { 1 } else { 0 })
+  "({@expression(meant, names, depth)} as Any)"
 }
 
 fn Writer.operation(edit self, symbols: [Str], takes: Type, names: [Name], depth: Int) -> Text {
@@ -170,9 +198,14 @@ fn Writer.altered(edit self, meant: Type) -> Type {
   function_type(meant.parameter(), @altered(meant.returned()))
 }
 
+// A script with no mistakes can still overflow or divide by zero, but no check may stop it.
 fn output_of(script: Str) -> List<Text> {
   var lines = List<Text>()
-  machine.run(compiler.compile(parser.parse(script)), line => lines.push(line))
+  machine.run(compiler.compile(parser.parse(script)), line => lines.push(line)) catch Fault(fault) {
+    expect fault.problem is :overflow | :division_by_zero
+    lines.push(fault.problem.name)
+  }
+
   lines
 }
 
