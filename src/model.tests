@@ -105,7 +105,8 @@ fn Model.run(self, expression: Expression, locals: [Named], wanted: Type?) -> Pl
     :constant(:int(number)) => :int(number)
     :constant(:bool(truth)) => :bool(truth)
     :constant(:text(text)) => :text(text.value)
-    :name(name) => @find(name, locals).held else panic("{name} isn't set")
+    :name(name) => @find(name, locals).held
+      else fail Stopped { problem: "not_set_yet", span: expression.span }
     :function(function) => :function(function.value, Frozen.of(copy locals))
     :used_as(inner, written) => @run(inner.value, locals, written)
     :call(callee, argument) => {
@@ -202,12 +203,24 @@ fn Model.call(self, callee: Plain, argument: Plain) -> Plain {
 // All that a user can see of a run.
 data Outcome { printed: List<Text> = [], broken: Broken? = none, stopped: Stopped? = none }
 
-// A random script uses only names that are defined above, so this can go in order.
 fn by_model(script: [Statement]) -> Outcome {
-  var model = Model { globals: [] }, outcome = Outcome {}
-  for statement in script {
+  globals = script.map(statement => {
+    Named {
+      name: statement.purpose.defined_name() else "",
+      declared: statement.declared,
+      held: none,
+    }
+  })
+
+  // Functions go first, and the sort leaves the rest in order.
+  order = List
+    .filled_by(script.size, slot => slot)
+    .sorted_by(slot => script[slot].purpose is not :define_function(_))
+
+  var model = Model { globals }, outcome = Outcome {}
+  for slot in order {
+    statement = script[slot]
     name = statement.purpose.defined_name()
-    model.globals.push(Named { name: name else "", declared: statement.declared, held: none })
     value = model.run(statement.value, [], name.map(_ => statement.declared)) catch e {
       return match e {
         Broken(broken) => Outcome { ..outcome, broken }
@@ -215,7 +228,7 @@ fn by_model(script: [Statement]) -> Outcome {
       }
     }
 
-    model.globals[model.globals.size - 1].held = value
+    model.globals[slot].held = value
     if name is none { outcome.printed.push(shown(value)) }
   }
 
@@ -260,7 +273,7 @@ test "merged checks give the same output and the same blame as separate ones" {
   // The scripts have to reach every ending, and blame deep inside wrappers.
   expect 500 < finished < 2_500
   expect ["", "a", "r", "aa", "ar", "ra", "rr"].all(path => paths.has(path))
-  expect ["overflow", "division_by_zero", "compared_function"].all(each => problems.has(each))
+  expect operators.Problem.all.all(problem => problems.has(problem.name))
 }
 
 test "the model agrees on every operator, for untyped values of every kind" {

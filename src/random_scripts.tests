@@ -21,27 +21,46 @@ pub fn random_script(seed: Int, blur: F64, mistakes: F64) -> Text {
     mistakes,
   }
 
-  var script = "", names = List<Name>()
+  // What's in `below` goes at the end, so it's used above its definition.
+  var script = "", below = "let late = 1\n", names = List<Name>()
   for index in 0..3 {
     (takes, gives) = (writer.some_type(2), writer.some_type(1))
-    script.add(writer.countdown("loop{index}", takes, gives, names))
-    meant = function_type(takes, gives)
-    script.add("let g{index}{writer.annotation(": ", meant)} = loop{index}({index})\n")
-    names.push(Name { text: "g{index}", meant })
-    script.add("print {writer.fully_called(names[index], names)}\n")
+    (first, second) = ("ping{index}", "pong{index}")
+    script.add(writer.countdown(first, second, takes, gives, names))
+    next = if writer.shapes.chance(0.7) { first } else { second }
+    below.add(writer.countdown(second, next, takes, gives, names))
+
+    global = Name { text: "g{index}", meant: function_type(takes, gives) }
+    rounds = writer.shapes.below(4)
+    script.add("let {global.text}{writer.annotation(": ", global.meant)} = {first}({rounds})\n")
+    names.push(global)
+    script.add("print {writer.fully_called(global, names)}\n")
     script.add("print {writer.expression(writer.some_type(0), names, 4)}\n")
   }
 
-  script
+  script + below
 }
 
-// A function that calls itself in tail position, through checks.
-fn Writer.countdown(edit self, name: Str, takes: Type, gives: Type, outer: [Name]) -> Text {
+// A function that calls `next` in tail position, through checks. Both are meant to have one type.
+fn Writer.countdown(
+  edit self,
+  name: Str,
+  next: Str,
+  takes: Type,
+  gives: Type,
+  outer: [Name],
+) -> Text {
   parameter = Name { text: "x", meant: takes }
-  head = "(n: Int, x{@annotation(": ", takes)}){@annotation(" -> ", gives)}"
+  head = "(n{@annotation(": ", :int)}, x{@annotation(": ", takes)}){@annotation(" -> ", gives)}"
   last = @body(parameter, gives, outer, 2)
-  again = @through_casts("{name}(n - 1, {@expression(takes, outer + [parameter], 1)})", gives)
+  passed = @expression(takes, with_name(outer, parameter), 1)
+  again = @through_casts("{next}(n - 1, {passed})", gives)
   "fn {name}{head} = if n == 0 then {last} else {again}\n"
+}
+
+// The names that are in scope once this one is, which hides any that's spelled the same.
+fn with_name(outer: [Name], name: Name) -> List<Name> {
+  outer.filter(other => other.text != name.text) + [name]
 }
 
 // A wrapper only shows what it does when its function is called.
@@ -57,7 +76,7 @@ fn Writer.fully_called(edit self, name: Name, names: [Name]) -> Text {
 
 // A function's body, which often begins by calling the function that it was given.
 fn Writer.body(edit self, parameter: Name, gives: Type, outer: [Name], depth: Int) -> Text {
-  names = outer + [parameter]
+  names = with_name(outer, parameter)
   rest = @expression(gives, names, depth)
   if parameter.meant is not :function(_, _) or @shapes.chance(0.3) { return rest }
   "(let unused = {@fully_called(parameter, [])} in {rest})"
@@ -77,10 +96,10 @@ fn Writer.expression(edit self, meant: Type, names: [Name], depth: Int) -> Text 
       "(if {condition} then {yes} else {no})"
     }
     2 => {
-      name = @fresh_name(names)
+      name = Name { text: @spelling(names), meant: @some_type(2) }
       bound =
         "{name.text}{@annotation(": ", name.meant)} = {@expression(name.meant, names, depth - 1)}"
-      "(let {bound} in {@expression(meant, names + [name], depth - 1)})"
+      "(let {bound} in {@expression(meant, with_name(names, name), depth - 1)})"
     }
     3 | 4 | 5 => {
       // It calls a function that's in scope if it can, since that's how wrappers get used.
@@ -101,7 +120,7 @@ fn Writer.plain(edit self, meant: Type, names: [Name], depth: Int) -> Text {
 
   match meant {
     :function(takes, gives) => {
-      name = Name { text: "v{names.size}", meant: takes.value }
+      name = Name { text: @spelling(names), meant: takes.value }
       head = "({name.text}{@annotation(": ", takes.value)}){@annotation(" -> ", gives.value)}"
       "(fn{head} => {@body(name, gives.value, names, max(depth - 1, 0))})"
     }
@@ -109,6 +128,7 @@ fn Writer.plain(edit self, meant: Type, names: [Name], depth: Int) -> Text {
     :bool if depth > 0 => @condition(names, depth)
     :text if depth > 1 => @operation(["++"], :text, names, depth)
     :text if depth > 0 => "show({@expression(@some_type(1), names, 0)})"
+    :int if @shapes.chance(@mistakes / 20.0) => "late"
     :int if @shapes.chance(0.005) => "{Int.max_value()}"
     :int => "{@shapes.below(10)}"
     :bool => "{@shapes.chance(0.5)}"
@@ -162,8 +182,10 @@ fn Writer.through_casts(edit self, expression: Str, meant: Type) -> Text {
   "({expression}{casts})"
 }
 
-fn Writer.fresh_name(edit self, names: [Name]) -> Name {
-  Name { text: "v{names.size}", meant: @some_type(2) }
+// What to call a new local. It often hides a global or another local.
+fn Writer.spelling(edit self, names: [Name]) -> Text {
+  if @shapes.choice(names) is some(hidden) and @shapes.chance(0.3) { return hidden.text }
+  "v{names.size}"
 }
 
 fn Writer.annotation(edit self, symbol: Str, meant: Type) -> Text {
