@@ -1,13 +1,16 @@
 // A plain model of the language, to compare the compiler and the machine with. It runs a script as
 // it was written. It makes every check on its own, even one that can't fail, and gives a function
-// one more wrapper at every boundary. It shares only the parser with the real code.
+// one more wrapper at every boundary. It shares only the parser and the names of types with the
+// real code.
+import ./boundaries { Boundaries }
 import ./compiler
 import ./machine
 import ./operators { Fault }
 import ./parser
 import ./random_scripts { random_script }
-import ./source { Span }
-import ./syntax { Expression, Function, Statement }
+import ./report
+import ./source { Script, Span }
+import ./syntax { Expression, Function }
 import ./types { Type }
 import ./values { Blame }
 
@@ -20,10 +23,17 @@ type Plain =
 
 data Named { name: Text, declared: Type, held: Plain? }
 
-// A boundary, and the way from the value that crossed it to the one that's being checked.
-data Site { span: Span, path: Text }
+// A boundary, the way from the value that crossed it to the one that's being checked, and the sides
+// that supply that value and get it.
+data Site {
+  span: Span,
+  path: Text = "",
+  supplier: Text = "the underlined code",
+  consumer: Text = "the code that the underlined function was handed to",
+}
 
-data Broken { site: Site, shown: Text }
+// The last two are in a report's words.
+data Broken { span: Span, path: Text, problem: Text, culprit: Text }
 
 // What stopped a run, if it wasn't a check.
 data Stopped { problem: Text, span: Span }
@@ -45,12 +55,25 @@ fn shown(value: Plain) -> Text {
   }
 }
 
+// No text in these scripts needs an escape.
+fn named(value: Plain) -> Text {
+  match value {
+    :int(_) | :bool(_) => shown(value)
+    :text(text) => "\"{text}\""
+    :function(_, _) | :wrapped(_, _, _, _) => "a function"
+  }
+}
+
 fn cast(value: Plain, from: Type, to: Type, site: Site) -> Plain {
   match (value, to) {
     (:function(_, _) | :wrapped(_, _, _, _), :function(_, _) | :untyped) =>
       :wrapped(Frozen.of(value), from, to, site)
     (_, :untyped) | (:int(_), :int) | (:bool(_), :bool) | (:text(_), :text) => value
-    else => fail Broken { site, shown: shown(value) }
+    else => {
+      wanted = if to is :function(_, _) { "a function" } else { to.written() }
+      problem = "{wanted}, but is {named(value)}"
+      fail Broken { span: site.span, path: site.path, problem, culprit: site.supplier }
+    }
   }
 }
 
@@ -94,7 +117,7 @@ fn Model.run(self, expression: Expression, locals: [Named], wanted: Type?) -> Pl
       if wanted is not none { return @run(chosen, locals, wanted) }
 
       // Nothing around it asks for a type, so the branch as a whole is used as the `if`'s own.
-      site = Site { span: chosen.span, path: "" }
+      site = Site { span: chosen.span }
       cast(@run(chosen, locals, none), @type_of(chosen, locals), own, site)
     }
     :bind(name, written, bound, body) => {
@@ -113,8 +136,7 @@ fn Model.run(self, expression: Expression, locals: [Named], wanted: Type?) -> Pl
       callee_type = @type_of(callee.value, locals)
       var function = @run(callee.value, locals, none)
       (takes, gives) = halves(callee_type)
-      function =
-        cast(function, callee_type, arrow(takes, gives), Site { span: callee.span, path: "" })
+      function = cast(function, callee_type, arrow(takes, gives), Site { span: callee.span })
       @call(function, @run(argument.value, locals, takes))
     }
     :unary(:show, operand) => :text(shown(@run(operand.value, locals, none)))
@@ -127,11 +149,7 @@ fn Model.run(self, expression: Expression, locals: [Named], wanted: Type?) -> Pl
       @operate(operator, left.value, right.value, locals, expression.span)
   }
 
-  if wanted is some(to) {
-    cast(value, own, to, Site { span: expression.span, path: "" })
-  } else {
-    value
-  }
+  if wanted is some(to) { cast(value, own, to, Site { span: expression.span }) } else { value }
 }
 
 fn Model.operate(
@@ -192,7 +210,14 @@ fn Model.call(self, callee: Plain, argument: Plain) -> Plain {
       @run(function.body, locals.value + [parameter], function.gives)
     }
     :wrapped(inner, from, to, site) => {
-      given = cast(argument, halves(to).0, halves(from).0, Site { ..site, path: site.path + "a" })
+      back = Site {
+        ..site,
+        path: site.path + "a",
+        supplier: site.consumer,
+        consumer: site.supplier,
+      }
+
+      given = cast(argument, halves(to).0, halves(from).0, back)
       returned = @call(inner.value, given)
       cast(returned, halves(from).1, halves(to).1, Site { ..site, path: site.path + "r" })
     }
@@ -203,7 +228,8 @@ fn Model.call(self, callee: Plain, argument: Plain) -> Plain {
 // All that a user can see of a run.
 data Outcome { printed: List<Text> = [], broken: Broken? = none, stopped: Stopped? = none }
 
-fn by_model(script: [Statement]) -> Outcome {
+fn by_model(text: Str) -> Outcome {
+  script = parser.parse(text)
   globals = script.map(statement => {
     Named {
       name: statement.purpose.defined_name() else "",
@@ -235,16 +261,35 @@ fn by_model(script: [Statement]) -> Outcome {
   outcome
 }
 
-fn by_machine(script: [Statement]) -> Outcome {
+// What follows the first `lead` in the text, up to the end of its line.
+fn rest_of_line(text: Str, lead: Str) -> Text {
+  (text.cut_text(lead).1 else panic("`{lead}` isn't in {text}")).cut('\n').0
+}
+
+// What a user learns of a failed check from its report.
+fn as_reported(blame: Blame, text: Str, numbered: Boundaries) -> Broken {
+  said = report.blame_report(blame, Script { name: "a", text }, numbered)
+
+  // The report's number leads to the same place and the same boundary in the listing.
+  number = rest_of_line(said, ": check ").cut(' ').0
+  place = rest_of_line(said, "a:").cut_text(": ").0
+  expect rest_of_line(numbered.listing(text), "{number} at ")
+    == "{place}, {rest_of_line(said, "  boundary: ")}"
+
+  Broken {
+    span: blame.promise.boundary.span,
+    path: blame.promise.path.map(step => step.name.first_bytes(1)).join(""),
+    problem: rest_of_line(said, " has to be "),
+    culprit: rest_of_line(said, "  to blame: "),
+  }
+}
+
+fn by_machine(text: Str) -> Outcome {
   var outcome = Outcome {}
-  program = compiler.compile(script)
+  program = compiler.compile(parser.parse(text))
   machine.run(program, line => outcome.printed.push(line)) catch e {
     match e {
-      Blame(blame) => {
-        path = blame.promise.path.map(step => step.name.first_bytes(1)).join("")
-        site = Site { span: blame.promise.boundary.span, path }
-        outcome.broken = Broken { site, shown: blame.value.shown() }
-      }
+      Blame(blame) => outcome.broken = as_reported(blame, text, Boundaries.of(program))
       Fault(fault) => outcome.stopped = Stopped { problem: fault.problem.name, span: fault.span }
     }
   }
@@ -258,11 +303,11 @@ test "merged checks give the same output and the same blame as separate ones" {
   var paths = Set<Text>(), problems = Set<Text>(), finished = 0
   for seed in 0..3_000 {
     blur = [0.1, 0.3, 0.6][seed % 3]
-    script = parser.parse(random_script(seed, blur, mistakes: [0.02, 0.1][seed % 2]))
+    script = random_script(seed, blur, mistakes: [0.02, 0.1][seed % 2])
     outcome = by_machine(script)
     expect (seed, outcome) == (seed, by_model(script))
     if outcome.broken is some(broken) {
-      paths.add(broken.site.path)
+      paths.add(broken.path)
     } else if outcome.stopped is some(stopped) {
       problems.add(stopped.problem)
     } else {
@@ -297,7 +342,7 @@ test "the model agrees on every operator, for untyped values of every kind" {
   for a in operands {
     for b in operands {
       for use in uses {
-        script = parser.parse("let a = {a}  let b = {b}  print {use}")
+        script = "let a = {a}  let b = {b}  print {use}"
         expect (a, b, use, by_machine(script)) == (a, b, use, by_model(script))
       }
     }

@@ -1,0 +1,73 @@
+import ./compiler
+import ./machine
+import ./parser
+
+// The report of the check that stops this script.
+fn report_of(text: Str) -> List<Text> {
+  program = compiler.compile(parser.parse(text))
+  machine.run(program, _ => {}) catch Blame(blame) {
+    report = blame_report(blame, Script { name: "a", text }, Boundaries.of(program))
+    return report.lines().map(line => "{line}")
+  }
+
+  panic("no check failed")
+}
+
+const giver = "  to blame: the underlined code"
+const receiver = "  to blame: the code that the underlined function was handed to"
+
+test "an untyped function is blamed for what it passes to a typed one that it was given" {
+  script = """
+    fn f(g) = g(true)
+    let h: fn(fn(Int) -> Int) -> Int = f
+    print h(fn(p: Int) => p)
+    """
+  expect report_of(script) == [
+    "a:2:36: check #2 failed: argument 1 of argument 1 of this function has to be Int, but is true",
+    "  2 | let h: fn(fn(Int) -> Int) -> Int = f",
+    "    |                                    ^",
+    "  boundary: the value of h: fn(Any) -> Any is used as fn(fn(Int) -> Int) -> Int",
+    giver,
+  ]
+}
+
+test "the untyped side is blamed, however deep in a function the wrong value is" {
+  // In each script, the one `true` is written in untyped code.
+  (script, subject_named, culprit) = each(
+    ("fn f(a) = true  let g: fn(Int) -> Int = f  print g(1)", "the result", giver),
+    ("fn f(a: Int) -> Int = a  let g = f  print g(true)", "argument 1", receiver),
+    ("fn f(a: Int, b: Int) -> Int = b  let g = f  print g(1, true)", "argument 2", receiver),
+    (
+      "fn f(h: fn(Int) -> Int) -> Int = h(1)  let g = f  print g(fn(a) => true)",
+      "the result of argument 1",
+      receiver,
+    ),
+    (
+      "fn f(a, h) = h(1, true)  let g: fn(Int, fn(Int, Int) -> Int) -> Int = f"
+        + "  print g(1, fn(a: Int, b: Int) => b)",
+      "argument 2 of argument 2",
+      giver,
+    ),
+    (
+      "fn f(h: fn(fn(Int) -> Int) -> Int) -> Int = h(fn(a: Int) => a)  let g = f"
+        + "  print g(fn(k) => k(true))",
+      "argument 1 of argument 1 of argument 1",
+      receiver,
+    ),
+  )
+
+  report = report_of(script)
+  expect report[0].ends_with("failed: {subject_named} of this function has to be Int, but is true")
+  expect report[4] == culprit
+}
+
+test "a report names the type that was promised, and the value that came" {
+  (script, problem) = each(
+    (`let x = 1  print x ++ "a"`, "has to be Text, but is 1"),
+    (`let x = "a\n"  print not x`, `has to be Bool, but is "a\n"`),
+    ("let x = fn(a) => a  print -x", "has to be Int, but is a function"),
+    ("let x = false  print x(1)", "has to be a function, but is false"),
+  )
+
+  expect report_of(script)[0].ends_with("check #1 failed: this {problem}")
+}
