@@ -88,3 +88,32 @@ proof fn untyped_throughout(path: [Step]) {
   about supplier_type(:untyped, :untyped, path)
   claim supplier_type(:untyped, :untyped, path) is :untyped
 }
+
+proof fn one_step_further(from: Type, to: Type, path: [Step]) {
+  decreases path.size
+  claim supplier_type(from, to, path + [:argument]) == supplier_type(to, from, path).parameter()
+  claim supplier_type(from, to, path + [:result]) == supplier_type(from, to, path).returned()
+
+  if not path.is_empty() {
+    one_step_further(to.parameter(), from.parameter(), path[1..])
+    one_step_further(from.returned(), to.returned(), path[1..])
+  }
+}
+
+// What one side's type says of the value at the end of the path.
+pub spec fn type_at(whole: Type, path: [Step]) -> Type {
+  decreases path.size
+
+  if path.is_empty() { return whole }
+  type_at(if path[0] is :argument { whole.parameter() } else { whole.returned() }, path[1..])
+}
+
+pub proof fn the_supplier_is_one_side(from: Type, to: Type, path: [Step]) {
+  decreases path.size
+  claim supplier_type(from, to, path) == type_at(if flows_back(path) { to } else { from }, path)
+
+  if not path.is_empty() {
+    the_supplier_is_one_side(to.parameter(), from.parameter(), path[1..])
+    the_supplier_is_one_side(from.returned(), to.returned(), path[1..])
+  }
+}

@@ -20,7 +20,14 @@ pub type Step = argument | result
 
 // What a boundary promised of one value. If `path` is empty, that's the value that crossed it.
 // Otherwise a function crossed it, and the path leads to a value that's passed later.
-pub data Promise { kind: Kind, boundary: Frozen<Boundary>, path: List<Step> }
+pub type Promise {
+  pub readonly kind: Kind,
+  pub readonly boundary: Frozen<Boundary>,
+  pub readonly path: List<Step>,
+}
+  // The side that supplies the value has Any for it, and the side that gets it asked for this kind.
+  claim supplier_type(@boundary.from, @boundary.to, @path) is :untyped
+  claim supplier_type(@boundary.to, @boundary.from, @path).kind() == @kind
 
 // The promises that one value has to keep. However many are stacked, only two can matter: the
 // first, and the first that wants another kind, since no value gets past both.
@@ -76,6 +83,7 @@ fn check_of(take gate: Gate, take argument: Check, take returned: Check) -> Chec
 
 // The check that holds a boundary to its promise.
 pub fn at_boundary(boundary: Frozen<Boundary>) -> Check {
+  proved require agree(boundary.from, boundary.to)
   claim converts(result, boundary.from, boundary.to)
 
   // A value is stopped exactly when it isn't of the kind that its receiver was promised.
@@ -88,14 +96,11 @@ pub fn at_boundary(boundary: Frozen<Boundary>) -> Check {
     }
   }
 
-  // The blame names this boundary and that value, and the side that supplied it had no type for it.
+  // The blame names this boundary and that value.
   claim every path: List<Step> {
     every kind: Kind {
       if broken_at(result, path, kind) is some(promise) {
-        promise.boundary == boundary
-          and promise.path == path
-          and (not agree(boundary.from, boundary.to)
-            or supplier_type(boundary.from, boundary.to, path) is :untyped)
+        promise.boundary == boundary and promise.path == path
       }
     }
   }
@@ -104,6 +109,9 @@ pub fn at_boundary(boundary: Frozen<Boundary>) -> Check {
 }
 
 fn between(from: Type, to: Type, boundary: Frozen<Boundary>, path: List<Step>) -> Check {
+  proved require agree(from, to)
+  proved require from == supplier_type(boundary.from, boundary.to, path)
+  proved require to == supplier_type(boundary.to, boundary.from, path)
   claim converts(result, from, to)
   claim every rest: List<Step> {
     every kind: Kind {
@@ -116,9 +124,7 @@ fn between(from: Type, to: Type, boundary: Frozen<Boundary>, path: List<Step>) -
   claim every rest: List<Step> {
     every kind: Kind {
       if broken_at(result, rest, kind) is some(promise) {
-        promise.boundary == boundary
-          and promise.path == path + rest
-          and (not agree(from, to) or supplier_type(from, to, rest) is :untyped)
+        promise.boundary == boundary and promise.path == path + rest
       }
     }
   }
@@ -129,6 +135,9 @@ fn between(from: Type, to: Type, boundary: Frozen<Boundary>, path: List<Step>) -
   }
 
   if from is not :function(_, _) and to is not :function(_, _) { return Check { gate } }
+
+  proof one_step_further(boundary.from, boundary.to, path)
+  proof one_step_further(boundary.to, boundary.from, path)
 
   // An argument crosses the boundary the other way.
   argument = between(to.parameter(), from.parameter(), boundary, copy path + [:argument])
