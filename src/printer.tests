@@ -48,6 +48,10 @@ test "a check is written like a type, with its boundaries' numbers" {
   expect last_line("let x = 1  print x as Int as Any as Text")
     == "print check<Int#1 then Text#2>(x)"
   expect last_line("let f = 1  print f as fn(Int) -> Bool") == "print check<fn#1(_) -> Bool#1>(f)"
+  expect last_line("let f = 1  print f as fn(Int, Int) -> Int")
+    == "print check<fn#1(_) -> fn#1(_) -> Int#1>(f)"
+  expect last_line("let f = 1  print f as fn(Int) -> Any as fn(Int, Int) -> Int")
+    == "print check<fn#1(_) -> fn#2(_) -> Int#2>(f)"
   expect last_line("fn f(a: Int, b: Text) = a  print f as Any")
     == "print check<fn(Int#1, Text#1) -> _>(f)"
   expect last_line("print (1 + 2) as Any as Int * 3") == "print (1 + 2) * 3"

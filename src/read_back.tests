@@ -1,0 +1,176 @@
+// Reads the explicit program back from its text, and compares that with the program that's run.
+// Both are brought to an outline that has all its parentheses, names resolved, and every test of a
+// check on its own.
+import scan
+import ./boundaries { Boundaries }
+import ./checks { Check }
+import ./compiler
+import ./parser
+import ./printer
+import ./random_scripts { random_script }
+import ./syntax { Expression, Statement }
+import ./terms { Term }
+import ./types { Type }
+
+// The outline of what runs.
+
+fn outline_of_check(check: Check, path: Str, script: Str) -> List<Text> {
+  promises = match check.gate {
+    :open => []
+    :one(first) => [first][..]
+    :two(first, second) => [first, second][..]
+  }
+
+  own = promises.map(promise => {
+    at = scan.position(script, promise.boundary.span.start)
+    about = boundaries.described(promise.boundary.value)
+    "{path} {promise.kind.label} at {at.line}:{at.column}, {about}"
+  })
+
+  wrapper = check.wrapper else return own
+  own
+    + outline_of_check(wrapper.argument, "{path}a", script)
+    + outline_of_check(wrapper.result, "{path}r", script)
+}
+
+fn outline_of_term(term: Term, script: Str) -> Text {
+  parts = term.parts().map(part => outline_of_term(part.value, script)).join(" ")
+  match term.action {
+    :constant(constant) => "{constant}"
+    :local(name, distance) => "{name}@{distance}"
+    :global(name, slot) => "{name}={slot}"
+    :function(name, body) => {
+      gives = if body.action is :function(_, _) { "" } else { body.gives.written() }
+      "(fn {name}: {term.gives.parameter().written()} -> {gives} {parts})"
+    }
+    :call(_, _) => "(call {parts})"
+    :unary(operator, _) => "({operator.name} {parts})"
+    :binary(operator, _, _) => "({operator.name} {parts})"
+    :branch(_, _, _) => "(if {parts})"
+    :bind(name, bound, _) => "(let {name}: {bound.gives.written()} {parts})"
+    :checked(_, check) if check.is_empty() => parts
+    :checked(_, check) => "(check {outline_of_check(check, "", script)} {parts})"
+  }
+}
+
+// The outline of what's printed. The parser reads it, once each `check<…>` has become a name.
+
+data Page { statements: List<Statement>, checks: Map<Text, Text>, listing: Map<Text, Text> }
+
+fn Page.read(explicit: Str, listing: Str) -> Page {
+  var code = "", rest = explicit, checks = Map<Text, Text>(), lines = Map<Text, Text>()
+  while rest.cut_text("check<") is (before, some(inside)) {
+    (written, some(after)) = inside.cut_text(">(") else panic("a check has no end")
+    name = "check{checks.size}"
+    checks[name] = written
+    code.add("{before}{name}(")
+    rest = after
+  }
+
+  for line in listing.lines() {
+    if line.cut(' ') is (number, some(boundary)) { lines[number] = boundary }
+  }
+
+  Page { statements: parser.parse(code + rest), checks, listing: lines }
+}
+
+const letters = ascii_set_where(c => c is 'a'..='z' | 'A'..='Z')
+const label_bytes = ascii_set("#0123456789")
+
+// Reads the notation that README.md gives.
+fn Page.check(self, edit input: scan.Scanner, path: Str) -> List<Text> {
+  var tests = List<Text>()
+  if input.eat("_") { return tests }
+
+  if not input.eat("fn(") {
+    loop {
+      kind = copy input.eat_while(letters)
+      tests.push("{path} {kind} {@listing[input.eat_while(label_bytes)]}")
+      if not input.eat(" then ") { break }
+    }
+
+    if not input.eat("(") { return tests }
+  }
+
+  var inside = copy path
+  loop {
+    tests += @check(edit input, "{inside}a")
+    inside.add("r")
+    if not input.eat(", ") { break }
+  }
+
+  expect input.eat(") -> ")
+  tests + @check(edit input, inside)
+}
+
+// `locals` has the innermost first.
+fn Page.outline(self, expression: Expression, locals: [Text]) -> Text {
+  match expression.form {
+    :constant(constant) => "{constant}"
+    :name(name) if locals.find(name) is some(distance) => "{name}@{distance}"
+    :name(name) =>
+      "{name}={@statements.find_where(each => each.purpose.defined_name() == name) else -1}"
+    :function(function) => {
+      body = @outline(function.body, [function.parameter][..] + locals)
+      gives = function.gives?.written() else ""
+      "(fn {function.parameter}: {function.takes.written()} -> {gives} {body})"
+    }
+    :call(callee, inner) if callee.form is :name(name) and @checks.get(name) is some(written) => {
+      var input = scan.new(written)
+      tests = @check(edit input, "")
+      expect input.rest.is_empty()
+      "(check {tests} {@outline(inner.value, locals)})"
+    }
+    :call(callee, argument) => "(call {@outlines([callee, argument], locals)})"
+    :unary(operator, operand) => "({operator.name} {@outline(operand.value, locals)})"
+    :binary(operator, left, right) => "({operator.name} {@outlines([left, right], locals)})"
+    :branch(condition, yes, no) => "(if {@outlines([condition, yes, no], locals)})"
+    :bind(name, declared, bound, body) => {
+      rest = @outline(body.value, [name][..] + locals)
+      "(let {name}: {declared?.written() else ""} {@outline(bound.value, locals)} {rest})"
+    }
+    :used_as(_, _) => panic("the explicit program has no `as`")
+  }
+}
+
+fn Page.outlines(self, parts: [Frozen<Expression>], locals: [Text]) -> Text {
+  parts.map(part => @outline(part.value, locals)).join(" ")
+}
+
+fn expect_printed_as_run(script: Str) {
+  program = compiler.compile(parser.parse(script))
+  numbered = Boundaries.of(program)
+  page = Page.read(printer.explicit_program(program, numbered), numbered.listing(script))
+  expect page.statements.size == program.size
+  for slot, item in program {
+    statement = page.statements[slot]
+    expect (statement.purpose, statement.declared) == (item.purpose, item.declared)
+    expect (script, page.outline(statement.value, []))
+      == (script, outline_of_term(item.term, script))
+  }
+}
+
+test "a random script's explicit program reads back as the one that runs" {
+  set_time_limit(120s)
+
+  for seed in 0..600 {
+    expect_printed_as_run(random_script(seed, blur: [0.1, 0.3, 0.6][seed % 3], mistakes: 0.1))
+  }
+}
+
+test "the check between any two types reads back" (from: Type, via: Type, to: Type) {
+  casts = [from, via, to].map(each => " as Any as {each.written()}").join("")
+  expect_printed_as_run("let x = 1  print x{casts}")
+}
+
+test "every operator reads back on either side of every other" {
+  binaries = syntax.Binary.all.map(operator => "x {operator.symbol} x")
+  others = ["-x", "not x", "show(x)", "x(x)", "if x then x else x", "let y = x in x"]
+  forms = binaries + others.map(form => "{form}") + ["fn(y) => x"]
+  for outer in forms {
+    for inner in forms {
+      // Going through Any makes any mix compile. It leaves a check only where the types differ.
+      expect_printed_as_run("let x = 1  print {outer.replace("x", "(({inner}) as Any)")}")
+    }
+  }
+}
