@@ -60,16 +60,25 @@ pub spec fn can_arrive(check: Check, from: Type, to: Type, path: [Step], kind: K
   }
 }
 
-// Whether each gate can stop some value that the types allow, and each wrapper has such a gate.
+// Whether each gate can stop some value that the types allow, and each wrapper has such a gate. If
+// the value's kind is known, one test is enough to stop it.
 pub spec fn is_all_needed(check: Check, from: Type, to: Type) -> Bool {
   can_fail = any kind: Kind { from.admits(kind) and check.gate.broken_by(kind) is not none }
   if check.gate is not :open and not can_fail { return false }
+  if check.gate is :two(_, _) and from is not :untyped { return false }
 
   wrapper = check.wrapper else return true
   lets_through(check, from, :function)
     and not (wrapper.argument.is_empty() and wrapper.result.is_empty())
     and is_all_needed(wrapper.argument, to.parameter(), from.parameter())
     and is_all_needed(wrapper.result, from.returned(), to.returned())
+}
+
+// Whether no gate tests for the same kind twice, which would leave its second test nothing to stop.
+pub spec fn has_no_repeats(check: Check) -> Bool {
+  if check.gate is :two(first, second) and first.kind == second.kind { return false }
+  wrapper = check.wrapper else return true
+  has_no_repeats(wrapper.argument) and has_no_repeats(wrapper.result)
 }
 
 // The type of the value at the end of the path, as declared by the side that supplies it. With

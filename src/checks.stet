@@ -85,6 +85,7 @@ fn check_of(take gate: Gate, take argument: Check, take returned: Check) -> Chec
 pub fn at_boundary(boundary: Frozen<Boundary>) -> Check {
   proved require agree(boundary.from, boundary.to)
   claim converts(result, boundary.from, boundary.to)
+  claim is_all_needed(result, boundary.from, boundary.to) and has_no_repeats(result)
 
   // A value is stopped exactly when it isn't of the kind that its receiver was promised.
   claim every path: List<Step> {
@@ -113,6 +114,7 @@ fn between(from: Type, to: Type, boundary: Frozen<Boundary>, path: List<Step>) -
   proved require from == supplier_type(boundary.from, boundary.to, path)
   proved require to == supplier_type(boundary.to, boundary.from, path)
   claim converts(result, from, to)
+  claim is_all_needed(result, from, to) and has_no_repeats(result)
   claim every rest: List<Step> {
     every kind: Kind {
       if supplier_type(from, to, rest).admits(kind) {
@@ -156,6 +158,7 @@ pub fn merge(first: Check, second: Check) -> Check {
 
   // Wrappers don't pile up.
   claim depth(result) <= max(depth(first), depth(second))
+  claim if has_no_repeats(first) and has_no_repeats(second) { has_no_repeats(result) }
 
   claim every a: Type {
     every b: Type {
@@ -204,6 +207,7 @@ pub fn trim(check: Check, from: Type, to: Type) -> Check {
   }
 
   claim is_all_needed(result, from, to)
+  claim if has_no_repeats(check) { has_no_repeats(result) }
   claim depth(result) <= depth(check)
   claim if converts(check, from, to) { converts(result, from, to) }
 

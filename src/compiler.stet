@@ -1,6 +1,7 @@
 // Works out a script's types, and inserts a check wherever a value is used as another type.
 import ./checks { Boundary, Check }
 import ./fully_typed { has_no_any_if_given, has_no_checks, is_fully_typed }
+import ./lean { is_lean }
 import ./source { Rejection, Span }
 import ./syntax { Binary, Expression, Function, Statement, max_nesting }
 import ./terms { Action, Item, Term }
@@ -54,6 +55,11 @@ spec fn is_static_term(term: Term) -> Bool { has_no_checks(term) and term.gives.
 pub fn compile(script: [Statement]) -> List<Item> {
   claim if succeeds { is_well_typed_program(result) and result.size == script.size }
 
+  // No check follows another, and none is left that the types say can't fail.
+  claim if succeeds {
+    every item in result { is_lean(item.term) }
+  }
+
   // Fully typed code gets no checks.
   claim if succeeds {
     every i, statement in script {
@@ -69,6 +75,7 @@ pub fn compile(script: [Statement]) -> List<Item> {
     invariant items.size == done
     invariant every i in 0..done {
       is_well_typed(items[i].term, [], globals.types())
+        and is_lean(items[i].term)
         and items[i].declared == script[i].declared
         and typing.fits_its_slot(items[i])
         and (not is_fully_typed(script[i], script) or has_no_checks(items[i].term))
@@ -100,7 +107,10 @@ fn globals_of(script: [Statement]) -> Globals {
 
 fn Context.item(self, statement: Statement) -> Item {
   claim if succeeds { @allows(result.term, none) and typing.fits_its_slot(result) }
-  claim if succeeds { result.declared == statement.declared }
+  claim if succeeds {
+    result.declared == statement.declared and is_lean(result.term)
+  }
+
   claim if succeeds and @is_static(statement.value, none) {
     if statement.purpose is :print or statement.declared.has_no_any() { has_no_checks(result.term) }
   }
@@ -116,7 +126,7 @@ fn Context.item(self, statement: Statement) -> Item {
 // Compiles an expression. With no use, it keeps the type that it has.
 fn Context.term(self, expression: Expression, use: Use?) -> Term {
   max_depth max_nesting
-  claim if succeeds { @allows(result, use) }
+  claim if succeeds { @allows(result, use) and is_lean(result) }
   claim if succeeds and @is_static(expression, use) { is_static_term(result) }
 
   span = expression.span
@@ -155,6 +165,12 @@ fn Context.convert(self, take term: Term, use: Use, span: Span) -> Term {
 fn Context.followed_by(self, term: Term, check: Check, to: Type) -> Term {
   claim result.gives == to
   claim if @allows(term, none) and checks.converts(check, term.gives, to) { @allows(result, none) }
+  claim if @allows(term, none)
+      and is_lean(term)
+      and checks.is_all_needed(check, term.gives, to)
+      and checks.has_no_repeats(check) {
+    is_lean(result)
+  }
 
   action: Action = match term.action {
     :branch(condition, yes, no) => {
@@ -174,7 +190,7 @@ fn Context.followed_by(self, term: Term, check: Check, to: Type) -> Term {
 }
 
 fn Context.variable(self, name: Str, span: Span) -> Term {
-  claim if succeeds { @allows(result, none) }
+  claim if succeeds { @allows(result, none) and is_lean(result) }
 
   if @locals.find(name) is some((distance, declared)) {
     return Term { action: :local(name, distance), gives: declared, span }
@@ -199,7 +215,7 @@ fn Context.with_local(self, name: Str, declared: Type) -> Context {
 }
 
 fn Context.function(self, function: Function, span: Span) -> Term {
-  claim if succeeds { @allows(result, none) }
+  claim if succeeds { @allows(result, none) and is_lean(result) }
   claim if succeeds and @is_static(function.body, none) {
     if function.takes.has_no_any() and has_no_any_if_given(function.gives) {
       is_static_term(result)
@@ -217,7 +233,7 @@ fn Context.function(self, function: Function, span: Span) -> Term {
 }
 
 fn Context.call(self, callee: Expression, argument: Expression, span: Span) -> Term {
-  claim if succeeds { @allows(result, none) }
+  claim if succeeds { @allows(result, none) and is_lean(result) }
   claim if succeeds and @is_static(callee, none) and @is_static(argument, none) {
     is_static_term(result)
   }
@@ -247,7 +263,7 @@ fn argument_role(callee: Expression, number: Int) -> Text {
 }
 
 fn Context.unary(self, operator: syntax.Unary, operand: Expression, span: Span) -> Term {
-  claim if succeeds { @allows(result, none) }
+  claim if succeeds { @allows(result, none) and is_lean(result) }
   claim if succeeds and @is_static(operand, none) { is_static_term(result) }
 
   signature = terms.unary_signature(operator)
@@ -256,7 +272,7 @@ fn Context.unary(self, operator: syntax.Unary, operand: Expression, span: Span) 
 }
 
 fn Context.binary(self, operator: Binary, left: Expression, right: Expression, span: Span) -> Term {
-  claim if succeeds { @allows(result, none) }
+  claim if succeeds { @allows(result, none) and is_lean(result) }
   claim if succeeds and @is_static(left, none) and @is_static(right, none) {
     is_static_term(result)
   }
@@ -288,7 +304,7 @@ fn Context.branch(
   use: Use?,
   span: Span,
 ) -> Term {
-  claim if succeeds { @allows(result, none) }
+  claim if succeeds { @allows(result, none) and is_lean(result) }
   claim if succeeds
       and @is_static(condition, none)
       and @is_static(yes, use)
@@ -323,7 +339,7 @@ fn Context.bind(
   use: Use?,
   span: Span,
 ) -> Term {
-  claim if succeeds { @allows(result, none) }
+  claim if succeeds { @allows(result, none) and is_lean(result) }
   claim if succeeds
       and has_no_any_if_given(declared)
       and @is_static(bound, none)

@@ -53,6 +53,13 @@ test "a check that can't fail is dropped" {
   expect checks_for("fn f(x: Int) -> Int = x  let g: fn(Int) -> Int = f as Any").is_empty()
 }
 
+test "a function that goes through Any and back keeps only the tests that can fail" {
+  expect checks_for("let f = 1  print f as fn(Int) -> Int as Any as fn(Int) -> Int")
+    == ["the value before `as` and the value before `as`"]
+  expect checks_for("fn f(x) -> fn(Int) -> Any = x as fn(Int) -> Any as Any")
+    == ["the value before `as`"]
+}
+
 test "checks meet through an if or a let" {
   expect checks_for("print (if true then 1 else let a = 2 in a) as Any as Int").is_empty()
   expect checks_for("fn f(x) -> Text = (let a = 1 in x as Int) as Any")
