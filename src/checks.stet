@@ -2,8 +2,9 @@
 //
 // A check is kept in a normal form, so that any number of them in a row merge into one that's no
 // deeper than the deepest.
-part check_meaning, check_types
+part check_casts, check_meaning, check_types
 
+import ./casts { Cast, Site, first_to_fail, on_argument, on_result }
 import ./source { Span }
 import ./types { Kind, Type, agree }
 
@@ -85,6 +86,7 @@ fn check_of(take gate: Gate, take argument: Check, take returned: Check) -> Chec
 pub fn at_boundary(boundary: Frozen<Boundary>) -> Check {
   proved require agree(boundary.from, boundary.to)
   claim converts(result, boundary.from, boundary.to)
+  claim stands_for(result, [casts.cast_at(boundary)], boundary.from, boundary.to)
   claim is_all_needed(result, boundary.from, boundary.to) and has_no_repeats(result)
 
   // A value is stopped exactly when it isn't of the kind that its receiver was promised.
@@ -114,6 +116,7 @@ fn between(from: Type, to: Type, boundary: Frozen<Boundary>, path: List<Step>) -
   proved require from == supplier_type(boundary.from, boundary.to, path)
   proved require to == supplier_type(boundary.to, boundary.from, path)
   claim converts(result, from, to)
+  claim stands_for(result, [Cast { from, to, site: Site { boundary, path } }], from, to)
   claim is_all_needed(result, from, to) and has_no_repeats(result)
   claim every rest: List<Step> {
     every kind: Kind {
@@ -154,6 +157,13 @@ pub fn merge(first: Check, second: Check) -> Check {
     every kind: Kind {
       broken_at(result, path, kind) == broken_in_stack(first, second, path, kind)
     }
+  }
+
+  claim is_merge(result, first, second) by {
+    merging_nothing(first.argument())
+    merging_nothing(first.returned())
+    merging_nothing(second.argument())
+    merging_nothing(second.returned())
   }
 
   // Wrappers don't pile up.
@@ -206,6 +216,7 @@ pub fn trim(check: Check, from: Type, to: Type) -> Check {
     }
   }
 
+  claim is_trim(result, check, from, to)
   claim is_all_needed(result, from, to)
   claim if has_no_repeats(check) { has_no_repeats(result) }
   claim depth(result) <= depth(check)
