@@ -44,7 +44,7 @@ pub fn described(boundary: Boundary) -> Text {
 fn place_of(boundary: Boundary) -> Place { (boundary.span.start, boundary.span.end) }
 
 fn find_in_term(term: Term, edit found: Map<Place, Frozen<Boundary>>) {
-  if term.action is :checked(_, check) { find_in_check(check, edit found) }
+  if term.action is :checked(_, check, _) { find_in_check(check, edit found) }
   for part in term.parts() { find_in_term(part.value, edit found) }
 }
 

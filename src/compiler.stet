@@ -1,4 +1,5 @@
 // Works out a script's types, and inserts a check wherever a value is used as another type.
+import ./casts { Cast }
 import ./checks { Boundary, Check }
 import ./fully_typed { has_no_any_if_given, has_no_checks, is_fully_typed }
 import ./lean { is_lean }
@@ -149,6 +150,8 @@ fn Context.term(self, expression: Expression, use: Use?) -> Term {
 
 // Makes a term fit its use.
 fn Context.convert(self, take term: Term, use: Use, span: Span) -> Term {
+  proved require @allows(term, none)
+
   (from, to) = (term.gives, use.wanted)
   if from == to { return term }
   if not are_consistent(from, to) {
@@ -156,17 +159,18 @@ fn Context.convert(self, take term: Term, use: Use, span: Span) -> Term {
     fail Rejection { span, message }
   }
 
-  check = checks.at_boundary(Frozen.of(Boundary { span, role: use.role, from, to }))
-  @followed_by(term, check, to)
+  boundary = Frozen.of(Boundary { span, role: use.role, from, to })
+  @followed_by(term, checks.at_boundary(boundary), to, proof_only(casts.cast_at(boundary)))
 }
 
 // Puts a check on each part that can give the term's value, so that it meets any that's there
 // already. The two then become one.
-fn Context.followed_by(self, term: Term, check: Check, to: Type) -> Term {
-  claim result.gives == to
-  claim if @allows(term, none) and checks.converts(check, term.gives, to) { @allows(result, none) }
-  claim if @allows(term, none)
-      and is_lean(term)
+fn Context.followed_by(self, term: Term, check: Check, to: Type, cast: ProofOnly<Cast>) -> Term {
+  proved require checks.stands_for(check, [cast], term.gives, to) and @allows(term, none)
+  proved require checks.converts(check, term.gives, to)
+  claim result.gives == to and @allows(result, none)
+  claim adds_cast(result, term, cast)
+  claim if is_lean(term)
       and checks.is_all_needed(check, term.gives, to)
       and checks.has_no_repeats(check) {
     is_lean(result)
@@ -174,19 +178,53 @@ fn Context.followed_by(self, term: Term, check: Check, to: Type) -> Term {
 
   action: Action = match term.action {
     :branch(condition, yes, no) => {
-      (first, second) = (@followed_by(yes.value, check, to), @followed_by(no.value, check, to))
+      first = @followed_by(yes.value, check, to, cast)
+      second = @followed_by(no.value, check, to, cast)
       :branch(condition, Frozen.of(first), Frozen.of(second))
     }
     :bind(name, bound, body) => {
-      rest = @with_local(name, bound.gives).followed_by(body.value, check, to)
+      rest = @with_local(name, bound.gives).followed_by(body.value, check, to, cast)
       :bind(name, bound, Frozen.of(rest))
     }
-    :checked(inner, earlier) =>
-      :checked(inner, checks.trim(checks.merge(earlier, check), inner.gives, to))
-    else => :checked(Frozen.of(term), check)
+    :checked(inner, earlier, unmerged) => {
+      merged = checks.merge(earlier, check)
+      trimmed = checks.trim(merged, inner.gives, to)
+      proof {
+        checks.a_merge_stands_for_both(
+          merged,
+          earlier,
+          check,
+          unmerged,
+          [cast],
+          inner.gives,
+          term.gives,
+          to,
+        )
+        checks.a_trim_stands_for_the_same(trimmed, merged, unmerged + [cast], inner.gives, to)
+      }
+
+      :checked(inner, trimmed, proof_only(unmerged + [cast]))
+    }
+    else => :checked(Frozen.of(term), check, proof_only([cast]))
   }
 
   Term { action, gives: to, span: term.span }
+}
+
+// Whether, with nothing merged, the new term is the old one and then the cast.
+spec fn adds_cast(new: Term, term: Term, cast: Cast) -> Bool {
+  match term.action {
+    :branch(condition, yes, no) => new.action is :branch(same, new_yes, new_no)
+      and same == condition
+      and adds_cast(new_yes.value, yes.value, cast)
+      and adds_cast(new_no.value, no.value, cast)
+    :bind(_, bound, body) => new.action is :bind(_, same, new_body)
+      and same == bound
+      and adds_cast(new_body.value, body.value, cast)
+    :checked(inner, _, earlier) =>
+      new.action is :checked(same, _, unmerged) and same == inner and unmerged == earlier + [cast]
+    else => new.action is :checked(same, _, unmerged) and same.value == term and unmerged == [cast]
+  }
 }
 
 fn Context.variable(self, name: Str, span: Span) -> Term {

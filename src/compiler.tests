@@ -10,7 +10,7 @@ fn roles_in(check: checks.Check) -> List<Text> {
 // What each check in the term is for, inner ones first.
 fn checks_in(term: Term) -> List<Text> {
   inner = term.parts().flat_map(part => checks_in(part.value))
-  :checked(_, check) = term.action else return inner
+  :checked(_, check, _) = term.action else return inner
   if check.is_empty() { inner } else { inner + [roles_in(check).join(" and ")] }
 }
 

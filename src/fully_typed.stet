@@ -46,7 +46,7 @@ pub spec fn has_no_any_if_given(written: Type?) -> Bool {
 
 pub spec fn has_no_checks(term: Term) -> Bool {
   match term.action {
-    :checked(_, _) => false
+    :checked(_, _, _) => false
     :constant(_) | :local(_, _) | :global(_, _) => true
     :function(_, inner) | :unary(_, inner) => has_no_checks(inner.value)
     :call(left, right) | :binary(_, left, right) | :bind(_, left, right) =>

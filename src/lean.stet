@@ -4,7 +4,7 @@ import ./terms { Term }
 
 pub spec fn is_lean(term: Term) -> Bool {
   match term.action {
-    :checked(inner, check) => is_all_needed(check, inner.gives, term.gives)
+    :checked(inner, check, _) => is_all_needed(check, inner.gives, term.gives)
       and has_no_repeats(check)
       and makes_its_own_value(inner.value)
       and is_lean(inner.value)
@@ -19,5 +19,5 @@ pub spec fn is_lean(term: Term) -> Bool {
 
 // These three only hand on the value of a part, so a check on them could follow another check.
 spec fn makes_its_own_value(term: Term) -> Bool {
-  term.action is not :checked(_, _) | :branch(_, _, _) | :bind(_, _, _)
+  term.action is not :checked(_, _, _) | :branch(_, _, _) | :bind(_, _, _)
 }

@@ -133,7 +133,7 @@ fn begin(take task: Task, edit stack: Stack, globals: Globals) -> State {
 
       finish(:function(Frozen.of(closure)), task.pending)
     }
-    :checked(inner, check) =>
+    :checked(inner, check, _) =>
       :begin(Task { term: inner, scope: task.scope, pending: checks.merge(check, task.pending) })
     :call(part, _)
       | :unary(_, part)
@@ -180,7 +180,7 @@ fn resume(take frame: Frame, take value: Value, edit stack: Stack, globals: Glob
       scope = task.scope.with_local(value, proof_only(bound.gives))
       :begin(Task { term: body, scope, pending: task.pending })
     }
-    :constant(_) | :local(_, _) | :global(_, _) | :function(_, _) | :checked(_, _) =>
+    :constant(_) | :local(_, _) | :global(_, _) | :function(_, _) | :checked(_, _, _) =>
       panic("these never wait for a part")
   }
 }

@@ -23,7 +23,7 @@ spec fn Frame.wants(self) -> Type {
       right.gives
     }
     :unary(_, part) | :branch(part, _, _) | :bind(_, part, _) => part.gives
-    :constant(_) | :local(_, _) | :global(_, _) | :function(_, _) | :checked(_, _) => :untyped
+    :constant(_) | :local(_, _) | :global(_, _) | :function(_, _) | :checked(_, _, _) => :untyped
   }
 }
 
@@ -35,7 +35,7 @@ spec fn Frame.is_sound(self, globals: [Type]) -> Bool {
       true
     }
     :unary(_, _) | :branch(_, _, _) | :bind(_, _, _) => true
-    :constant(_) | :local(_, _) | :global(_, _) | :function(_, _) | :checked(_, _) => false
+    :constant(_) | :local(_, _) | :global(_, _) | :function(_, _) | :checked(_, _, _) => false
   }
 }
 

@@ -137,8 +137,8 @@ fn Printer.term(edit self, term: Term, needed: Int) {
       @binding(name, bound.value)
       @after(" ", body.value, loosest)
     }
-    :checked(inner, check) if check.is_empty() => @term(inner.value, needed)
-    :checked(inner, check) => {
+    :checked(inner, check, _) if check.is_empty() => @term(inner.value, needed)
+    :checked(inner, check, _) => {
       @add("check<{written_check(check, @boundaries)}>")
       @in_parentheses(inner.value)
     }
@@ -175,7 +175,7 @@ fn tightness(term: Term) -> Int {
     :binary(operator, _, _) => level_of(operator)
     :unary(:invert, _) => not_level
     :unary(:negate, _) => negate_level
-    :constant(_) | :local(_, _) | :global(_, _) | :call(_, _) | :checked(_, _) => tightest
+    :constant(_) | :local(_, _) | :global(_, _) | :call(_, _) | :checked(_, _, _) => tightest
     :unary(:show, _) => tightest
   }
 }

@@ -48,8 +48,8 @@ fn outline_of_term(term: Term, script: Str) -> Text {
     :binary(operator, _, _) => "({operator.name} {parts})"
     :branch(_, _, _) => "(if {parts})"
     :bind(name, bound, _) => "(let {name}: {bound.gives.written()} {parts})"
-    :checked(_, check) if check.is_empty() => parts
-    :checked(_, check) => "(check {outline_of_check(check, "", script)} {parts})"
+    :checked(_, check, _) if check.is_empty() => parts
+    :checked(_, check, _) => "(check {outline_of_check(check, "", script)} {parts})"
   }
 }
 

@@ -1,4 +1,5 @@
 // The explicit program: each part has a type, each name is resolved, and each check is written out.
+import ./casts { Cast }
 import ./checks { Check }
 import ./source { Span }
 import ./syntax { Binary, Constant, Purpose, Unary }
@@ -19,7 +20,9 @@ pub type Action =
   | binary(Binary, Frozen<Term>, Frozen<Term>)
   | branch(condition: Frozen<Term>, yes: Frozen<Term>, no: Frozen<Term>)
   | bind(name: Text, bound: Frozen<Term>, body: Frozen<Term>)
-  | checked(Frozen<Term>, Check)  // The check is empty if all that changes is the type.
+  // The check is empty if all that changes is the type. It stands for one cast at each boundary
+  // that the value crosses here, and proofs keep those to compare it with.
+  | checked(Frozen<Term>, Check, unmerged: ProofOnly<List<Cast>>)
 
 // The type that an operator needs of its operands, or none if it takes them as they are, and the
 // type that it gives.
@@ -51,7 +54,7 @@ pub table constant_type(constant: Constant) -> Type {
 pub fn Term.parts(self) -> List<Frozen<Term>> {
   match @action {
     :constant(_) | :local(_, _) | :global(_, _) => []
-    :function(_, inner) | :unary(_, inner) | :checked(inner, _) => [inner]
+    :function(_, inner) | :unary(_, inner) | :checked(inner, _, _) => [inner]
     :call(left, right) | :binary(_, left, right) | :bind(_, left, right) => [left, right]
     :branch(condition, yes, no) => [condition, yes, no]
   }
@@ -61,7 +64,7 @@ pub fn Term.parts(self) -> List<Frozen<Term>> {
 pub spec fn Term.is_within(self, limit: Int) -> Bool {
   match @action {
     :constant(_) | :local(_, _) | :global(_, _) => true
-    :checked(inner, check) => checks.depth(check) <= limit and inner.is_within(limit)
+    :checked(inner, check, _) => checks.depth(check) <= limit and inner.is_within(limit)
     :function(_, inner) | :unary(_, inner) => inner.is_within(limit)
     :call(left, right) | :binary(_, left, right) | :bind(_, left, right) =>
       left.is_within(limit) and right.is_within(limit)

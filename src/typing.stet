@@ -1,6 +1,7 @@
 // The typing rules of the explicit program. The compiler is proved to keep them, and the machine
-// relies on nothing else. They know no Any that's used as an Int: only a check changes a type.
-import ./checks { converts }
+// relies on nothing else. They know no Any that's used as an Int: only a check changes a type,
+// and it has to do what the casts that it stands for would.
+import ./checks { converts, stands_for }
 import ./terms { Item, Term, binary_signature, constant_type, unary_signature }
 import ./types { Type }
 
@@ -47,8 +48,9 @@ pub spec fn is_well_typed(term: Term, locals: [Type], globals: [Type]) -> Bool {
     :bind(_, bound, body) => term.gives == body.gives
       and is_well_typed(bound.value, locals, globals)
       and is_well_typed(body.value, [bound.gives] + locals, globals)
-    :checked(inner, check) =>
-      converts(check, inner.gives, term.gives) and is_well_typed(inner.value, locals, globals)
+    :checked(inner, check, unmerged) => converts(check, inner.gives, term.gives)
+      and stands_for(check, unmerged, inner.gives, term.gives)
+      and is_well_typed(inner.value, locals, globals)
   }
 }
 
