@@ -1,4 +1,5 @@
 // What the operators do.
+import ./plain_operators
 import ./source { Span }
 import ./syntax { Binary, Unary }
 import ./terms { binary_signature, unary_signature }
@@ -21,7 +22,10 @@ spec fn is_fit(operand: Value, takes: Type?) -> Bool {
 }
 
 pub fn unary(operator: Unary, operand: Value, span: Span) -> Value {
+  spec answer = plain_operators.unary(operator, operand.seen())
   proved require is_fit(operand, unary_signature(operator).takes)
+  claim if succeeds { result is :constant(_) and answer == :gives(result.seen()) }
+  claim if fails Fault(fault) { answer == :stops(fault.problem) and fault.span == span }
 
   match operator {
     :negate => int(0.checked_sub(operand.int()), span)
@@ -33,13 +37,17 @@ pub fn unary(operator: Unary, operand: Value, span: Span) -> Value {
 // Whether the left operand is the answer already, so that the right one is skipped.
 pub fn settles(operator: Binary, left: Value) -> Bool {
   proved require is_fit(left, binary_signature(operator).takes)
+  claim result == plain_operators.settles(operator, left.seen())
 
   (operator is :either and left.bool()) or (operator is :both and not left.bool())
 }
 
 pub fn binary(operator: Binary, left: Value, right: Value, span: Span) -> Value {
+  spec answer = plain_operators.binary(operator, left.seen(), right.seen())
   proved require is_fit(left, binary_signature(operator).takes)
   proved require is_fit(right, binary_signature(operator).takes)
+  claim if succeeds { result is :constant(_) and answer == :gives(result.seen()) }
+  claim if fails Fault(fault) { answer == :stops(fault.problem) and fault.span == span }
 
   match operator {
     :either => bool(left.bool() or right.bool())

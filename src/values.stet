@@ -1,6 +1,7 @@
 // Values at run time, and what a check does to one.
 import ./checks { Check, Promise, converts }
 import ./lexer
+import ./plain_operators { Seen }
 import ./syntax { Constant }
 import ./terms { Term }
 import ./types { Kind, Type }
@@ -53,6 +54,10 @@ pub spec fn Value.is_within(self, limit: Int) -> Bool {
 pub spec fn Scope.is_within(self, limit: Int) -> Bool {
   :bound(binding) = self else return true
   binding.held.is_within(limit) and binding.outer.is_within(limit)
+}
+
+pub spec fn Value.seen(self) -> Seen {
+  if self is :constant(constant) { plain_operators.seen_constant(constant) } else { :function }
 }
 
 pub fn Value.kind(self) -> Kind {
@@ -140,6 +145,8 @@ pub fn Value.closure(self) -> read Closure {
 
 // The value as `print` and `show` give it.
 pub fn Value.shown(self) -> Text {
+  claim result.bytes == @seen().shown()
+
   match self {
     :constant(:int(number)) => "{number}"
     :constant(:bool(truth)) => "{truth}"
