@@ -113,6 +113,55 @@ pub proof fn a_merge_stands_for_both(
   }
 }
 
+// A function that gets through a check keeps the one that it has, if the new one has no wrapper.
+pub proof fn wrapping_stands_for_both(
+  kept: Check,
+  first: Check,
+  second: Check,
+  earlier: [Cast],
+  later: [Cast],
+  a: Type,
+  b: Type,
+  c: Type,
+) {
+  require is_merge(kept, first, second) or (kept == first and second.wrapper is none)
+  require stands_for(first, earlier, a, b), stands_for(second, later, b, c)
+  require a is :function(_, _),
+    lets_through(first, a, :function),
+    lets_through(second, b, :function)
+  claim stands_for(kept, earlier + later, a, c) and lets_through(kept, a, :function)
+
+  if is_merge(kept, first, second) {
+    a_merge_stands_for_both(kept, first, second, earlier, later, a, b, c)
+  } else {
+    casts.casts_in_a_row(earlier, later)
+    stands_for_each_call(first, earlier, a, b)
+    stands_for_each_call(second, later, b, c)
+    merging_nothing(first.argument())
+    merging_nothing(first.returned())
+    a_merge_stands_for_both(
+      first.argument(),
+      Check {},
+      first.argument(),
+      on_argument(later),
+      on_argument(earlier),
+      c.parameter(),
+      b.parameter(),
+      a.parameter(),
+    )
+    a_merge_stands_for_both(
+      first.returned(),
+      first.returned(),
+      Check {},
+      on_result(earlier),
+      on_result(later),
+      a.returned(),
+      b.returned(),
+      c.returned(),
+    )
+  }
+}
+
 // What `trim` gives, level by level.
 pub spec fn is_trim(trimmed: Check, check: Check, from: Type, to: Type) -> Bool {
   decreases depth(trimmed) + depth(check)

@@ -3,14 +3,16 @@
 // The machine keeps its own stack, so a script can recurse as deep as memory allows. A check on a
 // result takes no room there. It's merged into the task's pending check, so a call in tail position
 // stays one, even across a boundary.
-part machine_soundness, wrapper_limit
+part machine_mirror, machine_soundness, wrapper_limit
 
-import ./checks { Check, converts }
+import ./casts
+import ./checks { Check, converts, stands_for }
 import ./operators { Fault }
+import ./plain
 import ./terms { Item, Term }
 import ./types { Type }
 import ./typing { is_well_typed, is_well_typed_program }
-import ./values { Closure, Scope, Value }
+import ./values { Blame, Closure, Scope, Value }
 
 // A term to work out, and the check that its value then has to pass.
 data Task { term: Frozen<Term>, scope: Scope, pending: Check = Check {} }
@@ -95,6 +97,20 @@ fn step(take state: State, edit stack: Stack, globals: Globals) -> State {
     }
   }
 
+  // The plain machine takes the same step, or stops for the same reason.
+  claim every twin: plain.Machine, twins: plain.Globals {
+    if (old state).mirrors(old stack, twin) and globals.mirror(twins) {
+      next = plain.step(twin, twins)
+      if succeeds {
+        result.mirrors(stack, next)
+      } else if fails Blame(blame) {
+        next.state == :stopped(blame.as_stop())
+      } else {
+        fails Fault(fault) and next.state == :stopped(:fault(fault.problem, fault.span))
+      }
+    }
+  }
+
   match take state {
     :begin(task) => begin(task, edit stack, globals)
     :ready(value) => {
@@ -113,6 +129,35 @@ fn begin(take task: Task, edit stack: Stack, globals: Globals) -> State {
   claim every limit: Size {
     if succeeds and globals.is_within(limit) and State.begin(old task).is_within(old stack, limit) {
       result.is_within(stack, limit)
+    }
+  }
+
+  claim every twin: plain.Machine, twins: plain.Globals {
+    if State.begin(old task).mirrors(old stack, twin) and globals.mirror(twins) {
+      next = plain.step(twin, twins)
+      if succeeds {
+        result.mirrors(stack, next)
+      } else if fails Blame(blame) {
+        next.state == :stopped(blame.as_stop())
+      } else {
+        fails Fault(fault) and next.state == :stopped(:fault(fault.problem, fault.span))
+      }
+    }
+  } by {
+    if succeeds
+        and (old task).term.action is :checked(inner, check, unmerged)
+        and twin.state is :begin(other)
+        and result is :begin(new) {
+      checks.a_merge_stands_for_both(
+        new.pending,
+        check,
+        (old task).pending,
+        unmerged,
+        other.pending,
+        inner.gives,
+        (old task).term.gives,
+        stack.wants_at(stack.frames.size),
+      )
     }
   }
 
@@ -156,6 +201,23 @@ fn resume(take frame: Frame, take value: Value, edit stack: Stack, globals: Glob
         and (old frame).is_within(limit)
         and State.ready(old value).is_within(old stack, limit) {
       result.is_within(stack, limit)
+    }
+  }
+
+  claim every twin: plain.Machine, twins: plain.Globals {
+    if twin.state is :ready(given)
+        and twin.frames.last() is some(top)
+        and (old stack).mirrors(twin.frames[..twin.frames.size - 1])
+        and (old frame).mirrors(top, (old stack).wants_at(twin.frames.size - 1))
+        and (old value).mirrors(given, (old frame).wants()) {
+      next = plain.step(twin, twins)
+      if succeeds {
+        result.mirrors(stack, next)
+      } else if fails Blame(blame) {
+        next.state == :stopped(blame.as_stop())
+      } else {
+        fails Fault(fault) and next.state == :stopped(:fault(fault.problem, fault.span))
+      }
     }
   }
 
@@ -205,6 +267,35 @@ fn call(
         and (old argument).is_within(limit)
         and checks.depth(pending) <= limit {
       result is :begin(task) and task.is_within(limit)
+    }
+  }
+
+  claim every twin: plain.Value, passed: plain.Value, caller: plain.Task {
+    if callee.mirrors(twin, used_as)
+        and (old argument).mirrors(passed, used_as.parameter())
+        and stands_for(pending, caller.pending, used_as.returned(), wanted) {
+      next = plain.call(twin, passed, caller.pending)
+      if succeeds {
+        result is :begin(task) and next is :begin(other) and task.mirrors(other, wanted)
+      } else {
+        fails Blame(blame) and next == :stopped(blame.as_stop())
+      }
+    }
+  } by {
+    if callee is :function(called) and twin is :function(_, _, wrappers) {
+      checks.stands_for_each_call(called.passed, wrappers, called.declared, used_as)
+      if succeeds and result is :begin(task) {
+        checks.a_merge_stands_for_both(
+          task.pending,
+          called.passed.returned(),
+          pending,
+          casts.on_result(wrappers),
+          caller.pending,
+          called.declared.returned(),
+          used_as.returned(),
+          wanted,
+        )
+      }
     }
   }
 

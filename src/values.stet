@@ -1,6 +1,8 @@
 // Values at run time, and what a check does to one.
-import ./checks { Check, Promise, converts }
+import ./casts { Cast }
+import ./checks { Check, Promise, converts, stands_for }
 import ./lexer
+import ./plain
 import ./plain_operators { Seen }
 import ./syntax { Constant }
 import ./terms { Term }
@@ -56,6 +58,62 @@ pub spec fn Scope.is_within(self, limit: Int) -> Bool {
   binding.held.is_within(limit) and binding.outer.is_within(limit)
 }
 
+// Whether this is the plain machine's value, with its wrappers merged, where it's held as this
+// type.
+pub spec fn Value.mirrors(self, twin: plain.Value, held_as: Type) -> Bool {
+  :function(closure) = self else return twin == :constant(@seen()) and held_as.admits(@kind())
+  twin is :function(body, scope, wrappers)
+    and body == closure.body
+    and closure.scope.mirrors(scope)
+    and closure.declared is :function(_, _)
+    and closure.passed.gate.broken_by(:function) is none
+    and stands_for(closure.passed, wrappers, closure.declared, held_as)
+}
+
+pub spec fn Scope.mirrors(self, twin: plain.Scope) -> Bool {
+  :bound(binding) = self else return twin is :empty
+  twin is :bound(innermost, outer)
+    and binding.held.mirrors(innermost, binding.declared)
+    and binding.outer.mirrors(outer)
+}
+
+// Whether this is what the check makes of a value that gets through it.
+pub spec fn Value.comes_from(self, before: Value, check: Check) -> Bool {
+  if check.gate.broken_by(before.kind()) is not none { return false }
+  :function(given) = before else return self == before
+  self is :function(closure)
+    and (closure.body, closure.scope, closure.declared) == (given.body, given.scope, given.declared)
+    and (checks.is_merge(closure.passed, given.passed, check)
+      or (closure.passed == given.passed and check.wrapper is none))
+}
+
+pub proof fn the_twin_passes_too(
+  after: Value,
+  before: Value,
+  check: Check,
+  twin: plain.Value,
+  row: [Cast],
+  from: Type,
+  to: Type,
+) {
+  about after.comes_from(before, check), stands_for(check, row, from, to), plain.through(twin, row)
+
+  require after.comes_from(before, check), before.mirrors(twin, from)
+  require stands_for(check, row, from, to)
+
+  claim plain.through(twin, row) is :ready(passed) and after.mirrors(passed, to)
+
+  if before is :function(given)
+      and after is :function(closure)
+      and twin is :function(_, _, wrappers) {
+    checks.wrapping_stands_for_both(
+      closure.passed, given.passed, check, wrappers, row, given.declared, from, to,
+    )
+  }
+}
+
+pub spec fn Blame.as_stop(self) -> plain.Stop { :blamed(@promise.site(), @value.seen()) }
+
 pub spec fn Value.seen(self) -> Seen {
   if self is :constant(constant) { plain_operators.seen_constant(constant) } else { :function }
 }
@@ -100,6 +158,11 @@ pub fn Value.checked(take self, check: Check) -> Value {
     if succeeds and (old self).is_within(limit) and checks.depth(check) <= limit {
       result.is_within(limit)
     }
+  }
+
+  claim if succeeds { result.comes_from(old self, check) }
+  claim if fails Blame(blame) {
+    blame.value == old self and check.gate.broken_by(blame.value.kind()) == blame.promise
   }
 
   if check.gate.broken_by(@kind()) is some(promise) { fail Blame { promise, value: self } }
@@ -176,6 +239,12 @@ pub fn Scope.local(self, distance: Size) -> Value {
 
   claim every limit: Int {
     if @is_within(limit) { result.is_within(limit) }
+  }
+
+  claim every twin: plain.Scope {
+    if @mirrors(twin) {
+      twin.local(distance) is some(found) and result.mirrors(found, @types()[distance])
+    }
   }
 
   :bound(binding) = self else panic("the compiler resolved this name")
