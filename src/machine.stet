@@ -3,12 +3,13 @@
 // The machine keeps its own stack, so a script can recurse as deep as memory allows. A check on a
 // result takes no room there. It's merged into the task's pending check, so a call in tail position
 // stays one, even across a boundary.
-part machine_mirror, machine_soundness, wrapper_limit
+part machine_mirror, machine_soundness, machine_turns, wrapper_limit
 
 import ./casts
 import ./checks { Check, converts, stands_for }
 import ./operators { Fault }
-import ./plain
+import ./plain { Steps }
+import ./plain_program { after_turns, ends, prints, slot_due }
 import ./terms { Item, Term }
 import ./types { Type }
 import ./typing { is_well_typed, is_well_typed_program }
@@ -33,30 +34,57 @@ data Stack { frames: List<Frame> = [], answer: ProofOnly<Type> }
 pub fn run<E>(program: [Item], print: fn(Str) fails E) {
   proved require is_well_typed_program(program)
 
+  // It prints the same lines as it would with no check merged or dropped, and ends the same way.
+  claim before print_line(line, _) { prints(program, print_line.calls.size, line.bytes) }
+  claim if succeeds { ends(program, print_line.calls.size, :finished) }
+  claim if fails Blame(blame) {
+    ends(program, print_line.calls.size, :stopped(blame.as_stop()))
+  }
+
+  claim if fails Fault(fault) {
+    ends(program, print_line.calls.size, :stopped(fault.as_stop()))
+  }
+
   spec types = typing.slot_types(program)
   var globals = Globals { held: List<Value?>.filled(program.size, none), types: proof_only(types) }
+  prove globals.mirror_run(0, after_turns(program, 0, Steps { count: 0 }))
   for slot, item in program {
     invariant globals.types == types and globals.is_sound()
+    invariant is_in_step(program, slot, globals, 0)
     invariant every limit: Size {
       if is_program_within(program, limit) { globals.is_within(limit) }
     }
 
-    if item.purpose is :define_function(_) { globals.held[slot] = evaluate(item.term, globals) }
+    if item.purpose is :define_function(_) {
+      proof a_stop_ends_the_run(program, slot, slot, globals, 0)
+      value = evaluate(item.term, globals)
+      proof an_answer_ends_the_turn(program, slot, slot, value, globals, 0)
+      globals.held[slot] = value
+    }
   }
 
   for slot, item in program {
     invariant globals.types == types and globals.is_sound()
+    invariant is_in_step(program, program.size + slot, globals, print_line.calls.size)
     invariant every limit: Size {
       if is_program_within(program, limit) { globals.is_within(limit) }
     }
 
-    match item.purpose {
-      :define_function(_) => {}
-      :define_value(_) => globals.held[slot] = evaluate(item.term, globals)
-      :print => print(evaluate(item.term, globals).shown())
+    if item.purpose is :define_function(_) { continue }
+    spec lines = print_line.calls.size
+    proof a_stop_ends_the_run(program, program.size + slot, slot, globals, lines)
+    value = evaluate(item.term, globals)
+    proof an_answer_ends_the_turn(program, program.size + slot, slot, value, globals, lines)
+    if item.purpose is :print {
+      print_line(value.shown(), print)
+    } else {
+      globals.held[slot] = value
     }
   }
 }
+
+// A claim can't name the calls of a closure, so it names these.
+fn print_line<E>(line: Str, print: fn(Str) fails E) { print(line) }
 
 fn evaluate(term: Term, globals: Globals) -> Value {
   proved require globals.is_sound() and is_well_typed(term, [], globals.types)
@@ -65,11 +93,16 @@ fn evaluate(term: Term, globals: Globals) -> Value {
     if succeeds and term.is_within(limit) and globals.is_within(limit) { result.is_within(limit) }
   }
 
+  claim if succeeds { plainly_gives(term, globals, result) }
+  claim if fails Blame(blame) { plainly_stops(term, globals, blame.as_stop()) }
+  claim if fails Fault(fault) { plainly_stops(term, globals, fault.as_stop()) }
+
   // No operand is of the wrong kind, and no name is missing, since either would be a panic.
   claim never panics except ["deep recursion"]
 
   var state = State.begin(Task { term: Frozen.of(term), scope: :empty })
   var stack = Stack { answer: proof_only(term.gives) }
+  spec var taken = plain.Steps { count: 0 }
   loop {
     // Every value in the machine has the type that the code expects of it.
     invariant state.is_sound(stack, globals) and stack.answer == term.gives
@@ -79,7 +112,13 @@ fn evaluate(term: Term, globals: Globals) -> Value {
       if term.is_within(limit) and globals.is_within(limit) { state.is_within(stack, limit) }
     }
 
+    // It keeps in step with the plain machine, so neither ends unless the other does.
+    invariant taken.count >= 0 and every twins: plain.Globals {
+      not globals.mirror(twins) or state.mirrors(stack, plain.after_steps(term, twins, taken.count))
+    }
+
     if stack.frames.is_empty() and state is :ready(value) { return value }
+    spec taken = plain.Steps { count: taken.count + 1 }
     state = step(state, edit stack, globals)
   }
 }
@@ -106,7 +145,7 @@ fn step(take state: State, edit stack: Stack, globals: Globals) -> State {
       } else if fails Blame(blame) {
         next.state == :stopped(blame.as_stop())
       } else {
-        fails Fault(fault) and next.state == :stopped(:fault(fault.problem, fault.span))
+        fails Fault(fault) and next.state == :stopped(fault.as_stop())
       }
     }
   }
@@ -140,7 +179,7 @@ fn begin(take task: Task, edit stack: Stack, globals: Globals) -> State {
       } else if fails Blame(blame) {
         next.state == :stopped(blame.as_stop())
       } else {
-        fails Fault(fault) and next.state == :stopped(:fault(fault.problem, fault.span))
+        fails Fault(fault) and next.state == :stopped(fault.as_stop())
       }
     }
   } by {
@@ -216,7 +255,7 @@ fn resume(take frame: Frame, take value: Value, edit stack: Stack, globals: Glob
       } else if fails Blame(blame) {
         next.state == :stopped(blame.as_stop())
       } else {
-        fails Fault(fault) and next.state == :stopped(:fault(fault.problem, fault.span))
+        fails Fault(fault) and next.state == :stopped(fault.as_stop())
       }
     }
   }

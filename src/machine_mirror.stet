@@ -40,3 +40,20 @@ spec fn State.mirrors(self, stack: Stack, twin: plain.Machine) -> Bool {
     :ready(value) => twin.state is :ready(other) and value.mirrors(other, wanted)
   }
 }
+
+// Whether the plain machine gives the same answer for the term.
+spec fn plainly_gives(term: Term, globals: Globals, value: Value) -> Bool {
+  every twins: plain.Globals {
+    not globals.mirror(twins) or any limit: plain.Steps {
+      plain.evaluate(term, twins, limit) is :answer(twin) and value.mirrors(twin, term.gives)
+    }
+  }
+}
+
+// Whether the plain machine stops for this reason.
+spec fn plainly_stops(term: Term, globals: Globals, stop: plain.Stop) -> Bool {
+  every twins: plain.Globals {
+    not globals.mirror(twins)
+      or any limit: plain.Steps { plain.evaluate(term, twins, limit) == :stopped(stop) }
+  }
+}

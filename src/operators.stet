@@ -1,4 +1,5 @@
 // What the operators do.
+import ./plain
 import ./plain_operators
 import ./source { Span }
 import ./syntax { Binary, Unary }
@@ -15,6 +16,8 @@ pub table Problem   | message: Str {
 }
 
 pub data Fault { problem: Problem, span: Span }
+
+pub spec fn Fault.as_stop(self) -> plain.Stop { :fault(@problem, @span) }
 
 // Whether an operand is of the type that its operator needs, if it needs one.
 spec fn is_fit(operand: Value, takes: Type?) -> Bool {

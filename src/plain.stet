@@ -135,3 +135,32 @@ spec fn finish(answer: Answer, task: Task) -> State {
     :wrong_type => :stopped(:stuck)
   }
 }
+
+pub spec fn after_steps(term: Term, globals: Globals, steps: Int) -> Machine {
+  if steps > 0 { return step(after_steps(term, globals, steps - 1), globals) }
+  Machine { state: :begin(Task { term: Frozen.of(term), scope: :empty, pending: [] }), frames: [] }
+}
+
+pub spec type Outcome = answer(Value) | stopped(Stop) | unfinished
+
+// A number of steps, which has no upper limit.
+pub spec data Steps { count: Int }
+
+pub spec fn evaluate(term: Term, globals: Globals, limit: Steps) -> Outcome {
+  machine = after_steps(term, globals, limit.count)
+  match machine.state {
+    :ready(value) if machine.frames.is_empty() => :answer(value)
+    :stopped(stop) => :stopped(stop)
+    :ready(_) | :begin(_) => :unfinished
+  }
+}
+
+pub proof fn more_steps_change_nothing(term: Term, globals: Globals, limit: Steps, more: Steps) {
+  require evaluate(term, globals, limit) is not :unfinished, limit.count <= more.count
+  decreases more.count - limit.count
+  claim after_steps(term, globals, more.count) == after_steps(term, globals, limit.count)
+
+  if limit.count < more.count {
+    more_steps_change_nothing(term, globals, limit, Steps { count: more.count - 1 })
+  }
+}

@@ -1,0 +1,97 @@
+// The proof that a whole run keeps in step with the plain machine's, one statement at a time.
+part of machine
+
+spec fn Globals.mirror_run(self, lines: Int, twin: plain_program.Run) -> Bool {
+  twin.ending is :finished and twin.printed.size == lines and @mirror(twin.globals)
+}
+
+spec fn is_in_step(program: [Item], turns: Int, globals: Globals, lines: Int) -> Bool {
+  any limit: Steps {
+    globals.mirror_run(lines, after_turns(program, turns, limit))
+  }
+}
+
+spec fn larger(a: Steps, b: Steps) -> Steps {
+  if a.count < b.count { b } else { a }
+}
+
+// With the larger of two limits, both the earlier turns and this one go as they did.
+proof fn one_limit_serves(program: [Item], turn: Int, term: Term, earlier: Steps, own: Steps) {
+  spec before = after_turns(program, turn, earlier)
+
+  require before.ending is :finished, plain.evaluate(term, before.globals, own) is not :unfinished
+
+  claim after_turns(program, turn, larger(earlier, own)) == before
+  claim plain.evaluate(term, before.globals, larger(earlier, own))
+    == plain.evaluate(term, before.globals, own)
+
+  plain_program.a_higher_limit_changes_nothing(program, turn, earlier, larger(earlier, own))
+  plain.more_steps_change_nothing(term, before.globals, own, larger(earlier, own))
+}
+
+proof fn a_stop_ends_the_run(program: [Item], turn: Int, slot: Size, globals: Globals, lines: Int) {
+  require slot_due(program, turn) == slot, is_in_step(program, turn, globals, lines)
+  claim every stop: plain.Stop {
+    if plainly_stops(program[slot].term, globals, stop) { ends(program, lines, :stopped(stop)) }
+  } by {
+    goal = ends(program, lines, :stopped(stop))
+    prove every earlier: Steps {
+      if globals.mirror_run(lines, after_turns(program, turn, earlier)) { goal }
+    } by {
+      twins = after_turns(program, turn, earlier).globals
+      prove every own: Steps {
+        if plain.evaluate(program[slot].term, twins, own) == :stopped(stop) { goal }
+      } by {
+        limit = larger(earlier, own)
+        one_limit_serves(program, turn, program[slot].term, earlier, own)
+        plain_program.later_turns_only_add(program, turn + 1, 2 * program.size, limit)
+        prove plain_program.run(program, limit).ending == :stopped(stop)
+      }
+    }
+  }
+}
+
+proof fn an_answer_ends_the_turn(
+  program: [Item],
+  turn: Int,
+  slot: Size,
+  value: Value,
+  globals: Globals,
+  lines: Int,
+) {
+  spec is_print = program[slot].purpose is :print
+  spec after = if is_print {
+    globals
+  } else {
+    Globals { ..globals, held: globals.held.with_item_at(slot, value) }
+  }
+
+  spec goal = is_in_step(program, turn + 1, after, if is_print { lines + 1 } else { lines })
+    and (not is_print or prints(program, lines, value.seen().shown()))
+
+  require slot_due(program, turn) == slot, is_in_step(program, turn, globals, lines)
+  require globals.types == typing.slot_types(program), typing.fits_its_slot(program[slot])
+  require plainly_gives(program[slot].term, globals, value)
+
+  claim goal
+
+  prove every earlier: Steps {
+    if globals.mirror_run(lines, after_turns(program, turn, earlier)) { goal }
+  } by {
+    twins = after_turns(program, turn, earlier).globals
+    prove every own: Steps {
+      if plain.evaluate(program[slot].term, twins, own) is :answer(twin)
+          and value.mirrors(twin, program[slot].term.gives) {
+        goal
+      }
+    } by {
+      limit = larger(earlier, own)
+      one_limit_serves(program, turn, program[slot].term, earlier, own)
+      prove after.mirror(after_turns(program, turn + 1, limit).globals)
+      plain_program.later_turns_only_add(program, turn + 1, 2 * program.size, limit)
+      prove if is_print {
+        plain_program.run(program, limit).printed.get(lines) == value.seen().shown()
+      }
+    }
+  }
+}
