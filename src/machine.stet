@@ -45,6 +45,15 @@ pub fn run<E>(program: [Item], print: fn(Str) fails E) {
     ends(program, print_line.calls.size, :stopped(fault.as_stop()))
   }
 
+  // However long it runs, no wrapper gets deeper than the deepest check in the program.
+  claim before step(state, stack, held) {
+    every limit: Size {
+      if is_program_within(program, limit) {
+        state.is_within(stack, limit) and held.is_within(limit)
+      }
+    }
+  }
+
   spec types = typing.slot_types(program)
   var globals = Globals { held: List<Value?>.filled(program.size, none), types: proof_only(types) }
   prove globals.mirror_run(0, after_turns(program, 0, Steps { count: 0 }))
@@ -107,7 +116,6 @@ fn evaluate(term: Term, globals: Globals) -> Value {
     // Every value in the machine has the type that the code expects of it.
     invariant state.is_sound(stack, globals) and stack.answer == term.gives
 
-    // However long it runs, no wrapper gets deeper than the deepest check in the program.
     invariant every limit: Size {
       if term.is_within(limit) and globals.is_within(limit) { state.is_within(stack, limit) }
     }
