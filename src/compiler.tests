@@ -34,6 +34,13 @@ test "an untyped value is checked wherever typed code uses it" {
   ]
 }
 
+test "a boundary that has no name of its own says what it's for" {
+  expect checks_for("let x = 1  print (fn(a: Int, b: Int) -> Int => x)(x, x)")
+    == ["the result of a function", "argument 1 of a call", "argument 2 of a call"]
+  expect checks_for("let x = 1  print if true then fn(a: Int) => a else 1") == ["a branch of `if`"]
+  expect checks_for("let x = 1  print let a: Int = x in a") == ["the value of a"]
+}
+
 test "fully typed code gets no checks, even beside untyped code" {
   script = """
     fn legacy(x) = x

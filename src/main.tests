@@ -83,6 +83,19 @@ test "a failure that's no boundary's fault has its own exit code" with scenarios
   })
 }
 
+test "each failure that's no boundary's fault has its own message" with scenarios {
+  (script, first_line) = each(
+    ("print 9223372036854775807 + 1", "1:7: the result is too large for an Int"),
+    ("let f = fn(x) => x  print f == 1", "1:27: a function can't be compared"),
+    ("print 1 + a  let a = 1", "1:11: this is used before its `let` has run"),
+  )
+
+  with_tool(() => {
+    run = run_command("-q", input: script)
+    expect run.exit_code == 4 and run.stderr.starts_with("<stdin>:{first_line}\n")
+  })
+}
+
 test "a script that's rejected prints nothing but the reason" with scenarios {
   stderr = """
     <stdin>:2:11: an operand of `+` has to be Int, but this is Text
