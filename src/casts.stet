@@ -74,6 +74,5 @@ pub proof fn weightless_wrappers_pass(wrappers: [Cast]) {
     prove weight(rest) == 0 and inner.from.height() == 0 and inner.to.height() == 0
     weightless_wrappers_pass(rest)
     casts_in_a_row(on_argument(rest), [inner.argument()])
-    casts_in_a_row([inner.returned()], on_result(rest))
   }
 }

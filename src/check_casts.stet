@@ -137,8 +137,8 @@ pub proof fn wrapping_stands_for_both(
     casts.casts_in_a_row(earlier, later)
     stands_for_each_call(first, earlier, a, b)
     stands_for_each_call(second, later, b, c)
-    merging_nothing(first.argument())
-    merging_nothing(first.returned())
+    merging_nothing(first.argument())  // Keeping this half is the same as merging it with nothing,
+    merging_nothing(first.returned())  // and so is keeping this one.
     a_merge_stands_for_both(
       first.argument(),
       Check {},

@@ -45,7 +45,6 @@ proof fn a_stop_ends_the_run(program: [Item], turn: Int, slot: Size, globals: Gl
         limit = larger(earlier, own)
         one_limit_serves(program, turn, program[slot].term, earlier, own)
         plain_program.later_turns_only_add(program, turn + 1, 2 * program.size, limit)
-        prove plain_program.run(program, limit).ending == :stopped(stop)
       }
     }
   }
@@ -89,9 +88,6 @@ proof fn an_answer_ends_the_turn(
       one_limit_serves(program, turn, program[slot].term, earlier, own)
       prove after.mirror(after_turns(program, turn + 1, limit).globals)
       plain_program.later_turns_only_add(program, turn + 1, 2 * program.size, limit)
-      prove if is_print {
-        plain_program.run(program, limit).printed.get(lines) == value.seen().shown()
-      }
     }
   }
 }

@@ -66,7 +66,6 @@ pub proof fn a_higher_limit_only_goes_further(
 
   if after_turns(program, turns, limit).ending is :out_of_steps {
     a_higher_limit_only_goes_further(program, turns - 1, limit, more)
-    later_turns_only_add(program, turns - 1, turns, more)
   } else {
     a_higher_limit_changes_nothing(program, turns, limit, more)
   }
