@@ -51,22 +51,34 @@ local `let` and a `fn(…) =>` get theirs from their value. NOTES.md has the fin
 - **Fully typed code gets no checks,** even beside untyped code. A definition is fully typed if it
   has no `Any`, written or implied, and uses no name that's defined with one. A `print` counts once
   every definition does.
+- **Merging and dropping checks changes neither the result nor the boundary that's blamed,** for a
+  whole run. src/plain.stet defines a machine that tests a value at each boundary in turn, and gives
+  a function one more wrapper every time. Each line of a run is the one that this machine prints. If
+  the run ends, that machine has no more to print, and ends the same way: at the same boundary, for
+  the same argument or result and the same value, or with the same fault at the same place. This
+  covers what the operators work out, too. Both machines start from the expressions and boundaries
+  that the compiler found. That those are the script's is only tested.
+- **The explicit program has no two checks in a row,** even through an `if` or a `let`, **and no
+  test that can't fail,** going by the types on either side of the check.
 - **A boundary's check stops exactly the values that break its promise,** at once or in any later
-  call. It names that boundary and that argument or result, and blames a side that had `Any` there.
-- **Two merged checks stop the same values and blame the same promise** as they would one after the
-  other. Dropping the parts that can't fail changes nothing for any value that the types allow, and
-  wherever a value is still tested, some such value would fail.
+  call. It names that boundary and that argument or result.
+- **A report never blames the typed side.** It blames the side that has `Any` for the wrong value,
+  and names the type that the other side asked for. The rest of its text is only tested.
 - **Wrappers don't pile up.** A function has one merged check, and however long a script runs, no
   check gets deeper than the deepest one in its explicit program.
 
+These take the small helpers in src/types.stet, such as which kinds of value a type admits, as their
+meaning of a type. They say nothing of a run that uses up its memory.
+
 ## What's only tested
-- That a whole run prints and blames the same as if nothing were merged or dropped. The proofs about
-  blame cover one check or one merge, and not how the compiler and the machine use them. So 3,000
-  random scripts are compared with a plain model that stacks every check.
-- Which promise a single value breaks (`Gate.broken_by`), since the proofs take that as their meaning
-  of a check.
+- That the compiler turns a script into the right expressions, names and boundaries. 3,000 random
+  scripts, with every operator, hidden names and functions that call each other, are compared with a
+  model that runs the script as it was written. So is what their reports say.
+- That the printed program is the one that runs. It's read back from its text and its list of
+  boundaries, for random scripts, for checks between generated types and for each pair of operators.
 - That correct scripts are accepted, and print the same with any of their types taken out.
 - That a tail call across a boundary takes no room on the stack.
-- Reading a script, what the operators work out, the printed program and the wording of messages.
+- Reading a script, the numbers and places of boundaries, the wording of messages, writing the
+  output, and the exit codes.
 
 Overflow and division by zero are checked as the script runs.
