@@ -2,9 +2,10 @@
 # Runs long, deep and large scripts through the built program, $PROGRAM.
 set -eu
 
-# Runs the file `script`, and checks the last line of the output.
+# Runs the file `script`, and checks the last line of the output. Each takes about a second, so only
+# time that grows faster than the script should reach the limit.
 expect_last_line() {
-  "$PROGRAM" script > out
+  timeout 30 "$PROGRAM" script > out || { echo "$2: exit code $?"; exit 1; }
   last=$(tail -n 1 out)
   [ "$last" = "$1" ] || { echo "$2: expected $1, but got $last"; exit 1; }
 }
@@ -39,6 +40,13 @@ awk 'BEGIN {
   print "print f20000(0, 0)"
 }' > script
 expect_last_line 20000 'twenty thousand functions'
+
+# A column is counted from the start of its line, which here is a long way off.
+{
+  printf 'let x = 1 let notes = "'; repeat 'lamp, radio, table; ' 2000000; printf '"'
+  repeat ' print x + x' 100000
+} > script
+expect_last_line 2 'many boundaries on a long line'
 
 # Each of these nests almost as deep as is allowed.
 { echo 'let x = 1 print'; repeat '(' 1990; echo x; repeat ')' 1990; } > script
