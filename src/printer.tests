@@ -1,3 +1,4 @@
+import scan
 import ./compiler
 import ./parser
 import ./source
@@ -65,6 +66,33 @@ test "the boundaries that are checked are listed in the script's order" {
     #3 at 2:16, an operand of `++`: Any is used as Text
 
     """
+}
+
+type Gap = space | tab | newline | windows_newline | comment | wide_text
+
+table filler(gap: Gap) -> Str {
+  :space           => " "
+  :tab             => "\t"
+  :newline         => "\n"
+  :windows_newline => "\r\n"
+  :comment         => " // é\n"
+  :wide_text       => ` print "机é" `
+}
+
+test "a boundary is listed at its line and column, in any layout" (layout: List<List<Gap>>) {
+  var script = "let x = 1", places = List<Text>()
+  for gaps in layout {
+    script.add(gaps.map(gap => filler(gap)).join("") + " print ")
+
+    // The call and its result are two boundaries that start at one place.
+    at = scan.position(script, script.size)
+    for _ in 0..2 { places.push("#{places.size + 1} at {at.line}:{at.column}") }
+    script.add("x(1) + 1")
+  }
+
+  listing = Boundaries.of(compiler.compile(parser.parse(script))).listing(script)
+  if places.is_empty() { places.push("none") }
+  expect listing.lines().map(line => "{line.cut(',').0}") == places
 }
 
 test "a damaged script is printed or rejected, and nothing else" (position: u16, byte: u8?) {

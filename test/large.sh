@@ -41,12 +41,17 @@ awk 'BEGIN {
 }' > script
 expect_last_line 20000 'twenty thousand functions'
 
-# A column is counted from the start of its line, which here is a long way off.
-{
-  printf 'let x = 1 let notes = "'; repeat 'lamp, radio, table; ' 2000000; printf '"'
-  repeat ' print x + x' 100000
-} > script
-expect_last_line 2 'many boundaries on a long line'
+# No kind of statement may take time for all that comes before it, in the script or on its line.
+for separator in '\n' ' '; do
+  for statement in 'print x + x' 'let v%d: Int = x + x' 'fn f%d(a, g) -> Int = g(a)'; do
+    {
+      printf 'let x = 1 let notes = "'; repeat 'lamp, radio, table; ' 2000000; printf '"'
+      awk "BEGIN { for (i = 0; i < 100000; i++) printf \"$separator$statement\", i }"
+      echo ' print 7'
+    } > script
+    expect_last_line 7 "'$statement' many times, with '$separator' between"
+  done
+done
 
 # Each of these nests almost as deep as is allowed.
 { echo 'let x = 1 print'; repeat '(' 1990; echo x; repeat ')' 1990; } > script
