@@ -27,14 +27,21 @@ pub fn Boundaries.label(self, boundary: Boundary) -> Text {
 pub fn Boundaries.listing(self, script: Str) -> Text {
   if @in_order.is_empty() { return "none\n" }
 
-  lines = scan.LineIndex.new(script)
-  var listing = ""
+  // Each place is counted on from the one before, so that a long line is only read once.
+  var listing = "", at = scan.Position { line: 1, column: 1 }, offset: Size = 0
   for boundary in @in_order {
-    at = lines.position(boundary.span.start)
+    at = position_after(at, script[offset..boundary.span.start])
+    offset = boundary.span.start
     listing.add("{@label(boundary.value)} at {at.line}:{at.column}, {described(boundary.value)}\n")
   }
 
   listing
+}
+
+fn position_after(start: scan.Position, passed: Str) -> scan.Position {
+  end = scan.position(passed, passed.size)
+  column = if end.line == 1 { start.column + end.column - 1 } else { end.column }
+  scan.Position { line: start.line + end.line - 1, column }
 }
 
 pub fn described(boundary: Boundary) -> Text {

@@ -42,10 +42,11 @@ awk 'BEGIN {
 expect_last_line 20000 'twenty thousand functions'
 
 # No kind of statement may take time for all that comes before it, in the script or on its line.
+{ printf 'let x = 1 let notes = "'; repeat 'lamp, radio, table; ' 2000000; printf '"'; } > start
 for separator in '\n' ' '; do
   for statement in 'print x + x' 'let v%d: Int = x + x' 'fn f%d(a, g) -> Int = g(a)'; do
     {
-      printf 'let x = 1 let notes = "'; repeat 'lamp, radio, table; ' 2000000; printf '"'
+      cat start
       awk "BEGIN { for (i = 0; i < 100000; i++) printf \"$separator$statement\", i }"
       echo ' print 7'
     } > script
