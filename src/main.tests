@@ -109,6 +109,18 @@ test "a script that's rejected prints nothing but the reason" with scenarios {
   })
 }
 
+test "a text's color codes are shown, and only act where the script prints them" with scenarios {
+  script = "let red = \"\u{1b}[31m\"\nprint red\nprint red + 1"
+  with_tool(() => {
+    run = run_command("", input: script)
+    expect run.stderr.starts_with(
+      `<stdin>:3:7: check #1 failed: this has to be Int, but is "\u{1b}[31m"`
+    )
+    expect run.stdout.contains(`let red: Any = "\u{1b}[31m"`)
+    expect run.stdout.ends_with("-- output\n\u{1b}[31m\n")
+  })
+}
+
 test "a script that can't be read" with scenarios {
   with_tool(() => {
     expect run_command("x")
