@@ -1,5 +1,6 @@
 // These tests run the real main on a simulated machine.
 import server/scenarios { CommandResult, run_command, write_file }
+import ./lexer
 
 fn with_tool(scene: fn()) { scenarios.run(main, autostart: false, scene) }
 
@@ -118,6 +119,19 @@ test "a text's color codes are shown, and only act where the script prints them"
     )
     expect run.stdout.contains(`let red: Any = "\u{1b}[31m"`)
     expect run.stdout.ends_with("-- output\n\u{1b}[31m\n")
+  })
+}
+
+test "nothing that's said about a script can steer the terminal" (text: Text) with scenarios {
+  // Few generated texts would have a whole color code, or a mark that turns the line around.
+  hidden = lexer.quoted(text + each("", "\u{1b}[8m", "\u{202e}"))
+
+  // These fail a check, fault and are rejected, so none prints anything of its own.
+  ending = each("print x + 1", "print 1 / 0", "print y")
+  with_tool(() => {
+    run = run_command("", input: "let x = {hidden}  {ending} // {hidden}")
+    expect run.exit_code != 0
+    expect (run.stdout + run.stderr).char_list().all(c => c == '\n' or not c.is_unsafe_to_print())
   })
 }
 
