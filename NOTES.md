@@ -37,4 +37,5 @@
   That keeps the compiler within its stack. A run has no limit on its time or its depth, so a
   recursion that never ends, and isn't a tail call, goes on until memory runs out.
 - The explicit program is for reading. It leaves out comments and `as`, and `check<…>` can't be
-  written in a script.
+  written in a script. Nor can `\u{1b}`, which is how it and a report show a control character or a
+  direction mark in a text. What the script itself prints is left as it is.

@@ -60,6 +60,20 @@ pub fn quoted(text: Str) -> Text {
   written + "\""
 }
 
+// A text for someone to read. What a terminal would act on gets an escape that no script can write.
+pub fn displayed(text: Str) -> Text {
+  var shown = ""
+  for character in quoted(text).chars {
+    if character.is_unsafe_to_print() {
+      shown.add("\\u\{{Int(character).hex(1)}}")
+    } else {
+      shown.push_char(character)
+    }
+  }
+
+  shown
+}
+
 fn read_word(edit input: scan.Scanner) -> Word {
   start = input.offset()
   if input.eat("\"") { return :text(read_text(edit input, start)) }

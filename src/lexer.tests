@@ -23,6 +23,11 @@ test "a quoted text reads back" (text: Text) {
   if not text.contains("\r") { expect words(quoted(text)) == [:text(text), :end] }
 }
 
+test "only a character that a terminal would act on is displayed by its number" {
+  expect displayed("é机\t\n\u{0}\u{1b}\u{202e}") == `"é机\t\n\u{0}\u{1b}\u{202e}"`
+  expect displayed(`\u{1b}`) == `"\\u{1b}"`
+}
+
 test "the largest Int is read, and the next is rejected" {
   expect words("9223372036854775807") == [:number(Int.max_value()), :end]
   expect words("9223372036854775808") fails Rejection {

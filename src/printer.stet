@@ -107,7 +107,7 @@ fn Printer.term(edit self, term: Term, needed: Int) {
   match term.action {
     :constant(:int(number)) => @add("{number}")
     :constant(:bool(truth)) => @add("{truth}")
-    :constant(:text(text)) => @add(lexer.quoted(text.value))
+    :constant(:text(text)) => @add(lexer.displayed(text.value))
     :local(name, _) | :global(name, _) => @add(name)
     :function(_, _) => {
       @add("fn")

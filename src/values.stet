@@ -221,7 +221,7 @@ pub fn Value.shown(self) -> Text {
 // The value as a message names it.
 pub fn Value.described(self) -> Text {
   match self {
-    :constant(:text(text)) => lexer.quoted(text.value)
+    :constant(:text(text)) => lexer.displayed(text.value)
     :constant(_) => @shown()
     :function(_) => "a function"
   }
