@@ -31,6 +31,11 @@ spec fn Locals.types(self) -> [Type] {
   [declared] + outer.types()
 }
 
+spec fn Locals.names(self) -> [Text] {
+  :bound(name, _, outer) = self else return []
+  [name] + outer.names()
+}
+
 // Whether the term is well typed here, and fits its use.
 spec fn Context.allows(self, term: Term, use: Use?) -> Bool {
   is_well_typed(term, @locals.types(), @globals.types())
@@ -46,7 +51,7 @@ spec fn Locals.has_no_any(self) -> Bool {
 spec fn Context.is_static(self, expression: Expression, use: Use?) -> Bool {
   @is_typed
     and @locals.has_no_any()
-    and fully_typed.is_typed_code(expression, @globals.script)
+    and fully_typed.is_typed_code(expression, @locals.names(), @globals.script)
     and has_no_any_if_given(use?.wanted)
 }
 
@@ -241,6 +246,7 @@ fn Context.variable(self, name: Str, span: Span) -> Term {
 fn Locals.find(self, wanted: Str) -> (Size, Type)? {
   claim if result is some((distance, found)) { @types().get(distance) == found }
   claim if result is some((_, found)) and @has_no_any() { found.has_no_any() }
+  claim (result is not none) == @names().has(wanted)
 
   :bound(name, declared, outer) = self else return none
   if name == wanted { return (0, declared) }
@@ -253,12 +259,9 @@ fn Context.with_local(self, name: Str, declared: Type) -> Context {
 }
 
 fn Context.function(self, function: Function, span: Span) -> Term {
+  spec whole = Expression { form: :function(Frozen.of(function)), span }
   claim if succeeds { @allows(result, none) and is_lean(result) }
-  claim if succeeds and @is_static(function.body, none) {
-    if function.takes.has_no_any() and has_no_any_if_given(function.gives) {
-      is_static_term(result)
-    }
-  }
+  claim if succeeds and @is_static(whole, none) { is_static_term(result) }
 
   owner = function.name else "a function"
   use = function.gives.map(wanted => Use { wanted, role: "the result of {owner}" })
@@ -377,13 +380,9 @@ fn Context.bind(
   use: Use?,
   span: Span,
 ) -> Term {
+  spec whole = Expression { form: :bind(name, declared, Frozen.of(bound), Frozen.of(body)), span }
   claim if succeeds { @allows(result, none) and is_lean(result) }
-  claim if succeeds
-      and has_no_any_if_given(declared)
-      and @is_static(bound, none)
-      and @is_static(body, use) {
-    is_static_term(result)
-  }
+  claim if succeeds and @is_static(whole, use) { is_static_term(result) }
 
   value = @term(bound, declared.map(wanted => value_use(name, wanted)))
   rest = @with_local(name, value.gives).term(body, use)

@@ -11,28 +11,30 @@ pub spec fn is_fully_typed(statement: Statement, script: [Statement]) -> Bool {
     statement.declared.has_no_any()
   }
 
-  has_typed_head and is_typed_code(statement.value, script)
+  has_typed_head and is_typed_code(statement.value, [], script)
 }
 
-// Whether each parameter has a type, no type that's written has an Any, and no name is one that
-// the script defines with an Any. A local `let` and a `fn(…) =>` needn't say what they give.
-pub spec fn is_typed_code(expression: Expression, script: [Statement]) -> Bool {
+// Whether each parameter has a type, no type that's written has an Any, and no name stands for a
+// definition with an Any. `locals` hide those. A local `let` and a `fn(…) =>` needn't say what they
+// give.
+pub spec fn is_typed_code(expression: Expression, locals: [Text], script: [Statement]) -> Bool {
   match expression.form {
     :constant(_) => true
-    :name(name) => every other in script { not defines(other, name) or other.declared.has_no_any() }
+    :name(name) => locals.has(name)
+      or every other in script { not defines(other, name) or other.declared.has_no_any() }
     :function(function) => function.takes.has_no_any()
       and has_no_any_if_given(function.gives)
-      and is_typed_code(function.body, script)
+      and is_typed_code(function.body, [function.parameter] + locals, script)
     :call(left, right) | :binary(_, left, right) =>
-      is_typed_code(left.value, script) and is_typed_code(right.value, script)
-    :unary(_, operand) => is_typed_code(operand.value, script)
-    :branch(condition, yes, no) => is_typed_code(condition.value, script)
-      and is_typed_code(yes.value, script)
-      and is_typed_code(no.value, script)
-    :bind(_, declared, bound, body) => has_no_any_if_given(declared)
-      and is_typed_code(bound.value, script)
-      and is_typed_code(body.value, script)
-    :used_as(inner, wanted) => wanted.has_no_any() and is_typed_code(inner.value, script)
+      is_typed_code(left.value, locals, script) and is_typed_code(right.value, locals, script)
+    :unary(_, operand) => is_typed_code(operand.value, locals, script)
+    :branch(condition, yes, no) => is_typed_code(condition.value, locals, script)
+      and is_typed_code(yes.value, locals, script)
+      and is_typed_code(no.value, locals, script)
+    :bind(name, declared, bound, body) => has_no_any_if_given(declared)
+      and is_typed_code(bound.value, locals, script)
+      and is_typed_code(body.value, [name] + locals, script)
+    :used_as(inner, wanted) => wanted.has_no_any() and is_typed_code(inner.value, locals, script)
   }
 }
 
