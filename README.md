@@ -49,8 +49,8 @@ local `let` and a `fn(…) =>` get theirs from their value. NOTES.md has the fin
 - **Typed code never operates on a value of the wrong type.** Whatever the compiler accepts is well
   typed, and in a well-typed program every operator, `if` and call gets the kind of value it needs.
 - **Fully typed code gets no checks,** even beside untyped code. A definition is fully typed if it
-  has no `Any`, written or implied, and uses no definition whose head has one. A `print` counts once
-  no definition's head has one.
+  has no `Any`, written or implied, and uses no definition whose head has one. So is such a
+  `print`, but one that has an `if` only counts once no definition's head has an `Any`.
 - **Merging and dropping checks changes neither the result nor the boundary that's blamed,** for a
   whole run. src/plain.stet defines a machine that tests a value at each boundary in turn, and gives
   a function one more wrapper every time. Each line of a run is the one that this machine prints. If

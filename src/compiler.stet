@@ -49,7 +49,7 @@ spec fn Locals.has_no_any(self) -> Bool {
 
 // Whether the expression is fully typed here, and so is its use.
 spec fn Context.is_static(self, expression: Expression, use: Use?) -> Bool {
-  @is_typed
+  (@is_typed or fully_typed.has_no_if(expression))
     and @locals.has_no_any()
     and fully_typed.is_typed_code(expression, @locals.names(), @globals.script)
     and has_no_any_if_given(use?.wanted)
@@ -347,6 +347,7 @@ fn Context.branch(
 ) -> Term {
   claim if succeeds { @allows(result, none) and is_lean(result) }
   claim if succeeds
+      and @is_typed
       and @is_static(condition, none)
       and @is_static(yes, use)
       and @is_static(no, use) {

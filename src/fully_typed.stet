@@ -3,15 +3,17 @@ import ./syntax { Expression, Statement }
 import ./terms { Term }
 import ./types { Type }
 
-// A `print` has no head to give its type, so it counts once every definition of the script does.
+// A `print` has no head to give its type. While any definition's head has an Any, an `if` in a
+// `print` may mix its branches, which implies an Any too.
 pub spec fn is_fully_typed(statement: Statement, script: [Statement]) -> Bool {
-  has_typed_head = if statement.purpose is :print {
-    every other in script { other.purpose is :print or other.declared.has_no_any() }
+  is_typed_outside = if statement.purpose is :print {
+    has_no_if(statement.value)
+      or every other in script { other.purpose is :print or other.declared.has_no_any() }
   } else {
     statement.declared.has_no_any()
   }
 
-  has_typed_head and is_typed_code(statement.value, [], script)
+  is_typed_outside and is_typed_code(statement.value, [], script)
 }
 
 // Whether each parameter has a type, no type that's written has an Any, and no name stands for a
@@ -35,6 +37,17 @@ pub spec fn is_typed_code(expression: Expression, locals: [Text], script: [State
       and is_typed_code(bound.value, locals, script)
       and is_typed_code(body.value, [name] + locals, script)
     :used_as(inner, wanted) => wanted.has_no_any() and is_typed_code(inner.value, locals, script)
+  }
+}
+
+pub spec fn has_no_if(expression: Expression) -> Bool {
+  match expression.form {
+    :branch(_, _, _) => false
+    :constant(_) | :name(_) => true
+    :function(function) => has_no_if(function.body)
+    :unary(_, inner) | :used_as(inner, _) => has_no_if(inner.value)
+    :call(left, right) | :binary(_, left, right) | :bind(_, _, left, right) =>
+      has_no_if(left.value) and has_no_if(right.value)
   }
 }
 
