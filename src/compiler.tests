@@ -92,6 +92,7 @@ test "a mistake that the types show is rejected" {
   expect rejection_of("print 1(2)") == "only a function can be called, but this is Int"
   expect rejection_of("print 1 == true") == "Int can't be compared with Bool"
   expect rejection_of("fn f(a) = f == a") == "fn(Any) -> Any can't be compared with Any"
+  expect rejection_of("fn f(a) = a != f") == "Any can't be compared with fn(Any) -> Any"
   expect rejection_of("print lamp") == "lamp isn't defined"
   expect rejection_of("let a = 1  fn a(b) = b") == "a is defined twice"
   expect rejection_of("print 1" + " + 1".repeat(3_000)) == "this nests more than 2,000 levels deep"

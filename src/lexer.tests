@@ -18,6 +18,10 @@ test "a token knows where it is" {
     == [(1, 2), (3, 5), (6, 10), (10, 10)]
 }
 
+test "each escape has its meaning" {
+  expect words(`"\" \\ \n \t"`) == [:text("\" \\ \n \t"), :end]
+}
+
 test "a quoted text reads back" (text: Text) {
   // No script can make a carriage return.
   if not text.contains("\r") { expect words(quoted(text)) == [:text(text), :end] }

@@ -26,6 +26,39 @@ test "operators bind by their levels, and from the left" {
   expect reading("1 + f(x) as Any as Int * 2") == "(1 + ((((f x) as Any) as Int) * 2))"
 }
 
+// README.md's levels, loosest first. The parser and the printer share their own table of these.
+const levels: List<Text> = ["or", "and", "== != < <= > >=", "++", "+ -", "* / %"]
+
+test "each pair of operators binds as README.md says" {
+  symbols = levels.flat_map(level => level.words().map(symbol => "{symbol}"))
+  expect symbols.size == Binary.all.size
+  for first in symbols {
+    for second in symbols {
+      expected = if level_of(first) >= level_of(second) {
+        "((a {first} b) {second} c)"
+      } else {
+        "(a {first} (b {second} c))"
+      }
+
+      expect reading("a {first} b {second} c") == expected
+    }
+
+    inverted = if first is "or" | "and" {
+      "((invert a) {first} b)"
+    } else {
+      "(invert (a {first} b))"
+    }
+
+    expect reading("not a {first} b") == inverted
+    expect reading("-a as Int {first} -b as Int")
+      == "(((negate a) as Int) {first} ((negate b) as Int))"
+  }
+}
+
+fn level_of(symbol: Str) -> Int {
+  levels.find_where(level => level.words().has(symbol)) else panic("{symbol} has no level")
+}
+
 test "if, let and fn reach as far as they can" {
   expect reading("if true then 1 else 2 + 3") == "(if true 1 (2 + 3))"
   expect reading("let a = fn(x) => x + 1 in a(2) * 3") == "(let a (x => (x + 1)) ((a 2) * 3))"

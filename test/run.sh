@@ -33,6 +33,15 @@ printf 'print 1 +' > script
 expect_exit 3 "$PROGRAM" script
 expect_text err 'script:1:10: expected an expression'
 
+# Output that's lost is a failure, whether it's the explicit program or what the script prints.
+printf 'print 1' > script
+if [ -w /dev/full ]; then
+  for option in --no-run --quiet; do
+    expect_exit 2 sh -c '"$PROGRAM" "$1" script > /dev/full' sh "$option"
+    expect_text err 'the output is incomplete'
+  done
+fi
+
 expect_exit 2 "$PROGRAM" missing
 expect_text err 'no such file or folder'
 
