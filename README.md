@@ -26,7 +26,8 @@ below the program. `_` tests nothing. `fn#1` tests for a function, and `fn(…) 
       to blame: the code that the underlined function was handed to
 
 The exit code is 1 if a check fails, 2 for a wrong option or a failed read or write, 3 if the script
-doesn't compile, and 4 if it stops for another reason, such as dividing by zero.
+doesn't compile, and 4 if it stops for another reason, such as dividing by zero. A run that
+uses up its memory ends with 102, unless the system kills it first.
 
 ## The language
 A script is a list of these, with `//` comments. Every type is optional.
@@ -59,7 +60,8 @@ local `let` and a `fn(…) =>` get theirs from their value. NOTES.md has the fin
   covers what the operators work out, too. Both machines start from the expressions and boundaries
   that the compiler found. That those are the script's is only tested.
 - **The explicit program has no two checks in a row,** even through an `if` or a `let`, **and no
-  test that can't fail,** going by the types on either side of the check.
+  test that can't fail,** going by the types on either side of the check. Each test is judged
+  alone, so a wrapper that's sure to refuse its argument may still have one for the result.
 - **A boundary's check stops exactly the values that break its promise,** at once or in any later
   call. It names that boundary and that argument or result.
 - **A report never blames the typed side.** It blames the side that has `Any` for the wrong value,
@@ -76,8 +78,10 @@ meaning of a type. They say nothing of a run that uses up its memory.
   model that runs the script as it was written. So is what their reports say.
 - That the printed program is the one that runs. It's read back from its text and its list of
   boundaries, for random scripts, for checks between generated types and for each pair of operators.
-- That correct scripts are accepted, and print the same with any of their types taken out.
+- That a correct, fully typed script is accepted, and prints the same with any of its types taken
+  out.
 - That a tail call across a boundary takes no room on the stack.
+- That nothing in the explicit program or a message can steer a terminal, whatever a script holds.
 - Reading a script, the numbers and places of boundaries, the wording of messages, writing the
   output, and the exit codes.
 

@@ -2,8 +2,8 @@
 # Runs long, deep and large scripts through the built program, $PROGRAM.
 set -eu
 
-# Runs the file `script`, and checks the last line of the output. Each takes about a second, so only
-# time that grows faster than the script should reach the limit.
+# Runs the file `script`, and checks the last line of the output. Each takes a few seconds at most,
+# so only time that grows faster than the script should reach the limit.
 expect_last_line() {
   timeout 30 "$PROGRAM" script > out || { echo "$2: exit code $?"; exit 1; }
   last=$(tail -n 1 out)
