@@ -360,6 +360,7 @@ fn Context.branch(
     // Untyped code may mix what it likes. In typed code, a mix would bring in an Any unasked.
     if @is_typed and not are_consistent(first.gives, second.gives) {
       message = "one branch is {first.gives.written()}, but the other is {second.gives.written()}"
+        + ": to mix them, write `as Any` after one"
       fail Rejection { span, message }
     }
 

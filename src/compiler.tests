@@ -80,10 +80,17 @@ test "an inner name hides an outer one" {
 
 test "only untyped code may mix the branches of an if" {
   body = `let x = if true then 1 else "free" in 0`
+  refusal = "one branch is Int, but the other is Text: to mix them, write `as Any` after one"
   expect rejection_of("fn f(a) = {body}") == "accepted"
-  expect rejection_of("fn f(a: Int) -> Int = {body}") == "one branch is Int, but the other is Text"
+  expect rejection_of("fn f(a: Int) -> Int = {body}") == refusal
   expect rejection_of("let a = 1  print {body}") == "accepted"
-  expect rejection_of("let a: Int = 1  print {body}") == "one branch is Int, but the other is Text"
+  expect rejection_of("let a: Int = 1  print {body}") == refusal
+}
+
+test "`as Any` after either branch lets typed code mix them" {
+  branches = each(`1 as Any else "free"`, `1 else "free" as Any`)
+  expect rejection_of("fn f(a: Int) -> Text = show(if true then {branches})") == "accepted"
+  expect rejection_of("let a: Int = 1  print if true then {branches}") == "accepted"
 }
 
 test "a mistake that the types show is rejected" {

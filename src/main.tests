@@ -110,6 +110,21 @@ test "a script that's rejected prints nothing but the reason" with scenarios {
   })
 }
 
+test "a mixed if is rejected with the way out, which works" with scenarios {
+  script = "let sold: Bool = true\nprint if sold then 40 else \"free\"\n"
+  stderr = """
+    <stdin>:2:7: one branch is Int, but the other is Text: to mix them, write `as Any` after one
+      2 | print if sold then 40 else "free"
+        |       ^^^^^^^^^^^^^^^^^^^^^^^^^^^
+
+    """
+  with_tool(() => {
+    expect run_command("-q", input: script) == CommandResult { exit_code: 3, stderr }
+    expect run_command("-q", input: script.replace("40", "40 as Any"))
+      == CommandResult { stdout: "40\n" }
+  })
+}
+
 test "a text's color codes are shown, and only act where the script prints them" with scenarios {
   script = "let red = \"\u{1b}[31m\"\nprint red\nprint red + 1"
   with_tool(() => {
