@@ -15,6 +15,10 @@ import ./types { Type }
 import ./typing { is_well_typed, is_well_typed_program }
 import ./values { Blame, Closure, Scope, Value }
 
+// How many expressions may be waiting at once. Only tests ask for a lower limit.
+pub type Depth = Size where it >= 1
+pub const default_max_waiting: Depth = 2_000_000
+
 // A term to work out, and the check that its value then has to pass.
 data Task { term: Frozen<Term>, scope: Scope, pending: Check = Check {} }
 
@@ -24,26 +28,32 @@ data Frame { task: Task, first: Value? }
 // Either a task is about to begin, or a value is ready for the top frame.
 type State = begin(Task) | ready(Value)
 
-// The value in each slot, once it has been set.
-data Globals { held: List<Value?>, types: ProofOnly<List<Type>> }
+// The value in each slot, once it has been set, and how many tasks may be waiting at once.
+data Globals { held: List<Value?>, types: ProofOnly<List<Type>>, max_waiting: Depth }
 
 // The tasks that are waiting, and the type of the answer that the bottom one is working toward.
 data Stack { frames: List<Frame> = [], answer: ProofOnly<Type> }
 
 // Functions are defined first, so that they can call each other. The rest runs in order.
-pub fn run<E>(program: [Item], print: fn(Str) fails E) {
+pub fn run<E>(program: [Item], print: fn(Str) fails E, max_waiting: Depth = default_max_waiting) {
   proved require is_well_typed_program(program)
 
   // It prints the same lines as it would with no check merged or dropped, and ends the same way.
-  claim before print_line(line, _) { prints(program, print_line.calls.size, line.bytes) }
-  claim if succeeds { ends(program, print_line.calls.size, :finished) }
+  claim before print_line(line, _) {
+    prints(program, max_waiting, print_line.calls.size, line.bytes)
+  }
+
+  claim if succeeds { ends(program, max_waiting, print_line.calls.size, :finished) }
   claim if fails Blame(blame) {
-    ends(program, print_line.calls.size, :stopped(blame.as_stop()))
+    ends(program, max_waiting, print_line.calls.size, :stopped(blame.as_stop()))
   }
 
   claim if fails Fault(fault) {
-    ends(program, print_line.calls.size, :stopped(fault.as_stop()))
+    ends(program, max_waiting, print_line.calls.size, :stopped(fault.as_stop()))
   }
+
+  // However it recurses, there are never too many expressions waiting.
+  claim before step(_, stack, _) { stack.frames.size <= max_waiting }
 
   // However long it runs, no wrapper gets deeper than the deepest check in the program.
   claim before step(state, stack, held) {
@@ -55,10 +65,15 @@ pub fn run<E>(program: [Item], print: fn(Str) fails E) {
   }
 
   spec types = typing.slot_types(program)
-  var globals = Globals { held: List<Value?>.filled(program.size, none), types: proof_only(types) }
-  prove globals.mirror_run(0, after_turns(program, 0, Steps { count: 0 }))
+  var globals = Globals {
+    held: List<Value?>.filled(program.size, none),
+    types: proof_only(types),
+    max_waiting,
+  }
+
+  prove globals.mirror_run(0, after_turns(program, max_waiting, 0, Steps { count: 0 }))
   for slot, item in program {
-    invariant globals.types == types and globals.is_sound()
+    invariant globals.types == types and globals.max_waiting == max_waiting and globals.is_sound()
     invariant is_in_step(program, slot, globals, 0)
     invariant every limit: Size {
       if is_program_within(program, limit) { globals.is_within(limit) }
@@ -73,7 +88,7 @@ pub fn run<E>(program: [Item], print: fn(Str) fails E) {
   }
 
   for slot, item in program {
-    invariant globals.types == types and globals.is_sound()
+    invariant globals.types == types and globals.max_waiting == max_waiting and globals.is_sound()
     invariant is_in_step(program, program.size + slot, globals, print_line.calls.size)
     invariant every limit: Size {
       if is_program_within(program, limit) { globals.is_within(limit) }
@@ -115,6 +130,7 @@ fn evaluate(term: Term, globals: Globals) -> Value {
   loop {
     // Every value in the machine has the type that the code expects of it.
     invariant state.is_sound(stack, globals) and stack.answer == term.gives
+    invariant stack.frames.size <= globals.max_waiting
 
     invariant every limit: Size {
       if term.is_within(limit) and globals.is_within(limit) { state.is_within(stack, limit) }
@@ -134,6 +150,8 @@ fn evaluate(term: Term, globals: Globals) -> Value {
 fn step(take state: State, edit stack: Stack, globals: Globals) -> State {
   proved require globals.is_sound() and state.is_sound(stack, globals)
   proved require state is :begin(_) or not stack.frames.is_empty()
+  proved require stack.frames.size <= globals.max_waiting
+  claim stack.frames.size <= globals.max_waiting
   claim if succeeds {
     result.is_sound(stack, globals) and stack.answer == old stack.answer
   }
@@ -169,6 +187,8 @@ fn step(take state: State, edit stack: Stack, globals: Globals) -> State {
 
 fn begin(take task: Task, edit stack: Stack, globals: Globals) -> State {
   proved require globals.is_sound() and State.begin(task).is_sound(stack, globals)
+  proved require stack.frames.size <= globals.max_waiting
+  claim stack.frames.size <= globals.max_waiting
   claim if succeeds {
     result.is_sound(stack, globals) and stack.answer == old stack.answer
   }
@@ -239,6 +259,8 @@ fn begin(take task: Task, edit stack: Stack, globals: Globals) -> State {
 fn resume(take frame: Frame, take value: Value, edit stack: Stack, globals: Globals) -> State {
   proved require frame.is_sound(globals.types) and value.has_type(frame.wants(), globals.types)
   proved require globals.is_sound() and State.begin(frame.task).is_sound(stack, globals)
+  proved require stack.frames.size < globals.max_waiting
+  claim stack.frames.size <= globals.max_waiting
   claim if succeeds {
     result.is_sound(stack, globals) and stack.answer == old stack.answer
   }
@@ -257,7 +279,7 @@ fn resume(take frame: Frame, take value: Value, edit stack: Stack, globals: Glob
         and (old stack).mirrors(twin.frames[..twin.frames.size - 1])
         and (old frame).mirrors(top, (old stack).wants_at(twin.frames.size - 1))
         and (old value).mirrors(given, (old frame).wants()) {
-      next = plain.step(twin, twins)
+      next = plain.unlimited_step(twin, twins)
       if succeeds {
         result.mirrors(stack, next)
       } else if fails Blame(blame) {

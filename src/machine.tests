@@ -84,7 +84,8 @@ data Peak { frames: Int = 0, check_size: Int = 0 }
 // The most room that the script's last line needs at any step. The others define functions.
 fn peak_of(script: Str) -> Peak {
   program = compiler.compile(parser.parse(script))
-  var globals = Globals { held: [], types: proof_only([]) }, peak = Peak {}
+  var globals = Globals { held: [], types: proof_only([]), max_waiting: default_max_waiting }
+  var peak = Peak {}
   for item in program[..program.size - 1] { globals.held.push(evaluate(item.term, globals)) }
 
   var stack = Stack { answer: proof_only(:untyped) }

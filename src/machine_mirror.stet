@@ -3,6 +3,7 @@ part of machine
 
 spec fn Globals.mirror(self, twins: plain.Globals) -> Bool {
   twins.held.size == @held.size
+    and twins.max_waiting == @max_waiting
     and @types.size == @held.size
     and every slot, held in @held { mirrors_if_given(held, twins.held[slot], @types[slot]) }
 }

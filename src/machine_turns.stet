@@ -7,7 +7,7 @@ spec fn Globals.mirror_run(self, lines: Int, twin: plain_program.Run) -> Bool {
 
 spec fn is_in_step(program: [Item], turns: Int, globals: Globals, lines: Int) -> Bool {
   any limit: Steps {
-    globals.mirror_run(lines, after_turns(program, turns, limit))
+    globals.mirror_run(lines, after_turns(program, globals.max_waiting, turns, limit))
   }
 }
 
@@ -16,35 +16,58 @@ spec fn larger(a: Steps, b: Steps) -> Steps {
 }
 
 // With the larger of two limits, both the earlier turns and this one go as they did.
-proof fn one_limit_serves(program: [Item], turn: Int, term: Term, earlier: Steps, own: Steps) {
-  spec before = after_turns(program, turn, earlier)
+proof fn one_limit_serves(
+  program: [Item],
+  max_waiting: Int,
+  turn: Int,
+  term: Term,
+  earlier: Steps,
+  own: Steps,
+) {
+  spec before = after_turns(program, max_waiting, turn, earlier)
 
   require before.ending is :finished, plain.evaluate(term, before.globals, own) is not :unfinished
 
-  claim after_turns(program, turn, larger(earlier, own)) == before
+  claim after_turns(program, max_waiting, turn, larger(earlier, own)) == before
   claim plain.evaluate(term, before.globals, larger(earlier, own))
     == plain.evaluate(term, before.globals, own)
 
-  plain_program.a_higher_limit_changes_nothing(program, turn, earlier, larger(earlier, own))
+  plain_program.a_higher_limit_changes_nothing(
+    program,
+    max_waiting,
+    turn,
+    earlier,
+    larger(earlier, own),
+  )
   plain.more_steps_change_nothing(term, before.globals, own, larger(earlier, own))
 }
 
 proof fn a_stop_ends_the_run(program: [Item], turn: Int, slot: Size, globals: Globals, lines: Int) {
   require slot_due(program, turn) == slot, is_in_step(program, turn, globals, lines)
   claim every stop: plain.Stop {
-    if plainly_stops(program[slot].term, globals, stop) { ends(program, lines, :stopped(stop)) }
+    if plainly_stops(program[slot].term, globals, stop) {
+      ends(program, globals.max_waiting, lines, :stopped(stop))
+    }
   } by {
-    goal = ends(program, lines, :stopped(stop))
+    goal = ends(program, globals.max_waiting, lines, :stopped(stop))
     prove every earlier: Steps {
-      if globals.mirror_run(lines, after_turns(program, turn, earlier)) { goal }
+      if globals.mirror_run(lines, after_turns(program, globals.max_waiting, turn, earlier)) {
+        goal
+      }
     } by {
-      twins = after_turns(program, turn, earlier).globals
+      twins = after_turns(program, globals.max_waiting, turn, earlier).globals
       prove every own: Steps {
         if plain.evaluate(program[slot].term, twins, own) == :stopped(stop) { goal }
       } by {
         limit = larger(earlier, own)
-        one_limit_serves(program, turn, program[slot].term, earlier, own)
-        plain_program.later_turns_only_add(program, turn + 1, 2 * program.size, limit)
+        one_limit_serves(program, globals.max_waiting, turn, program[slot].term, earlier, own)
+        plain_program.later_turns_only_add(
+          program,
+          globals.max_waiting,
+          turn + 1,
+          2 * program.size,
+          limit,
+        )
       }
     }
   }
@@ -66,7 +89,7 @@ proof fn an_answer_ends_the_turn(
   }
 
   spec goal = is_in_step(program, turn + 1, after, if is_print { lines + 1 } else { lines })
-    and (not is_print or prints(program, lines, value.seen().shown()))
+    and (not is_print or prints(program, globals.max_waiting, lines, value.seen().shown()))
 
   require slot_due(program, turn) == slot, is_in_step(program, turn, globals, lines)
   require globals.types == typing.slot_types(program), typing.fits_its_slot(program[slot])
@@ -75,9 +98,9 @@ proof fn an_answer_ends_the_turn(
   claim goal
 
   prove every earlier: Steps {
-    if globals.mirror_run(lines, after_turns(program, turn, earlier)) { goal }
+    if globals.mirror_run(lines, after_turns(program, globals.max_waiting, turn, earlier)) { goal }
   } by {
-    twins = after_turns(program, turn, earlier).globals
+    twins = after_turns(program, globals.max_waiting, turn, earlier).globals
     prove every own: Steps {
       if plain.evaluate(program[slot].term, twins, own) is :answer(twin)
           and value.mirrors(twin, program[slot].term.gives) {
@@ -85,9 +108,15 @@ proof fn an_answer_ends_the_turn(
       }
     } by {
       limit = larger(earlier, own)
-      one_limit_serves(program, turn, program[slot].term, earlier, own)
-      prove after.mirror(after_turns(program, turn + 1, limit).globals)
-      plain_program.later_turns_only_add(program, turn + 1, 2 * program.size, limit)
+      one_limit_serves(program, globals.max_waiting, turn, program[slot].term, earlier, own)
+      prove after.mirror(after_turns(program, globals.max_waiting, turn + 1, limit).globals)
+      plain_program.later_turns_only_add(
+        program,
+        globals.max_waiting,
+        turn + 1,
+        2 * program.size,
+        limit,
+      )
     }
   }
 }

@@ -59,6 +59,7 @@ fn read_script(file: cli.File?) -> Script {
 
 fn print_and_run(program: [Item], boundaries: Boundaries, script: Script, options: Options) {
   proved require is_well_typed_program(program)
+  claim before machine.run(_, _, max_waiting) { max_waiting == 2_000_000 }
 
   if not options.quiet {
     io.write_stdout("-- explicit program\n{printer.explicit_program(program, boundaries)}")

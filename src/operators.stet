@@ -13,6 +13,7 @@ pub table Problem   | message: Str {
   division_by_zero  | "this divides by zero"
   compared_function | "a function can't be compared"
   not_set_yet       | "this is used before its `let` has run"
+  too_deep          | "this recursion goes too deep"
 }
 
 pub data Fault { problem: Problem, span: Span }

@@ -15,8 +15,8 @@ pub spec type Value =
 
 pub spec type Scope = empty | bound(innermost: Value, outer: Scope)
 
-// The value in each slot, once it has been set.
-pub spec data Globals { held: List<Value?> }
+// The value in each slot, once it has been set, and how many tasks may be waiting at once.
+pub spec data Globals { held: List<Value?>, max_waiting: Int }
 
 // `stuck` is for an operand of the wrong type or a missing name. The real machine never gets there.
 pub spec type Stop = blamed(Site, Seen) | fault(Problem, Span) | stuck
@@ -49,8 +49,24 @@ pub spec fn through(value: Value, row: [Cast]) -> State {
   :ready(:function(body, scope, wrappers + row))
 }
 
-// A machine that has stopped, or has its answer, stays as it is.
+// The limit on depth stops just the step that would leave too many tasks waiting.
 pub spec fn step(machine: Machine, globals: Globals) -> Machine {
+  next = unlimited_step(machine, globals)
+  if next.frames.size <= globals.max_waiting { return next }
+  span = commonest(machine.frames.map(frame => frame.task.term.span))
+  Machine {
+    ..machine,
+    state: if span is some(at) { :stopped(:fault(:too_deep, at)) } else { :stopped(:stuck) },
+  }
+}
+
+// The first span that occurs at least as often as any other.
+pub spec fn commonest(spans: [Span]) -> Span? {
+  spans.first_where(span => spans.all(other => spans.count_of(other) <= spans.count_of(span)))
+}
+
+// A machine that has stopped, or has its answer, stays as it is.
+pub spec fn unlimited_step(machine: Machine, globals: Globals) -> Machine {
   frames = machine.frames
   match machine.state {
     :begin(task) => begin(task, frames, globals)

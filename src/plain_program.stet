@@ -7,18 +7,19 @@ pub spec type Ending = finished | stopped(Stop) | out_of_steps
 pub spec data Run { printed: List<List<u8>>, ending: Ending, globals: Globals }
 
 // Each statement may take up to `limit` steps.
-pub spec fn run(program: [Item], limit: Steps) -> Run {
-  after_turns(program, 2 * program.size, limit)
+pub spec fn run(program: [Item], max_waiting: Int, limit: Steps) -> Run {
+  after_turns(program, max_waiting, 2 * program.size, limit)
 }
 
 // Each statement has two turns. A function is defined in its first, and the rest run in their
 // second.
-pub spec fn after_turns(program: [Item], turns: Int, limit: Steps) -> Run {
+pub spec fn after_turns(program: [Item], max_waiting: Int, turns: Int, limit: Steps) -> Run {
   if turns <= 0 {
-    return Run { printed: [], ending: :finished, globals: Globals { held: program.map(_ => none) } }
+    globals = Globals { held: program.map(_ => none), max_waiting }
+    return Run { printed: [], ending: :finished, globals }
   }
 
-  before = after_turns(program, turns - 1, limit)
+  before = after_turns(program, max_waiting, turns - 1, limit)
   slot = slot_due(program, turns - 1) else return before
   if before.ending is not :finished { return before }
 
@@ -26,7 +27,8 @@ pub spec fn after_turns(program: [Item], turns: Int, limit: Steps) -> Run {
     :answer(value) => if program[slot].purpose is :print {
       Run { ..before, printed: before.printed + [value.seen().shown()] }
     } else {
-      Run { ..before, globals: Globals { held: before.globals.held.with_item_at(slot, value) } }
+      held = before.globals.held.with_item_at(slot, value)
+      Run { ..before, globals: Globals { ..before.globals, held } }
     }
     :stopped(stop) => Run { ..before, ending: :stopped(stop) }
     :unfinished => Run { ..before, ending: :out_of_steps }
@@ -41,63 +43,78 @@ pub spec fn slot_due(program: [Item], turn: Int) -> Int? {
 }
 
 // Whether this is the line that the plain machine prints after `index` others.
-pub spec fn prints(program: [Item], index: Int, line: [u8]) -> Bool {
-  any limit: Steps { run(program, limit).printed.get(index) == line }
+pub spec fn prints(program: [Item], max_waiting: Int, index: Int, line: [u8]) -> Bool {
+  any limit: Steps { run(program, max_waiting, limit).printed.get(index) == line }
 }
 
 // Whether the plain machine prints this many lines, and then ends like this.
-pub spec fn ends(program: [Item], lines: Int, ending: Ending) -> Bool {
+pub spec fn ends(program: [Item], max_waiting: Int, lines: Int, ending: Ending) -> Bool {
   any limit: Steps {
-    run(program, limit).printed.size == lines and run(program, limit).ending == ending
+    run(program, max_waiting, limit).printed.size == lines
+      and run(program, max_waiting, limit).ending == ending
   }
 }
 
 // So it doesn't matter which limit shows a line or an ending: there's only one plain run.
 pub proof fn a_higher_limit_only_goes_further(
   program: [Item],
+  max_waiting: Int,
   turns: Int,
   limit: Steps,
   more: Steps,
 ) {
   require limit.count <= more.count
   decreases turns
-  claim after_turns(program, turns, limit).printed
-    .is_prefix_of(after_turns(program, turns, more).printed)
+  claim after_turns(program, max_waiting, turns, limit).printed
+    .is_prefix_of(after_turns(program, max_waiting, turns, more).printed)
 
-  if after_turns(program, turns, limit).ending is :out_of_steps {
-    a_higher_limit_only_goes_further(program, turns - 1, limit, more)
+  if after_turns(program, max_waiting, turns, limit).ending is :out_of_steps {
+    a_higher_limit_only_goes_further(program, max_waiting, turns - 1, limit, more)
   } else {
-    a_higher_limit_changes_nothing(program, turns, limit, more)
+    a_higher_limit_changes_nothing(program, max_waiting, turns, limit, more)
   }
 }
 
 pub proof fn a_higher_limit_changes_nothing(
   program: [Item],
+  max_waiting: Int,
   turns: Int,
   limit: Steps,
   more: Steps,
 ) {
-  require after_turns(program, turns, limit).ending is not :out_of_steps, limit.count <= more.count
+  require after_turns(program, max_waiting, turns, limit).ending is not :out_of_steps,
+    limit.count <= more.count
   decreases turns
-  claim after_turns(program, turns, more) == after_turns(program, turns, limit)
+  claim after_turns(program, max_waiting, turns, more)
+    == after_turns(program, max_waiting, turns, limit)
 
   if turns > 0 {
-    a_higher_limit_changes_nothing(program, turns - 1, limit, more)
-    before = after_turns(program, turns - 1, limit)
+    a_higher_limit_changes_nothing(program, max_waiting, turns - 1, limit, more)
+    before = after_turns(program, max_waiting, turns - 1, limit)
     if slot_due(program, turns - 1) is some(slot) and before.ending is :finished {
       plain.more_steps_change_nothing(program[slot].term, before.globals, limit, more)
     }
   }
 }
 
-pub proof fn later_turns_only_add(program: [Item], turns: Int, later: Int, limit: Steps) {
-  spec before = after_turns(program, turns, limit)
+pub proof fn later_turns_only_add(
+  program: [Item],
+  max_waiting: Int,
+  turns: Int,
+  later: Int,
+  limit: Steps,
+) {
+  spec before = after_turns(program, max_waiting, turns, limit)
 
   require turns <= later
   decreases later - turns
 
-  claim before.printed.is_prefix_of(after_turns(program, later, limit).printed)
-  claim if before.ending is :stopped(_) { after_turns(program, later, limit) == before }
+  claim before.printed.is_prefix_of(after_turns(program, max_waiting, later, limit).printed)
+  claim if before.ending is :stopped(_) {
+    after_turns(program, max_waiting, later, limit) == before
+  }
 
-  if turns < later { later_turns_only_add(program, turns, later - 1, limit) }
+  if turns < later {
+    later_turns_only_add(program, max_waiting, turns, later - 1, limit)
+  }
 }
