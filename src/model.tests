@@ -7,7 +7,7 @@ import ./compiler
 import ./machine
 import ./operators { Fault }
 import ./parser
-import ./random_scripts { random_script }
+import ./random_scripts { random_recursion, random_script }
 import ./report
 import ./source { Script, Span }
 import ./syntax { Expression, Function }
@@ -38,7 +38,7 @@ data Broken { span: Span, path: Text, problem: Text, culprit: Text }
 // What stopped a run, if it wasn't a check.
 data Stopped { problem: Text, span: Span }
 
-type Model { globals: List<Named> }
+type Model { globals: List<Named>, max_waiting: Int }
 
 fn arrow(takes: Type, gives: Type) -> Type { :function(Frozen.of(takes), Frozen.of(gives)) }
 
@@ -107,23 +107,42 @@ fn Model.type_of(self, expression: Expression, locals: [Named]) -> Type {
   }
 }
 
+// The expressions that are waiting once this one is too. The first has been waiting longest.
+fn Model.and_one_more(self, waiting: [Span], whole: Expression) -> List<Span> {
+  if waiting.size < @max_waiting { return waiting + [whole.span] }
+
+  var span = waiting[0]
+  for other in waiting {
+    if waiting.count(each => each == other) > waiting.count(each => each == span) { span = other }
+  }
+
+  fail Stopped { problem: "too_deep", span }
+}
+
 // Runs an expression whose value is used as `wanted`, or else as it is.
-fn Model.run(self, expression: Expression, locals: [Named], wanted: Type?) -> Plain {
+fn Model.run(
+  self,
+  expression: Expression,
+  locals: [Named],
+  wanted: Type?,
+  waiting: [Span],
+) -> Plain {
   own = @type_of(expression, locals)
   value: Plain = match expression.form {
     :branch(condition, yes, no) => {
-      :bool(truth) = @run(condition.value, locals, :bool) else panic("not a Bool")
+      :bool(truth) = @run(condition.value, locals, :bool, @and_one_more(waiting, expression))
+        else panic("not a Bool")
       chosen = if truth { yes.value } else { no.value }
-      if wanted is not none { return @run(chosen, locals, wanted) }
+      if wanted is not none { return @run(chosen, locals, wanted, waiting) }
 
       // Nothing around it asks for a type, so the branch as a whole is used as the `if`'s own.
       site = Site { span: chosen.span }
-      cast(@run(chosen, locals, none), @type_of(chosen, locals), own, site)
+      cast(@run(chosen, locals, none, waiting), @type_of(chosen, locals), own, site)
     }
     :bind(name, written, bound, body) => {
       declared = written else @type_of(bound.value, locals)
-      held = @run(bound.value, locals, written)
-      return @run(body.value, locals + [Named { name, declared, held }], wanted)
+      held = @run(bound.value, locals, written, @and_one_more(waiting, expression))
+      return @run(body.value, locals + [Named { name, declared, held }], wanted, waiting)
     }
     :constant(:int(number)) => :int(number)
     :constant(:bool(truth)) => :bool(truth)
@@ -131,22 +150,35 @@ fn Model.run(self, expression: Expression, locals: [Named], wanted: Type?) -> Pl
     :name(name) => @find(name, locals).held
       else fail Stopped { problem: "not_set_yet", span: expression.span }
     :function(function) => :function(function.value, Frozen.of(copy locals))
-    :used_as(inner, written) => @run(inner.value, locals, written)
+    :used_as(inner, written) => @run(inner.value, locals, written, waiting)
     :call(callee, argument) => {
       callee_type = @type_of(callee.value, locals)
-      var function = @run(callee.value, locals, none)
+      var function = @run(callee.value, locals, none, @and_one_more(waiting, expression))
       (takes, gives) = halves(callee_type)
       function = cast(function, callee_type, arrow(takes, gives), Site { span: callee.span })
-      @call(function, @run(argument.value, locals, takes))
+      @call(
+        function,
+        @run(argument.value, locals, takes, @and_one_more(waiting, expression)),
+        waiting,
+      )
     }
-    :unary(:show, operand) => :text(shown(@run(operand.value, locals, none)))
+    :unary(:show, operand) =>
+      :text(shown(@run(operand.value, locals, none, @and_one_more(waiting, expression))))
     :unary(:negate, operand) => {
-      :int(number) = @run(operand.value, locals, :int) else panic("not an Int")
+      :int(number) = @run(operand.value, locals, :int, @and_one_more(waiting, expression))
+        else panic("not an Int")
       fitted(-i128(number), expression.span)
     }
-    :unary(:invert, operand) => :bool(@run(operand.value, locals, :bool) is :bool(false))
-    :binary(operator, left, right) =>
-      @operate(operator, left.value, right.value, locals, expression.span)
+    :unary(:invert, operand) =>
+      :bool(@run(operand.value, locals, :bool, @and_one_more(waiting, expression)) is :bool(false))
+    :binary(operator, left, right) => @operate(
+      operator,
+      left.value,
+      right.value,
+      locals,
+      expression.span,
+      @and_one_more(waiting, expression),
+    )
   }
 
   if wanted is some(to) { cast(value, own, to, Site { span: expression.span }) } else { value }
@@ -159,6 +191,7 @@ fn Model.operate(
   right: Expression,
   locals: [Named],
   span: Span,
+  waiting: [Span],
 ) -> Plain {
   takes: Type? = match operator {
     :equal | :unequal => none
@@ -167,10 +200,10 @@ fn Model.operate(
     else => :int
   }
 
-  first = @run(left, locals, takes)
+  first = @run(left, locals, takes, waiting)
   if (operator, first) is (:either, :bool(true)) | (:both, :bool(false)) { return first }
 
-  match (operator, first, @run(right, locals, takes)) {
+  match (operator, first, @run(right, locals, takes, waiting)) {
     (:either | :both, :bool(_), :bool(b)) => :bool(b)
     (:join, :text(a), :text(b)) => :text(a + b)
     (:add, :int(a), :int(b)) => fitted(i128(a) + b, span)
@@ -203,11 +236,11 @@ fn is_same(left: Plain, right: Plain, span: Span) -> Bool {
   }
 }
 
-fn Model.call(self, callee: Plain, argument: Plain) -> Plain {
+fn Model.call(self, callee: Plain, argument: Plain, waiting: [Span]) -> Plain {
   match callee {
     :function(function, locals) => {
       parameter = Named { name: function.parameter, declared: function.takes, held: argument }
-      @run(function.body, locals.value + [parameter], function.gives)
+      @run(function.body, locals.value + [parameter], function.gives, waiting)
     }
     :wrapped(inner, from, to, site) => {
       back = Site {
@@ -218,7 +251,7 @@ fn Model.call(self, callee: Plain, argument: Plain) -> Plain {
       }
 
       given = cast(argument, halves(to).0, halves(from).0, back)
-      returned = @call(inner.value, given)
+      returned = @call(inner.value, given, waiting)
       cast(returned, halves(from).1, halves(to).1, Site { ..site, path: site.path + "r" })
     }
     else => panic("not a function")
@@ -228,7 +261,7 @@ fn Model.call(self, callee: Plain, argument: Plain) -> Plain {
 // All that a user can see of a run.
 data Outcome { printed: List<Text> = [], broken: Broken? = none, stopped: Stopped? = none }
 
-fn by_model(text: Str) -> Outcome {
+fn by_model(text: Str, max_waiting: Int = 2_000_000) -> Outcome {
   script = parser.parse(text)
   globals = script.map(statement => {
     Named {
@@ -243,11 +276,11 @@ fn by_model(text: Str) -> Outcome {
     .filled_by(script.size, slot => slot)
     .sorted_by(slot => script[slot].purpose is not :define_function(_))
 
-  var model = Model { globals }, outcome = Outcome {}
+  var model = Model { globals, max_waiting }, outcome = Outcome {}
   for slot in order {
     statement = script[slot]
     name = statement.purpose.defined_name()
-    value = model.run(statement.value, [], name.map(_ => statement.declared)) catch e {
+    value = model.run(statement.value, [], name.map(_ => statement.declared), []) catch e {
       return match e {
         Broken(broken) => Outcome { ..outcome, broken }
         Stopped(stopped) => Outcome { ..outcome, stopped }
@@ -284,10 +317,10 @@ fn as_reported(blame: Blame, text: Str, numbered: Boundaries) -> Broken {
   }
 }
 
-fn by_machine(text: Str) -> Outcome {
+fn by_machine(text: Str, max_waiting: machine.Depth = 2_000_000) -> Outcome {
   var outcome = Outcome {}
   program = compiler.compile(parser.parse(text))
-  machine.run(program, line => outcome.printed.push(line)) catch e {
+  machine.run(program, line => outcome.printed.push(line), max_waiting) catch e {
     match e {
       Blame(blame) => outcome.broken = as_reported(blame, text, Boundaries.of(program))
       Fault(fault) => outcome.stopped = Stopped { problem: fault.problem.name, span: fault.span }
@@ -313,12 +346,33 @@ test "merged checks give the same output and the same blame as separate ones" {
     } else {
       finished += 1
     }
+
+    // Under a low limit, a run may get too deep before any of that.
+    max_waiting = 1 + seed % 7
+    limited = by_machine(script, max_waiting)
+    expect (seed, limited) == (seed, by_model(script, max_waiting))
+    if limited.stopped is some(stopped) { problems.add(stopped.problem) }
   }
 
   // The scripts have to reach every ending, and blame deep inside wrappers.
   expect 500 < finished < 2_500
   expect ["", "a", "r", "aa", "ar", "ra", "rr"].all(path => paths.has(path))
   expect operators.Problem.all.all(problem => problems.has(problem.name))
+}
+
+test "a recursion is too deep when the model's is, and the report points at the same place" {
+  set_time_limit(120s)
+
+  var too_deep = 0
+  for seed in 0..600 {
+    script = random_recursion(seed, blur: [0.0, 0.3, 1.0][seed % 3])
+    max_waiting = 1 + seed % 40
+    outcome = by_machine(script, max_waiting)
+    expect (seed, outcome) == (seed, by_model(script, max_waiting))
+    if outcome.stopped is not none { too_deep += 1 }
+  }
+
+  expect 200 < too_deep < 500
 }
 
 test "the model agrees on every operator, for untyped values of every kind" {

@@ -6,6 +6,8 @@ import ./compiler
 import ./machine
 import ./operators { Fault }
 import ./parser
+import ./source { Span }
+import ./terms { Term }
 import ./types { Type, function_type }
 
 // `blur` has its own random numbers, so one seed gives the same script at every level of it.
@@ -13,13 +15,12 @@ type Writer { shapes: random.Rng, blurs: random.Rng, blur: F64, mistakes: F64 }
 
 data Name { text: Text, meant: Type }
 
+fn Writer.new(seed: Int, blur: F64, mistakes: F64) -> Writer {
+  Writer { shapes: random.stream(seed, 0), blurs: random.stream(seed, 1), blur, mistakes }
+}
+
 pub fn random_script(seed: Int, blur: F64, mistakes: F64) -> Text {
-  var writer = Writer {
-    shapes: random.stream(seed, 0),
-    blurs: random.stream(seed, 1),
-    blur,
-    mistakes,
-  }
+  var writer = Writer(seed, blur, mistakes)
 
   // What's in `below` goes at the end, so it's used above its definition.
   var script = "", below = "let late = 1\n", names = List<Name>()
@@ -56,6 +57,49 @@ fn Writer.countdown(
   passed = @expression(takes, with_name(outer, parameter), 1)
   again = @through_casts("{next}(n - 1, {passed})", gives)
   "fn {name}{head} = if n == 0 then {last} else {again}\n"
+}
+
+// Three functions that count down by calling each other, from any part of any kind of expression.
+// Only its depth can stop such a script.
+pub fn random_recursion(seed: Int, blur: F64) -> Text {
+  var writer = Writer(seed, blur, mistakes: 0.0), script = ""
+  for name in ["f0", "f1", "f2"] {
+    head = "{name}(n{writer.annotation(": ", :int)}){writer.annotation(" -> ", :int)}"
+    (some_times, other_times) = (writer.recursive_call(), writer.recursive_call())
+    script.add(
+      "fn {head} = if n == 0 then 0 else if n % 3 == 0 then {some_times} else {other_times}\n"
+    )
+  }
+
+  script + "print f0(2)\nprint 1 + f1({writer.shapes.below(30)})\n"
+}
+
+fn Writer.recursive_call(edit self) -> Text {
+  callee = @through_casts("f{@shapes.below(3)}", function_type(:int, :int))
+  var call = "{callee}(n - 1)"
+  for _ in 0..@shapes.below(4) {
+    typed = @annotation(": ", :int)
+    places = [
+      "1 + HERE",
+      "HERE - 1",
+      "-HERE",
+      `if show(HERE) == "0" then 1 else 2`,
+      "if n > 0 and HERE > 0 then 1 else 2",
+      "if n < 0 or not HERE > 0 then 1 else 2",
+      "if n > 0 then HERE else 0",
+      "let a{typed} = HERE in a",
+      "let a{typed} = n in HERE",
+      "(fn(a{typed}) => a)(HERE)",
+      "(fn(a{typed}) => HERE)(n)",
+      "(fn(a{typed}, b{typed}) => a)(HERE, n)",
+      "(fn(a{typed}, b{typed}) => b)(n, HERE)",
+      "(let a{typed} = HERE in fn(b{typed}) => a)(n)",
+    ]
+    call = "({places[@shapes.below(places.size)].replace("HERE", call)})"
+    if @shapes.chance(0.3) { call = @through_casts(call, :int) }
+  }
+
+  call
 }
 
 // The names that are in scope once this one is, which hides any that's spelled the same.
@@ -236,6 +280,34 @@ test "taking types out of a correct script doesn't change what it prints" {
     typed = output_of(random_script(seed, blur: 0.0, mistakes: 0.0))
     for blur in [0.2, 0.5, 1.0] {
       expect output_of(random_script(seed, blur, mistakes: 0.0)) == typed
+    }
+  }
+}
+
+// The place of each expression, from left to right. A check isn't one.
+fn spans_in(term: Term) -> List<Span> {
+  inner = term.parts().flat_map(part => spans_in(part.value))
+  if term.action is :checked(_, _, _) { inner } else { [term.span] + inner }
+}
+
+// Which of its expressions the report points at, if the script goes too deep.
+fn too_deep_at(script: Str, max_waiting: machine.Depth) -> Int? {
+  program = compiler.compile(parser.parse(script))
+  machine.run(program, _ => {}, max_waiting) catch Fault(fault) {
+    expect fault.problem is :too_deep
+    spans = program.flat_map(item => spans_in(item.term))
+    return spans.find(fault.span) else panic("the report points at no expression")
+  }
+
+  none
+}
+
+test "checks and wrappers don't change whether a run is too deep, or where" {
+  for seed in 0..200 {
+    max_waiting = 1 + seed % 40
+    unchecked = too_deep_at(random_recursion(seed, blur: 0.0), max_waiting)
+    for blur in [0.2, 0.5, 1.0] {
+      expect (seed, too_deep_at(random_recursion(seed, blur), max_waiting)) == (seed, unchecked)
     }
   }
 }
