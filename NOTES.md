@@ -1,9 +1,9 @@
 # Notes
 
 ## Open questions about the spec
-- Should a run have a limit on its depth? It has none, so `fn f(n) = 1 + f(n)` takes about half a
-  gigabyte a second until memory runs out, and nothing points at the script. A limit would stop it
-  with exit code 4 and a place, but would also stop a correct script that goes deeper.
+- Should a run have a limit on its memory too? The limit on depth counts expressions, and not what
+  they hold. So a runaway whose values grow, such as `fn pad(s) = s ++ pad(s ++ " ")`, still uses up
+  the memory before it's too deep, and nothing points at the script.
 
 ## Rules that must always hold
 1. Typed code never operates on a value of the wrong type.
@@ -12,6 +12,10 @@
    that's blamed.
 4. A failure points at the boundary that broke its promise, and never blames the typed side of it.
 5. Passing a function back and forth never piles up wrappers without limit.
+6. However a script recurses, no more than 2,000,000 expressions ever wait at once, and a run that
+   needs no more is never stopped for its depth.
+7. Checks and wrappers, merged or not, never change whether a run is too deep, or where the report
+   points.
 
 ## Other rules
 - A use whose two types can't agree, such as a Text for an Int, is rejected before the script runs.
@@ -36,9 +40,9 @@
 - Only one mistake in a script is reported. A bad character, number or text comes first, wherever it
   is, then a mistake of grammar, then a name that's defined twice, and then the first of the rest.
 - Expressions and types nest 2,000 levels deep at most, where each operator in a chain is a level.
-  That keeps the compiler within its stack. A run has no limit on its time or its depth, so a
-  recursion that never ends, and isn't a tail call, goes on until memory runs out. A call on the
-  right of `and` or `or` isn't a tail call.
+  That keeps the compiler within its stack.
+- An expression waits even for a part that's only a name or a number. Since `f(a, b)` is `f(a)(b)`,
+  two calls are waiting while `a` is worked out, and one while `b` is.
 - The explicit program is for reading. It leaves out comments and `as`, and `check<…>` can't be
   written in a script. Nor can `\u{1b}`, which is how it and a report show a control character or a
   direction mark in a text. What the script itself prints is left as it is.

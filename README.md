@@ -26,8 +26,8 @@ below the program. `_` tests nothing. `fn#1` tests for a function, and `fn(…) 
       to blame: the code that the underlined function was handed to
 
 The exit code is 1 if a check fails, 2 for a wrong option or a failed read or write, 3 if the script
-doesn't compile, and 4 if it stops for another reason, such as dividing by zero. A run that
-uses up its memory ends with 102, unless the system kills it first.
+doesn't compile, and 4 if it stops for another reason, such as dividing by zero or going too
+deep. A run that uses up its memory ends with 102, unless the system kills it first.
 
 ## The language
 A script is a list of these, with `//` comments. Every type is optional.
@@ -45,6 +45,17 @@ A script is a list of these, with `//` comments. Every type is optional.
 
 A missing type is `Any` on a parameter and on anything that's defined at the top of the script. A
 local `let` and a `fn(…) =>` get theirs from their value. NOTES.md has the finer rules.
+
+### How deep a recursion can go
+At most 2,000,000 expressions may be waiting at once. An expression waits for an operand (also of
+`show`, and on the right of `and` or `or`), the condition of an `if`, the value of a local `let`, or
+a call's function or argument. Nothing waits for a branch, the body of a `let` or the body of a
+called function, so a loop of tail calls runs for as long as it likes. An `as`, a check, a wrapper
+and a statement never count.
+
+When one more would have to wait, the run stops with `this recursion goes too deep`. The report
+points at the expression that occurs most often among those that are waiting, or on a tie, the one
+of them that has been waiting longest.
 
 ## What's proved
 - **Typed code never operates on a value of the wrong type.** Whatever the compiler accepts is well
@@ -68,6 +79,10 @@ local `let` and a `fn(…) =>` get theirs from their value. NOTES.md has the fin
   and names the type that the other side asked for. The rest of its text is only tested.
 - **Wrappers don't pile up.** A function has one merged check, and however long a script runs, no
   check gets deeper than the deepest one in its explicit program.
+- **No more than 2,000,000 expressions ever wait at once,** and a check is never one of them. A run
+  is stopped for its depth only at a step that would leave more waiting, and it's then the commonest
+  of them that's named, as above. Both are the same with no check merged or dropped. That the
+  expressions which wait are the ones listed above is only tested.
 
 These take the small helpers in src/types.stet, such as which kinds of value a type admits, as their
 meaning of a type. They say nothing of a run that uses up its memory.
@@ -80,6 +95,9 @@ meaning of a type. They say nothing of a run that uses up its memory.
   boundaries, for random scripts, for checks between generated types and for each pair of operators.
 - That a correct, fully typed script is accepted, and prints the same with any of its types taken
   out.
+- Which of a script's expressions wait. Under low limits, those scripts and 600 random recursions go
+  too deep when the model does, and at the same place. Taking types out of a recursion, which adds
+  checks and wrappers, changes neither. test/deep.sh tries the real limit.
 - That a tail call across a boundary takes no room on the stack.
 - That nothing in the explicit program or a message can steer a terminal, whatever a script holds.
 - Reading a script, the numbers and places of boundaries, the wording of messages, writing the

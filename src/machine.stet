@@ -1,6 +1,6 @@
 // Runs an explicit program.
 //
-// The machine keeps its own stack, so a script can recurse as deep as memory allows. A check on a
+// The machine keeps its own stack, with one frame for each expression that's waiting. A check on a
 // result takes no room there. It's merged into the task's pending check, so a call in tail position
 // stays one, even across a boundary.
 part machine_mirror, machine_soundness, machine_turns, wrapper_limit
@@ -10,6 +10,7 @@ import ./checks { Check, converts, stands_for }
 import ./operators { Fault }
 import ./plain { Steps }
 import ./plain_program { after_turns, ends, prints, slot_due }
+import ./source { Span }
 import ./terms { Item, Term }
 import ./types { Type }
 import ./typing { is_well_typed, is_well_typed_program }
@@ -248,10 +249,17 @@ fn begin(take task: Task, edit stack: Stack, globals: Globals) -> State {
     :checked(inner, check, _) =>
       :begin(Task { term: inner, scope: task.scope, pending: checks.merge(check, task.pending) })
     :call(part, _)
-      | :unary(_, part)
-      | :binary(_, part, _)
-      | :branch(part, _, _)
-      | :bind(_, part, _) => wait_for(part, Frame { task, first: none }, edit stack)
+        | :unary(_, part)
+        | :binary(_, part, _)
+        | :branch(part, _, _)
+        | :bind(_, part, _) => {
+      if stack.frames.size == globals.max_waiting {
+        waiting = stack.frames.map(frame => frame.task.term.span)
+        fail Fault { problem: :too_deep, span: commonest(waiting) }
+      }
+
+      wait_for(part, Frame { task, first: none }, edit stack)
+    }
   }
 }
 
@@ -385,3 +393,18 @@ fn wait_for(take part: Frozen<Term>, take frame: Frame, edit stack: Stack) -> St
 }
 
 fn finish(take value: Value, pending: Check) -> State { :ready(value.checked(pending)) }
+
+// The span that occurs most often, or the first of those that tie.
+fn commonest(spans: [Span]) -> Span {
+  proved require not spans.is_empty()
+  claim result == plain.commonest(spans)
+
+  var counts = Map<Span, Int>()
+  for done, span in spans {
+    invariant every other: Span { (counts.get(other) else 0) == spans[..done].count_of(other) }
+
+    counts.increment(span)
+  }
+
+  spans.max_by(span => counts[span]) else panic("there's at least one")
+}
