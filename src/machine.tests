@@ -4,9 +4,9 @@ import ./source
 import ./values { Blame }
 
 // What the script prints, and then what stopped it, if anything did.
-fn outcome(script: Str) -> List<Text> {
+fn outcome(script: Str, max_waiting: Depth = default_max_waiting) -> List<Text> {
   var lines = List<Text>()
-  run(compiler.compile(parser.parse(script)), line => lines.push(line)) catch e {
+  run(compiler.compile(parser.parse(script)), line => lines.push(line), max_waiting) catch e {
     lines.push(match e {
       Blame(blame) => "blame {blame.promise.boundary.role} for {blame.value.described()}"
       Fault(fault) => fault.problem.name
@@ -71,6 +71,28 @@ test "a wrapper blames its own boundary when the function is called, and not bef
 test "recursion can go deeper than the native stack" {
   script = "fn sum(n) = if n == 0 then 0 else n + sum(n - 1)  print sum(100000)"
   expect outcome(script) == ["5000050000"]
+}
+
+test "how many expressions wait at once" {
+  (expression, waiting) = each(
+    ("-(-1)", 2),
+    ("show(show(1))", 2),
+    ("true and not true", 2),
+    ("false and not true", 1),
+    ("if not true then 1 else 2", 2),
+    ("if true then -1 else 2", 1),
+    ("let a = -1 in a", 2),
+    ("let a = 1 in -a", 1),
+    ("negated(-1)", 2),
+    ("negated(1)", 1),
+    ("(negated as fn(Int) -> Int as Any)(1 as Any) as Int", 1),
+    ("first(-1, 2)", 3),
+    ("first(1, -2)", 2),
+  )
+
+  script = "fn negated(a) = -a  fn first(a, b) = a  print {expression}"
+  expect outcome(script, waiting) == outcome(script)
+  if waiting > 1 { expect outcome(script, waiting - 1) == ["too_deep"] }
 }
 
 // The size of a check, in promises and wrappers.
