@@ -1,9 +1,10 @@
 # Notes
 
 ## Open questions about the spec
-- Should a run have a limit on its memory too? The limit on depth counts expressions, and not what
-  they hold. So a runaway whose values grow, such as `fn pad(s) = s ++ pad(s ++ " ")`, still uses up
-  the memory before it's too deep, and nothing points at the script.
+- Do three or more items mix if just one of them is `Any`, as in `[1, "a", true as Any]`? Here they
+  do, wherever it stands, so that the advice to write `as Any` after one always works.
+- Should a type that's worked out have a limit on its size? Each `let b = {x: a, y: a} in` doubles
+  one, so some thirty in a row take too long to compile. Only its depth has a limit.
 
 ## Rules that must always hold
 1. Typed code never operates on a value of the wrong type.
@@ -11,11 +12,15 @@
 3. Merging checks, and dropping those that can't fail, changes neither the result nor the boundary
    that's blamed.
 4. A failure points at the boundary that broke its promise, and never blames the typed side of it.
-5. Passing a function back and forth never piles up wrappers without limit.
+5. Passing a function, a list or a record back and forth never piles up wrappers without limit.
 6. However a script recurses, no more than 2,000,000 expressions ever wait at once, and a run that
    needs no more is never stopped for its depth.
 7. Checks and wrappers, merged or not, never change whether a run is too deep, or where the report
    points.
+8. A list or record crosses a boundary in the same time whatever it holds, and reading from it gets
+   no slower however often it has crossed.
+
+Rules 1 to 7 also hold for lists, records and all that's inside them.
 
 ## Other rules
 - A use whose two types can't agree, such as a Text for an Int, is rejected before the script runs.
@@ -28,19 +33,31 @@
 - If nothing asks for a type and its branches differ, an `if` is `Any`, and each whole branch is a
   boundary. Branches that can't agree are then rejected in a definition whose head has no `Any`, and
   in a `print` once no definition's head has one. The message says to write `as Any` after one.
+- When a written list or record is used as a type, even `Any`, each item, field and `..more` is its
+  own boundary, so it's tested as the list or record is made. If nothing asks for a type, items mix
+  as branches do, `..more` counts as its item type, and `[]` is `[Any]`, which is an implied `Any`.
+- `[..more]` is a list too. No list or record ends with a comma, and no field is named by a keyword.
+- `first`, `rest` and `empty` aren't values, so they have to be called. A definition anywhere in the
+  script hides one, as does a local name. `first(fs, a)` is `first(fs)(a)`.
+- A field that a record's type doesn't name is held as `Any`, and keeps the checks that it has.
 - A name at the top of the script is defined once, and can be used anywhere in it. Functions are
   defined first. Using a `let` before it has run stops the script, with exit code 4.
 - `==`, `!=`, `show` and `print` take a value as it is, with no check. Untyped values of different
   kinds are unequal. Comparing a function is rejected if the types show it, and otherwise stops the
   script. A function is shown as `<function>`.
+- Those four read all of a list or record, so a wrong item stops a `print` before any of its line is
+  written. `==` and `!=` read both operands to the end, even if they differ, and only then stop for a
+  function inside. A text inside is shown as a script would write it.
 - An Int has 64 bits, and overflow stops the script. `/` rounds toward zero, and `%` has the sign of
   its left side. `and` and `or` skip their right side when the left one settles the answer. A
   number is read without its sign, so the smallest Int is written `-9223372036854775807 - 1`.
 - A line ends at LF or CR LF. A lone CR doesn't end a comment.
 - Only one mistake in a script is reported. A bad character, number or text comes first, wherever it
-  is, then a mistake of grammar, then a name that's defined twice, and then the first of the rest.
+  is, then a mistake of grammar or a field that's named twice, then a name that's defined twice, and
+  then the first of the rest.
 - Expressions and types nest 2,000 levels deep at most, where each operator in a chain is a level.
-  That keeps the compiler within its stack.
+  That keeps the compiler within its stack. A list or record is one level, however many parts it has.
+- A run has no limit on its memory.
 - An expression waits even for a part that's only a name or a number. Since `f(a, b)` is `f(a)(b)`,
   two calls are waiting while `a` is worked out, and one while `b` is.
 - The explicit program is for reading. It leaves out comments and `as`, and `check<…>` can't be
