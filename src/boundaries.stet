@@ -60,7 +60,5 @@ fn find_in_check(check: Check, edit found: Map<Place, Frozen<Boundary>>) {
     found[place_of(promise.boundary.value)] = promise.boundary
   }
 
-  wrapper = check.wrapper else return
-  find_in_check(wrapper.argument, edit found)
-  find_in_check(wrapper.result, edit found)
+  for step in check.steps() { find_in_check(check.at(step), edit found) }
 }

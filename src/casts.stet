@@ -1,7 +1,7 @@
 // What checks would be if none were merged or dropped: a list of casts, with one for each boundary.
 // This is only for proofs, and knows nothing of gates or wrappers.
-import ./checks { Boundary, Step }
-import ./types { Kind, Type }
+import ./checks { Boundary }
+import ./types { Kind, Step, Type }
 
 // What a failure blames: a boundary, and the way from the value that crossed it to the wrong one.
 pub spec data Site { boundary: Frozen<Boundary>, path: List<Step> }

@@ -57,6 +57,7 @@ pub spec fn can_arrive(check: Check, from: Type, to: Type, path: [Step], kind: K
   lets_through(check, from, :function) and match path[0] {
     :argument => can_arrive(check.argument(), to.parameter(), from.parameter(), path[1..], kind)
     :result => can_arrive(check.returned(), from.returned(), to.returned(), path[1..], kind)
+    :item => can_arrive(check.item(), from.item(), to.item(), path[1..], kind)
   }
 }
 
@@ -87,10 +88,7 @@ pub spec fn supplier_type(from: Type, to: Type, path: [Step]) -> Type {
   decreases path.size
 
   if path.is_empty() { return from }
-  match path[0] {
-    :argument => supplier_type(to.parameter(), from.parameter(), path[1..])
-    :result => supplier_type(from.returned(), to.returned(), path[1..])
-  }
+  supplier_type(supplied(from, to, path[0]), supplied(to, from, path[0]), path[1..])
 }
 
 proof fn untyped_throughout(path: [Step]) {

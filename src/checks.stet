@@ -6,7 +6,7 @@ part check_casts, check_meaning, check_types
 
 import ./casts { Cast, Site, first_to_fail, on_argument, on_result }
 import ./source { Span }
-import ./types { Kind, Type, agree }
+import ./types { Kind, Step, Type, agree, supplied }
 
 // A place in the script where a value of one type is used as another.
 pub data Boundary {
@@ -16,11 +16,8 @@ pub data Boundary {
   to: Type,
 }
 
-// A way into a function: to what it's given, or to what it returns.
-pub type Step = argument | result
-
 // What a boundary promised of one value. If `path` is empty, that's the value that crossed it.
-// Otherwise a function crossed it, and the path leads to a value that's passed later.
+// Otherwise the path leads from there to a value that's passed or read later.
 pub type Promise {
   pub readonly kind: Kind,
   pub readonly boundary: Frozen<Boundary>,
@@ -34,11 +31,11 @@ pub type Promise {
 // first, and the first that wants another kind, since no value gets past both.
 pub type Gate = open | one(Frozen<Promise>) | two(Frozen<Promise>, Frozen<Promise>)
 
-// A value goes through the gate at once. If it's a function, it then gets the wrapper.
+// A value goes through the gate at once. If it's a function or a list, it then gets the wrapper.
 pub data Check { gate: Gate = :open, wrapper: Frozen<Wrapper>? = none }
 
-// The checks that are made on each later call of a function.
-pub data Wrapper { argument: Check, result: Check }
+// The checks that are made later: on each call of a function, and on each item that's read.
+pub data Wrapper { argument: Check = Check {}, result: Check = Check {}, item: Check = Check {} }
 
 // Whether it's the side that received a function that has to keep this promise.
 pub fn Promise.blames_receiver(self) -> Bool {
@@ -76,10 +73,38 @@ pub fn Check.returned(self) -> Check {
   if @wrapper is some(wrapper) { wrapper.result } else { Check {} }
 }
 
+// The check on a list's items.
+pub fn Check.item(self) -> Check {
+  if @wrapper is some(wrapper) { wrapper.item } else { Check {} }
+}
+
+pub fn Check.at(self, step: Step) -> Check {
+  match step {
+    :argument => @argument()
+    :result => @returned()
+    :item => @item()
+  }
+}
+
+// The steps that lead to something that's checked.
+pub fn Check.steps(self) -> List<Step> {
+  [Step.argument, :result, :item].filter(step => not @at(step).is_empty())
+}
+
+// Sets the check for one step, unless it checks nothing.
+fn Wrapper.add(edit self, step: Step, take check: Check) {
+  if check.is_empty() { return }
+
+  match step {
+    :argument => @argument = check
+    :result => @result = check
+    :item => @item = check
+  }
+}
+
 // Leaves out a wrapper that would check nothing.
-fn check_of(take gate: Gate, take argument: Check, take returned: Check) -> Check {
-  if argument.is_empty() and returned.is_empty() { return Check { gate } }
-  Check { gate, wrapper: Frozen.of(Wrapper { argument, result: returned }) }
+fn check_of(take gate: Gate, take wrapper: Wrapper) -> Check {
+  if wrapper == Wrapper {} { Check { gate } } else { Check { gate, wrapper: Frozen.of(wrapper) } }
 }
 
 // The check that holds a boundary to its promise.
@@ -134,20 +159,18 @@ fn between(from: Type, to: Type, boundary: Frozen<Boundary>, path: List<Step>) -
     }
   }
 
-  var gate = Gate.open
-  if to.kind() is some(kind) and from.kind() != kind {
-    gate = :one(Frozen.of(Promise { kind, boundary, path }))
-  }
-
-  if from is not :function(_, _) and to is not :function(_, _) { return Check { gate } }
+  kind = from.kind() else to.kind() else return Check {}
+  var gate = Gate.open, wrapper = Wrapper {}
+  if from is :untyped { gate = :one(Frozen.of(Promise { kind, boundary, path })) }
 
   proof one_step_further(boundary.from, boundary.to, path)
   proof one_step_further(boundary.to, boundary.from, path)
+  for step in kind.steps() {
+    (source, target) = (supplied(from, to, step), supplied(to, from, step))
+    wrapper.add(step, between(source, target, boundary, copy path + [step]))
+  }
 
-  // An argument crosses the boundary the other way.
-  argument = between(to.parameter(), from.parameter(), boundary, copy path + [:argument])
-  returned = between(from.returned(), to.returned(), boundary, copy path + [:result])
-  check_of(gate, argument, returned)
+  check_of(gate, wrapper)
 }
 
 // One check that does what `first` and then `second` would.
@@ -187,8 +210,14 @@ pub fn merge(first: Check, second: Check) -> Check {
   inner = first.wrapper else return Check { gate, wrapper: second.wrapper }
   outer = second.wrapper else return Check { gate, wrapper: inner }
 
-  // An argument meets the outer wrapper first, and a result the inner one.
-  check_of(gate, merge(outer.argument, inner.argument), merge(inner.result, outer.result))
+  // An argument meets the outer wrapper first, and all else the inner one.
+  wrapper = Wrapper {
+    argument: merge(outer.argument, inner.argument),
+    result: merge(inner.result, outer.result),
+    item: merge(inner.item, outer.item),
+  }
+
+  Check { gate, wrapper: Frozen.of(wrapper) }
 }
 
 fn merge_gates(first: Gate, second: Gate) -> Gate {
@@ -228,10 +257,18 @@ pub fn trim(check: Check, from: Type, to: Type) -> Check {
     check.gate
   }
 
-  wrapper = check.wrapper else return Check { gate }
-  if not from.admits(:function) or gate.broken_by(:function) is not none { return Check { gate } }
+  var wrapper = Wrapper {}
+  for step in check.steps() {
+    if can_reach(gate, from, step) {
+      wrapper.add(step, trim(check.at(step), supplied(from, to, step), supplied(to, from, step)))
+    }
+  }
 
-  argument = trim(wrapper.argument, to.parameter(), from.parameter())
-  returned = trim(wrapper.result, from.returned(), to.returned())
-  check_of(gate, argument, returned)
+  check_of(gate, wrapper)
+}
+
+// Whether a value that has this way in can be a `from`, and get through the gate.
+fn can_reach(gate: Gate, from: Type, step: Step) -> Bool {
+  kind: Kind = if step is :item { :list } else { :function }
+  from.admits(kind) and gate.broken_by(kind) is none
 }

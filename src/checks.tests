@@ -1,4 +1,4 @@
-import ./types { function_type }
+import ./types { function_type, list_type }
 
 // The check for a boundary that's known by its name.
 fn named(name: Str, from: Type, to: Type) -> Check {
@@ -28,6 +28,15 @@ test "an untyped function that enters has its results checked" {
   check = named("in", :untyped, int_to_int())
   expect check.blames(:int) == "in" and check.argument().is_empty()
   expect check.returned().gate.broken_by(:text)?.path == [:result]
+}
+
+test "a list is tested at once, and its items later, by the earliest boundary first" {
+  check =
+    merge(named("first", :untyped, list_type(:int)), named("second", :untyped, list_type(:text)))
+
+  expect check.blames(:int) == "first" and check.blames(:list) == ""
+  expect check.item().blames(:bool) == "first" and check.item().blames(:int) == "second"
+  expect named("out", list_type(:int), :untyped).is_empty()
 }
 
 test "a type needs no check to be used as itself" (same: Type) {

@@ -2,7 +2,7 @@
 import ./lexer { Token }
 import ./source { Rejection, Span }
 import ./syntax { Binary, Expression, Form, Function, Statement, max_nesting }
-import ./types { Type, function_type }
+import ./types { Type, function_type, list_type }
 
 // `at` never moves past the last token, which is `:end`.
 type Parser { tokens: List<Token>, at: Size = 0 }
@@ -162,27 +162,43 @@ fn Parser.annotation(edit self, symbol: Str) -> Type? {
 fn Parser.written_type(edit self) -> Type {
   if @eat("fn") {
     @expect_symbol("(")
-    return @signature()
+    return @inner_type(:signature)
   }
+
+  if @eat("[") { return @inner_type(:item) }
 
   named: Type = match @next().word {
     :name("Any") => :untyped
     :name("Int") => :int
     :name("Bool") => :bool
     :name("Text") => :text
-    else => fail @expected("a type: `Int`, `Bool`, `Text`, `Any` or `fn(…) -> …`")
+    else => fail @expected("a type: `Int`, `Bool`, `Text`, `Any`, `fn(…) -> …` or `[…]`")
   }
 
   @at += 1
   named
 }
 
-// Reads a function's type from one of its parameters on.
-fn Parser.signature(edit self) -> Type {
+type Level = signature | item
+
+// Every level of a type is read through here, so that all kinds count toward one limit.
+fn Parser.inner_type(edit self, level: Level) -> Type {
   max_depth max_nesting
 
+  match level {
+    :signature => @signature()
+    :item => {
+      item = @written_type()
+      @expect_symbol("]")
+      list_type(item)
+    }
+  }
+}
+
+// Reads a function's type from one of its parameters on.
+fn Parser.signature(edit self) -> Type {
   takes = @written_type()
-  if @eat(",") { return function_type(takes, @signature()) }
+  if @eat(",") { return function_type(takes, @inner_type(:signature)) }
   @expect_symbol(")")
   @expect_symbol("->")
   function_type(takes, @written_type())

@@ -92,9 +92,20 @@ test "nesting that's too deep is rejected" {
     ("fn f(", "x, "),
     ("let x: ", "fn("),
     ("let x: fn(", "Int, "),
+    ("let x: ", "["),
   )
 
   expect parse(opening + level.repeat(3_000)) fails Rejection {
+    message: "this nests more than 2,000 levels deep",
+    ..,
+  }
+}
+
+test "every kind of type counts toward the same limit" {
+  half = 1_000
+  written = "[fn(".repeat(half) + "Int" + ") -> Int]".repeat(half)
+  expect parse("let x: {written} = 1")[0].declared.written() == written
+  expect parse("let x: [{written}] = 1") fails Rejection {
     message: "this nests more than 2,000 levels deep",
     ..,
   }

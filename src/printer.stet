@@ -4,6 +4,7 @@ import ./checks { Check }
 import ./lexer
 import ./syntax { Binary }
 import ./terms { Item, Term }
+import ./types { Kind }
 
 // How tightly each form binds. The operators lie between the first two.
 const loosest = 0
@@ -183,19 +184,34 @@ fn tightness(term: Term) -> Int {
 // A check is written like a type, with a boundary's number on each part that's tested.
 fn written_check(check: Check, boundaries: Boundaries) -> Text {
   tests = check.gate.promises()
-    .map(promise => promise.kind.label + boundaries.label(promise.boundary.value))
+    .map(promise => {
+      written_test(promise.kind, check, boundaries) + boundaries.label(promise.boundary.value)
+    })
     .join(" then ")
-  if check.wrapper is none {
-    return if tests.is_empty() { "_" } else { tests }
+  if wraps_a_function(check) {
+    return (if tests.is_empty() { "fn" } else { tests }) + written_calls(check, boundaries)
   }
 
+  if not tests.is_empty() { return tests }
+  if check.wrapper is none { "_" } else { written_test(:list, check, boundaries) }
+}
+
+fn written_test(kind: Kind, check: Check, boundaries: Boundaries) -> Text {
+  if kind is :list { "[{written_check(check.item(), boundaries)}]" } else { kind.label }
+}
+
+fn wraps_a_function(check: Check) -> Bool {
+  not check.argument().is_empty() or not check.returned().is_empty()
+}
+
+// The checks on a function's arguments and on its result.
+fn written_calls(check: Check, boundaries: Boundaries) -> Text {
   var arguments: List<Text> = [written_check(check.argument(), boundaries)]
   var rest = check.returned()
-  while rest.gate is :open and rest.wrapper is not none {
+  while rest.gate is :open and wraps_a_function(rest) {
     arguments.push(written_check(rest.argument(), boundaries))
     rest = rest.returned()
   }
 
-  head = if tests.is_empty() { "fn" } else { tests }
-  "{head}({arguments.join(", ")}) -> {written_check(rest, boundaries)}"
+  "({arguments.join(", ")}) -> {written_check(rest, boundaries)}"
 }

@@ -58,6 +58,15 @@ test "a check is written like a type, with its boundaries' numbers" {
   expect last_line("print (1 + 2) as Any as Int * 3") == "print (1 + 2) * 3"
 }
 
+test "a list's check is written like its type" {
+  expect last_line("let x = 1  print x as [Int]") == "print check<[Int#1]#1>(x)"
+  expect last_line("let x = 1  print x as [Any] as [[Int]]") == "print check<[[Int#2]#2]#1>(x)"
+  expect last_line("let x = 1  print x as [Int] as Any as Int")
+    == "print check<[_]#1 then Int#2>(x)"
+  expect last_line("let x: [fn(Int) -> Int] = y  let y = 1  print x as Any")
+    == "print check<[fn(Int#2) -> _]>(x)"
+}
+
 test "the boundaries that are checked are listed in the script's order" {
   script = "let x = 1\nprint x(\"é\" ++ x) as Int"
   expect Boundaries.of(compiler.compile(parser.parse(script))).listing(script) == """

@@ -31,6 +31,7 @@ fn outline_of_check(check: Check, path: Str, script: Str) -> List<Text> {
   own
     + outline_of_check(wrapper.argument, "{path}a", script)
     + outline_of_check(wrapper.result, "{path}r", script)
+    + outline_of_check(wrapper.item, "{path}i", script)
 }
 
 fn outline_of_term(term: Term, script: Str) -> Text {
@@ -79,17 +80,25 @@ const label_bytes = ascii_set("#0123456789")
 
 // Reads the notation that README.md gives.
 fn Page.check(self, edit input: scan.Scanner, path: Str) -> List<Text> {
-  var tests = List<Text>()
+  var tests = List<Text>(), later = List<Text>()
   if input.eat("_") { return tests }
 
   if not input.eat("fn(") {
     loop {
-      kind = copy input.eat_while(letters)
-      tests.push("{path} {kind} {@listing[input.eat_while(label_bytes)]}")
+      var kind = copy input.eat_while(letters)
+      if input.eat("[") {
+        kind = "list"
+        later += @check(edit input, "{path}i")
+        expect input.eat("]")
+      }
+
+      // With no number, it only says what's checked later.
+      label = input.eat_while(label_bytes)
+      if not label.is_empty() { tests.push("{path} {kind} {@listing[label]}") }
       if not input.eat(" then ") { break }
     }
 
-    if not input.eat("(") { return tests }
+    if not input.eat("(") { return tests + later }
   }
 
   var inside = copy path

@@ -1,8 +1,8 @@
 // Says which boundary broke its promise, and which side of it is to blame.
 import ./boundaries { Boundaries, described }
-import ./checks { Step, type_at }
+import ./checks { type_at }
 import ./source { Script }
-import ./types { Type }
+import ./types { Kind, Step, Type }
 import ./values { Blame }
 
 pub fn blame_report(blame: Blame, script: Script, numbered: Boundaries) -> Text {
@@ -25,7 +25,7 @@ pub fn blame_report(blame: Blame, script: Script, numbered: Boundaries) -> Text 
   proof checks.the_supplier_is_one_side(boundary.from, boundary.to, promise.path)
   proof checks.the_supplier_is_one_side(boundary.to, boundary.from, promise.path)
   culprit = if promise.blames_receiver() {
-    "the code that the underlined function was handed to"
+    "the code that the underlined {noun(promise.path[0])} was handed to"
   } else {
     "the underlined code"
   }
@@ -45,8 +45,7 @@ fn problem(blame: Blame) -> Text {
     == "{subject(blame.promise.path)} has to be {name_of(asked)}, but is {blame.value.described()}"
 
   promise = blame.promise
-  wanted = if promise.kind is :function { "a function" } else { promise.kind.label }
-  "{subject(promise.path)} has to be {wanted}, but is {blame.value.described()}"
+  "{subject(promise.path)} has to be {promise.kind.described()}, but is {blame.value.described()}"
 }
 
 spec fn name_of(asked: Type) -> Str {
@@ -56,21 +55,27 @@ spec fn name_of(asked: Type) -> Str {
     :bool => "Bool"
     :text => "Text"
     :function(_, _) => "a function"
+    :list(_) => "a list"
   }
+}
+
+// What kind of value this step goes into.
+table noun(step: Step) -> Str {
+  :argument or :result => "function"
+  :item                => "list"
 }
 
 // Names the value at the end of the path. A function's result is what takes its next argument.
 fn subject(path: [Step]) -> Text {
   if path.is_empty() { return "this" }
 
-  var named = "this function", arguments_given = 0
+  var named = "this {noun(path[0])}", arguments_given = 0
   for step in path {
-    match step {
-      :result => arguments_given += 1
-      :argument => {
-        named = "argument {arguments_given + 1} of {named}"
-        arguments_given = 0
-      }
+    whole = if arguments_given > 0 { "the result of {named}" } else { named }
+    (named, arguments_given) = match step {
+      :result => (named, arguments_given + 1)
+      :argument => ("argument {arguments_given + 1} of {named}", 0)
+      :item => ("an item of {whole}", 0)
     }
   }
 
@@ -82,3 +87,5 @@ expect subject([:result, :result]) == "the result of this function"
 expect subject([:result, :argument]) == "argument 2 of this function"
 expect subject([:argument, :result]) == "the result of argument 1 of this function"
 expect subject([:result, :argument, :argument]) == "argument 1 of argument 2 of this function"
+expect subject([:item, :result, :argument]) == "argument 2 of an item of this list"
+expect subject([:result, :item, :item]) == "an item of an item of the result of this function"

@@ -6,6 +6,24 @@ pub table Kind | label: Str {
   bool         | "Bool"
   text         | "Text"
   function     | "fn"
+  list         | "list"
+}
+
+// The kind as a message names it.
+pub fn Kind.described(self) -> Text {
+  if self is :function { "a function" } else if self is :list { "a list" } else { @label }
+}
+
+// A way into a value: to what a function is given or returns, or to an item of a list.
+pub type Step = argument | result | item
+
+// The ways into a value of this kind.
+pub fn Kind.steps(self) -> List<Step> {
+  match self {
+    :int | :bool | :text => []
+    :function => [:argument, :result]
+    :list => [:item]
+  }
 }
 
 // A function takes one argument. One that's written with two returns a function of the second.
@@ -15,10 +33,13 @@ pub type Type =
   | bool
   | text
   | function(parameter: Frozen<Type>, result: Frozen<Type>)
+  | list(item: Frozen<Type>)
 
 pub fn function_type(take parameter: Type, take returned: Type) -> Type {
   :function(Frozen.of(parameter), Frozen.of(returned))
 }
+
+pub fn list_type(take item: Type) -> Type { :list(Frozen.of(item)) }
 
 // The kind of all this type's values, or none for Any, which has every kind.
 pub fn Type.kind(self) -> Kind? {
@@ -28,6 +49,7 @@ pub fn Type.kind(self) -> Kind? {
     :bool => :bool
     :text => :text
     :function(_, _) => :function
+    :list(_) => :list
   }
 }
 
@@ -41,6 +63,25 @@ pub fn Type.parameter(self) -> Type {
 // What a function of this type returns. A function that's held as Any may return anything.
 pub fn Type.returned(self) -> Type {
   if self is :function(_, returned) { returned.value } else { :untyped }
+}
+
+// The type of a list's items. A list that's held as Any may have any.
+pub fn Type.item(self) -> Type {
+  if self is :list(item) { item.value } else { :untyped }
+}
+
+pub fn Type.at(self, step: Step) -> Type {
+  match step {
+    :argument => @parameter()
+    :result => @returned()
+    :item => @item()
+  }
+}
+
+// Where a `from` is used as a `to`, the type that the value one step in comes from. With the two
+// swapped, it's the type that it goes to. An argument crosses the boundary the other way.
+pub fn supplied(from: Type, to: Type, step: Step) -> Type {
+  if step is :argument { to.at(step) } else { from.at(step) }
 }
 
 pub fn Type.parameter_count(self) -> Int {
@@ -66,6 +107,7 @@ pub fn Type.is_fully_typed(self) -> Bool {
     :untyped => false
     :int | :bool | :text => true
     :function(parameter, returned) => parameter.is_fully_typed() and returned.is_fully_typed()
+    :list(item) => item.is_fully_typed()
   }
 }
 
@@ -86,22 +128,29 @@ pub fn are_consistent(a: Type, b: Type) -> Bool {
     (:untyped, _) | (_, :untyped) => true
     (:function(a_takes, a_gives), :function(b_takes, b_gives)) =>
       are_consistent(a_takes.value, b_takes.value) and are_consistent(a_gives.value, b_gives.value)
+    (:list(a_item), :list(b_item)) => are_consistent(a_item.value, b_item.value)
     else => a.kind() == b.kind()
   }
 }
 
 // The type as a script would write it.
 pub fn Type.written(self) -> Text {
-  kind = @kind() else return "Any"
-  if kind is not :function { return kind.label }
+  match self {
+    :untyped => "Any"
+    :int => "Int"
+    :bool => "Bool"
+    :text => "Text"
+    :list(item) => "[{item.written()}]"
+    :function(_, _) => {
+      var parameters = List<Text>(), rest = self
+      while rest is :function(parameter, returned) {
+        parameters.push(parameter.written())
+        rest = returned.value
+      }
 
-  var parameters = List<Text>(), rest = self
-  while rest is :function(parameter, returned) {
-    parameters.push(parameter.written())
-    rest = returned.value
+      "fn({parameters.join(", ")}) -> {rest.written()}"
+    }
   }
-
-  "fn({parameters.join(", ")}) -> {rest.written()}"
 }
 
 pub proof fn agreement_is_mutual(a: Type, b: Type) {

@@ -8,6 +8,12 @@ test "types are consistent where they agree apart from Any" {
   expect not are_consistent(:bool, :int)
 }
 
+test "list types agree if their item types do" {
+  expect are_consistent(list_type(:int), list_type(:untyped))
+  expect not are_consistent(list_type(:int), list_type(:text))
+  expect not are_consistent(list_type(:untyped), :int)
+}
+
 test "consistency goes both ways, and is equality for types with no Any" (a: Type, b: Type) {
   expect are_consistent(a, a)
   expect are_consistent(a, b) == are_consistent(b, a)
