@@ -1,13 +1,17 @@
 // Works out a script's types, and inserts a check wherever a value is used as another type.
+part compiler_compounds
+
 import ./casts { Cast }
 import ./checks { Boundary, Check }
 import ./fully_typed { has_no_any_if_given, has_no_checks, is_fully_typed }
 import ./lean { is_lean }
 import ./source { Rejection, Span }
 import ./syntax { Binary, Expression, Function, Statement, max_nesting }
-import ./terms { Action, Item, Term }
-import ./types { Type, are_consistent, function_type }
+import ./terms { Access, Action, Item, Term }
+import ./types { Type, are_consistent, function_type, list_type }
 import ./typing { is_well_typed, is_well_typed_program }
+
+const how_to_mix = ": to mix them, write `as Any` after one"
 
 // The script's statements, and the slot of each name that they define.
 type Globals { script: List<Statement>, slots: Map<Text, Size> }
@@ -140,14 +144,19 @@ fn Context.term(self, expression: Expression, use: Use?) -> Term {
     :constant(value) => Term { action: :constant(value), gives: terms.constant_type(value), span }
     :name(name) => @variable(name, span)
     :function(function) => @function(function.value, span)
-    :call(callee, argument) => @call(callee.value, argument.value, span)
+    :call(callee, argument) => if @built_in(callee.value) is some(access) {
+      @access(access, argument.value, span)
+    } else {
+      @call(callee.value, argument.value, span)
+    }
     :unary(operator, operand) => @unary(operator, operand.value, span)
     :binary(operator, left, right) => @binary(operator, left.value, right.value, span)
     :used_as(inner, wanted) => @term(inner.value, Use { wanted, role: "the value before `as`" })
 
-    // These two hand the use on, so that the blame falls on the very part that gave the value.
+    // These hand the use on, so that the blame falls on the very part that gave the value.
     :branch(condition, yes, no) => @branch(condition.value, yes.value, no.value, use, span)
     :bind(name, declared, bound, body) => @bind(name, declared, bound.value, body.value, use, span)
+    :list(parts, has_more) => @list(parts, has_more, use, span)
   }
 
   if use is some(given) { @convert(term, given, span) } else { term }
@@ -267,10 +276,13 @@ fn Context.function(self, function: Function, span: Span) -> Term {
   use = function.gives.map(wanted => Use { wanted, role: "the result of {owner}" })
   body = @with_local(function.parameter, function.takes).term(function.body, use)
   gives = function_type(function.takes, body.gives)
-
-  // A type that's worked out can nest deeper than any that's written.
-  if gives.parameter_count() > max_nesting { fail Rejection { span, message: syntax.too_deep() } }
+  limit_nesting(gives, span)
   Term { action: :function(function.parameter, Frozen.of(body)), gives, span }
+}
+
+// A type that's worked out can nest deeper than any that's written.
+fn limit_nesting(worked_out: Type, span: Span) {
+  if worked_out.nesting() > max_nesting { fail Rejection { span, message: syntax.too_deep() } }
 }
 
 fn Context.call(self, callee: Expression, argument: Expression, span: Span) -> Term {
@@ -360,7 +372,7 @@ fn Context.branch(
     // Untyped code may mix what it likes. In typed code, a mix would bring in an Any unasked.
     if @is_typed and not are_consistent(first.gives, second.gives) {
       message = "one branch is {first.gives.written()}, but the other is {second.gives.written()}"
-        + ": to mix them, write `as Any` after one"
+        + how_to_mix
       fail Rejection { span, message }
     }
 

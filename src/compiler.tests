@@ -3,8 +3,7 @@ import ./parser
 // The role of each boundary that has a promise in the check.
 fn roles_in(check: checks.Check) -> List<Text> {
   own = check.gate.promises().map(promise => promise.boundary.role)
-  wrapper = check.wrapper else return own
-  own + roles_in(wrapper.argument) + roles_in(wrapper.result)
+  own + check.steps().flat_map(step => roles_in(check.at(step)))
 }
 
 // What each check in the term is for, inner ones first.
@@ -109,5 +108,50 @@ test "a type can't grow past the limit by being worked out" {
   wider = "let f = fn({"a, ".repeat(99)}a) => f in "
   expect rejection_of("print let f = 1 in {wider.repeat(20)} f") == "accepted"
   expect rejection_of("print let f = 1 in {wider.repeat(21)} f")
+    == "this nests more than 2,000 levels deep"
+}
+
+test "each part of a written list is its own boundary" {
+  expect checks_for("let x = 1  let xs: [Int] = [1, x, ..x]")
+    == ["an item of the value of xs", "the rest of the value of xs and the rest of the value of xs"]
+  expect checks_for("fn f(a: Int) -> Int = a  let rules = [[f]]")
+    == ["an item of an item of the value of rules"]
+  expect checks_for("fn f(a: Int) -> Int = a  let x = 1  print [f, ..x]")
+    == ["an item of a list", "the rest of a list"]
+  expect checks_for("fn f(a: Int) -> [[Int]] = [[], [a, ..[]]]").is_empty()
+}
+
+fn type_of(expression: Str) -> Text {
+  compile(parser.parse("print {expression}"))[0].term.gives.written()
+}
+
+test "items mix as branches do" {
+  expect type_of("[1, ..[2]]") == "[Int]"
+  expect type_of(each("[]", "[1, ..[]]", "[[], [1]]", "[..1 as Any]")) == "[Any]"
+  expect type_of(each(`[1 as Any, "a", true]`, `[1, "a", true as Any]`)) == "[Any]"
+  expect rejection_of(each(`print [1, 2, "a"]`, `print [1, ..["a"]]`))
+    == "one item is Int, but another is Text: to mix them, write `as Any` after one"
+  expect rejection_of(`print [[], [1], ["a"]]`)
+    .starts_with("one item is [Int], but another is [Text]")
+  expect rejection_of(`let a = 1  print [1, "a"]`) == "accepted"
+}
+
+test "a script's own names hide first, rest and empty" {
+  expect type_of("first([1])") == "Int" and type_of("rest(1 as Any)") == "[Any]"
+  expect type_of("let empty = fn(a: Int) => a in empty(1)") == "Int"
+  expect rejection_of("print rest(1)  fn rest(a) = a") == "accepted"
+  expect rejection_of("print first") == "first isn't defined"
+}
+
+test "a list that the types show is wrong is rejected" {
+  expect rejection_of(`let xs: [Int] = [1, "a"]`)
+    == "an item of the value of xs has to be Int, but this is Text"
+  expect rejection_of("print [1] + 1") == "an operand of `+` has to be Int, but this is [Int]"
+  expect rejection_of("print [1, ..2]") == "the rest of a list has to be [Any], but this is Int"
+  expect rejection_of("print empty(1)") == "an operand of `empty` has to be a list, but this is Int"
+
+  deeper = "let a = {"[".repeat(100)}a{"]".repeat(100)} in "
+  expect rejection_of("print let a = 1 in {deeper.repeat(20)} a") == "accepted"
+  expect rejection_of("print let a = 1 in {deeper.repeat(20)} [a]")
     == "this nests more than 2,000 levels deep"
 }

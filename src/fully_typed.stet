@@ -36,13 +36,14 @@ pub spec fn is_typed_code(expression: Expression, locals: [Text], script: [State
     :bind(name, declared, bound, body) => has_no_any_if_given(declared)
       and is_typed_code(bound.value, locals, script)
       and is_typed_code(body.value, [name] + locals, script)
+    :list(parts, _) => every part in parts { is_typed_code(part, locals, script) }
     :used_as(inner, wanted) => wanted.has_no_any() and is_typed_code(inner.value, locals, script)
   }
 }
 
 pub spec fn has_no_if(expression: Expression) -> Bool {
   match expression.form {
-    :branch(_, _, _) => false
+    :branch(_, _, _) | :list(_, _) => false
     :constant(_) | :name(_) => true
     :function(function) => has_no_if(function.body)
     :unary(_, inner) | :used_as(inner, _) => has_no_if(inner.value)
@@ -63,7 +64,8 @@ pub spec fn has_no_checks(term: Term) -> Bool {
   match term.action {
     :checked(_, _, _) => false
     :constant(_) | :local(_, _) | :global(_, _) => true
-    :function(_, inner) | :unary(_, inner) => has_no_checks(inner.value)
+    :function(_, inner) | :unary(_, inner) | :access(_, inner) => has_no_checks(inner.value)
+    :build(_, parts) => every part in parts { has_no_checks(part.value) }
     :call(left, right) | :binary(_, left, right) | :bind(_, left, right) =>
       has_no_checks(left.value) and has_no_checks(right.value)
     :branch(condition, yes, no) =>

@@ -9,7 +9,8 @@ pub spec fn is_lean(term: Term) -> Bool {
       and makes_its_own_value(inner.value)
       and is_lean(inner.value)
     :constant(_) | :local(_, _) | :global(_, _) => true
-    :function(_, inner) | :unary(_, inner) => is_lean(inner.value)
+    :function(_, inner) | :unary(_, inner) | :access(_, inner) => is_lean(inner.value)
+    :build(_, parts) => every part in parts { is_lean(part.value) }
     :call(left, right) | :binary(_, left, right) | :bind(_, left, right) =>
       is_lean(left.value) and is_lean(right.value)
     :branch(condition, yes, no) =>

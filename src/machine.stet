@@ -14,7 +14,7 @@ import ./source { Span }
 import ./terms { Item, Term }
 import ./types { Type }
 import ./typing { is_well_typed, is_well_typed_program }
-import ./values { Blame, Closure, Scope, Value }
+import ./values { Blame, Scope, Value }
 
 // How many expressions may be waiting at once. Only tests ask for a lower limit.
 pub type Depth = Size where it >= 1
@@ -23,8 +23,9 @@ pub const default_max_waiting: Depth = 2_000_000
 // A term to work out, and the check that its value then has to pass.
 data Task { term: Frozen<Term>, scope: Scope, pending: Check = Check {} }
 
-// A task that's waiting for one of its parts. `first` is the value of the part before, if any.
-data Frame { task: Task, first: Value? }
+// A task that's waiting for one of its parts. `first` is the value of the part before, if any. A
+// list may have many before it, which are in `parts`.
+data Frame { task: Task, first: Value? = none, parts: List<Value> = [] }
 
 // Either a task is about to begin, or a value is ready for the top frame.
 type State = begin(Task) | ready(Value)
@@ -237,18 +238,16 @@ fn begin(take task: Task, edit stack: Stack, globals: Globals) -> State {
       finish(value, task.pending)
     }
     :function(_, body) => {
-      closure = Closure {
-        body,
-        scope: task.scope,
-        passed: Check {},
-        declared: proof_only(task.term.gives),
-      }
-
-      finish(:function(Frozen.of(closure)), task.pending)
+      spec own = task.term.gives
+      finish(values.object_of(:closure(body, task.scope), proof_only(own)), task.pending)
     }
     :checked(inner, check, _) =>
       :begin(Task { term: inner, scope: task.scope, pending: checks.merge(check, task.pending) })
+    :build(compound, []) =>
+      finish(operators.build(compound, [], proof_only(task.term.gives)), task.pending)
     :call(part, _)
+        | :build(_, [part, ..])
+        | :access(_, part)
         | :unary(_, part)
         | :binary(_, part, _)
         | :branch(part, _, _)
@@ -258,7 +257,7 @@ fn begin(take task: Task, edit stack: Stack, globals: Globals) -> State {
         fail Fault { problem: :too_deep, span: commonest(waiting) }
       }
 
-      wait_for(part, Frame { task, first: none }, edit stack)
+      wait_for(part, Frame { task }, edit stack)
     }
   }
 }
@@ -298,7 +297,7 @@ fn resume(take frame: Frame, take value: Value, edit stack: Stack, globals: Glob
     }
   }
 
-  Frame { task, first } = take frame
+  Frame { task, first, parts } = take frame
   match task.term.action {
     :call(function, argument) => {
       callee = first else return wait_for(argument, Frame { task, first: value }, edit stack)
@@ -314,6 +313,16 @@ fn resume(take frame: Frame, take value: Value, edit stack: Stack, globals: Glob
       if operators.settles(operator, value) { return finish(value, task.pending) }
       wait_for(right, Frame { task, first: value }, edit stack)
     }
+    :build(compound, terms) => {
+      var known = parts
+      known.push(value)
+      if known.size < terms.size {
+        return wait_for(terms[known.size], Frame { task, parts: known }, edit stack)
+      }
+
+      finish(operators.build(compound, known, proof_only(task.term.gives)), task.pending)
+    }
+    :access(access, _) => finish(operators.look_into(access, value, task.term.span), task.pending)
     :branch(_, yes, no) => :begin(Task { ..task, term: if value.bool() { yes } else { no } })
     :bind(_, bound, body) => {
       scope = task.scope.with_local(value, proof_only(bound.gives))
@@ -359,7 +368,7 @@ fn call(
       }
     }
   } by {
-    if callee is :function(called) and twin is :function(_, _, wrappers) {
+    if callee is :object(called) and twin is :function(_, _, wrappers) {
       checks.stands_for_each_call(called.passed, wrappers, called.declared, used_as)
       if succeeds and result is :begin(task) {
         checks.a_merge_stands_for_both(
@@ -376,14 +385,11 @@ fn call(
     }
   }
 
-  closure = callee.closure()
-  given = argument.checked(closure.passed.argument())
-  scope = closure.scope.with_local(given, proof_only(closure.declared.parameter()))
-  :begin(Task {
-    term: closure.body,
-    scope,
-    pending: checks.merge(closure.passed.returned(), pending),
-  })
+  function = callee.as_object()
+  :closure(body, outer) = function.contents else panic("a check lets only a function get here")
+  given = argument.checked(function.passed.argument())
+  scope = outer.with_local(given, proof_only(function.declared.parameter()))
+  :begin(Task { term: body, scope, pending: checks.merge(function.passed.returned(), pending) })
 }
 
 fn wait_for(take part: Frozen<Term>, take frame: Frame, edit stack: Stack) -> State {

@@ -68,6 +68,24 @@ test "a wrapper blames its own boundary when the function is called, and not bef
   expect outcome(entering) == ["1", `blame the value of g for "?"`]
 }
 
+test "a list's items are read one at a time" {
+  expect value_of("first(rest(rest([1, 2, ..[3, 4]])))") == "3"
+  expect value_of("show(empty([..[]])) ++ show(empty([[]]))") == "truefalse"
+  expect value_of(each("first([])", "rest(rest([1]))")) == "empty_list"
+  expect value_of("[1 / 0, first([])]") == "division_by_zero"
+}
+
+test "an item is checked when it's read, by the earliest boundary first" {
+  lists = `let a = [1, true, "x"]  let b: [Int] = a  let c: [Bool] = b as Any`
+  expect outcome("{lists}  print empty(rest(rest(rest(c))))") == ["true"]
+  expect outcome("{lists}  print first(c)") == ["blame the value of c for 1"]
+  expect outcome("{lists}  print first(rest(c))") == ["blame the value of b for true"]
+
+  // An item that's put before a list hasn't crossed that list's boundaries.
+  expect outcome("{lists}  let d = [7, ..c]  print first(d)  print first(rest(d))")
+    == ["7", "blame the value of c for 1"]
+}
+
 test "recursion can go deeper than the native stack" {
   script = "fn sum(n) = if n == 0 then 0 else n + sum(n - 1)  print sum(100000)"
   expect outcome(script) == ["5000050000"]
@@ -88,6 +106,10 @@ test "how many expressions wait at once" {
     ("(negated as fn(Int) -> Int as Any)(1 as Any) as Int", 1),
     ("first(-1, 2)", 3),
     ("first(1, -2)", 2),
+    ("empty([])", 1),
+    ("[1, 2, 3, ..[]]", 1),
+    ("[1, 2, -3]", 2),
+    ("[1, ..rest([2])]", 3),
   )
 
   script = "fn negated(a) = -a  fn first(a, b) = a  print {expression}"
@@ -97,8 +119,8 @@ test "how many expressions wait at once" {
 
 // The size of a check, in promises and wrappers.
 fn size_of(check: Check) -> Int {
-  wrapper = check.wrapper else return check.gate.promises().size
-  check.gate.promises().size + 1 + size_of(wrapper.argument) + size_of(wrapper.result)
+  if check.wrapper is none { return check.gate.promises().size }
+  check.gate.promises().size + 1 + check.steps().sum(step => size_of(check.at(step)))
 }
 
 data Peak { frames: Int = 0, check_size: Int = 0 }
@@ -116,8 +138,8 @@ fn peak_of(script: Str) -> Peak {
     state = step(state, edit stack, globals)
     size = match state {
       :begin(task) => size_of(task.pending)
-      :ready(:function(closure)) => size_of(closure.passed)
-      :ready(:constant(_)) => 0
+      :ready(:object(object)) => size_of(object.passed)
+      :ready(:constant(_) | :empty_list) => 0
     }
 
     peak = Peak {
@@ -135,6 +157,17 @@ test "a function that's passed back and forth needs no more room each time" {
       if n == 0 then rule(fn(price: Int) => price) else untyped(rule, n - 1)
     fn untyped(rule, n) = typed(rule, n)
     print typed(fn(f) => f(40), TIMES)
+    """
+  few = peak_of(script.replace("TIMES", "3"))
+  expect few.check_size > 0 and peak_of(script.replace("TIMES", "3000")) == few
+}
+
+test "a list that's passed back and forth needs no more room each time" {
+  script = """
+    fn typed(rules: [fn(Int) -> Int], n: Int) -> Int =
+      if n == 0 then first(rules)(40) else untyped(rest(rules), n - 1)
+    fn untyped(rules, n) = typed([first(rules), ..rules], n)
+    print untyped([fn(price) => price], TIMES)
     """
   few = peak_of(script.replace("TIMES", "3"))
   expect few.check_size > 0 and peak_of(script.replace("TIMES", "3000")) == few

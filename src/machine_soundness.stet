@@ -22,7 +22,8 @@ spec fn Frame.wants(self) -> Type {
     } else {
       right.gives
     }
-    :unary(_, part) | :branch(part, _, _) | :bind(_, part, _) => part.gives
+    :unary(_, part) | :branch(part, _, _) | :bind(_, part, _) | :access(_, part) => part.gives
+    :build(_, parts) => parts.get(@parts.size)?.gives else :untyped
     :constant(_) | :local(_, _) | :global(_, _) | :function(_, _) | :checked(_, _, _) => :untyped
   }
 }
@@ -34,7 +35,9 @@ spec fn Frame.is_sound(self, globals: [Type]) -> Bool {
     } else {
       true
     }
-    :unary(_, _) | :branch(_, _, _) | :bind(_, _, _) => true
+    :build(_, parts) => @parts.size < parts.size
+      and every index, value in @parts { value.has_type(parts[index].gives, globals) }
+    :unary(_, _) | :branch(_, _, _) | :bind(_, _, _) | :access(_, _) => true
     :constant(_) | :local(_, _) | :global(_, _) | :function(_, _) | :checked(_, _, _) => false
   }
 }

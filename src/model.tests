@@ -91,6 +91,7 @@ fn Model.type_of(self, expression: Expression, locals: [Named]) -> Type {
     :constant(:bool(_)) | :unary(:invert, _) | :binary(_, _, _) => :bool
     :name(name) => @find(name, locals).declared
     :used_as(_, wanted) => wanted
+    :list(_, _) => panic("the model has no lists")
     :call(callee, _) => halves(@type_of(callee.value, locals)).1
     :function(function) => {
       inside = locals + [Named { name: function.parameter, declared: function.takes, held: none }]
@@ -144,6 +145,7 @@ fn Model.run(
       held = @run(bound.value, locals, written, @and_one_more(waiting, expression))
       return @run(body.value, locals + [Named { name, declared, held }], wanted, waiting)
     }
+    :list(_, _) => panic("the model has no lists")
     :constant(:int(number)) => :int(number)
     :constant(:bool(truth)) => :bool(truth)
     :constant(:text(text)) => :text(text.value)
@@ -357,7 +359,7 @@ test "merged checks give the same output and the same blame as separate ones" {
   // The scripts have to reach every ending, and blame deep inside wrappers.
   expect 500 < finished < 2_500
   expect ["", "a", "r", "aa", "ar", "ra", "rr"].all(path => paths.has(path))
-  expect operators.Problem.all.all(problem => problems.has(problem.name))
+  expect operators.Problem.all.all(problem => problem is :empty_list or problems.has(problem.name))
 }
 
 test "a recursion is too deep when the model's is, and the report points at the same place" {

@@ -3,7 +3,7 @@ import ./plain
 import ./plain_operators
 import ./source { Span }
 import ./syntax { Binary, Unary }
-import ./terms { binary_signature, unary_signature }
+import ./terms { Access, Compound, binary_signature, unary_signature }
 import ./types { Type }
 import ./values { Value }
 
@@ -12,6 +12,7 @@ pub table Problem   | message: Str {
   overflow          | "the result is too large for an Int"
   division_by_zero  | "this divides by zero"
   compared_function | "a function can't be compared"
+  empty_list        | "this list is empty"
   not_set_yet       | "this is used before its `let` has run"
   too_deep          | "this recursion goes too deep"
 }
@@ -68,6 +69,26 @@ pub fn binary(operator: Binary, left: Value, right: Value, span: Span) -> Value 
     :multiply => int(left.int().checked_mul(right.int()), span)
     :divide => int(left.int().checked_div(divisor(right.int(), span)), span)
     :remainder => int(Int.of(i128(left.int()) % divisor(right.int(), span)), span)
+  }
+}
+
+pub fn build(compound: Compound, parts: [Value], declared: ProofOnly<Type>) -> Value {
+  match compound {
+    :list(has_more) => {
+      count = if has_more { parts.size - 1 } else { parts.size }
+      var list = if has_more { parts[count] } else { Value.empty_list }
+      for item in reverse parts[..count] { list = values.object_of(:cell(item, list), declared) }
+      list
+    }
+  }
+}
+
+pub fn look_into(access: Access, whole: Value, span: Span) -> Value {
+  match access {
+    :empty => bool(whole is :empty_list)
+    :first | :rest if whole is :empty_list => fail Fault { problem: :empty_list, span }
+    :first => whole.as_object().first()
+    :rest => whole.as_object().rest()
   }
 }
 

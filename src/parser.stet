@@ -133,6 +133,7 @@ fn Parser.binding(edit self) -> Form {
 fn Parser.atom(edit self) -> Form {
   if @sees("(") { return @in_parentheses().form }
   if @eat("show") { return :unary(:show, Frozen.of(@in_parentheses())) }
+  if @eat("[") { return @list() }
 
   form: Form = match @next().word {
     :number(number) => :constant(:int(number))
@@ -145,6 +146,27 @@ fn Parser.atom(edit self) -> Form {
 
   @at += 1
   form
+}
+
+fn Parser.list(edit self) -> Form {
+  var parts = List<Expression>()
+  if @eat("]") { return :list(parts, false) }
+
+  while not @eat("..") {
+    parts.push(@expression())
+    if @ends_with("]") { return :list(parts, false) }
+  }
+
+  parts.push(@expression())
+  @expect_symbol("]")
+  :list(parts, true)
+}
+
+// Reads the closing symbol, or else the comma before another part.
+fn Parser.ends_with(edit self, closing: Str) -> Bool {
+  if @eat(closing) { return true }
+  if not @eat(",") { fail @expected("`,` or `{closing}`") }
+  false
 }
 
 fn Parser.in_parentheses(edit self) -> Expression {

@@ -13,6 +13,7 @@ fn grouped(expression: Expression) -> Text {
     :branch(condition, yes, no) =>
       "(if {grouped(condition.value)} {grouped(yes.value)} {grouped(no.value)})"
     :bind(name, _, bound, body) => "(let {name} {grouped(bound.value)} {grouped(body.value)})"
+    :list(parts, has_more) => "[{parts.map(grouped).join(" ")}{if has_more { ".." } else { "" }}]"
     :used_as(inner, wanted) => "({grouped(inner.value)} as {wanted.written()})"
   }
 }
@@ -68,6 +69,13 @@ test "a function takes its arguments one at a time" {
   expect reading("(fn(a, b) => a)(1, 2)(3)") == "((((a => (b => a)) 1) 2) 3)"
 }
 
+test "a list may end with more" {
+  expect reading("[[], [a], [a + 1, b, ..c(d)], [..e]]") == "[[] [a] [(a + 1) b (c d)..] [e..]]"
+  expect parse("print [1 2]") fails Rejection { message: "expected `,` or `]`", .. }
+  expect parse("print [1,]") fails Rejection { message: "expected an expression", .. }
+  expect parse("print [..a, 1]") fails Rejection { message: "expected `]`", .. }
+}
+
 test "a definition has Any wherever it gives no type" {
   script = "fn f(a: Int, b) = a  fn g(h: fn(Int, Text) -> Bool) -> Int = 1  let x = 1"
   expect parse(script).map(statement => statement.declared.written())
@@ -88,6 +96,8 @@ test "nesting that's too deep is rejected" {
     ("print ", "-"),
     ("print ", "not "),
     ("print ", "f("),
+    ("print ", "["),
+    ("print ", "[.."),
     ("print ", "fn(x) => "),
     ("fn f(", "x, "),
     ("let x: ", "fn("),

@@ -85,7 +85,7 @@ pub spec fn begin(task: Task, frames: [Frame], globals: Globals) -> Machine {
     } else {
       :stopped(:fault(:not_set_yet, task.term.span))
     }
-    :local(_, _) | :global(_, _) => :stopped(:stuck)
+    :local(_, _) | :global(_, _) | :build(_, _) | :access(_, _) => :stopped(:stuck)
     :function(_, body) => through(:function(body, task.scope, []), task.pending)
     :checked(inner, _, unmerged) =>
       :begin(Task { term: inner, scope: task.scope, pending: unmerged + task.pending })
@@ -121,6 +121,7 @@ pub spec fn resume(frame: Frame, value: Value, frames: [Frame]) -> Machine {
       :stopped(:stuck)
     }
     :bind(_, _, body) => :begin(Task { ..task, term: body, scope: :bound(value, task.scope) })
+    :build(_, _) | :access(_, _) => :stopped(:stuck)
     :constant(_) | :local(_, _) | :global(_, _) | :function(_, _) | :checked(_, _, _) =>
       :stopped(:stuck)
   }

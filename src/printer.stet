@@ -55,7 +55,7 @@ fn Printer.head(edit self, function: Term) -> Term {
   var parameters = List<Text>(), rest = function
   while rest.action is :function(name, body) {
     parameters.push("{name}: {rest.gives.parameter().written()}")
-    rest = body.value
+    rest = copy body.value
   }
 
   @add("({parameters.join(", ")}) -> {rest.gives.written()}")
@@ -138,6 +138,19 @@ fn Printer.term(edit self, term: Term, needed: Int) {
       @binding(name, bound.value)
       @after(" ", body.value, loosest)
     }
+    :build(:list(has_more), parts) => {
+      @add("[")
+      for index, part in parts {
+        if index > 0 { @add(", ") }
+        @after(if has_more and index == parts.size - 1 { ".." } else { "" }, part.value, loosest)
+      }
+
+      @add("]")
+    }
+    :access(access, list) => {
+      @add(access.name)
+      @in_parentheses(list.value)
+    }
     :checked(inner, check, _) if check.is_empty() => @term(inner.value, needed)
     :checked(inner, check, _) => {
       @add("check<{written_check(check, @boundaries)}>")
@@ -177,7 +190,7 @@ fn tightness(term: Term) -> Int {
     :unary(:invert, _) => not_level
     :unary(:negate, _) => negate_level
     :constant(_) | :local(_, _) | :global(_, _) | :call(_, _) | :checked(_, _, _) => tightest
-    :unary(:show, _) => tightest
+    :unary(:show, _) | :build(_, _) | :access(_, _) => tightest
   }
 }
 

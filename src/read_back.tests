@@ -49,6 +49,8 @@ fn outline_of_term(term: Term, script: Str) -> Text {
     :binary(operator, _, _) => "({operator.name} {parts})"
     :branch(_, _, _) => "(if {parts})"
     :bind(name, bound, _) => "(let {name}: {bound.gives.written()} {parts})"
+    :build(:list(has_more), _) => "(list {has_more} {parts})"
+    :access(access, _) => "({access.name} {parts})"
     :checked(_, check, _) if check.is_empty() => parts
     :checked(_, check, _) => "(check {outline_of_check(check, "", script)} {parts})"
   }
@@ -117,8 +119,7 @@ fn Page.outline(self, expression: Expression, locals: [Text]) -> Text {
   match expression.form {
     :constant(constant) => "{constant}"
     :name(name) if locals.find(name) is some(distance) => "{name}@{distance}"
-    :name(name) =>
-      "{name}={@statements.find_where(each => each.purpose.defined_name() == name) else -1}"
+    :name(name) => "{name}={@slot_of(name) else -1}"
     :function(function) => {
       body = @outline(function.body, [function.parameter][..] + locals)
       gives = function.gives?.written() else ""
@@ -130,6 +131,11 @@ fn Page.outline(self, expression: Expression, locals: [Text]) -> Text {
       expect input.rest.is_empty()
       "(check {tests} {@outline(inner.value, locals)})"
     }
+    :call(callee, list)
+      if callee.form is :name(name) and not locals.has(name) and @slot_of(name) is none =>
+        "({name} {@outline(list.value, locals)})"
+    :list(parts, has_more) =>
+      "(list {has_more} {parts.map(part => @outline(part, locals)).join(" ")})"
     :call(callee, argument) => "(call {@outlines([callee, argument], locals)})"
     :unary(operator, operand) => "({operator.name} {@outline(operand.value, locals)})"
     :binary(operator, left, right) => "({operator.name} {@outlines([left, right], locals)})"
@@ -140,6 +146,10 @@ fn Page.outline(self, expression: Expression, locals: [Text]) -> Text {
     }
     :used_as(_, _) => panic("the explicit program has no `as`")
   }
+}
+
+fn Page.slot_of(self, name: Str) -> Int? {
+  @statements.find_where(each => each.purpose.defined_name() == name)
 }
 
 fn Page.outlines(self, parts: [Frozen<Expression>], locals: [Text]) -> Text {
@@ -175,7 +185,7 @@ test "the check between any two types reads back" (from: Type, via: Type, to: Ty
 test "every operator reads back on either side of every other" {
   binaries = syntax.Binary.all.map(operator => "x {operator.symbol} x")
   others = ["-x", "not x", "show(x)", "x(x)", "if x then x else x", "let y = x in x"]
-  forms = binaries + others.map(form => "{form}") + ["fn(y) => x"]
+  forms = binaries + others.map(form => "{form}") + ["fn(y) => x", "[x, ..x]", "first(x)"]
   for outer in forms {
     for inner in forms {
       // Going through Any makes any mix compile. It leaves a check only where the types differ.

@@ -31,6 +31,7 @@ pub type Form =
   | branch(condition: Frozen<Expression>, yes: Frozen<Expression>, no: Frozen<Expression>)
   | bind(name: Text, declared: Type?, bound: Frozen<Expression>, body: Frozen<Expression>)
   | used_as(Frozen<Expression>, Type)
+  | list(parts: List<Expression>, has_more: Bool)  // If so, the last part follows `..`.
 
 pub type Constant = int(Int) | bool(Bool) | text(Frozen<Text>)
 

@@ -3,7 +3,7 @@ import ./casts { Cast }
 import ./checks { Check }
 import ./source { Span }
 import ./syntax { Binary, Constant, Purpose, Unary }
-import ./types { Type }
+import ./types { Type, list_type }
 
 // A statement at the top of the program. A global's slot is its statement's position.
 pub data Item { purpose: Purpose, declared: Type, term: Term }
@@ -20,9 +20,35 @@ pub type Action =
   | binary(Binary, Frozen<Term>, Frozen<Term>)
   | branch(condition: Frozen<Term>, yes: Frozen<Term>, no: Frozen<Term>)
   | bind(name: Text, bound: Frozen<Term>, body: Frozen<Term>)
+  | build(Compound, parts: List<Frozen<Term>>)  // The parts are in the order that's written.
+  | access(Access, Frozen<Term>)
   // The check is empty if all that changes is the type. It stands for one cast at each boundary
   // that the value crosses here, and proofs keep those to compare it with.
   | checked(Frozen<Term>, Check, unmerged: ProofOnly<List<Cast>>)
+
+// What's built from some parts. If a list has more, that's its last part.
+pub type Compound = list(has_more: Bool)
+
+// A way to look into a list.
+pub type Access = first | rest | empty
+
+pub table built_in(name: Str) -> Access? {
+  "first" => :first
+  "rest"  => :rest
+  "empty" => :empty
+  else    => none
+}
+
+// The least that a value's type has to say, to allow this access.
+pub fn Access.takes(self) -> Type { list_type(:untyped) }
+
+pub fn Access.gives(self, whole: Type) -> Type {
+  match self {
+    :first => whole.item()
+    :rest => whole
+    :empty => :bool
+  }
+}
 
 // The type that an operator needs of its operands, or none if it takes them as they are, and the
 // type that it gives.
@@ -54,7 +80,8 @@ pub table constant_type(constant: Constant) -> Type {
 pub fn Term.parts(self) -> List<Frozen<Term>> {
   match @action {
     :constant(_) | :local(_, _) | :global(_, _) => []
-    :function(_, inner) | :unary(_, inner) | :checked(inner, _, _) => [inner]
+    :function(_, inner) | :unary(_, inner) | :access(_, inner) | :checked(inner, _, _) => [inner]
+    :build(_, parts) => parts
     :call(left, right) | :binary(_, left, right) | :bind(_, left, right) => [left, right]
     :branch(condition, yes, no) => [condition, yes, no]
   }
@@ -65,7 +92,8 @@ pub spec fn Term.is_within(self, limit: Int) -> Bool {
   match @action {
     :constant(_) | :local(_, _) | :global(_, _) => true
     :checked(inner, check, _) => checks.depth(check) <= limit and inner.is_within(limit)
-    :function(_, inner) | :unary(_, inner) => inner.is_within(limit)
+    :function(_, inner) | :unary(_, inner) | :access(_, inner) => inner.is_within(limit)
+    :build(_, parts) => every part in parts { part.is_within(limit) }
     :call(left, right) | :binary(_, left, right) | :bind(_, left, right) =>
       left.is_within(limit) and right.is_within(limit)
     :branch(condition, yes, no) =>

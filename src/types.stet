@@ -84,8 +84,12 @@ pub fn supplied(from: Type, to: Type, step: Step) -> Type {
   if step is :argument { to.at(step) } else { from.at(step) }
 }
 
-pub fn Type.parameter_count(self) -> Int {
-  if self is :function(_, returned) { 1 + returned.parameter_count() } else { 0 }
+// How many levels the type has, leaving out those in parameters, which are always written.
+pub fn Type.nesting(self) -> Int {
+  match self {
+    :untyped | :int | :bool | :text => 0
+    :function(_, inner) | :list(inner) => 1 + inner.nesting()
+  }
 }
 
 pub spec fn Type.height(self) -> Int {

@@ -9,11 +9,16 @@ import ./terms { Term }
 import ./types { Kind, Type }
 import ./typing { is_well_typed }
 
-pub type Value = constant(Constant) | function(Frozen<Closure>)
+pub type Value = constant(Constant) | empty_list | object(Frozen<Object>)
 
-// A function has no chain of wrappers. It has `passed`, which is every check that it has been
-// through, merged into one.
-pub data Closure { body: Frozen<Term>, scope: Scope, passed: Check, declared: ProofOnly<Type> }
+// A value that has more to be checked later. It has no chain of wrappers. It has `passed`, which is
+// the wrapper of every check that it has been through, merged into one.
+pub data Object { contents: Contents, passed: Check, declared: ProofOnly<Type> }
+
+pub type Contents =
+  | closure(body: Frozen<Term>, scope: Scope)
+  // The tail is a list with checks of its own, which don't apply to the head.
+  | cell(head: Value, tail: Value)
 
 // The values of the local names, innermost first.
 pub type Scope = empty | bound(Frozen<Binding>)
@@ -24,14 +29,16 @@ pub data Blame { promise: Frozen<Promise>, value: Value }
 
 // Whether the value can be trusted as this type, in a program whose globals have these types.
 pub spec fn Value.has_type(self, wanted: Type, globals: [Type]) -> Bool {
-  :function(closure) = self else return wanted.admits(@kind())
-  own = closure.declared
-  own is :function(_, _)
-    and closure.passed.gate.broken_by(:function) is none
-    and converts(closure.passed, own, wanted)
-    and closure.body.gives == own.returned()
-    and is_well_typed(closure.body.value, [own.parameter()] + closure.scope.types(), globals)
-    and closure.scope.is_sound(globals)
+  :object(object) = self else return wanted.admits(@kind())
+  own = object.declared
+  converts(object.passed, own, wanted) and match object.contents {
+    :closure(body, scope) => own is :function(_, _)
+      and body.gives == own.returned()
+      and is_well_typed(body.value, [own.parameter()] + scope.types(), globals)
+      and scope.is_sound(globals)
+    :cell(head, tail) =>
+      own is :list(_) and head.has_type(own.item(), globals) and tail.has_type(own, globals)
+  }
 }
 
 pub spec fn Scope.types(self) -> [Type] {
@@ -47,10 +54,11 @@ pub spec fn Scope.is_sound(self, globals: [Type]) -> Bool {
 
 // Whether no check that the value holds, or can reach, nests deeper than the limit.
 pub spec fn Value.is_within(self, limit: Int) -> Bool {
-  :function(closure) = self else return true
-  checks.depth(closure.passed) <= limit
-    and closure.body.is_within(limit)
-    and closure.scope.is_within(limit)
+  :object(object) = self else return true
+  checks.depth(object.passed) <= limit and match object.contents {
+    :closure(body, scope) => body.is_within(limit) and scope.is_within(limit)
+    :cell(head, tail) => head.is_within(limit) and tail.is_within(limit)
+  }
 }
 
 pub spec fn Scope.is_within(self, limit: Int) -> Bool {
@@ -61,13 +69,13 @@ pub spec fn Scope.is_within(self, limit: Int) -> Bool {
 // Whether this is the plain machine's value, with its wrappers merged, where it's held as this
 // type.
 pub spec fn Value.mirrors(self, twin: plain.Value, held_as: Type) -> Bool {
-  :function(closure) = self else return twin == :constant(@seen()) and held_as.admits(@kind())
+  :object(object) = self else return twin == :constant(@seen()) and held_as.admits(@kind())
   twin is :function(body, scope, wrappers)
-    and body == closure.body
-    and closure.scope.mirrors(scope)
-    and closure.declared is :function(_, _)
-    and closure.passed.gate.broken_by(:function) is none
-    and stands_for(closure.passed, wrappers, closure.declared, held_as)
+    and object.contents is :closure(own_body, own_scope)
+    and body == own_body
+    and own_scope.mirrors(scope)
+    and object.declared is :function(_, _)
+    and stands_for(object.passed, wrappers, object.declared, held_as)
 }
 
 pub spec fn Scope.mirrors(self, twin: plain.Scope) -> Bool {
@@ -80,11 +88,11 @@ pub spec fn Scope.mirrors(self, twin: plain.Scope) -> Bool {
 // Whether this is what the check makes of a value that gets through it.
 pub spec fn Value.comes_from(self, before: Value, check: Check) -> Bool {
   if check.gate.broken_by(before.kind()) is not none { return false }
-  :function(given) = before else return self == before
-  self is :function(closure)
-    and (closure.body, closure.scope, closure.declared) == (given.body, given.scope, given.declared)
-    and (checks.is_merge(closure.passed, given.passed, check)
-      or (closure.passed == given.passed and check.wrapper is none))
+  :object(given) = before else return self == before
+  self is :object(object)
+    and (object.contents, object.declared) == (given.contents, given.declared)
+    and (checks.is_merge(object.passed, given.passed, check)
+      or (object.passed == given.passed and check.wrapper is none))
 }
 
 pub proof fn the_twin_passes_too(
@@ -103,9 +111,7 @@ pub proof fn the_twin_passes_too(
 
   claim plain.through(twin, row) is :ready(passed) and after.mirrors(passed, to)
 
-  if before is :function(given)
-      and after is :function(closure)
-      and twin is :function(_, _, wrappers) {
+  if before is :object(given) and after is :object(closure) and twin is :function(_, _, wrappers) {
     checks.wrapping_stands_for_both(
       closure.passed, given.passed, check, wrappers, row, given.declared, from, to,
     )
@@ -123,7 +129,11 @@ pub fn Value.kind(self) -> Kind {
     :constant(:int(_)) => :int
     :constant(:bool(_)) => :bool
     :constant(:text(_)) => :text
-    :function(_) => :function
+    :empty_list => :list
+    :object(object) => match object.contents {
+      :closure(_, _) => :function
+      :cell(_, _) => :list
+    }
   }
 }
 
@@ -138,7 +148,7 @@ pub fn Value.checked(take self, check: Check) -> Value {
       }
     }
   } by {
-    if old self is :function(closure) {
+    if old self is :object(closure) {
       checks.free_conversions_chain(
         closure.passed.argument(),
         to.parameter(),
@@ -166,14 +176,22 @@ pub fn Value.checked(take self, check: Check) -> Value {
   }
 
   if check.gate.broken_by(@kind()) is some(promise) { fail Blame { promise, value: self } }
-  if check.wrapper is not none and self is :function(closure) {
-    return :function(Frozen.of(Closure {
-      ..closure.value,
-      passed: checks.merge(closure.passed, check),
-    }))
+  @wrapped(check)
+}
+
+// Adds the check's wrapper. The contents are shared, so this takes no longer if there are more.
+fn Value.wrapped(take self, check: Check) -> Value {
+  if check.wrapper is not none and self is :object(object) {
+    passed = checks.merge(object.passed, Check { wrapper: check.wrapper })
+    return :object(Frozen.of(Object { ..object.value, passed }))
   }
 
   self
+}
+
+// A value that has crossed no boundary yet.
+pub fn object_of(take contents: Contents, declared: ProofOnly<Type>) -> Value {
+  :object(Frozen.of(Object { contents, passed: Check {}, declared }))
 }
 
 // Every operation gets at its operands through these four, and each caller proves the kind.
@@ -199,11 +217,27 @@ pub fn Value.text(self) -> Str {
   text.value
 }
 
-pub fn Value.closure(self) -> read Closure {
-  proved require self is :function(_)
+pub fn Value.as_object(self) -> read Object {
+  proved require self is :object(_)
 
-  :function(closure) = self else panic("a check lets only a function get here")
-  closure.value
+  :object(object) = self else panic("a check lets only the right kind get here")
+  object.value
+}
+
+// A list's first item, which is checked as it's read.
+pub fn Object.first(self) -> Value {
+  proved require @contents is :cell(_, _)
+
+  :cell(head, _) = @contents else panic("a check lets only a list get here")
+  head.checked(@passed.item())
+}
+
+// A list's other items, which take its checks with them.
+pub fn Object.rest(self) -> Value {
+  proved require @contents is :cell(_, _)
+
+  :cell(_, tail) = @contents else panic("a check lets only a list get here")
+  tail.wrapped(@passed)
 }
 
 // The value as `print` and `show` give it.
@@ -214,7 +248,7 @@ pub fn Value.shown(self) -> Text {
     :constant(:int(number)) => "{number}"
     :constant(:bool(truth)) => "{truth}"
     :constant(:text(text)) => text.value
-    :function(_) => "<function>"
+    :empty_list | :object(_) => "<{if @kind() is :list { "list" } else { "function" }}>"
   }
 }
 
@@ -223,7 +257,7 @@ pub fn Value.described(self) -> Text {
   match self {
     :constant(:text(text)) => lexer.displayed(text.value)
     :constant(_) => @shown()
-    :function(_) => "a function"
+    :empty_list | :object(_) => @kind().described()
   }
 }
 
