@@ -346,7 +346,7 @@ fn Context.binary(self, operator: Binary, left: Expression, right: Expression, s
 }
 
 fn can_compare(a: Type, b: Type) -> Bool {
-  are_consistent(a, b) and a is not :function(_, _) and b is not :function(_, _)
+  are_consistent(a, b) and not a.has_function() and not b.has_function()
 }
 
 fn Context.branch(

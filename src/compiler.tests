@@ -148,6 +148,9 @@ test "a list that the types show is wrong is rejected" {
     == "an item of the value of xs has to be Int, but this is Text"
   expect rejection_of("print [1] + 1") == "an operand of `+` has to be Int, but this is [Int]"
   expect rejection_of("print [1, ..2]") == "the rest of a list has to be [Any], but this is Int"
+  expect rejection_of(`print [1] == ["a"]`) == "[Int] can't be compared with [Text]"
+  expect rejection_of("print [] != [[fn(a) => 1]]")
+    == "[Any] can't be compared with [[fn(Any) -> Int]]"
   expect rejection_of("print empty(1)") == "an operand of `empty` has to be a list, but this is Int"
 
   deeper = "let a = {"[".repeat(100)}a{"]".repeat(100)} in "

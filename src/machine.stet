@@ -10,6 +10,7 @@ import ./checks { Check, converts, stands_for }
 import ./operators { Fault }
 import ./plain { Steps }
 import ./plain_program { after_turns, ends, prints, slot_due }
+import ./reading
 import ./source { Span }
 import ./terms { Item, Term }
 import ./types { Type }
@@ -102,7 +103,7 @@ pub fn run<E>(program: [Item], print: fn(Str) fails E, max_waiting: Depth = defa
     value = evaluate(item.term, globals)
     proof an_answer_ends_the_turn(program, program.size + slot, slot, value, globals, lines)
     if item.purpose is :print {
-      print_line(value.shown(), print)
+      print_line(reading.shown(value), print)
     } else {
       globals.held[slot] = value
     }

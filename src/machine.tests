@@ -86,6 +86,34 @@ test "an item is checked when it's read, by the earliest boundary first" {
     == ["7", "blame the value of c for 1"]
 }
 
+test "a list is shown as it's written" {
+  written = each("[]", "[[], [[]]]", `[-1, true, "a \"b\"\n", [2, 3], 4]`)
+  expect value_of("{written} as Any") == written
+  expect value_of("show([fn(a) => a, ..[]])") == "[<function>]"
+}
+
+test "lists are compared by their contents" {
+  values = ["[]", "[[]]", "[1]", `["1"]`, `"[1]"`, "1", "[1, 2]", "[[1], 2]", "[[1, 2]]", "[2, 1]"]
+  (a, b) = (values[each(0..values.size)], values[each(0..values.size)])
+  expect outcome("let a = {a}  let b = {b}  print a == b  print a != b") == ["{a == b}", "{a != b}"]
+}
+
+test "showing or comparing a list reads all of it, from left to right" {
+  lists = `let a = [1, true]  let b: [Int] = a  let c: [Text] = a  let f = [0, [fn(x) => x]]`
+  (expression, ending) = each(
+    ("b", "blame the value of b for true"),
+    ("show([b, c])", "blame the value of b for true"),
+    ("b as Any == c", "blame the value of b for true"),
+    ("c as Any != b", "blame the value of c for 1"),
+    ("[] == b", "blame the value of b for true"),
+    ("f == b", "blame the value of b for true"),
+    ("f == []", "compared_function"),
+    ("1 != f", "compared_function"),
+  )
+
+  expect outcome("{lists}  print {expression}") == [ending]
+}
+
 test "recursion can go deeper than the native stack" {
   script = "fn sum(n) = if n == 0 then 0 else n + sum(n - 1)  print sum(100000)"
   expect outcome(script) == ["5000050000"]

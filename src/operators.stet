@@ -1,6 +1,7 @@
 // What the operators do.
 import ./plain
 import ./plain_operators
+import ./reading
 import ./source { Span }
 import ./syntax { Binary, Unary }
 import ./terms { Access, Compound, binary_signature, unary_signature }
@@ -35,7 +36,7 @@ pub fn unary(operator: Unary, operand: Value, span: Span) -> Value {
   match operator {
     :negate => int(0.checked_sub(operand.int()), span)
     :invert => bool(not operand.bool())
-    :show => text(operand.shown())
+    :show => text(reading.shown(operand))
   }
 }
 
@@ -93,8 +94,14 @@ pub fn look_into(access: Access, whole: Value, span: Span) -> Value {
 }
 
 fn are_equal(left: Value, right: Value, span: Span) -> Bool {
-  (:constant(a), :constant(b)) = (left, right) else fail Fault { problem: :compared_function, span }
-  a == b
+  if left is :constant(a) and right is :constant(b) { return a == b }
+
+  (first, second) = (reading.pieces_of(left), reading.pieces_of(right))
+  if first.has(:function) or second.has(:function) {
+    fail Fault { problem: :compared_function, span }
+  }
+
+  first == second
 }
 
 fn divisor(number: Int, span: Span) -> Int {

@@ -62,6 +62,14 @@ pub table Binary   | symbol: Str | level: Int {
   remainder        | "%"         | 6
 }
 
+pub fn Constant.shown(self) -> Text {
+  match self {
+    :int(number) => "{number}"
+    :bool(truth) => "{truth}"
+    :text(text) => text.value
+  }
+}
+
 pub fn Purpose.defined_name(self) -> Str? {
   match self {
     :define_function(name) | :define_value(name) => name

@@ -92,6 +92,15 @@ pub fn Type.nesting(self) -> Int {
   }
 }
 
+// Whether the type is a function's, or shows one anywhere inside.
+pub fn Type.has_function(self) -> Bool {
+  match self {
+    :untyped | :int | :bool | :text => false
+    :function(_, _) => true
+    :list(item) => item.has_function()
+  }
+}
+
 pub spec fn Type.height(self) -> Int {
   claim result >= 0
 

@@ -240,23 +240,11 @@ pub fn Object.rest(self) -> Value {
   tail.wrapped(@passed)
 }
 
-// The value as `print` and `show` give it.
-pub fn Value.shown(self) -> Text {
-  claim result.bytes == @seen().shown()
-
-  match self {
-    :constant(:int(number)) => "{number}"
-    :constant(:bool(truth)) => "{truth}"
-    :constant(:text(text)) => text.value
-    :empty_list | :object(_) => "<{if @kind() is :list { "list" } else { "function" }}>"
-  }
-}
-
 // The value as a message names it.
 pub fn Value.described(self) -> Text {
   match self {
     :constant(:text(text)) => lexer.displayed(text.value)
-    :constant(_) => @shown()
+    :constant(constant) => constant.shown()
     :empty_list | :object(_) => @kind().described()
   }
 }
