@@ -57,7 +57,8 @@ pub spec fn can_arrive(check: Check, from: Type, to: Type, path: [Step], kind: K
   lets_through(check, from, :function) and match path[0] {
     :argument => can_arrive(check.argument(), to.parameter(), from.parameter(), path[1..], kind)
     :result => can_arrive(check.returned(), from.returned(), to.returned(), path[1..], kind)
-    :item => can_arrive(check.item(), from.item(), to.item(), path[1..], kind)
+    :item | :field(_) =>
+      can_arrive(check.at(path[0]), from.at(path[0]), to.at(path[0]), path[1..], kind)
   }
 }
 
@@ -65,8 +66,8 @@ pub spec fn can_arrive(check: Check, from: Type, to: Type, path: [Step], kind: K
 // the value's kind is known, one test is enough to stop it.
 pub spec fn is_all_needed(check: Check, from: Type, to: Type) -> Bool {
   can_fail = any kind: Kind { from.admits(kind) and check.gate.broken_by(kind) is not none }
-  if check.gate is not :open and not can_fail { return false }
-  if check.gate is :two(_, _) and from is not :untyped { return false }
+  if not check.gate.is_open() and not can_fail { return false }
+  if check.gate.promises().size > 1 and from is not :untyped { return false }
 
   wrapper = check.wrapper else return true
   lets_through(check, from, :function)
@@ -77,7 +78,7 @@ pub spec fn is_all_needed(check: Check, from: Type, to: Type) -> Bool {
 
 // Whether no gate tests for the same kind twice, which would leave its second test nothing to stop.
 pub spec fn has_no_repeats(check: Check) -> Bool {
-  if check.gate is :two(first, second) and first.kind == second.kind { return false }
+  if check.gate.promises() is [first, second] and first.kind == second.kind { return false }
   wrapper = check.wrapper else return true
   has_no_repeats(wrapper.argument) and has_no_repeats(wrapper.result)
 }

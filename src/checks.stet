@@ -5,6 +5,8 @@
 part check_casts, check_meaning, check_types
 
 import ./casts { Cast, Site, first_to_fail, on_argument, on_result }
+import ./fields { Fields, no_fields }
+import ./gates { Gate }
 import ./source { Span }
 import ./types { Kind, Step, Type, agree, supplied }
 
@@ -27,15 +29,17 @@ pub type Promise {
   claim supplier_type(@boundary.from, @boundary.to, @path) is :untyped
   claim supplier_type(@boundary.to, @boundary.from, @path).kind() == @kind
 
-// The promises that one value has to keep. However many are stacked, only two can matter: the
-// first, and the first that wants another kind, since no value gets past both.
-pub type Gate = open | one(Frozen<Promise>) | two(Frozen<Promise>, Frozen<Promise>)
+// A value goes through the gate at once. If it has more to check later, it then gets the wrapper.
+pub data Check { gate: Gate = gates.open(), wrapper: Frozen<Wrapper>? = none }
 
-// A value goes through the gate at once. If it's a function or a list, it then gets the wrapper.
-pub data Check { gate: Gate = :open, wrapper: Frozen<Wrapper>? = none }
-
-// The checks that are made later: on each call of a function, and on each item that's read.
-pub data Wrapper { argument: Check = Check {}, result: Check = Check {}, item: Check = Check {} }
+// The checks that are made later: on each call of a function, and on each item or field that's
+// read.
+pub data Wrapper {
+  argument: Check = Check {},
+  result: Check = Check {},
+  item: Check = Check {},
+  fields: Fields<Check>? = none,
+}
 
 // Whether it's the side that received a function that has to keep this promise.
 pub fn Promise.blames_receiver(self) -> Bool {
@@ -44,24 +48,7 @@ pub fn Promise.blames_receiver(self) -> Bool {
   @path.count(step => step is :argument) % 2 == 1
 }
 
-// The first promise that a value of this kind breaks.
-pub fn Gate.broken_by(self, kind: Kind) -> Frozen<Promise>? {
-  match self {
-    :one(first) | :two(first, _) if first.kind != kind => first
-    :two(_, second) if second.kind != kind => second
-    else => none
-  }
-}
-
-pub fn Gate.promises(self) -> List<Frozen<Promise>> {
-  match self {
-    :open => []
-    :one(first) => [first]
-    :two(first, second) => [first, second]
-  }
-}
-
-pub fn Check.is_empty(self) -> Bool { @gate is :open and @wrapper is none }
+pub fn Check.is_empty(self) -> Bool { @gate.is_open() and @wrapper is none }
 
 // The check on a function's argument.
 pub fn Check.argument(self) -> Check {
@@ -78,17 +65,32 @@ pub fn Check.item(self) -> Check {
   if @wrapper is some(wrapper) { wrapper.item } else { Check {} }
 }
 
+// The check on one of a record's fields.
+pub fn Check.field(self, name: Str) -> Check {
+  if @wrapper is some(wrapper)
+      and wrapper.fields is some(fields)
+      and fields.get(name) is some(check) {
+    check
+  } else {
+    Check {}
+  }
+}
+
 pub fn Check.at(self, step: Step) -> Check {
   match step {
     :argument => @argument()
     :result => @returned()
     :item => @item()
+    :field(name) => @field(name)
   }
 }
 
 // The steps that lead to something that's checked.
 pub fn Check.steps(self) -> List<Step> {
-  [Step.argument, :result, :item].filter(step => not @at(step).is_empty())
+  wrapper = @wrapper else return []
+  var steps: List<Step> = [:argument, :result, :item]
+  if wrapper.fields is some(fields) { steps += Kind.record(fields.names).steps() }
+  steps.filter(step => not @at(step).is_empty())
 }
 
 // Sets the check for one step, unless it checks nothing.
@@ -99,6 +101,7 @@ fn Wrapper.add(edit self, step: Step, take check: Check) {
     :argument => @argument = check
     :result => @result = check
     :item => @item = check
+    :field(name) => @fields = (@fields.take() else no_fields<Check>()).with_field(name, check)
   }
 }
 
@@ -160,8 +163,8 @@ fn between(from: Type, to: Type, boundary: Frozen<Boundary>, path: List<Step>) -
   }
 
   kind = from.kind() else to.kind() else return Check {}
-  var gate = Gate.open, wrapper = Wrapper {}
-  if from is :untyped { gate = :one(Frozen.of(Promise { kind, boundary, path })) }
+  var gate = gates.open(), wrapper = Wrapper {}
+  if from is :untyped { gate.add(Frozen.of(Promise { kind, boundary, path })) }
 
   proof one_step_further(boundary.from, boundary.to, path)
   proof one_step_further(boundary.to, boundary.from, path)
@@ -206,7 +209,7 @@ pub fn merge(first: Check, second: Check) -> Check {
     free_conversions_chain(second.returned(), a.returned(), b.returned(), c.returned())
   }
 
-  gate = merge_gates(first.gate, second.gate)
+  gate = gates.merge(first.gate, second.gate)
   inner = first.wrapper else return Check { gate, wrapper: second.wrapper }
   outer = second.wrapper else return Check { gate, wrapper: inner }
 
@@ -215,23 +218,22 @@ pub fn merge(first: Check, second: Check) -> Check {
     argument: merge(outer.argument, inner.argument),
     result: merge(inner.result, outer.result),
     item: merge(inner.item, outer.item),
+    fields: merge_fields(inner.fields, outer.fields),
   }
 
   Check { gate, wrapper: Frozen.of(wrapper) }
 }
 
-fn merge_gates(first: Gate, second: Gate) -> Gate {
-  claim every kind: Kind {
-    result.broken_by(kind) == (first.broken_by(kind) else second.broken_by(kind))
+fn merge_fields(first: Fields<Check>?, second: Fields<Check>?) -> Fields<Check>? {
+  later = second else return first
+  earlier = first else return later
+
+  var merged = copy earlier
+  for index, name in later.names.sorted {
+    merged = merged.with_field(name, merge(earlier.get(name) else Check {}, later.values[index]))
   }
 
-  match first {
-    :open => second
-    :one(leading) | :two(leading, _) => {
-      conflict = first.broken_by(leading.kind) else second.broken_by(leading.kind)
-      if conflict is some(promise) { :two(leading, promise) } else { :one(leading) }
-    }
-  }
+  merged
 }
 
 // Drops the parts of a check that can't fail, where a value of type `from` is used as a `to`.
@@ -251,12 +253,7 @@ pub fn trim(check: Check, from: Type, to: Type) -> Check {
   claim depth(result) <= depth(check)
   claim if converts(check, from, to) { converts(result, from, to) }
 
-  gate = if from.kind() is some(kind) {
-    if check.gate.broken_by(kind) is some(promise) { Gate.one(promise) } else { Gate.open }
-  } else {
-    check.gate
-  }
-
+  gate = check.gate.trimmed(from)
   var wrapper = Wrapper {}
   for step in check.steps() {
     if can_reach(gate, from, step) {
@@ -269,6 +266,6 @@ pub fn trim(check: Check, from: Type, to: Type) -> Check {
 
 // Whether a value that has this way in can be a `from`, and get through the gate.
 fn can_reach(gate: Gate, from: Type, step: Step) -> Bool {
-  kind: Kind = if step is :item { :list } else { :function }
-  from.admits(kind) and gate.broken_by(kind) is none
+  (from.kind()?.may_have(step) else true)
+    and gate.promises().all(promise => promise.kind.may_have(step))
 }

@@ -1,4 +1,6 @@
-import ./types { function_type, list_type }
+import ./fields { Layout }
+import ./some_types { SomeType }
+import ./types { function_type, list_type, record_type }
 
 // The check for a boundary that's known by its name.
 fn named(name: Str, from: Type, to: Type) -> Check {
@@ -20,7 +22,7 @@ test "an untyped value is checked as it enters typed code, and not as it leaves"
 
 test "a typed function that leaves has its arguments checked" {
   check = named("out", int_to_int(), :untyped)
-  expect check.gate is :open and check.returned().is_empty()
+  expect check.gate.is_open() and check.returned().is_empty()
   expect check.argument().gate.broken_by(:text)?.path == [:argument]
 }
 
@@ -39,8 +41,27 @@ test "a list is tested at once, and its items later, by the earliest boundary fi
   expect named("out", list_type(:int), :untyped).is_empty()
 }
 
-test "a type needs no check to be used as itself" (same: Type) {
-  expect named("none", same, same).is_empty()
+// The type of a record whose fields have these names, and are all Any.
+fn record_of(names: Str) -> Type {
+  written = names.words().map(name => "{name}")
+  record_type(Layout.of(written).fill(written.map(_ => Type.untyped)))
+}
+
+fn kind_of(names: Str) -> Kind { record_of(names).kind() else panic("a record has a kind") }
+
+test "of several checks for records, the first whose field is missing is blamed" {
+  var check = Check {}
+  for names in ["b", "a b", "a", "c"] {
+    check = merge(check, named(names, :untyped, record_of(names)))
+  }
+
+  expect check.gate.promises().map(promise => promise.boundary.role) == ["b", "a b", "c"]
+  expect check.blames(kind_of("a b c d")) == "" and check.blames(:list) == "b"
+  expect check.blames(kind_of("b")) == "a b" and check.blames(kind_of("a b")) == "c"
+}
+
+test "a type needs no check to be used as itself" (same: SomeType) {
+  expect named("none", same.made(), same.made()).is_empty()
 }
 
 test "of two checks for the same kind, the first is blamed" {
@@ -62,13 +83,14 @@ test "an argument meets the outer wrapper first, and a result the inner one" {
   expect entering.returned().blames(:text) == "inner"
 }
 
-test "it doesn't matter which checks are merged first" (a: Type, b: Type, c: Type, d: Type) {
+test "it doesn't matter which checks are merged first" (types: [SomeType; 4]) {
+  (a, b, c, d) = (types[0].made(), types[1].made(), types[2].made(), types[3].made())
   (first, second, third) = (named("1", a, b), named("2", b, c), named("3", c, d))
   expect merge(merge(first, second), third) == merge(first, merge(second, third))
 }
 
-test "a second round trip adds nothing to the first" (a: Type, b: Type) {
-  trip = merge(named("there", a, b), named("back", b, a))
+test "a second round trip adds nothing to the first" (a: SomeType, b: SomeType) {
+  trip = merge(named("there", a.made(), b.made()), named("back", b.made(), a.made()))
   expect merge(trip, trip) == trip
 }
 
@@ -77,8 +99,8 @@ fn through_any(from: Type, to: Type) -> Check {
   trim(merge(named("there", from, :untyped), named("back", :untyped, to)), from, to)
 }
 
-test "a value that comes back as its own type needs no check" (same: Type) {
-  expect through_any(same, same).is_empty()
+test "a value that comes back as its own type needs no check" (same: SomeType) {
+  expect through_any(same.made(), same.made()).is_empty()
 }
 
 test "a check that's sure to fail is kept" {
@@ -87,8 +109,16 @@ test "a check that's sure to fail is kept" {
 
 test "only the part of a wrapper that can fail is kept" {
   check = through_any(function_type(:int, :untyped), int_to_int())
-  expect check.gate is :open and check.argument().is_empty()
+  expect check.gate.is_open() and check.argument().is_empty()
   expect check.returned().blames(:text) == "back"
+}
+
+test "a record is only tested if its type lacks a field that's wanted" {
+  expect through_any(record_of("a b"), record_of("a")).is_empty()
+
+  // It may have more fields than its type names, so this isn't sure to fail.
+  wider = through_any(record_of("a"), record_of("a b"))
+  expect wider.blames(kind_of("a")) == "back" and wider.blames(kind_of("a b")) == ""
 }
 
 test "a wrapper that no function can reach is dropped" {

@@ -18,8 +18,30 @@ const keywords: List<Text> = [
 
 // A symbol comes before any shorter one that it starts with.
 const punctuation: List<Text> = [
-  "->", "=>", "==", "!=", "<=", ">=", "++", "+", "-", "*", "/", "%", "<", ">", "=", "(", ")", ",",
-  ":", "[", "]", "..",
+  "->",
+  "=>",
+  "==",
+  "!=",
+  "<=",
+  ">=",
+  "++",
+  "+",
+  "-",
+  "*",
+  "/",
+  "%",
+  "<",
+  ">",
+  "=",
+  "(",
+  ")",
+  ",",
+  ":",
+  "[",
+  "]",
+  `{`,
+  `}`,
+  "..",
 ]
 
 const name_bytes = ascii_set_where(c => c is 'a'..='z' | 'A'..='Z' | '0'..='9' | '_')

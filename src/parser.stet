@@ -1,8 +1,9 @@
 // Reads a script, by recursive descent. README.md describes the language.
+import ./fields { Layout }
 import ./lexer { Token }
 import ./source { Rejection, Span }
 import ./syntax { Binary, Expression, Form, Function, Statement, max_nesting }
-import ./types { Type, function_type, list_type }
+import ./types { Type, function_type, list_type, record_type }
 
 // `at` never moves past the last token, which is `:end`.
 type Parser { tokens: List<Token>, at: Size = 0 }
@@ -188,20 +189,21 @@ fn Parser.written_type(edit self) -> Type {
   }
 
   if @eat("[") { return @inner_type(:item) }
+  if @eat("\{") { return @inner_type(:fields) }
 
   named: Type = match @next().word {
     :name("Any") => :untyped
     :name("Int") => :int
     :name("Bool") => :bool
     :name("Text") => :text
-    else => fail @expected("a type: `Int`, `Bool`, `Text`, `Any`, `fn(…) -> …` or `[…]`")
+    else => fail @expected("a type: `Int`, `Bool`, `Text`, `Any`, `fn(…) -> …`, `[…]` or `\{…}`")
   }
 
   @at += 1
   named
 }
 
-type Level = signature | item
+type Level = signature | item | fields
 
 // Every level of a type is read through here, so that all kinds count toward one limit.
 fn Parser.inner_type(edit self, level: Level) -> Type {
@@ -214,6 +216,14 @@ fn Parser.inner_type(edit self, level: Level) -> Type {
       @expect_symbol("]")
       list_type(item)
     }
+    :fields => {
+      var names = Set<Text>(), types = List<Type>()
+      loop {
+        @label(edit names)
+        types.push(@written_type())
+        if @ends_with("}") { return record_type(Layout.of(names.keys()).fill(types)) }
+      }
+    }
   }
 }
 
@@ -224,6 +234,17 @@ fn Parser.signature(edit self) -> Type {
   @expect_symbol(")")
   @expect_symbol("->")
   function_type(takes, @written_type())
+}
+
+// Reads a field's name and its colon, and adds the name to those of the fields before it.
+fn Parser.label(edit self, edit names: Set<Text>) {
+  name = @name()
+  if names.has(name) {
+    fail Rejection { span: @last_span(), message: "field {name} is named twice" }
+  }
+
+  names.add(name)
+  @expect_symbol(":")
 }
 
 fn Parser.name(edit self) -> Text {

@@ -87,6 +87,12 @@ test "a mistake is reported with what was expected" {
   expect parse("fn f() = 1") fails Rejection { message: "expected a name", .. }
   expect parse("print f(1 2)") fails Rejection { message: "expected `,` or `)`", .. }
   expect parse("let x: Price = 1") fails Rejection { span: Span { start: 7, end: 12 }, .. }
+  expect parse(`let x: {} = 1`) fails Rejection { message: "expected a name", .. }
+  expect parse(`let x: {a: Int, a: Int} = 1`) fails Rejection {
+    span: Span { start: 16, end: 17 },
+    message: "field a is named twice",
+  }
+
   expect parse("print 1 +\n") fails Rejection { span: Span { start: 9, end: 9 }, .. }
 }
 
@@ -103,6 +109,7 @@ test "nesting that's too deep is rejected" {
     ("let x: ", "fn("),
     ("let x: fn(", "Int, "),
     ("let x: ", "["),
+    ("let x: ", "\{a: "),
   )
 
   expect parse(opening + level.repeat(3_000)) fails Rejection {

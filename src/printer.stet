@@ -4,7 +4,6 @@ import ./checks { Check }
 import ./lexer
 import ./syntax { Binary }
 import ./terms { Item, Term }
-import ./types { Kind }
 
 // How tightly each form binds. The operators lie between the first two.
 const loosest = 0
@@ -196,21 +195,51 @@ fn tightness(term: Term) -> Int {
 
 // A check is written like a type, with a boundary's number on each part that's tested.
 fn written_check(check: Check, boundaries: Boundaries) -> Text {
-  tests = check.gate.promises()
-    .map(promise => {
-      written_test(promise.kind, check, boundaries) + boundaries.label(promise.boundary.value)
-    })
-    .join(" then ")
-  if wraps_a_function(check) {
-    return (if tests.is_empty() { "fn" } else { tests }) + written_calls(check, boundaries)
+  // A field's own check is written at the first test that names the field.
+  var tests = List<Text>(), written = Set<Text>()
+  for promise in check.gate.promises() {
+    test = match promise.kind {
+      :int | :bool | :text => "{promise.kind.described()}"
+      :function => "fn"
+      :list => "[{written_check(check.item(), boundaries)}]"
+      :record(names) => written_fields(names.sorted, check, edit written, boundaries)
+    }
+
+    tests.push(test + boundaries.label(promise.boundary.value))
   }
 
-  if not tests.is_empty() { return tests }
-  if check.wrapper is none { "_" } else { written_test(:list, check, boundaries) }
+  // What's checked later with no test that leads to it comes first, and has no number.
+  untested: List<Text> = check.steps().filter_map(step => {
+    if step is :field(name) and not written.has(name) { name } else { none }
+  })
+
+  if not untested.is_empty() {
+    tests.insert(0, written_fields(untested, check, edit written, boundaries))
+  }
+
+  if wraps_a_function(check) {
+    return (if tests.is_empty() { "fn" } else { tests.join(" then ") })
+      + written_calls(check, boundaries)
+  }
+
+  if not tests.is_empty() { return tests.join(" then ") }
+  if check.is_empty() { "_" } else { "[{written_check(check.item(), boundaries)}]" }
 }
 
-fn written_test(kind: Kind, check: Check, boundaries: Boundaries) -> Text {
-  if kind is :list { "[{written_check(check.item(), boundaries)}]" } else { kind.label }
+fn written_fields(
+  names: [Text],
+  check: Check,
+  edit written: Set<Text>,
+  boundaries: Boundaries,
+) -> Text {
+  var fields = List<Text>()
+  for name in names {
+    inner = if written.has(name) { "_" } else { written_check(check.field(name), boundaries) }
+    written.add(name)
+    fields.push("{name}: {inner}")
+  }
+
+  "\{{fields.join(", ")}}"
 }
 
 fn wraps_a_function(check: Check) -> Bool {
@@ -221,7 +250,7 @@ fn wraps_a_function(check: Check) -> Bool {
 fn written_calls(check: Check, boundaries: Boundaries) -> Text {
   var arguments: List<Text> = [written_check(check.argument(), boundaries)]
   var rest = check.returned()
-  while rest.gate is :open and wraps_a_function(rest) {
+  while rest.gate.is_open() and wraps_a_function(rest) {
     arguments.push(written_check(rest.argument(), boundaries))
     rest = rest.returned()
   }

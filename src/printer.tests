@@ -67,6 +67,18 @@ test "a list's check is written like its type" {
     == "print check<[fn(Int#2) -> _]>(x)"
 }
 
+test "a record's check is written like its type" {
+  (casts, check) = each(
+    (`{price: Int, name: Any}`, `{name: _, price: Int#1}#1`),
+    (`{b: Int} as Any as {a: Text, b: Int}`, `{b: Int#1}#1 then {a: Text#2, b: _}#2`),
+    (`{a: Any, b: Any} as Any as {b: Int}`, `{a: _, b: Int#2}#1`),
+  )
+
+  expect last_line("let x = 1  print x as {casts}") == "print check<{check}>(x)"
+  expect last_line(`fn f(x: {rule: fn(Int) -> Int}) = x as Any as {from: Int}`)
+    == `  check<{rule: fn(Int#1) -> _} then {from: Int#2}#2>(x)`
+}
+
 test "the boundaries that are checked are listed in the script's order" {
   script = "let x = 1\nprint x(\"é\" ++ x) as Int"
   expect Boundaries.of(compiler.compile(parser.parse(script))).listing(script) == """

@@ -177,7 +177,7 @@ fn Writer.plain(edit self, meant: Type, names: [Name], depth: Int) -> Text {
     :int => "{@shapes.below(10)}"
     :bool => "{@shapes.chance(0.5)}"
     :text => "\"t{@shapes.below(10)}\""
-    :untyped | :list(_) => panic("no expression is made for this type")
+    :untyped | :list(_) | :record(_) => panic("no expression is made for this type")
   }
 }
 

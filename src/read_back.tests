@@ -8,30 +8,42 @@ import ./compiler
 import ./parser
 import ./printer
 import ./random_scripts { random_script }
+import ./some_types { SomeType }
 import ./syntax { Expression, Statement }
 import ./terms { Term }
-import ./types { Type }
+import ./types { Kind }
 
 // The outline of what runs.
 
 fn outline_of_check(check: Check, path: Str, script: Str) -> List<Text> {
-  promises = match check.gate {
-    :open => []
-    :one(first) => [first][..]
-    :two(first, second) => [first, second][..]
-  }
-
-  own = promises.map(promise => {
+  own = check.gate.promises().map(promise => {
     at = scan.position(script, promise.boundary.span.start)
     about = boundaries.described(promise.boundary.value)
-    "{path} {promise.kind.label} at {at.line}:{at.column}, {about}"
+    "{path} {outline_of_kind(promise.kind)} at {at.line}:{at.column}, {about}"
   })
 
   wrapper = check.wrapper else return own
-  own
+  var all = own
     + outline_of_check(wrapper.argument, "{path}a", script)
     + outline_of_check(wrapper.result, "{path}r", script)
     + outline_of_check(wrapper.item, "{path}i", script)
+  fields = wrapper.fields else return all
+  for index, name in fields.names.sorted {
+    all += outline_of_check(fields.values[index], "{path}.{name}.", script)
+  }
+
+  all
+}
+
+fn outline_of_kind(kind: Kind) -> Text {
+  match kind {
+    :int => "Int"
+    :bool => "Bool"
+    :text => "Text"
+    :function => "fn"
+    :list => "list"
+    :record(names) => names.sorted.join("+")
+  }
 }
 
 fn outline_of_term(term: Term, script: Str) -> Text {
@@ -82,7 +94,7 @@ const label_bytes = ascii_set("#0123456789")
 
 // Reads the notation that README.md gives.
 fn Page.check(self, edit input: scan.Scanner, path: Str) -> List<Text> {
-  var tests = List<Text>(), later = List<Text>()
+  var tests = List<Text>(), later = List<(Text, List<Text>)>()
   if input.eat("_") { return tests }
 
   if not input.eat("fn(") {
@@ -90,8 +102,19 @@ fn Page.check(self, edit input: scan.Scanner, path: Str) -> List<Text> {
       var kind = copy input.eat_while(letters)
       if input.eat("[") {
         kind = "list"
-        later += @check(edit input, "{path}i")
+        later.push(("", @check(edit input, "{path}i")))
         expect input.eat("]")
+      } else if input.eat("\{") {
+        var names = List<Text>()
+        while names.is_empty() or input.eat(", ") {
+          name = copy input.eat_while(letters)
+          expect input.eat(": ")
+          later.push((name, @check(edit input, "{path}.{name}.")))
+          names.push(name)
+        }
+
+        kind = names.join("+")
+        expect input.eat("}")
       }
 
       // With no number, it only says what's checked later.
@@ -100,7 +123,9 @@ fn Page.check(self, edit input: scan.Scanner, path: Str) -> List<Text> {
       if not input.eat(" then ") { break }
     }
 
-    if not input.eat("(") { return tests + later }
+    if not input.eat("(") {
+      return tests + later.sorted_by(part => part.0[..]).flat_map(part => part.1)
+    }
   }
 
   var inside = copy path
@@ -177,8 +202,8 @@ test "a random script's explicit program reads back as the one that runs" {
   }
 }
 
-test "the check between any two types reads back" (from: Type, via: Type, to: Type) {
-  casts = [from, via, to].map(each => " as Any as {each.written()}").join("")
+test "the check between any two types reads back" (from: SomeType, via: SomeType, to: SomeType) {
+  casts = [from, via, to].map(each => " as Any as {each.made().written()}").join("")
   expect_printed_as_run("let x = 1  print x{casts}")
 }
 

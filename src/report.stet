@@ -56,6 +56,7 @@ spec fn name_of(asked: Type) -> Str {
     :text => "Text"
     :function(_, _) => "a function"
     :list(_) => "a list"
+    :record(_) => "a record"
   }
 }
 
@@ -63,6 +64,7 @@ spec fn name_of(asked: Type) -> Str {
 table noun(step: Step) -> Str {
   :argument or :result => "function"
   :item                => "list"
+  :field(_)            => "record"
 }
 
 // Names the value at the end of the path. A function's result is what takes its next argument.
@@ -76,6 +78,7 @@ fn subject(path: [Step]) -> Text {
       :result => (named, arguments_given + 1)
       :argument => ("argument {arguments_given + 1} of {named}", 0)
       :item => ("an item of {whole}", 0)
+      :field(name) => ("field {name} of {whole}", 0)
     }
   }
 
@@ -89,3 +92,6 @@ expect subject([:argument, :result]) == "the result of argument 1 of this functi
 expect subject([:result, :argument, :argument]) == "argument 1 of argument 2 of this function"
 expect subject([:item, :result, :argument]) == "argument 2 of an item of this list"
 expect subject([:result, :item, :item]) == "an item of an item of the result of this function"
+
+expect subject([:field("rules"), :item, :result, :field("price")])
+  == "field price of the result of an item of field rules of this record"

@@ -1,21 +1,43 @@
 // The types of the script language.
+import ./fields { Fields, Names }
 
 // What a check can tell about a value by looking at it.
-pub table Kind | label: Str {
-  int          | "Int"
-  bool         | "Bool"
-  text         | "Text"
-  function     | "fn"
-  list         | "list"
+pub type Kind = int | bool | text | function | list | record(Frozen<Names>)
+
+// Whether a value of this kind will do where that one is wanted. A record may have more fields.
+pub fn Kind.meets(self, wanted: Kind) -> Bool {
+  if self is :record(own) and wanted is :record(needed) {
+    own.has_all(needed.value)
+  } else {
+    self == wanted
+  }
+}
+
+// The least kind that meets both of these, if there is one.
+pub fn both(take first: Kind?, second: Kind) -> Kind? {
+  match take first {
+    some(:record(own)) if second is :record(more) => {
+      var names = own
+      for name in more.sorted { names.edit_value(shared => shared.add(name)) }
+      :record(names)
+    }
+    some(kind) if kind == second => kind
+    else => none
+  }
 }
 
 // The kind as a message names it.
-pub fn Kind.described(self) -> Text {
-  if self is :function { "a function" } else if self is :list { "a list" } else { @label }
+pub table Kind.described(self) -> Str {
+  :int       => "Int"
+  :bool      => "Bool"
+  :text      => "Text"
+  :function  => "a function"
+  :list      => "a list"
+  :record(_) => "a record"
 }
 
-// A way into a value: to what a function is given or returns, or to an item of a list.
-pub type Step = argument | result | item
+// A way into a value: to what a function is given or returns, to an item or to a field.
+pub type Step = argument | result | item | field(Text)
 
 // The ways into a value of this kind.
 pub fn Kind.steps(self) -> List<Step> {
@@ -23,7 +45,13 @@ pub fn Kind.steps(self) -> List<Step> {
     :int | :bool | :text => []
     :function => [:argument, :result]
     :list => [:item]
+    :record(names) => names.sorted.map(name => Step.field(name))
   }
+}
+
+// Whether a value that meets this kind may have this way in.
+pub fn Kind.may_have(self, step: Step) -> Bool {
+  (self, step) is (:function, :argument | :result) | (:list, :item) | (:record(_), :field(_))
 }
 
 // A function takes one argument. One that's written with two returns a function of the second.
@@ -34,6 +62,7 @@ pub type Type =
   | text
   | function(parameter: Frozen<Type>, result: Frozen<Type>)
   | list(item: Frozen<Type>)
+  | record(Frozen<Fields<Type>>)
 
 pub fn function_type(take parameter: Type, take returned: Type) -> Type {
   :function(Frozen.of(parameter), Frozen.of(returned))
@@ -41,7 +70,9 @@ pub fn function_type(take parameter: Type, take returned: Type) -> Type {
 
 pub fn list_type(take item: Type) -> Type { :list(Frozen.of(item)) }
 
-// The kind of all this type's values, or none for Any, which has every kind.
+pub fn record_type(take fields: Fields<Type>) -> Type { :record(Frozen.of(fields)) }
+
+// The kind that all this type's values meet, or none for Any, which has every kind.
 pub fn Type.kind(self) -> Kind? {
   match self {
     :untyped => none
@@ -50,10 +81,13 @@ pub fn Type.kind(self) -> Kind? {
     :text => :text
     :function(_, _) => :function
     :list(_) => :list
+    :record(fields) => :record(fields.names)
   }
 }
 
-pub fn Type.admits(self, kind: Kind) -> Bool { self is :untyped or @kind() == kind }
+pub fn Type.admits(self, kind: Kind) -> Bool {
+  if @kind() is some(wanted) { kind.meets(wanted) } else { true }
+}
 
 // What a function of this type takes. A function that's held as Any has to take anything.
 pub fn Type.parameter(self) -> Type {
@@ -70,11 +104,17 @@ pub fn Type.item(self) -> Type {
   if self is :list(item) { item.value } else { :untyped }
 }
 
+// The type of a record's field. One that the type doesn't name is held as Any.
+pub fn Type.field(self, name: Str) -> Type {
+  if self is :record(fields) and fields.get(name) is some(named) { named } else { :untyped }
+}
+
 pub fn Type.at(self, step: Step) -> Type {
   match step {
     :argument => @parameter()
     :result => @returned()
     :item => @item()
+    :field(name) => @field(name)
   }
 }
 
@@ -89,6 +129,7 @@ pub fn Type.nesting(self) -> Int {
   match self {
     :untyped | :int | :bool | :text => 0
     :function(_, inner) | :list(inner) => 1 + inner.nesting()
+    :record(fields) => 1 + (fields.values.map(each => each.nesting()).max() else 0)
   }
 }
 
@@ -98,6 +139,7 @@ pub fn Type.has_function(self) -> Bool {
     :untyped | :int | :bool | :text => false
     :function(_, _) => true
     :list(item) => item.has_function()
+    :record(fields) => fields.values.any(each => each.has_function())
   }
 }
 
@@ -121,6 +163,7 @@ pub fn Type.is_fully_typed(self) -> Bool {
     :int | :bool | :text => true
     :function(parameter, returned) => parameter.is_fully_typed() and returned.is_fully_typed()
     :list(item) => item.is_fully_typed()
+    :record(fields) => fields.values.all(each => each.is_fully_typed())
   }
 }
 
@@ -142,6 +185,10 @@ pub fn are_consistent(a: Type, b: Type) -> Bool {
     (:function(a_takes, a_gives), :function(b_takes, b_gives)) =>
       are_consistent(a_takes.value, b_takes.value) and are_consistent(a_gives.value, b_gives.value)
     (:list(a_item), :list(b_item)) => are_consistent(a_item.value, b_item.value)
+    (:record(a_fields), :record(b_fields)) => a_fields.names == b_fields.names
+      and every index, a_field in a_fields.values {
+        are_consistent(a_field, b_fields.values[index])
+      }
     else => a.kind() == b.kind()
   }
 }
@@ -154,6 +201,13 @@ pub fn Type.written(self) -> Text {
     :bool => "Bool"
     :text => "Text"
     :list(item) => "[{item.written()}]"
+    :record(fields) => {
+      each_field = List.filled_by(fields.values.size, index => {
+        "{fields.names.sorted[index]}: {fields.values[index].written()}"
+      })
+
+      "\{{each_field.join(", ")}}"
+    }
     :function(_, _) => {
       var parameters = List<Text>(), rest = self
       while rest is :function(parameter, returned) {

@@ -1,3 +1,6 @@
+import ./parser
+import ./some_types { SomeType }
+
 test "types are consistent where they agree apart from Any" {
   pricing = function_type(:text, :int)
   expect are_consistent(pricing, :untyped)
@@ -14,7 +17,21 @@ test "list types agree if their item types do" {
   expect not are_consistent(list_type(:untyped), :int)
 }
 
-test "consistency goes both ways, and is equality for types with no Any" (a: Type, b: Type) {
+fn parsed(written: Str) -> Type { parser.parse("let x: {written} = 1")[0].declared }
+
+test "record types agree if they have the same names, in any order, with types that agree" {
+  listing = parsed(`{price: Int, name: Text}`)
+  expect listing.written() == `{name: Text, price: Int}`
+  expect are_consistent(listing, parsed(`{name: Any, price: Int}`))
+  other = each(`{price: Int}`, `{name: Int, price: Int}`, `{name: Text, price: Int, sold: Any}`)
+  expect not are_consistent(listing, parsed(other))
+}
+
+test "consistency goes both ways, and is equality for types with no Any" (
+  x: SomeType,
+  y: SomeType,
+) {
+  (a, b) = (x.made(), y.made())
   expect are_consistent(a, a)
   expect are_consistent(a, b) == are_consistent(b, a)
   if a.is_fully_typed() and b.is_fully_typed() { expect are_consistent(a, b) == (a == b) }
