@@ -3,12 +3,13 @@ part compiler_compounds
 
 import ./casts { Cast }
 import ./checks { Boundary, Check }
+import ./fields { Layout }
 import ./fully_typed { has_no_any_if_given, has_no_checks, is_fully_typed }
 import ./lean { is_lean }
 import ./source { Rejection, Span }
 import ./syntax { Binary, Expression, Function, Statement, max_nesting }
 import ./terms { Access, Action, Item, Term }
-import ./types { Type, are_consistent, function_type, list_type }
+import ./types { Kind, Type, are_consistent, function_type, list_type, record_type }
 import ./typing { is_well_typed, is_well_typed_program }
 
 const how_to_mix = ": to mix them, write `as Any` after one"
@@ -151,12 +152,14 @@ fn Context.term(self, expression: Expression, use: Use?) -> Term {
     }
     :unary(operator, operand) => @unary(operator, operand.value, span)
     :binary(operator, left, right) => @binary(operator, left.value, right.value, span)
+    :field(record, name) => @access(:field(name), record.value, span)
     :used_as(inner, wanted) => @term(inner.value, Use { wanted, role: "the value before `as`" })
 
     // These hand the use on, so that the blame falls on the very part that gave the value.
     :branch(condition, yes, no) => @branch(condition.value, yes.value, no.value, use, span)
     :bind(name, declared, bound, body) => @bind(name, declared, bound.value, body.value, use, span)
     :list(parts, has_more) => @list(parts, has_more, use, span)
+    :record(layout, parts) => @record(layout, parts, use, span)
   }
 
   if use is some(given) { @convert(term, given, span) } else { term }

@@ -158,3 +158,23 @@ test "a list that the types show is wrong is rejected" {
   expect rejection_of("print let a = 1 in {deeper.repeat(20)} [a]")
     == "this nests more than 2,000 levels deep"
 }
+
+test "each field of a written record is its own boundary" {
+  expect checks_for(`let x = 1  let r: {a: Int, b: [Int]} = {b: [x], a: x}`)
+    == ["an item of field b of the value of r", "field a of the value of r"]
+  expect checks_for(`fn f(r: {a: [Int]}) -> {b: [Int], c: [Int]} = {b: r.a, c: []}`).is_empty()
+  expect checks_for("fn f(r) = r.a") == ["an operand of `.a`"]
+  expect type_of(`{b: [], a: 1 as Any, c: {d: true}.d}`) == `{a: Any, b: [Any], c: Bool}`
+}
+
+test "a record that the types show is wrong is rejected" {
+  expect rejection_of(`let r: {a: Int} = {a: 1, b: 2}`)
+    == `the value of r has to be {a: Int}, but this is {a: Int, b: Int}`
+  expect rejection_of(`print {a: 1}.b`) == `this is {a: Int}, which has no field b`
+  expect rejection_of("print [1].b") == "this is [Int], which has no field b"
+  expect rejection_of(`print {a: 1} == {b: 1}`) == `{a: Int} can't be compared with {b: Int}`
+  expect rejection_of(`print {a: fn(x) => 1} == 1 as Any`)
+    == `{a: fn(Any) -> Int} can't be compared with Any`
+  expect rejection_of("let r = 1  print r" + ".a".repeat(3_000))
+    == "this nests more than 2,000 levels deep"
+}

@@ -1,4 +1,4 @@
-// Compiles the expressions that build a list, and those that look into one.
+// Compiles the expressions that build a list or a record, and those that look into one.
 part of compiler
 
 fn Context.list(self, parts: [Expression], has_more: Bool, use: Use?, span: Span) -> Term {
@@ -63,6 +63,33 @@ fn Context.mixed(self, offered: [Type], span: Span) -> Type {
   :untyped
 }
 
+fn Context.record(
+  self,
+  layout: Frozen<Layout>,
+  parts: [Expression],
+  use: Use?,
+  span: Span,
+) -> Term {
+  // As for a list, a use that the record can't fit isn't handed on.
+  own: Kind = :record(layout.places.names)
+  asked = if use is some(given) and (given.wanted.kind() else own) == own { given } else { none }
+
+  var compiled = List<Frozen<Term>>()
+  for index, part in parts {
+    compiled.push(
+      Frozen.of(@term(part, asked.map(whole => field_use(whole, layout.written[index]))))
+    )
+  }
+
+  gives = record_type(layout.fill(compiled.map(term => term.gives)))
+  limit_nesting(gives, span)
+  Term { action: :build(:record(layout), compiled), gives, span }
+}
+
+fn field_use(whole: Use, name: Str) -> Use {
+  Use { wanted: whole.wanted.field(name), role: "field {name} of {whole.role}" }
+}
+
 // What a call of this expression does, if it's a built-in name that the script doesn't hide.
 fn Context.built_in(self, callee: Expression) -> Access? {
   :name(name) = callee.form else return none
@@ -72,13 +99,18 @@ fn Context.built_in(self, callee: Expression) -> Access? {
 
 fn Context.access(self, access: Access, operand: Expression, span: Span) -> Term {
   var whole = @term(operand, none)
-  role = "an operand of `{access.name}`"
+  role = "an operand of `{access.symbol()}`"
   if whole.gives is :untyped {
     whole = @convert(whole, Use { wanted: access.takes(), role }, operand.span)
   }
 
-  if whole.gives is not :list(_) {
-    message = "{role} has to be a list, but this is {whole.gives.written()}"
+  if not access.suits(whole.gives) {
+    message = if access is :field(name) {
+      "this is {whole.gives.written()}, which has no field {name}"
+    } else {
+      "{role} has to be a list, but this is {whole.gives.written()}"
+    }
+
     fail Rejection { span: operand.span, message }
   }
 

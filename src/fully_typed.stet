@@ -29,24 +29,26 @@ pub spec fn is_typed_code(expression: Expression, locals: [Text], script: [State
       and is_typed_code(function.body, [function.parameter] + locals, script)
     :call(left, right) | :binary(_, left, right) =>
       is_typed_code(left.value, locals, script) and is_typed_code(right.value, locals, script)
-    :unary(_, operand) => is_typed_code(operand.value, locals, script)
+    :unary(_, operand) | :field(operand, _) => is_typed_code(operand.value, locals, script)
     :branch(condition, yes, no) => is_typed_code(condition.value, locals, script)
       and is_typed_code(yes.value, locals, script)
       and is_typed_code(no.value, locals, script)
     :bind(name, declared, bound, body) => has_no_any_if_given(declared)
       and is_typed_code(bound.value, locals, script)
       and is_typed_code(body.value, [name] + locals, script)
-    :list(parts, _) => every part in parts { is_typed_code(part, locals, script) }
+    :list(parts, _) | :record(_, parts) => every part in parts {
+      is_typed_code(part, locals, script)
+    }
     :used_as(inner, wanted) => wanted.has_no_any() and is_typed_code(inner.value, locals, script)
   }
 }
 
 pub spec fn has_no_if(expression: Expression) -> Bool {
   match expression.form {
-    :branch(_, _, _) | :list(_, _) => false
+    :branch(_, _, _) | :list(_, _) | :record(_, _) => false
     :constant(_) | :name(_) => true
     :function(function) => has_no_if(function.body)
-    :unary(_, inner) | :used_as(inner, _) => has_no_if(inner.value)
+    :unary(_, inner) | :used_as(inner, _) | :field(inner, _) => has_no_if(inner.value)
     :call(left, right) | :binary(_, left, right) | :bind(_, _, left, right) =>
       has_no_if(left.value) and has_no_if(right.value)
   }

@@ -17,32 +17,8 @@ const keywords: List<Text> = [
 ]
 
 // A symbol comes before any shorter one that it starts with.
-const punctuation: List<Text> = [
-  "->",
-  "=>",
-  "==",
-  "!=",
-  "<=",
-  ">=",
-  "++",
-  "+",
-  "-",
-  "*",
-  "/",
-  "%",
-  "<",
-  ">",
-  "=",
-  "(",
-  ")",
-  ",",
-  ":",
-  "[",
-  "]",
-  `{`,
-  `}`,
-  "..",
-]
+const punctuation: List<Text> =
+  `-> => == != <= >= ++ + - * / % < > = ( ) , : [ ] { } .. .`.words().map(symbol => "{symbol}")
 
 const name_bytes = ascii_set_where(c => c is 'a'..='z' | 'A'..='Z' | '0'..='9' | '_')
 const text_stops = ascii_set("\"\\\r\n")

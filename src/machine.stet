@@ -25,7 +25,7 @@ pub const default_max_waiting: Depth = 2_000_000
 data Task { term: Frozen<Term>, scope: Scope, pending: Check = Check {} }
 
 // A task that's waiting for one of its parts. `first` is the value of the part before, if any. A
-// list may have many before it, which are in `parts`.
+// list or a record may have many before it, which are in `parts`.
 data Frame { task: Task, first: Value? = none, parts: List<Value> = [] }
 
 // Either a task is about to begin, or a value is ready for the top frame.

@@ -114,6 +114,21 @@ test "showing or comparing a list reads all of it, from left to right" {
   expect outcome("{lists}  print {expression}") == [ending]
 }
 
+test "a record is worked out as written, and read in order of its names" {
+  expect value_of(`{b: 1 / 0, a: first([])}`) == "division_by_zero"
+  expect value_of(`{b: "x", a: {c: []}}`) == `{a: {c: []}, b: "x"}`
+  expect outcome(`let r = {b: 1, a: 2}  let t: {a: Text, b: Text} = r  print 0  print t`)
+    == ["0", "blame the value of t for 2"]
+}
+
+test "a field that a type doesn't name is kept, and so is its check" {
+  records = `let r = {a: 1, b: true}  let s: {b: Int} = r  let t: {a: Int} = s as Any`
+  expect outcome("{records}  print t.a  print (t as Any).b")
+    == ["1", "blame the value of s for true"]
+  expect outcome(`let r = {a: 1, b: 2}  let t: {a: Int} = r  print t == {a: 1}  print t == r`)
+    == ["false", "true"]
+}
+
 test "recursion can go deeper than the native stack" {
   script = "fn sum(n) = if n == 0 then 0 else n + sum(n - 1)  print sum(100000)"
   expect outcome(script) == ["5000050000"]
@@ -138,6 +153,8 @@ test "how many expressions wait at once" {
     ("[1, 2, 3, ..[]]", 1),
     ("[1, 2, -3]", 2),
     ("[1, ..rest([2])]", 3),
+    (`{a: 1, b: 2, c: -3}`, 2),
+    (`{a: 1}.a`, 2),
   )
 
   script = "fn negated(a) = -a  fn first(a, b) = a  print {expression}"

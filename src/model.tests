@@ -11,7 +11,7 @@ import ./random_scripts { random_recursion, random_script }
 import ./report
 import ./source { Script, Span }
 import ./syntax { Expression, Function }
-import ./types { Type }
+import ./types { Step, Type }
 import ./values { Blame }
 
 type Plain =
@@ -91,7 +91,7 @@ fn Model.type_of(self, expression: Expression, locals: [Named]) -> Type {
     :constant(:bool(_)) | :unary(:invert, _) | :binary(_, _, _) => :bool
     :name(name) => @find(name, locals).declared
     :used_as(_, wanted) => wanted
-    :list(_, _) => panic("the model has no lists")
+    :list(_, _) | :record(_, _) | :field(_, _) => panic("the model has no lists or records")
     :call(callee, _) => halves(@type_of(callee.value, locals)).1
     :function(function) => {
       inside = locals + [Named { name: function.parameter, declared: function.takes, held: none }]
@@ -145,7 +145,7 @@ fn Model.run(
       held = @run(bound.value, locals, written, @and_one_more(waiting, expression))
       return @run(body.value, locals + [Named { name, declared, held }], wanted, waiting)
     }
-    :list(_, _) => panic("the model has no lists")
+    :list(_, _) | :record(_, _) | :field(_, _) => panic("the model has no lists or records")
     :constant(:int(number)) => :int(number)
     :constant(:bool(truth)) => :bool(truth)
     :constant(:text(text)) => :text(text.value)
@@ -313,10 +313,17 @@ fn as_reported(blame: Blame, text: Str, numbered: Boundaries) -> Broken {
 
   Broken {
     span: blame.promise.boundary.span,
-    path: blame.promise.path.map(step => step.name.first_bytes(1)).join(""),
+    path: blame.promise.path.map(step => letter(step)).join(""),
     problem: rest_of_line(said, " has to be "),
     culprit: rest_of_line(said, "  to blame: "),
   }
+}
+
+table letter(step: Step) -> Str {
+  :argument => "a"
+  :result   => "r"
+  :item     => "i"
+  :field(_) => "f"
 }
 
 fn by_machine(text: Str, max_waiting: machine.Depth = 2_000_000) -> Outcome {

@@ -81,6 +81,7 @@ pub fn build(compound: Compound, parts: [Value], declared: ProofOnly<Type>) -> V
       for item in reverse parts[..count] { list = values.object_of(:cell(item, list), declared) }
       list
     }
+    :record(layout) => values.object_of(:record(Frozen.of(layout.fill(parts))), declared)
   }
 }
 
@@ -90,6 +91,7 @@ pub fn look_into(access: Access, whole: Value, span: Span) -> Value {
     :first | :rest if whole is :empty_list => fail Fault { problem: :empty_list, span }
     :first => whole.as_object().first()
     :rest => whole.as_object().rest()
+    :field(name) => whole.as_object().field(name)
   }
 }
 

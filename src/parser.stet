@@ -100,18 +100,29 @@ fn Parser.operand(edit self) -> Expression {
     return @function(start, name: none).0
   }
 
-  var callee = @node(@atom(), start)
-  while @eat("(") {
-    loop {
-      argument = @expression()
-      is_last = @eat(")")
-      callee = @node(:call(Frozen.of(callee), Frozen.of(argument)), start)
-      if is_last { break }
-      if not @eat(",") { fail @expected("`,` or `)`") }
+  var whole = @node(@atom(), start)
+  loop {
+    if @eat("(") {
+      whole = @arguments(whole)
+    } else if @eat(".") {
+      whole = @node(:field(Frozen.of(whole), @name()), start)
+    } else {
+      return whole
     }
   }
+}
 
-  callee
+// Reads a call from its first argument on.
+fn Parser.arguments(edit self, take function: Expression) -> Expression {
+  start = function.span
+  var callee = function
+  loop {
+    argument = @expression()
+    is_last = @eat(")")
+    callee = @node(:call(Frozen.of(callee), Frozen.of(argument)), start)
+    if is_last { return callee }
+    if not @eat(",") { fail @expected("`,` or `)`") }
+  }
 }
 
 fn Parser.branch(edit self) -> Form {
@@ -135,6 +146,7 @@ fn Parser.atom(edit self) -> Form {
   if @sees("(") { return @in_parentheses().form }
   if @eat("show") { return :unary(:show, Frozen.of(@in_parentheses())) }
   if @eat("[") { return @list() }
+  if @eat("\{") { return @record() }
 
   form: Form = match @next().word {
     :number(number) => :constant(:int(number))
@@ -161,6 +173,15 @@ fn Parser.list(edit self) -> Form {
   parts.push(@expression())
   @expect_symbol("]")
   :list(parts, true)
+}
+
+fn Parser.record(edit self) -> Form {
+  var names = Set<Text>(), parts = List<Expression>()
+  loop {
+    @label(edit names)
+    parts.push(@expression())
+    if @ends_with("}") { return :record(Frozen.of(Layout.of(names.keys())), parts) }
+  }
 }
 
 // Reads the closing symbol, or else the comma before another part.

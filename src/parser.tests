@@ -14,6 +14,8 @@ fn grouped(expression: Expression) -> Text {
       "(if {grouped(condition.value)} {grouped(yes.value)} {grouped(no.value)})"
     :bind(name, _, bound, body) => "(let {name} {grouped(bound.value)} {grouped(body.value)})"
     :list(parts, has_more) => "[{parts.map(grouped).join(" ")}{if has_more { ".." } else { "" }}]"
+    :record(layout, parts) => "\{{layout.written.join(" ")}: {parts.map(grouped).join(" ")}}"
+    :field(record, name) => "({grouped(record.value)}.{name})"
     :used_as(inner, wanted) => "({grouped(inner.value)} as {wanted.written()})"
   }
 }
@@ -76,6 +78,17 @@ test "a list may end with more" {
   expect parse("print [..a, 1]") fails Rejection { message: "expected `]`", .. }
 }
 
+test "a field is read as tightly as a function is called" {
+  expect reading("-f(a).b.c(d) as Int") == "((negate ((((f a).b).c) d)) as Int)"
+  expect reading(`{b: 1 + 2, a: [..x.y]}.a`) == `({b a: (1 + 2) [(x.y)..]}.a)`
+  expect parse(each(`print {}`, `print {a: 1,}`, "print a.1", "print a.in")) fails Rejection {
+    message: "expected a name",
+    ..,
+  }
+
+  expect parse(`print {a: 1, b: 2, a: 3}`) fails Rejection { message: "field a is named twice", .. }
+}
+
 test "a definition has Any wherever it gives no type" {
   script = "fn f(a: Int, b) = a  fn g(h: fn(Int, Text) -> Bool) -> Int = 1  let x = 1"
   expect parse(script).map(statement => statement.declared.written())
@@ -104,6 +117,7 @@ test "nesting that's too deep is rejected" {
     ("print ", "f("),
     ("print ", "["),
     ("print ", "[.."),
+    ("print ", "\{a: "),
     ("print ", "fn(x) => "),
     ("fn f(", "x, "),
     ("let x: ", "fn("),

@@ -146,8 +146,21 @@ fn Printer.term(edit self, term: Term, needed: Int) {
 
       @add("]")
     }
+    :build(:record(layout), parts) => {
+      @add("\{")
+      for index, part in parts {
+        if index > 0 { @add(", ") }
+        @after("{layout.written[index]}: ", part.value, loosest)
+      }
+
+      @add("}")
+    }
+    :access(:field(name), record) => {
+      @term(record.value, tightest)
+      @add(".{name}")
+    }
     :access(access, list) => {
-      @add(access.name)
+      @add(access.symbol())
       @in_parentheses(list.value)
     }
     :checked(inner, check, _) if check.is_empty() => @term(inner.value, needed)

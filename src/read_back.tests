@@ -62,7 +62,8 @@ fn outline_of_term(term: Term, script: Str) -> Text {
     :branch(_, _, _) => "(if {parts})"
     :bind(name, bound, _) => "(let {name}: {bound.gives.written()} {parts})"
     :build(:list(has_more), _) => "(list {has_more} {parts})"
-    :access(access, _) => "({access.name} {parts})"
+    :build(:record(layout), _) => "(record {layout.written} {parts})"
+    :access(access, _) => "({access.symbol()} {parts})"
     :checked(_, check, _) if check.is_empty() => parts
     :checked(_, check, _) => "(check {outline_of_check(check, "", script)} {parts})"
   }
@@ -161,6 +162,9 @@ fn Page.outline(self, expression: Expression, locals: [Text]) -> Text {
         "({name} {@outline(list.value, locals)})"
     :list(parts, has_more) =>
       "(list {has_more} {parts.map(part => @outline(part, locals)).join(" ")})"
+    :record(layout, parts) =>
+      "(record {layout.written} {parts.map(part => @outline(part, locals)).join(" ")})"
+    :field(record, name) => "(.{name} {@outline(record.value, locals)})"
     :call(callee, argument) => "(call {@outlines([callee, argument], locals)})"
     :unary(operator, operand) => "({operator.name} {@outline(operand.value, locals)})"
     :binary(operator, left, right) => "({operator.name} {@outlines([left, right], locals)})"
@@ -210,7 +214,9 @@ test "the check between any two types reads back" (from: SomeType, via: SomeType
 test "every operator reads back on either side of every other" {
   binaries = syntax.Binary.all.map(operator => "x {operator.symbol} x")
   others = ["-x", "not x", "show(x)", "x(x)", "if x then x else x", "let y = x in x"]
-  forms = binaries + others.map(form => "{form}") + ["fn(y) => x", "[x, ..x]", "first(x)"]
+  forms = binaries
+    + others.map(form => "{form}")
+    + ["fn(y) => x", "[x, ..x]", "first(x)", `{b: x, a: x}`, "x.a"]
   for outer in forms {
     for inner in forms {
       // Going through Any makes any mix compile. It leaves a check only where the types differ.

@@ -2,6 +2,7 @@
 //
 // A value can nest far deeper than the native stack, so it's read into a flat row of pieces. Two
 // values have the same contents just when they have the same pieces.
+import ./fields { Names }
 import ./lexer
 import ./syntax { Constant }
 import ./values { Value }
@@ -9,13 +10,15 @@ import ./values { Value }
 pub table Mark | written: Str {
   open_list    | "["
   close_list   | "]"
+  open_record  | "\{"
+  close_record | "}"
   comma        | ", "
 }
 
-pub type Piece = constant(Constant) | function | mark(Mark)
+pub type Piece = constant(Constant) | function | mark(Mark) | label(Frozen<Text>)
 
 // What's left to read of a value that has been opened.
-type Place = items(Value, is_first: Bool)
+type Place = items(Value, is_first: Bool) | fields(Value, Frozen<Names>, next: Size)
 
 // `places` has the innermost last.
 type Reader { pieces: List<Piece> = [], places: List<Place> = [] }
@@ -30,10 +33,18 @@ pub fn pieces_of(value: Value) -> List<Piece> {
 
 fn Reader.enter(edit self, take value: Value) {
   if value is :constant(constant) { return @pieces.push(:constant(constant)) }
-  if value.kind() is :function { return @pieces.push(:function) }
 
-  @pieces.push(:mark(:open_list))
-  @places.push(:items(value, true))
+  match value.kind() {
+    :list => {
+      @pieces.push(:mark(:open_list))
+      @places.push(:items(value, true))
+    }
+    :record(names) => {
+      @pieces.push(:mark(:open_record))
+      @places.push(:fields(value, names, 0))
+    }
+    else => @pieces.push(:function)
+  }
 }
 
 // Reads one more part.
@@ -46,6 +57,14 @@ fn Reader.go_on(edit self, place: Place) {
       @enter(item)
     }
     :items(_, _) => @pieces.push(:mark(:close_list))
+    :fields(record, names, next) if names.sorted.get(next) is some(name) => {
+      field = record.as_object().field(name)
+      if next > 0 { @pieces.push(:mark(:comma)) }
+      @pieces.push(:label(Frozen.of(copy name)))
+      @places.push(:fields(record, names, next + 1))
+      @enter(field)
+    }
+    :fields(_, _, _) => @pieces.push(:mark(:close_record))
   }
 }
 
@@ -64,5 +83,6 @@ fn written(piece: Piece) -> Text {
     :constant(constant) => constant.shown()
     :function => "<function>"
     :mark(mark) => mark.written
+    :label(name) => "{name.value}: "
   }
 }

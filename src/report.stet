@@ -45,6 +45,12 @@ fn problem(blame: Blame) -> Text {
     == "{subject(blame.promise.path)} has to be {name_of(asked)}, but is {blame.value.described()}"
 
   promise = blame.promise
+  if promise.kind is :record(wanted) and blame.value.kind() is :record(present) {
+    missing = wanted.sorted.first_where(name => not present.has(name))
+      else panic("a record only breaks this promise by lacking a field")
+    return "{subject(promise.path)} has no field {missing}"
+  }
+
   "{subject(promise.path)} has to be {promise.kind.described()}, but is {blame.value.described()}"
 }
 

@@ -67,7 +67,21 @@ test "a report names the type that was promised, and the value that came" {
     (`let x = "a\n"  print not x`, `has to be Bool, but is "a\n"`),
     ("let x = fn(a) => a  print -x", "has to be Int, but is a function"),
     ("let x = false  print x(1)", "has to be a function, but is false"),
+    (`let x = {a: 1}  print rest(x)`, "has to be a list, but is a record"),
+    ("let x = []  print x.a", "has to be a record, but is a list"),
+    (`let x = {b: 1}  print x as {d: Int, c: Int, b: Int}`, "has no field c"),
   )
 
   expect report_of(script)[0].ends_with("check #1 failed: this {problem}")
+}
+
+test "a report says what crossed, if the wrong value is inside a list or a record" {
+  report =
+    report_of("let fs: [fn(Int) -> Int] = [fn(a: Int) => a]  let g = fs  print first(g)(true)")
+  expect report[0].ends_with("argument 1 of an item of this list has to be Int, but is true")
+  expect report[4] == "  to blame: the code that the underlined list was handed to"
+
+  missing = report_of(`let x = [{name: "cup"}]  print x as [{price: Int}]`)
+  expect missing[0].ends_with("failed: an item of this list has no field price")
+  expect missing[4] == giver
 }

@@ -1,4 +1,5 @@
 // A script as it was written.
+import ./fields { Layout }
 import ./source { Span }
 import ./types { Type }
 
@@ -32,6 +33,8 @@ pub type Form =
   | bind(name: Text, declared: Type?, bound: Frozen<Expression>, body: Frozen<Expression>)
   | used_as(Frozen<Expression>, Type)
   | list(parts: List<Expression>, has_more: Bool)  // If so, the last part follows `..`.
+  | record(Frozen<Layout>, parts: List<Expression>)
+  | field(Frozen<Expression>, name: Text)
 
 pub type Constant = int(Int) | bool(Bool) | text(Frozen<Text>)
 

@@ -1,9 +1,10 @@
 // The explicit program: each part has a type, each name is resolved, and each check is written out.
 import ./casts { Cast }
 import ./checks { Check }
+import ./fields { Layout }
 import ./source { Span }
 import ./syntax { Binary, Constant, Purpose, Unary }
-import ./types { Type, list_type }
+import ./types { Type, list_type, record_type }
 
 // A statement at the top of the program. A global's slot is its statement's position.
 pub data Item { purpose: Purpose, declared: Type, term: Term }
@@ -27,10 +28,17 @@ pub type Action =
   | checked(Frozen<Term>, Check, unmerged: ProofOnly<List<Cast>>)
 
 // What's built from some parts. If a list has more, that's its last part.
-pub type Compound = list(has_more: Bool)
+pub type Compound = list(has_more: Bool) | record(Frozen<Layout>)
 
-// A way to look into a list.
-pub type Access = first | rest | empty
+// A way to look into a list or a record.
+pub type Access = first | rest | empty | field(Text)
+
+pub table Access.symbol(self) -> Text {
+  :first       => "first"
+  :rest        => "rest"
+  :empty       => "empty"
+  :field(name) => ".{name}"
+}
 
 pub table built_in(name: Str) -> Access? {
   "first" => :first
@@ -39,14 +47,23 @@ pub table built_in(name: Str) -> Access? {
   else    => none
 }
 
-// The least that a value's type has to say, to allow this access.
-pub fn Access.takes(self) -> Type { list_type(:untyped) }
+// The type that an untyped value is used as.
+pub fn Access.takes(self) -> Type {
+  :field(name) = self else return list_type(:untyped)
+  record_type(fields.no_fields<Type>().with_field(name, :untyped))
+}
+
+pub fn Access.suits(self, whole: Type) -> Bool {
+  :field(name) = self else return whole is :list(_)
+  whole is :record(named) and named.names.has(name)
+}
 
 pub fn Access.gives(self, whole: Type) -> Type {
   match self {
     :first => whole.item()
     :rest => whole
     :empty => :bool
+    :field(name) => whole.field(name)
   }
 }
 

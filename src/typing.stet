@@ -2,7 +2,7 @@
 // relies on nothing else. They know no Any that's used as an Int: only a check changes a type,
 // and it has to do what the casts that it stands for would.
 import ./checks { converts, stands_for }
-import ./terms { Access, Compound, Item, Term, binary_signature, constant_type, unary_signature }
+import ./terms { Compound, Item, Term, binary_signature, constant_type, unary_signature }
 import ./types { Type }
 
 pub spec fn is_well_typed_program(program: [Item]) -> Bool {
@@ -50,7 +50,7 @@ pub spec fn is_well_typed(term: Term, locals: [Type], globals: [Type]) -> Bool {
       and is_well_typed(body.value, [bound.gives] + locals, globals)
     :build(compound, parts) => builds(compound, parts, term.gives)
       and every part in parts { is_well_typed(part.value, locals, globals) }
-    :access(access, whole) => allows(whole.gives, access)
+    :access(access, whole) => access.suits(whole.gives)
       and term.gives == access.gives(whole.gives)
       and is_well_typed(whole.value, locals, globals)
     :checked(inner, check, unmerged) => converts(check, inner.gives, term.gives)
@@ -67,10 +67,12 @@ pub spec fn builds(compound: Compound, parts: [Frozen<Term>], whole: Type) -> Bo
       and every index, part in parts {
         part.gives == if has_more and index == parts.size - 1 { whole } else { item.value }
       }
+    :record(layout) => whole is :record(fields)
+      and parts.size == layout.written.size
+      and fields.names == layout.places.names
+      and every index, place in layout.places.values { fields.values[index] == parts[place].gives }
   }
 }
-
-pub spec fn allows(whole: Type, _access: Access) -> Bool { whole is :list(_) }
 
 // Whether a type is the one that's wanted, if any is.
 pub spec fn suits(given: Type, wanted: Type?) -> Bool { wanted is none or wanted == given }

@@ -1,6 +1,7 @@
 // Values at run time, and what a check does to one.
 import ./casts { Cast }
 import ./checks { Check, Promise, converts, stands_for }
+import ./fields { Fields }
 import ./lexer
 import ./plain
 import ./plain_operators { Seen }
@@ -19,6 +20,7 @@ pub type Contents =
   | closure(body: Frozen<Term>, scope: Scope)
   // The tail is a list with checks of its own, which don't apply to the head.
   | cell(head: Value, tail: Value)
+  | record(Frozen<Fields<Value>>)
 
 // The values of the local names, innermost first.
 pub type Scope = empty | bound(Frozen<Binding>)
@@ -38,6 +40,9 @@ pub spec fn Value.has_type(self, wanted: Type, globals: [Type]) -> Bool {
       and scope.is_sound(globals)
     :cell(head, tail) =>
       own is :list(_) and head.has_type(own.item(), globals) and tail.has_type(own, globals)
+    :record(fields) => own is :record(named)
+      and named.names == fields.names
+      and every index, value in fields.values { value.has_type(named.values[index], globals) }
   }
 }
 
@@ -58,6 +63,7 @@ pub spec fn Value.is_within(self, limit: Int) -> Bool {
   checks.depth(object.passed) <= limit and match object.contents {
     :closure(body, scope) => body.is_within(limit) and scope.is_within(limit)
     :cell(head, tail) => head.is_within(limit) and tail.is_within(limit)
+    :record(fields) => every value in fields.values { value.is_within(limit) }
   }
 }
 
@@ -133,6 +139,7 @@ pub fn Value.kind(self) -> Kind {
     :object(object) => match object.contents {
       :closure(_, _) => :function
       :cell(_, _) => :list
+      :record(fields) => :record(fields.names)
     }
   }
 }
@@ -238,6 +245,13 @@ pub fn Object.rest(self) -> Value {
 
   :cell(_, tail) = @contents else panic("a check lets only a list get here")
   tail.wrapped(@passed)
+}
+
+// A record's field, which is checked as it's read.
+pub fn Object.field(self, name: Str) -> Value {
+  :record(fields) = @contents else panic("a check lets only a record get here")
+  value = fields.get(name) else panic("a check lets only a record with this field get here")
+  value.checked(@passed.field(name))
 }
 
 // The value as a message names it.
