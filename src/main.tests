@@ -172,3 +172,166 @@ test "the example in README.md" with scenarios {
     expect run.stderr.starts_with("stall.flea:10:15: check #4 failed: argument 1 of this function")
   })
 }
+
+// Runs a script quietly, and expects its exit code, all that it prints and a part of its report.
+fn expect_run(script: Str, exit_code: u8, stdout: Str, reported: Str) {
+  with_tool(() => {
+    run = run_command("-q", input: script)
+    expect run.exit_code == exit_code and run.stdout == stdout
+    expect run.stderr.contains(reported) and run.stderr.is_empty() == (exit_code == 0)
+  })
+}
+
+test "a stall is blamed for a listing's price, once that's read" with scenarios {
+  script = """
+    fn total(stall: [\{name: Text, price: Int}]) -> Int =
+      if empty(stall) then 0 else first(stall).price + total(rest(stall))
+    let stall = [\{name: "lamp", price: 40}, \{name: "radio", price: "make an offer"}]
+    print total([first(stall), \{price: 2, name: "cup"}])
+    print total(stall)
+    """
+  report = """
+    failed: field price of an item of this list has to be Int, but is "make an offer"
+      5 | print total(stall)
+        |             ^^^^^
+      boundary: argument 1 of total: Any is used as [\{name: Text, price: Int}]
+      to blame: the underlined code
+    """
+  expect_run(script, 1, "42\n", report)
+}
+
+test "lists and records are shown, compared and read" with scenarios {
+  script = """
+    let lamp = \{tags: ["old", "brass"], sold: false, rule: fn(p) => p, price: 40}
+    print lamp
+    print "tags: " ++ show(["new", 7, ..lamp.tags])
+    print \{a: [1, 2], b: "x"} == \{b: "x", a: [1, 2]}
+    print lamp.tags == rest(lamp.tags)
+    print lamp.tags != "old"
+    print let first = fn(p) => p + 1 in first(-lamp.price)
+    print empty(rest(rest(lamp.tags)))
+    print first(rest(rest(lamp.tags)))
+    """
+  stdout = """
+    \{price: 40, rule: <function>, sold: false, tags: ["old", "brass"]}
+    tags: ["new", 7, "old", "brass"]
+    true
+    false
+    true
+    -39
+    true
+
+    """
+  expect_run(script, 4, stdout, "<stdin>:9:7: this list is empty")
+}
+
+test "a record needs each field that its type names, and keeps any others" with scenarios {
+  script = """
+    fn dearer(a: \{price: Int, sold: Bool}, b: \{price: Int, sold: Bool}) -> \{price: Int, sold: Bool} =
+      if a.price >= b.price then a else b
+    let lamp = \{name: "lamp", price: 40, sold: false}
+    let cup = \{name: "cup", price: 2, sold: "soon"}
+    let radio = \{name: "radio"}
+    let best = dearer(cup, lamp)
+    print best.name
+    print best
+    print dearer(lamp, radio).price
+    """
+  report = """
+    failed: this has no field price
+      9 | print dearer(lamp, radio).price
+        |                    ^^^^^
+      boundary: argument 2 of dearer: Any is used as \{price: Int, sold: Bool}
+      to blame: the underlined code
+    """
+  expect_run(script, 1, "lamp\n\{name: \"lamp\", price: 40, sold: false}\n", report)
+}
+
+test "a wrong item fails nothing until it's read" with scenarios {
+  script = """
+    fn count(xs: [Int]) -> Int = if empty(xs) then 0 else 1 + count(rest(xs))
+    let asked = [40, true, "free"]
+    let prices: [Int] = asked
+    let labels: [Text] = prices as Any
+    print count(prices)
+    print first(prices)
+    print empty(rest(labels))
+    print rest(labels)
+    """
+  report = """
+    failed: an item of this list has to be Int, but is true
+      3 | let prices: [Int] = asked
+        |                     ^^^^^
+      boundary: the value of prices: Any is used as [Int]
+      to blame: the underlined code
+    """
+  expect_run(script, 1, "3\n40\nfalse\n", report)
+}
+
+test "a function in a record keeps its wrapper, through a type that leaves it out" with scenarios {
+  script = """
+    let sale: \{from: Int, rule: fn(Int) -> Int} = \{from: 10, rule: fn(p: Int) -> Int => p / 2}
+    fn same(offer: \{from: Int}) -> \{from: Int} = offer
+    let kept = sale
+    fn apply(offer, price) = offer.rule(price)
+    print apply(same(kept), 40)
+    print apply(same(kept), "free")
+    """
+  report = """
+    failed: argument 1 of field rule of this record has to be Int, but is "free"
+      3 | let kept = sale
+        |            ^^^^
+      boundary: the value of kept: \{from: Int, rule: fn(Int) -> Int} is used as Any
+      to blame: the code that the underlined record was handed to
+    """
+  expect_run(script, 1, "20\n", report)
+}
+
+test "a record whose type has the wrong field is rejected" with scenarios {
+  script = """
+    fn price_of(listing: \{name: Text, price: Int}) -> Int = listing.price
+    let lamp: \{name: Text, prize: Int} = \{name: "lamp", prize: 40}
+    print price_of(lamp)
+    """
+  expect_run(script, 3, "", "<stdin>:3:16: ")
+}
+
+test "typed lists and records get no checks" with scenarios {
+  script = """
+    fn prices(stall: [\{name: Text, price: Int}]) -> [Int] =
+      if empty(stall) then [] else [first(stall).price, ..prices(rest(stall))]
+    print prices([\{name: "lamp", price: 40}, \{name: "cup", price: 2}])
+    """
+  stdout = """
+    -- explicit program
+    fn prices(stall: [\{name: Text, price: Int}]) -> [Int] =
+      if empty(stall) then
+        []
+      else
+        [first(stall).price, ..prices(rest(stall))]
+
+    print prices([\{name: "lamp", price: 40}, \{name: "cup", price: 2}])
+
+    -- checked boundaries
+    none
+
+    -- output
+    [40, 2]
+
+    """
+  with_tool(() => {
+    expect run_command("", input: script) == CommandResult { stdout }
+  })
+}
+
+const listings: [u8] = embed "../examples/listings.flea"
+
+test "the example of a stall in README.md" with scenarios {
+  with_tool(() => {
+    write_file("listings.flea", listings)
+    run = run_command("listings.flea")
+    expect run.exit_code == 1 and run.stdout.ends_with("-- output\n42\n")
+    expect run.stdout.contains(`print total(check<[{name: Text#3, price: Int#3}#3]#3>(stall))`)
+    expect run.stderr.starts_with("listings.flea:7:13: check #3 failed: field price of an item of")
+  })
+}

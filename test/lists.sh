@@ -1,0 +1,70 @@
+#!/bin/sh
+# Runs long, deep and wide lists and records through the built program, $PROGRAM.
+set -eu
+
+# Runs the file `script`, and checks the last line of the output. Each takes a few seconds at most,
+# so only time that grows faster than the script or its values should reach the limit.
+expect_last_line() {
+  timeout 30 "$PROGRAM" script > out || { echo "$2: exit code $?"; exit 1; }
+  last=$(tail -n 1 out)
+  [ "$last" = "$1" ] || { echo "$2: expected $1, but got $last" | cut -c 1-200; exit 1; }
+}
+
+# Prints a printf format once for each number from $2 down to 1.
+count_down() {
+  awk -v format="$1" -v count="$2" 'BEGIN { for (i = count; i > 0; i--) printf format, i }'
+}
+
+cat > script <<'END'
+fn stock(n, stall) = if n == 0 then stall else stock(n - 1, [{name: "cup", price: n}, ..stall])
+fn seller(stall: [{price: Int}], sum: Int) -> Int =
+  if empty(stall) then sum else buyer(rest(stall), sum + first(stall).price)
+fn buyer(stall, sum) = seller(stall, sum)
+print buyer(stock(200000, []), 0)
+END
+expect_last_line 20000100000 'a long list that crosses a boundary for each item'
+
+cat > script <<'END'
+fn typed(sale: {rules: [fn(Int) -> Int]}, n: Int) -> Int =
+  if n == 0 then 0 else first(sale.rules)(1) + untyped(sale, n - 1)
+fn untyped(sale, n) = typed(sale, n)
+print untyped({rules: [fn(price) => price]}, 300000)
+END
+expect_last_line 300000 'a record that is read on each of many round trips'
+
+{
+  echo 'fn typed(r: {f7: Int}, n: Int) -> Int = if n == 0 then r.f7 else untyped(r, n - 1)'
+  echo 'fn untyped(r, n) = typed(r, n)'
+  echo 'let wide = {'; count_down 'f%d: 7, ' 200000; echo 'last: 0}'
+  echo 'print untyped(wide, 500000)'
+} > script
+expect_last_line 7 'a wide record that crosses a boundary many times'
+
+{
+  echo 'let wide = {'; count_down 'f%d: 7, ' 100000; echo 'last: 0}'
+  echo 'print wide as {'; count_down 'f%d: Int, ' 100000; echo 'last: Int} as Any'
+  echo 'as {'; count_down 'f%d: Int, ' 100000; echo 'last: Any} == wide'
+} > script
+expect_last_line true 'a wide type'
+
+{ echo 'let x = 1 print ['; count_down 'x, "%d", ' 200000; echo '..[]] == []'; } > script
+expect_last_line false 'a long written list'
+
+cat > script <<'END'
+fn upto(n, xs) = if n == 0 then xs else upto(n - 1, [n, ..xs])
+let xs: [Int] = upto(2500000, [])
+print xs == upto(2500000, []) and show(xs) != show(rest(xs))
+END
+expect_last_line true 'showing and comparing a long list'
+
+cat > script <<'END'
+fn nest(n, x) = if n == 0 then x else nest(n - 1, [{a: x}])
+print if nest(1100000, 0) == nest(1100000, 0) then nest(1100000, 0) else false
+END
+expect_last_line "$(count_down '[{a: ' 1100000)0$(count_down '}]' 1100000)" 'a deep value'
+
+# This nests almost as deep as is allowed.
+deep_type="$(count_down '[{a: ' 995)fn(Int) -> Int$(count_down '}]' 995)"
+deep_value="$(count_down '[{a: ' 995)fn(x) => x$(count_down '}]' 995)"
+echo "let x: $deep_type = $deep_value print show(x as Any as $deep_type as Any) != \"\"" > script
+expect_last_line true 'a deep type'
