@@ -1,9 +1,10 @@
 // A plain model of the language, to compare the compiler and the machine with. It runs a script as
 // it was written. It makes every check on its own, even one that can't fail, and gives a function
-// one more wrapper at every boundary. It shares only the parser and the names of types with the
-// real code.
+// one more wrapper at every boundary, and each item or field one more check to make. It shares only
+// the parser and the names of types with the real code.
 import ./boundaries { Boundaries }
 import ./compiler
+import ./fields { Layout }
 import ./machine
 import ./operators { Fault }
 import ./parser
@@ -20,6 +21,11 @@ type Plain =
   | text(Text)
   | function(Function, Frozen<List<Named>>)
   | wrapped(Frozen<Plain>, from: Type, to: Type, Site)
+  | list(List<Part>)
+  | record(List<(Text, Part)>)  // These are sorted by name.
+
+// An item or a field, and the checks that are made whenever it's read, earliest first.
+data Part { held: Plain, crossed: List<(Type, Type, Site)> = [] }
 
 data Named { name: Text, declared: Type, held: Plain? }
 
@@ -29,7 +35,18 @@ data Site {
   span: Span,
   path: Text = "",
   supplier: Text = "the underlined code",
-  consumer: Text = "the code that the underlined function was handed to",
+  consumer: Text = "",
+}
+
+// The site of a value that's one step inside this kind of value.
+fn Site.inside(self, noun: Str, step: Str) -> Site {
+  consumer = if @path.is_empty() {
+    "the code that the underlined {noun} was handed to"
+  } else {
+    @consumer
+  }
+
+  Site { ..self, path: @path + step, consumer }
 }
 
 // The last two are in a report's words.
@@ -46,21 +63,57 @@ fn halves(whole: Type) -> (Type, Type) {
   if whole is :function(takes, gives) { (takes.value, gives.value) } else { (:untyped, :untyped) }
 }
 
-fn shown(value: Plain) -> Text {
-  match value {
-    :int(number) => "{number}"
-    :bool(truth) => "{truth}"
-    :text(text) => text
-    :function(_, _) | :wrapped(_, _, _, _) => "<function>"
+fn list_of(item: Type) -> Type { :list(Frozen.of(item)) }
+
+fn item_of(whole: Type) -> Type {
+  if whole is :list(item) { item.value } else { :untyped }
+}
+
+fn names_in(whole: Type) -> List<Text> {
+  if whole is :record(fields) { fields.names.sorted } else { [] }
+}
+
+fn field_of(whole: Type, name: Str) -> Type {
+  if whole is :record(fields) and fields.names.sorted.find(name) is some(index) {
+    fields.values[index]
+  } else {
+    :untyped
   }
 }
 
-// No text in these scripts needs an escape.
+fn Part.read(self) -> Plain {
+  var value = @held
+  for (from, to, site) in @crossed { value = cast(value, from, to, site) }
+  value
+}
+
+fn Part.across(self, from: Type, to: Type, site: Site) -> Part {
+  Part { held: @held, crossed: @crossed + [(from, to, site)] }
+}
+
+// No text in these scripts has a tab or a newline.
+fn written(value: Plain) -> Text {
+  match value {
+    :int(number) => "{number}"
+    :bool(truth) => "{truth}"
+    :text(text) => "\"{text.replace(`\`, `\\`).replace(`"`, `\"`)}\""
+    :function(_, _) | :wrapped(_, _, _, _) => "<function>"
+    :list(items) => "[{items.map(item => written(item.read())).join(", ")}]"
+    :record(fields) =>
+      "\{{fields.map(((name, part)) => "{name}: {written(part.read())}").join(", ")}}"
+  }
+}
+
+fn shown(value: Plain) -> Text {
+  if value is :text(text) { text } else { written(value) }
+}
+
 fn named(value: Plain) -> Text {
   match value {
-    :int(_) | :bool(_) => shown(value)
-    :text(text) => "\"{text}\""
+    :int(_) | :bool(_) | :text(_) => written(value)
     :function(_, _) | :wrapped(_, _, _, _) => "a function"
+    :list(_) => "a list"
+    :record(_) => "a record"
   }
 }
 
@@ -68,19 +121,44 @@ fn cast(value: Plain, from: Type, to: Type, site: Site) -> Plain {
   match (value, to) {
     (:function(_, _) | :wrapped(_, _, _, _), :function(_, _) | :untyped) =>
       :wrapped(Frozen.of(value), from, to, site)
-    (_, :untyped) | (:int(_), :int) | (:bool(_), :bool) | (:text(_), :text) => value
-    else => {
-      wanted = if to is :function(_, _) { "a function" } else { to.written() }
-      problem = "{wanted}, but is {named(value)}"
-      fail Broken { span: site.span, path: site.path, problem, culprit: site.supplier }
+    (:list(items), :list(_) | :untyped) =>
+      :list(items.map(item => item.across(item_of(from), item_of(to), site.inside("list", "i"))))
+    (:record(fields), :record(_) | :untyped) => {
+      for wanted in names_in(to) {
+        if not fields.any(field => field.0 == wanted) { fail site.broken("no field {wanted}") }
+      }
+
+      inside = site.inside("record", "f")
+      :record(fields.map(((name, part)) => {
+        (copy name, part.across(field_of(from, name), field_of(to, name), inside))
+      }))
     }
+    (_, :untyped) | (:int(_), :int) | (:bool(_), :bool) | (:text(_), :text) => value
+    (_, :function(_, _)) => fail site.broken("to be a function, but is {named(value)}")
+    (_, :list(_)) => fail site.broken("to be a list, but is {named(value)}")
+    (_, :record(_)) => fail site.broken("to be a record, but is {named(value)}")
+    else => fail site.broken("to be {to.written()}, but is {named(value)}")
   }
+}
+
+fn Site.broken(self, problem: Str) -> Broken {
+  Broken { span: @span, path: @path, problem, culprit: @supplier }
 }
 
 fn Model.find(self, name: Str, locals: [Named]) -> Named {
   locals.last_where(each => each.name == name)
     else @globals.first_where(each => each.name == name)
     else panic("{name} isn't defined")
+}
+
+// The name that's called, if the script doesn't define it.
+fn Model.built_in(self, callee: Expression, locals: [Named]) -> Text? {
+  :name(name) = callee.form else return none
+  if locals.any(each => each.name == name) or @globals.any(each => each.name == name) {
+    none
+  } else {
+    name
+  }
 }
 
 fn Model.type_of(self, expression: Expression, locals: [Named]) -> Type {
@@ -91,7 +169,19 @@ fn Model.type_of(self, expression: Expression, locals: [Named]) -> Type {
     :constant(:bool(_)) | :unary(:invert, _) | :binary(_, _, _) => :bool
     :name(name) => @find(name, locals).declared
     :used_as(_, wanted) => wanted
-    :list(_, _) | :record(_, _) | :field(_, _) => panic("the model has no lists or records")
+    :list(parts, has_more) => {
+      var items = parts.map(part => @type_of(part, locals))
+      if has_more { items[items.size - 1] = item_of(items[items.size - 1]) }
+      is_uniform = not items.is_empty() and items.all(item => item == items[0])
+      list_of(if is_uniform { items[0] } else { :untyped })
+    }
+    :record(layout, parts) =>
+      :record(Frozen.of(layout.fill(parts.map(part => @type_of(part, locals)))))
+    :field(record, name) => field_of(@type_of(record.value, locals), name)
+    :call(callee, list) if @built_in(callee.value, locals) is some(name) => {
+      item = item_of(@type_of(list.value, locals))
+      if name == "first" { item } else if name == "rest" { list_of(item) } else { :bool }
+    }
     :call(callee, _) => halves(@type_of(callee.value, locals)).1
     :function(function) => {
       inside = locals + [Named { name: function.parameter, declared: function.takes, held: none }]
@@ -101,8 +191,8 @@ fn Model.type_of(self, expression: Expression, locals: [Named]) -> Type {
       first = @type_of(yes.value, locals)
       if first == @type_of(no.value, locals) { first } else { :untyped }
     }
-    :bind(name, written, bound, body) => {
-      declared = written else @type_of(bound.value, locals)
+    :bind(name, given, bound, body) => {
+      declared = given else @type_of(bound.value, locals)
       @type_of(body.value, locals + [Named { name, declared, held: none }])
     }
   }
@@ -140,19 +230,64 @@ fn Model.run(
       site = Site { span: chosen.span }
       cast(@run(chosen, locals, none, waiting), @type_of(chosen, locals), own, site)
     }
-    :bind(name, written, bound, body) => {
-      declared = written else @type_of(bound.value, locals)
-      held = @run(bound.value, locals, written, @and_one_more(waiting, expression))
+    :bind(name, given, bound, body) => {
+      declared = given else @type_of(bound.value, locals)
+      held = @run(bound.value, locals, given, @and_one_more(waiting, expression))
       return @run(body.value, locals + [Named { name, declared, held }], wanted, waiting)
     }
-    :list(_, _) | :record(_, _) | :field(_, _) => panic("the model has no lists or records")
+    :list(parts, has_more) => {
+      item = item_of(wanted else own)
+      var items = List<Part>()
+      for index, part in parts {
+        is_more = has_more and index == parts.size - 1
+        to = if is_more { list_of(item) } else { item }
+        held = if wanted is none {
+          as_it_is = @run(part, locals, none, @and_one_more(waiting, expression))
+          cast(as_it_is, @type_of(part, locals), to, Site { span: part.span })
+        } else {
+          @run(part, locals, to, @and_one_more(waiting, expression))
+        }
+
+        if is_more and held is :list(more) { items.extend(more) } else { items.push(Part { held }) }
+      }
+
+      return :list(items)
+    }
+    :record(layout, parts) => {
+      var fields = List<(Text, Part)>()
+      for index, name in layout.written {
+        to = wanted.map(whole => field_of(whole, name))
+        fields.push(
+          (name, Part { held: @run(parts[index], locals, to, @and_one_more(waiting, expression)) })
+        )
+      }
+
+      return :record(fields.sorted_by(field => field.0[..]))
+    }
+    :field(record, name) => {
+      held = @run(record.value, locals, none, @and_one_more(waiting, expression))
+      to = Type.record(Frozen.of(Layout.of([name]).fill([Type.untyped])))
+      :record(fields) = @if_untyped(held, record.value, locals, to) else panic("not a record")
+      (fields.first_where(field => field.0 == name) else panic("no such field")).1.read()
+    }
+    :call(callee, list) if @built_in(callee.value, locals) is some(name) => {
+      held = @run(list.value, locals, none, @and_one_more(waiting, expression))
+      :list(items) =
+        @if_untyped(held, list.value, locals, list_of(:untyped)) else panic("not a list")
+      match (name, items.is_empty()) {
+        ("empty", is_empty) => :bool(is_empty)
+        (_, true) => fail Stopped { problem: "empty_list", span: expression.span }
+        ("first", _) => items[0].read()
+        else => :list(copy items[1..])
+      }
+    }
     :constant(:int(number)) => :int(number)
     :constant(:bool(truth)) => :bool(truth)
     :constant(:text(text)) => :text(text.value)
     :name(name) => @find(name, locals).held
       else fail Stopped { problem: "not_set_yet", span: expression.span }
     :function(function) => :function(function.value, Frozen.of(copy locals))
-    :used_as(inner, written) => @run(inner.value, locals, written, waiting)
+    :used_as(inner, given) => @run(inner.value, locals, given, waiting)
     :call(callee, argument) => {
       callee_type = @type_of(callee.value, locals)
       var function = @run(callee.value, locals, none, @and_one_more(waiting, expression))
@@ -184,6 +319,12 @@ fn Model.run(
   }
 
   if wanted is some(to) { cast(value, own, to, Site { span: expression.span }) } else { value }
+}
+
+// Uses the value of this expression as a `to`, if the expression is untyped.
+fn Model.if_untyped(self, value: Plain, source: Expression, locals: [Named], to: Type) -> Plain {
+  if @type_of(source, locals) is not :untyped { return value }
+  cast(value, :untyped, to, Site { span: source.span })
 }
 
 fn Model.operate(
@@ -228,14 +369,23 @@ fn fitted(exact: i128, span: Span) -> Plain {
   :int(Int.of(exact) else fail Stopped { problem: "overflow", span })
 }
 
-fn is_same(left: Plain, right: Plain, span: Span) -> Bool {
-  match (left, right) {
-    (:int(a), :int(b)) => a == b
-    (:bool(a), :bool(b)) => a == b
-    (:text(a), :text(b)) => a == b
-    (:int(_) | :bool(_) | :text(_), :int(_) | :bool(_) | :text(_)) => false
-    else => fail Stopped { problem: "compared_function", span }
+fn holds_function(value: Plain) -> Bool {
+  match value {
+    :int(_) | :bool(_) | :text(_) => false
+    :function(_, _) | :wrapped(_, _, _, _) => true
+    :list(items) => items.any(item => holds_function(item.held))
+    :record(fields) => fields.any(field => holds_function(field.1.held))
   }
+}
+
+// Two values are the same if they're written the same.
+fn is_same(left: Plain, right: Plain, span: Span) -> Bool {
+  (a, b) = (written(left), written(right))
+  if holds_function(left) or holds_function(right) {
+    fail Stopped { problem: "compared_function", span }
+  }
+
+  a == b
 }
 
 fn Model.call(self, callee: Plain, argument: Plain, waiting: [Span]) -> Plain {
@@ -245,16 +395,11 @@ fn Model.call(self, callee: Plain, argument: Plain, waiting: [Span]) -> Plain {
       @run(function.body, locals.value + [parameter], function.gives, waiting)
     }
     :wrapped(inner, from, to, site) => {
-      back = Site {
-        ..site,
-        path: site.path + "a",
-        supplier: site.consumer,
-        consumer: site.supplier,
-      }
-
+      inside = site.inside("function", "a")
+      back = Site { ..inside, supplier: inside.consumer, consumer: inside.supplier }
       given = cast(argument, halves(to).0, halves(from).0, back)
       returned = @call(inner.value, given, waiting)
-      cast(returned, halves(from).1, halves(to).1, Site { ..site, path: site.path + "r" })
+      cast(returned, halves(from).1, halves(to).1, site.inside("function", "r"))
     }
     else => panic("not a function")
   }
@@ -282,15 +427,16 @@ fn by_model(text: Str, max_waiting: Int = 2_000_000) -> Outcome {
   for slot in order {
     statement = script[slot]
     name = statement.purpose.defined_name()
-    value = model.run(statement.value, [], name.map(_ => statement.declared), []) catch e {
+    {
+      value = model.run(statement.value, [], name.map(_ => statement.declared), [])
+      model.globals[slot].held = value
+      if name is none { outcome.printed.push(shown(value)) }
+    } catch e {
       return match e {
         Broken(broken) => Outcome { ..outcome, broken }
         Stopped(stopped) => Outcome { ..outcome, stopped }
       }
     }
-
-    model.globals[slot].held = value
-    if name is none { outcome.printed.push(shown(value)) }
   }
 
   outcome
@@ -314,7 +460,7 @@ fn as_reported(blame: Blame, text: Str, numbered: Boundaries) -> Broken {
   Broken {
     span: blame.promise.boundary.span,
     path: blame.promise.path.map(step => letter(step)).join(""),
-    problem: rest_of_line(said, " has to be "),
+    problem: rest_of_line(said, " has "),
     culprit: rest_of_line(said, "  to blame: "),
   }
 }
@@ -342,14 +488,19 @@ fn by_machine(text: Str, max_waiting: machine.Depth = 2_000_000) -> Outcome {
 test "merged checks give the same output and the same blame as separate ones" {
   set_time_limit(120s)
 
+  compounds = each(0.0, 0.4)
   var paths = Set<Text>(), problems = Set<Text>(), finished = 0
   for seed in 0..3_000 {
     blur = [0.1, 0.3, 0.6][seed % 3]
-    script = random_script(seed, blur, mistakes: [0.02, 0.1][seed % 2])
+
+    // Lists and records make a script longer, so each of its parts gets fewer mistakes.
+    mistakes = [0.02, 0.1][seed % 2] * (1.0 - compounds)
+    script = random_script(seed, blur, mistakes, compounds)
     outcome = by_machine(script)
     expect (seed, outcome) == (seed, by_model(script))
     if outcome.broken is some(broken) {
       paths.add(broken.path)
+      if broken.problem.starts_with("no field") { problems.add("no field") }
     } else if outcome.stopped is some(stopped) {
       problems.add(stopped.problem)
     } else {
@@ -367,6 +518,12 @@ test "merged checks give the same output and the same blame as separate ones" {
   expect 500 < finished < 2_500
   expect ["", "a", "r", "aa", "ar", "ra", "rr"].all(path => paths.has(path))
   expect operators.Problem.all.all(problem => problem is :empty_list or problems.has(problem.name))
+  if compounds > 0.0 {
+    expect problems.has("empty_list") and problems.has("no field")
+    expect ["i", "f", "if", "fi", "ia", "fa", "ir", "fr", "ai", "af", "ri", "rf"].all(
+      path => paths.has(path)
+    )
+  }
 }
 
 test "a recursion is too deep when the model's is, and the report points at the same place" {
@@ -400,8 +557,16 @@ test "the model agrees on every operator, for untyped values of every kind" {
     `"1"`,
     `"true"`,
     "fn(x) => x",
+    "[]",
+    `[1, "1"]`,
+    "[1, fn(x) => x]",
+    "[true] as Any as [Int]",
+    `{x: 1}`,
+    `{y: [], x: 1}`,
+    `{x: 1, y: []}`,
   ]
-  uses = syntax.Binary.all.map(operator => "a {operator.symbol} b") + ["-a", "not a", "show(a)"]
+  uses = syntax.Binary.all.map(operator => "a {operator.symbol} b")
+    + ["-a", "not a", "show(a)", "first(a)", "rest(a)", "empty(a)", "a.x", "a.y", "[a, ..b]"]
   for a in operands {
     for b in operands {
       for use in uses {

@@ -3,24 +3,32 @@
 import random
 import ./boundaries
 import ./compiler
+import ./fields { Fields, Layout }
 import ./machine
 import ./operators { Fault }
 import ./parser
 import ./source { Span }
 import ./terms { Term }
-import ./types { Type, function_type }
+import ./types { Type, function_type, list_type, record_type }
 
 // `blur` has its own random numbers, so one seed gives the same script at every level of it.
-type Writer { shapes: random.Rng, blurs: random.Rng, blur: F64, mistakes: F64 }
+// `compounds` is the chance that a type is a list's or a record's.
+type Writer { shapes: random.Rng, blurs: random.Rng, blur: F64, mistakes: F64, compounds: F64 }
 
 data Name { text: Text, meant: Type }
 
-fn Writer.new(seed: Int, blur: F64, mistakes: F64) -> Writer {
-  Writer { shapes: random.stream(seed, 0), blurs: random.stream(seed, 1), blur, mistakes }
+fn Writer.new(seed: Int, blur: F64, mistakes: F64, compounds: F64) -> Writer {
+  Writer {
+    shapes: random.stream(seed, 0),
+    blurs: random.stream(seed, 1),
+    blur,
+    mistakes,
+    compounds,
+  }
 }
 
-pub fn random_script(seed: Int, blur: F64, mistakes: F64) -> Text {
-  var writer = Writer(seed, blur, mistakes)
+pub fn random_script(seed: Int, blur: F64, mistakes: F64, compounds: F64) -> Text {
+  var writer = Writer(seed, blur, mistakes, compounds)
 
   // What's in `below` goes at the end, so it's used above its definition.
   var script = "", below = "let late = 1\n", names = List<Name>()
@@ -62,7 +70,7 @@ fn Writer.countdown(
 // Three functions that count down by calling each other, from any part of any kind of expression.
 // Only its depth can stop such a script.
 pub fn random_recursion(seed: Int, blur: F64) -> Text {
-  var writer = Writer(seed, blur, mistakes: 0.0), script = ""
+  var writer = Writer(seed, blur, mistakes: 0.0, compounds: 0.0), script = ""
   for name in ["f0", "f1", "f2"] {
     head = "{name}(n{writer.annotation(": ", :int)}){writer.annotation(" -> ", :int)}"
     (some_times, other_times) = (writer.recursive_call(), writer.recursive_call())
@@ -94,6 +102,11 @@ fn Writer.recursive_call(edit self) -> Text {
       "(fn(a{typed}, b{typed}) => a)(HERE, n)",
       "(fn(a{typed}, b{typed}) => b)(n, HERE)",
       "(let a{typed} = HERE in fn(b{typed}) => a)(n)",
+      "first([HERE, n])",
+      "first(rest([n, n, ..[HERE]]))",
+      "if empty([n, -n, HERE]) then 1 else 2",
+      `{b: n, a: HERE}.a`,
+      `if {a: [HERE]} == {a: [n]} then 1 else 2`,
     ]
     call = "({places[@shapes.below(places.size)].replace("HERE", call)})"
     if @shapes.chance(0.3) { call = @through_casts(call, :int) }
@@ -107,30 +120,37 @@ fn with_name(outer: [Name], name: Name) -> List<Name> {
   outer.filter(other => other.text != name.text) + [name]
 }
 
-// A wrapper only shows what it does when its function is called.
+// A wrapper only shows what it does when its function is called, or its list or record is read.
 fn Writer.fully_called(edit self, name: Name, names: [Name]) -> Text {
   var call = name.text, rest = name.meant
-  while rest is :function(takes, gives) {
-    call.add("({@expression(takes.value, names, 0)})")
-    rest = gives.value
+  loop {
+    (call, rest) = match rest {
+      :function(takes, gives) => ("{call}({@expression(takes.value, names, 0)})", gives.value)
+      :list(item) if @shapes.chance(0.7) => ("first({call})", item.value)
+      :list(_) if @shapes.chance(0.3) => ("rest({call})", rest)
+      :record(fields) if @shapes.chance(0.7) => {
+        field = @some_name(fields.value)
+        ("{call}.{field}", rest.field(field))
+      }
+      else => return call
+    }
   }
-
-  call
 }
 
 // A function's body, which often begins by calling the function that it was given.
 fn Writer.body(edit self, parameter: Name, gives: Type, outer: [Name], depth: Int) -> Text {
   names = with_name(outer, parameter)
   rest = @expression(gives, names, depth)
-  if parameter.meant is not :function(_, _) or @shapes.chance(0.3) { return rest }
+  if is_simple(parameter.meant) or @shapes.chance(0.3) { return rest }
   "(let unused = {@fully_called(parameter, [])} in {rest})"
 }
 
 fn Writer.expression(edit self, meant: Type, names: [Name], depth: Int) -> Text {
-  // A mistake in a function is the likelier one, since it takes longer to come out.
-  chance = if meant is :function(_, _) { @mistakes } else { @mistakes / 10.0 }
+  // A mistake inside a value is the likelier one, since it takes longer to come out.
+  chance = if is_simple(meant) { @mistakes / 10.0 } else { @mistakes }
   if @shapes.chance(chance) { return "({@plain(@altered(meant), names, 0)} as Any)" }
   if depth <= 0 { return @plain(meant, names, 0) }
+  if @shapes.chance(@compounds / 3.0) { return @read_from(meant, names, depth) }
 
   match @shapes.below(7) {
     0 => @through_casts(@expression(meant, names, depth - 1), meant)
@@ -157,7 +177,43 @@ fn Writer.expression(edit self, meant: Type, names: [Name], depth: Int) -> Text 
   }
 }
 
-// A name, a constant, an operation or a function.
+fn is_simple(meant: Type) -> Bool { meant is :int | :bool | :text }
+
+// An item of a list, the rest of one, or a field of a record.
+fn Writer.read_from(edit self, meant: Type, names: [Name], depth: Int) -> Text {
+  if meant is :list(_) and @shapes.chance(0.3) {
+    return "rest({@expression(meant, names, depth - 1)})"
+  }
+
+  if @shapes.chance(0.5) {
+    return "first({@expression(list_type(meant), names, depth - 1)})"
+  }
+
+  field = @some_label()
+  "{@expression(record_type(@some_fields(1).with_field(field, meant)), names, depth - 1)}.{field}"
+}
+
+fn Writer.list(edit self, meant: Type, names: [Name], depth: Int) -> Text {
+  // With no type, `[]` would be an implied Any.
+  if @shapes.chance(0.03) { return "([]{@annotation(" as ", meant)})" }
+
+  var parts = List<Text>()
+  for _ in 0..@shapes.between(1, 3) { parts.push(@expression(meant.item(), names, depth - 1)) }
+  if @shapes.chance(0.3) { parts.push("..{@expression(meant, names, depth - 1)}") }
+  "[{parts.join(", ")}]"
+}
+
+fn Writer.record(edit self, meant: Fields<Type>, names: [Name], depth: Int) -> Text {
+  var parts = List<Text>()
+  for index, field in meant.names.sorted {
+    parts.push("{field}: {@expression(meant.values[index], names, depth - 1)}")
+  }
+
+  @shapes.shuffle(edit parts)
+  "\{{parts.join(", ")}}"
+}
+
+// A name, a constant, an operation, a function, a list or a record.
 fn Writer.plain(edit self, meant: Type, names: [Name], depth: Int) -> Text {
   fitting = names.filter(name => name.meant == meant)
   if @shapes.choice(fitting) is some(name) and @shapes.chance(0.8) { return name.text }
@@ -168,6 +224,8 @@ fn Writer.plain(edit self, meant: Type, names: [Name], depth: Int) -> Text {
       head = "({name.text}{@annotation(": ", takes.value)}){@annotation(" -> ", gives.value)}"
       "(fn{head} => {@body(name, gives.value, names, max(depth - 1, 0))})"
     }
+    :list(_) => @list(meant, names, depth)
+    :record(fields) => @record(fields.value, names, depth)
     :int if depth > 0 => @arithmetic(names, depth)
     :bool if depth > 0 => @condition(names, depth)
     :text if depth > 1 => @operation(["++"], :text, names, depth)
@@ -177,7 +235,7 @@ fn Writer.plain(edit self, meant: Type, names: [Name], depth: Int) -> Text {
     :int => "{@shapes.below(10)}"
     :bool => "{@shapes.chance(0.5)}"
     :text => "\"t{@shapes.below(10)}\""
-    :untyped | :list(_) | :record(_) => panic("no expression is made for this type")
+    :untyped => panic("an expression is made for a type that has no Any")
   }
 }
 
@@ -190,6 +248,12 @@ fn Writer.arithmetic(edit self, names: [Name], depth: Int) -> Text {
 }
 
 fn Writer.condition(edit self, names: [Name], depth: Int) -> Text {
+  if @shapes.chance(@compounds) {
+    meant = @some_type(2)
+    if not meant.has_function() { return @operation(["==", "!="], meant, names, depth) }
+    return "empty({@expression(list_type(meant), names, depth - 1)})"
+  }
+
   match @shapes.below(6) {
     0 => "(not {@expression(:bool, names, depth - 1)})"
     1 => @operation(["and", "or"], :bool, names, depth)
@@ -236,7 +300,25 @@ fn Writer.annotation(edit self, symbol: Str, meant: Type) -> Text {
   if @blurs.chance(@blur) { "" } else { symbol + @blurred(meant).written() }
 }
 
+fn Writer.some_label(edit self) -> Text { ["a", "b", "c"][@shapes.below(3)] }
+
+fn Writer.some_name(edit self, fields: Fields<Type>) -> Text {
+  fields.names.sorted[@shapes.below(fields.values.size)]
+}
+
+fn Writer.some_fields(edit self, depth: Int) -> Fields<Type> {
+  first = Layout.of([@some_label()]).fill([@some_type(depth)])
+  if @shapes.chance(0.6) { first.with_field(@some_label(), @some_type(0)) } else { first }
+}
+
 fn Writer.some_type(edit self, depth: Int) -> Type {
+  if depth > 0 and @shapes.chance(@compounds) {
+    // These don't always count as a level, so that functions inside them take functions too.
+    inside = depth - @shapes.below(2)
+    if @shapes.chance(0.5) { return list_type(@some_type(inside)) }
+    return record_type(@some_fields(inside))
+  }
+
   if depth > 0 and @shapes.chance(0.6) {
     return function_type(@some_type(depth - 1), @some_type(depth - 1))
   }
@@ -250,13 +332,28 @@ fn Writer.some_type(edit self, depth: Int) -> Type {
 
 fn Writer.blurred(edit self, meant: Type) -> Type {
   if @blurs.chance(@blur) { return :untyped }
-  :function(takes, gives) = meant else return meant
-  function_type(@blurred(takes.value), @blurred(gives.value))
+  match meant {
+    :function(takes, gives) => function_type(@blurred(takes.value), @blurred(gives.value))
+    :list(item) => list_type(@blurred(item.value))
+    :record(fields) =>
+      record_type(Fields { names: fields.names, values: fields.values.map(each => @blurred(each)) })
+    else => meant
+  }
 }
 
-// The type with one of its parts replaced.
+// The type with one of its parts replaced, or with more or fewer fields.
 fn Writer.altered(edit self, meant: Type) -> Type {
-  if meant is not :function(_, _) or @shapes.chance(0.1) { return @some_type(1) }
+  if is_simple(meant) or @shapes.chance(0.1) { return @some_type(1) }
+  if meant is :list(item) { return list_type(@altered(item.value)) }
+  if meant is :record(fields) {
+    field = @some_name(fields.value)
+    return record_type(match @shapes.below(4) {
+      0 => Layout.of([field]).fill([meant.field(field)])
+      1 => fields.value.with_field(@some_label(), @some_type(1))
+      else => fields.value.with_field(field, @altered(meant.field(field)))
+    })
+  }
+
   if @shapes.chance(0.5) {
     return function_type(@altered(meant.parameter()), meant.returned())
   }
@@ -264,11 +361,11 @@ fn Writer.altered(edit self, meant: Type) -> Type {
   function_type(meant.parameter(), @altered(meant.returned()))
 }
 
-// A script with no mistakes can still overflow or divide by zero, but no check may stop it.
+// A script with no mistakes can still have a fault, but no check may stop it.
 fn output_of(script: Str) -> List<Text> {
   var lines = List<Text>()
   machine.run(compiler.compile(parser.parse(script)), line => lines.push(line)) catch Fault(fault) {
-    expect fault.problem is :overflow | :division_by_zero
+    expect fault.problem is :overflow | :division_by_zero | :empty_list
     lines.push(fault.problem.name)
   }
 
@@ -276,10 +373,11 @@ fn output_of(script: Str) -> List<Text> {
 }
 
 test "taking types out of a correct script doesn't change what it prints" {
+  compounds = each(0.0, 0.4)
   for seed in 0..200 {
-    typed = output_of(random_script(seed, blur: 0.0, mistakes: 0.0))
+    typed = output_of(random_script(seed, blur: 0.0, mistakes: 0.0, compounds))
     for blur in [0.2, 0.5, 1.0] {
-      expect output_of(random_script(seed, blur, mistakes: 0.0)) == typed
+      expect output_of(random_script(seed, blur, mistakes: 0.0, compounds)) == typed
     }
   }
 }
@@ -313,7 +411,7 @@ test "checks and wrappers don't change whether a run is too deep, or where" {
 }
 
 test "a fully typed script has no boundary to check" (seed: Int) {
-  script = random_script(seed, blur: 0.0, mistakes: 0.0)
+  script = random_script(seed, blur: 0.0, mistakes: 0.0, compounds: each(0.0, 0.4))
   expect boundaries.Boundaries.of(compiler.compile(parser.parse(script))).listing(script)
     == "none\n"
 }

@@ -201,8 +201,10 @@ fn expect_printed_as_run(script: Str) {
 test "a random script's explicit program reads back as the one that runs" {
   set_time_limit(120s)
 
+  compounds = each(0.0, 0.4)
   for seed in 0..600 {
-    expect_printed_as_run(random_script(seed, blur: [0.1, 0.3, 0.6][seed % 3], mistakes: 0.1))
+    blur = [0.1, 0.3, 0.6][seed % 3]
+    expect_printed_as_run(random_script(seed, blur, mistakes: 0.1, compounds))
   }
 }
 
