@@ -209,6 +209,9 @@ pub fn merge(first: Check, second: Check) -> Check {
     free_conversions_chain(second.returned(), a.returned(), b.returned(), c.returned())
   }
 
+  if second.is_empty() { return first }
+  if first.is_empty() { return second }
+
   gate = gates.merge(first.gate, second.gate)
   inner = first.wrapper else return Check { gate, wrapper: second.wrapper }
   outer = second.wrapper else return Check { gate, wrapper: inner }

@@ -19,7 +19,7 @@ pub fn Gate.promises(self) -> [Frozen<Promise>] {
 }
 
 // The first promise that a value of this kind breaks.
-pub fn Gate.broken_by(self, kind: Kind) -> Frozen<Promise>? {
+pub inline fn Gate.broken_by(self, kind: Kind) -> Frozen<Promise>? {
   tests = try @tests
   if tests.least is some(least) and kind.meets(least) { return none }
   tests.promises.first_where(promise => not kind.meets(promise.kind))
@@ -46,10 +46,16 @@ pub fn merge(first: Gate, second: Gate) -> Gate {
     result.broken_by(kind) == (first.broken_by(kind) else second.broken_by(kind))
   }
 
-  if first.is_open() { return second }
+  earlier = first.tests else return second
+  later = second.tests else return first
+
+  // A loop makes the same tests again and again.
+  if earlier.least is some(known) and later.least is some(wanted) and known.meets(wanted) {
+    return first
+  }
 
   var merged = first
-  for promise in second.promises() { merged.add(promise) }
+  for promise in later.promises { merged.add(promise) }
   merged
 }
 

@@ -75,12 +75,13 @@ pub fn displayed(text: Str) -> Text {
 fn read_word(edit input: scan.Scanner) -> Word {
   start = input.offset()
   if input.eat("\"") { return :text(read_text(edit input, start)) }
-  for symbol in punctuation {
-    if input.eat(symbol) { return :symbol(symbol) }
-  }
 
   word = input.eat_while(name_bytes)
   if word.is_empty() {
+    for symbol in punctuation {
+      if input.eat(symbol) { return :symbol(symbol) }
+    }
+
     _ = input.next()
     fail rejection(input, start, "this character has no meaning here")
   }

@@ -24,9 +24,12 @@ pub const default_max_waiting: Depth = 2_000_000
 // A term to work out, and the check that its value then has to pass.
 data Task { term: Frozen<Term>, scope: Scope, pending: Check = Check {} }
 
-// A task that's waiting for one of its parts. `first` is the value of the part before, if any. A
-// list or a record may have many before it, which are in `parts`.
-data Frame { task: Task, first: Value? = none, parts: List<Value> = [] }
+// A task that's waiting for one of its parts.
+data Frame { task: Task, earlier: Earlier = :nothing }
+
+// The values of the parts before that one. Only a list or a record can have many, and a box keeps
+// those from making every frame larger.
+type Earlier = nothing | one(Value) | many(Box<List<Value>>)
 
 // Either a task is about to begin, or a value is ready for the top frame.
 type State = begin(Task) | ready(Value)
@@ -242,8 +245,10 @@ fn begin(take task: Task, edit stack: Stack, globals: Globals) -> State {
       spec own = task.term.gives
       finish(values.object_of(:closure(body, task.scope), proof_only(own)), task.pending)
     }
-    :checked(inner, check, _) =>
-      :begin(Task { term: inner, scope: task.scope, pending: checks.merge(check, task.pending) })
+    :checked(inner, check, _) => {
+      pending = if task.pending.is_empty() { check } else { checks.merge(check, task.pending) }
+      :begin(Task { term: inner, scope: task.scope, pending })
+    }
     :build(compound, []) =>
       finish(operators.build(compound, [], proof_only(task.term.gives)), task.pending)
     :call(part, _)
@@ -298,30 +303,35 @@ fn resume(take frame: Frame, take value: Value, edit stack: Stack, globals: Glob
     }
   }
 
-  Frame { task, first, parts } = take frame
+  Frame { task, earlier } = take frame
   match task.term.action {
     :call(function, argument) => {
-      callee = first else return wait_for(argument, Frame { task, first: value }, edit stack)
+      :one(callee) = take earlier
+        else return wait_for(argument, Frame { task, earlier: :one(value) }, edit stack)
       spec wanted = stack.wants_at(stack.frames.size)
       call(callee, value, task.pending, globals, proof_only(function.gives), proof_only(wanted))
     }
     :unary(operator, _) => finish(operators.unary(operator, value, task.term.span), task.pending)
     :binary(operator, _, right) => {
-      if first is some(left) {
+      if take earlier is :one(left) {
         return finish(operators.binary(operator, left, value, task.term.span), task.pending)
       }
 
       if operators.settles(operator, value) { return finish(value, task.pending) }
-      wait_for(right, Frame { task, first: value }, edit stack)
+      wait_for(right, Frame { task, earlier: :one(value) }, edit stack)
     }
     :build(compound, terms) => {
-      var known = parts
-      known.push(value)
-      if known.size < terms.size {
-        return wait_for(terms[known.size], Frame { task, parts: known }, edit stack)
+      var known = match take earlier {
+        :many(parts) => parts
+        :nothing | :one(_) => Box.of(List<Value>())
       }
 
-      finish(operators.build(compound, known, proof_only(task.term.gives)), task.pending)
+      known.value.push(value)
+      if terms.get(known.value.size) is some(next) {
+        return wait_for(next, Frame { task, earlier: :many(known) }, edit stack)
+      }
+
+      finish(operators.build(compound, known.value, proof_only(task.term.gives)), task.pending)
     }
     :access(access, _) => finish(operators.look_into(access, value, task.term.span), task.pending)
     :branch(_, yes, no) => :begin(Task { ..task, term: if value.bool() { yes } else { no } })
@@ -338,7 +348,7 @@ fn resume(take frame: Frame, take value: Value, edit stack: Stack, globals: Glob
 fn call(
   callee: Value,
   take argument: Value,
-  pending: Check,
+  take pending: Check,
   globals: Globals,
   used_as: ProofOnly<Type>,
   wanted: ProofOnly<Type>,
@@ -388,9 +398,14 @@ fn call(
 
   function = callee.as_object()
   :closure(body, outer) = function.contents else panic("a check lets only a function get here")
-  given = argument.checked(function.passed.argument())
+  wrapper = function.passed.wrapper else {
+    scope = outer.with_local(argument, proof_only(function.declared.parameter()))
+    return :begin(Task { term: body, scope, pending })
+  }
+
+  given = argument.checked(wrapper.argument)
   scope = outer.with_local(given, proof_only(function.declared.parameter()))
-  :begin(Task { term: body, scope, pending: checks.merge(function.passed.returned(), pending) })
+  :begin(Task { term: body, scope, pending: checks.merge(wrapper.result, pending) })
 }
 
 fn wait_for(take part: Frozen<Term>, take frame: Frame, edit stack: Stack) -> State {
@@ -399,7 +414,9 @@ fn wait_for(take part: Frozen<Term>, take frame: Frame, edit stack: Stack) -> St
   :begin(task)
 }
 
-fn finish(take value: Value, pending: Check) -> State { :ready(value.checked(pending)) }
+fn finish(take value: Value, pending: Check) -> State {
+  :ready(if pending.is_empty() { value } else { value.checked(pending) })
+}
 
 // The span that occurs most often, or the first of those that tie.
 fn commonest(spans: [Span]) -> Span {

@@ -23,7 +23,7 @@ spec fn Task.mirrors(self, twin: plain.Task, wanted: Type) -> Bool {
 spec fn Frame.mirrors(self, twin: plain.Frame, wanted: Type) -> Bool {
   @task.mirrors(twin.task, wanted)
     and if @task.term.action is :call(left, _) | :binary(_, left, _) {
-      mirrors_if_given(@first, twin.first, left.gives)
+      mirrors_if_given(@first(), twin.first, left.gives)
     } else {
       true
     }

@@ -14,29 +14,37 @@ spec fn Task.gives(self, wanted: Type, globals: [Type]) -> Bool {
     and converts(@pending, @term.gives, wanted)
 }
 
+spec fn Frame.first(self) -> Value? {
+  if @earlier is :one(value) { value } else { none }
+}
+
+spec fn Frame.parts(self) -> [Value] {
+  if @earlier is :many(parts) { parts.value } else { [] }
+}
+
 // The type of the part that the frame is waiting for.
 spec fn Frame.wants(self) -> Type {
   match @task.term.action {
-    :call(left, right) | :binary(_, left, right) => if @first is none {
+    :call(left, right) | :binary(_, left, right) => if @first() is none {
       left.gives
     } else {
       right.gives
     }
     :unary(_, part) | :branch(part, _, _) | :bind(_, part, _) | :access(_, part) => part.gives
-    :build(_, parts) => parts.get(@parts.size)?.gives else :untyped
+    :build(_, parts) => parts.get(@parts().size)?.gives else :untyped
     :constant(_) | :local(_, _) | :global(_, _) | :function(_, _) | :checked(_, _, _) => :untyped
   }
 }
 
 spec fn Frame.is_sound(self, globals: [Type]) -> Bool {
   match @task.term.action {
-    :call(left, _) | :binary(_, left, _) => if @first is some(value) {
+    :call(left, _) | :binary(_, left, _) => if @first() is some(value) {
       value.has_type(left.gives, globals)
     } else {
       true
     }
-    :build(_, parts) => @parts.size < parts.size
-      and every index, value in @parts { value.has_type(parts[index].gives, globals) }
+    :build(_, parts) => @parts().size < parts.size
+      and every index, value in @parts() { value.has_type(parts[index].gives, globals) }
     :unary(_, _) | :branch(_, _, _) | :bind(_, _, _) | :access(_, _) => true
     :constant(_) | :local(_, _) | :global(_, _) | :function(_, _) | :checked(_, _, _) => false
   }

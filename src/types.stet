@@ -5,7 +5,7 @@ import ./fields { Fields, Names }
 pub type Kind = int | bool | text | function | list | record(Frozen<Names>)
 
 // Whether a value of this kind will do where that one is wanted. A record may have more fields.
-pub fn Kind.meets(self, wanted: Kind) -> Bool {
+pub inline fn Kind.meets(self, wanted: Kind) -> Bool {
   if self is :record(own) and wanted is :record(needed) {
     own.has_all(needed.value)
   } else {

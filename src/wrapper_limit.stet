@@ -16,7 +16,7 @@ spec fn Task.is_within(self, limit: Int) -> Bool {
 }
 
 spec fn Frame.is_within(self, limit: Int) -> Bool {
-  @task.is_within(limit) and (if @first is some(value) { value.is_within(limit) } else { true })
+  @task.is_within(limit) and (if @first() is some(value) { value.is_within(limit) } else { true })
 }
 
 spec fn State.is_within(self, stack: Stack, limit: Int) -> Bool {
