@@ -4,16 +4,37 @@ part of checks
 pub spec fn Promise.site(self) -> Site { Site { boundary: @boundary, path: @path } }
 
 // Whether the check stops the same values as the casts do, and blames the same site, where a `from`
-// is used as a `to`. For a function, that takes the same of its arguments and of its results.
+// is used as a `to`. That takes the same of each argument, result, item and field.
 pub spec fn stands_for(check: Check, row: [Cast], from: Type, to: Type) -> Bool {
   decreases levels_left(check, row, from, to)
 
   if not stops_the_same(check.gate, row, from, to) { return false }
-  if not lets_through(check, from, :function) { return true }
   if levels_left(check, row, from, to) == 0 { return true }
 
-  stands_for(check.argument(), on_argument(row), to.parameter(), from.parameter())
-    and stands_for(check.returned(), on_result(row), from.returned(), to.returned())
+  every step: Step {
+    if check.gate.can_reach(from, step) {
+      stands_for(
+        check.at(step),
+        on_step(row, step),
+        supplied(from, to, step),
+        supplied(to, from, step),
+      )
+    }
+  }
+}
+
+// The part of `stands_for` that's left once a value of this kind is through the gate.
+pub spec fn stands_inside(check: Check, row: [Cast], kind: Kind, from: Type, to: Type) -> Bool {
+  every step: Step {
+    if kind.may_have(step) {
+      stands_for(
+        check.at(step),
+        on_step(row, step),
+        supplied(from, to, step),
+        supplied(to, from, step),
+      )
+    }
+  }
 }
 
 pub spec fn stops_the_same(gate: Gate, row: [Cast], from: Type, to: Type) -> Bool {
@@ -27,46 +48,60 @@ pub spec fn stops_the_same(gate: Gate, row: [Cast], from: Type, to: Type) -> Boo
   }
 }
 
-// At 0, every argument and result is Any on all sides, and nothing tests it.
+// At 0, every value is Any on all sides, and nothing inside it is tested.
 pub spec fn levels_left(check: Check, row: [Cast], from: Type, to: Type) -> Int {
-  depth(check) + casts.weight(row) + from.height() + to.height()
+  depth(check) + casts.weight(row) + from.weight() + to.weight()
 }
 
-pub proof fn stands_for_each_call(check: Check, row: [Cast], from: Type, to: Type) {
-  require stands_for(check, row, from, to), lets_through(check, from, :function)
-  claim stands_for(check.argument(), on_argument(row), to.parameter(), from.parameter())
-  claim stands_for(check.returned(), on_result(row), from.returned(), to.returned())
+pub proof fn what_gets_through_passes_the_casts(
+  check: Check,
+  row: [Cast],
+  kind: Kind,
+  from: Type,
+  to: Type,
+) {
+  require stands_for(check, row, from, to), lets_through(check, from, kind)
+  claim first_to_fail(row, kind) is none and to.admits(kind)
+  claim stands_inside(check, row, kind, from, to)
 
-  if levels_left(check, row, from, to) == 0 { casts.weightless_wrappers_pass(row) }
+  if levels_left(check, row, from, to) == 0 {
+    prove every step: Step { stands_for(Check {}, on_step(row, step), :untyped, :untyped) } by {
+      casts.weightless_casts_pass(on_step(row, step))
+    }
+  }
 }
 
 pub proof fn no_check_stands_for_no_casts(same: Type) {
   about stands_for(Check {}, [], same, same)
+
+  decreases same.weight()
+
   claim stands_for(Check {}, [], same, same)
-}
 
-// What `merge` gives, level by level.
-pub spec fn is_merge(merged: Check, first: Check, second: Check) -> Bool {
-  decreases depth(merged) + depth(first) + depth(second)
-
-  has_both_gates = every kind: Kind {
-    merged.gate.broken_by(kind) == (first.gate.broken_by(kind) else second.gate.broken_by(kind))
+  if same is not :untyped {
+    prove every step: Step { stands_for(Check {}, [], same.at(step), same.at(step)) } by {
+      no_check_stands_for_no_casts(same.at(step))
+    }
   }
-
-  if not has_both_gates { return false }
-  if merged.wrapper is none and first.wrapper is none and second.wrapper is none { return true }
-
-  is_merge(merged.argument(), second.argument(), first.argument())
-    and is_merge(merged.returned(), first.returned(), second.returned())
 }
 
-proof fn merging_nothing(check: Check) {
-  decreases depth(check)
-  claim is_merge(check, check, Check {}) and is_merge(check, Check {}, check)
+proof fn a_boundary_stands_for_its_cast(check: Check, cast: Cast) {
+  require is_between(check, cast.from, cast.to, cast.site)
+  decreases cast.from.weight() + cast.to.weight()
+  claim stands_for(check, [cast], cast.from, cast.to)
 
-  if check.wrapper is some(wrapper) {
-    merging_nothing(wrapper.argument)
-    merging_nothing(wrapper.result)
+  if cast.from.weight() + cast.to.weight() > 0 {
+    prove every step: Step {
+      stands_for(
+        check.at(step),
+        on_step([cast], step),
+        supplied(cast.from, cast.to, step),
+        supplied(cast.to, cast.from, step),
+      )
+    } by {
+      prove on_step([cast], step) == [cast.at(step)]
+      a_boundary_stands_for_its_cast(check.at(step), cast.at(step))
+    }
   }
 }
 
@@ -87,95 +122,77 @@ pub proof fn a_merge_stands_for_both(
 
   casts.casts_in_a_row(earlier, later)
   prove stops_the_same(merged.gate, earlier + later, a, c)
-  if lets_through(merged, a, :function) and levels_left(merged, earlier + later, a, c) > 0 {
-    stands_for_each_call(first, earlier, a, b)
-    stands_for_each_call(second, later, b, c)
-    a_merge_stands_for_both(
-      merged.argument(),
-      second.argument(),
-      first.argument(),
-      on_argument(later),
-      on_argument(earlier),
-      c.parameter(),
-      b.parameter(),
-      a.parameter(),
-    )
-    a_merge_stands_for_both(
-      merged.returned(),
-      first.returned(),
-      second.returned(),
-      on_result(earlier),
-      on_result(later),
-      a.returned(),
-      b.returned(),
-      c.returned(),
-    )
+  if levels_left(merged, earlier + later, a, c) > 0 {
+    each_step_is_merged(merged, first, second)
+    prove every kind: Kind {
+      if lets_through(merged, a, kind) { stands_inside(merged, earlier + later, kind, a, c) }
+    } by {
+      what_gets_through_passes_the_casts(first, earlier, kind, a, b)
+      what_gets_through_passes_the_casts(second, later, kind, b, c)
+      prove every step: Step {
+        if kind.may_have(step) {
+          stands_for(
+            merged.at(step),
+            on_step(earlier + later, step),
+            supplied(a, c, step),
+            supplied(c, a, step),
+          )
+        }
+      } by {
+        casts.wrappers_in_a_row(earlier, later, step)
+        a_merge_stands_for_both(
+          merged.at(step),
+          leading(first, second, step),
+          leading(second, first, step),
+          on_step(if step is :argument { later } else { earlier }, step),
+          on_step(if step is :argument { earlier } else { later }, step),
+          supplied(a, c, step),
+          b.at(step),
+          supplied(c, a, step),
+        )
+      }
+    }
   }
 }
 
-// A function that gets through a check keeps the one that it has, if the new one has no wrapper.
-pub proof fn wrapping_stands_for_both(
-  kept: Check,
+// The same for a value that's through both gates, and keeps only the wrappers.
+pub proof fn merged_wrappers_stand_for_both(
+  merged: Check,
   first: Check,
   second: Check,
   earlier: [Cast],
   later: [Cast],
+  kind: Kind,
   a: Type,
   b: Type,
   c: Type,
 ) {
-  require is_merge(kept, first, second) or (kept == first and second.wrapper is none)
-  require stands_for(first, earlier, a, b), stands_for(second, later, b, c)
-  require a is :function(_, _),
-    lets_through(first, a, :function),
-    lets_through(second, b, :function)
-  claim stands_for(kept, earlier + later, a, c) and lets_through(kept, a, :function)
+  require is_merge_inside(merged, first, second)
+  require stands_inside(first, earlier, kind, a, b), stands_inside(second, later, kind, b, c)
+  claim stands_inside(merged, earlier + later, kind, a, c)
 
-  if is_merge(kept, first, second) {
-    a_merge_stands_for_both(kept, first, second, earlier, later, a, b, c)
-  } else {
-    casts.casts_in_a_row(earlier, later)
-    stands_for_each_call(first, earlier, a, b)
-    stands_for_each_call(second, later, b, c)
-    merging_nothing(first.argument())  // Keeping this half is the same as merging it with nothing,
-    merging_nothing(first.returned())  // and so is keeping this one.
+  prove every step: Step {
+    if kind.may_have(step) {
+      stands_for(
+        merged.at(step),
+        on_step(earlier + later, step),
+        supplied(a, c, step),
+        supplied(c, a, step),
+      )
+    }
+  } by {
+    casts.wrappers_in_a_row(earlier, later, step)
     a_merge_stands_for_both(
-      first.argument(),
-      Check {},
-      first.argument(),
-      on_argument(later),
-      on_argument(earlier),
-      c.parameter(),
-      b.parameter(),
-      a.parameter(),
-    )
-    a_merge_stands_for_both(
-      first.returned(),
-      first.returned(),
-      Check {},
-      on_result(earlier),
-      on_result(later),
-      a.returned(),
-      b.returned(),
-      c.returned(),
+      merged.at(step),
+      leading(first, second, step),
+      leading(second, first, step),
+      on_step(if step is :argument { later } else { earlier }, step),
+      on_step(if step is :argument { earlier } else { later }, step),
+      supplied(a, c, step),
+      b.at(step),
+      supplied(c, a, step),
     )
   }
-}
-
-// What `trim` gives, level by level.
-pub spec fn is_trim(trimmed: Check, check: Check, from: Type, to: Type) -> Bool {
-  decreases depth(trimmed) + depth(check)
-
-  has_same_gate = every kind: Kind {
-    not from.admits(kind) or trimmed.gate.broken_by(kind) == check.gate.broken_by(kind)
-  }
-
-  if not has_same_gate { return false }
-  if not lets_through(check, from, :function) { return true }
-  if trimmed.wrapper is none and check.wrapper is none { return true }
-
-  is_trim(trimmed.argument(), check.argument(), to.parameter(), from.parameter())
-    and is_trim(trimmed.returned(), check.returned(), from.returned(), to.returned())
 }
 
 pub proof fn a_trim_stands_for_the_same(
@@ -189,21 +206,30 @@ pub proof fn a_trim_stands_for_the_same(
   decreases levels_left(trimmed, row, from, to)
   claim stands_for(trimmed, row, from, to)
 
-  if lets_through(trimmed, from, :function) and levels_left(trimmed, row, from, to) > 0 {
-    stands_for_each_call(check, row, from, to)
-    a_trim_stands_for_the_same(
-      trimmed.argument(),
-      check.argument(),
-      on_argument(row),
-      to.parameter(),
-      from.parameter(),
-    )
-    a_trim_stands_for_the_same(
-      trimmed.returned(),
-      check.returned(),
-      on_result(row),
-      from.returned(),
-      to.returned(),
-    )
+  if levels_left(trimmed, row, from, to) > 0 {
+    prove every kind: Kind {
+      if lets_through(trimmed, from, kind) { stands_inside(trimmed, row, kind, from, to) }
+    } by {
+      what_gets_through_passes_the_casts(check, row, kind, from, to)
+      prove every step: Step {
+        if kind.may_have(step) {
+          stands_for(
+            trimmed.at(step),
+            on_step(row, step),
+            supplied(from, to, step),
+            supplied(to, from, step),
+          )
+        }
+      } by {
+        a_step_is_trimmed(trimmed, check, from, to, kind, step)
+        a_trim_stands_for_the_same(
+          trimmed.at(step),
+          check.at(step),
+          on_step(row, step),
+          supplied(from, to, step),
+          supplied(to, from, step),
+        )
+      }
+    }
   }
 }

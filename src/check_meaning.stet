@@ -6,11 +6,11 @@ pub spec fn broken_at(check: Check, path: [Step], kind: Kind) -> Frozen<Promise>
   decreases path.size
 
   if path.is_empty() { return check.gate.broken_by(kind) }
-  broken_at(if path[0] is :argument { check.argument() } else { check.returned() }, path[1..], kind)
+  broken_at(check.at(path[0]), path[1..], kind)
 }
 
-// Whether the value at the end of the path comes from the code that received the function, and
-// not from the function. Each argument turns the direction around.
+// Whether the value at the end of the path comes from the code that received what crossed, and
+// not from the code that gave it. Each argument turns the direction around.
 pub spec fn flows_back(path: [Step]) -> Bool {
   not path.is_empty() and (path[0] is :argument) != flows_back(path[1..])
 }
@@ -29,18 +29,53 @@ pub spec fn broken_in_stack(
   }
 }
 
-// How far wrappers nest. Each level has one check on the argument and one on the result, and each
-// check holds two promises at most, so this limits a check's size.
+// How far wrappers nest. Each level has one check for each step, and a gate keeps no promise that
+// adds nothing, so this and the number of field names in the script limit a check's size.
 pub spec fn depth(check: Check) -> Int {
   claim result >= 0
 
   wrapper = check.wrapper else return 0
-  1 + max(depth(wrapper.argument), depth(wrapper.result))
+  in_fields = if wrapper.fields is some(fields) {
+    deepest(fields.values, fields.values.size)
+  } else {
+    0
+  }
+
+  1 + max(max(depth(wrapper.argument), depth(wrapper.result)), max(depth(wrapper.item), in_fields))
 }
 
-proof fn empty_check_passes(path: [Step], kind: Kind) {
-  about broken_at(Check {}, path, kind)
-  claim broken_at(Check {}, path, kind) is none
+// The greatest depth among the first few checks.
+pub spec fn deepest(checks: [Check], count: Int) -> Int {
+  claim result >= 0
+
+  if 0 < count <= checks.size {
+    max(depth(checks[count - 1]), deepest(checks, count - 1))
+  } else {
+    0
+  }
+}
+
+proof fn none_is_deeper(checks: [Check], count: Int) {
+  require 0 <= count <= checks.size
+  claim every index in 0..count { depth(checks[index]) <= deepest(checks, count) }
+  claim count == 0 or any index in 0..count { depth(checks[index]) == deepest(checks, count) }
+
+  if count > 0 { none_is_deeper(checks, count - 1) }
+}
+
+proof fn one_level_more_than_its_steps(check: Check, limit: Int) {
+  require every step: Step { depth(check.at(step)) < limit }
+  claim depth(check) <= limit
+
+  prove depth(check.at(:argument)) < limit and depth(check.at(:result)) < limit
+  prove depth(check.at(:item)) < limit
+
+  if check.wrapper is some(wrapper) and wrapper.fields is some(fields) {
+    none_is_deeper(fields.values, fields.values.size)
+    prove every index in 0..fields.values.size { depth(fields.values[index]) < limit } by {
+      prove check.at(:field(fields.names.sorted[index])) == fields.values[index]
+    }
+  }
 }
 
 // Whether the types allow a value of this kind to get past the check's gates.
@@ -54,33 +89,30 @@ pub spec fn can_arrive(check: Check, from: Type, to: Type, path: [Step], kind: K
   decreases path.size
 
   if path.is_empty() { return from.admits(kind) }
-  lets_through(check, from, :function) and match path[0] {
-    :argument => can_arrive(check.argument(), to.parameter(), from.parameter(), path[1..], kind)
-    :result => can_arrive(check.returned(), from.returned(), to.returned(), path[1..], kind)
-    :item | :field(_) =>
-      can_arrive(check.at(path[0]), from.at(path[0]), to.at(path[0]), path[1..], kind)
-  }
+  step = path[0]
+  check.gate.can_reach(from, step)
+    and can_arrive(
+      check.at(step),
+      supplied(from, to, step),
+      supplied(to, from, step),
+      path[1..],
+      kind,
+    )
 }
 
-// Whether each gate can stop some value that the types allow, and each wrapper has such a gate. If
-// the value's kind is known, one test is enough to stop it.
+// Whether each test is the first to stop some value that the types allow, and each wrapper has such
+// a test where a value can reach it.
 pub spec fn is_all_needed(check: Check, from: Type, to: Type) -> Bool {
-  can_fail = any kind: Kind { from.admits(kind) and check.gate.broken_by(kind) is not none }
-  if not check.gate.is_open() and not can_fail { return false }
-  if check.gate.promises().size > 1 and from is not :untyped { return false }
+  decreases depth(check)
 
-  wrapper = check.wrapper else return true
-  lets_through(check, from, :function)
-    and not (wrapper.argument.is_empty() and wrapper.result.is_empty())
-    and is_all_needed(wrapper.argument, to.parameter(), from.parameter())
-    and is_all_needed(wrapper.result, from.returned(), to.returned())
-}
+  if not check.gate.is_all_needed(from) { return false }
+  if check.wrapper is none { return true }
 
-// Whether no gate tests for the same kind twice, which would leave its second test nothing to stop.
-pub spec fn has_no_repeats(check: Check) -> Bool {
-  if check.gate.promises() is [first, second] and first.kind == second.kind { return false }
-  wrapper = check.wrapper else return true
-  has_no_repeats(wrapper.argument) and has_no_repeats(wrapper.result)
+  (any step: Step { not check.at(step).is_empty() }) and every step: Step {
+    check.at(step).is_empty()
+      or (check.gate.can_reach(from, step)
+        and is_all_needed(check.at(step), supplied(from, to, step), supplied(to, from, step)))
+  }
 }
 
 // The type of the value at the end of the path, as declared by the side that supplies it. With
@@ -92,19 +124,13 @@ pub spec fn supplier_type(from: Type, to: Type, path: [Step]) -> Type {
   supplier_type(supplied(from, to, path[0]), supplied(to, from, path[0]), path[1..])
 }
 
-proof fn untyped_throughout(path: [Step]) {
-  about supplier_type(:untyped, :untyped, path)
-  claim supplier_type(:untyped, :untyped, path) is :untyped
-}
-
-proof fn one_step_further(from: Type, to: Type, path: [Step]) {
+proof fn one_step_further(from: Type, to: Type, path: [Step], step: Step) {
   decreases path.size
-  claim supplier_type(from, to, path + [:argument]) == supplier_type(to, from, path).parameter()
-  claim supplier_type(from, to, path + [:result]) == supplier_type(from, to, path).returned()
+  claim supplier_type(from, to, path + [step])
+    == supplied(supplier_type(from, to, path), supplier_type(to, from, path), step)
 
   if not path.is_empty() {
-    one_step_further(to.parameter(), from.parameter(), path[1..])
-    one_step_further(from.returned(), to.returned(), path[1..])
+    one_step_further(supplied(from, to, path[0]), supplied(to, from, path[0]), path[1..], step)
   }
 }
 
@@ -113,7 +139,7 @@ pub spec fn type_at(whole: Type, path: [Step]) -> Type {
   decreases path.size
 
   if path.is_empty() { return whole }
-  type_at(if path[0] is :argument { whole.parameter() } else { whole.returned() }, path[1..])
+  type_at(whole.at(path[0]), path[1..])
 }
 
 pub proof fn the_supplier_is_one_side(from: Type, to: Type, path: [Step]) {
@@ -121,7 +147,6 @@ pub proof fn the_supplier_is_one_side(from: Type, to: Type, path: [Step]) {
   claim supplier_type(from, to, path) == type_at(if flows_back(path) { to } else { from }, path)
 
   if not path.is_empty() {
-    the_supplier_is_one_side(to.parameter(), from.parameter(), path[1..])
-    the_supplier_is_one_side(from.returned(), to.returned(), path[1..])
+    the_supplier_is_one_side(supplied(from, to, path[0]), supplied(to, from, path[0]), path[1..])
   }
 }

@@ -1,33 +1,171 @@
 // What a check does for types.
 part of checks
 
-// Whether every value of type `from` that gets through the check can be trusted as a `to`. For a
-// function, that takes the same of its arguments, in the other direction, and of its results.
+// Whether every value of type `from` that gets through the check can be trusted as a `to`. That
+// takes the same of its results, items or fields, and of its arguments in the other direction.
 pub spec fn converts(check: Check, from: Type, to: Type) -> Bool {
-  decreases depth(check) + from.height() + to.height()
+  decreases depth(check) + from.weight() + to.weight()
 
-  is_right_kind = every kind: Kind { not lets_through(check, from, kind) or to.admits(kind) }
-  if not is_right_kind { return false }
-  if not lets_through(check, from, :function) { return true }
   if check.wrapper is none and from is :untyped and to is :untyped { return true }
+  every kind: Kind {
+    if lets_through(check, from, kind) {
+      to.admits(kind) and every step: Step {
+        if kind.may_have(step) {
+          converts(check.at(step), supplied(from, to, step), supplied(to, from, step))
+        }
+      }
+    }
+  }
+}
 
-  converts(check.argument(), to.parameter(), from.parameter())
-    and converts(check.returned(), from.returned(), to.returned())
+// The part of `converts` that's left once a value of this kind is through the gate.
+pub spec fn converts_inside(check: Check, kind: Kind, from: Type, to: Type) -> Bool {
+  every step: Step {
+    if kind.may_have(step) {
+      converts(check.at(step), supplied(from, to, step), supplied(to, from, step))
+    }
+  }
+}
+
+pub proof fn what_gets_through_is_converted(check: Check, kind: Kind, from: Type, to: Type) {
+  require converts(check, from, to), lets_through(check, from, kind)
+  claim to.admits(kind) and converts_inside(check, kind, from, to)
 }
 
 pub proof fn a_type_converts_to_itself(same: Type) {
   about converts(Check {}, same, same)
+
+  decreases same.weight()
+
   claim converts(Check {}, same, same)
+
+  if same is not :untyped {
+    prove every step: Step { converts(Check {}, same.at(step), same.at(step)) } by {
+      a_type_converts_to_itself(same.at(step))
+    }
+  }
 }
 
-// A conversion that needs no check can be added at either end of another.
-pub proof fn free_conversions_chain(check: Check, a: Type, b: Type, c: Type) {
-  decreases depth(check) + a.height() + b.height() + c.height()
-  claim if converts(check, a, b) and converts(Check {}, b, c) { converts(check, a, c) }
-  claim if converts(Check {}, a, b) and converts(check, b, c) { converts(check, a, c) }
+pub proof fn a_merge_converts(
+  merged: Check,
+  first: Check,
+  second: Check,
+  a: Type,
+  b: Type,
+  c: Type,
+) {
+  require is_merge(merged, first, second), converts(first, a, b), converts(second, b, c)
+  decreases depth(merged) + a.weight() + c.weight()
+  claim converts(merged, a, c)
 
-  if depth(check) + a.height() + b.height() + c.height() > 0 {
-    free_conversions_chain(check.argument(), c.parameter(), b.parameter(), a.parameter())
-    free_conversions_chain(check.returned(), a.returned(), b.returned(), c.returned())
+  if depth(merged) + a.weight() + c.weight() > 0 {
+    prove every kind: Kind {
+      if lets_through(merged, a, kind) { c.admits(kind) and converts_inside(merged, kind, a, c) }
+    } by {
+      what_gets_through_is_converted(first, kind, a, b)
+      what_gets_through_is_converted(second, kind, b, c)
+      each_step_is_merged(merged, first, second)
+      prove every step: Step {
+        if kind.may_have(step) {
+          converts(merged.at(step), supplied(a, c, step), supplied(c, a, step))
+        }
+      } by {
+        a_merge_converts(
+          merged.at(step),
+          leading(first, second, step),
+          leading(second, first, step),
+          supplied(a, c, step),
+          b.at(step),
+          supplied(c, a, step),
+        )
+      }
+    }
+  }
+}
+
+// The same for a value that's through both gates, and keeps only the wrappers.
+pub proof fn merged_wrappers_convert(
+  merged: Check,
+  first: Check,
+  second: Check,
+  kind: Kind,
+  a: Type,
+  b: Type,
+  c: Type,
+) {
+  require is_merge_inside(merged, first, second)
+  require converts_inside(first, kind, a, b), converts_inside(second, kind, b, c)
+  claim converts_inside(merged, kind, a, c)
+
+  prove every step: Step {
+    if kind.may_have(step) {
+      converts(merged.at(step), supplied(a, c, step), supplied(c, a, step))
+    }
+  } by {
+    a_merge_converts(
+      merged.at(step),
+      leading(first, second, step),
+      leading(second, first, step),
+      supplied(a, c, step),
+      b.at(step),
+      supplied(c, a, step),
+    )
+  }
+}
+
+proof fn a_trim_converts(trimmed: Check, check: Check, from: Type, to: Type) {
+  require is_trim(trimmed, check, from, to), converts(check, from, to)
+  decreases depth(trimmed) + from.weight() + to.weight()
+  claim converts(trimmed, from, to)
+
+  if depth(trimmed) + from.weight() + to.weight() > 0 {
+    prove every kind: Kind {
+      if lets_through(trimmed, from, kind) {
+        to.admits(kind) and converts_inside(trimmed, kind, from, to)
+      }
+    } by {
+      what_gets_through_is_converted(check, kind, from, to)
+      prove every step: Step {
+        if kind.may_have(step) {
+          converts(trimmed.at(step), supplied(from, to, step), supplied(to, from, step))
+        }
+      } by {
+        a_step_is_trimmed(trimmed, check, from, to, kind, step)
+        a_trim_converts(
+          trimmed.at(step),
+          check.at(step),
+          supplied(from, to, step),
+          supplied(to, from, step),
+        )
+      }
+    }
+  }
+}
+
+proof fn standing_for_casts_converts(check: Check, row: [Cast], from: Type, to: Type) {
+  require stands_for(check, row, from, to)
+  decreases depth(check) + from.weight() + to.weight()
+  claim converts(check, from, to)
+
+  if depth(check) + from.weight() + to.weight() > 0 {
+    prove every kind: Kind {
+      if lets_through(check, from, kind) {
+        to.admits(kind) and converts_inside(check, kind, from, to)
+      }
+    } by {
+      what_gets_through_passes_the_casts(check, row, kind, from, to)
+      prove every step: Step {
+        if kind.may_have(step) {
+          converts(check.at(step), supplied(from, to, step), supplied(to, from, step))
+        }
+      } by {
+        standing_for_casts_converts(
+          check.at(step),
+          on_step(row, step),
+          supplied(from, to, step),
+          supplied(to, from, step),
+        )
+      }
+    }
   }
 }

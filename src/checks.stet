@@ -2,9 +2,9 @@
 //
 // A check is kept in a normal form, so that any number of them in a row merge into one that's no
 // deeper than the deepest.
-part check_casts, check_meaning, check_types
+part check_casts, check_levels, check_meaning, check_types
 
-import ./casts { Cast, Site, first_to_fail, on_argument, on_result }
+import ./casts { Cast, Site, first_to_fail, on_step }
 import ./fields { Fields, no_fields }
 import ./gates { Gate }
 import ./source { Span }
@@ -77,6 +77,12 @@ pub fn Check.field(self, name: Str) -> Check {
 }
 
 pub fn Check.at(self, step: Step) -> Check {
+  claim depth(result) <= max(depth(self) - 1, 0) by {
+    if @wrapper is some(wrapper) and wrapper.fields is some(fields) {
+      none_is_deeper(fields.values, fields.values.size)
+    }
+  }
+
   match step {
     :argument => @argument()
     :result => @returned()
@@ -87,14 +93,26 @@ pub fn Check.at(self, step: Step) -> Check {
 
 // The steps that lead to something that's checked.
 pub fn Check.steps(self) -> List<Step> {
+  claim every step: Step { result.has(step) == not @at(step).is_empty() }
+
   wrapper = @wrapper else return []
   var steps: List<Step> = [:argument, :result, :item]
   if wrapper.fields is some(fields) { steps += Kind.record(fields.names).steps() }
   steps.filter(step => not @at(step).is_empty())
 }
 
+spec fn Wrapper.at(self, step: Step) -> Check { Check { wrapper: Frozen.of(self) }.at(step) }
+
+spec fn Wrapper.is_used_or_new(self) -> Bool {
+  self == Wrapper {} or any step: Step { not @at(step).is_empty() }
+}
+
 // Sets the check for one step, unless it checks nothing.
 fn Wrapper.add(edit self, step: Step, take check: Check) {
+  claim @at(step) == if (old check).is_empty() { (old self).at(step) } else { old check }
+  claim every other: Step { other == step or @at(other) == (old self).at(other) }
+  claim if (old self).is_used_or_new() { @is_used_or_new() }
+
   if check.is_empty() { return }
 
   match step {
@@ -115,7 +133,7 @@ pub fn at_boundary(boundary: Frozen<Boundary>) -> Check {
   proved require agree(boundary.from, boundary.to)
   claim converts(result, boundary.from, boundary.to)
   claim stands_for(result, [casts.cast_at(boundary)], boundary.from, boundary.to)
-  claim is_all_needed(result, boundary.from, boundary.to) and has_no_repeats(result)
+  claim is_all_needed(result, boundary.from, boundary.to)
 
   // A value is stopped exactly when it isn't of the kind that its receiver was promised.
   claim every path: List<Step> {
@@ -125,6 +143,15 @@ pub fn at_boundary(boundary: Frozen<Boundary>) -> Check {
           == supplier_type(boundary.to, boundary.from, path).admits(kind)
       }
     }
+  } by {
+    a_boundary_stops_the_wrong_values(
+      result,
+      boundary.from,
+      boundary.to,
+      casts.cast_at(boundary).site,
+      path,
+      kind,
+    )
   }
 
   // The blame names this boundary and that value.
@@ -134,67 +161,84 @@ pub fn at_boundary(boundary: Frozen<Boundary>) -> Check {
         promise.boundary == boundary and promise.path == path
       }
     }
+  } by {
+    a_boundary_stops_the_wrong_values(
+      result,
+      boundary.from,
+      boundary.to,
+      casts.cast_at(boundary).site,
+      path,
+      kind,
+    )
   }
 
-  between(boundary.from, boundary.to, boundary, [])
+  check = between(boundary.from, boundary.to, boundary, [])
+  proof {
+    cast = casts.cast_at(boundary)
+    a_boundary_stands_for_its_cast(check, cast)
+    standing_for_casts_converts(check, [cast], boundary.from, boundary.to)
+  }
+
+  check
 }
 
 fn between(from: Type, to: Type, boundary: Frozen<Boundary>, path: List<Step>) -> Check {
   proved require agree(from, to)
   proved require from == supplier_type(boundary.from, boundary.to, path)
   proved require to == supplier_type(boundary.to, boundary.from, path)
-  claim converts(result, from, to)
-  claim stands_for(result, [Cast { from, to, site: Site { boundary, path } }], from, to)
-  claim is_all_needed(result, from, to) and has_no_repeats(result)
-  claim every rest: List<Step> {
-    every kind: Kind {
-      if supplier_type(from, to, rest).admits(kind) {
-        (broken_at(result, rest, kind) is none) == supplier_type(to, from, rest).admits(kind)
-      }
-    }
-  }
-
-  claim every rest: List<Step> {
-    every kind: Kind {
-      if broken_at(result, rest, kind) is some(promise) {
-        promise.boundary == boundary and promise.path == path + rest
-      }
-    }
-  }
+  claim is_between(result, from, to, Site { boundary, path })
+  claim is_all_needed(result, from, to)
 
   kind = from.kind() else to.kind() else return Check {}
   var gate = gates.open(), wrapper = Wrapper {}
   if from is :untyped { gate.add(Frozen.of(Promise { kind, boundary, path })) }
 
-  proof one_step_further(boundary.from, boundary.to, path)
-  proof one_step_further(boundary.to, boundary.from, path)
-  for step in kind.steps() {
+  steps = kind.steps()
+  for done, step in steps {
+    invariant wrapper.is_used_or_new()
+    invariant every other: Step {
+      (source, target) = (supplied(from, to, other), supplied(to, from, other))
+      if steps[..done].has(other) {
+        is_between(wrapper.at(other), source, target, Site { boundary, path }.further(other))
+          and is_all_needed(wrapper.at(other), source, target)
+      } else {
+        wrapper.at(other).is_empty()
+      }
+    }
+
+    proof one_step_further(boundary.from, boundary.to, path, step)
+    proof one_step_further(boundary.to, boundary.from, path, step)
+    proof types.agreement_holds_inside(from, to, step)
     (source, target) = (supplied(from, to, step), supplied(to, from, step))
     wrapper.add(step, between(source, target, boundary, copy path + [step]))
   }
 
+  prove gate.broken_by(kind) is none and from.admits(kind)
   check_of(gate, wrapper)
 }
 
 // One check that does what `first` and then `second` would.
 pub fn merge(first: Check, second: Check) -> Check {
+  claim is_merge(result, first, second) by {
+    merging_nothing(first)
+    merging_nothing(second)
+  }
+
   // Whatever value turns up, now or in a later call, the same promise is blamed, or else none.
   claim every path: List<Step> {
     every kind: Kind {
       broken_at(result, path, kind) == broken_in_stack(first, second, path, kind)
     }
-  }
-
-  claim is_merge(result, first, second) by {
-    merging_nothing(first.argument())
-    merging_nothing(first.returned())
-    merging_nothing(second.argument())
-    merging_nothing(second.returned())
+  } by {
+    a_merge_blames_the_same(result, first, second, path, kind)
   }
 
   // Wrappers don't pile up.
-  claim depth(result) <= max(depth(first), depth(second))
-  claim if has_no_repeats(first) and has_no_repeats(second) { has_no_repeats(result) }
+  claim depth(result) <= max(depth(first), depth(second)) by {
+    if result.wrapper is not none {
+      one_level_more_than_its_steps(result, max(depth(first), depth(second)))
+    }
+  }
 
   claim every a: Type {
     every b: Type {
@@ -203,10 +247,7 @@ pub fn merge(first: Check, second: Check) -> Check {
       }
     }
   } by {
-    free_conversions_chain(first.argument(), c.parameter(), b.parameter(), a.parameter())
-    free_conversions_chain(second.argument(), c.parameter(), b.parameter(), a.parameter())
-    free_conversions_chain(first.returned(), a.returned(), b.returned(), c.returned())
-    free_conversions_chain(second.returned(), a.returned(), b.returned(), c.returned())
+    a_merge_converts(result, first, second, a, b, c)
   }
 
   if second.is_empty() { return first }
@@ -227,12 +268,35 @@ pub fn merge(first: Check, second: Check) -> Check {
   Check { gate, wrapper: Frozen.of(wrapper) }
 }
 
+spec fn check_in(fields: Fields<Check>?, name: Str) -> Check {
+  Check { wrapper: Frozen.of(Wrapper { fields }) }.field(name)
+}
+
+spec fn is_shallow_merge(merged: Check, first: Check, second: Check) -> Bool {
+  is_merge(merged, first, second) and depth(merged) <= max(depth(first), depth(second))
+}
+
 fn merge_fields(first: Fields<Check>?, second: Fields<Check>?) -> Fields<Check>? {
+  claim every name: Text {
+    is_shallow_merge(check_in(result, name), check_in(first, name), check_in(second, name))
+  } by {
+    merging_nothing(check_in(first, name))
+    merging_nothing(check_in(second, name))
+  }
+
   later = second else return first
   earlier = first else return later
 
   var merged = copy earlier
   for index, name in later.names.sorted {
+    invariant every other: Text {
+      if later.names.sorted[..index].has(other) {
+        is_shallow_merge(check_in(merged, other), check_in(first, other), check_in(second, other))
+      } else {
+        check_in(merged, other) == check_in(first, other)
+      }
+    }
+
     merged = merged.with_field(name, merge(earlier.get(name) else Check {}, later.values[index]))
   }
 
@@ -241,6 +305,8 @@ fn merge_fields(first: Fields<Check>?, second: Fields<Check>?) -> Fields<Check>?
 
 // Drops the parts of a check that can't fail, where a value of type `from` is used as a `to`.
 pub fn trim(check: Check, from: Type, to: Type) -> Check {
+  claim is_trim(result, check, from, to)
+
   // Every value that can really turn up is treated as it was.
   claim every path: List<Step> {
     every kind: Kind {
@@ -248,27 +314,36 @@ pub fn trim(check: Check, from: Type, to: Type) -> Check {
         broken_at(result, path, kind) == broken_at(check, path, kind)
       }
     }
+  } by {
+    a_trim_blames_the_same(result, check, from, to, path, kind)
   }
 
-  claim is_trim(result, check, from, to)
   claim is_all_needed(result, from, to)
-  claim if has_no_repeats(check) { has_no_repeats(result) }
-  claim depth(result) <= depth(check)
-  claim if converts(check, from, to) { converts(result, from, to) }
-
-  gate = check.gate.trimmed(from)
-  var wrapper = Wrapper {}
-  for step in check.steps() {
-    if can_reach(gate, from, step) {
-      wrapper.add(step, trim(check.at(step), supplied(from, to, step), supplied(to, from, step)))
-    }
+  claim depth(result) <= depth(check) by {
+    if result.wrapper is not none { one_level_more_than_its_steps(result, depth(check)) }
   }
 
-  check_of(gate, wrapper)
-}
+  claim if converts(check, from, to) { converts(result, from, to) } by {
+    a_trim_converts(result, check, from, to)
+  }
 
-// Whether a value that has this way in can be a `from`, and get through the gate.
-fn can_reach(gate: Gate, from: Type, step: Step) -> Bool {
-  (from.kind()?.may_have(step) else true)
-    and gate.promises().all(promise => promise.kind.may_have(step))
+  var wrapper = Wrapper {}
+  steps = check.gate.reachable(from, check.steps())
+  for done, step in steps {
+    invariant wrapper.is_used_or_new()
+    invariant every other: Step {
+      (source, target) = (supplied(from, to, other), supplied(to, from, other))
+      if steps[..done].has(other) {
+        is_trim(wrapper.at(other), check.at(other), source, target)
+          and is_all_needed(wrapper.at(other), source, target)
+          and depth(wrapper.at(other)) < depth(check)
+      } else {
+        wrapper.at(other).is_empty()
+      }
+    }
+
+    wrapper.add(step, trim(check.at(step), supplied(from, to, step), supplied(to, from, step)))
+  }
+
+  check_of(check.gate.trimmed(from), wrapper)
 }

@@ -3,11 +3,10 @@ part compiler_compounds
 
 import ./casts { Cast }
 import ./checks { Boundary, Check }
-import ./fields { Layout }
-import ./fully_typed { has_no_any_if_given, has_no_checks, is_fully_typed }
+import ./fully_typed { Setting, has_no_any_if_given, has_no_checks, is_fully_typed }
 import ./lean { is_lean }
 import ./source { Rejection, Span }
-import ./syntax { Binary, Expression, Function, Statement, max_nesting }
+import ./syntax { Binary, Expression, Function, Items, Record, Statement, max_nesting }
 import ./terms { Access, Action, Item, Term }
 import ./types { Kind, Type, are_consistent, function_type, list_type, record_type }
 import ./typing { is_well_typed, is_well_typed_program }
@@ -18,6 +17,9 @@ const how_to_mix = ": to mix them, write `as Any` after one"
 type Globals { script: List<Statement>, slots: Map<Text, Size> }
   claim every name, slot in @slots {
     slot < @script.size and fully_typed.defines(@script[slot], name)
+  }
+  claim every statement in @script {
+    if statement.purpose.defined_name() is some(name) { @slots.has(name) }
   }
 
 // The local names that are in scope, innermost first.
@@ -52,11 +54,14 @@ spec fn Locals.has_no_any(self) -> Bool {
   declared.has_no_any() and outer.has_no_any()
 }
 
+spec fn Context.setting(self) -> Setting {
+  Setting { script: @globals.script, locals: @locals.names(), rejects_mixes: @is_typed }
+}
+
 // Whether the expression is fully typed here, and so is its use.
 spec fn Context.is_static(self, expression: Expression, use: Use?) -> Bool {
-  (@is_typed or fully_typed.has_no_if(expression))
-    and @locals.has_no_any()
-    and fully_typed.is_typed_code(expression, @locals.names(), @globals.script)
+  @locals.has_no_any()
+    and fully_typed.is_typed_code(expression, use is not none, @setting())
     and has_no_any_if_given(use?.wanted)
 }
 
@@ -81,6 +86,9 @@ pub fn compile(script: [Statement]) -> List<Item> {
   globals = Frozen.of(globals_of(script))
   all_are_typed = script.all(each => each.purpose is :print or each.declared.is_fully_typed())
 
+  prove all_are_typed
+    == every other in script { other.purpose is :print or other.declared.has_no_any() }
+
   var items = List<Item>()
   for done, statement in script {
     invariant items.size == done
@@ -92,8 +100,14 @@ pub fn compile(script: [Statement]) -> List<Item> {
         and (not is_fully_typed(script[i], script) or has_no_checks(items[i].term))
     }
 
-    is_typed = all_are_typed or statement.declared.is_fully_typed()
+    is_typed = if statement.purpose is :print {
+      all_are_typed
+    } else {
+      statement.declared.is_fully_typed()
+    }
+
     context = Context { globals, locals: Frozen.of(Locals.empty), is_typed }
+    prove context.setting() == Setting { script, locals: [], rejects_mixes: is_typed }
     items.push(context.item(statement))
   }
 
@@ -122,7 +136,9 @@ fn Context.item(self, statement: Statement) -> Item {
     result.declared == statement.declared and is_lean(result.term)
   }
 
-  claim if succeeds and @is_static(statement.value, none) {
+  claim if succeeds
+      and @locals.has_no_any()
+      and fully_typed.is_typed_code(statement.value, statement.purpose is not :print, @setting()) {
     if statement.purpose is :print or statement.declared.has_no_any() { has_no_checks(result.term) }
   }
 
@@ -158,8 +174,8 @@ fn Context.term(self, expression: Expression, use: Use?) -> Term {
     // These hand the use on, so that the blame falls on the very part that gave the value.
     :branch(condition, yes, no) => @branch(condition.value, yes.value, no.value, use, span)
     :bind(name, declared, bound, body) => @bind(name, declared, bound.value, body.value, use, span)
-    :list(parts, has_more) => @list(parts, has_more, use, span)
-    :record(layout, parts) => @record(layout, parts, use, span)
+    :list(items) => @list(items, use, span)
+    :record(record) => @record(record, use, span)
   }
 
   if use is some(given) { @convert(term, given, span) } else { term }
@@ -187,11 +203,7 @@ fn Context.followed_by(self, term: Term, check: Check, to: Type, cast: ProofOnly
   proved require checks.converts(check, term.gives, to)
   claim result.gives == to and @allows(result, none)
   claim adds_cast(result, term, cast)
-  claim if is_lean(term)
-      and checks.is_all_needed(check, term.gives, to)
-      and checks.has_no_repeats(check) {
-    is_lean(result)
-  }
+  claim if is_lean(term) and checks.is_all_needed(check, term.gives, to) { is_lean(result) }
 
   action: Action = match term.action {
     :branch(condition, yes, no) => {
@@ -290,7 +302,9 @@ fn limit_nesting(worked_out: Type, span: Span) {
 
 fn Context.call(self, callee: Expression, argument: Expression, span: Span) -> Term {
   claim if succeeds { @allows(result, none) and is_lean(result) }
-  claim if succeeds and @is_static(callee, none) and @is_static(argument, none) {
+  claim if succeeds
+      and @is_static(callee, none)
+      and fully_typed.is_typed_code(argument, true, @setting()) {
     is_static_term(result)
   }
 
@@ -319,8 +333,9 @@ fn argument_role(callee: Expression, number: Int) -> Text {
 }
 
 fn Context.unary(self, operator: syntax.Unary, operand: Expression, span: Span) -> Term {
+  spec whole = Expression { form: :unary(operator, Frozen.of(operand)), span }
   claim if succeeds { @allows(result, none) and is_lean(result) }
-  claim if succeeds and @is_static(operand, none) { is_static_term(result) }
+  claim if succeeds and @is_static(whole, none) { is_static_term(result) }
 
   signature = terms.unary_signature(operator)
   inner = @term(operand, operand_use(operator.symbol, signature.takes))
@@ -328,10 +343,9 @@ fn Context.unary(self, operator: syntax.Unary, operand: Expression, span: Span) 
 }
 
 fn Context.binary(self, operator: Binary, left: Expression, right: Expression, span: Span) -> Term {
+  spec whole = Expression { form: :binary(operator, Frozen.of(left), Frozen.of(right)), span }
   claim if succeeds { @allows(result, none) and is_lean(result) }
-  claim if succeeds and @is_static(left, none) and @is_static(right, none) {
-    is_static_term(result)
-  }
+  claim if succeeds and @is_static(whole, none) { is_static_term(result) }
 
   signature = terms.binary_signature(operator)
   use = operand_use(operator.symbol, signature.takes)
@@ -360,14 +374,13 @@ fn Context.branch(
   use: Use?,
   span: Span,
 ) -> Term {
-  claim if succeeds { @allows(result, none) and is_lean(result) }
-  claim if succeeds
-      and @is_typed
-      and @is_static(condition, none)
-      and @is_static(yes, use)
-      and @is_static(no, use) {
-    is_static_term(result)
+  spec whole = Expression {
+    form: :branch(Frozen.of(condition), Frozen.of(yes), Frozen.of(no)),
+    span,
   }
+
+  claim if succeeds { @allows(result, none) and is_lean(result) }
+  claim if succeeds and @is_static(whole, use) { is_static_term(result) }
 
   test = @term(condition, Use { wanted: :bool, role: "the condition of `if`" })
   var first = @term(yes, use), second = @term(no, use)

@@ -1,13 +1,40 @@
 // Compiles the expressions that build a list or a record, and those that look into one.
 part of compiler
 
-fn Context.list(self, parts: [Expression], has_more: Bool, use: Use?, span: Span) -> Term {
+// Whether a part is well typed and lean, and has no checks if the whole is fully typed.
+spec fn Context.is_compiled(self, part: Term, is_static: Bool) -> Bool {
+  @allows(part, none) and is_lean(part) and (not is_static or is_static_term(part))
+}
+
+spec fn part_type(item: Type, items: Items, index: Int) -> Type {
+  if items.has_more and index == items.parts.size - 1 { list_type(item) } else { item }
+}
+
+fn Context.list(self, items: Items, use: Use?, span: Span) -> Term {
+  spec whole = Expression { form: :list(items), span }
+  claim if succeeds {
+    @allows(result, none) and is_lean(result) and result.gives is :list(_)
+  }
+
+  claim if succeeds and @is_static(whole, use) and (use?.wanted.admits(:list) else true) {
+    is_static_term(result)
+  }
+
+  Items { parts, has_more } = items
+  spec is_static = @is_static(whole, use) and (use?.wanted.admits(:list) else true)
+
   // A use that no list can fit isn't handed on, so that the whole list is rejected.
   asked = if use is some(given) and given.wanted.admits(:list) { given } else { none }
   var compiled = List<Term>()
   for index, part in parts {
+    invariant compiled.size == index
+    invariant every term in compiled { @is_compiled(term, is_static) }
+    invariant every done, term in compiled {
+      asked is none or term.gives == part_type(asked?.wanted.item() else :untyped, items, done)
+    }
+
     is_more = has_more and index == parts.size - 1
-    compiled.push(@term(part, asked.map(whole => part_use(whole, is_more))))
+    compiled.push(@term(part, asked.map(outer => part_use(outer, is_more))))
   }
 
   item = asked?.wanted.item() else @mixed(offered_types(compiled, has_more), span)
@@ -16,10 +43,18 @@ fn Context.list(self, parts: [Expression], has_more: Bool, use: Use?, span: Span
 
   var fitted = List<Frozen<Term>>()
   for index, term in compiled {
+    invariant fitted.size == index
+    invariant every fit in fitted {
+      @is_compiled(fit.value, is_static and own.wanted.has_no_any())
+    }
+
+    invariant every done, fit in fitted { fit.gives == part_type(own.wanted.item(), items, done) }
+
     is_more = has_more and index == parts.size - 1
     fitted.push(Frozen.of(@convert(term, part_use(own, is_more), parts[index].span)))
   }
 
+  prove if is_static { own.wanted.has_no_any() }
   Term { action: :build(:list(has_more), fitted), gives: own.wanted, span }
 }
 
@@ -46,12 +81,21 @@ fn offered_types(parts: [Term], has_more: Bool) -> List<Type> {
 
 // The item type of a list that nothing asks a type of. Items mix as the branches of an `if` do.
 fn Context.mixed(self, offered: [Type], span: Span) -> Type {
+  claim if succeeds
+      and (offered.size == 1 or (offered.size > 1 and @is_typed))
+      and every each in offered { each.has_no_any() } {
+    result.has_no_any()
+  }
+
   [first, ..] = offered else return :untyped
   if offered.all(other => other == first) { return first }
   if not @is_typed or offered.has(:untyped) { return :untyped }
 
   var distinct = List<Type>()
-  for later in offered {
+  for done, later in offered {
+    invariant done == 0 or distinct.has(first)
+    invariant every earlier in offered[..done] { earlier == first or types.agree(first, earlier) }
+
     if distinct.first_where(earlier => not are_consistent(earlier, later)) is some(earlier) {
       message = "one item is {earlier.written()}, but another is {later.written()}{how_to_mix}"
       fail Rejection { span, message }
@@ -63,26 +107,36 @@ fn Context.mixed(self, offered: [Type], span: Span) -> Type {
   :untyped
 }
 
-fn Context.record(
-  self,
-  layout: Frozen<Layout>,
-  parts: [Expression],
-  use: Use?,
-  span: Span,
-) -> Term {
+fn Context.record(self, record: Record, use: Use?, span: Span) -> Term {
+  spec whole = Expression { form: :record(record), span }
+  claim if succeeds { @allows(result, none) and is_lean(result) }
+  claim if succeeds { result.gives.kind() == :record(record.layout.places.names) }
+  claim if succeeds
+      and @is_static(whole, use)
+      and (use is none or use?.wanted.kind() == result.gives.kind()) {
+    is_static_term(result)
+  }
+
+  Record { layout, parts } = record
+
   // As for a list, a use that the record can't fit isn't handed on.
   own: Kind = :record(layout.places.names)
   asked = if use is some(given) and (given.wanted.kind() else own) == own { given } else { none }
 
+  spec is_static = @is_static(whole, use) and (use is none or asked is not none)
   var compiled = List<Frozen<Term>>()
   for index, part in parts {
+    invariant compiled.size == index
+    invariant every term in compiled { @is_compiled(term.value, is_static) }
+
     compiled.push(
-      Frozen.of(@term(part, asked.map(whole => field_use(whole, layout.written[index]))))
+      Frozen.of(@term(part, asked.map(outer => field_use(outer, layout.written[index]))))
     )
   }
 
   gives = record_type(layout.fill(compiled.map(term => term.gives)))
   limit_nesting(gives, span)
+  prove if is_static { gives.has_no_any() }
   Term { action: :build(:record(layout), compiled), gives, span }
 }
 
@@ -92,12 +146,17 @@ fn field_use(whole: Use, name: Str) -> Use {
 
 // What a call of this expression does, if it's a built-in name that the script doesn't hide.
 fn Context.built_in(self, callee: Expression) -> Access? {
+  claim (result is not none) == fully_typed.is_built_in(callee, @setting())
+
   :name(name) = callee.form else return none
   access = try terms.built_in(name)
   if @locals.find(name) is none and not @globals.slots.has(name) { access } else { none }
 }
 
 fn Context.access(self, access: Access, operand: Expression, span: Span) -> Term {
+  claim if succeeds { @allows(result, none) and is_lean(result) }
+  claim if succeeds and @is_static(operand, none) { is_static_term(result) }
+
   var whole = @term(operand, none)
   role = "an operand of `{access.symbol()}`"
   if whole.gives is :untyped {

@@ -1,57 +1,73 @@
 // What it means for code to be fully typed, and to have no checks.
-import ./syntax { Expression, Statement }
+import ./syntax { Expression, Items, Record, Statement }
 import ./terms { Term }
 import ./types { Type }
 
-// A `print` has no head to give its type. While any definition's head has an Any, an `if` in a
-// `print` may mix its branches, which implies an Any too.
+// What's around some code. `locals` hide the script's definitions. Branches and items that differ
+// are either rejected there, or else mixed, which implies an Any.
+pub spec data Setting { script: List<Statement>, locals: List<Text>, rejects_mixes: Bool }
+
+spec fn Setting.with_local(self, name: Text) -> Setting {
+  Setting { ..self, locals: [name] + @locals }
+}
+
+// A `print` has no head to give its type. It may mix while any definition's head has an Any.
 pub spec fn is_fully_typed(statement: Statement, script: [Statement]) -> Bool {
-  is_typed_outside = if statement.purpose is :print {
-    has_no_if(statement.value)
-      or every other in script { other.purpose is :print or other.declared.has_no_any() }
+  if statement.purpose is :print {
+    rejects_mixes = every other in script { other.purpose is :print or other.declared.has_no_any() }
+    is_typed_code(statement.value, false, Setting { script, locals: [], rejects_mixes })
   } else {
     statement.declared.has_no_any()
+      and is_typed_code(statement.value, true, Setting { script, locals: [], rejects_mixes: true })
   }
-
-  is_typed_outside and is_typed_code(statement.value, [], script)
 }
 
-// Whether each parameter has a type, no type that's written has an Any, and no name stands for a
-// definition with an Any. `locals` hide those. A local `let` and a `fn(…) =>` needn't say what they
-// give.
-pub spec fn is_typed_code(expression: Expression, locals: [Text], script: [Statement]) -> Bool {
+// Whether each parameter has a type, no type that's written has an Any, no name stands for a
+// definition with an Any, and no Any is implied. `is_asked` says whether the code around the
+// expression asks for a type. A local `let` and a `fn(…) =>` needn't say what they give.
+pub spec fn is_typed_code(expression: Expression, is_asked: Bool, setting: Setting) -> Bool {
   match expression.form {
     :constant(_) => true
-    :name(name) => locals.has(name)
-      or every other in script { not defines(other, name) or other.declared.has_no_any() }
+    :name(name) => setting.locals.has(name)
+      or every other in setting.script { not defines(other, name) or other.declared.has_no_any() }
     :function(function) => function.takes.has_no_any()
       and has_no_any_if_given(function.gives)
-      and is_typed_code(function.body, [function.parameter] + locals, script)
-    :call(left, right) | :binary(_, left, right) =>
-      is_typed_code(left.value, locals, script) and is_typed_code(right.value, locals, script)
-    :unary(_, operand) | :field(operand, _) => is_typed_code(operand.value, locals, script)
-    :branch(condition, yes, no) => is_typed_code(condition.value, locals, script)
-      and is_typed_code(yes.value, locals, script)
-      and is_typed_code(no.value, locals, script)
-    :bind(name, declared, bound, body) => has_no_any_if_given(declared)
-      and is_typed_code(bound.value, locals, script)
-      and is_typed_code(body.value, [name] + locals, script)
-    :list(parts, _) | :record(_, parts) => every part in parts {
-      is_typed_code(part, locals, script)
+      and is_typed_code(
+        function.body,
+        function.gives is not none,
+        setting.with_local(function.parameter),
+      )
+    :call(callee, argument) => is_typed_code(callee.value, false, setting)
+      and is_typed_code(argument.value, not is_built_in(callee.value, setting), setting)
+    :unary(operator, operand) => is_typed_code(operand.value, operator is not :show, setting)
+    :binary(operator, left, right) => {
+      asks = operator is not :equal | :unequal
+      is_typed_code(left.value, asks, setting) and is_typed_code(right.value, asks, setting)
     }
-    :used_as(inner, wanted) => wanted.has_no_any() and is_typed_code(inner.value, locals, script)
+    :branch(condition, yes, no) => (is_asked or setting.rejects_mixes)
+      and is_typed_code(condition.value, true, setting)
+      and is_typed_code(yes.value, is_asked, setting)
+      and is_typed_code(no.value, is_asked, setting)
+    :bind(name, declared, bound, body) => has_no_any_if_given(declared)
+      and is_typed_code(bound.value, declared is not none, setting)
+      and is_typed_code(body.value, is_asked, setting.with_local(name))
+    :used_as(inner, wanted) => wanted.has_no_any() and is_typed_code(inner.value, true, setting)
+
+    // If nothing asks for a type, `[]` is `[Any]`.
+    :list(Items { parts, .. }) => (is_asked
+        or parts.size == 1
+        or (parts.size > 1 and setting.rejects_mixes))
+      and every part in parts { is_typed_code(part, is_asked, setting) }
+    :record(Record { parts, .. }) => every part in parts { is_typed_code(part, is_asked, setting) }
+    :field(record, _) => is_typed_code(record.value, false, setting)
   }
 }
 
-pub spec fn has_no_if(expression: Expression) -> Bool {
-  match expression.form {
-    :branch(_, _, _) | :list(_, _) | :record(_, _) => false
-    :constant(_) | :name(_) => true
-    :function(function) => has_no_if(function.body)
-    :unary(_, inner) | :used_as(inner, _) | :field(inner, _) => has_no_if(inner.value)
-    :call(left, right) | :binary(_, left, right) | :bind(_, _, left, right) =>
-      has_no_if(left.value) and has_no_if(right.value)
-  }
+pub spec fn is_built_in(callee: Expression, setting: Setting) -> Bool {
+  callee.form is :name(name)
+    and name is "first" | "rest" | "empty"
+    and not setting.locals.has(name)
+    and every other in setting.script { not defines(other, name) }
 }
 
 pub spec fn defines(statement: Statement, name: Str) -> Bool {

@@ -1,11 +1,10 @@
 // What it means for a term to have its checks merged, and to keep none that can't fail.
-import ./checks { has_no_repeats, is_all_needed }
+import ./checks { is_all_needed }
 import ./terms { Term }
 
 pub spec fn is_lean(term: Term) -> Bool {
   match term.action {
     :checked(inner, check, _) => is_all_needed(check, inner.gives, term.gives)
-      and has_no_repeats(check)
       and makes_its_own_value(inner.value)
       and is_lean(inner.value)
     :constant(_) | :local(_, _) | :global(_, _) => true

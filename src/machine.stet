@@ -380,13 +380,12 @@ fn call(
     }
   } by {
     if callee is :object(called) and twin is :function(_, _, wrappers) {
-      checks.stands_for_each_call(called.passed, wrappers, called.declared, used_as)
       if succeeds and result is :begin(task) {
         checks.a_merge_stands_for_both(
           task.pending,
           called.passed.returned(),
           pending,
-          casts.on_result(wrappers),
+          casts.on_step(wrappers, :result),
           caller.pending,
           called.declared.returned(),
           used_as.returned(),

@@ -11,7 +11,7 @@ import ./parser
 import ./random_scripts { random_recursion, random_script }
 import ./report
 import ./source { Script, Span }
-import ./syntax { Expression, Function }
+import ./syntax { Expression, Function, Items, Record }
 import ./types { Step, Type }
 import ./values { Blame }
 
@@ -169,13 +169,13 @@ fn Model.type_of(self, expression: Expression, locals: [Named]) -> Type {
     :constant(:bool(_)) | :unary(:invert, _) | :binary(_, _, _) => :bool
     :name(name) => @find(name, locals).declared
     :used_as(_, wanted) => wanted
-    :list(parts, has_more) => {
+    :list(Items { parts, has_more }) => {
       var items = parts.map(part => @type_of(part, locals))
       if has_more { items[items.size - 1] = item_of(items[items.size - 1]) }
       is_uniform = not items.is_empty() and items.all(item => item == items[0])
       list_of(if is_uniform { items[0] } else { :untyped })
     }
-    :record(layout, parts) =>
+    :record(Record { layout, parts }) =>
       :record(Frozen.of(layout.fill(parts.map(part => @type_of(part, locals)))))
     :field(record, name) => field_of(@type_of(record.value, locals), name)
     :call(callee, list) if @built_in(callee.value, locals) is some(name) => {
@@ -235,7 +235,7 @@ fn Model.run(
       held = @run(bound.value, locals, given, @and_one_more(waiting, expression))
       return @run(body.value, locals + [Named { name, declared, held }], wanted, waiting)
     }
-    :list(parts, has_more) => {
+    :list(Items { parts, has_more }) => {
       item = item_of(wanted else own)
       var items = List<Part>()
       for index, part in parts {
@@ -253,7 +253,7 @@ fn Model.run(
 
       return :list(items)
     }
-    :record(layout, parts) => {
+    :record(Record { layout, parts }) => {
       var fields = List<(Text, Part)>()
       for index, name in layout.written {
         to = wanted.map(whole => field_of(whole, name))

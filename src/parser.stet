@@ -2,7 +2,7 @@
 import ./fields { Layout }
 import ./lexer { Token }
 import ./source { Rejection, Span }
-import ./syntax { Binary, Expression, Form, Function, Statement, max_nesting }
+import ./syntax { Binary, Expression, Form, Function, Items, Record, Statement, max_nesting }
 import ./types { Type, function_type, list_type, record_type }
 
 // `at` never moves past the last token, which is `:end`.
@@ -163,16 +163,16 @@ fn Parser.atom(edit self) -> Form {
 
 fn Parser.list(edit self) -> Form {
   var parts = List<Expression>()
-  if @eat("]") { return :list(parts, false) }
+  if @eat("]") { return :list(Items { parts, has_more: false }) }
 
   while not @eat("..") {
     parts.push(@expression())
-    if @ends_with("]") { return :list(parts, false) }
+    if @ends_with("]") { return :list(Items { parts, has_more: false }) }
   }
 
   parts.push(@expression())
   @expect_symbol("]")
-  :list(parts, true)
+  :list(Items { parts, has_more: true })
 }
 
 fn Parser.record(edit self) -> Form {
@@ -180,7 +180,9 @@ fn Parser.record(edit self) -> Form {
   loop {
     @label(edit names)
     parts.push(@expression())
-    if @ends_with("}") { return :record(Frozen.of(Layout.of(names.keys())), parts) }
+    if @ends_with("}") {
+      return :record(Record { layout: Frozen.of(Layout.of(names.keys())), parts })
+    }
   }
 }
 

@@ -13,8 +13,10 @@ fn grouped(expression: Expression) -> Text {
     :branch(condition, yes, no) =>
       "(if {grouped(condition.value)} {grouped(yes.value)} {grouped(no.value)})"
     :bind(name, _, bound, body) => "(let {name} {grouped(bound.value)} {grouped(body.value)})"
-    :list(parts, has_more) => "[{parts.map(grouped).join(" ")}{if has_more { ".." } else { "" }}]"
-    :record(layout, parts) => "\{{layout.written.join(" ")}: {parts.map(grouped).join(" ")}}"
+    :list(Items { parts, has_more }) =>
+      "[{parts.map(grouped).join(" ")}{if has_more { ".." } else { "" }}]"
+    :record(Record { layout, parts }) =>
+      "\{{layout.written.join(" ")}: {parts.map(grouped).join(" ")}}"
     :field(record, name) => "({grouped(record.value)}.{name})"
     :used_as(inner, wanted) => "({grouped(inner.value)} as {wanted.written()})"
   }

@@ -131,12 +131,12 @@ pub spec fn resume(frame: Frame, value: Value, frames: [Frame]) -> Machine {
 
 pub spec fn call(callee: Value, argument: Value, pending: [Cast]) -> State {
   :function(body, scope, wrappers) = callee else return :stopped(:stuck)
-  passed = through(argument, casts.on_argument(wrappers))
+  passed = through(argument, casts.on_step(wrappers, :argument))
   :ready(given) = passed else return passed
   :begin(Task {
     term: body,
     scope: :bound(given, scope),
-    pending: casts.on_result(wrappers) + pending,
+    pending: casts.on_step(wrappers, :result) + pending,
   })
 }
 

@@ -9,7 +9,7 @@ import ./parser
 import ./printer
 import ./random_scripts { random_script }
 import ./some_types { SomeType }
-import ./syntax { Expression, Statement }
+import ./syntax { Expression, Items, Record, Statement }
 import ./terms { Term }
 import ./types { Kind }
 
@@ -160,9 +160,9 @@ fn Page.outline(self, expression: Expression, locals: [Text]) -> Text {
     :call(callee, list)
       if callee.form is :name(name) and not locals.has(name) and @slot_of(name) is none =>
         "({name} {@outline(list.value, locals)})"
-    :list(parts, has_more) =>
+    :list(Items { parts, has_more }) =>
       "(list {has_more} {parts.map(part => @outline(part, locals)).join(" ")})"
-    :record(layout, parts) =>
+    :record(Record { layout, parts }) =>
       "(record {layout.written} {parts.map(part => @outline(part, locals)).join(" ")})"
     :field(record, name) => "(.{name} {@outline(record.value, locals)})"
     :call(callee, argument) => "(call {@outlines([callee, argument], locals)})"

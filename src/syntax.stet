@@ -32,11 +32,17 @@ pub type Form =
   | branch(condition: Frozen<Expression>, yes: Frozen<Expression>, no: Frozen<Expression>)
   | bind(name: Text, declared: Type?, bound: Frozen<Expression>, body: Frozen<Expression>)
   | used_as(Frozen<Expression>, Type)
-  | list(parts: List<Expression>, has_more: Bool)  // If so, the last part follows `..`.
-  | record(Frozen<Layout>, parts: List<Expression>)
+  | list(Items)
+  | record(Record)
   | field(Frozen<Expression>, name: Text)
 
 pub type Constant = int(Int) | bool(Bool) | text(Frozen<Text>)
+
+// A list as it's written. If it has more, that's its last part, which follows `..`.
+pub data Items { parts: List<Expression>, has_more: Bool } where not (has_more and parts.is_empty())
+
+pub data Record { layout: Frozen<Layout>, parts: List<Expression> }
+  where parts.size == layout.written.size
 
 // A function of several parameters is a function of the first, whose body takes the others.
 pub data Function { name: Text?, parameter: Text, takes: Type, gives: Type?, body: Expression }

@@ -15,10 +15,23 @@ pub inline fn Kind.meets(self, wanted: Kind) -> Bool {
 
 // The least kind that meets both of these, if there is one.
 pub fn both(take first: Kind?, second: Kind) -> Kind? {
+  claim every kind: Kind {
+    (result is some(least) and kind.meets(least))
+      == (old first is some(own) and kind.meets(own) and kind.meets(second))
+  }
+
   match take first {
     some(:record(own)) if second is :record(more) => {
       var names = own
-      for name in more.sorted { names.edit_value(shared => shared.add(name)) }
+      spec before = names.value
+      for done, name in more.sorted {
+        invariant every other: Text {
+          names.has(other) == (before.has(other) or more.sorted[..done].has(other))
+        }
+
+        names.edit_value(shared => shared.add(name))
+      }
+
       :record(names)
     }
     some(kind) if kind == second => kind
@@ -41,6 +54,15 @@ pub type Step = argument | result | item | field(Text)
 
 // The ways into a value of this kind.
 pub fn Kind.steps(self) -> List<Step> {
+  claim every step: Step {
+    result.has(step)
+      == if self is :record(names) {
+        step is :field(name) and names.has(name)
+      } else {
+        @may_have(step)
+      }
+  }
+
   match self {
     :int | :bool | :text => []
     :function => [:argument, :result]
@@ -110,6 +132,8 @@ pub fn Type.field(self, name: Str) -> Type {
 }
 
 pub fn Type.at(self, step: Step) -> Type {
+  claim result.weight() <= max(@weight() - 1, 0)
+
   match step {
     :argument => @parameter()
     :result => @returned()
@@ -143,16 +167,27 @@ pub fn Type.has_function(self) -> Bool {
   }
 }
 
-pub spec fn Type.height(self) -> Int {
-  claim result >= 0
+// How many parts the type has that aren't Any.
+pub spec fn Type.weight(self) -> Int {
+  claim result >= 0 and (result == 0) == (self is :untyped)
 
-  :function(parameter, returned) = self else return 0
-  1 + max(parameter.height(), returned.height())
+  match self {
+    :untyped => 0
+    :int | :bool | :text => 1
+    :function(parameter, returned) => 1 + parameter.weight() + returned.weight()
+    :list(item) => 1 + item.weight()
+    :record(fields) => 1 + fields.values.sum(each => each.weight())
+  }
 }
 
 pub spec fn Type.has_no_any(self) -> Bool {
-  :function(parameter, returned) = self else return self is not :untyped
-  parameter.has_no_any() and returned.has_no_any()
+  match self {
+    :untyped => false
+    :int | :bool | :text => true
+    :function(parameter, returned) => parameter.has_no_any() and returned.has_no_any()
+    :list(item) => item.has_no_any()
+    :record(fields) => every each in fields.values { each.has_no_any() }
+  }
 }
 
 pub fn Type.is_fully_typed(self) -> Bool {
@@ -171,6 +206,11 @@ pub fn Type.is_fully_typed(self) -> Bool {
 pub spec fn agree(a: Type, b: Type) -> Bool {
   if a is :function(a_takes, a_gives) and b is :function(b_takes, b_gives) {
     agree(a_takes.value, b_takes.value) and agree(a_gives.value, b_gives.value)
+  } else if a is :list(a_item) and b is :list(b_item) {
+    agree(a_item.value, b_item.value)
+  } else if a is :record(a_fields) and b is :record(b_fields) {
+    a_fields.names == b_fields.names
+      and every index, a_field in a_fields.values { agree(a_field, b_fields.values[index]) }
   } else {
     a is :untyped or b is :untyped or a == b
   }
@@ -228,4 +268,9 @@ pub proof fn agreement_is_mutual(a: Type, b: Type) {
 pub proof fn typed_types_agree_only_if_equal(a: Type, b: Type) {
   about agree(a, b)
   claim if a.has_no_any() and b.has_no_any() and agree(a, b) { a == b }
+}
+
+pub proof fn agreement_holds_inside(a: Type, b: Type, step: Step) {
+  require agree(a, b)
+  claim agree(supplied(a, b, step), supplied(b, a, step))
 }

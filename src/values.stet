@@ -116,12 +116,6 @@ pub proof fn the_twin_passes_too(
   require stands_for(check, row, from, to)
 
   claim plain.through(twin, row) is :ready(passed) and after.mirrors(passed, to)
-
-  if before is :object(given) and after is :object(closure) and twin is :function(_, _, wrappers) {
-    checks.wrapping_stands_for_both(
-      closure.passed, given.passed, check, wrappers, row, given.declared, from, to,
-    )
-  }
 }
 
 pub spec fn Blame.as_stop(self) -> plain.Stop { :blamed(@promise.site(), @value.seen()) }
@@ -153,21 +147,6 @@ pub fn Value.checked(take self, check: Check) -> Value {
           result.has_type(to, globals)
         }
       }
-    }
-  } by {
-    if old self is :object(closure) {
-      checks.free_conversions_chain(
-        closure.passed.argument(),
-        to.parameter(),
-        from.parameter(),
-        closure.declared.parameter(),
-      )
-      checks.free_conversions_chain(
-        closure.passed.returned(),
-        closure.declared.returned(),
-        from.returned(),
-        to.returned(),
-      )
     }
   }
 
