@@ -25,6 +25,10 @@ pub type Promise {
   pub readonly boundary: Frozen<Boundary>,
   pub readonly path: List<Step>,
 }
+  // The path starts in what crossed.
+  claim @path.is_empty()
+    or (@boundary.from.kind() else @boundary.to.kind())?.may_have(@path[0]) == true
+
   // The side that supplies the value has Any for it, and the side that gets it asked for this kind.
   claim supplier_type(@boundary.from, @boundary.to, @path) is :untyped
   claim supplier_type(@boundary.to, @boundary.from, @path).kind() == @kind
@@ -186,6 +190,8 @@ fn between(from: Type, to: Type, boundary: Frozen<Boundary>, path: List<Step>) -
   proved require agree(from, to)
   proved require from == supplier_type(boundary.from, boundary.to, path)
   proved require to == supplier_type(boundary.to, boundary.from, path)
+  proved require path.is_empty()
+    or (boundary.from.kind() else boundary.to.kind())?.may_have(path[0]) == true
   claim is_between(result, from, to, Site { boundary, path })
   claim is_all_needed(result, from, to)
 
@@ -218,7 +224,7 @@ fn between(from: Type, to: Type, boundary: Frozen<Boundary>, path: List<Step>) -
 }
 
 // One check that does what `first` and then `second` would.
-pub fn merge(first: Check, second: Check) -> Check {
+pub inline fn merge(first: Check, second: Check) -> Check {
   claim is_merge(result, first, second) by {
     merging_nothing(first)
     merging_nothing(second)
@@ -234,11 +240,7 @@ pub fn merge(first: Check, second: Check) -> Check {
   }
 
   // Wrappers don't pile up.
-  claim depth(result) <= max(depth(first), depth(second)) by {
-    if result.wrapper is not none {
-      one_level_more_than_its_steps(result, max(depth(first), depth(second)))
-    }
-  }
+  claim depth(result) <= max(depth(first), depth(second))
 
   claim every a: Type {
     every b: Type {
@@ -250,8 +252,22 @@ pub fn merge(first: Check, second: Check) -> Check {
     a_merge_converts(result, first, second, a, b, c)
   }
 
+  // Most checks are empty, and those aren't worth a call.
   if second.is_empty() { return first }
-  if first.is_empty() { return second }
+  if first.is_empty() { second } else { merge_both(first, second) }
+}
+
+fn merge_both(first: Check, second: Check) -> Check {
+  claim is_merge(result, first, second) by {
+    merging_nothing(first)
+    merging_nothing(second)
+  }
+
+  claim depth(result) <= max(depth(first), depth(second)) by {
+    if result.wrapper is not none {
+      one_level_more_than_its_steps(result, max(depth(first), depth(second)))
+    }
+  }
 
   gate = gates.merge(first.gate, second.gate)
   inner = first.wrapper else return Check { gate, wrapper: second.wrapper }

@@ -46,16 +46,16 @@ pub fn tokenize(script: Str) -> List<Token> {
 
 // A text as a script would write it.
 pub fn quoted(text: Str) -> Text {
-  var written = "\""
-  for character in text.chars {
-    if Escape.all.first_where(escape => escape.meaning == "{character}") is some(escape) {
-      written.add(escape.written)
-    } else {
-      written.push_char(character)
-    }
-  }
+  claim result.bytes == in_quotes(text.bytes)
 
-  written + "\""
+  escaped = text.replace(`\`, `\\`).replace(`"`, `\"`).replace("\n", `\n`).replace("\t", `\t`)
+  "\"{escaped}\""
+}
+
+pub spec fn in_quotes(text: [u8]) -> [u8] {
+  `"`.bytes
+    + text.replace(`\`, `\\`).replace(`"`, `\"`).replace("\n", `\n`).replace("\t", `\t`)
+    + `"`.bytes
 }
 
 // A text for someone to read. What a terminal would act on gets an escape that no script can write.

@@ -10,6 +10,7 @@ import ./checks { Check, converts, stands_for }
 import ./operators { Fault }
 import ./plain { Steps }
 import ./plain_program { after_turns, ends, prints, slot_due }
+import ./plain_reading
 import ./reading
 import ./source { Span }
 import ./terms { Item, Term }
@@ -104,10 +105,11 @@ pub fn run<E>(program: [Item], print: fn(Str) fails E, max_waiting: Depth = defa
     spec lines = print_line.calls.size
     proof a_stop_ends_the_run(program, program.size + slot, slot, globals, lines)
     value = evaluate(item.term, globals)
-    proof an_answer_ends_the_turn(program, program.size + slot, slot, value, globals, lines)
     if item.purpose is :print {
+      proof a_print_ends_the_turn(program, program.size + slot, slot, value, globals, lines)
       print_line(reading.shown(value), print)
     } else {
+      proof an_answer_ends_the_turn(program, program.size + slot, slot, value, globals, lines)
       globals.held[slot] = value
     }
   }
@@ -245,12 +247,12 @@ fn begin(take task: Task, edit stack: Stack, globals: Globals) -> State {
       spec own = task.term.gives
       finish(values.object_of(:closure(body, task.scope), proof_only(own)), task.pending)
     }
-    :checked(inner, check, _) => {
-      pending = if task.pending.is_empty() { check } else { checks.merge(check, task.pending) }
-      :begin(Task { term: inner, scope: task.scope, pending })
-    }
-    :build(compound, []) =>
-      finish(operators.build(compound, [], proof_only(task.term.gives)), task.pending)
+    :checked(inner, check, _) =>
+      :begin(Task { term: inner, scope: task.scope, pending: checks.merge(check, task.pending) })
+    :build(compound, []) => finish(
+      operators.build(compound, [], proof_only([]), proof_only(task.term.gives)),
+      task.pending,
+    )
     :call(part, _)
         | :build(_, [part, ..])
         | :access(_, part)
@@ -331,9 +333,15 @@ fn resume(take frame: Frame, take value: Value, edit stack: Stack, globals: Glob
         return wait_for(next, Frame { task, earlier: :many(known) }, edit stack)
       }
 
-      finish(operators.build(compound, known.value, proof_only(task.term.gives)), task.pending)
+      finish(
+        operators.build(compound, known.value, proof_only(terms), proof_only(task.term.gives)),
+        task.pending,
+      )
     }
-    :access(access, _) => finish(operators.look_into(access, value, task.term.span), task.pending)
+    :access(access, whole) => finish(
+      operators.look_into(access, value, task.term.span, proof_only(whole.gives)),
+      task.pending,
+    )
     :branch(_, yes, no) => :begin(Task { ..task, term: if value.bool() { yes } else { no } })
     :bind(_, bound, body) => {
       scope = task.scope.with_local(value, proof_only(bound.gives))
@@ -348,7 +356,7 @@ fn resume(take frame: Frame, take value: Value, edit stack: Stack, globals: Glob
 fn call(
   callee: Value,
   take argument: Value,
-  take pending: Check,
+  pending: Check,
   globals: Globals,
   used_as: ProofOnly<Type>,
   wanted: ProofOnly<Type>,
@@ -379,7 +387,7 @@ fn call(
       }
     }
   } by {
-    if callee is :object(called) and twin is :function(_, _, wrappers) {
+    if callee is :object(called) and twin is :object(_, wrappers) {
       if succeeds and result is :begin(task) {
         checks.a_merge_stands_for_both(
           task.pending,
@@ -397,14 +405,9 @@ fn call(
 
   function = callee.as_object()
   :closure(body, outer) = function.contents else panic("a check lets only a function get here")
-  wrapper = function.passed.wrapper else {
-    scope = outer.with_local(argument, proof_only(function.declared.parameter()))
-    return :begin(Task { term: body, scope, pending })
-  }
-
-  given = argument.checked(wrapper.argument)
+  given = argument.checked(function.passed.at(:argument))
   scope = outer.with_local(given, proof_only(function.declared.parameter()))
-  :begin(Task { term: body, scope, pending: checks.merge(wrapper.result, pending) })
+  :begin(Task { term: body, scope, pending: checks.merge(function.passed.at(:result), pending) })
 }
 
 fn wait_for(take part: Frozen<Term>, take frame: Frame, edit stack: Stack) -> State {
@@ -413,9 +416,7 @@ fn wait_for(take part: Frozen<Term>, take frame: Frame, edit stack: Stack) -> St
   :begin(task)
 }
 
-fn finish(take value: Value, pending: Check) -> State {
-  :ready(if pending.is_empty() { value } else { value.checked(pending) })
-}
+fn finish(take value: Value, pending: Check) -> State { :ready(value.checked(pending)) }
 
 // The span that occurs most often, or the first of those that tie.
 fn commonest(spans: [Span]) -> Span {

@@ -24,6 +24,8 @@ spec fn Frame.mirrors(self, twin: plain.Frame, wanted: Type) -> Bool {
   @task.mirrors(twin.task, wanted)
     and if @task.term.action is :call(left, _) | :binary(_, left, _) {
       mirrors_if_given(@first(), twin.first, left.gives)
+    } else if @task.term.action is :build(_, terms) {
+      operators.mirror(@parts(), twin.parts, terms)
     } else {
       true
     }

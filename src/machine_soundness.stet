@@ -43,8 +43,8 @@ spec fn Frame.is_sound(self, globals: [Type]) -> Bool {
     } else {
       true
     }
-    :build(_, parts) => @parts().size < parts.size
-      and every index, value in @parts() { value.has_type(parts[index].gives, globals) }
+    :build(_, parts) =>
+      @parts().size < parts.size and operators.have_types(@parts(), parts, globals)
     :unary(_, _) | :branch(_, _, _) | :bind(_, _, _) | :access(_, _) => true
     :constant(_) | :local(_, _) | :global(_, _) | :function(_, _) | :checked(_, _, _) => false
   }

@@ -81,17 +81,11 @@ proof fn an_answer_ends_the_turn(
   globals: Globals,
   lines: Int,
 ) {
-  spec is_print = program[slot].purpose is :print
-  spec after = if is_print {
-    globals
-  } else {
-    Globals { ..globals, held: globals.held.with_item_at(slot, value) }
-  }
-
-  spec goal = is_in_step(program, turn + 1, after, if is_print { lines + 1 } else { lines })
-    and (not is_print or prints(program, globals.max_waiting, lines, value.seen().shown()))
+  spec after = Globals { ..globals, held: globals.held.with_item_at(slot, value) }
+  spec goal = is_in_step(program, turn + 1, after, lines)
 
   require slot_due(program, turn) == slot, is_in_step(program, turn, globals, lines)
+  require program[slot].purpose is not :print
   require globals.types == typing.slot_types(program), typing.fits_its_slot(program[slot])
   require plainly_gives(program[slot].term, globals, value)
 
@@ -110,13 +104,63 @@ proof fn an_answer_ends_the_turn(
       limit = larger(earlier, own)
       one_limit_serves(program, globals.max_waiting, turn, program[slot].term, earlier, own)
       prove after.mirror(after_turns(program, globals.max_waiting, turn + 1, limit).globals)
-      plain_program.later_turns_only_add(
-        program,
-        globals.max_waiting,
-        turn + 1,
-        2 * program.size,
-        limit,
-      )
     }
+  }
+}
+
+// A `print` reads all of its value, so it either writes a line or stops the run.
+proof fn a_print_ends_the_turn(
+  program: [Item],
+  turn: Int,
+  slot: Size,
+  value: Value,
+  globals: Globals,
+  lines: Int,
+) {
+  require slot_due(program, turn) == slot, is_in_step(program, turn, globals, lines)
+  require program[slot].purpose is :print, plainly_gives(program[slot].term, globals, value)
+
+  claim every shown: plain_reading.Shown {
+    if reading.is_shown_as(value, shown) { follows_print(program, turn, globals, lines, shown) }
+  } by {
+    goal = follows_print(program, turn, globals, lines, shown)
+    prove every earlier: Steps {
+      if globals.mirror_run(lines, after_turns(program, globals.max_waiting, turn, earlier)) {
+        goal
+      }
+    } by {
+      twins = after_turns(program, globals.max_waiting, turn, earlier).globals
+      prove every own: Steps {
+        if plain.evaluate(program[slot].term, twins, own) is :answer(twin)
+            and value.mirrors(twin, program[slot].term.gives) {
+          goal
+        }
+      } by {
+        limit = larger(earlier, own)
+        one_limit_serves(program, globals.max_waiting, turn, program[slot].term, earlier, own)
+        prove globals.mirror(after_turns(program, globals.max_waiting, turn + 1, limit).globals)
+        plain_program.later_turns_only_add(
+          program,
+          globals.max_waiting,
+          turn + 1,
+          2 * program.size,
+          limit,
+        )
+      }
+    }
+  }
+}
+
+spec fn follows_print(
+  program: [Item],
+  turn: Int,
+  globals: Globals,
+  lines: Int,
+  shown: plain_reading.Shown,
+) -> Bool {
+  match shown {
+    :text(line) => is_in_step(program, turn + 1, globals, lines + 1)
+      and prints(program, globals.max_waiting, lines, line)
+    :stopped(stop) => ends(program, globals.max_waiting, lines, :stopped(stop))
   }
 }

@@ -4,9 +4,10 @@ import ./plain_operators
 import ./reading
 import ./source { Span }
 import ./syntax { Binary, Unary }
-import ./terms { Access, Compound, binary_signature, unary_signature }
+import ./terms { Access, Compound, Term, binary_signature, unary_signature }
 import ./types { Type }
-import ./values { Value }
+import ./typing
+import ./values { Blame, Value }
 
 // What can stop a script, apart from a check.
 pub table Problem   | message: Str {
@@ -28,10 +29,23 @@ spec fn is_fit(operand: Value, takes: Type?) -> Bool {
 }
 
 pub fn unary(operator: Unary, operand: Value, span: Span) -> Value {
-  spec answer = plain_operators.unary(operator, operand.seen())
   proved require is_fit(operand, unary_signature(operator).takes)
-  claim if succeeds { result is :constant(_) and answer == :gives(result.seen()) }
-  claim if fails Fault(fault) { answer == :stops(fault.problem) and fault.span == span }
+  claim if succeeds {
+    result is :constant(_) and unary_signature(operator).gives.admits(result.kind())
+  }
+
+  claim every twin: plain.Value {
+    if operand.resembles(twin) {
+      plainly = plain.unary(operator, twin, span)
+      if succeeds {
+        plainly == :ready(:constant(result.seen()))
+      } else if fails Blame(blame) {
+        plainly == :stopped(blame.as_stop())
+      } else {
+        fails Fault(fault) and plainly == :stopped(fault.as_stop())
+      }
+    }
+  }
 
   match operator {
     :negate => int(0.checked_sub(operand.int()), span)
@@ -49,11 +63,24 @@ pub fn settles(operator: Binary, left: Value) -> Bool {
 }
 
 pub fn binary(operator: Binary, left: Value, right: Value, span: Span) -> Value {
-  spec answer = plain_operators.binary(operator, left.seen(), right.seen())
   proved require is_fit(left, binary_signature(operator).takes)
   proved require is_fit(right, binary_signature(operator).takes)
-  claim if succeeds { result is :constant(_) and answer == :gives(result.seen()) }
-  claim if fails Fault(fault) { answer == :stops(fault.problem) and fault.span == span }
+  claim if succeeds {
+    result is :constant(_) and binary_signature(operator).gives.admits(result.kind())
+  }
+
+  claim every first: plain.Value, second: plain.Value {
+    if left.resembles(first) and right.resembles(second) {
+      plainly = plain.binary(operator, first, second, span)
+      if succeeds {
+        plainly == :ready(:constant(result.seen()))
+      } else if fails Blame(blame) {
+        plainly == :stopped(blame.as_stop())
+      } else {
+        fails Fault(fault) and plainly == :stopped(fault.as_stop())
+      }
+    }
+  }
 
   match operator {
     :either => bool(left.bool() or right.bool())
@@ -73,37 +100,145 @@ pub fn binary(operator: Binary, left: Value, right: Value, span: Span) -> Value 
   }
 }
 
-pub fn build(compound: Compound, parts: [Value], declared: ProofOnly<Type>) -> Value {
+// Makes a list or a record of type `declared`, from the values of its terms.
+pub fn build(
+  compound: Compound,
+  parts: [Value],
+  terms: ProofOnly<List<Frozen<Term>>>,
+  declared: ProofOnly<Type>,
+) -> Value {
+  proved require typing.builds(compound, terms, declared) and parts.size == terms.size
+  claim every globals: List<Type> {
+    if have_types(parts, terms, globals) { result.has_type(declared, globals) }
+  }
+
+  claim every limit: Size {
+    if every part in parts { part.is_within(limit) } { result.is_within(limit) }
+  }
+
+  claim every twins: List<plain.Value> {
+    if mirror(parts, twins, terms) { result.mirrors(plain.build(compound, twins), declared) }
+  }
+
   match compound {
     :list(has_more) => {
       count = if has_more { parts.size - 1 } else { parts.size }
-      var list = if has_more { parts[count] } else { Value.empty_list }
-      for item in reverse parts[..count] { list = values.object_of(:cell(item, list), declared) }
-      list
+      put_before(parts[..count], if has_more { parts[count] } else { :empty_list }, declared)
     }
-    :record(layout) => values.object_of(:record(Frozen.of(layout.fill(parts))), declared)
+    :record(layout) => {
+      prove every index, place in layout.places.values {
+        declared.field(layout.places.names.sorted[index]) == terms[place].gives
+      }
+
+      values.object_of(:record(Frozen.of(layout.fill(parts))), declared)
+    }
   }
 }
 
-pub fn look_into(access: Access, whole: Value, span: Span) -> Value {
+// Whether these are values for the first few of the terms.
+pub spec fn have_types(parts: [Value], terms: [Frozen<Term>], globals: [Type]) -> Bool {
+  parts.size <= terms.size
+    and every index, part in parts { part.has_type(terms[index].gives, globals) }
+}
+
+pub spec fn mirror(parts: [Value], twins: [plain.Value], terms: [Frozen<Term>]) -> Bool {
+  twins.size == parts.size
+    and parts.size <= terms.size
+    and every index, part in parts { part.mirrors(twins[index], terms[index].gives) }
+}
+
+fn put_before(items: [Value], more: Value, declared: ProofOnly<Type>) -> Value {
+  proved require declared is :list(_)
+  claim every globals: List<Type> {
+    if more.has_type(declared, globals)
+        and every item in items { item.has_type(declared.item(), globals) } {
+      result.has_type(declared, globals)
+    }
+  }
+
+  claim every limit: Size {
+    if more.is_within(limit) and every item in items { item.is_within(limit) } {
+      result.is_within(limit)
+    }
+  }
+
+  claim every twins: List<plain.Value>, other: plain.Value {
+    if more.mirrors(other, declared) and mirror_as(items, twins, declared.item()) {
+      result.mirrors(plain.put_before(twins, other), declared)
+    }
+  }
+
+  var list = more
+  for at, item in reverse items {
+    invariant every globals: List<Type> {
+      if more.has_type(declared, globals)
+          and every each in items { each.has_type(declared.item(), globals) } {
+        list.has_type(declared, globals)
+      }
+    }
+
+    invariant every limit: Size {
+      if more.is_within(limit) and every each in items { each.is_within(limit) } {
+        list.is_within(limit)
+      }
+    }
+
+    invariant every twins: List<plain.Value>, other: plain.Value {
+      if more.mirrors(other, declared) and mirror_as(items, twins, declared.item()) {
+        list.mirrors(plain.put_before(twins[at..], other), declared)
+      }
+    }
+
+    list = values.object_of(:cell(item, list), declared)
+  }
+
+  list
+}
+
+spec fn mirror_as(items: [Value], twins: [plain.Value], held_as: Type) -> Bool {
+  twins.size == items.size and every index, item in items { item.mirrors(twins[index], held_as) }
+}
+
+// Reads from a list or a record that's held as this type.
+pub fn look_into(access: Access, whole: Value, span: Span, held_as: ProofOnly<Type>) -> Value {
+  proved require access.suits(held_as) and held_as.admits(whole.kind())
+  claim every globals: List<Type> {
+    if succeeds and whole.has_type(held_as, globals) {
+      result.has_type(access.gives(held_as), globals)
+    }
+  }
+
+  claim every limit: Int {
+    if succeeds and whole.is_within(limit) { result.is_within(limit) }
+  }
+
+  claim every twin: plain.Value {
+    if whole.mirrors(twin, held_as) {
+      plainly = plain.look_into(access, twin, span)
+      if succeeds {
+        plainly is :ready(other) and result.mirrors(other, access.gives(held_as))
+      } else if fails Blame(blame) {
+        plainly == :stopped(blame.as_stop())
+      } else {
+        fails Fault(fault) and plainly == :stopped(fault.as_stop())
+      }
+    }
+  }
+
   match access {
     :empty => bool(whole is :empty_list)
     :first | :rest if whole is :empty_list => fail Fault { problem: :empty_list, span }
-    :first => whole.as_object().first()
-    :rest => whole.as_object().rest()
-    :field(name) => whole.as_object().field(name)
+    :first => whole.first()
+    :rest => whole.rest()
+    :field(name) => {
+      :record(names) = whole.kind() else panic("a check lets only a record get here")
+      whole.field_at(names.find(name) else panic("a check has found this field"))
+    }
   }
 }
 
 fn are_equal(left: Value, right: Value, span: Span) -> Bool {
-  if left is :constant(a) and right is :constant(b) { return a == b }
-
-  (first, second) = (reading.pieces_of(left), reading.pieces_of(right))
-  if first.has(:function) or second.has(:function) {
-    fail Fault { problem: :compared_function, span }
-  }
-
-  first == second
+  reading.are_equal(left, right) else fail Fault { problem: :compared_function, span }
 }
 
 fn divisor(number: Int, span: Span) -> Int {

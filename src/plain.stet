@@ -1,17 +1,23 @@
 // What a program would do if no check were merged or dropped. This is only for proofs.
 //
 // It never looks at a check. A value goes through the cast of each boundary in turn, even one that
-// can't fail, and a function gets one more wrapper from each.
+// can't fail, and a function, a list or a record gets one more wrapper from each.
 import ./casts { Cast, Site }
+import ./fields { Names }
 import ./operators { Problem }
 import ./plain_operators { Answer, Seen }
+import ./plain_reading
 import ./source { Span }
-import ./terms { Term }
+import ./syntax { Binary, Unary }
+import ./terms { Access, Compound, Term }
 
 // `wrappers` has the innermost first.
-pub spec type Value =
-  | constant(Seen)
-  | function(body: Frozen<Term>, scope: Scope, wrappers: List<Cast>)
+pub spec type Value = constant(Seen) | empty_list | object(Contents, wrappers: List<Cast>)
+
+pub spec type Contents =
+  | closure(body: Frozen<Term>, scope: Scope)
+  | cell(head: Value, tail: Value)
+  | record(Frozen<Names>, values: List<Value>)
 
 pub spec type Scope = empty | bound(innermost: Value, outer: Scope)
 
@@ -24,15 +30,21 @@ pub spec type Stop = blamed(Site, Seen) | fault(Problem, Span) | stuck
 // A term to work out, and the casts that its value then goes through.
 pub spec data Task { term: Frozen<Term>, scope: Scope, pending: List<Cast> }
 
-// A task that's waiting for one of its parts. `first` is the value of the part before, if any.
-pub spec data Frame { task: Task, first: Value? }
+// A task that's waiting for one of its parts. `first` is the value of the part before, if any. A
+// list or a record has the values of its earlier parts in `parts`.
+pub spec data Frame { task: Task, first: Value? = none, parts: List<Value> = [] }
 
 pub spec type State = begin(Task) | ready(Value) | stopped(Stop)
 
 pub spec data Machine { state: State, frames: List<Frame> }
 
 pub spec fn Value.seen(self) -> Seen {
-  if self is :constant(seen) { seen } else { :function }
+  match self {
+    :constant(seen) => seen
+    :empty_list | :object(:cell(_, _), _) => :list
+    :object(:closure(_, _), _) => :function
+    :object(:record(names, _), _) => :record(names)
+  }
 }
 
 pub spec fn Scope.local(self, distance: Int) -> Value? {
@@ -45,8 +57,87 @@ pub spec fn through(value: Value, row: [Cast]) -> State {
     return :stopped(:blamed(site, value.seen()))
   }
 
-  :function(body, scope, wrappers) = value else return :ready(value)
-  :ready(:function(body, scope, wrappers + row))
+  :ready(wrapped(value, row))
+}
+
+pub spec fn wrapped(value: Value, row: [Cast]) -> Value {
+  if value is :object(contents, wrappers) { :object(contents, wrappers + row) } else { value }
+}
+
+pub spec fn build(compound: Compound, parts: [Value]) -> Value {
+  match compound {
+    :list(true) if not parts.is_empty() =>
+      put_before(parts[..parts.size - 1], parts[parts.size - 1])
+    :list(_) => put_before(parts, :empty_list)
+    :record(layout) => {
+      values = layout.places.values.map(place => parts.get(place) else :empty_list)
+      :object(:record(layout.places.names, values), [])
+    }
+  }
+}
+
+pub spec fn put_before(items: [Value], more: Value) -> Value {
+  if items.is_empty() { more } else { :object(:cell(items[0], put_before(items[1..], more)), []) }
+}
+
+// An item or a field goes through the cast of every boundary that it has crossed, when it's read.
+pub spec fn first(list: Value) -> State {
+  :object(:cell(head, _), wrappers) = list else return :stopped(:stuck)
+  through(head, casts.on_step(wrappers, :item))
+}
+
+pub spec fn rest(list: Value) -> Value {
+  if list is :object(:cell(_, tail), wrappers) { wrapped(tail, wrappers) } else { list }
+}
+
+pub spec fn field_at(record: Value, index: Int) -> State {
+  :object(:record(names, values), wrappers) = record else return :stopped(:stuck)
+  if not (0 <= index < min(names.sorted.size, values.size)) { return :stopped(:stuck) }
+  through(values[index], casts.on_step(wrappers, :field(names.sorted[index])))
+}
+
+pub spec fn look_into(access: Access, whole: Value, span: Span) -> State {
+  match (access, whole.seen()) {
+    (:empty, :list) => :ready(:constant(:bool(whole is :empty_list)))
+    (:first | :rest, :list) if whole is :empty_list => :stopped(:fault(:empty_list, span))
+    (:first, :list) => first(whole)
+    (:rest, :list) => :ready(rest(whole))
+    (:field(name), :record(names)) if names.sorted.find(name) is some(index) =>
+      field_at(whole, index)
+    else => :stopped(:stuck)
+  }
+}
+
+pub spec fn unary(operator: Unary, operand: Value, span: Span) -> State {
+  if operator is not :show {
+    return given(plain_operators.unary(operator, operand.seen()), span)
+  }
+
+  match plain_reading.shown(operand) {
+    :text(text) => :ready(:constant(:text(text)))
+    :stopped(stop) => :stopped(stop)
+  }
+}
+
+pub spec fn binary(operator: Binary, left: Value, right: Value, span: Span) -> State {
+  if operator is not :equal | :unequal {
+    return given(plain_operators.binary(operator, left.seen(), right.seen()), span)
+  }
+
+  match plain_reading.compared(left, right) {
+    :same => :ready(:constant(:bool(operator is :equal)))
+    :different => :ready(:constant(:bool(operator is :unequal)))
+    :has_function => :stopped(:fault(:compared_function, span))
+    :stopped(stop) => :stopped(stop)
+  }
+}
+
+spec fn given(answer: Answer, span: Span) -> State {
+  match answer {
+    :gives(seen) => :ready(:constant(seen))
+    :stops(problem) => :stopped(:fault(problem, span))
+    :wrong_type => :stopped(:stuck)
+  }
 }
 
 // The limit on depth stops just the step that would leave too many tasks waiting.
@@ -85,15 +176,18 @@ pub spec fn begin(task: Task, frames: [Frame], globals: Globals) -> Machine {
     } else {
       :stopped(:fault(:not_set_yet, task.term.span))
     }
-    :local(_, _) | :global(_, _) | :build(_, _) | :access(_, _) => :stopped(:stuck)
-    :function(_, body) => through(:function(body, task.scope, []), task.pending)
+    :local(_, _) | :global(_, _) => :stopped(:stuck)
+    :function(_, body) => through(:object(:closure(body, task.scope), []), task.pending)
+    :build(compound, []) => through(build(compound, []), task.pending)
     :checked(inner, _, unmerged) =>
       :begin(Task { term: inner, scope: task.scope, pending: unmerged + task.pending })
     :call(part, _)
+      | :build(_, [part, ..])
+      | :access(_, part)
       | :unary(_, part)
       | :binary(_, part, _)
       | :branch(part, _, _)
-      | :bind(_, part, _) => return wait_for(part, Frame { task, first: none }, frames)
+      | :bind(_, part, _) => return wait_for(part, Frame { task }, frames)
   }
 
   Machine { state, frames }
@@ -107,9 +201,9 @@ pub spec fn resume(frame: Frame, value: Value, frames: [Frame]) -> Machine {
     } else {
       return wait_for(argument, Frame { task, first: value }, frames)
     }
-    :unary(operator, _) => finish(plain_operators.unary(operator, value.seen()), task)
+    :unary(operator, _) => finish(unary(operator, value, task.term.span), task)
     :binary(operator, _, right) => if frame.first is some(left) {
-      finish(plain_operators.binary(operator, left.seen(), value.seen()), task)
+      finish(binary(operator, left, value, task.term.span), task)
     } else if plain_operators.settles(operator, value.seen()) {
       through(value, task.pending)
     } else {
@@ -121,7 +215,15 @@ pub spec fn resume(frame: Frame, value: Value, frames: [Frame]) -> Machine {
       :stopped(:stuck)
     }
     :bind(_, _, body) => :begin(Task { ..task, term: body, scope: :bound(value, task.scope) })
-    :build(_, _) | :access(_, _) => :stopped(:stuck)
+    :build(compound, terms) => {
+      parts = frame.parts + [value]
+      if parts.size < terms.size {
+        return wait_for(terms[parts.size], Frame { task, parts }, frames)
+      }
+
+      through(build(compound, parts), task.pending)
+    }
+    :access(access, _) => finish(look_into(access, value, task.term.span), task)
     :constant(_) | :local(_, _) | :global(_, _) | :function(_, _) | :checked(_, _, _) =>
       :stopped(:stuck)
   }
@@ -130,12 +232,12 @@ pub spec fn resume(frame: Frame, value: Value, frames: [Frame]) -> Machine {
 }
 
 pub spec fn call(callee: Value, argument: Value, pending: [Cast]) -> State {
-  :function(body, scope, wrappers) = callee else return :stopped(:stuck)
+  :object(:closure(body, scope), wrappers) = callee else return :stopped(:stuck)
   passed = through(argument, casts.on_step(wrappers, :argument))
-  :ready(given) = passed else return passed
+  :ready(checked) = passed else return passed
   :begin(Task {
     term: body,
-    scope: :bound(given, scope),
+    scope: :bound(checked, scope),
     pending: casts.on_step(wrappers, :result) + pending,
   })
 }
@@ -145,12 +247,8 @@ spec fn wait_for(part: Frozen<Term>, frame: Frame, frames: [Frame]) -> Machine {
   Machine { state: :begin(task), frames: frames + [frame] }
 }
 
-spec fn finish(answer: Answer, task: Task) -> State {
-  match answer {
-    :gives(seen) => through(:constant(seen), task.pending)
-    :stops(problem) => :stopped(:fault(problem, task.term.span))
-    :wrong_type => :stopped(:stuck)
-  }
+spec fn finish(outcome: State, task: Task) -> State {
+  if outcome is :ready(value) { through(value, task.pending) } else { outcome }
 }
 
 pub spec fn after_steps(term: Term, globals: Globals, steps: Int) -> Machine {

@@ -1,10 +1,18 @@
-// What the operators mean, in exact arithmetic. This is only for proofs.
+// What the operators mean, in exact arithmetic. This is only for proofs. `show`, `==` and `!=` read
+// all of their operands, so they're in plain_reading.stet.
+import ./fields { Names }
 import ./operators { Problem }
 import ./syntax { Binary, Constant, Unary }
 import ./types { Kind }
 
-// All that an operator, a `print` or a report can see of a value.
-pub spec type Seen = int(Int) | bool(Bool) | text(List<u8>) | function
+// All that an operator or a report can see of a value, without reading what's inside it.
+pub spec type Seen =
+  | int(Int)
+  | bool(Bool)
+  | text(List<u8>)
+  | function
+  | list
+  | record(Frozen<Names>)
 
 pub spec type Answer = gives(Seen) | stops(Problem) | wrong_type
 
@@ -22,15 +30,8 @@ pub spec fn Seen.kind(self) -> Kind {
     :bool(_) => :bool
     :text(_) => :text
     :function => :function
-  }
-}
-
-pub spec fn Seen.shown(self) -> [u8] {
-  match self {
-    :int(number) => signed_decimal(number)
-    :bool(truth) => if truth { "true".bytes } else { "false".bytes }
-    :text(text) => text
-    :function => "<function>".bytes
+    :list => :list
+    :record(names) => :record(names)
   }
 }
 
@@ -38,7 +39,6 @@ pub spec fn unary(operator: Unary, operand: Seen) -> Answer {
   match (operator, operand) {
     (:negate, :int(a)) => number(-a)
     (:invert, :bool(a)) => truth(not a)
-    (:show, _) => :gives(:text(operand.shown()))
     else => :wrong_type
   }
 }
@@ -52,10 +52,6 @@ pub spec fn binary(operator: Binary, left: Seen, right: Seen) -> Answer {
   match (operator, left, right) {
     (:either, :bool(a), :bool(b)) => truth(a or b)
     (:both, :bool(a), :bool(b)) => truth(a and b)
-    (:equal | :unequal, :function, _) | (:equal | :unequal, _, :function) =>
-      :stops(:compared_function)
-    (:equal, _, _) => truth(left == right)
-    (:unequal, _, _) => truth(left != right)
     (:less, :int(a), :int(b)) => truth(a < b)
     (:less_or_equal, :int(a), :int(b)) => truth(a <= b)
     (:greater, :int(a), :int(b)) => truth(a > b)

@@ -1,5 +1,6 @@
 // How the plain machine runs a whole program. This is only for proofs.
 import ./plain { Globals, Steps, Stop }
+import ./plain_reading
 import ./terms { Item }
 
 pub spec type Ending = finished | stopped(Stop) | out_of_steps
@@ -25,7 +26,10 @@ pub spec fn after_turns(program: [Item], max_waiting: Int, turns: Int, limit: St
 
   match plain.evaluate(program[slot].term, before.globals, limit) {
     :answer(value) => if program[slot].purpose is :print {
-      Run { ..before, printed: before.printed + [value.seen().shown()] }
+      match plain_reading.shown(value) {
+        :text(line) => Run { ..before, printed: before.printed + [line] }
+        :stopped(stop) => Run { ..before, ending: :stopped(stop) }
+      }
     } else {
       held = before.globals.held.with_item_at(slot, value)
       Run { ..before, globals: Globals { ..before.globals, held } }

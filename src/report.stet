@@ -15,7 +15,13 @@ pub fn blame_report(blame: Blame, script: Script, numbered: Boundaries) -> Text 
     receivers is not :untyped and result.ends_with("to blame: the underlined code")
   } else {
     receivers is :untyped
-      and result.ends_with("to blame: the code that the underlined function was handed to")
+      and result.ends_with(
+        match blame.promise.boundary.from.kind() else blame.promise.boundary.to.kind() {
+          some(:list) => "to blame: the code that the underlined list was handed to"
+          some(:record(_)) => "to blame: the code that the underlined record was handed to"
+          else => "to blame: the code that the underlined function was handed to"
+        }
+      )
   }
 
   claim result.contains(problem(blame))
@@ -25,7 +31,7 @@ pub fn blame_report(blame: Blame, script: Script, numbered: Boundaries) -> Text 
   proof checks.the_supplier_is_one_side(boundary.from, boundary.to, promise.path)
   proof checks.the_supplier_is_one_side(boundary.to, boundary.from, promise.path)
   culprit = if promise.blames_receiver() {
-    "the code that the underlined {noun(promise.path[0])} was handed to"
+    handed_to(promise.path[0])
   } else {
     "the underlined code"
   }
@@ -41,8 +47,13 @@ fn problem(blame: Blame) -> Text {
   // The type that's named is the one that the typed side asked for.
   spec asked =
     checks.supplier_type(blame.promise.boundary.to, blame.promise.boundary.from, blame.promise.path)
-  claim result
-    == "{subject(blame.promise.path)} has to be {name_of(asked)}, but is {blame.value.described()}"
+  claim if asked is :record(named) and blame.value.kind() is :record(present) {
+    named.names.sorted.first_where(name => not present.sorted.has(name)) is some(missing)
+      and result == "{subject(blame.promise.path)} has no field {missing}"
+  } else {
+    result
+      == "{subject(blame.promise.path)} has to be {name_of(asked)}, but is {blame.value.described()}"
+  }
 
   promise = blame.promise
   if promise.kind is :record(wanted) and blame.value.kind() is :record(present) {
@@ -64,6 +75,12 @@ spec fn name_of(asked: Type) -> Str {
     :list(_) => "a list"
     :record(_) => "a record"
   }
+}
+
+table handed_to(first: Step) -> Str {
+  :argument or :result => "the code that the underlined function was handed to"
+  :item                => "the code that the underlined list was handed to"
+  :field(_)            => "the code that the underlined record was handed to"
 }
 
 // What kind of value this step goes into.

@@ -1,6 +1,6 @@
 // Values at run time, and what a check does to one.
 import ./casts { Cast }
-import ./checks { Check, Promise, converts, stands_for }
+import ./checks { Check, Promise, converts, converts_inside, stands_for, stands_inside }
 import ./fields { Fields }
 import ./lexer
 import ./plain
@@ -33,17 +33,19 @@ pub data Blame { promise: Frozen<Promise>, value: Value }
 pub spec fn Value.has_type(self, wanted: Type, globals: [Type]) -> Bool {
   :object(object) = self else return wanted.admits(@kind())
   own = object.declared
-  converts(object.passed, own, wanted) and match object.contents {
-    :closure(body, scope) => own is :function(_, _)
-      and body.gives == own.returned()
-      and is_well_typed(body.value, [own.parameter()] + scope.types(), globals)
-      and scope.is_sound(globals)
-    :cell(head, tail) =>
-      own is :list(_) and head.has_type(own.item(), globals) and tail.has_type(own, globals)
-    :record(fields) => own is :record(named)
-      and named.names == fields.names
-      and every index, value in fields.values { value.has_type(named.values[index], globals) }
-  }
+  wanted.admits(@kind())
+    and converts_inside(object.passed, @kind(), own, wanted)
+    and match object.contents {
+      :closure(body, scope) => own is :function(_, _)
+        and body.gives == own.returned()
+        and is_well_typed(body.value, [own.parameter()] + scope.types(), globals)
+        and scope.is_sound(globals)
+      :cell(head, tail) =>
+        own is :list(_) and head.has_type(own.item(), globals) and tail.has_type(own, globals)
+      :record(fields) => every index, value in fields.values {
+        value.has_type(own.field(fields.names.sorted[index]), globals)
+      }
+    }
 }
 
 pub spec fn Scope.types(self) -> [Type] {
@@ -75,13 +77,34 @@ pub spec fn Scope.is_within(self, limit: Int) -> Bool {
 // Whether this is the plain machine's value, with its wrappers merged, where it's held as this
 // type.
 pub spec fn Value.mirrors(self, twin: plain.Value, held_as: Type) -> Bool {
-  :object(object) = self else return twin == :constant(@seen()) and held_as.admits(@kind())
-  twin is :function(body, scope, wrappers)
-    and object.contents is :closure(own_body, own_scope)
-    and body == own_body
-    and own_scope.mirrors(scope)
-    and object.declared is :function(_, _)
-    and stands_for(object.passed, wrappers, object.declared, held_as)
+  held_as.admits(@kind()) and match self {
+    :constant(_) => twin == :constant(@seen())
+    :empty_list => twin is :empty_list
+    :object(object) => twin is :object(contents, wrappers)
+      and object.contents.mirror(contents, object.declared)
+      and stands_inside(object.passed, wrappers, @kind(), object.declared, held_as)
+  }
+}
+
+pub spec fn Contents.mirror(self, twin: plain.Contents, own: Type) -> Bool {
+  match self {
+    :closure(body, scope) => twin is :closure(same, other) and same == body and scope.mirrors(other)
+    :cell(head, tail) => twin is :cell(other_head, other_tail)
+      and own is :list(_)
+      and head.mirrors(other_head, own.item())
+      and tail.mirrors(other_tail, own)
+    :record(fields) => twin is :record(names, others)
+      and names == fields.names
+      and others.size == fields.values.size
+      and every index, value in fields.values {
+        value.mirrors(others[index], own.field(names.sorted[index]))
+      }
+  }
+}
+
+// The same, for code that needn't know the type.
+pub spec fn Value.resembles(self, twin: plain.Value) -> Bool {
+  any held_as: Type { @mirrors(twin, held_as) }
 }
 
 pub spec fn Scope.mirrors(self, twin: plain.Scope) -> Bool {
@@ -93,12 +116,85 @@ pub spec fn Scope.mirrors(self, twin: plain.Scope) -> Bool {
 
 // Whether this is what the check makes of a value that gets through it.
 pub spec fn Value.comes_from(self, before: Value, check: Check) -> Bool {
-  if check.gate.broken_by(before.kind()) is not none { return false }
+  check.gate.broken_by(before.kind()) is none and @is_wrapped(before, check)
+}
+
+// Whether this is the value with the check's wrapper merged into its own.
+pub spec fn Value.is_wrapped(self, before: Value, check: Check) -> Bool {
   :object(given) = before else return self == before
   self is :object(object)
     and (object.contents, object.declared) == (given.contents, given.declared)
-    and (checks.is_merge(object.passed, given.passed, check)
-      or (object.passed == given.passed and check.wrapper is none))
+    and checks.is_merge_inside(object.passed, given.passed, check)
+}
+
+proof fn an_empty_check_changes_nothing(value: Value) {
+  claim value.comes_from(value, Check {})
+
+  if value is :object(object) {
+    checks.merging_nothing(object.passed)
+    checks.each_step_is_merged(object.passed, object.passed, Check {})
+  }
+}
+
+proof fn wrapping_converts(
+  after: Value,
+  before: Value,
+  check: Check,
+  from: Type,
+  to: Type,
+  globals: [Type],
+) {
+  require after.is_wrapped(before, check), before.has_type(from, globals)
+  require to.admits(before.kind()), converts_inside(check, before.kind(), from, to)
+  claim after.has_type(to, globals)
+
+  if before is :object(given) and after is :object(object) {
+    checks.merged_wrappers_convert(
+      object.passed,
+      given.passed,
+      check,
+      before.kind(),
+      given.declared,
+      from,
+      to,
+    )
+  }
+}
+
+proof fn the_twin_is_wrapped_too(
+  after: Value,
+  before: Value,
+  check: Check,
+  twin: plain.Value,
+  row: [Cast],
+  from: Type,
+  to: Type,
+) {
+  require after.is_wrapped(before, check), before.mirrors(twin, from)
+  require to.admits(before.kind()), stands_inside(check, row, before.kind(), from, to)
+  claim after.mirrors(plain.wrapped(twin, row), to)
+
+  if before is :object(given) and after is :object(object) and twin is :object(_, wrappers) {
+    checks.merged_wrappers_stand_for_both(
+      object.passed,
+      given.passed,
+      check,
+      wrappers,
+      row,
+      before.kind(),
+      given.declared,
+      from,
+      to,
+    )
+  }
+}
+
+pub proof fn twins_look_the_same(value: Value, twin: plain.Value, held_as: Type) {
+  about value.mirrors(twin, held_as)
+
+  require value.mirrors(twin, held_as)
+
+  claim twin.seen() == value.seen() and twin.seen().kind() == value.kind()
 }
 
 pub proof fn the_twin_passes_too(
@@ -116,12 +212,20 @@ pub proof fn the_twin_passes_too(
   require stands_for(check, row, from, to)
 
   claim plain.through(twin, row) is :ready(passed) and after.mirrors(passed, to)
+
+  checks.what_gets_through_passes_the_casts(check, row, before.kind(), from, to)
+  the_twin_is_wrapped_too(after, before, check, twin, row, from, to)
 }
 
 pub spec fn Blame.as_stop(self) -> plain.Stop { :blamed(@promise.site(), @value.seen()) }
 
 pub spec fn Value.seen(self) -> Seen {
-  if self is :constant(constant) { plain_operators.seen_constant(constant) } else { :function }
+  if self is :constant(constant) { return plain_operators.seen_constant(constant) }
+  match @kind() {
+    :list => :list
+    :record(names) => :record(names)
+    else => :function
+  }
 }
 
 pub fn Value.kind(self) -> Kind {
@@ -138,7 +242,7 @@ pub fn Value.kind(self) -> Kind {
   }
 }
 
-pub fn Value.checked(take self, check: Check) -> Value {
+pub inline fn Value.checked(take self, check: Check) -> Value {
   claim fails == (check.gate.broken_by((old self).kind()) is not none)
   claim every from: Type {
     every to: Type {
@@ -148,6 +252,9 @@ pub fn Value.checked(take self, check: Check) -> Value {
         }
       }
     }
+  } by {
+    checks.what_gets_through_is_converted(check, (old self).kind(), from, to)
+    wrapping_converts(result, old self, check, from, to, globals)
   }
 
   claim every limit: Int {
@@ -161,12 +268,29 @@ pub fn Value.checked(take self, check: Check) -> Value {
     blame.value == old self and check.gate.broken_by(blame.value.kind()) == blame.promise
   }
 
+  // Most checks are empty, and those aren't worth a call.
+  proof an_empty_check_changes_nothing(self)
+  if check.is_empty() { self } else { @tested(check) }
+}
+
+fn Value.tested(take self, check: Check) -> Value {
   if check.gate.broken_by(@kind()) is some(promise) { fail Blame { promise, value: self } }
   @wrapped(check)
 }
 
 // Adds the check's wrapper. The contents are shared, so this takes no longer if there are more.
 fn Value.wrapped(take self, check: Check) -> Value {
+  claim result.is_wrapped(old self, check) by {
+    if old self is :object(given) and result is :object(object) {
+      checks.merging_nothing(given.passed)
+      checks.each_step_is_merged(object.passed, given.passed, Check { wrapper: check.wrapper })
+    }
+  }
+
+  claim every limit: Int {
+    if (old self).is_within(limit) and checks.depth(check) <= limit { result.is_within(limit) }
+  }
+
   if check.wrapper is not none and self is :object(object) {
     passed = checks.merge(object.passed, Check { wrapper: check.wrapper })
     return :object(Frozen.of(Object { ..object.value, passed }))
@@ -177,10 +301,14 @@ fn Value.wrapped(take self, check: Check) -> Value {
 
 // A value that has crossed no boundary yet.
 pub fn object_of(take contents: Contents, declared: ProofOnly<Type>) -> Value {
+  claim result == :object(Frozen.of(Object { contents: old contents, passed: Check {}, declared }))
+  claim converts_inside(Check {}, result.kind(), declared, declared)
+  claim stands_inside(Check {}, [], result.kind(), declared, declared)
+
   :object(Frozen.of(Object { contents, passed: Check {}, declared }))
 }
 
-// Every operation gets at its operands through these four, and each caller proves the kind.
+// Every operation gets at its operands through these, and each caller proves the kind.
 
 pub fn Value.int(self) -> Int {
   proved require self is :constant(:int(_))
@@ -210,27 +338,98 @@ pub fn Value.as_object(self) -> read Object {
   object.value
 }
 
-// A list's first item, which is checked as it's read.
-pub fn Object.first(self) -> Value {
-  proved require @contents is :cell(_, _)
+pub fn Value.has_items(self) -> Bool { self is :object(object) and object.contents is :cell(_, _) }
 
-  :cell(head, _) = @contents else panic("a check lets only a list get here")
-  head.checked(@passed.item())
+// A list's first item, which is checked as it's read.
+pub fn Value.first(self) -> Value {
+  proved require @has_items()
+  claim every held_as: Type, globals: List<Type> {
+    if succeeds and @has_type(held_as, globals) { result.has_type(held_as.item(), globals) }
+  }
+
+  claim every limit: Int {
+    if succeeds and @is_within(limit) { result.is_within(limit) }
+  }
+
+  claim every twin: plain.Value, held_as: Type {
+    if @mirrors(twin, held_as) {
+      if succeeds {
+        plain.first(twin) is :ready(item) and result.mirrors(item, held_as.item())
+      } else {
+        fails Blame(blame) and plain.first(twin) == :stopped(blame.as_stop())
+      }
+    }
+  }
+
+  list = @as_object()
+  :cell(head, _) = list.contents else panic("a check lets only a list get here")
+  head.checked(list.passed.at(:item))
 }
 
 // A list's other items, which take its checks with them.
-pub fn Object.rest(self) -> Value {
-  proved require @contents is :cell(_, _)
+pub fn Value.rest(self) -> Value {
+  spec whole = @as_object()
 
-  :cell(_, tail) = @contents else panic("a check lets only a list get here")
-  tail.wrapped(@passed)
+  proved require @has_items()
+  claim every held_as: Type, globals: List<Type> {
+    if @has_type(held_as, globals) { result.has_type(held_as, globals) }
+  } by {
+    if whole.contents is :cell(_, more) {
+      wrapping_converts(result, more, whole.passed, whole.declared, held_as, globals)
+    }
+  }
+
+  claim every limit: Int {
+    if @is_within(limit) { result.is_within(limit) }
+  }
+
+  claim every twin: plain.Value, held_as: Type {
+    if @mirrors(twin, held_as) { result.mirrors(plain.rest(twin), held_as) }
+  } by {
+    if whole.contents is :cell(_, more) and twin is :object(:cell(_, other), wrappers) {
+      the_twin_is_wrapped_too(result, more, whole.passed, other, wrappers, whole.declared, held_as)
+    }
+  }
+
+  list = @as_object()
+  :cell(_, tail) = list.contents else panic("a check lets only a list get here")
+  tail.wrapped(list.passed)
 }
 
-// A record's field, which is checked as it's read.
-pub fn Object.field(self, name: Str) -> Value {
-  :record(fields) = @contents else panic("a check lets only a record get here")
-  value = fields.get(name) else panic("a check lets only a record with this field get here")
-  value.checked(@passed.field(name))
+// A record's field, by its place among the sorted names. It's checked as it's read.
+pub fn Value.field_at(self, index: Size) -> Value {
+  spec name = if @kind() is :record(names) and index < names.sorted.size {
+    names.sorted[index]
+  } else {
+    ""
+  }
+
+  proved require @kind() is :record(names) and index < names.sorted.size
+  claim every held_as: Type, globals: List<Type> {
+    if succeeds and @has_type(held_as, globals) {
+      result.has_type(held_as.at(:field(name)), globals)
+    }
+  }
+
+  claim every limit: Int {
+    if succeeds and @is_within(limit) { result.is_within(limit) }
+  }
+
+  claim every twin: plain.Value, held_as: Type {
+    if @mirrors(twin, held_as) {
+      if succeeds {
+        plain.field_at(twin, index) is :ready(field)
+          and result.mirrors(field, held_as.at(:field(name)))
+      } else {
+        fails Blame(blame) and plain.field_at(twin, index) == :stopped(blame.as_stop())
+      }
+    }
+  }
+
+  record = @as_object()
+  :record(fields) = record.contents else panic("a check lets only a record get here")
+  prove record.passed.field(name) == record.passed.at(:field(name))
+  fields.values[index].checked(record.passed.field(fields.names.sorted[index]))
 }
 
 // The value as a message names it.

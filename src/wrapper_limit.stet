@@ -16,7 +16,9 @@ spec fn Task.is_within(self, limit: Int) -> Bool {
 }
 
 spec fn Frame.is_within(self, limit: Int) -> Bool {
-  @task.is_within(limit) and (if @first() is some(value) { value.is_within(limit) } else { true })
+  @task.is_within(limit)
+    and (if @first() is some(value) { value.is_within(limit) } else { true })
+    and every part in @parts() { part.is_within(limit) }
 }
 
 spec fn State.is_within(self, stack: Stack, limit: Int) -> Bool {
