@@ -356,7 +356,7 @@ fn resume(take frame: Frame, take value: Value, edit stack: Stack, globals: Glob
 fn call(
   callee: Value,
   take argument: Value,
-  pending: Check,
+  take pending: Check,
   globals: Globals,
   used_as: ProofOnly<Type>,
   wanted: ProofOnly<Type>,
@@ -370,7 +370,7 @@ fn call(
     if succeeds
         and callee.is_within(limit)
         and (old argument).is_within(limit)
-        and checks.depth(pending) <= limit {
+        and checks.depth(old pending) <= limit {
       result is :begin(task) and task.is_within(limit)
     }
   }
@@ -378,7 +378,7 @@ fn call(
   claim every twin: plain.Value, passed: plain.Value, caller: plain.Task {
     if callee.mirrors(twin, used_as)
         and (old argument).mirrors(passed, used_as.parameter())
-        and stands_for(pending, caller.pending, used_as.returned(), wanted) {
+        and stands_for(old pending, caller.pending, used_as.returned(), wanted) {
       next = plain.call(twin, passed, caller.pending)
       if succeeds {
         result is :begin(task) and next is :begin(other) and task.mirrors(other, wanted)
@@ -388,11 +388,37 @@ fn call(
     }
   } by {
     if callee is :object(called) and twin is :object(_, wrappers) {
+      prove stands_for(
+        called.passed.at(:argument),
+        casts.on_step(wrappers, :argument),
+        used_as.parameter(),
+        called.declared.parameter(),
+      )
       if succeeds and result is :begin(task) {
+        checks.merging_nothing(old pending)
+        prove checks.is_merge(task.pending, called.passed.at(:result), old pending)
+        prove stands_for(
+          called.passed.at(:result),
+          casts.on_step(wrappers, :result),
+          called.declared.returned(),
+          used_as.returned(),
+        )
+        if task.scope is :bound(binding) {
+          values.the_twin_passes_too(
+            binding.held,
+            old argument,
+            called.passed.at(:argument),
+            passed,
+            casts.on_step(wrappers, :argument),
+            used_as.parameter(),
+            called.declared.parameter(),
+          )
+        }
+
         checks.a_merge_stands_for_both(
           task.pending,
-          called.passed.returned(),
-          pending,
+          called.passed.at(:result),
+          old pending,
           casts.on_step(wrappers, :result),
           caller.pending,
           called.declared.returned(),
@@ -405,9 +431,25 @@ fn call(
 
   function = callee.as_object()
   :closure(body, outer) = function.contents else panic("a check lets only a function get here")
-  given = argument.checked(function.passed.at(:argument))
+  wrapper = function.passed.wrapper else {
+    proof {
+      (takes, gives) = (function.declared.parameter(), function.declared.returned())
+      prove converts(function.passed.at(:argument), used_as.parameter(), takes)
+      prove converts(function.passed.at(:result), gives, used_as.returned())
+      values.an_empty_check_can_be_skipped(argument, used_as.parameter(), takes, globals.types)
+      checks.merging_nothing(pending)
+      checks.a_merge_converts(pending, Check {}, pending, gives, used_as.returned(), wanted)
+    }
+
+    scope = outer.with_local(argument, proof_only(function.declared.parameter()))
+    return :begin(Task { term: body, scope, pending })
+  }
+
+  prove wrapper.argument == function.passed.at(:argument)
+    and wrapper.result == function.passed.at(:result)
+  given = argument.checked(wrapper.argument)
   scope = outer.with_local(given, proof_only(function.declared.parameter()))
-  :begin(Task { term: body, scope, pending: checks.merge(function.passed.at(:result), pending) })
+  :begin(Task { term: body, scope, pending: checks.merge(wrapper.result, pending) })
 }
 
 fn wait_for(take part: Frozen<Term>, take frame: Frame, edit stack: Stack) -> State {

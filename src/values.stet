@@ -217,6 +217,16 @@ pub proof fn the_twin_passes_too(
   the_twin_is_wrapped_too(after, before, check, twin, row, from, to)
 }
 
+// A value that skips an empty check is as good as one that went through it.
+pub proof fn an_empty_check_can_be_skipped(value: Value, from: Type, to: Type, globals: [Type]) {
+  require value.has_type(from, globals), converts(Check {}, from, to)
+  claim value.has_type(to, globals) and value.comes_from(value, Check {})
+
+  an_empty_check_changes_nothing(value)
+  checks.what_gets_through_is_converted(Check {}, value.kind(), from, to)
+  wrapping_converts(value, value, Check {}, from, to, globals)
+}
+
 pub spec fn Blame.as_stop(self) -> plain.Stop { :blamed(@promise.site(), @value.seen()) }
 
 pub spec fn Value.seen(self) -> Seen {
@@ -462,5 +472,8 @@ pub fn Scope.local(self, distance: Size) -> Value {
   }
 
   :bound(binding) = self else panic("the compiler resolved this name")
-  if distance == 0 { binding.held } else { binding.outer.local(distance - 1) }
+  if distance > 0 { return binding.outer.local(distance - 1) }
+
+  // Copying just any value takes a call, and this is the commonest.
+  if binding.held is :constant(:int(number)) { :constant(:int(number)) } else { binding.held }
 }
