@@ -1,9 +1,9 @@
 # checks
 
 A compiler for partly typed scripts. It puts a check wherever an untyped value enters typed code,
-and wraps functions whose arguments or results can only be checked later. It merges checks that
-come in a row, and drops those that can't fail. Then it prints the explicit program and runs it. If
-a check fails, it points at the boundary that broke its promise.
+and wraps functions, lists and records, whose insides can only be checked later. It merges checks
+that come in a row, and drops those that can't fail. Then it prints the explicit program and runs
+it. If a check fails, it points at the boundary that broke its promise.
 
     stet build                          # writes tmp/main
     tmp/main examples/stall.flea        # prints the explicit program, and runs it
@@ -27,7 +27,8 @@ below the program. `_` tests nothing. `fn#1` tests for a function, and `fn(…) 
 
 The exit code is 1 if a check fails, 2 for a wrong option or a failed read or write, 3 if the script
 doesn't compile, and 4 if it stops for another reason, such as dividing by zero or going too
-deep. A run that uses up its memory ends with 102, unless the system kills it first.
+deep. A run has no limit on its memory. One that uses it all up ends with 102, unless the system
+kills it first.
 
 ## The language
 A script is a list of these, with `//` comments. Every type is optional.
@@ -38,20 +39,57 @@ A script is a list of these, with `//` comments. Every type is optional.
 
 | | |
 |-|-|
-| Types | `Int`, `Bool`, `Text`, `fn(Int, Text) -> Bool`, and `Any`, which is untyped |
+| Types | `Int`, `Bool`, `Text`, `fn(Int, Text) -> Bool`, `[Int]`, `{name: Text, price: Int}`, and `Any`, which is untyped |
 | Values | `40`, `true`, `"lamp"` with `\"`, `\\`, `\n` and `\t`, and `fn(x: Int) -> Int => x + 1` |
 | Expressions | `f(a, b)`, `if c then a else b`, `let x: Int = a in b`, and `show(a)`, which gives a Text |
+| Lists | `[]`, `[a, b]` and `[a, b, ..more]`, which doesn't copy `more`. `first(xs)`, `rest(xs)` and `empty(xs)` look into one, unless the script's own names hide them |
+| Records | `{name: "lamp", price: 40}`, and `r.price`, which binds like a call |
 | Operators, loosest first | `or`; `and`; `not`; `==` `!=` `<` `<=` `>` `>=`; `++`, which joins Texts; `+` `-`; `*` `/` `%`; `a as Int`; `-a` |
 
 A missing type is `Any` on a parameter and on anything that's defined at the top of the script. A
 local `let` and a `fn(…) =>` get theirs from their value. NOTES.md has the finer rules.
 
+### Lists and records
+In examples/listings.flea, an untyped stall is handed to a typed function:
+
+    fn total(stall: [{name: Text, price: Int}]) -> Int =
+      if empty(stall) then 0 else first(stall).price + total(rest(stall))
+
+    let stall = [{name: "lamp", price: 40}, {name: "radio", price: "make an offer"}]
+    print total(stall)
+
+In the explicit program, the last line reads:
+
+    print total(check<[{name: Text#3, price: Int#3}#3]#3>(stall))
+
+A boundary tests at once only that the value is a list, or a record with each field that the type
+names. It may have more, and keeps them. An item or a field is checked when it's read, by every
+boundary that it has crossed, earliest first. `first` and `.` read one, and `show`, `print`, `==`
+and `!=` read everything. So the radio's name is never checked, and the run ends at its price:
+
+    examples/listings.flea:7:13: check #3 failed: field price of an item of this list has to be Int, but is "make an offer"
+
+| Check | Meaning |
+|-|-|
+| `[Int#2]#1` | Boundary 1 tests for a list, and boundary 2 tests each item that's read |
+| `{name: _, price: Int#2}#1` | Boundary 1 tests for a record with both fields, and boundary 2 tests the price when it's read |
+| `[Int#2]` or `{price: Int#2}` | With no number after it, only what's read later is tested |
+| `{b: Int#1}#1 then {a: Text#2, b: _}#2` | Two merged tests for fields. A field's own check is written where it's first named |
+
+List types agree if their item types do. Record types agree if they have the same field names, with
+types that agree. `show` and `print` quote the texts inside a value, and sort its fields by name.
+`==` and `!=` compare contents.
+
+Crossing a boundary copies no item and no field. Its time goes by the types of the boundaries that
+the value has crossed, and not by how often it has, or by what it holds. Finding a field is a binary
+search among the record's names.
+
 ### How deep a recursion can go
 At most 2,000,000 expressions may be waiting at once. An expression waits for an operand (also of
-`show`, and on the right of `and` or `or`), the condition of an `if`, the value of a local `let`, or
-a call's function or argument. Nothing waits for a branch, the body of a `let` or the body of a
-called function, so a loop of tail calls runs for as long as it likes. An `as`, a check, a wrapper
-and a statement never count.
+`show`, `first`, `rest`, `empty` and `.`, and on the right of `and` or `or`), the condition of an
+`if`, the value of a local `let`, a call's function or argument, or a part of a written list or
+record. Nothing waits for a branch, the body of a `let` or the body of a called function, so a loop
+of tail calls runs for as long as it likes. An `as`, a check, a wrapper and a statement never count.
 
 When one more would have to wait, the run stops with `this recursion goes too deep`. The report
 points at the expression that occurs most often among those that are waiting, or on a tie, the one
@@ -60,25 +98,32 @@ of them that has been waiting longest.
 ## What's proved
 - **Typed code never operates on a value of the wrong type.** Whatever the compiler accepts is well
   typed, and in a well-typed program every operator, `if` and call gets the kind of value it needs.
+  So do `first`, `rest` and `empty`, and every field that's read is there.
 - **Fully typed code gets no checks,** even beside untyped code. A definition is fully typed if it
-  has no `Any`, written or implied, and uses no definition whose head has one. So is such a
-  `print`, but one that has an `if` only counts once no definition's head has an `Any`.
+  has no `Any`, written or implied, and uses no definition whose head has one. A `[]` implies one
+  if nothing asks for its type. The same goes for a `print`. But if nothing asks for the type of an
+  `if` in it, or of a list of several parts, it only counts once no definition's head has an `Any`.
 - **Merging and dropping checks changes neither the result nor the boundary that's blamed,** for a
   whole run. src/plain.stet defines a machine that tests a value at each boundary in turn, and gives
-  a function one more wrapper every time. Each line of a run is the one that this machine prints. If
-  the run ends, that machine has no more to print, and ends the same way: at the same boundary, for
-  the same argument or result and the same value, or with the same fault at the same place. This
-  covers what the operators work out, too. Both machines start from the expressions and boundaries
-  that the compiler found. That those are the script's is only tested.
+  a function, a list or a record one more wrapper every time. Each line of a run is the one that
+  this machine prints. If the run ends, that machine has no more to print, and ends the same way: at
+  the same boundary, for the same argument, result, item or field, and for a value that a report
+  would name the same, or with the same fault at the same place. This covers what the operators
+  work out, too, and the order in which `show`, `print`, `==` and `!=` read. Both machines start
+  from the expressions and boundaries that the compiler found. That those are the script's is only
+  tested.
 - **The explicit program has no two checks in a row,** even through an `if` or a `let`, **and no
   test that can't fail,** going by the types on either side of the check. Each test is judged
-  alone, so a wrapper that's sure to refuse its argument may still have one for the result.
+  alone, so a wrapper that's sure to refuse its argument may still have one for the result. A test
+  for a record's fields is one test, and stays if any of them may be missing.
 - **A boundary's check stops exactly the values that break its promise,** at once or in any later
-  call. It names that boundary and that argument or result.
+  call or read. It names that boundary and that argument, result, item or field.
 - **A report never blames the typed side.** It blames the side that has `Any` for the wrong value,
-  and names the type that the other side asked for. The rest of its text is only tested.
-- **Wrappers don't pile up.** A function has one merged check, and however long a script runs, no
-  check gets deeper than the deepest one in its explicit program.
+  and names the type that the other side asked for, or the first of its fields that's missing. The
+  rest of its text is only tested.
+- **Wrappers don't pile up.** A function, a list or a record has one merged check, and however long
+  a script runs, no check that it holds gets deeper than the deepest one in its explicit program. No
+  check keeps a test that those before it have made needless.
 - **No more than 2,000,000 expressions ever wait at once,** and a check is never one of them. A run
   is stopped for its depth only at a step that would leave more waiting, and it's then the commonest
   of them that's named, as above. Both are the same with no check merged or dropped. That the
@@ -90,7 +135,12 @@ meaning of a type. They say nothing of a run that uses up its memory.
 ## What's only tested
 - That the compiler turns a script into the right expressions, names and boundaries. 3,000 random
   scripts, with every operator, hidden names and functions that call each other, are compared with a
-  model that runs the script as it was written. So is what their reports say.
+  model that runs the script as it was written, and so are 3,000 more with lists and records. So is
+  what their reports say.
+- That crossing a boundary takes no longer for a long list or a wide record, that reading is no
+  slower after many crossings, and that no value is too long or too deep to show or compare.
+  test/lists.sh tries these at full size.
+- The brackets, commas and escapes with which a list or a record is shown.
 - That the printed program is the one that runs. It's read back from its text and its list of
   boundaries, for random scripts, for checks between generated types and for each pair of operators.
 - That a correct, fully typed script is accepted, and prints the same with any of its types taken

@@ -72,6 +72,7 @@ test "a list's items are read one at a time" {
   expect value_of("first(rest(rest([1, 2, ..[3, 4]])))") == "3"
   expect value_of("show(empty([..[]])) ++ show(empty([[]]))") == "truefalse"
   expect value_of(each("first([])", "rest(rest([1]))")) == "empty_list"
+  expect value_of("first([fn(a) => a], 7)") == "7"
   expect value_of("[1 / 0, first([])]") == "division_by_zero"
 }
 
