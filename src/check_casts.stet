@@ -99,7 +99,6 @@ proof fn a_boundary_stands_for_its_cast(check: Check, cast: Cast) {
         supplied(cast.to, cast.from, step),
       )
     } by {
-      prove on_step([cast], step) == [cast.at(step)]
       a_boundary_stands_for_its_cast(check.at(step), cast.at(step))
     }
   }
@@ -221,7 +220,6 @@ pub proof fn a_trim_stands_for_the_same(
           )
         }
       } by {
-        a_step_is_trimmed(trimmed, check, from, to, kind, step)
         a_trim_stands_for_the_same(
           trimmed.at(step),
           check.at(step),

@@ -114,7 +114,6 @@ proof fn a_merge_blames_the_same(
 
   if not path.is_empty() {
     step = path[0]
-    each_step_is_merged(merged, first, second)
     a_merge_blames_the_same(
       merged.at(step),
       leading(first, second, step),
@@ -140,23 +139,6 @@ pub spec fn is_trim(trimmed: Check, check: Check, from: Type, to: Type) -> Bool 
       is_trim(trimmed.at(step), check.at(step), supplied(from, to, step), supplied(to, from, step))
     }
   }
-}
-
-proof fn a_step_is_trimmed(
-  trimmed: Check,
-  check: Check,
-  from: Type,
-  to: Type,
-  kind: Kind,
-  step: Step,
-) {
-  require is_trim(trimmed, check, from, to), lets_through(check, from, kind), kind.may_have(step)
-  claim is_trim(
-    trimmed.at(step),
-    check.at(step),
-    supplied(from, to, step),
-    supplied(to, from, step),
-  )
 }
 
 proof fn a_trim_blames_the_same(

@@ -64,7 +64,6 @@ pub proof fn a_merge_converts(
     } by {
       what_gets_through_is_converted(first, kind, a, b)
       what_gets_through_is_converted(second, kind, b, c)
-      each_step_is_merged(merged, first, second)
       prove every step: Step {
         if kind.may_have(step) {
           converts(merged.at(step), supplied(a, c, step), supplied(c, a, step))
@@ -124,13 +123,11 @@ proof fn a_trim_converts(trimmed: Check, check: Check, from: Type, to: Type) {
         to.admits(kind) and converts_inside(trimmed, kind, from, to)
       }
     } by {
-      what_gets_through_is_converted(check, kind, from, to)
       prove every step: Step {
         if kind.may_have(step) {
           converts(trimmed.at(step), supplied(from, to, step), supplied(to, from, step))
         }
       } by {
-        a_step_is_trimmed(trimmed, check, from, to, kind, step)
         a_trim_converts(
           trimmed.at(step),
           check.at(step),
@@ -153,7 +150,6 @@ proof fn standing_for_casts_converts(check: Check, row: [Cast], from: Type, to: 
         to.admits(kind) and converts_inside(check, kind, from, to)
       }
     } by {
-      what_gets_through_passes_the_casts(check, row, kind, from, to)
       prove every step: Step {
         if kind.may_have(step) {
           converts(check.at(step), supplied(from, to, step), supplied(to, from, step))

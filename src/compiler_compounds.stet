@@ -126,7 +126,6 @@ fn Context.record(self, record: Record, use: Use?, span: Span) -> Term {
   spec is_static = @is_static(whole, use) and (use is none or asked is not none)
   var compiled = List<Frozen<Term>>()
   for index, part in parts {
-    invariant compiled.size == index
     invariant every term in compiled { @is_compiled(term.value, is_static) }
 
     compiled.push(

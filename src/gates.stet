@@ -172,8 +172,6 @@ pub fn Gate.reachable(self, from: Type, steps: [Step]) -> List<Step> {
 proof fn a_lone_promise_can_be_broken(promise: Frozen<Promise>, kind: Kind) {
   require not kind.meets(promise.kind)
   claim are_all_needed([promise], :untyped)
-
-  prove Type.untyped.admits(kind) and keeps_all(kind, [promise][..0])
 }
 
 proof fn a_value_reaches(gate: Gate, from: Type, step: Step, kind: Kind) {

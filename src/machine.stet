@@ -437,7 +437,6 @@ fn call(
       prove converts(function.passed.at(:argument), used_as.parameter(), takes)
       prove converts(function.passed.at(:result), gives, used_as.returned())
       values.an_empty_check_can_be_skipped(argument, used_as.parameter(), takes, globals.types)
-      checks.merging_nothing(pending)
       checks.a_merge_converts(pending, Check {}, pending, gives, used_as.returned(), wanted)
     }
 

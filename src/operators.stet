@@ -170,19 +170,6 @@ fn put_before(items: [Value], more: Value, declared: ProofOnly<Type>) -> Value {
 
   var list = more
   for at, item in reverse items {
-    invariant every globals: List<Type> {
-      if more.has_type(declared, globals)
-          and every each in items { each.has_type(declared.item(), globals) } {
-        list.has_type(declared, globals)
-      }
-    }
-
-    invariant every limit: Size {
-      if more.is_within(limit) and every each in items { each.is_within(limit) } {
-        list.is_within(limit)
-      }
-    }
-
     invariant every twins: List<plain.Value>, other: plain.Value {
       if more.mirrors(other, declared) and mirror_as(items, twins, declared.item()) {
         list.mirrors(plain.put_before(twins[at..], other), declared)

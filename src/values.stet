@@ -130,10 +130,7 @@ pub spec fn Value.is_wrapped(self, before: Value, check: Check) -> Bool {
 proof fn an_empty_check_changes_nothing(value: Value) {
   claim value.comes_from(value, Check {})
 
-  if value is :object(object) {
-    checks.merging_nothing(object.passed)
-    checks.each_step_is_merged(object.passed, object.passed, Check {})
-  }
+  if value is :object(object) { checks.merging_nothing(object.passed) }
 }
 
 proof fn wrapping_converts(
@@ -223,7 +220,6 @@ pub proof fn an_empty_check_can_be_skipped(value: Value, from: Type, to: Type, g
   claim value.has_type(to, globals) and value.comes_from(value, Check {})
 
   an_empty_check_changes_nothing(value)
-  checks.what_gets_through_is_converted(Check {}, value.kind(), from, to)
   wrapping_converts(value, value, Check {}, from, to, globals)
 }
 
@@ -263,7 +259,6 @@ pub inline fn Value.checked(take self, check: Check) -> Value {
       }
     }
   } by {
-    checks.what_gets_through_is_converted(check, (old self).kind(), from, to)
     wrapping_converts(result, old self, check, from, to, globals)
   }
 
@@ -293,7 +288,6 @@ fn Value.wrapped(take self, check: Check) -> Value {
   claim result.is_wrapped(old self, check) by {
     if old self is :object(given) and result is :object(object) {
       checks.merging_nothing(given.passed)
-      checks.each_step_is_merged(object.passed, given.passed, Check { wrapper: check.wrapper })
     }
   }
 
