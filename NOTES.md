@@ -1,10 +1,10 @@
 # Notes
 
 ## Open questions about the spec
-- Do three or more items mix if just one of them is `Any`, as in `[1, "a", true as Any]`? Here they
-  do, wherever it stands, so that the advice to write `as Any` after one always works.
-- Should a type that's worked out have a limit on its size? Each `let b = {x: a, y: a} in` doubles
-  one, so some thirty in a row take too long to compile. Only its depth has a limit.
+- May fully typed code get a check where it leaves out a field that holds a function? Untyped code
+  may read that field, so rule 1 needs a wrapper there, and rule 2 forbids one. Here both rules are
+  kept, so such a use is rejected if the record may go on to untyped code. If rule 2 allowed this
+  one wrapper, none would be.
 
 ## Rules that must always hold
 1. Typed code never operates on a value of the wrong type.
@@ -19,12 +19,15 @@
    points.
 8. A list or record crosses a boundary in the same time whatever it holds, and reading from it gets
    no slower however often it has crossed.
+9. A record keeps all its fields, whatever types it's used as.
+10. Every script that compiled before a record could have more fields than are asked for has the
+    same explicit program as it did then, and gives the same answers.
 
 Rules 1 to 7 also hold for lists, records and all that's inside them.
 
 ## Other rules
-- A use whose two types can't agree, such as a Text for an Int, is rejected before the script runs.
-  One that goes through `Any` is never rejected, even if its check is sure to fail.
+- A use whose type can't fit, such as a Text for an Int, is rejected before the script runs. One
+  that goes through `Any` is never rejected, even if its check is sure to fail.
 - Whether a check can fail is judged by the types alone, so `x + x` checks an untyped `x` twice.
 - A function takes its arguments one at a time, and has at least one. `f(a, b)` is `f(a)(b)`, so `a`
   is checked before `b` is worked out, and `f(a)` alone gives a function.
@@ -36,10 +39,18 @@ Rules 1 to 7 also hold for lists, records and all that's inside them.
 - When a written list or record is used as a type, even `Any`, each item, field and `..more` is its
   own boundary, so it's tested as the list or record is made. If nothing asks for a type, items mix
   as branches do, `..more` counts as its item type, and `[]` is `[Any]`, which is an implied `Any`.
+  Items may mix if any one of them is `Any`, wherever it stands.
+- Nothing asks a type of a written record's field that the record type it's used as doesn't name.
+  If the record lacks a field that's asked for, it's rejected as a whole.
 - `[..more]` is a list too. No list or record ends with a comma, and no field is named by a keyword.
 - `first`, `rest` and `empty` aren't values, so they have to be called. A definition anywhere in the
   script hides one, as does a local name. `first(fs, a)` is `first(fs)(a)`.
-- A field that a record's type doesn't name is held as `Any`, and keeps the checks that it has.
+- A field that a record's type doesn't name is held as `Any`, and keeps the checks that it has. So
+  a use that leaves out a field with a typed function inside wraps that function, and a wrong
+  argument is blamed at that use, on the code that holds the record without the field's type.
+- Fully typed code can't wrap it, so there the use is rejected if the record may go on to untyped
+  code. That's judged by the types alone, and by their field names: it may if the script anywhere
+  uses a record type with the names that are left as `Any`, directly or through other types.
 - A name at the top of the script is defined once, and can be used anywhere in it. Functions are
   defined first. Using a `let` before it has run stops the script, with exit code 4.
 - `==`, `!=`, `show` and `print` take a value as it is, with no check. Untyped values of different
@@ -57,6 +68,7 @@ Rules 1 to 7 also hold for lists, records and all that's inside them.
   then the first of the rest.
 - Expressions and types nest 2,000 levels deep at most, where each operator in a chain is a level.
   That keeps the compiler within its stack. A list or record is one level, however many parts it has.
+  A type that's worked out has no limit on its size.
 - A run has no limit on its memory.
 - An expression waits even for a part that's only a name or a number. Since `f(a, b)` is `f(a)(b)`,
   two calls are waiting while `a` is worked out, and one while `b` is.
