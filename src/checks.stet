@@ -8,7 +8,7 @@ import ./casts { Cast, Site, first_to_fail, on_step }
 import ./fields { Fields, no_fields }
 import ./gates { Gate }
 import ./source { Span }
-import ./types { Kind, Step, Type, agree, supplied }
+import ./types { Kind, Step, Type, fits, supplied }
 
 // A place in the script where a value of one type is used as another.
 pub data Boundary {
@@ -134,7 +134,7 @@ fn check_of(take gate: Gate, take wrapper: Wrapper) -> Check {
 
 // The check that holds a boundary to its promise.
 pub fn at_boundary(boundary: Frozen<Boundary>) -> Check {
-  proved require agree(boundary.from, boundary.to)
+  proved require fits(boundary.from, boundary.to)
   claim converts(result, boundary.from, boundary.to)
   claim stands_for(result, [casts.cast_at(boundary)], boundary.from, boundary.to)
   claim is_all_needed(result, boundary.from, boundary.to)
@@ -187,7 +187,7 @@ pub fn at_boundary(boundary: Frozen<Boundary>) -> Check {
 }
 
 fn between(from: Type, to: Type, boundary: Frozen<Boundary>, path: List<Step>) -> Check {
-  proved require agree(from, to)
+  proved require fits(from, to)
   proved require from == supplier_type(boundary.from, boundary.to, path)
   proved require to == supplier_type(boundary.to, boundary.from, path)
   proved require path.is_empty()
@@ -214,7 +214,7 @@ fn between(from: Type, to: Type, boundary: Frozen<Boundary>, path: List<Step>) -
 
     proof one_step_further(boundary.from, boundary.to, path, step)
     proof one_step_further(boundary.to, boundary.from, path, step)
-    proof types.agreement_holds_inside(from, to, step)
+    proof types.a_fit_holds_inside(from, to, step)
     (source, target) = (supplied(from, to, step), supplied(to, from, step))
     wrapper.add(step, between(source, target, boundary, copy path + [step]))
   }

@@ -187,7 +187,7 @@ fn Context.convert(self, take term: Term, use: Use, span: Span) -> Term {
 
   (from, to) = (term.gives, use.wanted)
   if from == to { return term }
-  if not are_consistent(from, to) {
+  if not from.can_be_used_as(to) {
     message = "{use.role} has to be {to.written()}, but this is {from.written()}"
     fail Rejection { span, message }
   }

@@ -168,8 +168,8 @@ test "each field of a written record is its own boundary" {
 }
 
 test "a record that the types show is wrong is rejected" {
-  expect rejection_of(`let r: {a: Int} = {a: 1, b: 2}`)
-    == `the value of r has to be {a: Int}, but this is {a: Int, b: Int}`
+  expect rejection_of(`let r: {a: Int, c: Int} = {a: 1, b: 2}`)
+    == `the value of r has to be {a: Int, c: Int}, but this is {a: Int, b: Int}`
   expect rejection_of(`print {a: 1}.b`) == `this is {a: Int}, which has no field b`
   expect rejection_of("print [1].b") == "this is [Int], which has no field b"
   expect rejection_of(`print {a: 1} == {b: 1}`) == `{a: Int} can't be compared with {b: Int}`
@@ -177,4 +177,14 @@ test "a record that the types show is wrong is rejected" {
     == `{a: fn(Any) -> Int} can't be compared with Any`
   expect rejection_of("let r = 1  print r" + ".a".repeat(3_000))
     == "this nests more than 2,000 levels deep"
+}
+
+test "what nothing asks a type of has to have the same field names" {
+  records = `let more: {a: Int, b: Int} = {a: 1, b: 2}  let fewer: {a: Int} = more`
+  expect rejection_of("{records}  print fewer != more")
+    == `{a: Int} can't be compared with {a: Int, b: Int}`
+  expect rejection_of("{records}  print if true then more else fewer").starts_with("one branch is")
+  expect rejection_of("{records}  print [fewer, more]").starts_with("one item is")
+  expect checks_for("{records}  print [fewer, if true then more else fewer] as [\{a: Int}]")
+    .is_empty()
 }

@@ -216,7 +216,7 @@ pub spec fn agree(a: Type, b: Type) -> Bool {
   }
 }
 
-// Whether one type may be used as the other.
+// Whether values of the two types may be compared, or mixed where nothing asks for a type.
 pub fn are_consistent(a: Type, b: Type) -> Bool {
   claim result == agree(a, b)
 
@@ -230,6 +230,31 @@ pub fn are_consistent(a: Type, b: Type) -> Bool {
         are_consistent(a_field, b_fields.values[index])
       }
     else => a.kind() == b.kind()
+  }
+}
+
+// Whether a `from` may be used as a `to`. It has to be of the right kind wherever neither is Any,
+// so a record may have more fields than are asked for.
+pub spec fn fits(from: Type, to: Type) -> Bool {
+  decreases from.weight() + to.weight()
+
+  if from is :untyped or to is :untyped { return true }
+  from.kind() is some(kind)
+    and to.admits(kind)
+    and every step: Step { fits(supplied(from, to, step), supplied(to, from, step)) }
+}
+
+pub fn Type.can_be_used_as(self, wanted: Type) -> Bool {
+  claim result == fits(self, wanted)
+
+  match (self, wanted) {
+    (:untyped, _) | (_, :untyped) => true
+    (:function(takes, gives), :function(given, asked)) =>
+      given.can_be_used_as(takes.value) and gives.can_be_used_as(asked.value)
+    (:list(item), :list(asked)) => item.can_be_used_as(asked.value)
+    (:record(own), :record(asked)) => own.names.has_all(asked.names.value)
+      and asked.names.sorted.all(name => @field(name).can_be_used_as(wanted.field(name)))
+    else => @kind() == wanted.kind()
   }
 }
 
@@ -270,7 +295,7 @@ pub proof fn typed_types_agree_only_if_equal(a: Type, b: Type) {
   claim if a.has_no_any() and b.has_no_any() and agree(a, b) { a == b }
 }
 
-pub proof fn agreement_holds_inside(a: Type, b: Type, step: Step) {
-  require agree(a, b)
-  claim agree(supplied(a, b, step), supplied(b, a, step))
+pub proof fn a_fit_holds_inside(from: Type, to: Type, step: Step) {
+  require fits(from, to)
+  claim fits(supplied(from, to, step), supplied(to, from, step))
 }

@@ -27,6 +27,26 @@ test "record types agree if they have the same names, in any order, with types t
   expect not are_consistent(listing, parsed(other))
 }
 
+fn is_usable(from: Str, to: Str) -> Bool { parsed(from).can_be_used_as(parsed(to)) }
+
+test "a record may have more fields than are asked for, at any depth" {
+  place =
+    each("HERE", "[HERE]", `{seller: [HERE]}`, "fn(Int) -> HERE", "fn(fn(HERE) -> Int) -> Int")
+  more = place.replace("HERE", each(`{name: Text, price: Int}`, `{name: Text, price: Any}`))
+  fewer = place.replace("HERE", `{price: Int}`)
+  expect is_usable(more, fewer) and not is_usable(fewer, more)
+  expect not is_usable(more, place.replace("HERE", each(`{name: Int}`, `{price: Int, sold: Any}`)))
+
+  // For a parameter, it's the other way round.
+  expect is_usable("fn({fewer}) -> Int", "fn({more}) -> Int")
+  expect not is_usable("fn({more}) -> Int", "fn({fewer}) -> Int")
+}
+
+test "two types agree just if each may be used as the other" (x: SomeType, y: SomeType) {
+  (a, b) = (x.made(), y.made())
+  expect are_consistent(a, b) == (a.can_be_used_as(b) and b.can_be_used_as(a))
+}
+
 test "consistency goes both ways, and is equality for types with no Any" (
   x: SomeType,
   y: SomeType,
