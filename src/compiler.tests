@@ -167,6 +167,16 @@ test "each field of a written record is its own boundary" {
   expect type_of(`{b: [], a: 1 as Any, c: {d: true}.d}`) == `{a: Any, b: [Any], c: Bool}`
 }
 
+test "nothing asks a type of a written record's other fields" {
+  expect checks_for(`let x = 1  let r: {a: Int} = {b: x, a: x}`) == ["field a of the value of r"]
+  expect checks_for(`let r: {a: [Int]} = {a: [], b: []}`).is_empty()
+  expect checks_for(`fn f(a: Int) -> Int = a  let r: {a: Any} = {a: 1, b: f}`) == ["the value of r"]
+  expect rejection_of(`let r: {a: Int} = {a: 1, b: if true then 1 else "free"}`)
+    .starts_with("one branch is Int, but the other is Text")
+  expect rejection_of(`let r: {a: Int} = {a: "free", b: 1}`)
+    == "field a of the value of r has to be Int, but this is Text"
+}
+
 test "a record that the types show is wrong is rejected" {
   expect rejection_of(`let r: {a: Int, c: Int} = {a: 1, b: 2}`)
     == `the value of r has to be {a: Int, c: Int}, but this is {a: Int, b: Int}`

@@ -121,16 +121,14 @@ fn Context.record(self, record: Record, use: Use?, span: Span) -> Term {
 
   // As for a list, a use that the record can't fit isn't handed on.
   own: Kind = :record(layout.places.names)
-  asked = if use is some(given) and (given.wanted.kind() else own) == own { given } else { none }
+  asked = if use is some(given) and given.wanted.admits(own) { given } else { none }
 
   spec is_static = @is_static(whole, use) and (use is none or asked is not none)
   var compiled = List<Frozen<Term>>()
   for index, part in parts {
     invariant every term in compiled { @is_compiled(term.value, is_static) }
 
-    compiled.push(
-      Frozen.of(@term(part, asked.map(outer => field_use(outer, layout.written[index]))))
-    )
+    compiled.push(Frozen.of(@term(part, field_use(asked, layout.written[index]))))
   }
 
   gives = record_type(layout.fill(compiled.map(term => term.gives)))
@@ -139,7 +137,10 @@ fn Context.record(self, record: Record, use: Use?, span: Span) -> Term {
   Term { action: :build(:record(layout), compiled), gives, span }
 }
 
-fn field_use(whole: Use, name: Str) -> Use {
+// What a record's use needs of one of its fields. A record type needs nothing of those it lacks.
+fn field_use(use: Use?, name: Str) -> Use? {
+  whole = try use
+  if whole.wanted is :record(named) and not named.names.has(name) { return none }
   Use { wanted: whole.wanted.field(name), role: "field {name} of {whole.role}" }
 }
 

@@ -442,3 +442,47 @@ test "a function in a field that's left out is wrapped where it's left out" with
     """
   expect_run(script, 1, "20\n", report)
 }
+
+test "a typed record with more fields than are asked for gets no checks" with scenarios {
+  script = """
+    fn price_of(listing: \{price: Int}) -> Int = listing.price
+    let lamp: \{name: Text, price: Int} = \{name: "lamp", price: 40}
+    print price_of(lamp) + price_of(\{name: "cup", price: 2})
+    """
+  stdout = """
+    -- explicit program
+    fn price_of(listing: \{price: Int}) -> Int =
+      listing.price
+
+    let lamp: \{name: Text, price: Int} = \{name: "lamp", price: 40}
+    print price_of(lamp) + price_of(\{name: "cup", price: 2})
+
+    -- checked boundaries
+    none
+
+    -- output
+    42
+
+    """
+  with_tool(() => {
+    expect run_command("", input: script) == CommandResult { stdout }
+  })
+}
+
+test "a field that's asked for is its own boundary, in a written record that has more"
+    with scenarios {
+  script = """
+    fn sold(listing: \{price: Int, sold: Bool}) -> Bool = listing.sold
+    let asked = "make an offer"
+    print sold(\{name: asked, price: 40, sold: true})
+    print sold(\{name: "radio", price: asked, sold: false})
+    """
+  report = """
+    failed: this has to be Int, but is "make an offer"
+      4 | print sold(\{name: "radio", price: asked, sold: false})
+        |                                   ^^^^^
+      boundary: field price of argument 1 of sold: Any is used as Int
+      to blame: the underlined code
+    """
+  expect_run(script, 1, "true\n", report)
+}

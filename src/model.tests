@@ -256,10 +256,17 @@ fn Model.run(
     :record(Record { layout, parts }) => {
       var fields = List<(Text, Part)>()
       for index, name in layout.written {
-        to = wanted.map(whole => field_of(whole, name))
-        fields.push(
-          (name, Part { held: @run(parts[index], locals, to, @and_one_more(waiting, expression)) })
-        )
+        is_asked = wanted is some(whole) and (whole is :untyped or names_in(whole).has(name))
+        to: Type? = if is_asked { field_of(wanted else own, name) } else { none }
+        var part = Part { held: @run(parts[index], locals, to, @and_one_more(waiting, expression)) }
+
+        // Any other field keeps its own type, until the record as a whole is used without it.
+        if wanted is not none and not is_asked {
+          site = Site { span: expression.span }.inside("record", "f")
+          part = part.across(field_of(own, name), :untyped, site)
+        }
+
+        fields.push((name, part))
       }
 
       return :record(fields.sorted_by(field => field.0[..]))
