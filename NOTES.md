@@ -65,7 +65,7 @@ Rules 1 to 7 also hold for lists, records and all that's inside them.
 - A line ends at LF or CR LF. A lone CR doesn't end a comment.
 - Only one mistake in a script is reported. A bad character, number or text comes first, wherever it
   is, then a mistake of grammar or a field that's named twice, then a name that's defined twice, and
-  then the first of the rest.
+  then the first of the rest. A function that's left out comes last.
 - Expressions and types nest 2,000 levels deep at most, where each operator in a chain is a level.
   That keeps the compiler within its stack. A list or record is one level, however many parts it has.
   A type that's worked out has no limit on its size.

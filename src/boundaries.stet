@@ -6,7 +6,7 @@ import ./terms { Item, Term }
 // An expression is used in only one way, so its span identifies its boundary.
 type Place = (Size, Size)
 
-pub type Boundaries { in_order: List<Frozen<Boundary>>, numbers: Map<Place, Int> }
+pub type Boundaries { pub readonly in_order: List<Frozen<Boundary>>, numbers: Map<Place, Int> }
 
 pub fn Boundaries.of(program: [Item]) -> Boundaries {
   var found = Map<Place, Frozen<Boundary>>()

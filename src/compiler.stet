@@ -4,10 +4,11 @@ part compiler_compounds
 import ./casts { Cast }
 import ./checks { Boundary, Check }
 import ./fully_typed { Setting, has_no_any_if_given, has_no_checks, is_fully_typed }
+import ./left_out
 import ./lean { is_lean }
 import ./source { Rejection, Span }
 import ./syntax { Binary, Expression, Function, Items, Record, Statement, max_nesting }
-import ./terms { Access, Action, Item, Term }
+import ./terms { Access, Action, Crossing, Item, Term }
 import ./types { Kind, Type, are_consistent, function_type, list_type, record_type }
 import ./typing { is_well_typed, is_well_typed_program }
 
@@ -83,6 +84,17 @@ pub fn compile(script: [Statement]) -> List<Item> {
     }
   }
 
+  items = compile_all(script)
+  for item in items {
+    if left_out.has_checks(item.term) and not left_out.has_any(item.term) {
+      fail left_out.rejection(item)
+    }
+  }
+
+  items
+}
+
+fn compile_all(script: [Statement]) -> List<Item> {
   globals = Frozen.of(globals_of(script))
   all_are_typed = script.all(each => each.purpose is :print or each.declared.is_fully_typed())
 
@@ -193,7 +205,9 @@ fn Context.convert(self, take term: Term, use: Use, span: Span) -> Term {
   }
 
   boundary = Frozen.of(Boundary { span, role: use.role, from, to })
-  @followed_by(term, checks.at_boundary(boundary), to, proof_only(casts.cast_at(boundary)))
+  spec cast = casts.cast_at(boundary)
+  crossed = Frozen.of(Crossing { from, to, earlier: term.crossed })
+  Term { ..@followed_by(term, checks.at_boundary(boundary), to, proof_only(cast)), crossed }
 }
 
 // Puts a check on each part that can give the term's value, so that it meets any that's there
@@ -237,7 +251,7 @@ fn Context.followed_by(self, term: Term, check: Check, to: Type, cast: ProofOnly
     else => :checked(Frozen.of(term), check, proof_only([cast]))
   }
 
-  Term { action, gives: to, span: term.span }
+  Term { action, gives: to, span: term.span, crossed: term.crossed }
 }
 
 // Whether, with nothing merged, the new term is the old one and then the cast.

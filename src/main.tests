@@ -486,3 +486,19 @@ test "a field that's asked for is its own boundary, in a written record that has
     """
   expect_run(script, 1, "true\n", report)
 }
+
+test "leaving out a function is rejected with the way out, which works" with scenarios {
+  script = """
+    let sale: \{from: Int, rule: fn(Int) -> Int} = \{from: 10, rule: fn(p: Int) -> Int => p / 2}
+    let offer: \{from: Int} = sale
+    print (offer as Any).rule(40)
+    """
+  message = `the value of offer: {from: Int, rule: fn(Int) -> Int} is used as {from: Int}, which`
+    + " leaves out a function that untyped code may call: to have it checked, write `as Any` after"
+  with_tool(() => {
+    run = run_command("-q", input: script)
+    expect run.exit_code == 3 and run.stderr.starts_with("<stdin>:2:26: {message} this\n")
+    expect run_command("-q", input: script.replace("= sale", "= sale as Any"))
+      == CommandResult { stdout: "20\n" }
+  })
+}

@@ -9,7 +9,11 @@ import ./types { Type, list_type, record_type }
 // A statement at the top of the program. A global's slot is its statement's position.
 pub data Item { purpose: Purpose, declared: Type, term: Term }
 
-pub data Term { action: Action, gives: Type, span: Span }
+// `crossed` is the last use of the term as another type, if there's any.
+pub data Term { action: Action, gives: Type, span: Span, crossed: Frozen<Crossing>? = none }
+
+// These are kept even where their checks are merged or dropped.
+pub data Crossing { from: Type, to: Type, earlier: Frozen<Crossing>? }
 
 pub type Action =
   | constant(Constant)

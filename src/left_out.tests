@@ -1,0 +1,65 @@
+import ./compiler
+import ./machine
+import ./parser
+import ./values { Blame }
+import ./operators
+
+const sale = """
+  fn halve(price: Int) -> Int = price / 2
+  fn misuse(offer) = offer.rule("free")
+  let sale: \{from: Int, rule: fn(Int) -> Int} = \{from: 10, rule: halve}
+
+  """
+
+// What the script prints after `sale`, and then what stops it or why it's rejected.
+fn outcome(script: Str) -> List<Text> {
+  var lines = List<Text>()
+  machine.run(compiler.compile(parser.parse(sale + script)), line => lines.push(line)) catch e {
+    lines.push(match e {
+      Blame(blame) => "blame {blame.promise.boundary.role} for {blame.value.described()}"
+      operators.Fault(fault) => fault.problem.name
+      Rejection(rejected) => rejected.message
+    })
+  }
+
+  lines
+}
+
+fn is_refused(script: Str) -> Bool {
+  outcome(script) is [message] and message.contains("leaves out a function")
+}
+
+// Each defines `offer` as a sale whose rule is left out, in fully typed code.
+const ways_to_leave_out: List<Text> = [
+  `let offer: {from: Int} = sale`,
+  `let offer: {from: Int} = {rule: halve, from: 10}`,
+  `let offer: {from: Int} = if true then sale else {from: 1}`,
+  `let offer: {from: Int} = first([sale] as [{from: Int}])`,
+  `let offer: {from: Int} = (let box = {it: sale} in box as {it: {from: Int}}).it`,
+  `let offer: {from: Int} = ((fn(n: Int) => sale) as fn(Int) -> {from: Int})(1)`,
+  `let offer: {from: Int} = same(sale)  fn same(it: {from: Int}) -> {from: Int} = it`,
+  `let offer: {from: Int} = ((fn(it: {from: Int}) => it)`
+    + ` as fn({from: Int, rule: fn(Int) -> Int}) -> {from: Int})(sale)`,
+]
+
+test "fully typed code can't leave out a function that untyped code may call" {
+  expect is_refused("{each(ways_to_leave_out)}  print misuse(offer)")
+}
+
+test "a use that leaves out a function is checked in code that has an Any" {
+  head = each("let offer = sale as", "let offer: \{from: Int} = sale as Any as")
+  expect outcome("{head} \{from: Int}  print (offer as Any).rule(8)  print misuse(offer)")
+      is ["4", blame]
+    and blame.starts_with("blame the value before `as`")
+  expect outcome(`fn f(unused) -> {from: Int} = sale  print misuse(f(1))`)
+    == [`blame the result of f for "free"`]
+  expect outcome(`let offer: {from: Int} = {from: 1, rule: halve, tags: []}  print misuse(offer)`)
+    == [`blame the value of offer for "free"`]
+}
+
+test "a field that needs no wrapper can always be left out" {
+  expect outcome(`let offer: {from: Int} = {from: 1, rule: fn(p) => p}  print misuse(offer)`)
+    == ["free"]
+  expect outcome(`let offer: {rule: fn(Int) -> Int} = sale  print misuse(offer)`)
+    == [`blame argument 1 of misuse for "free"`]
+}
