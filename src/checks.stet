@@ -195,6 +195,9 @@ fn between(from: Type, to: Type, boundary: Frozen<Boundary>, path: List<Step>) -
   claim is_between(result, from, to, Site { boundary, path })
   claim is_all_needed(result, from, to)
 
+  // What's sealed is never called, and any value can be shown.
+  if from is :nothing or to is :sealed { return Check {} }
+
   kind = from.kind() else to.kind() else return Check {}
   var gate = gates.open(), wrapper = Wrapper {}
   if from is :untyped { gate.add(Frozen.of(Promise { kind, boundary, path })) }

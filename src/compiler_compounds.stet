@@ -140,7 +140,7 @@ fn Context.record(self, record: Record, use: Use?, span: Span) -> Term {
 // What a record's use needs of one of its fields. A record type needs nothing of those it lacks.
 fn field_use(use: Use?, name: Str) -> Use? {
   whole = try use
-  if whole.wanted is :record(named) and not named.names.has(name) { return none }
+  if whole.wanted is :record(named, _) and not named.names.has(name) { return none }
   Use { wanted: whole.wanted.field(name), role: "field {name} of {whole.role}" }
 }
 

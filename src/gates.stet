@@ -121,7 +121,7 @@ pub fn Gate.trimmed(self, from: Type) -> Gate {
 
   claim result.is_all_needed(from)
 
-  if from is :untyped { return self }
+  if from is :untyped | :sealed { return self }
 
   var trimmed = open(), known = from.kind()
   for done, promise in @promises() {
@@ -151,6 +151,8 @@ pub fn Gate.reachable(self, from: Type, steps: [Step]) -> List<Step> {
   claim every step: Step {
     result.has(step) == (steps.has(step) and @can_reach(from, step))
   }
+
+  if from is :nothing { return [] }
 
   var known = from.kind()
   if @tests is some(tests) {

@@ -47,7 +47,7 @@ fn problem(blame: Blame) -> Text {
   // The type that's named is the one that the typed side asked for.
   spec asked =
     checks.supplier_type(blame.promise.boundary.to, blame.promise.boundary.from, blame.promise.path)
-  claim if asked is :record(named) and blame.value.kind() is :record(present) {
+  claim if asked is :record(named, _) and blame.value.kind() is :record(present) {
     named.names.sorted.first_where(name => not present.sorted.has(name)) is some(missing)
       and result == "{subject(blame.promise.path)} has no field {missing}"
   } else {
@@ -67,13 +67,13 @@ fn problem(blame: Blame) -> Text {
 
 spec fn name_of(asked: Type) -> Str {
   match asked {
-    :untyped => "Any"
+    :untyped | :sealed | :nothing => "Any"
     :int => "Int"
     :bool => "Bool"
     :text => "Text"
     :function(_, _) => "a function"
     :list(_) => "a list"
-    :record(_) => "a record"
+    :record(_, _) => "a record"
   }
 }
 

@@ -84,7 +84,11 @@ pub type Type =
   | text
   | function(parameter: Frozen<Type>, result: Frozen<Type>)
   | list(item: Frozen<Type>)
-  | record(Frozen<Fields<Type>>)
+  // A sealed record never gets to untyped code, so it holds its other fields as sealed, not as Any.
+  | record(Frozen<Fields<Type>>, is_sealed: Bool)
+  // No script can write the last two. A sealed value can only be shown or compared.
+  | sealed
+  | nothing  // No value has this type, which is what a sealed function takes.
 
 pub fn function_type(take parameter: Type, take returned: Type) -> Type {
   :function(Frozen.of(parameter), Frozen.of(returned))
@@ -92,43 +96,54 @@ pub fn function_type(take parameter: Type, take returned: Type) -> Type {
 
 pub fn list_type(take item: Type) -> Type { :list(Frozen.of(item)) }
 
-pub fn record_type(take fields: Fields<Type>) -> Type { :record(Frozen.of(fields)) }
+pub fn record_type(take fields: Fields<Type>) -> Type { :record(Frozen.of(fields), false) }
 
-// The kind that all this type's values meet, or none for Any, which has every kind.
+// The kind that all this type's values meet, if there's one. Any has every kind.
 pub fn Type.kind(self) -> Kind? {
   match self {
-    :untyped => none
+    :untyped | :sealed | :nothing => none
     :int => :int
     :bool => :bool
     :text => :text
     :function(_, _) => :function
     :list(_) => :list
-    :record(fields) => :record(fields.names)
+    :record(fields, _) => :record(fields.names)
   }
 }
 
 pub fn Type.admits(self, kind: Kind) -> Bool {
-  if @kind() is some(wanted) { kind.meets(wanted) } else { true }
+  if @kind() is some(wanted) { kind.meets(wanted) } else { self is not :nothing }
 }
 
 // What a function of this type takes. A function that's held as Any has to take anything.
 pub fn Type.parameter(self) -> Type {
-  if self is :function(parameter, _) { parameter.value } else { :untyped }
+  match self {
+    :function(parameter, _) => parameter.value
+    :sealed => :nothing
+    :nothing => :sealed
+    else => :untyped
+  }
+}
+
+// The type of a result, an item or a field, where this type says nothing of it.
+fn Type.unnamed(self) -> Type {
+  if self is :sealed | :nothing { self } else { :untyped }
 }
 
 // What a function of this type returns. A function that's held as Any may return anything.
 pub fn Type.returned(self) -> Type {
-  if self is :function(_, returned) { returned.value } else { :untyped }
+  if self is :function(_, returned) { returned.value } else { @unnamed() }
 }
 
 // The type of a list's items. A list that's held as Any may have any.
 pub fn Type.item(self) -> Type {
-  if self is :list(item) { item.value } else { :untyped }
+  if self is :list(item) { item.value } else { @unnamed() }
 }
 
-// The type of a record's field. One that the type doesn't name is held as Any.
+// The type of a record's field. One that the type doesn't name is held as Any, unless it's sealed.
 pub fn Type.field(self, name: Str) -> Type {
-  if self is :record(fields) and fields.get(name) is some(named) { named } else { :untyped }
+  :record(fields, is_sealed) = self else return @unnamed()
+  fields.get(name) else if is_sealed { :sealed } else { :untyped }
 }
 
 pub fn Type.at(self, step: Step) -> Type {
@@ -151,42 +166,42 @@ pub fn supplied(from: Type, to: Type, step: Step) -> Type {
 // How many levels the type has, leaving out those in parameters, which are always written.
 pub fn Type.nesting(self) -> Int {
   match self {
-    :untyped | :int | :bool | :text => 0
+    :untyped | :sealed | :nothing | :int | :bool | :text => 0
     :function(_, inner) | :list(inner) => 1 + inner.nesting()
-    :record(fields) => 1 + (fields.values.map(each => each.nesting()).max() else 0)
+    :record(fields, _) => 1 + (fields.values.map(each => each.nesting()).max() else 0)
   }
 }
 
 // Whether the type is a function's, or shows one anywhere inside.
 pub fn Type.has_function(self) -> Bool {
   match self {
-    :untyped | :int | :bool | :text => false
+    :untyped | :sealed | :nothing | :int | :bool | :text => false
     :function(_, _) => true
     :list(item) => item.has_function()
-    :record(fields) => fields.values.any(each => each.has_function())
+    :record(fields, _) => fields.values.any(each => each.has_function())
   }
 }
 
-// How many parts the type has that aren't Any.
+// How many parts the type has that are of one kind.
 pub spec fn Type.weight(self) -> Int {
-  claim result >= 0 and (result == 0) == (self is :untyped)
+  claim result >= 0 and (result == 0) == (self is :untyped | :sealed | :nothing)
 
   match self {
-    :untyped => 0
+    :untyped | :sealed | :nothing => 0
     :int | :bool | :text => 1
     :function(parameter, returned) => 1 + parameter.weight() + returned.weight()
     :list(item) => 1 + item.weight()
-    :record(fields) => 1 + fields.values.sum(each => each.weight())
+    :record(fields, _) => 1 + fields.values.sum(each => each.weight())
   }
 }
 
 pub spec fn Type.has_no_any(self) -> Bool {
   match self {
-    :untyped => false
+    :untyped | :sealed | :nothing => false
     :int | :bool | :text => true
     :function(parameter, returned) => parameter.has_no_any() and returned.has_no_any()
     :list(item) => item.has_no_any()
-    :record(fields) => every each in fields.values { each.has_no_any() }
+    :record(fields, _) => every each in fields.values { each.has_no_any() }
   }
 }
 
@@ -194,11 +209,11 @@ pub fn Type.is_fully_typed(self) -> Bool {
   claim result == @has_no_any()
 
   match self {
-    :untyped => false
+    :untyped | :sealed | :nothing => false
     :int | :bool | :text => true
     :function(parameter, returned) => parameter.is_fully_typed() and returned.is_fully_typed()
     :list(item) => item.is_fully_typed()
-    :record(fields) => fields.values.all(each => each.is_fully_typed())
+    :record(fields, _) => fields.values.all(each => each.is_fully_typed())
   }
 }
 
@@ -208,8 +223,8 @@ pub spec fn agree(a: Type, b: Type) -> Bool {
     agree(a_takes.value, b_takes.value) and agree(a_gives.value, b_gives.value)
   } else if a is :list(a_item) and b is :list(b_item) {
     agree(a_item.value, b_item.value)
-  } else if a is :record(a_fields) and b is :record(b_fields) {
-    a_fields.names == b_fields.names
+  } else if a is :record(a_fields, a_sealed) and b is :record(b_fields, b_sealed) {
+    (a_fields.names, a_sealed) == (b_fields.names, b_sealed)
       and every index, a_field in a_fields.values { agree(a_field, b_fields.values[index]) }
   } else {
     a is :untyped or b is :untyped or a == b
@@ -225,11 +240,12 @@ pub fn are_consistent(a: Type, b: Type) -> Bool {
     (:function(a_takes, a_gives), :function(b_takes, b_gives)) =>
       are_consistent(a_takes.value, b_takes.value) and are_consistent(a_gives.value, b_gives.value)
     (:list(a_item), :list(b_item)) => are_consistent(a_item.value, b_item.value)
-    (:record(a_fields), :record(b_fields)) => a_fields.names == b_fields.names
+    (:record(a_fields, a_sealed), :record(b_fields, b_sealed)) => a_sealed == b_sealed
+      and a_fields.names == b_fields.names
       and every index, a_field in a_fields.values {
         are_consistent(a_field, b_fields.values[index])
       }
-    else => a.kind() == b.kind()
+    else => a == b
   }
 }
 
@@ -238,35 +254,42 @@ pub fn are_consistent(a: Type, b: Type) -> Bool {
 pub spec fn fits(from: Type, to: Type) -> Bool {
   decreases from.weight() + to.weight()
 
-  if from is :untyped or to is :untyped { return true }
-  from.kind() is some(kind)
-    and to.admits(kind)
-    and every step: Step { fits(supplied(from, to, step), supplied(to, from, step)) }
+  if not stays_sealed(from, to) { return false }
+  if from.weight() + to.weight() == 0 { return true }
+  if from.kind() is some(kind) and not to.admits(kind) { return false }
+  every step: Step { fits(supplied(from, to, step), supplied(to, from, step)) }
+}
+
+// Whether using a `from` as a `to` leaves no way to call a sealed function, at this level.
+pub fn stays_sealed(from: Type, to: Type) -> Bool {
+  match (from, to) {
+    (:nothing, _) | (_, :sealed) => true
+    (:sealed, _) | (_, :nothing) => false
+    (:record(_, true), _) => to is :record(_, true)
+    else => true
+  }
 }
 
 pub fn Type.can_be_used_as(self, wanted: Type) -> Bool {
   claim result == fits(self, wanted)
 
-  match (self, wanted) {
-    (:untyped, _) | (_, :untyped) => true
-    (:function(takes, gives), :function(given, asked)) =>
-      given.can_be_used_as(takes.value) and gives.can_be_used_as(asked.value)
-    (:list(item), :list(asked)) => item.can_be_used_as(asked.value)
-    (:record(own), :record(asked)) => own.names.has_all(asked.names.value)
-      and asked.names.sorted.all(name => @field(name).can_be_used_as(wanted.field(name)))
-    else => @kind() == wanted.kind()
-  }
+  if not stays_sealed(self, wanted) { return false }
+  kind = @kind() else wanted.kind() else return true
+  wanted.admits(kind) and kind.steps().all(step => {
+    supplied(self, wanted, step).can_be_used_as(supplied(wanted, self, step))
+  })
 }
 
 // The type as a script would write it.
 pub fn Type.written(self) -> Text {
   match self {
     :untyped => "Any"
+    :sealed | :nothing => panic("no part of a script has this type")
     :int => "Int"
     :bool => "Bool"
     :text => "Text"
     :list(item) => "[{item.written()}]"
-    :record(fields) => {
+    :record(fields, _) => {
       each_field = List.filled_by(fields.values.size, index => {
         "{fields.names.sorted[index]}: {fields.values[index].written()}"
       })

@@ -42,6 +42,23 @@ test "a record may have more fields than are asked for, at any depth" {
   expect not is_usable("fn({more}) -> Int", "fn({fewer}) -> Int")
 }
 
+fn sealed(written: Str) -> Type {
+  :record(fields, _) = parsed(written) else panic("only a record can be sealed")
+  :record(fields, true)
+}
+
+test "a sealed record can only be used as a sealed one" {
+  offer = sealed(`{from: Int, to: Int}`)
+  expect parsed(each("Any", `{from: Int, to: Int, rule: fn(Int) -> Int}`)).can_be_used_as(offer)
+  expect offer.can_be_used_as(sealed(`{from: Int}`))
+  expect not offer.can_be_used_as(parsed(each("Any", `{from: Int}`)))
+  expect not list_type(offer).can_be_used_as(:untyped)
+
+  // Untyped code gives this function its record, and gets that one's.
+  expect function_type(offer, :int).can_be_used_as(:untyped)
+  expect not function_type(:int, offer).can_be_used_as(:untyped)
+}
+
 test "two types agree just if each may be used as the other" (x: SomeType, y: SomeType) {
   (a, b) = (x.made(), y.made())
   expect are_consistent(a, b) == (a.can_be_used_as(b) and b.can_be_used_as(a))
