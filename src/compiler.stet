@@ -6,6 +6,7 @@ import ./checks { Boundary, Check }
 import ./fully_typed { Setting, has_no_any_if_given, has_no_checks, is_fully_typed }
 import ./left_out
 import ./lean { is_lean }
+import ./seals { Seals }
 import ./source { Rejection, Span }
 import ./syntax { Binary, Expression, Function, Items, Record, Statement, max_nesting }
 import ./terms { Access, Action, Crossing, Item, Term }
@@ -14,8 +15,8 @@ import ./typing { is_well_typed, is_well_typed_program }
 
 const how_to_mix = ": to mix them, write `as Any` after one"
 
-// The script's statements, and the slot of each name that they define.
-type Globals { script: List<Statement>, slots: Map<Text, Size> }
+// The script's statements, the slot of each name that they define, and which records are sealed.
+type Globals { script: List<Statement>, slots: Map<Text, Size>, seals: Seals }
   claim every name, slot in @slots {
     slot < @script.size and fully_typed.defines(@script[slot], name)
   }
@@ -84,18 +85,19 @@ pub fn compile(script: [Statement]) -> List<Item> {
     }
   }
 
-  items = compile_all(script)
-  for item in items {
-    if left_out.has_checks(item.term) and not left_out.has_any(item.term) {
-      fail left_out.rejection(item)
-    }
-  }
+  open = compile_with(script, :off)
+  if left_out.first_clash(open, open) is none { return open }
 
-  items
+  // A function that's left out needs no wrapper, so long as untyped code can't get it.
+  possible = seals.all_possible(open)
+  heads_sealed = script.map(each => Statement { ..each, declared: possible.put_on(each.declared) })
+  sealed = compile_with(heads_sealed, possible)
+  if left_out.first_clash(sealed, open) is some(slot) { fail left_out.rejection(sealed[slot]) }
+  sealed
 }
 
-fn compile_all(script: [Statement]) -> List<Item> {
-  globals = Frozen.of(globals_of(script))
+fn compile_with(script: [Statement], sealing: Seals) -> List<Item> {
+  globals = Frozen.of(globals_of(script, sealing))
   all_are_typed = script.all(each => each.purpose is :print or each.declared.is_fully_typed())
 
   prove all_are_typed
@@ -126,8 +128,8 @@ fn compile_all(script: [Statement]) -> List<Item> {
   items
 }
 
-fn globals_of(script: [Statement]) -> Globals {
-  claim if succeeds { result.script == script }
+fn globals_of(script: [Statement], sealing: Seals) -> Globals {
+  claim if succeeds { result.script == script and result.seals == sealing }
 
   var slots = Map<Text, Size>()
   for slot, statement in script {
@@ -139,7 +141,7 @@ fn globals_of(script: [Statement]) -> Globals {
     slots[name] = slot
   }
 
-  Globals { script, slots }
+  Globals { script, slots, seals: sealing }
 }
 
 fn Context.item(self, statement: Statement) -> Item {
@@ -181,7 +183,8 @@ fn Context.term(self, expression: Expression, use: Use?) -> Term {
     :unary(operator, operand) => @unary(operator, operand.value, span)
     :binary(operator, left, right) => @binary(operator, left.value, right.value, span)
     :field(record, name) => @access(:field(name), record.value, span)
-    :used_as(inner, wanted) => @term(inner.value, Use { wanted, role: "the value before `as`" })
+    :used_as(inner, written) =>
+      @term(inner.value, Use { wanted: @sealed(written), role: "the value before `as`" })
 
     // These hand the use on, so that the blame falls on the very part that gave the value.
     :branch(condition, yes, no) => @branch(condition.value, yes.value, no.value, use, span)
@@ -192,6 +195,8 @@ fn Context.term(self, expression: Expression, use: Use?) -> Term {
 
   if use is some(given) { @convert(term, given, span) } else { term }
 }
+
+fn Context.sealed(self, written: Type) -> Type { @globals.seals.put_on(written) }
 
 // Makes a term fit its use.
 fn Context.convert(self, take term: Term, use: Use, span: Span) -> Term {
@@ -302,9 +307,10 @@ fn Context.function(self, function: Function, span: Span) -> Term {
   claim if succeeds and @is_static(whole, none) { is_static_term(result) }
 
   owner = function.name else "a function"
-  use = function.gives.map(wanted => Use { wanted, role: "the result of {owner}" })
-  body = @with_local(function.parameter, function.takes).term(function.body, use)
-  gives = function_type(function.takes, body.gives)
+  takes = @sealed(function.takes)
+  use = function.gives.map(given => Use { wanted: @sealed(given), role: "the result of {owner}" })
+  body = @with_local(function.parameter, takes).term(function.body, use)
+  gives = function_type(takes, body.gives)
   limit_nesting(gives, span)
   Term { action: :function(function.parameter, Frozen.of(body)), gives, span }
 }
@@ -428,7 +434,7 @@ fn Context.bind(
   claim if succeeds { @allows(result, none) and is_lean(result) }
   claim if succeeds and @is_static(whole, use) { is_static_term(result) }
 
-  value = @term(bound, declared.map(wanted => value_use(name, wanted)))
+  value = @term(bound, declared.map(written => value_use(name, @sealed(written))))
   rest = @with_local(name, value.gives).term(body, use)
   gives = rest.gives
   Term { action: :bind(name, Frozen.of(value), Frozen.of(rest)), gives, span }

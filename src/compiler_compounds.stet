@@ -131,7 +131,8 @@ fn Context.record(self, record: Record, use: Use?, span: Span) -> Term {
     compiled.push(Frozen.of(@term(part, field_use(asked, layout.written[index]))))
   }
 
-  gives = record_type(layout.fill(compiled.map(term => term.gives)))
+  given_fields = Frozen.of(layout.fill(compiled.map(term => term.gives)))
+  gives: Type = :record(given_fields, @globals.seals.covers(layout.places.names.value))
   limit_nesting(gives, span)
   prove if is_static { gives.has_no_any() }
   Term { action: :build(:record(layout), compiled), gives, span }

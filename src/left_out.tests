@@ -63,3 +63,54 @@ test "a field that needs no wrapper can always be left out" {
   expect outcome(`let offer: {rule: fn(Int) -> Int} = sale  print misuse(offer)`)
     == [`blame argument 1 of misuse for "free"`]
 }
+
+test "fully typed code leaves out a function with no check, if no untyped code can get it" {
+  // Untyped code gets the whole sale, makes an offer of its own, and is given a part of each.
+  beside = each("", "print (sale as Any).rule(8)  print twice(offer.from)  fn twice(a) = 2 * a")
+  own = `let made = {from: 3, to: 4}  let other: {from: Int} = made  print other.from as Any`
+  script = "{each(ways_to_leave_out)}  print offer  {beside}  {each("", own)}"
+  expect outcome(script)[0] == `{from: 10, rule: <function>}`
+
+  program = compiler.compile(parser.parse(sale + script))
+  expect program.all(item => item.purpose.defined_name() != "offer" or not has_checks(item.term))
+}
+
+test "a record gets to untyped code through any other type, and from any depth" {
+  way_out = each(
+    `print misuse(first([offer] as Any))`,
+    `let offers: [{from: Int}] = [offer]  print misuse(first(offers as Any))`,
+    `let blurred: {from: Any} = offer  print misuse(blurred)`,
+    `print misuse(if true then offer else 1)`,
+    `print offer as Any as {from: Int}`,
+    `fn give(n: Int) -> {from: Int} = offer  let untyped = give`,
+    `let typed: fn({from: Int}) -> Any = misuse`,
+    `fn box(n) -> {n: Int} = {n: 1, it: offer}  print misuse((box(1) as Any).it)`,
+    `let box: {n: Int} = {n: 1, it: [offer]}  let untyped = box`,
+  )
+
+  expect is_refused("let offer: \{from: Int} = sale  {way_out}")
+  expect is_refused(
+    `let wide: {a: Int, b: Int} = {a: 1, b: 2, rule: halve}  let slim: {a: Int} = wide`
+      + "  print misuse(slim)"
+  )
+}
+
+test "only the use whose record gets to untyped code is rejected" {
+  script = """
+    let kept: \{from: Int} = sale
+    let lost: \{to: Int} = \{to: 1, rule: halve}
+    print misuse(lost)
+    """
+  expect outcome(script) is [message] and message.starts_with("the value of lost: ")
+}
+
+test "a sealed field is still shown and compared, with the checks that it has" {
+  script = """
+    let asked = [1, "free"]
+    let full: \{asks: [Int], from: Int, rule: fn(Int) -> Int} = \{asks: asked, from: 1, rule: halve}
+    let offer: \{from: Int} = full
+    let other: \{from: Int} = sale
+    """
+  expect outcome("{script}  print offer") == [`blame field asks of the value of full for "free"`]
+  expect outcome("{script}  print other == \{from: 10}") == ["compared_function"]
+}
