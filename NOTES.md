@@ -50,7 +50,8 @@ Rules 1 to 7 also hold for lists, records and all that's inside them.
   argument is blamed at that use, on the code that holds the record without the field's type.
 - Fully typed code can't wrap it, so there the use is rejected if the record may go on to untyped
   code. That's judged by the types alone, and by their field names: it may if the script anywhere
-  uses a record type with the names that are left as `Any`, directly or through other types.
+  uses a record type with the names that are left as `Any`, directly or through other types. A
+  record that's written right there doesn't count.
 - A name at the top of the script is defined once, and can be used anywhere in it. Functions are
   defined first. Using a `let` before it has run stops the script, with exit code 4.
 - `==`, `!=`, `show` and `print` take a value as it is, with no check. Untyped values of different

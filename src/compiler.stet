@@ -202,8 +202,14 @@ fn Context.sealed(self, written: Type) -> Type { @globals.seals.put_on(written) 
 fn Context.convert(self, take term: Term, use: Use, span: Span) -> Term {
   proved require @allows(term, none)
 
+  if term.gives == use.wanted { return term }
+
+  // A record that's written right here has left nothing out yet.
+  if term.action is :build(_, _) and term.gives is :record(fields, true) {
+    term.gives = :record(fields, false)
+  }
+
   (from, to) = (term.gives, use.wanted)
-  if from == to { return term }
   if not from.can_be_used_as(to) {
     message = "{use.role} has to be {to.written()}, but this is {from.written()}"
     fail Rejection { span, message }

@@ -67,7 +67,7 @@ test "a field that needs no wrapper can always be left out" {
 test "fully typed code leaves out a function with no check, if no untyped code can get it" {
   // Untyped code gets the whole sale, makes an offer of its own, and is given a part of each.
   beside = each("", "print (sale as Any).rule(8)  print twice(offer.from)  fn twice(a) = 2 * a")
-  own = `let made = {from: 3, to: 4}  let other: {from: Int} = made  print other.from as Any`
+  own = `let made = {from: 3}  let other: {from: Int} = made  print [other.from, {from: 4}]`
   script = "{each(ways_to_leave_out)}  print offer  {beside}  {each("", own)}"
   expect outcome(script)[0] == `{from: 10, rule: <function>}`
 
@@ -81,6 +81,8 @@ test "a record gets to untyped code through any other type, and from any depth" 
     `let offers: [{from: Int}] = [offer]  print misuse(first(offers as Any))`,
     `let blurred: {from: Any} = offer  print misuse(blurred)`,
     `print misuse(if true then offer else 1)`,
+    `print misuse({rule: offer})`,
+    `print if true then {it: offer} else 1`,
     `print offer as Any as {from: Int}`,
     `fn give(n: Int) -> {from: Int} = offer  let untyped = give`,
     `let typed: fn({from: Int}) -> Any = misuse`,

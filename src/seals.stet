@@ -52,9 +52,16 @@ pub fn all_possible(program: [Item]) -> Seals {
 }
 
 fn Search.look_in(edit self, term: Term) {
+  is_written_here = term.action is :checked(inner, _, _) and inner.action is :build(_, _)
   var crossed = term.crossed
   while crossed is some(last) {
-    @note(last.from, last.to)
+    if is_written_here and last.earlier is none and last.to is :untyped {
+      // It has just the fields that are written, so others of its shape can stay sealed.
+      @note_inside(last.from, last.to)
+    } else {
+      @note(last.from, last.to)
+    }
+
     crossed = last.earlier
   }
 
@@ -71,6 +78,10 @@ fn Search.note(edit self, from: Type, to: Type) {
     }
   }
 
+  @note_inside(from, to)
+}
+
+fn Search.note_inside(edit self, from: Type, to: Type) {
   kind = to.kind() else from.kind() else return
   for step in kind.steps() { @note(supplied(from, to, step), supplied(to, from, step)) }
 }
