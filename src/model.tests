@@ -8,7 +8,7 @@ import ./fields { Layout }
 import ./machine
 import ./operators { Fault }
 import ./parser
-import ./random_scripts { random_recursion, random_script }
+import ./random_scripts { random_narrowing, random_recursion, random_script }
 import ./report
 import ./source { Script, Span }
 import ./syntax { Expression, Function, Items, Record }
@@ -530,6 +530,78 @@ test "merged checks give the same output and the same blame as separate ones" {
     expect ["i", "f", "if", "fi", "ia", "fa", "ir", "fr", "ai", "af", "ri", "rf"].all(
       path => paths.has(path)
     )
+  }
+}
+
+// None if the script is rejected, which it may only be for a function that's left out.
+fn if_accepted(script: Str) -> Outcome? {
+  by_machine(script) catch source.Rejection(rejection) {
+    expect (script, rejection.message.contains("leaves out a function")) == (script, true)
+    return none
+  }
+}
+
+test "records with more fields give the same output and the same blame as in the model" {
+  set_time_limit(120s)
+
+  var rejected = 0
+  for seed in 0..1_500 {
+    blur = [0.0, 0.03, 0.3][seed % 3]
+    script = random_script(seed, blur, [0.01, 0.06][seed % 2], compounds: 0.4, extras: 0.3)
+    outcome = if_accepted(script) else {
+      rejected += 1
+      continue
+    }
+
+    expect (seed, outcome) == (seed, by_model(script))
+  }
+
+  expect rejected < 400
+}
+
+// The model wraps every function that's left out, so this also shows if one is wrongly sealed.
+test "untyped code that misuses a field that's left out is stopped as in the model" {
+  var rejected = 0, blamed_where_left_out = 0
+  for seed in 0..3_000 {
+    script = random_narrowing(seed, blur: [0.0, 0.2][seed % 2])
+    outcome = if_accepted(script) else {
+      // The way out that the message gives always works.
+      rejected += 1
+      through_any =
+        script.replace("\nlet v", " as Any\nlet v").replace("\nprint v", " as Any\nprint v")
+      expect (seed, by_machine(through_any)) == (seed, by_model(through_any))
+      continue
+    }
+
+    expect (seed, outcome) == (seed, by_model(script))
+    if outcome.broken is some(broken)
+        and broken.culprit != "the underlined code"
+        and broken.span.start < script.cut_text("print").0.size {
+      blamed_where_left_out += 1
+    }
+  }
+
+  expect 300 < rejected < 1_000 and blamed_where_left_out > 100
+}
+
+test "typed code whose records have more fields gets no checks, and prints the same untyped" {
+  set_time_limit(120s)
+
+  for seed in 0..300 {
+    script = random_script(seed, blur: 0.0, mistakes: 0.0, compounds: 0.4, extras: 0.3)
+
+    // Each statement is a line, and the only Any in it is for comparing two kinds of value.
+    program = compiler.compile(parser.parse(script))
+    for slot, line in script.lines() {
+      expect line.contains("Any") or Boundaries.of([program[slot]]).in_order.is_empty()
+    }
+
+    typed = by_machine(script)
+    expect typed.broken is none and typed == by_model(script)
+    blurred = random_script(seed, [0.2, 1.0][seed % 2], mistakes: 0.0, compounds: 0.4, extras: 0.3)
+    if if_accepted(blurred) is some(outcome) {
+      expect (outcome.printed, outcome.broken) == (typed.printed, none)
+    }
   }
 }
 

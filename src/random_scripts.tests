@@ -12,8 +12,16 @@ import ./terms { Term }
 import ./types { Type, function_type, list_type, record_type }
 
 // `blur` has its own random numbers, so one seed gives the same script at every level of it.
-// `compounds` is the chance that a type is a list's or a record's.
-type Writer { shapes: random.Rng, blurs: random.Rng, blur: F64, mistakes: F64, compounds: F64 }
+// `compounds` is the chance that a type is a list's or a record's, and `extras` that a value has
+// more fields than are asked for.
+type Writer {
+  shapes: random.Rng,
+  blurs: random.Rng,
+  blur: F64,
+  mistakes: F64,
+  compounds: F64,
+  extras: F64 = 0.0,
+}
 
 data Name { text: Text, meant: Type }
 
@@ -27,8 +35,14 @@ fn Writer.new(seed: Int, blur: F64, mistakes: F64, compounds: F64) -> Writer {
   }
 }
 
-pub fn random_script(seed: Int, blur: F64, mistakes: F64, compounds: F64) -> Text {
-  var writer = Writer(seed, blur, mistakes, compounds)
+pub fn random_script(
+  seed: Int,
+  blur: F64,
+  mistakes: F64,
+  compounds: F64,
+  extras: F64 = 0.0,
+) -> Text {
+  var writer = Writer { ..Writer(seed, blur, mistakes, compounds), extras }
 
   // What's in `below` goes at the end, so it's used above its definition.
   var script = "", below = "let late = 1\n", names = List<Name>()
@@ -65,6 +79,31 @@ fn Writer.countdown(
   passed = @expression(takes, with_name(outer, parameter), 1)
   again = @through_casts("{next}(n - 1, {passed})", gives)
   "fn {name}{head} = if n == 0 then {last} else {again}\n"
+}
+
+// A record that loses fields from its type, a statement at a time. Untyped code is then handed it
+// at one of those stages, and uses it as if it had its first type, or nearly.
+pub fn random_narrowing(seed: Int, blur: F64) -> Text {
+  var writer = Writer(seed, blur: 0.0, mistakes: 0.0, compounds: 0.3)
+  rule = function_type(writer.some_type(1), writer.some_type(1))
+  record = record_type(writer.some_fields(2).with_field(writer.some_label(), rule))
+  places = [record, list_type(record), function_type(:int, record), function_type(record, :int)]
+  whole = places[writer.shapes.below(places.size)]
+
+  var script = "let v0: {whole.written()} = {writer.plain(whole, [], 1)}\n", meant = whole
+  writer.blur = blur
+  for stage in 1..=3 {
+    meant = writer.resized(meant, is_wider: false)
+    script.add("let v{stage}: {writer.blurred(meant).written()} = v{stage - 1}\n")
+  }
+
+  script.add("print v3\nlet untyped = v{writer.shapes.below(4)}\n")
+  for _ in 0..8 {
+    used_as = if writer.shapes.chance(0.7) { writer.altered(whole) } else { whole }
+    script.add("print {writer.fully_called(Name { text: "untyped", meant: used_as }, [])}\n")
+  }
+
+  script
 }
 
 // Three functions that count down by calling each other, from any part of any kind of expression.
@@ -149,6 +188,11 @@ fn Writer.expression(edit self, meant: Type, names: [Name], depth: Int) -> Text 
   // A mistake inside a value is the likelier one, since it takes longer to come out.
   chance = if is_simple(meant) { @mistakes / 10.0 } else { @mistakes }
   if @shapes.chance(chance) { return "({@plain(@altered(meant), names, 0)} as Any)" }
+  if @wants_extras(meant) {
+    wider = @plain(@resized(meant, is_wider: true), names, depth - 1)
+    return "({wider} as {@blurred(meant).written()})"
+  }
+
   if depth <= 0 { return @plain(meant, names, 0) }
   if @shapes.chance(@compounds / 3.0) { return @read_from(meant, names, depth) }
 
@@ -175,6 +219,10 @@ fn Writer.expression(edit self, meant: Type, names: [Name], depth: Int) -> Text 
     }
     else => @plain(meant, names, depth)
   }
+}
+
+fn Writer.wants_extras(edit self, meant: Type) -> Bool {
+  @extras > 0.0 and not is_simple(meant) and @shapes.chance(@extras)
 }
 
 fn is_simple(meant: Type) -> Bool { meant is :int | :bool | :text }
@@ -280,6 +328,11 @@ fn Writer.operation(edit self, symbols: [Str], takes: Type, names: [Name], depth
 fn Writer.through_casts(edit self, expression: Str, meant: Type) -> Text {
   var casts = ""
   for _ in 0..@shapes.between(1, 4) {
+    // Untyped code gets the value with some fields left out, and may go on to misuse them.
+    if @mistakes > 0.0 and @wants_extras(meant) {
+      casts.add(" as {@blurred(@resized(meant, is_wider: false)).written()} as Any")
+    }
+
     if @shapes.chance(@mistakes) {
       casts.add(" as Any as {@blurred(@altered(meant)).written()} as Any")
     }
@@ -337,6 +390,23 @@ fn Writer.blurred(edit self, meant: Type) -> Type {
     :list(item) => list_type(@blurred(item.value))
     :record(fields, _) =>
       record_type(Fields { names: fields.names, values: fields.values.map(each => @blurred(each)) })
+    else => meant
+  }
+}
+
+// A type that may be used as `meant` if it's wider, and otherwise one that `meant` may be used as.
+fn Writer.resized(edit self, meant: Type, is_wider: Bool) -> Type {
+  match meant {
+    :function(takes, gives) =>
+      function_type(@resized(takes.value, not is_wider), @resized(gives.value, is_wider))
+    :list(item) => list_type(@resized(item.value, is_wider))
+    :record(fields, _) => {
+      var named = Map.of(fields.names.sorted, name => (name, @resized(meant.field(name), is_wider)))
+      label = @some_label()
+      if is_wider and not named.has(label) { named[label] = @some_type(1) }
+      if not is_wider and named.size > 1 { _ = named.swap_remove(@some_name(fields.value)) }
+      record_type(Layout.of(named.keys()).fill(named.values()))
+    }
     else => meant
   }
 }

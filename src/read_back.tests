@@ -208,6 +208,17 @@ test "a random script's explicit program reads back as the one that runs" {
   }
 }
 
+test "the explicit program reads back where records have more fields than are asked for" {
+  set_time_limit(120s)
+
+  // With this much Any, none of these is rejected for a function that it leaves out.
+  for seed in 0..200 {
+    expect_printed_as_run(
+      random_script(seed, blur: 0.6, mistakes: 0.1, compounds: 0.4, extras: 0.3)
+    )
+  }
+}
+
 test "the check between any two types reads back" (from: SomeType, via: SomeType, to: SomeType) {
   casts = [from, via, to].map(each => " as Any as {each.made().written()}").join("")
   expect_printed_as_run("let x = 1  print x{casts}")
