@@ -68,3 +68,30 @@ deep_type="$(count_down '[{a: ' 995)fn(Int) -> Int$(count_down '}]' 995)"
 deep_value="$(count_down '[{a: ' 995)fn(x) => x$(count_down '}]' 995)"
 echo "let x: $deep_type = $deep_value print show(x as Any as $deep_type as Any) != \"\"" > script
 expect_last_line true 'a deep type'
+
+{
+  echo 'let wide: {'; count_down 'f%d: fn(Int) -> Int, ' 100000; echo 'last: Int} = {'
+  count_down 'f%d: halve, ' 100000; echo 'last: 7}'
+  echo 'fn halve(price: Int) -> Int = price / 2'
+  echo 'fn last(r: {last: Int}) -> Int = r.last'
+  echo 'print last(wide)'
+} > script
+expect_last_line 7 'a wide record whose functions are left out'
+
+fewer_type="$(count_down '[{a: ' 995){b: Int}$(count_down '}]' 995)"
+more_type="$(count_down '[{a: ' 995){b: Int, c: fn(Int) -> Int}$(count_down '}]' 995)"
+more_value="$(count_down '[{a: ' 995){b: 1, c: fn(x: Int) => x}$(count_down '}]' 995)"
+echo "let x: $more_type = $more_value let y: $fewer_type = x print show(y) == show(x)" > script
+expect_last_line true 'a function that is left out deep inside'
+
+# Each record hides the one before, so the first only gets to untyped code if the last does.
+awk 'BEGIN {
+  print "let v0: {f0: Int} = {f0: 1, rule: fn(price: Int) => price}"
+  for (i = 1; i <= 50000; i++) printf "let v%d: {f%d: Int} = {f%d: 7, before: v%d}\n", i, i, i, i - 1
+  print "print v50000.f50000"
+}' > script
+expect_last_line 7 'many shapes of record that are sealed'
+
+echo 'let untyped = v50000' >> script
+timeout 30 "$PROGRAM" script 2> out && exit 1
+grep -q '^script:1:21: .* leaves out a function' out || { echo 'many shapes that open'; exit 1; }
