@@ -48,10 +48,11 @@ Rules 1 to 7 also hold for lists, records and all that's inside them.
 - A field that a record's type doesn't name is held as `Any`, and keeps the checks that it has. So
   a use that leaves out a field with a typed function inside wraps that function, and a wrong
   argument is blamed at that use, on the code that holds the record without the field's type.
-- Fully typed code can't wrap it, so there the use is rejected if the record may go on to untyped
-  code. That's judged by the types alone, and by their field names: it may if the script anywhere
-  uses a record type with the names that are left as `Any`, directly or through other types. A
-  record that's written right there doesn't count.
+- If neither type of such a use has an `Any`, it only gets that wrapper if the record may go on to
+  untyped code, and in fully typed code it's then rejected. That's judged by field names: the record
+  may if the script anywhere uses a record type with just the remaining names as `Any`, directly or
+  through other types. A record that's written right there doesn't count. A script with a use like
+  this also has its other wrappers dropped, on fields that untyped code can't get.
 - A name at the top of the script is defined once, and can be used anywhere in it. Functions are
   defined first. Using a `let` before it has run stops the script, with exit code 4.
 - `==`, `!=`, `show` and `print` take a value as it is, with no check. Untyped values of different

@@ -18,6 +18,8 @@ pub data Boundary {
   to: Type,
 }
 
+pub fn Boundary.is_fully_typed(self) -> Bool { @from.is_fully_typed() and @to.is_fully_typed() }
+
 // What a boundary promised of one value. If `path` is empty, that's the value that crossed it.
 // Otherwise the path leads from there to a value that's passed or read later.
 pub type Promise {

@@ -9,14 +9,21 @@ import ./lean { is_lean }
 import ./seals { Seals }
 import ./source { Rejection, Span }
 import ./syntax { Binary, Expression, Function, Items, Record, Statement, max_nesting }
-import ./terms { Access, Action, Crossing, Item, Term }
+import ./terms { Access, Action, Item, Term }
 import ./types { Kind, Type, are_consistent, function_type, list_type, record_type }
 import ./typing { is_well_typed, is_well_typed_program }
 
 const how_to_mix = ": to mix them, write `as Any` after one"
 
-// The script's statements, the slot of each name that they define, and which records are sealed.
-type Globals { script: List<Statement>, slots: Map<Text, Size>, seals: Seals }
+// Most scripts are compiled in one pass, which gives up if a use with no Any needs a check. The
+// script then gets a pass that merges no checks, so that every use shows, and then one that seals
+// what it can.
+type Pass = direct | unmerged | sealing(Seals)
+
+type LeavesOutFunction {}
+
+// The script's statements, and the slot of each name that they define.
+type Globals { script: List<Statement>, slots: Map<Text, Size>, pass: Pass }
   claim every name, slot in @slots {
     slot < @script.size and fully_typed.defines(@script[slot], name)
   }
@@ -85,19 +92,28 @@ pub fn compile(script: [Statement]) -> List<Item> {
     }
   }
 
-  open = compile_with(script, :off)
-  if left_out.first_clash(open, open) is none { return open }
+  compile_in(:direct, script) catch LeavesOutFunction(_) {
+    compile_sealed(script) catch LeavesOutFunction(_) { panic("only the direct pass gives up") }
+  }
+}
 
-  // A function that's left out needs no wrapper, so long as untyped code can't get it.
-  possible = seals.all_possible(open)
+// A function that's left out needs no wrapper, so long as untyped code can't get it.
+fn compile_sealed(script: [Statement]) -> List<Item> {
+  unmerged = compile_in(:unmerged, script)
+  possible = Seals.possible_in(unmerged)
   heads_sealed = script.map(each => Statement { ..each, declared: possible.put_on(each.declared) })
-  sealed = compile_with(heads_sealed, possible)
-  if left_out.first_clash(sealed, open) is some(slot) { fail left_out.rejection(sealed[slot]) }
+  sealed = compile_in(:sealing(possible), heads_sealed)
+  for slot, item in sealed {
+    if left_out.has_checks(item.term) and not left_out.has_any(unmerged[slot].term) {
+      fail left_out.rejection(item)
+    }
+  }
+
   sealed
 }
 
-fn compile_with(script: [Statement], sealing: Seals) -> List<Item> {
-  globals = Frozen.of(globals_of(script, sealing))
+fn compile_in(pass: Pass, script: [Statement]) -> List<Item> {
+  globals = Frozen.of(globals_of(script, pass))
   all_are_typed = script.all(each => each.purpose is :print or each.declared.is_fully_typed())
 
   prove all_are_typed
@@ -128,8 +144,8 @@ fn compile_with(script: [Statement], sealing: Seals) -> List<Item> {
   items
 }
 
-fn globals_of(script: [Statement], sealing: Seals) -> Globals {
-  claim if succeeds { result.script == script and result.seals == sealing }
+fn globals_of(script: [Statement], pass: Pass) -> Globals {
+  claim if succeeds { result.script == script and result.pass == pass }
 
   var slots = Map<Text, Size>()
   for slot, statement in script {
@@ -141,7 +157,7 @@ fn globals_of(script: [Statement], sealing: Seals) -> Globals {
     slots[name] = slot
   }
 
-  Globals { script, slots, seals: sealing }
+  Globals { script, slots, pass }
 }
 
 fn Context.item(self, statement: Statement) -> Item {
@@ -196,7 +212,9 @@ fn Context.term(self, expression: Expression, use: Use?) -> Term {
   if use is some(given) { @convert(term, given, span) } else { term }
 }
 
-fn Context.sealed(self, written: Type) -> Type { @globals.seals.put_on(written) }
+fn Context.sealed(self, written: Type) -> Type {
+  if @globals.pass is :sealing(possible) { possible.put_on(written) } else { written }
+}
 
 // Makes a term fit its use.
 fn Context.convert(self, take term: Term, use: Use, span: Span) -> Term {
@@ -216,9 +234,17 @@ fn Context.convert(self, take term: Term, use: Use, span: Span) -> Term {
   }
 
   boundary = Frozen.of(Boundary { span, role: use.role, from, to })
+  check = checks.at_boundary(boundary)
+  if @globals.pass is :direct and not check.is_empty() and boundary.is_fully_typed() {
+    fail LeavesOutFunction {}
+  }
+
   spec cast = casts.cast_at(boundary)
-  crossed = Frozen.of(Crossing { from, to, earlier: term.crossed })
-  Term { ..@followed_by(term, checks.at_boundary(boundary), to, proof_only(cast)), crossed }
+  if @globals.pass is :unmerged {
+    return Term { action: :checked(Frozen.of(term), check, proof_only([cast])), gives: to, span }
+  }
+
+  @followed_by(term, check, to, proof_only(cast))
 }
 
 // Puts a check on each part that can give the term's value, so that it meets any that's there
@@ -262,7 +288,7 @@ fn Context.followed_by(self, term: Term, check: Check, to: Type, cast: ProofOnly
     else => :checked(Frozen.of(term), check, proof_only([cast]))
   }
 
-  Term { action, gives: to, span: term.span, crossed: term.crossed }
+  Term { action, gives: to, span: term.span }
 }
 
 // Whether, with nothing merged, the new term is the old one and then the cast.

@@ -131,8 +131,8 @@ fn Context.record(self, record: Record, use: Use?, span: Span) -> Term {
     compiled.push(Frozen.of(@term(part, field_use(asked, layout.written[index]))))
   }
 
-  given_fields = Frozen.of(layout.fill(compiled.map(term => term.gives)))
-  gives: Type = :record(given_fields, @globals.seals.covers(layout.places.names.value))
+  is_sealed = @globals.pass is :sealing(possible) and possible.covers(layout.places.names.value)
+  gives: Type = :record(Frozen.of(layout.fill(compiled.map(term => term.gives))), is_sealed)
   limit_nesting(gives, span)
   prove if is_static { gives.has_no_any() }
   Term { action: :build(:record(layout), compiled), gives, span }

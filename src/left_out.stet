@@ -4,38 +4,16 @@
 // typed code gets no checks.
 import ./boundaries { Boundaries, described }
 import ./source { Rejection }
-import ./terms { Crossing, Item, Term }
+import ./terms { Item, Term }
 
-// The slot of the first statement that has checks, though it's fully typed. `open` is the same
-// program with nothing sealed.
-pub fn first_clash(program: [Item], open: [Item]) -> Size? {
-  for slot, item in program {
-    if has_checks(item.term) and not has_any(open[slot].term) { return slot }
-  }
-
-  none
-}
-
-fn has_checks(term: Term) -> Bool {
+pub fn has_checks(term: Term) -> Bool {
   (term.action is :checked(_, check, _) and not check.is_empty())
     or term.parts().any(part => has_checks(part.value))
 }
 
-// Whether there's an Any in the type of any part, or in one that it's used as on the way. The uses
-// go first, since they nearly always settle it, and a type can be large.
-fn has_any(term: Term) -> Bool { crosses_any(term) or gives_any(term) }
-
-fn crosses_any(term: Term) -> Bool {
-  is_through_any(term.crossed) or term.parts().any(part => crosses_any(part.value))
-}
-
-fn is_through_any(crossed: Frozen<Crossing>?) -> Bool {
-  last = crossed else return false
-  not last.from.is_fully_typed() or not last.to.is_fully_typed() or is_through_any(last.earlier)
-}
-
-fn gives_any(term: Term) -> Bool {
-  not term.gives.is_fully_typed() or term.parts().any(part => gives_any(part.value))
+// Whether there's an Any in the type of any part. Merging checks can hide one.
+pub fn has_any(unmerged: Term) -> Bool {
+  not unmerged.gives.is_fully_typed() or unmerged.parts().any(part => has_any(part.value))
 }
 
 // Why a fully typed statement that has checks is rejected.

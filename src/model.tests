@@ -589,12 +589,7 @@ test "typed code whose records have more fields gets no checks, and prints the s
 
   for seed in 0..300 {
     script = random_script(seed, blur: 0.0, mistakes: 0.0, compounds: 0.4, extras: 0.3)
-
-    // Each statement is a line, and the only Any in it is for comparing two kinds of value.
-    program = compiler.compile(parser.parse(script))
-    for slot, line in script.lines() {
-      expect line.contains("Any") or Boundaries.of([program[slot]]).in_order.is_empty()
-    }
+    expect Boundaries.of(compiler.compile(parser.parse(script))).listing(script) == "none\n"
 
     typed = by_machine(script)
     expect typed.broken is none and typed == by_model(script)

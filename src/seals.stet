@@ -9,24 +9,18 @@ import ./types { Type, function_type, list_type, supplied }
 
 type Shape = List<Text>
 
-// Which record types are sealed: none, or all but those with these names.
-pub type Seals = off | all_but(Frozen<Set<Shape>>)
+// Every record type is sealed but those with these names.
+pub type Seals { open: Frozen<Set<Shape>> }
 
-pub fn Seals.covers(self, names: Names) -> Bool {
-  self is :all_but(open) and not open.has(names.sorted)
-}
+pub fn Seals.covers(self, names: Names) -> Bool { not @open.has(names.sorted) }
 
 // Seals the records in a type that the script has written.
 pub fn Seals.put_on(self, written: Type) -> Type {
-  if self is :off { written } else { @put_inside(written) }
-}
-
-fn Seals.put_inside(self, written: Type) -> Type {
   match written {
-    :function(takes, gives) => function_type(@put_inside(takes.value), @put_inside(gives.value))
-    :list(item) => list_type(@put_inside(item.value))
+    :function(takes, gives) => function_type(@put_on(takes.value), @put_on(gives.value))
+    :list(item) => list_type(@put_on(item.value))
     :record(Fields { names, values }, _) => {
-      inside = Fields { names, values: values.map(each => @put_inside(each)) }
+      inside = Fields { names, values: values.map(each => @put_on(each)) }
       :record(Frozen.of(inside), @covers(names.value))
     }
     :untyped | :int | :bool | :text | :sealed | :nothing => written
@@ -44,25 +38,21 @@ type Search {
   waiting: Map<Shape, List<Narrowing>> = Map(),
 }
 
-pub fn all_possible(program: [Item]) -> Seals {
+pub fn Seals.possible_in(unmerged: [Item]) -> Seals {
   var search = Search {}
-  for item in program { search.look_in(item.term) }
+  for item in unmerged { search.look_in(item.term) }
   while search.due.pop() is some(shape) { search.open_up(shape) }
-  :all_but(Frozen.of(search.open))
+  Seals { open: Frozen.of(search.open) }
 }
 
 fn Search.look_in(edit self, term: Term) {
-  is_written_here = term.action is :checked(inner, _, _) and inner.action is :build(_, _)
-  var crossed = term.crossed
-  while crossed is some(last) {
-    if is_written_here and last.earlier is none and last.to is :untyped {
-      // It has just the fields that are written, so others of its shape can stay sealed.
-      @note_inside(last.from, last.to)
+  if term.action is :checked(inner, _, _) {
+    // A record that's written right here has no other fields, so its shape can stay sealed.
+    if inner.action is :build(_, _) and term.gives is :untyped {
+      @note_inside(inner.gives, term.gives)
     } else {
-      @note(last.from, last.to)
+      @note(inner.gives, term.gives)
     }
-
-    crossed = last.earlier
   }
 
   for part in term.parts() { @look_in(part.value) }

@@ -9,11 +9,7 @@ import ./types { Type, list_type, record_type }
 // A statement at the top of the program. A global's slot is its statement's position.
 pub data Item { purpose: Purpose, declared: Type, term: Term }
 
-// `crossed` is the last use of the term as another type, if there's any.
-pub data Term { action: Action, gives: Type, span: Span, crossed: Frozen<Crossing>? = none }
-
-// These are kept even where their checks are merged or dropped.
-pub data Crossing { from: Type, to: Type, earlier: Frozen<Crossing>? }
+pub data Term { action: Action, gives: Type, span: Span }
 
 pub type Action =
   | constant(Constant)
