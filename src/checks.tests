@@ -129,7 +129,7 @@ test "a wrapper that no function can reach is dropped" {
 test "a function that's left out is only wrapped if it isn't sealed" {
   sale = record_type(Layout.of(["from", "rule"]).fill([Type.int, int_to_int()]))
   offer = Frozen.of(Layout.of(["from"]).fill([Type.int]))
-  expect named("out", sale, :record(offer, false)).field("rule").argument().blames(:text) == "out"
-  expect named("out", sale, :record(offer, true)).is_empty()
-  expect through_any(sale, :record(offer, true)).is_empty()
+  expect named("out", sale, :record(offer)).field("rule").argument().blames(:text) == "out"
+  expect named("out", sale, :sealed_record(offer)).is_empty()
+  expect through_any(sale, :sealed_record(offer)).is_empty()
 }

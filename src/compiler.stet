@@ -223,8 +223,8 @@ fn Context.convert(self, take term: Term, use: Use, span: Span) -> Term {
   if term.gives == use.wanted { return term }
 
   // A record that's written right here has left nothing out yet.
-  if term.action is :build(_, _) and term.gives is :record(fields, true) {
-    term.gives = :record(fields, false)
+  if term.action is :build(_, _) and term.gives is :sealed_record(fields) {
+    term.gives = :record(fields)
   }
 
   (from, to) = (term.gives, use.wanted)

@@ -132,7 +132,7 @@ fn Context.record(self, record: Record, use: Use?, span: Span) -> Term {
   }
 
   is_sealed = @globals.pass is :sealing(possible) and possible.covers(layout.places.names.value)
-  gives: Type = :record(Frozen.of(layout.fill(compiled.map(term => term.gives))), is_sealed)
+  gives = record_type(layout.fill(compiled.map(term => term.gives)), is_sealed)
   limit_nesting(gives, span)
   prove if is_static { gives.has_no_any() }
   Term { action: :build(:record(layout), compiled), gives, span }
@@ -141,7 +141,7 @@ fn Context.record(self, record: Record, use: Use?, span: Span) -> Term {
 // What a record's use needs of one of its fields. A record type needs nothing of those it lacks.
 fn field_use(use: Use?, name: Str) -> Use? {
   whole = try use
-  if whole.wanted is :record(named, _) and not named.names.has(name) { return none }
+  if whole.wanted.fields() is some(named) and not named.names.has(name) { return none }
   Use { wanted: whole.wanted.field(name), role: "field {name} of {whole.role}" }
 }
 

@@ -70,11 +70,11 @@ fn item_of(whole: Type) -> Type {
 }
 
 fn names_in(whole: Type) -> List<Text> {
-  if whole is :record(fields, _) { fields.names.sorted } else { [] }
+  if whole is :record(fields) { fields.names.sorted } else { [] }
 }
 
 fn field_of(whole: Type, name: Str) -> Type {
-  if whole is :record(fields, _) and fields.names.sorted.find(name) is some(index) {
+  if whole is :record(fields) and fields.names.sorted.find(name) is some(index) {
     fields.values[index]
   } else {
     :untyped
@@ -123,7 +123,7 @@ fn cast(value: Plain, from: Type, to: Type, site: Site) -> Plain {
       :wrapped(Frozen.of(value), from, to, site)
     (:list(items), :list(_) | :untyped) =>
       :list(items.map(item => item.across(item_of(from), item_of(to), site.inside("list", "i"))))
-    (:record(fields), :record(_, _) | :untyped) => {
+    (:record(fields), :record(_) | :untyped) => {
       for wanted in names_in(to) {
         if not fields.any(field => field.0 == wanted) { fail site.broken("no field {wanted}") }
       }
@@ -136,7 +136,7 @@ fn cast(value: Plain, from: Type, to: Type, site: Site) -> Plain {
     (_, :untyped) | (:int(_), :int) | (:bool(_), :bool) | (:text(_), :text) => value
     (_, :function(_, _)) => fail site.broken("to be a function, but is {named(value)}")
     (_, :list(_)) => fail site.broken("to be a list, but is {named(value)}")
-    (_, :record(_, _)) => fail site.broken("to be a record, but is {named(value)}")
+    (_, :record(_)) => fail site.broken("to be a record, but is {named(value)}")
     else => fail site.broken("to be {to.written()}, but is {named(value)}")
   }
 }
@@ -176,7 +176,7 @@ fn Model.type_of(self, expression: Expression, locals: [Named]) -> Type {
       list_of(if is_uniform { items[0] } else { :untyped })
     }
     :record(Record { layout, parts }) =>
-      :record(Frozen.of(layout.fill(parts.map(part => @type_of(part, locals)))), false)
+      :record(Frozen.of(layout.fill(parts.map(part => @type_of(part, locals)))))
     :field(record, name) => field_of(@type_of(record.value, locals), name)
     :call(callee, list) if @built_in(callee.value, locals) is some(name) => {
       item = item_of(@type_of(list.value, locals))
@@ -273,7 +273,7 @@ fn Model.run(
     }
     :field(record, name) => {
       held = @run(record.value, locals, none, @and_one_more(waiting, expression))
-      to = Type.record(Frozen.of(Layout.of([name]).fill([Type.untyped])), false)
+      to = Type.record(Frozen.of(Layout.of([name]).fill([Type.untyped])))
       :record(fields) = @if_untyped(held, record.value, locals, to) else panic("not a record")
       (fields.first_where(field => field.0 == name) else panic("no such field")).1.read()
     }

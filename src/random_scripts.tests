@@ -167,7 +167,7 @@ fn Writer.fully_called(edit self, name: Name, names: [Name]) -> Text {
       :function(takes, gives) => ("{call}({@expression(takes.value, names, 0)})", gives.value)
       :list(item) if @shapes.chance(0.7) => ("first({call})", item.value)
       :list(_) if @shapes.chance(0.3) => ("rest({call})", rest)
-      :record(fields, _) if @shapes.chance(0.7) => {
+      :record(fields) if @shapes.chance(0.7) => {
         field = @some_name(fields.value)
         ("{call}.{field}", rest.field(field))
       }
@@ -273,7 +273,7 @@ fn Writer.plain(edit self, meant: Type, names: [Name], depth: Int) -> Text {
       "(fn{head} => {@body(name, gives.value, names, max(depth - 1, 0))})"
     }
     :list(_) => @list(meant, names, depth)
-    :record(fields, _) => @record(fields.value, names, depth)
+    :record(fields) => @record(fields.value, names, depth)
     :int if depth > 0 => @arithmetic(names, depth)
     :bool if depth > 0 => @condition(names, depth)
     :text if depth > 1 => @operation(["++"], :text, names, depth)
@@ -283,7 +283,8 @@ fn Writer.plain(edit self, meant: Type, names: [Name], depth: Int) -> Text {
     :int => "{@shapes.below(10)}"
     :bool => "{@shapes.chance(0.5)}"
     :text => "\"t{@shapes.below(10)}\""
-    :untyped | :sealed | :nothing => panic("an expression is made for a type that has no Any")
+    :untyped | :sealed_record(_) | :sealed | :nothing =>
+      panic("an expression is made for a type that has no Any")
   }
 }
 
@@ -388,7 +389,7 @@ fn Writer.blurred(edit self, meant: Type) -> Type {
   match meant {
     :function(takes, gives) => function_type(@blurred(takes.value), @blurred(gives.value))
     :list(item) => list_type(@blurred(item.value))
-    :record(fields, _) =>
+    :record(fields) =>
       record_type(Fields { names: fields.names, values: fields.values.map(each => @blurred(each)) })
     else => meant
   }
@@ -400,7 +401,7 @@ fn Writer.resized(edit self, meant: Type, is_wider: Bool) -> Type {
     :function(takes, gives) =>
       function_type(@resized(takes.value, not is_wider), @resized(gives.value, is_wider))
     :list(item) => list_type(@resized(item.value, is_wider))
-    :record(fields, _) => {
+    :record(fields) => {
       var named = Map.of(fields.names.sorted, name => (name, @resized(meant.field(name), is_wider)))
       label = @some_label()
       if is_wider and not named.has(label) { named[label] = @some_type(1) }
@@ -415,7 +416,7 @@ fn Writer.resized(edit self, meant: Type, is_wider: Bool) -> Type {
 fn Writer.altered(edit self, meant: Type) -> Type {
   if is_simple(meant) or @shapes.chance(0.1) { return @some_type(1) }
   if meant is :list(item) { return list_type(@altered(item.value)) }
-  if meant is :record(fields, _) {
+  if meant is :record(fields) {
     field = @some_name(fields.value)
     return record_type(match @shapes.below(4) {
       0 => Layout.of([field]).fill([meant.field(field)])

@@ -47,7 +47,7 @@ fn problem(blame: Blame) -> Text {
   // The type that's named is the one that the typed side asked for.
   spec asked =
     checks.supplier_type(blame.promise.boundary.to, blame.promise.boundary.from, blame.promise.path)
-  claim if asked is :record(named, _) and blame.value.kind() is :record(present) {
+  claim if asked.fields() is some(named) and blame.value.kind() is :record(present) {
     named.names.sorted.first_where(name => not present.sorted.has(name)) is some(missing)
       and result == "{subject(blame.promise.path)} has no field {missing}"
   } else {
@@ -73,7 +73,7 @@ spec fn name_of(asked: Type) -> Str {
     :text => "Text"
     :function(_, _) => "a function"
     :list(_) => "a list"
-    :record(_, _) => "a record"
+    :record(_) | :sealed_record(_) => "a record"
   }
 }
 

@@ -5,7 +5,7 @@
 // sealed record can't be used as Any.
 import ./fields { Fields, Names }
 import ./terms { Item, Term }
-import ./types { Type, function_type, list_type, supplied }
+import ./types { Type, function_type, list_type, record_type, supplied }
 
 type Shape = List<Text>
 
@@ -19,11 +19,11 @@ pub fn Seals.put_on(self, written: Type) -> Type {
   match written {
     :function(takes, gives) => function_type(@put_on(takes.value), @put_on(gives.value))
     :list(item) => list_type(@put_on(item.value))
-    :record(Fields { names, values }, _) => {
+    :record(Fields { names, values }) => {
       inside = Fields { names, values: values.map(each => @put_on(each)) }
-      :record(Frozen.of(inside), @covers(names.value))
+      record_type(inside, @covers(names.value))
     }
-    :untyped | :int | :bool | :text | :sealed | :nothing => written
+    :untyped | :int | :bool | :text | :sealed_record(_) | :sealed | :nothing => written
   }
 }
 
@@ -60,8 +60,8 @@ fn Search.look_in(edit self, term: Term) {
 
 // Notes that a `from` is used as a `to`.
 fn Search.note(edit self, from: Type, to: Type) {
-  if from is :record(own, _) {
-    if to is :record(asked, _) {
+  if from is :record(own) {
+    if to is :record(asked) {
       @waiting.get_or_insert(asked.names.sorted, []).push(Narrowing { own, asked: asked.names })
     } else {
       @due.push(own.names.sorted)

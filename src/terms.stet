@@ -55,7 +55,7 @@ pub fn Access.takes(self) -> Type {
 
 pub fn Access.suits(self, whole: Type) -> Bool {
   :field(name) = self else return whole is :list(_)
-  whole is :record(named, _) and named.names.has(name)
+  whole.fields() is some(named) and named.names.has(name)
 }
 
 pub fn Access.gives(self, whole: Type) -> Type {

@@ -84,10 +84,11 @@ pub type Type =
   | text
   | function(parameter: Frozen<Type>, result: Frozen<Type>)
   | list(item: Frozen<Type>)
-  // A sealed record never gets to untyped code, so it holds its other fields as sealed, not as Any.
-  | record(Frozen<Fields<Type>>, is_sealed: Bool)
-  // No script can write the last two. A sealed value can only be shown or compared.
-  | sealed
+  | record(Frozen<Fields<Type>>)
+  // No script can write the rest. A sealed record never gets to untyped code, so it holds its other
+  // fields as sealed, and not as Any.
+  | sealed_record(Frozen<Fields<Type>>)
+  | sealed   // Such a value can only be shown or compared.
   | nothing  // No value has this type, which is what a sealed function takes.
 
 pub fn function_type(take parameter: Type, take returned: Type) -> Type {
@@ -96,7 +97,14 @@ pub fn function_type(take parameter: Type, take returned: Type) -> Type {
 
 pub fn list_type(take item: Type) -> Type { :list(Frozen.of(item)) }
 
-pub fn record_type(take fields: Fields<Type>) -> Type { :record(Frozen.of(fields), false) }
+pub fn record_type(take fields: Fields<Type>, is_sealed: Bool = false) -> Type {
+  if is_sealed { :sealed_record(Frozen.of(fields)) } else { :record(Frozen.of(fields)) }
+}
+
+// The fields that the type names, if it's a record's.
+pub fn Type.fields(self) -> Frozen<Fields<Type>>? {
+  if self is :record(fields) | :sealed_record(fields) { fields } else { none }
+}
 
 // The kind that all this type's values meet, if there's one. Any has every kind.
 pub fn Type.kind(self) -> Kind? {
@@ -107,7 +115,7 @@ pub fn Type.kind(self) -> Kind? {
     :text => :text
     :function(_, _) => :function
     :list(_) => :list
-    :record(fields, _) => :record(fields.names)
+    :record(fields) | :sealed_record(fields) => :record(fields.names)
   }
 }
 
@@ -142,8 +150,11 @@ pub fn Type.item(self) -> Type {
 
 // The type of a record's field. One that the type doesn't name is held as Any, unless it's sealed.
 pub fn Type.field(self, name: Str) -> Type {
-  :record(fields, is_sealed) = self else return @unnamed()
-  fields.get(name) else if is_sealed { :sealed } else { :untyped }
+  match self {
+    :record(fields) => fields.get(name) else :untyped
+    :sealed_record(fields) => fields.get(name) else :sealed
+    else => @unnamed()
+  }
 }
 
 pub fn Type.at(self, step: Step) -> Type {
@@ -168,7 +179,8 @@ pub fn Type.nesting(self) -> Int {
   match self {
     :untyped | :sealed | :nothing | :int | :bool | :text => 0
     :function(_, inner) | :list(inner) => 1 + inner.nesting()
-    :record(fields, _) => 1 + (fields.values.map(each => each.nesting()).max() else 0)
+    :record(fields) | :sealed_record(fields) =>
+      1 + (fields.values.map(each => each.nesting()).max() else 0)
   }
 }
 
@@ -178,7 +190,7 @@ pub fn Type.has_function(self) -> Bool {
     :untyped | :sealed | :nothing | :int | :bool | :text => false
     :function(_, _) => true
     :list(item) => item.has_function()
-    :record(fields, _) => fields.values.any(each => each.has_function())
+    :record(fields) | :sealed_record(fields) => fields.values.any(each => each.has_function())
   }
 }
 
@@ -191,7 +203,7 @@ pub spec fn Type.weight(self) -> Int {
     :int | :bool | :text => 1
     :function(parameter, returned) => 1 + parameter.weight() + returned.weight()
     :list(item) => 1 + item.weight()
-    :record(fields, _) => 1 + fields.values.sum(each => each.weight())
+    :record(fields) | :sealed_record(fields) => 1 + fields.values.sum(each => each.weight())
   }
 }
 
@@ -201,7 +213,7 @@ pub spec fn Type.has_no_any(self) -> Bool {
     :int | :bool | :text => true
     :function(parameter, returned) => parameter.has_no_any() and returned.has_no_any()
     :list(item) => item.has_no_any()
-    :record(fields, _) => every each in fields.values { each.has_no_any() }
+    :record(fields) | :sealed_record(fields) => every each in fields.values { each.has_no_any() }
   }
 }
 
@@ -213,7 +225,7 @@ pub fn Type.is_fully_typed(self) -> Bool {
     :int | :bool | :text => true
     :function(parameter, returned) => parameter.is_fully_typed() and returned.is_fully_typed()
     :list(item) => item.is_fully_typed()
-    :record(fields, _) => fields.values.all(each => each.is_fully_typed())
+    :record(fields) | :sealed_record(fields) => fields.values.all(each => each.is_fully_typed())
   }
 }
 
@@ -223,8 +235,9 @@ pub spec fn agree(a: Type, b: Type) -> Bool {
     agree(a_takes.value, b_takes.value) and agree(a_gives.value, b_gives.value)
   } else if a is :list(a_item) and b is :list(b_item) {
     agree(a_item.value, b_item.value)
-  } else if a is :record(a_fields, a_sealed) and b is :record(b_fields, b_sealed) {
-    (a_fields.names, a_sealed) == (b_fields.names, b_sealed)
+  } else if (a, b) is (:record(a_fields), :record(b_fields))
+      | (:sealed_record(a_fields), :sealed_record(b_fields)) {
+    a_fields.names == b_fields.names
       and every index, a_field in a_fields.values { agree(a_field, b_fields.values[index]) }
   } else {
     a is :untyped or b is :untyped or a == b
@@ -240,11 +253,11 @@ pub fn are_consistent(a: Type, b: Type) -> Bool {
     (:function(a_takes, a_gives), :function(b_takes, b_gives)) =>
       are_consistent(a_takes.value, b_takes.value) and are_consistent(a_gives.value, b_gives.value)
     (:list(a_item), :list(b_item)) => are_consistent(a_item.value, b_item.value)
-    (:record(a_fields, a_sealed), :record(b_fields, b_sealed)) => a_sealed == b_sealed
-      and a_fields.names == b_fields.names
-      and every index, a_field in a_fields.values {
-        are_consistent(a_field, b_fields.values[index])
-      }
+    (:record(a_fields), :record(b_fields))
+      | (:sealed_record(a_fields), :sealed_record(b_fields)) => a_fields.names == b_fields.names
+        and every index, a_field in a_fields.values {
+          are_consistent(a_field, b_fields.values[index])
+        }
     else => a == b
   }
 }
@@ -265,7 +278,7 @@ pub fn stays_sealed(from: Type, to: Type) -> Bool {
   match (from, to) {
     (:nothing, _) | (_, :sealed) => true
     (:sealed, _) | (_, :nothing) => false
-    (:record(_, true), _) => to is :record(_, true)
+    (:sealed_record(_), _) => to is :sealed_record(_)
     else => true
   }
 }
@@ -289,7 +302,7 @@ pub fn Type.written(self) -> Text {
     :bool => "Bool"
     :text => "Text"
     :list(item) => "[{item.written()}]"
-    :record(fields, _) => {
+    :record(fields) | :sealed_record(fields) => {
       each_field = List.filled_by(fields.values.size, index => {
         "{fields.names.sorted[index]}: {fields.values[index].written()}"
       })

@@ -43,8 +43,7 @@ test "a record may have more fields than are asked for, at any depth" {
 }
 
 fn sealed(written: Str) -> Type {
-  :record(fields, _) = parsed(written) else panic("only a record can be sealed")
-  :record(fields, true)
+  :sealed_record(parsed(written).fields() else panic("only a record can be sealed"))
 }
 
 test "a sealed record can only be used as a sealed one" {

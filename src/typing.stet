@@ -67,7 +67,7 @@ pub spec fn builds(compound: Compound, parts: [Frozen<Term>], whole: Type) -> Bo
       and every index, part in parts {
         part.gives == if has_more and index == parts.size - 1 { whole } else { item.value }
       }
-    :record(layout) => whole is :record(fields, _)
+    :record(layout) => whole.fields() is some(fields)
       and parts.size == layout.written.size
       and fields.names == layout.places.names
       and every index, place in layout.places.values { fields.values[index] == parts[place].gives }
