@@ -23,10 +23,16 @@ pub spec fn Cast.at(self, step: Step) -> Cast {
 
 pub spec fn Site.further(self, step: Step) -> Site { Site { ..self, path: @path + [step] } }
 
-// A value goes through the casts in order, until one wants a type that it doesn't have.
+// A value goes through the casts in order, until one wants a type that it doesn't have. No value
+// ever comes to a cast for a sealed function's argument, so that one needs no test.
 pub spec fn first_to_fail(casts: [Cast], kind: Kind) -> Site? {
   if casts.is_empty() { return none }
-  if casts[0].to.admits(kind) { first_to_fail(casts[1..], kind) } else { casts[0].site }
+  wanted = casts[0].to
+  if wanted is :nothing or wanted.admits(kind) {
+    first_to_fail(casts[1..], kind)
+  } else {
+    casts[0].site
+  }
 }
 
 // Each cast that a function, a list or a record goes through wraps it. An argument meets the last
@@ -65,7 +71,7 @@ pub proof fn wrappers_in_a_row(first: [Cast], second: [Cast], step: Step) {
   if not first.is_empty() { wrappers_in_a_row(first[1..], second, step) }
 }
 
-// Casts that mention no type but Any take every value.
+// Casts that mention no kind take every value.
 pub proof fn weightless_casts_pass(casts: [Cast]) {
   require weight(casts) == 0
   claim every kind: Kind { first_to_fail(casts, kind) is none }

@@ -8,7 +8,7 @@ pub spec fn Promise.site(self) -> Site { Site { boundary: @boundary, path: @path
 pub spec fn stands_for(check: Check, row: [Cast], from: Type, to: Type) -> Bool {
   decreases levels_left(check, row, from, to)
 
-  if not stops_the_same(check.gate, row, from, to) { return false }
+  if not stays_sealed(from, to) or not stops_the_same(check.gate, row, from, to) { return false }
   if levels_left(check, row, from, to) == 0 { return true }
 
   every step: Step {
@@ -48,7 +48,7 @@ pub spec fn stops_the_same(gate: Gate, row: [Cast], from: Type, to: Type) -> Boo
   }
 }
 
-// At 0, every value is Any on all sides, and nothing inside it is tested.
+// At 0, no side asks for any kind of value, and nothing inside one is tested.
 pub spec fn levels_left(check: Check, row: [Cast], from: Type, to: Type) -> Int {
   depth(check) + casts.weight(row) + from.weight() + to.weight()
 }
@@ -65,7 +65,9 @@ pub proof fn what_gets_through_passes_the_casts(
   claim stands_inside(check, row, kind, from, to)
 
   if levels_left(check, row, from, to) == 0 {
-    prove every step: Step { stands_for(Check {}, on_step(row, step), :untyped, :untyped) } by {
+    prove every step: Step {
+      stands_for(Check {}, on_step(row, step), supplied(from, to, step), supplied(to, from, step))
+    } by {
       casts.weightless_casts_pass(on_step(row, step))
     }
   }
@@ -78,7 +80,7 @@ pub proof fn no_check_stands_for_no_casts(same: Type) {
 
   claim stands_for(Check {}, [], same, same)
 
-  if same is not :untyped {
+  if same.weight() > 0 {
     prove every step: Step { stands_for(Check {}, [], same.at(step), same.at(step)) } by {
       no_check_stands_for_no_casts(same.at(step))
     }

@@ -5,7 +5,8 @@ part of checks
 spec fn is_between(check: Check, from: Type, to: Type, site: Site) -> Bool {
   decreases from.weight() + to.weight()
 
-  if from is :untyped and to is :untyped { return check.is_empty() }
+  if not stays_sealed(from, to) { return false }
+  if from.weight() + to.weight() == 0 { return check.is_empty() }
   has_right_gate = every kind: Kind {
     if check.gate.broken_by(kind) is some(promise) {
       from is :untyped and not to.admits(kind) and promise.site() == site
@@ -21,6 +22,24 @@ spec fn is_between(check: Check, from: Type, to: Type, site: Site) -> Bool {
       supplied(to, from, step),
       site.further(step),
     )
+  }
+}
+
+proof fn what_is_sealed_needs_no_check(from: Type, to: Type, site: Site) {
+  require from is :nothing or to is :sealed
+  decreases from.weight() + to.weight()
+  claim is_between(Check {}, from, to, site)
+
+  if from.weight() + to.weight() > 0 {
+    prove every step: Step {
+      is_between(Check {}, supplied(from, to, step), supplied(to, from, step), site.further(step))
+    } by {
+      what_is_sealed_needs_no_check(
+        supplied(from, to, step),
+        supplied(to, from, step),
+        site.further(step),
+      )
+    }
   }
 }
 

@@ -6,7 +6,8 @@ part of checks
 pub spec fn converts(check: Check, from: Type, to: Type) -> Bool {
   decreases depth(check) + from.weight() + to.weight()
 
-  if check.wrapper is none and from is :untyped and to is :untyped { return true }
+  if not stays_sealed(from, to) { return false }
+  if check.wrapper is none and from.weight() + to.weight() == 0 { return true }
   every kind: Kind {
     if lets_through(check, from, kind) {
       to.admits(kind) and every step: Step {
@@ -39,7 +40,7 @@ pub proof fn a_type_converts_to_itself(same: Type) {
 
   claim converts(Check {}, same, same)
 
-  if same is not :untyped {
+  if same.weight() > 0 {
     prove every step: Step { converts(Check {}, same.at(step), same.at(step)) } by {
       a_type_converts_to_itself(same.at(step))
     }

@@ -8,7 +8,7 @@ import ./casts { Cast, Site, first_to_fail, on_step }
 import ./fields { Fields, no_fields }
 import ./gates { Gate }
 import ./source { Span }
-import ./types { Kind, Step, Type, fits, supplied }
+import ./types { Kind, Step, Type, fits, stays_sealed, supplied }
 
 // A place in the script where a value of one type is used as another.
 pub data Boundary {
@@ -198,7 +198,10 @@ fn between(from: Type, to: Type, boundary: Frozen<Boundary>, path: List<Step>) -
   claim is_all_needed(result, from, to)
 
   // What's sealed is never called, and any value can be shown.
-  if from is :nothing or to is :sealed { return Check {} }
+  if from is :nothing or to is :sealed {
+    proof what_is_sealed_needs_no_check(from, to, Site { boundary, path })
+    return Check {}
+  }
 
   kind = from.kind() else to.kind() else return Check {}
   var gate = gates.open(), wrapper = Wrapper {}
@@ -340,6 +343,7 @@ pub fn trim(check: Check, from: Type, to: Type) -> Check {
   }
 
   claim is_all_needed(result, from, to)
+  claim if check.is_empty() { result.is_empty() }
   claim depth(result) <= depth(check) by {
     if result.wrapper is not none { one_level_more_than_its_steps(result, depth(check)) }
   }

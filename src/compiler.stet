@@ -3,7 +3,9 @@ part compiler_compounds
 
 import ./casts { Cast }
 import ./checks { Boundary, Check }
-import ./fully_typed { Setting, has_no_any_if_given, has_no_checks, is_fully_typed }
+import ./fully_typed {
+  Local, Setting, has_no_any_if_given, has_no_checks, is_fully_typed, own_type, part_type,
+}
 import ./left_out
 import ./lean { is_lean }
 import ./seals { Seals }
@@ -27,8 +29,8 @@ type Globals { script: List<Statement>, slots: Map<Text, Size>, pass: Pass }
   claim every name, slot in @slots {
     slot < @script.size and fully_typed.defines(@script[slot], name)
   }
-  claim every statement in @script {
-    if statement.purpose.defined_name() is some(name) { @slots.has(name) }
+  claim every slot, statement in @script {
+    if statement.purpose.defined_name() is some(name) { @slots.get(name) == slot }
   }
 
 // The local names that are in scope, innermost first.
@@ -47,9 +49,9 @@ spec fn Locals.types(self) -> [Type] {
   [declared] + outer.types()
 }
 
-spec fn Locals.names(self) -> [Text] {
-  :bound(name, _, outer) = self else return []
-  [name] + outer.names()
+spec fn Locals.all(self) -> [Local] {
+  :bound(name, declared, outer) = self else return []
+  [Local { name, declared }] + outer.all()
 }
 
 // Whether the term is well typed here, and fits its use.
@@ -64,18 +66,38 @@ spec fn Locals.has_no_any(self) -> Bool {
 }
 
 spec fn Context.setting(self) -> Setting {
-  Setting { script: @globals.script, locals: @locals.names(), rejects_mixes: @is_typed }
+  Setting { script: @globals.script, locals: @locals.all(), rejects_mixes: @is_typed }
 }
 
 // Whether the expression is fully typed here, and so is its use.
 spec fn Context.is_static(self, expression: Expression, use: Use?) -> Bool {
-  @locals.has_no_any()
-    and fully_typed.is_typed_code(expression, use is not none, @setting())
+  @globals.pass is not :sealing(_)
+    and @locals.has_no_any()
+    and fully_typed.is_typed_code(expression, use?.wanted, @setting())
     and has_no_any_if_given(use?.wanted)
 }
 
 // What fully typed code compiles to.
-spec fn is_static_term(term: Term) -> Bool { has_no_checks(term) and term.gives.has_no_any() }
+spec fn Pass.is_static_term(self, term: Term) -> Bool {
+  term.gives.has_no_any()
+    and if self is :direct { has_no_checks(term) } else { fully_typed.is_typed_term(term) }
+}
+
+spec fn Pass.leaves_lean(self, term: Term) -> Bool { self is :unmerged or is_lean(term) }
+
+// Whether the term is well typed and lean, and is what the expression gives if that's fully typed.
+spec fn Context.compiles(self, expression: Expression, use: Use?, term: Term) -> Bool {
+  @is_compiled(term, @is_static(expression, use))
+    and (use is not none
+      or not @is_static(expression, none)
+      or term.gives == own_type(expression, @setting()))
+}
+
+spec fn Context.is_compiled(self, term: Term, is_static: Bool) -> Bool {
+  @allows(term, none)
+    and @globals.pass.leaves_lean(term)
+    and (not is_static or @globals.pass.is_static_term(term))
+}
 
 pub fn compile(script: [Statement]) -> List<Item> {
   claim if succeeds { is_well_typed_program(result) and result.size == script.size }
@@ -99,6 +121,13 @@ pub fn compile(script: [Statement]) -> List<Item> {
 
 // A function that's left out needs no wrapper, so long as untyped code can't get it.
 fn compile_sealed(script: [Statement]) -> List<Item> {
+  claim if succeeds { is_well_typed_program(result) and result.size == script.size }
+  claim if succeeds {
+    every i, item in result {
+      is_lean(item.term) and (not is_fully_typed(script[i], script) or has_no_checks(item.term))
+    }
+  }
+
   unmerged = compile_in(:unmerged, script)
   possible = Seals.possible_in(unmerged)
   heads_sealed = script.map(each => Statement { ..each, declared: possible.put_on(each.declared) })
@@ -113,6 +142,16 @@ fn compile_sealed(script: [Statement]) -> List<Item> {
 }
 
 fn compile_in(pass: Pass, script: [Statement]) -> List<Item> {
+  claim if succeeds { is_well_typed_program(result) and result.size == script.size }
+  claim if succeeds {
+    every i, item in result {
+      pass.leaves_lean(item.term)
+        and (pass is :sealing(_)
+          or not is_fully_typed(script[i], script)
+          or pass.is_static_term(item.term))
+    }
+  }
+
   globals = Frozen.of(globals_of(script, pass))
   all_are_typed = script.all(each => each.purpose is :print or each.declared.is_fully_typed())
 
@@ -124,10 +163,12 @@ fn compile_in(pass: Pass, script: [Statement]) -> List<Item> {
     invariant items.size == done
     invariant every i in 0..done {
       is_well_typed(items[i].term, [], globals.types())
-        and is_lean(items[i].term)
+        and pass.leaves_lean(items[i].term)
         and items[i].declared == script[i].declared
         and typing.fits_its_slot(items[i])
-        and (not is_fully_typed(script[i], script) or has_no_checks(items[i].term))
+        and (pass is :sealing(_)
+          or not is_fully_typed(script[i], script)
+          or pass.is_static_term(items[i].term))
     }
 
     is_typed = if statement.purpose is :print {
@@ -161,15 +202,14 @@ fn globals_of(script: [Statement], pass: Pass) -> Globals {
 }
 
 fn Context.item(self, statement: Statement) -> Item {
-  claim if succeeds { @allows(result.term, none) and typing.fits_its_slot(result) }
+  spec asked =
+    statement.purpose.defined_name().map(_ => Use { wanted: statement.declared, role: "" })
   claim if succeeds {
-    result.declared == statement.declared and is_lean(result.term)
+    @is_compiled(result.term, @is_static(statement.value, asked))
   }
 
-  claim if succeeds
-      and @locals.has_no_any()
-      and fully_typed.is_typed_code(statement.value, statement.purpose is not :print, @setting()) {
-    if statement.purpose is :print or statement.declared.has_no_any() { has_no_checks(result.term) }
+  claim if succeeds {
+    result.declared == statement.declared and typing.fits_its_slot(result)
   }
 
   use = statement.purpose.defined_name().map(name => value_use(name, statement.declared))
@@ -183,8 +223,7 @@ fn Context.item(self, statement: Statement) -> Item {
 // Compiles an expression. With no use, it keeps the type that it has.
 fn Context.term(self, expression: Expression, use: Use?) -> Term {
   max_depth max_nesting
-  claim if succeeds { @allows(result, use) and is_lean(result) }
-  claim if succeeds and @is_static(expression, use) { is_static_term(result) }
+  claim if succeeds { @allows(result, use) and @compiles(expression, use, result) }
 
   span = expression.span
   term = match expression.form {
@@ -219,6 +258,12 @@ fn Context.sealed(self, written: Type) -> Type {
 // Makes a term fit its use.
 fn Context.convert(self, take term: Term, use: Use, span: Span) -> Term {
   proved require @allows(term, none)
+  claim if succeeds { @allows(result, use) }
+  claim if succeeds and (old term).gives.kind() is some(kind) { use.wanted.admits(kind) }
+  claim if succeeds and @globals.pass.leaves_lean(old term) { @globals.pass.leaves_lean(result) }
+  claim if succeeds and @globals.pass is not :sealing(_) and use.wanted.has_no_any() {
+    not @globals.pass.is_static_term(old term) or @globals.pass.is_static_term(result)
+  }
 
   if term.gives == use.wanted { return term }
 
@@ -255,6 +300,7 @@ fn Context.followed_by(self, term: Term, check: Check, to: Type, cast: ProofOnly
   claim result.gives == to and @allows(result, none)
   claim adds_cast(result, term, cast)
   claim if is_lean(term) and checks.is_all_needed(check, term.gives, to) { is_lean(result) }
+  claim if has_no_checks(term) and check.is_empty() { has_no_checks(result) }
 
   action: Action = match term.action {
     :branch(condition, yes, no) => {
@@ -308,7 +354,9 @@ spec fn adds_cast(new: Term, term: Term, cast: Cast) -> Bool {
 }
 
 fn Context.variable(self, name: Str, span: Span) -> Term {
-  claim if succeeds { @allows(result, none) and is_lean(result) }
+  claim if succeeds {
+    @compiles(Expression { form: :name(name), span }, none, result)
+  }
 
   if @locals.find(name) is some((distance, declared)) {
     return Term { action: :local(name, distance), gives: declared, span }
@@ -321,7 +369,7 @@ fn Context.variable(self, name: Str, span: Span) -> Term {
 fn Locals.find(self, wanted: Str) -> (Size, Type)? {
   claim if result is some((distance, found)) { @types().get(distance) == found }
   claim if result is some((_, found)) and @has_no_any() { found.has_no_any() }
-  claim (result is not none) == @names().has(wanted)
+  claim result?.1 == @all().first_where(local => local.name == wanted)?.declared
 
   :bound(name, declared, outer) = self else return none
   if name == wanted { return (0, declared) }
@@ -335,8 +383,7 @@ fn Context.with_local(self, name: Str, declared: Type) -> Context {
 
 fn Context.function(self, function: Function, span: Span) -> Term {
   spec whole = Expression { form: :function(Frozen.of(function)), span }
-  claim if succeeds { @allows(result, none) and is_lean(result) }
-  claim if succeeds and @is_static(whole, none) { is_static_term(result) }
+  claim if succeeds { @compiles(whole, none, result) }
 
   owner = function.name else "a function"
   takes = @sealed(function.takes)
@@ -353,12 +400,9 @@ fn limit_nesting(worked_out: Type, span: Span) {
 }
 
 fn Context.call(self, callee: Expression, argument: Expression, span: Span) -> Term {
-  claim if succeeds { @allows(result, none) and is_lean(result) }
-  claim if succeeds
-      and @is_static(callee, none)
-      and fully_typed.is_typed_code(argument, true, @setting()) {
-    is_static_term(result)
-  }
+  spec whole = Expression { form: :call(Frozen.of(callee), Frozen.of(argument)), span }
+  proved require not fully_typed.is_built_in(callee, @setting())
+  claim if succeeds { @compiles(whole, none, result) }
 
   var called = @term(callee, none)
   if called.gives is :untyped {
@@ -386,8 +430,7 @@ fn argument_role(callee: Expression, number: Int) -> Text {
 
 fn Context.unary(self, operator: syntax.Unary, operand: Expression, span: Span) -> Term {
   spec whole = Expression { form: :unary(operator, Frozen.of(operand)), span }
-  claim if succeeds { @allows(result, none) and is_lean(result) }
-  claim if succeeds and @is_static(whole, none) { is_static_term(result) }
+  claim if succeeds { @compiles(whole, none, result) }
 
   signature = terms.unary_signature(operator)
   inner = @term(operand, operand_use(operator.symbol, signature.takes))
@@ -396,8 +439,7 @@ fn Context.unary(self, operator: syntax.Unary, operand: Expression, span: Span) 
 
 fn Context.binary(self, operator: Binary, left: Expression, right: Expression, span: Span) -> Term {
   spec whole = Expression { form: :binary(operator, Frozen.of(left), Frozen.of(right)), span }
-  claim if succeeds { @allows(result, none) and is_lean(result) }
-  claim if succeeds and @is_static(whole, none) { is_static_term(result) }
+  claim if succeeds { @compiles(whole, none, result) }
 
   signature = terms.binary_signature(operator)
   use = operand_use(operator.symbol, signature.takes)
@@ -431,8 +473,7 @@ fn Context.branch(
     span,
   }
 
-  claim if succeeds { @allows(result, none) and is_lean(result) }
-  claim if succeeds and @is_static(whole, use) { is_static_term(result) }
+  claim if succeeds { @compiles(whole, use, result) }
 
   test = @term(condition, Use { wanted: :bool, role: "the condition of `if`" })
   var first = @term(yes, use), second = @term(no, use)
@@ -463,8 +504,7 @@ fn Context.bind(
   span: Span,
 ) -> Term {
   spec whole = Expression { form: :bind(name, declared, Frozen.of(bound), Frozen.of(body)), span }
-  claim if succeeds { @allows(result, none) and is_lean(result) }
-  claim if succeeds and @is_static(whole, use) { is_static_term(result) }
+  claim if succeeds { @compiles(whole, use, result) }
 
   value = @term(bound, declared.map(written => value_use(name, @sealed(written))))
   rest = @with_local(name, value.gives).term(body, use)

@@ -1,27 +1,14 @@
 // Compiles the expressions that build a list or a record, and those that look into one.
 part of compiler
 
-// Whether a part is well typed and lean, and has no checks if the whole is fully typed.
-spec fn Context.is_compiled(self, part: Term, is_static: Bool) -> Bool {
-  @allows(part, none) and is_lean(part) and (not is_static or is_static_term(part))
-}
-
-spec fn part_type(item: Type, items: Items, index: Int) -> Type {
-  if items.has_more and index == items.parts.size - 1 { list_type(item) } else { item }
-}
-
 fn Context.list(self, items: Items, use: Use?, span: Span) -> Term {
   spec whole = Expression { form: :list(items), span }
-  claim if succeeds {
-    @allows(result, none) and is_lean(result) and result.gives is :list(_)
-  }
-
-  claim if succeeds and @is_static(whole, use) and (use?.wanted.admits(:list) else true) {
-    is_static_term(result)
-  }
+  spec fits = use?.wanted.admits(:list) else true
+  claim if succeeds { @is_compiled(result, false) and result.gives is :list(_) }
+  claim if succeeds and fits { @compiles(whole, use, result) }
 
   Items { parts, has_more } = items
-  spec is_static = @is_static(whole, use) and (use?.wanted.admits(:list) else true)
+  spec is_static = @is_static(whole, use) and fits
 
   // A use that no list can fit isn't handed on, so that the whole list is rejected.
   asked = if use is some(given) and given.wanted.admits(:list) { given } else { none }
@@ -29,6 +16,10 @@ fn Context.list(self, items: Items, use: Use?, span: Span) -> Term {
   for index, part in parts {
     invariant compiled.size == index
     invariant every term in compiled { @is_compiled(term, is_static) }
+    invariant if is_static and use is none and index > 0 {
+      compiled[0].gives == own_type(parts[0], @setting())
+    }
+
     invariant every done, term in compiled {
       asked is none or term.gives == part_type(asked?.wanted.item() else :untyped, items, done)
     }
@@ -44,6 +35,10 @@ fn Context.list(self, items: Items, use: Use?, span: Span) -> Term {
   var fitted = List<Frozen<Term>>()
   for index, term in compiled {
     invariant fitted.size == index
+    invariant if is_static and has_more and index == parts.size {
+      compiled[index - 1].gives is :list(_)
+    }
+
     invariant every fit in fitted {
       @is_compiled(fit.value, is_static and own.wanted.has_no_any())
     }
@@ -54,7 +49,12 @@ fn Context.list(self, items: Items, use: Use?, span: Span) -> Term {
     fitted.push(Frozen.of(@convert(term, part_use(own, is_more), parts[index].span)))
   }
 
+  prove if is_static {
+    every offered in offered_types(compiled, has_more) { offered.has_no_any() }
+  }
+
   prove if is_static { own.wanted.has_no_any() }
+  prove if is_static and use is none { own.wanted == own_type(whole, @setting()) }
   Term { action: :build(:list(has_more), fitted), gives: own.wanted, span }
 }
 
@@ -84,7 +84,7 @@ fn Context.mixed(self, offered: [Type], span: Span) -> Type {
   claim if succeeds
       and (offered.size == 1 or (offered.size > 1 and @is_typed))
       and every each in offered { each.has_no_any() } {
-    result.has_no_any()
+    result == offered[0]
   }
 
   [first, ..] = offered else return :untyped
@@ -109,13 +109,10 @@ fn Context.mixed(self, offered: [Type], span: Span) -> Type {
 
 fn Context.record(self, record: Record, use: Use?, span: Span) -> Term {
   spec whole = Expression { form: :record(record), span }
-  claim if succeeds { @allows(result, none) and is_lean(result) }
+  spec fits = use?.wanted.admits(:record(record.layout.places.names)) else true
+  claim if succeeds { @is_compiled(result, false) }
   claim if succeeds { result.gives.kind() == :record(record.layout.places.names) }
-  claim if succeeds
-      and @is_static(whole, use)
-      and (use is none or use?.wanted.kind() == result.gives.kind()) {
-    is_static_term(result)
-  }
+  claim if succeeds and fits { @compiles(whole, use, result) }
 
   Record { layout, parts } = record
 
@@ -123,10 +120,14 @@ fn Context.record(self, record: Record, use: Use?, span: Span) -> Term {
   own: Kind = :record(layout.places.names)
   asked = if use is some(given) and given.wanted.admits(own) { given } else { none }
 
-  spec is_static = @is_static(whole, use) and (use is none or asked is not none)
+  spec is_static = @is_static(whole, use) and fits
   var compiled = List<Frozen<Term>>()
   for index, part in parts {
+    invariant compiled.size == index
     invariant every term in compiled { @is_compiled(term.value, is_static) }
+    invariant every done, term in compiled {
+      use is not none or not is_static or term.gives == own_type(parts[done], @setting())
+    }
 
     compiled.push(Frozen.of(@term(part, field_use(asked, layout.written[index]))))
   }
@@ -148,6 +149,7 @@ fn field_use(use: Use?, name: Str) -> Use? {
 // What a call of this expression does, if it's a built-in name that the script doesn't hide.
 fn Context.built_in(self, callee: Expression) -> Access? {
   claim (result is not none) == fully_typed.is_built_in(callee, @setting())
+  claim result is none or (callee.form is :name(name) and result == terms.built_in(name))
 
   :name(name) = callee.form else return none
   access = try terms.built_in(name)
@@ -155,8 +157,10 @@ fn Context.built_in(self, callee: Expression) -> Access? {
 }
 
 fn Context.access(self, access: Access, operand: Expression, span: Span) -> Term {
-  claim if succeeds { @allows(result, none) and is_lean(result) }
-  claim if succeeds and @is_static(operand, none) { is_static_term(result) }
+  claim if succeeds { @is_compiled(result, @is_static(operand, none)) }
+  claim if succeeds and @is_static(operand, none) {
+    result.gives == access.gives(own_type(operand, @setting()))
+  }
 
   var whole = @term(operand, none)
   role = "an operand of `{access.symbol()}`"
