@@ -141,6 +141,9 @@ pub fn at_boundary(boundary: Frozen<Boundary>) -> Check {
   claim stands_for(result, [casts.cast_at(boundary)], boundary.from, boundary.to)
   claim is_all_needed(result, boundary.from, boundary.to)
 
+  // With no Any, only a function can make a use need a check, whatever fields are left out.
+  claim if boundary.from.is_plain_data() { result.is_empty() }
+
   // A value is stopped exactly when it isn't of the kind that its receiver was promised.
   claim every path: List<Step> {
     every kind: Kind {
@@ -196,6 +199,7 @@ fn between(from: Type, to: Type, boundary: Frozen<Boundary>, path: List<Step>) -
     or (boundary.from.kind() else boundary.to.kind())?.may_have(path[0]) == true
   claim is_between(result, from, to, Site { boundary, path })
   claim is_all_needed(result, from, to)
+  claim if from.is_plain_data() { result.is_empty() }
 
   // What's sealed is never called, and any value can be shown.
   if from is :nothing or to is :sealed {
@@ -210,6 +214,7 @@ fn between(from: Type, to: Type, boundary: Frozen<Boundary>, path: List<Step>) -
   steps = kind.steps()
   for done, step in steps {
     invariant wrapper.is_used_or_new()
+    invariant every other: Step { not from.is_plain_data() or wrapper.at(other).is_empty() }
     invariant every other: Step {
       (source, target) = (supplied(from, to, other), supplied(to, from, other))
       if steps[..done].has(other) {

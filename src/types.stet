@@ -217,6 +217,16 @@ pub spec fn Type.has_no_any(self) -> Bool {
   }
 }
 
+// Whether the type has no Any and no function in it.
+pub spec fn Type.is_plain_data(self) -> Bool {
+  match self {
+    :untyped | :sealed | :nothing | :function(_, _) => false
+    :int | :bool | :text => true
+    :list(item) => item.is_plain_data()
+    :record(fields) | :sealed_record(fields) => every each in fields.values { each.is_plain_data() }
+  }
+}
+
 pub fn Type.is_fully_typed(self) -> Bool {
   claim result == @has_no_any()
 

@@ -269,6 +269,12 @@ pub inline fn Value.checked(take self, check: Check) -> Value {
   }
 
   claim if succeeds { result.comes_from(old self, check) }
+
+  // A record keeps all its fields.
+  claim if succeeds and old self is :object(before) {
+    result is :object(after) and after.contents == before.contents
+  }
+
   claim if fails Blame(blame) {
     blame.value == old self and check.gate.broken_by(blame.value.kind()) == blame.promise
   }
