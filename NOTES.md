@@ -4,7 +4,7 @@
 - May fully typed code get a check where it leaves out a field that holds a function? Untyped code
   may read that field, so rule 1 needs a wrapper there, and rule 2 forbids one. Here both rules are
   kept, so such a use is rejected if the record may go on to untyped code. If rule 2 allowed this
-  one wrapper, none would be.
+  one wrapper, no such use would be rejected.
 
 ## Rules that must always hold
 1. Typed code never operates on a value of the wrong type.

@@ -76,13 +76,38 @@ and `!=` read everything. So the radio's name is never checked, and the run ends
 | `[Int#2]` or `{price: Int#2}` | With no number after it, only what's read later is tested |
 | `{b: Int#1}#1 then {a: Text#2, b: _}#2` | Two merged tests for fields. A field's own check is written where it's first named |
 
-List types agree if their item types do. Record types agree if they have the same field names, with
-types that agree. `show` and `print` quote the texts inside a value, and sort its fields by name.
-`==` and `!=` compare contents.
+`show` and `print` quote the texts inside a value, and sort its fields by name. `==` and `!=` compare
+contents.
 
 Crossing a boundary copies no item and no field. Its time goes by the types of the boundaries that
 the value has crossed, and not by how often it has, or by what it holds. Finding a field is a binary
 search among the record's names.
+
+### More fields than are asked for
+Where a value is used as a type, a record's type may have more fields than are asked for. Each field
+that's asked for has to be there, with a type that fits. This prints 40, and has no checks:
+
+    fn price_of(listing: {price: Int}) -> Int = listing.price
+    let lamp: {name: Text, price: Int} = {name: "lamp", price: 40}
+    print price_of(lamp)
+
+- The same goes for a list's items, a record's fields and a function's result, at any depth. For a
+  parameter it's the other way round, so `price_of` may be used as
+  `fn({name: Text, price: Int}) -> Int`.
+- The record keeps its other fields. `show`, `print`, `==` and `!=` see them, and untyped code may
+  read them. Reading a field that the type lacks is rejected.
+- A written record may have more fields too. Each one that's asked for is its own boundary, and
+  nothing asks a type of the others.
+- The two sides of `==` or `!=`, and branches or items that nothing asks a type of, only agree if
+  their records have the same field names.
+
+There's one exception. If a field that's left out holds a typed function, and the record may go on
+to untyped code, that function needs a wrapper. Fully typed code gets no checks, so there the use is
+rejected. Write `as Any` after the value, and it gets the wrapper:
+
+    let sale: {from: Int, rule: fn(Int) -> Int} = {from: 10, rule: fn(p: Int) => p / 2}
+    let offer: {from: Int} = sale as Any    // Only the next line makes `as Any` necessary.
+    print (offer as Any).rule(40)
 
 ### How deep a recursion can go
 At most 2,000,000 expressions may be waiting at once. An expression waits for an operand (also of
@@ -98,11 +123,15 @@ of them that has been waiting longest.
 ## What's proved
 - **Typed code never operates on a value of the wrong type.** Whatever the compiler accepts is well
   typed, and in a well-typed program every operator, `if` and call gets the kind of value it needs.
-  So do `first`, `rest` and `empty`, and every field that's read is there.
+  So do `first`, `rest` and `empty`, and every field that's read is there. This covers a function in
+  a field that a type has left out.
 - **Fully typed code gets no checks,** even beside untyped code. A definition is fully typed if it
   has no `Any`, written or implied, and uses no definition whose head has one. A `[]` implies one
   if nothing asks for its type. The same goes for a `print`. But if nothing asks for the type of an
   `if` in it, or of a list of several parts, it only counts once no definition's head has an `Any`.
+  In a script that leaves out a function, this rule is checked on every compile, and the script is
+  rejected if it fails. A value whose type has no `Any` and no function never needs a check.
+- **A record keeps all its fields** through every check, whatever types it's used as.
 - **Merging and dropping checks changes neither the result nor the boundary that's blamed,** for a
   whole run. src/plain.stet defines a machine that tests a value at each boundary in turn, and gives
   a function, a list or a record one more wrapper every time. Each line of a run is the one that
@@ -135,8 +164,8 @@ meaning of a type. They say nothing of a run that uses up its memory.
 ## What's only tested
 - That the compiler turns a script into the right expressions, names and boundaries. 3,000 random
   scripts, with every operator, hidden names and functions that call each other, are compared with a
-  model that runs the script as it was written, and so are 3,000 more with lists and records. So is
-  what their reports say.
+  model that runs the script as it was written, and so are 3,000 more with lists and records, and
+  some 3,500 whose records have more fields than are asked for. So is what their reports say.
 - That crossing a boundary takes no longer for a long list or a wide record, that reading is no
   slower after many crossings, and that no value is too long or too deep to show or compare.
   test/lists.sh tries these at full size.
@@ -144,7 +173,10 @@ meaning of a type. They say nothing of a run that uses up its memory.
 - That the printed program is the one that runs. It's read back from its text and its list of
   boundaries, for random scripts, for checks between generated types and for each pair of operators.
 - That a correct, fully typed script is accepted, and prints the same with any of its types taken
-  out.
+  out, unless that lets untyped code get a function that's left out.
+- Which records may go on to untyped code, and so that no other script is rejected for a function
+  that it leaves out. If that search missed one, the script would be rejected, and never run
+  unchecked.
 - Which of a script's expressions wait. Under low limits, those scripts and 600 random recursions go
   too deep when the model does, and at the same place. Taking types out of a recursion, which adds
   checks and wrappers, changes neither. test/deep.sh tries the real limit.
