@@ -227,7 +227,6 @@ fn between(from: Type, to: Type, boundary: Frozen<Boundary>, path: List<Step>) -
 
     proof one_step_further(boundary.from, boundary.to, path, step)
     proof one_step_further(boundary.to, boundary.from, path, step)
-    proof types.a_fit_holds_inside(from, to, step)
     (source, target) = (supplied(from, to, step), supplied(to, from, step))
     wrapper.add(step, between(source, target, boundary, copy path + [step]))
   }

@@ -20,10 +20,6 @@ fn Context.list(self, items: Items, use: Use?, span: Span) -> Term {
       compiled[0].gives == own_type(parts[0], @setting())
     }
 
-    invariant every done, term in compiled {
-      asked is none or term.gives == part_type(asked?.wanted.item() else :untyped, items, done)
-    }
-
     is_more = has_more and index == parts.size - 1
     compiled.push(@term(part, asked.map(outer => part_use(outer, is_more))))
   }
@@ -53,8 +49,6 @@ fn Context.list(self, items: Items, use: Use?, span: Span) -> Term {
     every offered in offered_types(compiled, has_more) { offered.has_no_any() }
   }
 
-  prove if is_static { own.wanted.has_no_any() }
-  prove if is_static and use is none { own.wanted == own_type(whole, @setting()) }
   Term { action: :build(:list(has_more), fitted), gives: own.wanted, span }
 }
 

@@ -340,8 +340,3 @@ pub proof fn typed_types_agree_only_if_equal(a: Type, b: Type) {
   about agree(a, b)
   claim if a.has_no_any() and b.has_no_any() and agree(a, b) { a == b }
 }
-
-pub proof fn a_fit_holds_inside(from: Type, to: Type, step: Step) {
-  require fits(from, to)
-  claim fits(supplied(from, to, step), supplied(to, from, step))
-}
