@@ -121,45 +121,45 @@ points at the expression that occurs most often among those that are waiting, or
 of them that has been waiting longest.
 
 ## What's proved
-- **Typed code never operates on a value of the wrong type.** Whatever the compiler accepts is well
-  typed, and in a well-typed program every operator, `if` and call gets the kind of value it needs.
-  So do `first`, `rest` and `empty`, and every field that's read is there. This covers a function in
-  a field that a type has left out.
-- **Fully typed code gets no checks,** even beside untyped code. A definition is fully typed if it
-  has no `Any`, written or implied, and uses no definition whose head has one. A `[]` implies one
-  if nothing asks for its type. The same goes for a `print`. But if nothing asks for the type of an
-  `if` in it, or of a list of several parts, it only counts once no definition's head has an `Any`.
-  In a script that leaves out a function, this rule is checked on every compile, and the script is
-  rejected if it fails. A value whose type has no `Any` and no function never needs a check.
+- **Typed code never operates on a value of the wrong type.** In any script that's accepted, every
+  operator, `if`, call, `first`, `rest` and `empty` gets the kind of value it needs, and every field
+  that's read is there. This covers a function in a field that a type has left out.
+- **Fully typed code gets no checks,** even beside untyped code. In a script that leaves out a
+  function, this rule is checked on every compile, and the script is rejected if it fails.
+  - A definition or a `print` is fully typed if it has no `Any`, written or implied, and uses no
+    definition whose head has one. A `[]` implies an `Any` if nothing asks for its type.
+  - While any definition's head has an `Any`, a `print` may mix types. So the proof then leaves out
+    a `print` with an `if`, or a list of several parts, that nothing asks a type of.
+- **Plain data needs no check.** A boundary tests nothing if the value's own type has no `Any` and
+  no function, whatever fields are left out.
 - **A record keeps all its fields** through every check, whatever types it's used as.
-- **Merging and dropping checks changes neither the result nor the boundary that's blamed,** for a
-  whole run. src/plain.stet defines a machine that tests a value at each boundary in turn, and gives
-  a function, a list or a record one more wrapper every time. Each line of a run is the one that
-  this machine prints. If the run ends, that machine has no more to print, and ends the same way: at
-  the same boundary, for the same argument, result, item or field, and for a value that a report
-  would name the same, or with the same fault at the same place. This covers what the operators
-  work out, too, and the order in which `show`, `print`, `==` and `!=` read. Both machines start
-  from the expressions and boundaries that the compiler found. That those are the script's is only
-  tested.
+- **Merging and dropping checks changes neither the result nor the boundary that's blamed.** A run
+  prints the same lines as one that tests each value at every boundary in turn, and merges nothing.
+  If it ends, it ends the same way: at the same boundary, for the same argument, result, item or
+  field, and naming the same wrong value, or else with the same fault at the same place. This also
+  covers what the operators work out, and the order in which `show`, `print`, `==` and `!=` read.
+  src/plain.stet defines the run that merges nothing.
 - **The explicit program has no two checks in a row,** even through an `if` or a `let`, **and no
   test that can't fail,** going by the types on either side of the check. Each test is judged
   alone, so a wrapper that's sure to refuse its argument may still have one for the result. A test
   for a record's fields is one test, and stays if any of them may be missing.
 - **A boundary's check stops exactly the values that break its promise,** at once or in any later
   call or read. It names that boundary and that argument, result, item or field.
-- **A report never blames the typed side.** It blames the side that has `Any` for the wrong value,
-  and names the type that the other side asked for, or the first of its fields that's missing. The
-  rest of its text is only tested.
+- **A report blames the side that has `Any` for the wrong value,** and never the side that gave it a
+  type. It names the kind of value that was asked for, or the first field that's missing. A field
+  that a type leaves out counts as `Any`. So if a typed function is handed a record with more fields
+  and passes it on, it can be blamed for what untyped code later does with those fields.
 - **Wrappers don't pile up.** A function, a list or a record has one merged check, and however long
   a script runs, no check that it holds gets deeper than the deepest one in its explicit program. No
   check keeps a test that those before it have made needless.
 - **No more than 2,000,000 expressions ever wait at once,** and a check is never one of them. A run
-  is stopped for its depth only at a step that would leave more waiting, and it's then the commonest
-  of them that's named, as above. Both are the same with no check merged or dropped. That the
-  expressions which wait are the ones listed above is only tested.
+  is only stopped for its depth when one more would have to wait, and the report then points at the
+  commonest of them, as above. Merging or dropping checks changes neither.
 
-These take the small helpers in src/types.stet, such as which kinds of value a type admits, as their
-meaning of a type. They say nothing of a run that uses up its memory.
+All of these start from the expressions, types and boundaries that the compiler found. That those
+are the ones you wrote is only tested, and so is that a correct script is accepted. The proofs take
+the small helpers in src/types.stet, such as which kinds of value a type admits, as their meaning of
+a type. They say nothing of a run that uses up its memory.
 
 ## What's only tested
 - That the compiler turns a script into the right expressions, names and boundaries. 3,000 random
@@ -172,11 +172,13 @@ meaning of a type. They say nothing of a run that uses up its memory.
 - The brackets, commas and escapes with which a list or a record is shown.
 - That the printed program is the one that runs. It's read back from its text and its list of
   boundaries, for random scripts, for checks between generated types and for each pair of operators.
-- That a correct, fully typed script is accepted, and prints the same with any of its types taken
-  out, unless that lets untyped code get a function that's left out.
-- Which records may go on to untyped code, and so that no other script is rejected for a function
-  that it leaves out. If that search missed one, the script would be rejected, and never run
-  unchecked.
+- That a correct, fully typed script is accepted, and prints the same with any of its types changed
+  to `Any`, unless it's then rejected for a function that's left out. Deleting the type of a local
+  `let`, or of the result of a `fn(…) =>`, isn't the same. Records with different fields may then
+  meet in a list, an `if` or a comparison, and be rejected.
+- Which records may go on to untyped code. That's judged by field names over the whole script, so a
+  use can be rejected because of another record with the same names. If the search missed a record,
+  the script would be rejected, and never run unchecked.
 - Which of a script's expressions wait. Under low limits, those scripts and 600 random recursions go
   too deep when the model does, and at the same place. Taking types out of a recursion, which adds
   checks and wrappers, changes neither. test/deep.sh tries the real limit.
