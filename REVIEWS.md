@@ -63,3 +63,88 @@ These follow NOTES.md or the ticket, but could hurt a user. The worst is first.
      doubles the time. With 30 it's 17 seconds, and with 33, in under 1 KB, over two minutes.
    - Adding a 21-byte line to a text with `++` in a loop takes 0.1 seconds for 20,000 lines, 3 for
      100,000 and 27 for 200,000.
+
+## 2027-01-09, at baee41a
+A second review of the same code, which looked where the first didn't. It found one small bug, and
+no wrong answer or wrong blame.
+
+### Bug
+1. **A script's file name can steer the terminal.**
+
+       name=$(printf 'a\033[31m.flea')
+       echo 'print 1+true' > "$name"
+       tmp/main "$name"
+
+   The report should show the ESC as an escape, as the message for a missing file does. README.md
+   says that nothing in a message can steer a terminal, though it has the script's contents in mind.
+   The report begins with the name's raw bytes, also on a terminal, so what follows turns red. It
+   only matters for a file that someone else named.
+
+### What was tried
+- 400,000 random scripts of `let`s and `print`s, against a type checker that was written for this
+  review. Both rejected the same 85,515 for their types, on the same line and for the same reason.
+- For the rest, the printed program was run by an interpreter that was written for this review. The
+  output and the failed check's number agreed, and each report matched its line in the list of
+  boundaries. 15,081 were first rejected for leaving out a function, and all of those compiled once
+  `as Any` was written where the messages said.
+- Nesting just under the limit in a script that also leaves out a function, runaway recursions
+  through lists and records, an 11 MB stall of 100,000 listings, and memory over 10,000,000 round
+  trips of a record and a list, which stays flat.
+- Options and odd file names, links, a pipe as the file, closed input and output, UTF-16, direction
+  marks, and wide and combining characters before an underline.
+
+### For the owner to decide
+These follow a ticket or NOTES.md, but could hurt a user. The worst is first.
+
+1. **A loop that ends on `stall == []` takes minutes, even in a fully typed script.**
+
+       fn stock(n: Int) -> [{name: Text, price: Int}] =
+         if n == 0 then [] else [{name: "cup", price: n}, ..stock(n - 1)]
+       fn total(stall: [{name: Text, price: Int}]) -> Int =
+         if stall == [] then 0 else first(stall).price + total(rest(stall))
+       print total(stock(60000))
+
+   This takes 187 seconds, or 49 for 30,000 listings. With `empty(stall)` it takes 0.07. The ticket
+   for lists has `==` read everything, but this script has no check that could fail and no function
+   to find, and nothing warns of the cost.
+
+2. **More correct scripts are rejected for a left-out function than the first review's item 2
+   shows.** This prints 40:
+
+       let lamp: {name: Text, price: Int, rule: fn(Int) -> Int} =
+         {name: "lamp", price: 40, rule: fn(p: Int) => p / 2}
+       fn price_of(listing: {name: Text, price: Int}) -> Int = listing.price
+       print price_of(lamp)
+
+   Add either pair of lines, and `price_of(lamp)` "leaves out a function that untyped code may call":
+
+       let stall: [{name: Text, price: Int}] = [{name: "cup", price: 2}]
+       print if empty(stall) then [] else rest(stall)
+
+       let cup: {name: Text} = {name: "cup", price: 2}
+       let copy = cup
+
+   With the first, every definition has its type and no `Any` is written, so the user has no untyped
+   code to look for. The `[]` implies one. With the second, the only record with just those two
+   names is a written one, and NOTES.md says that one "that's written right there doesn't count".
+   That holds only if it's used as `Any` straight away.
+
+3. **A tail loop that makes a function in each round keeps them all.**
+
+       fn halve(p: Int) -> Int = p / 2
+       fn haggle(rule: fn(Int) -> Int, n: Int) -> Int =
+         if n == 0 then rule(40) else haggle(fn(p: Int) => p / 2, n - 1)
+       print haggle(halve, 10000000)
+
+   This takes 1.2 GB, though only the last function can ever be called. With `halve` for the
+   `fn(…) =>`, it takes at most 13 MB. A run has no limit on its memory, but README.md also says that
+   a loop of tail calls runs for as long as it likes.
+
+4. **Code that looks fully typed gets a check for a `[]`.**
+   `let none: fn(Int) -> [Int] = fn(p: Int) => []` gets a wrapper, since nothing asks a type of the
+   function's body. With `-> [Int]` before the `=>`, it gets none.
+
+5. **One kind of written list compiles slowly, once every definition has its type.** Take
+   `print let s = [{t0: [], t1: [1], …}, …] in empty(s)`, where each record has 14 fields that are
+   `[]` or `[1]` at random. 5,000 records take 4 seconds, and 20,000 take 56. With an untyped
+   `let u = 1` in the script, 20,000 take 0.5. With 6 such fields, it's quick either way.
