@@ -438,9 +438,27 @@ test "a function in a field that's left out is wrapped where it's left out" with
       5 | print apply(same(sale), "free")
         |                  ^^^^
       boundary: argument 1 of same: \{from: Int, rule: fn(Int) -> Int} is used as \{from: Int}
-      to blame: the code that the underlined record was handed to
+      to blame: untyped code that got field rule, which this boundary leaves out
     """
   expect_run(script, 1, "20\n", report)
+}
+
+test "a report names the field that's left out, deep inside a parameter" with scenarios {
+  script = """
+    fn peek(stall) = first(stall).terms.rule("free")
+    fn count(stall: [\{price: Int}]) -> Int = peek(stall)
+    fn close(day) =
+      let tally: fn([\{price: Int, terms: \{rule: fn(Int) -> Int}}]) -> Int = count in tally(day)
+    print close([\{price: 40, terms: \{rule: fn(p: Int) => p / 2}}])
+    """
+  report = """
+    failed: argument 1 of field rule of field terms of an item of argument 1 of this function has to be Int, but is "free"
+      4 |   let tally: fn([\{price: Int, terms: \{rule: fn(Int) -> Int}}]) -> Int = count in tally(day)
+        |                                                                         ^^^^^
+      boundary: the value of tally: fn([\{price: Int}]) -> Int is used as fn([\{price: Int, terms: \{rule: fn(Int) -> Int}}]) -> Int
+      to blame: untyped code that got field terms, which this boundary leaves out
+    """
+  expect_run(script, 1, "", report)
 }
 
 test "a typed record with more fields than are asked for gets no checks" with scenarios {
