@@ -142,6 +142,15 @@ pub spec fn type_at(whole: Type, path: [Step]) -> Type {
   type_at(whole.at(path[0]), path[1..])
 }
 
+// Whether this step of the path is into a field that one side's record type names, and the other's
+// leaves out.
+pub spec fn leaves_out(from: Type, to: Type, path: [Step], at: Int) -> Bool {
+  path.get(at) is some(:field(name))
+    and type_at(from, path[..at]).fields() is some(given)
+    and type_at(to, path[..at]).fields() is some(asked)
+    and given.names.has(name) != asked.names.has(name)
+}
+
 pub proof fn the_supplier_is_one_side(from: Type, to: Type, path: [Step]) {
   decreases path.size
   claim supplier_type(from, to, path) == type_at(if flows_back(path) { to } else { from }, path)

@@ -27,6 +27,8 @@ pub type Promise {
   pub readonly boundary: Frozen<Boundary>,
   pub readonly path: List<Step>,
 }
+  claim fits(@boundary.from, @boundary.to)
+
   // The path starts in what crossed.
   claim @path.is_empty()
     or (@boundary.from.kind() else @boundary.to.kind())?.may_have(@path[0]) == true
@@ -192,7 +194,7 @@ pub fn at_boundary(boundary: Frozen<Boundary>) -> Check {
 }
 
 fn between(from: Type, to: Type, boundary: Frozen<Boundary>, path: List<Step>) -> Check {
-  proved require fits(from, to)
+  proved require fits(boundary.from, boundary.to) and fits(from, to)
   proved require from == supplier_type(boundary.from, boundary.to, path)
   proved require to == supplier_type(boundary.to, boundary.from, path)
   proved require path.is_empty()

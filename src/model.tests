@@ -49,6 +49,16 @@ fn Site.inside(self, noun: Str, step: Str) -> Site {
   Site { ..self, path: @path + step, consumer }
 }
 
+// The site of a field, where a record of one type is used as another.
+fn Site.at_field(self, name: Str, from: Type, to: Type) -> Site {
+  inside = @inside("record", "f")
+  are_records = from is :record(_) and to is :record(_)
+  if not are_records or names_in(from).has(name) == names_in(to).has(name) { return inside }
+
+  holder = "untyped code that got field {name}, which this boundary leaves out"
+  Site { ..inside, supplier: holder, consumer: holder }
+}
+
 // The last two are in a report's words.
 data Broken { span: Span, path: Text, problem: Text, culprit: Text }
 
@@ -128,8 +138,8 @@ fn cast(value: Plain, from: Type, to: Type, site: Site) -> Plain {
         if not fields.any(field => field.0 == wanted) { fail site.broken("no field {wanted}") }
       }
 
-      inside = site.inside("record", "f")
       :record(fields.map(((name, part)) => {
+        inside = site.at_field(name, from, to)
         (copy name, part.across(field_of(from, name), field_of(to, name), inside))
       }))
     }
@@ -261,8 +271,8 @@ fn Model.run(
         var part = Part { held: @run(parts[index], locals, to, @and_one_more(waiting, expression)) }
 
         // Any other field keeps its own type, until the record as a whole is used without it.
-        if wanted is not none and not is_asked {
-          site = Site { span: expression.span }.inside("record", "f")
+        if wanted is some(whole) and not is_asked {
+          site = Site { span: expression.span }.at_field(name, own, whole)
           part = part.across(field_of(own, name), :untyped, site)
         }
 
@@ -574,9 +584,7 @@ test "untyped code that misuses a field that's left out is stopped as in the mod
     }
 
     expect (seed, outcome) == (seed, by_model(script))
-    if outcome.broken is some(broken)
-        and broken.culprit != "the underlined code"
-        and broken.span.start < script.cut_text("print").0.size {
+    if outcome.broken is some(broken) and broken.culprit.ends_with("leaves out") {
       blamed_where_left_out += 1
     }
   }

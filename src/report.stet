@@ -1,27 +1,42 @@
 // Says which boundary broke its promise, and which side of it is to blame.
 import ./boundaries { Boundaries, described }
-import ./checks { type_at }
+import ./checks { leaves_out, type_at }
 import ./source { Script }
 import ./types { Kind, Step, Type }
 import ./values { Blame }
 
 pub fn blame_report(blame: Blame, script: Script, numbered: Boundaries) -> Text {
-  // What the code that gave the value and the code that received it each say of the failed part.
-  spec givers = type_at(blame.promise.boundary.from, blame.promise.path)
-  spec receivers = type_at(blame.promise.boundary.to, blame.promise.path)
+  spec crossed = blame.promise.boundary.value
+  spec path = blame.promise.path
 
-  // The side that's blamed has Any there, and the other has a type.
-  claim if givers is :untyped {
-    receivers is not :untyped and result.ends_with("to blame: the underlined code")
-  } else {
-    receivers is :untyped
-      and result.ends_with(
-        match blame.promise.boundary.from.kind() else blame.promise.boundary.to.kind() {
-          some(:list) => "to blame: the code that the underlined list was handed to"
-          some(:record(_)) => "to blame: the code that the underlined record was handed to"
-          else => "to blame: the code that the underlined function was handed to"
-        }
+  // What the code that gave the value and the code that received it each say of the failed part.
+  spec givers = type_at(crossed.from, path)
+  spec receivers = type_at(crossed.to, path)
+
+  // Just one side has a type there. The other has Any, or has left out a field on the way.
+  claim (givers is :untyped) != (receivers is :untyped)
+
+  // A field that's left out is named. If there's none, the side that has Any is blamed.
+  claim every at, step in path {
+    if step is :field(name) and leaves_out(crossed.from, crossed.to, path, at) {
+      result.ends_with(
+        "to blame: untyped code that got field {name}, which this boundary leaves out"
       )
+    }
+  }
+
+  claim if every at in 0..path.size { not leaves_out(crossed.from, crossed.to, path, at) } {
+    result.ends_with(match (givers, crossed.from.kind() else crossed.to.kind()) {
+      (:untyped, _) => "to blame: the underlined code"
+      (_, some(:list)) => "to blame: the code that the underlined list was handed to"
+      (_, some(:record(_))) => "to blame: the code that the underlined record was handed to"
+      else => "to blame: the code that the underlined function was handed to"
+    })
+  }
+
+  // A side whose type has no Any is never blamed, whatever it leaves out.
+  claim if (if givers is :untyped { crossed.from } else { crossed.to }).has_no_any() {
+    result.ends_with(", which this boundary leaves out")
   }
 
   claim result.contains(problem(blame))
