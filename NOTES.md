@@ -12,6 +12,7 @@
 3. Merging checks, and dropping those that can't fail, changes neither the result nor the boundary
    that's blamed.
 4. A failure points at the boundary that broke its promise, and never blames the typed side of it.
+   Nor does it blame typed code for what untyped code did with a field that was left out.
 5. Passing a function, a list or a record back and forth never piles up wrappers without limit.
 6. However a script recurses, no more than 2,000,000 expressions ever wait at once, and a run that
    needs no more is never stopped for its depth.
@@ -47,7 +48,8 @@ Rules 1 to 7 also hold for lists, records and all that's inside them.
   script hides one, as does a local name. `first(fs, a)` is `first(fs)(a)`.
 - A field that a record's type doesn't name is held as `Any`, and keeps the checks that it has. So
   a use that leaves out a field with a typed function inside wraps that function, and a wrong
-  argument is blamed at that use, on the code that holds the record without the field's type.
+  argument is reported at that use. The blame names the field, at any depth and in either direction,
+  if one record type names it and the other leaves it out. A use as `Any` leaves nothing out.
 - If neither type of such a use has an `Any`, it only gets that wrapper if the record may go on to
   untyped code, and in fully typed code it's then rejected. That's judged by field names: the record
   may if the script anywhere uses a record type with just the remaining names as `Any`, directly or

@@ -109,6 +109,11 @@ rejected. Write `as Any` after the value, and it gets the wrapper:
     let offer: {from: Int} = sale as Any    // Only the next line makes `as Any` necessary.
     print (offer as Any).rule(40)
 
+Code that has an `Any` gets the wrapper where the field is left out. If its check fails, the typed
+code that passed the record on isn't at fault, and the report ends:
+
+      to blame: untyped code that got field rule, which this boundary leaves out
+
 ### How deep a recursion can go
 At most 2,000,000 expressions may be waiting at once. An expression waits for an operand (also of
 `show`, `first`, `rest`, `empty` and `.`, and on the right of `and` or `or`), the condition of an
@@ -146,9 +151,9 @@ of them that has been waiting longest.
 - **A boundary's check stops exactly the values that break its promise,** at once or in any later
   call or read. It names that boundary and that argument, result, item or field.
 - **A report blames the side that has `Any` for the wrong value,** and never the side that gave it a
-  type. It names the kind of value that was asked for, or the first field that's missing. A field
-  that a type leaves out counts as `Any`. So if a typed function is handed a record with more fields
-  and passes it on, it can be blamed for what untyped code later does with those fields.
+  type. It names the kind of value that was asked for, or the first field that's missing. If the
+  wrong value is inside a field that the boundary leaves out, it names that field, and blames the
+  untyped code that got it. So a side whose type has no `Any` is never blamed.
 - **Wrappers don't pile up.** A function, a list or a record has one merged check, and however long
   a script runs, no check that it holds gets deeper than the deepest one in its explicit program. No
   check keeps a test that those before it have made needless.

@@ -137,6 +137,7 @@ proof fn one_step_further(from: Type, to: Type, path: [Step], step: Step) {
 // What one side's type says of the value at the end of the path.
 pub spec fn type_at(whole: Type, path: [Step]) -> Type {
   decreases path.size
+  claim result.weight() <= whole.weight()
 
   if path.is_empty() { return whole }
   type_at(whole.at(path[0]), path[1..])

@@ -584,12 +584,36 @@ test "untyped code that misuses a field that's left out is stopped as in the mod
     }
 
     expect (seed, outcome) == (seed, by_model(script))
-    if outcome.broken is some(broken) and broken.culprit.ends_with("leaves out") {
+    if outcome.broken is some(broken)
+        and broken.culprit != "the underlined code"
+        and broken.span.start < script.cut_text("print").0.size {
       blamed_where_left_out += 1
     }
   }
 
   expect 300 < rejected < 1_000 and blamed_where_left_out > 100
+}
+
+test "a report names the field that's left out, as the model's does" {
+  set_time_limit(120s)
+
+  var paths = List<Text>()
+  for seed in 0..6_000 {
+    // With an Any in each statement, a use that leaves out a function is checked, and not rejected.
+    var script = random_narrowing(seed, blur: 0.0)
+    for stage in 0..3 {
+      script = script.replace(" = v{stage}\n", " = let unused = 0 as Any in v{stage}\n")
+    }
+
+    outcome = if_accepted(script) else continue
+    expect (seed, outcome) == (seed, by_model(script))
+    if outcome.broken is some(broken) and broken.culprit.ends_with("leaves out") {
+      paths.push(broken.path)
+    }
+  }
+
+  expect paths.size > 100
+  expect ["f", "if", "rf"].all(start => paths.any(path => path.starts_with(start)))
 }
 
 test "typed code whose records have more fields gets no checks, and prints the same untyped" {

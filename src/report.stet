@@ -1,6 +1,7 @@
 // Says which boundary broke its promise, and which side of it is to blame.
 import ./boundaries { Boundaries, described }
 import ./checks { leaves_out, type_at }
+import ./left_out
 import ./source { Script }
 import ./types { Kind, Step, Type }
 import ./values { Blame }
@@ -13,10 +14,7 @@ pub fn blame_report(blame: Blame, script: Script, numbered: Boundaries) -> Text 
   spec givers = type_at(crossed.from, path)
   spec receivers = type_at(crossed.to, path)
 
-  // Just one side has a type there. The other has Any, or has left out a field on the way.
-  claim (givers is :untyped) != (receivers is :untyped)
-
-  // A field that's left out is named. If there's none, the side that has Any is blamed.
+  // A field that's left out on the way there is named.
   claim every at, step in path {
     if step is :field(name) and leaves_out(crossed.from, crossed.to, path, at) {
       result.ends_with(
@@ -25,13 +23,15 @@ pub fn blame_report(blame: Blame, script: Script, numbered: Boundaries) -> Text 
     }
   }
 
+  // Otherwise the side that's blamed has Any there, and the other has a type.
   claim if every at in 0..path.size { not leaves_out(crossed.from, crossed.to, path, at) } {
-    result.ends_with(match (givers, crossed.from.kind() else crossed.to.kind()) {
-      (:untyped, _) => "to blame: the underlined code"
-      (_, some(:list)) => "to blame: the code that the underlined list was handed to"
-      (_, some(:record(_))) => "to blame: the code that the underlined record was handed to"
-      else => "to blame: the code that the underlined function was handed to"
-    })
+    (givers is :untyped) != (receivers is :untyped)
+      and result.ends_with(match (givers, crossed.from.kind() else crossed.to.kind()) {
+        (:untyped, _) => "to blame: the underlined code"
+        (_, some(:list)) => "to blame: the code that the underlined list was handed to"
+        (_, some(:record(_))) => "to blame: the code that the underlined record was handed to"
+        else => "to blame: the code that the underlined function was handed to"
+      })
   }
 
   // A side whose type has no Any is never blamed, whatever it leaves out.
@@ -45,7 +45,9 @@ pub fn blame_report(blame: Blame, script: Script, numbered: Boundaries) -> Text 
   boundary = promise.boundary.value
   proof checks.the_supplier_is_one_side(boundary.from, boundary.to, promise.path)
   proof checks.the_supplier_is_one_side(boundary.to, boundary.from, promise.path)
-  culprit = if promise.blames_receiver() {
+  culprit = if left_out.field_on(promise.path, boundary.from, boundary.to) is some(name) {
+    "untyped code that got field {name}, which this boundary leaves out"
+  } else if promise.blames_receiver() {
     handed_to(promise.path[0])
   } else {
     "the underlined code"

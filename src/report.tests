@@ -85,3 +85,29 @@ test "a report says what crossed, if the wrong value is inside a list or a recor
   expect missing[0].ends_with("failed: an item of this list has no field price")
   expect missing[4] == giver
 }
+
+// Puts a type in a place, and says how to make a value of that type from `IT`, and get `IT` back.
+const places: List<(Text, Text, Text)> = [
+  ("IT", "IT", "IT"),
+  ("[IT]", "[IT]", "first(IT)"),
+  (`{it: IT}`, `{it: IT}`, "IT.it"),
+  ("fn(Int) -> IT", "(fn(n: Int) => IT)", "IT(1)"),
+]
+
+test "a field that's left out is named at any depth, and in either direction" {
+  (around, make_around, open_around) = each(places)
+  (inside, make_inside, open_inside) = each(places)
+  field = inside.replace("IT", "fn(Int) -> Int")
+  more = around.replace("IT", "\{from: Int, rule: {field}}")
+  fewer = around.replace("IT", `{from: Int}`)
+  rule = make_inside.replace("IT", "(fn(p: Int) => p)")
+  definitions = """
+    let sale: {more} = {make_around.replace("IT", "\{from: 1, rule: {rule}}")}
+    fn misuse(offer) = {open_inside.replace("IT", open_around.replace("IT", "offer") + ".rule")}(true)
+    fn pass_on(offer: {fewer}) -> Int = misuse(offer)
+
+    """
+  use = each("pass_on(sale)", "(pass_on as fn({more}) -> Int)(sale)")
+  expect report_of("{definitions}fn go(unused) = {use}  print go(0)")[4]
+    == "  to blame: untyped code that got field rule, which this boundary leaves out"
+}
