@@ -520,3 +520,47 @@ test "leaving out a function is rejected with the way out, which works" with sce
       == CommandResult { stdout: "20\n" }
   })
 }
+
+test "a rejection for a function that's left out points at the use that causes it" with scenarios {
+  script = """
+    let sale: \{from: Int, rule: fn(Int) -> Int} = \{from: 10, rule: fn(p: Int) => p / 2}
+    fn from_of(offer: \{from: Int}) -> Int = offer.from
+    print from_of(sale)
+    let plain: \{from: Int} = \{from: 3}
+    let copy = plain
+    """
+  stderr = """
+    <stdin>:3:15: argument 1 of from_of: \{from: Int, rule: fn(Int) -> Int} is used as \{from: Int}, which leaves out a function that untyped code may call: to have it checked, write `as Any` after this
+      3 | print from_of(sale)
+        |               ^^^^
+    <stdin>:5:12: this is where such a record may reach untyped code
+      5 | let copy = plain
+        |            ^^^^^
+
+    """
+  with_tool(() => {
+    expect run_command("-q", input: script) == CommandResult { exit_code: 3, stderr }
+  })
+}
+
+test "of several uses that would cause a rejection, the first is shown" with scenarios {
+  script = """
+    fn log(x) = show(x)
+    let fee: \{amount: Int} = \{amount: 2}
+    let cup: \{name: Text} = \{name: "cup", price: 2}
+    let lamp: \{name: Text, price: Int, rule: fn(Int) -> Int} = \{name: "lamp", price: 40, rule: fn(p: Int) => p / 2}
+    fn name_of(listing: \{name: Text, price: Int}) -> Text = listing.name
+    print log(fee) ++ log(\{name: "radio", price: 9})
+    print log(cup)
+    print name_of(lamp)
+    let copy = cup
+    """
+  report = """
+      8 | print name_of(lamp)
+        |               ^^^^
+    <stdin>:7:11: this is where such a record may reach untyped code
+      7 | print log(cup)
+        |           ^^^
+    """
+  expect_run(script, 3, "", report)
+}
