@@ -1,4 +1,5 @@
 // These tests run the real main on a simulated machine.
+import random
 import server/scenarios { CommandResult, run_command, write_file }
 import ./lexer
 
@@ -563,4 +564,73 @@ test "of several uses that would cause a rejection, the first is shown" with sce
         |           ^^^
     """
   expect_run(script, 3, "", report)
+}
+
+// In these, `va` is a record whose only field is `a`. X and Y each stand for a, b or c.
+const leaving_out_functions: List<Text> = [
+  `{X: 1, rule: halve} as {X: Int}`,
+  `(fn(it: {X: Int}) => 1) as fn({X: Int, rule: fn(Int) -> Int}) -> Int`,
+  `(let two = {p: {X: 1, rule: halve}, q: {Y: 1, rule: halve}} in two)`
+    + ` as {p: {X: Int}, q: {Y: Int}}`,
+  `(let box = {Y: 1, it: {X: 1, rule: halve}} in box) as {Y: Int, it: {X: Int}} as {Y: Int}`,
+]
+
+const hiding_records: List<Text> = [`{X: 1, it: vY} as {X: Int}`, `{X: 1, all: [vY]} as {X: Int}`]
+
+const using_as_any: List<Text> = [
+  "vX as Any",
+  "[vX, vY] as [Any]",
+  `{X: 1} as Any`,
+  `(fn(it) => 1) as fn({X: Int}) -> Int`,
+  `(fn(it: {X: Int}) => 1) as Any`,
+]
+
+fn some_print(edit rng: random.Rng, forms: [Text]) -> Text {
+  var line = copy forms[rng.below(forms.size)]
+  for placeholder in ["X", "Y"] {
+    line = line.replace(placeholder, ["a", "b", "c"][rng.below(3)])
+  }
+
+  "print {line}"
+}
+
+// The lines of the message, if the script is rejected.
+fn rejection_of(prints: [Text]) -> List<Text> {
+  definitions = "fn halve(p: Int) -> Int = p / 2"
+    + ["a", "b", "c"].map(name => "  let v{name}: \{{name}: Int} = \{{name}: 1}").join("")
+  run = run_command("-n", input: "{prints.join("\n")}\n{definitions}")
+  run.stderr.lines().map(line => "{line}")
+}
+
+test "the use that's shown is the first that would cause the rejection alone" with scenarios {
+  with_tool(() => {
+    var causes = Set<Int>()
+    for seed in 0..150 {
+      var rng = random.new(seed)
+      var prints: List<Text> = [some_print(edit rng, leaving_out_functions)]
+      for _ in 0..rng.below(3) { prints.push(some_print(edit rng, hiding_records)) }
+      for _ in 0..4 { prints.push(some_print(edit rng, using_as_any)) }
+      rng.shuffle(edit prints)
+
+      said = rejection_of(prints)
+      if said.is_empty() { continue }
+
+      uses_any = prints.map(line => line.contains("Any") or line.contains("fn(it)"))
+      cause = List.filled_by(prints.size, at => at).first_where(kept => {
+        alone: List<Text> = List.filled_by(prints.size, at => if at != kept and uses_any[at] {
+          ""
+        } else {
+          prints[at]
+        })
+
+        rejection_of(alone).first() == said[0]
+      }) else panic("no use causes it alone")
+
+      expect (seed, said.size) == (seed, 6)
+      expect said[4] == "  {cause + 1} | {prints[cause]}"
+      causes.add(cause)
+    }
+
+    expect causes.size >= 6
+  })
 }
