@@ -1,14 +1,11 @@
 # Notes
 
 ## Open questions about the spec
-- May fully typed code get a check where it leaves out a field that holds a function? Untyped code
-  may read that field, so rule 1 needs a wrapper there, and rule 2 forbids one. Here both rules are
-  kept, so such a use is rejected if the record may go on to untyped code. If rule 2 allowed this
-  one wrapper, no such use would be rejected.
+None.
 
 ## Rules that must always hold
 1. Typed code never operates on a value of the wrong type.
-2. Fully typed code gets no checks.
+2. Fully typed code gets no checks, not even for a function that it leaves out.
 3. Merging checks, and dropping those that can't fail, changes neither the result nor the boundary
    that's blamed.
 4. A failure points at the boundary that broke its promise, and never blames the typed side of it.
@@ -53,8 +50,11 @@ Rules 1 to 7 also hold for lists, records and all that's inside them.
 - If neither type of such a use has an `Any`, it only gets that wrapper if the record may go on to
   untyped code, and in fully typed code it's then rejected. That's judged by field names: the record
   may if the script anywhere uses a record type with just the remaining names as `Any`, directly or
-  through other types. A record that's written right there doesn't count. A script with a use like
-  this also has its other wrappers dropped, on fields that untyped code can't get.
+  through other types. A written record that's first given a type counts too. One doesn't count if
+  it's used as `Any` right where it's written, with no field left out. A script with a use like this
+  also has its other wrappers dropped, on fields that untyped code can't get.
+- The cause that such a rejection shows is where a record is used as `Any`, and not a use on the way
+  there. Of two that start at the same place, the shorter is the first.
 - A name at the top of the script is defined once, and can be used anywhere in it. Functions are
   defined first. Using a `let` before it has run stops the script, with exit code 4.
 - `==`, `!=`, `show` and `print` take a value as it is, with no check. Untyped values of different

@@ -109,6 +109,15 @@ rejected. Write `as Any` after the value, and it gets the wrapper:
     let offer: {from: Int} = sale as Any    // Only the next line makes `as Any` necessary.
     print (offer as Any).rule(40)
 
+Whether a record may go on to untyped code is judged by its field names, over the whole script. So an
+unrelated record can set off the rejection, even a written one that's first given a type. After
+`let plain: {from: Int} = {from: 3}`, `let copy = plain` does. The message goes on to show the use
+that causes it, or the first in the script if several would:
+
+    copy.flea:5:12: this is where such a record may reach untyped code
+      5 | let copy = plain
+        |            ^^^^^
+
 Code that has an `Any` gets the wrapper where the field is left out. If its check fails, the typed
 code that passed the record on isn't at fault, and the report ends:
 
@@ -181,9 +190,9 @@ a type. They say nothing of a run that uses up its memory.
   to `Any`, unless it's then rejected for a function that's left out. Deleting the type of a local
   `let`, or of the result of a `fn(…) =>`, isn't the same. Records with different fields may then
   meet in a list, an `if` or a comparison, and be rejected.
-- Which records may go on to untyped code. That's judged by field names over the whole script, so a
-  use can be rejected because of another record with the same names. If the search missed a record,
-  the script would be rejected, and never run unchecked.
+- Which records may go on to untyped code. If the search missed a record, the script would be
+  rejected, and never run unchecked. In random scripts, the use that a rejection shows is compared
+  with the first that causes it when the others are taken out.
 - Which of a script's expressions wait. Under low limits, those scripts and 600 random recursions go
   too deep when the model does, and at the same place. Taking types out of a recursion, which adds
   checks and wrappers, changes neither. test/deep.sh tries the real limit.

@@ -48,7 +48,7 @@ pub fn described(boundary: Boundary) -> Text {
   "{boundary.role}: {boundary.from.written()} is used as {boundary.to.written()}"
 }
 
-fn place_of(boundary: Boundary) -> Place { (boundary.span.start, boundary.span.end) }
+fn place_of(boundary: Boundary) -> Place { boundary.span.place() }
 
 fn find_in_term(term: Term, edit found: Map<Place, Frozen<Boundary>>) {
   if term.action is :checked(_, check, _) { find_in_check(check, edit found) }

@@ -134,7 +134,7 @@ fn compile_sealed(script: [Statement]) -> List<Item> {
   sealed = compile_in(:sealing(possible), heads_sealed)
   for slot, item in sealed {
     if left_out.has_checks(item.term) and not left_out.has_any(unmerged[slot].term) {
-      fail left_out.rejection(item)
+      fail left_out.rejection(item, possible)
     }
   }
 

@@ -35,7 +35,7 @@ fn main() -> u8 {
   options = cli.read<Options>("checks") catch e { return cli.report(e) }
   script = read_script(options.file) catch e { return io.report(io_failed, "checks: {e}") }
   program = compiler.compile(parser.parse(script.text)) catch rejection {
-    return stop(script_rejected, script.point_at(rejection.span, rejection.message))
+    return stop(script_rejected, script.explain(rejection))
   }
 
   boundaries = Boundaries.of(program)

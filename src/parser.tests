@@ -106,6 +106,7 @@ test "a mistake is reported with what was expected" {
   expect parse(`let x: {a: Int, a: Int} = 1`) fails Rejection {
     span: Span { start: 16, end: 17 },
     message: "field a is named twice",
+    cause: none,
   }
 
   expect parse("print 1 +\n") fails Rejection { span: Span { start: 9, end: 9 }, .. }

@@ -4,15 +4,19 @@
 // Nothing relies on this search for safety: the script is compiled again with its answer, and a
 // sealed record can't be used as Any.
 import ./fields { Fields, Names }
+import ./source { Span }
 import ./terms { Item, Term }
 import ./types { Type, function_type, list_type, record_type, supplied }
 
 type Shape = List<Text>
 
 // Every record type is sealed but those with these names.
-pub type Seals { open: Frozen<Set<Shape>> }
+pub type Seals { open: Frozen<Map<Shape, Span>> }
 
-pub fn Seals.covers(self, names: Names) -> Bool { not @open.has(names.sorted) }
+// The first use in the script by which a record with these names may reach untyped code.
+pub fn Seals.broken_at(self, names: Names) -> Span? { @open.get(names.sorted) }
+
+pub fn Seals.covers(self, names: Names) -> Bool { @broken_at(names) is none }
 
 // Seals the records in a type that the script has written.
 pub fn Seals.put_on(self, written: Type) -> Type {
@@ -30,18 +34,25 @@ pub fn Seals.put_on(self, written: Type) -> Type {
 // A record that's used as a type with some or all of its fields.
 data Narrowing { own: Frozen<Fields<Type>>, asked: Frozen<Names> }
 
+// A shape that gets to untyped code, by way of the use at this place.
+data Leak { shape: Shape, use: Span }
+
 // `open` has the shapes that get to untyped code, and `due` those that have yet to be added to it.
 // A narrowing waits for its new shape to open, and then opens its old one.
 type Search {
-  open: Set<Shape> = Set(),
-  due: List<Shape> = [],
+  open: Map<Shape, Span> = Map(),
+  due: List<Leak> = [],
   waiting: Map<Shape, List<Narrowing>> = Map(),
 }
 
 pub fn Seals.possible_in(unmerged: [Item]) -> Seals {
   var search = Search {}
   for item in unmerged { search.look_in(item.term) }
-  while search.due.pop() is some(shape) { search.open_up(shape) }
+
+  // Each use opens all that it can before a later one has its turn.
+  search.due.sort_by(leak => leak.use.place())
+  search.due.reverse()
+  while search.due.pop() is some(leak) { search.open_up(leak) }
   Seals { open: Frozen.of(search.open) }
 }
 
@@ -49,9 +60,9 @@ fn Search.look_in(edit self, term: Term) {
   if term.action is :checked(inner, _, _) {
     // A record that's written right here has no other fields, so its shape can stay sealed.
     if inner.action is :build(_, _) and term.gives is :untyped {
-      @note_inside(inner.gives, term.gives)
+      @note_inside(inner.gives, term.gives, term.span)
     } else {
-      @note(inner.gives, term.gives)
+      @note(inner.gives, term.gives, term.span)
     }
   }
 
@@ -59,32 +70,37 @@ fn Search.look_in(edit self, term: Term) {
 }
 
 // Notes that a `from` is used as a `to`.
-fn Search.note(edit self, from: Type, to: Type) {
+fn Search.note(edit self, from: Type, to: Type, use: Span) {
   if from is :record(own) {
     if to is :record(asked) {
       @waiting.get_or_insert(asked.names.sorted, []).push(Narrowing { own, asked: asked.names })
     } else {
-      @due.push(own.names.sorted)
+      @due.push(Leak { shape: own.names.sorted, use })
     }
   }
 
-  @note_inside(from, to)
+  @note_inside(from, to, use)
 }
 
-fn Search.note_inside(edit self, from: Type, to: Type) {
+fn Search.note_inside(edit self, from: Type, to: Type, use: Span) {
   kind = to.kind() else from.kind() else return
-  for step in kind.steps() { @note(supplied(from, to, step), supplied(to, from, step)) }
+  for step in kind.steps() {
+    @note(supplied(from, to, step), supplied(to, from, step), use)
+  }
 }
 
-fn Search.open_up(edit self, shape: Shape) {
-  @open.add(shape)
+fn Search.open_up(edit self, leak: Leak) {
+  Leak { shape, use } = leak
+  if @open.has(shape) { return }
+
+  @open[shape] = use
   for narrowing in @waiting.swap_remove(shape) else [] {
     Fields { names, values } = narrowing.own.value
-    @due.push(names.sorted)
+    @due.push(Leak { shape: names.sorted, use })
 
     // Untyped code may now read the fields that were left out. Such a use adds no narrowing.
     for index, name in names.sorted {
-      if not narrowing.asked.has(name) { @note(values[index], :untyped) }
+      if not narrowing.asked.has(name) { @note(values[index], :untyped, use) }
     }
   }
 }

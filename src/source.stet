@@ -9,8 +9,11 @@ pub data Span { start: Size, end: Size }
 // From the start of this span to the end of a later one.
 pub fn Span.through(self, last: Span) -> Span { Span { start: @start, end: last.end } }
 
-// Why a script can't be compiled.
-pub data Rejection { span: Span, message: Text }
+// Spans come in the script in the order of their places.
+pub fn Span.place(self) -> (Size, Size) { (@start, @end) }
+
+// Why a script can't be compiled. `cause` is for another place that has to do with it.
+pub data Rejection { span: Span, message: Text, cause: (Span, Text)? = none }
 
 pub data Script { name: Text, text: Text }
 
@@ -29,6 +32,12 @@ pub fn Script.point_at(self, span: Span, message: Str) -> Text {
       {at.line} | {lead}{printable(rest_of_line)}
       {margin} | {" ".repeat(unicode.display_width(lead))}{carets}
     """
+}
+
+pub fn Script.explain(self, rejection: Rejection) -> Text {
+  said = @point_at(rejection.span, rejection.message)
+  (span, message) = rejection.cause else return said
+  "{said}\n{@point_at(span, message)}"
 }
 
 // A tab becomes spaces, so that the underline is in the right place on any terminal.

@@ -95,3 +95,16 @@ expect_last_line 7 'many shapes of record that are sealed'
 echo 'let untyped = v50000' >> script
 timeout 30 "$PROGRAM" script 2> out && exit 1
 grep -q '^script:1:21: .* leaves out a function' out || { echo 'many shapes that open'; exit 1; }
+grep -q '^script:50003:15: this is where' out || { echo 'what opens many shapes'; exit 1; }
+
+{
+  echo 'print wide as {'; count_down 'k%d: Int, ' 50000; echo 'last: Int} == kept'
+  echo 'let untyped = kept'
+  echo 'fn halve(price: Int) -> Int = price / 2'
+  echo 'let kept: {'; count_down 'k%d: Int, ' 50000; echo 'last: Int} = wide'
+  echo 'let wide: {'; count_down 'f%d: fn(Int) -> Int, ' 50000; count_down 'k%d: Int, ' 50000
+  echo 'last: Int} = {'; count_down 'f%d: halve, ' 50000; count_down 'k%d: 7, ' 50000
+  echo 'last: 7}'
+} > script
+timeout 30 "$PROGRAM" script 2> out && exit 1
+grep -q '^script:3:15: this is where' out || { echo 'what opens a wide shape'; exit 1; }
