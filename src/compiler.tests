@@ -136,6 +136,14 @@ test "items mix as branches do" {
   expect rejection_of(`let a = 1  print [1, "a"]`) == "accepted"
 }
 
+test "a [] in one branch puts no checks into typed code" {
+  script = """
+    fn pick(stall: [Int], open: Bool) -> Int =
+      let shown = if open then stall else [] in first(shown)
+    """
+  expect checks_for(script) == []
+}
+
 test "a script's own names hide first, rest and empty" {
   expect type_of("first([1])") == "Int" and type_of("rest(1 as Any)") == "[Any]"
   expect type_of("let empty = fn(a: Int) => a in empty(1)") == "Int"

@@ -634,3 +634,44 @@ test "the use that's shown is the first that would cause the rejection alone" wi
     expect causes.size >= 6
   })
 }
+
+test "a [] beside a typed list gets no checks, and sets off no rejection" with scenarios {
+  script = """
+    let lamp: \{price: Int, rule: fn(Int) -> Int} = \{price: 40, rule: fn(p: Int) => p / 2}
+    fn price_of(listing: \{price: Int}) -> Int = listing.price
+    fn pick(stall: [\{price: Int}], open: Bool) -> Int =
+      let shown = if open then stall else [] in first(shown).price
+    let stall: [\{price: Int}] = [\{price: 2}]
+    print price_of(lamp) + pick(stall, true)
+    print if empty(stall) then [] else rest(stall)
+    print let weeks = [[], [7], ..[[5]]] in first(first(rest(weeks))) + 1
+    """
+  stdout = """
+    -- explicit program
+    let lamp: \{price: Int, rule: fn(Int) -> Int} = \{price: 40, rule: fn(p: Int) -> Int => p / 2}
+
+    fn price_of(listing: \{price: Int}) -> Int =
+      listing.price
+
+    fn pick(stall: [\{price: Int}], open: Bool) -> Int =
+      let shown: [\{price: Int}] = if open then stall else [] in
+      first(shown).price
+
+    let stall: [\{price: Int}] = [\{price: 2}]
+    print price_of(lamp) + pick(stall, true)
+    print if empty(stall) then [] else rest(stall)
+    print let weeks: [[Int]] = [[], [7], ..[[5]]] in first(first(rest(weeks))) + 1
+
+    -- checked boundaries
+    none
+
+    -- output
+    42
+    []
+    8
+
+    """
+  with_tool(() => {
+    expect run_command("", input: script) == CommandResult { stdout }
+  })
+}
