@@ -1,4 +1,6 @@
+import ./boundaries { Boundaries }
 import ./parser
+import ./printer
 
 // The role of each boundary that has a promise in the check.
 fn roles_in(check: checks.Check) -> List<Text> {
@@ -142,6 +144,57 @@ test "a [] in one branch puts no checks into typed code" {
       let shown = if open then stall else [] in first(shown)
     """
   expect checks_for(script) == []
+}
+
+// Some expressions, each with its type.
+const neighbors: List<(Text, Text)> = [
+  ("[]", "[Any]"),
+  ("[1]", "[Int]"),
+  (`["a"]`, "[Text]"),
+  ("([] as [Int])", "[Int]"),
+  ("[..[]]", "[Any]"),
+  ("[[]]", "[[Any]]"),
+  ("[[1], []]", "[[Int]]"),
+  ("[fn(p: Int) => p]", "[fn(Int) -> Int]"),
+  ("(let a = 1 in [])", "[Any]"),
+  ("(1 as Any)", "Any"),
+  ("1", "Int"),
+]
+
+// The explicit program for a `print` of this expression, or why it's rejected.
+fn compiled(expression: Str, after: Str) -> Text {
+  program = compile(parser.parse("print {expression}  {after}")) catch e { return e.message }
+  printer.explicit_program(program, Boundaries.of(program))
+}
+
+test "a [] is as if `as` followed it, with the one list type that's beside it or else [Any]" {
+  form = each("if true then X else Y", "[X, Y]", "[X, Y, Z]", "[X, Y, ..Z]", "[X, ..Z]")
+  after = each("", "let untyped = 1")
+  for a in neighbors {
+    for b in neighbors {
+      for c in neighbors {
+        items = [("X", a), ("Y", b), ("Z", c)].filter(
+          item => form.contains(item.0) and not form.contains("..{item.0}")
+        )
+        var others: List<Text> = items.filter(item => item.1.0 != "[]").map(item => item.1.1)
+        if form.contains("..Z") {
+          others.push(c.1.strip_prefix("[")?.strip_suffix("]") else "Any")
+        }
+
+        others.dedup()
+        taken = if others is [one] and one.starts_with("[") { one[..] } else { "[Any]" }
+
+        var written: Text = form.replace("..Z", "..{c.0}"), with_as = copy written
+        for (placeholder, (item, _)) in items {
+          written = written.replace(placeholder, item)
+          with_as =
+            with_as.replace(placeholder, if item == "[]" { "([] as {taken})" } else { item })
+        }
+
+        expect (written, compiled(written, after)) == (written, compiled(with_as, after))
+      }
+    }
+  }
 }
 
 test "a script's own names hide first, rest and empty" {

@@ -57,10 +57,17 @@ pub spec fn is_typed_code(expression: Expression, asked: Type?, setting: Setting
       takes = binary_signature(operator).takes
       is_typed_code(left.value, takes, setting) and is_typed_code(right.value, takes, setting)
     }
-    :branch(condition, yes, no) => (asked is not none or setting.rejects_mixes)
-      and is_typed_code(condition.value, :bool, setting)
-      and is_typed_code(yes.value, asked, setting)
-      and is_typed_code(no.value, asked, setting)
+
+    // A `[]` takes the type of the other branch, if that's a list's.
+    :branch(condition, yes, no) => is_typed_code(condition.value, :bool, setting)
+      and if asked is none and (is_written_empty(yes.value) or is_written_empty(no.value)) {
+        (is_typed_code(yes.value, none, setting) or is_typed_code(no.value, none, setting))
+          and own_type(expression, setting) is :list(_)
+      } else {
+        (asked is not none or setting.rejects_mixes)
+          and is_typed_code(yes.value, asked, setting)
+          and is_typed_code(no.value, asked, setting)
+      }
     :bind(name, declared, bound, body) => {
       inside = setting.with_local(name, declared else own_type(bound.value, setting))
       has_no_any_if_given(declared)
@@ -69,18 +76,25 @@ pub spec fn is_typed_code(expression: Expression, asked: Type?, setting: Setting
     }
     :used_as(inner, wanted) => wanted.has_no_any() and is_typed_code(inner.value, wanted, setting)
 
-    // If nothing asks for a type, `[]` is `[Any]`.
+    // If nothing asks for a type, `[]` is `[Any]`, unless it's an item beside lists.
     :list(items) => (asked is not none
         or items.parts.size == 1
         or (items.parts.size > 1 and setting.rejects_mixes))
       and every index, part in items.parts {
         is_typed_code(part, asked.map(whole => part_type(whole.item(), items, index)), setting)
+          or (is_written_empty(part)
+            and not (items.has_more and index == items.parts.size - 1)
+            and own_type(expression, setting).item() is :list(_))
       }
     :record(Record { layout, parts }) => every index, part in parts {
       is_typed_code(part, asked_of_field(asked, layout.written[index]), setting)
     }
     :field(record, _) => is_typed_code(record.value, none, setting)
   }
+}
+
+pub spec fn is_written_empty(expression: Expression) -> Bool {
+  expression.form is :list(items) and items.parts.size == 0
 }
 
 pub spec fn part_type(item: Type, items: Items, index: Int) -> Type {
@@ -111,13 +125,18 @@ pub spec fn own_type(expression: Expression, setting: Setting) -> Type {
     }
     :unary(operator, _) => unary_signature(operator).gives
     :binary(operator, _, _) => binary_signature(operator).gives
-    :branch(_, yes, _) => own_type(yes.value, setting)
+    :branch(_, yes, no) => if is_written_empty(yes.value) {
+      own_type(no.value, setting)
+    } else {
+      own_type(yes.value, setting)
+    }
     :bind(name, declared, bound, body) =>
       own_type(body.value, setting.with_local(name, declared else own_type(bound.value, setting)))
     :used_as(_, wanted) => wanted
     :list(Items { parts, has_more }) => {
-      first = if parts.is_empty() { Type.untyped } else { own_type(parts[0], setting) }
-      list_type(if has_more and parts.size == 1 { first.item() } else { first })
+      at = parts.find_where(part => not is_written_empty(part)) else return list_type(:untyped)
+      first = own_type(parts[at], setting)
+      list_type(if has_more and at == parts.size - 1 { first.item() } else { first })
     }
     :record(Record { layout, parts }) =>
       record_type(layout.fill(parts.map(part => own_type(part, setting))))

@@ -171,6 +171,26 @@ fn Model.built_in(self, callee: Expression, locals: [Named]) -> Text? {
   }
 }
 
+// Some branches or items that nothing asks a type of. If those that aren't a written `[]` have one
+// list type, each that is gets `as` and that type after it.
+fn Model.with_as(self, parts: [Expression], has_more: Bool, locals: [Named]) -> List<Expression> {
+  items = parts[..if has_more { parts.size - 1 } else { parts.size }]
+  if not items.any(item => is_brackets(item)) { return parts }
+
+  var others = items.filter(item => not is_brackets(item)).map(item => @type_of(item, locals))
+  if has_more { others.push(item_of(@type_of(parts[items.size], locals))) }
+  others.dedup()
+  [:list(item)] = others else return parts
+  typed = items.map(part => {
+    if not is_brackets(part) { return part }
+    Expression { ..part, form: :used_as(Frozen.of(part), :list(item)) }
+  })
+
+  typed + parts[items.size..]
+}
+
+fn is_brackets(expression: Expression) -> Bool { expression.form is :list(Items { parts: [], .. }) }
+
 fn Model.type_of(self, expression: Expression, locals: [Named]) -> Type {
   match expression.form {
     :constant(:int(_)) | :unary(:negate, _) => :int
@@ -180,7 +200,7 @@ fn Model.type_of(self, expression: Expression, locals: [Named]) -> Type {
     :name(name) => @find(name, locals).declared
     :used_as(_, wanted) => wanted
     :list(Items { parts, has_more }) => {
-      var items = parts.map(part => @type_of(part, locals))
+      var items = @with_as(parts, has_more, locals).map(part => @type_of(part, locals))
       if has_more { items[items.size - 1] = item_of(items[items.size - 1]) }
       is_uniform = not items.is_empty() and items.all(item => item == items[0])
       list_of(if is_uniform { items[0] } else { :untyped })
@@ -198,8 +218,8 @@ fn Model.type_of(self, expression: Expression, locals: [Named]) -> Type {
       arrow(function.takes, function.gives else @type_of(function.body, inside))
     }
     :branch(_, yes, no) => {
-      first = @type_of(yes.value, locals)
-      if first == @type_of(no.value, locals) { first } else { :untyped }
+      both = @with_as([yes.value, no.value], false, locals).map(each => @type_of(each, locals))
+      if both[0] == both[1] { both[0] } else { :untyped }
     }
     :bind(name, given, bound, body) => {
       declared = given else @type_of(bound.value, locals)
@@ -233,10 +253,12 @@ fn Model.run(
     :branch(condition, yes, no) => {
       :bool(truth) = @run(condition.value, locals, :bool, @and_one_more(waiting, expression))
         else panic("not a Bool")
-      chosen = if truth { yes.value } else { no.value }
-      if wanted is not none { return @run(chosen, locals, wanted, waiting) }
+      if wanted is not none {
+        return @run(if truth { yes.value } else { no.value }, locals, wanted, waiting)
+      }
 
       // Nothing around it asks for a type, so the branch as a whole is used as the `if`'s own.
+      chosen = copy @with_as([yes.value, no.value], false, locals)[if truth { 0 } else { 1 }]
       site = Site { span: chosen.span }
       cast(@run(chosen, locals, none, waiting), @type_of(chosen, locals), own, site)
     }
@@ -248,7 +270,11 @@ fn Model.run(
     :list(Items { parts, has_more }) => {
       item = item_of(wanted else own)
       var items = List<Part>()
-      for index, part in parts {
+      for index, part in if wanted is none {
+        @with_as(parts, has_more, locals)
+      } else {
+        copy parts
+      } {
         is_more = has_more and index == parts.size - 1
         to = if is_more { list_of(item) } else { item }
         held = if wanted is none {

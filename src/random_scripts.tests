@@ -200,8 +200,9 @@ fn Writer.expression(edit self, meant: Type, names: [Name], depth: Int) -> Text 
     0 => @through_casts(@expression(meant, names, depth - 1), meant)
     1 => {
       condition = @expression(:bool, names, depth - 1)
-      (yes, no) = (@expression(meant, names, depth - 1), @expression(meant, names, depth - 1))
-      "(if {condition} then {yes} else {no})"
+      var branches = [@expression(meant, names, depth - 1), @expression(meant, names, depth - 1)]
+      if meant is :list(_) and @shapes.chance(0.3) { branches[@shapes.below(2)] = "[]" }
+      "(if {condition} then {branches[0]} else {branches[1]})"
     }
     2 => {
       name = Name { text: @spelling(names), meant: @some_type(2) }
@@ -242,11 +243,15 @@ fn Writer.read_from(edit self, meant: Type, names: [Name], depth: Int) -> Text {
 }
 
 fn Writer.list(edit self, meant: Type, names: [Name], depth: Int) -> Text {
-  // With no type, `[]` would be an implied Any.
+  // With no type, and no list beside it, `[]` would be an implied Any.
   if @shapes.chance(0.03) { return "([]{@annotation(" as ", meant)})" }
 
   var parts = List<Text>()
   for _ in 0..@shapes.between(1, 3) { parts.push(@expression(meant.item(), names, depth - 1)) }
+  if meant.item() is :list(_) and @shapes.chance(0.2) {
+    parts.insert(@shapes.below(parts.size + 1), "[]")
+  }
+
   if @shapes.chance(0.3) { parts.push("..{@expression(meant, names, depth - 1)}") }
   "[{parts.join(", ")}]"
 }
