@@ -19,7 +19,8 @@ None.
    no slower however often it has crossed.
 9. A record keeps all its fields, whatever types it's used as.
 10. Every script that compiled before a record could have more fields than are asked for has the
-    same explicit program as it did then, and gives the same answers.
+    same explicit program as it did then, and gives the same answers. The exception is a `[]` that
+    takes its type from the branch or the items beside it.
 
 Rules 1 to 7 also hold for lists, records and all that's inside them.
 
@@ -36,8 +37,10 @@ Rules 1 to 7 also hold for lists, records and all that's inside them.
   in a `print` once no definition's head has one. The message says to write `as Any` after one.
 - When a written list or record is used as a type, even `Any`, each item, field and `..more` is its
   own boundary, so it's tested as the list or record is made. If nothing asks for a type, items mix
-  as branches do, `..more` counts as its item type, and `[]` is `[Any]`, which is an implied `Any`.
-  Items may mix if any one of them is `Any`, wherever it stands.
+  as branches do, and `..more` counts as its item type. Items may mix if any one of them is `Any`,
+  wherever it stands.
+- A `[]` in parentheses is still a written `[]`. One that follows `..` isn't an item, so it takes no
+  type from the items, and counts as `Any`.
 - Nothing asks a type of a written record's field that the record type it's used as doesn't name.
   If the record lacks a field that's asked for, it's rejected as a whole.
 - `[..more]` is a list too. No list or record ends with a comma, and no field is named by a keyword.

@@ -83,6 +83,19 @@ Crossing a boundary copies no item and no field. Its time goes by the types of t
 the value has crossed, and not by how often it has, or by what it holds. Finding a field is a binary
 search among the record's names.
 
+### The type of `[]`
+A `[]` has the list type that's asked of it. Where nothing asks for a type, a branch or an item
+that's a written `[]` takes the type of the other branch, or of the items that aren't a written `[]`,
+if that's one list type. `..more` counts as its item type. The script is treated as if `as` and that
+type followed the `[]`, so this has no checks:
+
+    fn pick(stall: [Int], open: Bool) -> Int =
+      let shown = if open then stall else [] in first(shown)
+
+Any other `[]` that nothing asks a type of is `[Any]`, as in `fn(p: Int) => []`, `{tags: []}` or
+`[1, ..[]]`, and may bring checks. To avoid that, write `[] as [Int]`, or have something ask for the
+type, as in `fn(p: Int) -> [Int] => []`.
+
 ### More fields than are asked for
 Where a value is used as a type, a record's type may have more fields than are asked for. Each field
 that's asked for has to be there, with a type that fits. This prints 40, and has no checks:
@@ -141,9 +154,11 @@ of them that has been waiting longest.
 - **Fully typed code gets no checks,** even beside untyped code. In a script that leaves out a
   function, this rule is checked on every compile, and the script is rejected if it fails.
   - A definition or a `print` is fully typed if it has no `Any`, written or implied, and uses no
-    definition whose head has one. A `[]` implies an `Any` if nothing asks for its type.
+    definition whose head has one. A `[]` implies an `Any` if nothing asks for its type, unless it
+    takes one from the branch or the items beside it.
   - While any definition's head has an `Any`, a `print` may mix types. So the proof then leaves out
-    a `print` with an `if`, or a list of several parts, that nothing asks a type of.
+    a `print` with a list of several parts that nothing asks a type of, or such an `if`, unless one
+    branch is `[]`.
 - **Plain data needs no check.** A boundary tests nothing if the value's own type has no `Any` and
   no function, whatever fields are left out.
 - **A record keeps all its fields** through every check, whatever types it's used as.
@@ -183,6 +198,7 @@ a type. They say nothing of a run that uses up its memory.
 - That crossing a boundary takes no longer for a long list or a wide record, that reading is no
   slower after many crossings, and that no value is too long or too deep to show or compare.
   test/lists.sh tries these at full size.
+- That a `[]` which takes a type gives the same explicit program as one that's followed by `as`.
 - The brackets, commas and escapes with which a list or a record is shown.
 - That the printed program is the one that runs. It's read back from its text and its list of
   boundaries, for random scripts, for checks between generated types and for each pair of operators.

@@ -4,7 +4,8 @@ part compiler_compounds
 import ./casts { Cast }
 import ./checks { Boundary, Check }
 import ./fully_typed {
-  Local, Setting, has_no_any_if_given, has_no_checks, is_fully_typed, own_type, part_type,
+  Local, Setting, has_no_any_if_given, is_written_empty, has_no_checks, is_fully_typed, own_type,
+  part_type,
 }
 import ./left_out
 import ./lean { is_lean }
@@ -224,6 +225,7 @@ fn Context.item(self, statement: Statement) -> Item {
 fn Context.term(self, expression: Expression, use: Use?) -> Term {
   max_depth max_nesting
   claim if succeeds { @allows(result, use) and @compiles(expression, use, result) }
+  claim if succeeds and use is none and expression.form is :list(_) { result.gives is :list(_) }
 
   span = expression.span
   term = match expression.form {
@@ -477,6 +479,14 @@ fn Context.branch(
 
   test = @term(condition, Use { wanted: :bool, role: "the condition of `if`" })
   var first = @term(yes, use), second = @term(no, use)
+  if use is none {
+    if yes.is_empty_list() and second.gives is :list(_) {
+      first = empty_list(second.gives, yes.span)
+    }
+
+    if no.is_empty_list() and first.gives is :list(_) { second = empty_list(first.gives, no.span) }
+  }
+
   if first.gives != second.gives {
     // Untyped code may mix what it likes. In typed code, a mix would bring in an Any unasked.
     if @is_typed and not are_consistent(first.gives, second.gives) {

@@ -129,7 +129,8 @@ fn type_of(expression: Str) -> Text {
 
 test "items mix as branches do" {
   expect type_of("[1, ..[2]]") == "[Int]"
-  expect type_of(each("[]", "[1, ..[]]", "[[], [1]]", "[..1 as Any]")) == "[Any]"
+  expect type_of(each("[]", "[1, ..[]]", "[[1], ..[]]", "[..1 as Any]")) == "[Any]"
+  expect type_of("[[], [1]]") == "[[Int]]"
   expect type_of(each(`[1 as Any, "a", true]`, `[1, "a", true as Any]`)) == "[Any]"
   expect rejection_of(each(`print [1, 2, "a"]`, `print [1, ..["a"]]`))
     == "one item is Int, but another is Text: to mix them, write `as Any` after one"

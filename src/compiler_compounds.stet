@@ -15,16 +15,30 @@ fn Context.list(self, items: Items, use: Use?, span: Span) -> Term {
   var compiled = List<Term>()
   for index, part in parts {
     invariant compiled.size == index
-    invariant every term in compiled { @is_compiled(term, is_static) }
-    invariant if is_static and use is none and index > 0 {
-      compiled[0].gives == own_type(parts[0], @setting())
+    invariant every done, term in compiled {
+      @is_compiled(term, is_static and (use is not none or not items.is_empty_item(done)))
     }
 
-    is_more = has_more and index == parts.size - 1
-    compiled.push(@term(part, asked.map(outer => part_use(outer, is_more))))
+    invariant every done, term in compiled {
+      if is_static and use is none {
+        if items.is_empty_item(done) {
+          term.gives is :list(_)
+        } else {
+          term.gives == own_type(parts[done], @setting())
+        }
+      }
+    }
+
+    compiled.push(@term(part, asked.map(outer => part_use(outer, items.is_more(index)))))
   }
 
-  item = asked?.wanted.item() else @mixed(offered_types(compiled, has_more), span)
+  item = asked?.wanted.item() else @item_type(items, offered_types(compiled, items), span)
+  prove if is_static
+      and use is none
+      and (not has_more or compiled[parts.size - 1].gives is :list(_)) {
+    list_type(item) == own_type(whole, @setting()) and item.has_no_any()
+  }
+
   own = Use { wanted: list_type(item), role: "a list" }
   limit_nesting(own.wanted, span)
 
@@ -41,15 +55,23 @@ fn Context.list(self, items: Items, use: Use?, span: Span) -> Term {
 
     invariant every done, fit in fitted { fit.gives == part_type(own.wanted.item(), items, done) }
 
-    is_more = has_more and index == parts.size - 1
-    fitted.push(Frozen.of(@convert(term, part_use(own, is_more), parts[index].span)))
-  }
-
-  prove if is_static {
-    every offered in offered_types(compiled, has_more) { offered.has_no_any() }
+    fitted.push(
+      Frozen.of(
+        if items.is_empty_item(index) and item is :list(_) {
+          empty_list(item, parts[index].span)
+        } else {
+          @convert(term, part_use(own, items.is_more(index)), parts[index].span)
+        }
+      )
+    )
   }
 
   Term { action: :build(:list(has_more), fitted), gives: own.wanted, span }
+}
+
+// A written `[]` that takes this type.
+fn empty_list(gives: Type, span: Span) -> Term {
+  Term { action: :build(:list(false), []), gives, span }
 }
 
 // What a list's use needs of one of its items, or of the list that follows `..`.
@@ -63,22 +85,48 @@ fn part_use(whole: Use, is_more: Bool) -> Use {
 }
 
 // The type of the items that each part gives to its list.
-fn offered_types(parts: [Term], has_more: Bool) -> List<Type> {
+fn offered_types(parts: [Term], items: Items) -> List<Type> {
   List.filled_by(parts.size, index => {
-    if has_more and index == parts.size - 1 {
-      parts[index].gives.item()
-    } else {
-      parts[index].gives
-    }
+    if items.is_more(index) { parts[index].gives.item() } else { parts[index].gives }
   })
 }
 
-// The item type of a list that nothing asks a type of. Items mix as the branches of an `if` do.
-fn Context.mixed(self, offered: [Type], span: Span) -> Type {
+// The item type of a list that nothing asks a type of. Each `[]` takes the type of the other items,
+// if that's one list type.
+fn Context.item_type(self, items: Items, offered: [Type], span: Span) -> Type {
+  require offered.size == items.parts.size
   claim if succeeds
-      and (offered.size == 1 or (offered.size > 1 and @is_typed))
-      and every each in offered { each.has_no_any() } {
+      and (offered.size == 1 or @is_typed)
+      and items.parts.find_where(part => not is_written_empty(part)) is some(at)
+      and every index, each in offered {
+        if items.is_empty_item(index) {
+          each is :list(_) and offered[at] is :list(_)
+        } else {
+          each.has_no_any()
+        }
+      } {
+    result == offered[at]
+  }
+
+  if items.parts.find_where(part => not part.is_empty_list()) is some(at)
+      and offered[at] is :list(_)
+      and every index, other in offered { other == offered[at] or items.is_empty_item(index) } {
+    return offered[at]
+  }
+
+  @mixed(offered, span)
+}
+
+// Items mix as the branches of an `if` do.
+fn Context.mixed(self, offered: [Type], span: Span) -> Type {
+  claim if succeeds and offered.size > 0 and every each in offered { each == offered[0] } {
     result == offered[0]
+  }
+
+  claim if succeeds and @is_typed and not offered.has(:untyped) {
+    every a in offered {
+      every b in offered { a == b or types.agree(a, b) }
+    }
   }
 
   [first, ..] = offered else return :untyped
@@ -87,8 +135,10 @@ fn Context.mixed(self, offered: [Type], span: Span) -> Type {
 
   var distinct = List<Type>()
   for done, later in offered {
-    invariant done == 0 or distinct.has(first)
-    invariant every earlier in offered[..done] { earlier == first or types.agree(first, earlier) }
+    invariant every earlier in offered[..done] { distinct.has(earlier) }
+    invariant every a in distinct {
+      every b in distinct { a == b or types.agree(a, b) }
+    }
 
     if distinct.first_where(earlier => not are_consistent(earlier, later)) is some(earlier) {
       message = "one item is {earlier.written()}, but another is {later.written()}{how_to_mix}"

@@ -50,6 +50,12 @@ expect_last_line true 'a wide type'
 { echo 'let x = 1 print ['; count_down 'x, "%d", ' 200000; echo '..[]] == []'; } > script
 expect_last_line false 'a long written list'
 
+{
+  echo 'print let wide = [{'; count_down 'f%d: 7, ' 100000; echo 'last: 7}] in first(first([wide,'
+  count_down '[], if %d > 0 then wide else [], ' 100000; echo '[]])).last'
+} > script
+expect_last_line 7 'many empty lists that take a wide type'
+
 cat > script <<'END'
 fn upto(n, xs) = if n == 0 then xs else upto(n - 1, [n, ..xs])
 let xs: [Int] = upto(2500000, [])
