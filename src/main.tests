@@ -675,3 +675,24 @@ test "a [] beside a typed list gets no checks, and sets off no rejection" with s
     expect run_command("", input: script) == CommandResult { stdout }
   })
 }
+
+test "comparing a list with an empty one reads no item" with scenarios {
+  script = """
+    let asked = [40, "free"]
+    let prices: [Int] = asked
+    let rules = [fn(p) => p]
+    print prices == []
+    print rest(rest(prices)) != prices
+    print rules == []
+    print rest(rules) == []
+    print [prices] == [[]]
+    """
+  report = """
+    failed: an item of this list has to be Int, but is "free"
+      2 | let prices: [Int] = asked
+        |                     ^^^^^
+      boundary: the value of prices: Any is used as [Int]
+      to blame: the underlined code
+    """
+  expect_run(script, 1, "false\ntrue\nfalse\ntrue\n", report)
+}

@@ -64,6 +64,16 @@ END
 expect_last_line true 'showing and comparing a long list'
 
 cat > script <<'END'
+fn stock(n: Int) -> [{name: Text, price: Int}] =
+  if n == 0 then [] else [{name: "cup", price: n}, ..stock(n - 1)]
+fn total(stall: [{name: Text, price: Int}]) -> Int =
+  if stall == [] then 0 else first(stall).price + total(rest(stall))
+fn count(stall, none, n) = if none != stall then count(rest(stall), none, n + 1) else n
+print [total(stock(100000)), count(stock(100000), [], 0)]
+END
+expect_last_line '[5000050000, 100000]' 'loops that compare a long list with an empty one'
+
+cat > script <<'END'
 fn nest(n, x) = if n == 0 then x else nest(n - 1, [{a: x}])
 print if nest(1100000, 0) == nest(1100000, 0) then nest(1100000, 0) else false
 END
