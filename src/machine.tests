@@ -106,9 +106,12 @@ test "showing or comparing a list reads all of it, from left to right" {
     ("show([b, c])", "blame the value of b for true"),
     ("b as Any == c", "blame the value of b for true"),
     ("c as Any != b", "blame the value of c for 1"),
-    ("[] == b", "blame the value of b for true"),
+    ("[1] == b", "blame the value of b for true"),
+    ("[[]] == [b]", "blame the value of b for true"),
+    ("1 as Any == b", "blame the value of b for true"),
     ("f == b", "blame the value of b for true"),
-    ("f == []", "compared_function"),
+    ("f == [0]", "compared_function"),
+    ("[] == \{a: f} as Any", "compared_function"),
     ("1 != f", "compared_function"),
   )
 

@@ -421,8 +421,12 @@ fn holds_function(value: Plain) -> Bool {
   }
 }
 
-// Two values are the same if they're written the same.
+// Two values are the same if they're written the same. Beside an empty list, no item is read.
 fn is_same(left: Plain, right: Plain, span: Span) -> Bool {
+  if left is :list(first) and right is :list(second) and min(first.size, second.size) == 0 {
+    return first.size == second.size
+  }
+
   (a, b) = (written(left), written(right))
   if holds_function(left) or holds_function(right) {
     fail Stopped { problem: "compared_function", span }

@@ -136,8 +136,16 @@ pub spec fn written(piece: Piece) -> [u8] {
 
 pub spec type Compared = same | different | has_function | stopped(Stop)
 
-// Both operands are read to the end, the left one first, before a function inside matters.
+// If both operands are lists and either is empty, no item is read. Otherwise both are read to the
+// end, the left one first, before a function inside matters.
 pub spec fn compared(left: Value, right: Value) -> Compared {
+  match (left, right) {
+    (:empty_list, :empty_list) => return :same
+    (:empty_list, :object(:cell(_, _), _)) | (:object(:cell(_, _), _), :empty_list) =>
+      return :different
+    else => {}
+  }
+
   (first, second) = (read(left), read(right))
   if (first.stop else second.stop) is some(stop) { return :stopped(stop) }
   if first.pieces.has(:simple(:function)) or second.pieces.has(:simple(:function)) {
