@@ -19,8 +19,9 @@ None.
    no slower however often it has crossed.
 9. A record keeps all its fields, whatever types it's used as.
 10. Every script that compiled before a record could have more fields than are asked for has the
-    same explicit program as it did then, and gives the same answers. The exception is a `[]` that
-    takes its type from the branch or the items beside it.
+    same explicit program as it did then, and gives the same answers. The exceptions are a `[]` that
+    takes its type from the branch or the items beside it, and a comparison with an empty list.
+11. Comparing a list with an empty one takes the same time however long it is.
 
 Rules 1 to 7 also hold for lists, records and all that's inside them.
 
@@ -61,11 +62,12 @@ Rules 1 to 7 also hold for lists, records and all that's inside them.
 - A name at the top of the script is defined once, and can be used anywhere in it. Functions are
   defined first. Using a `let` before it has run stops the script, with exit code 4.
 - `==`, `!=`, `show` and `print` take a value as it is, with no check. Untyped values of different
-  kinds are unequal. Comparing a function is rejected if the types show it, and otherwise stops the
-  script. A function is shown as `<function>`.
+  kinds are unequal. Comparing a function is rejected if the types show it, even in a list that's
+  compared with `[]`, and otherwise stops the script. A function is shown as `<function>`.
 - Those four read all of a list or record, so a wrong item stops a `print` before any of its line is
-  written. `==` and `!=` read both operands to the end, even if they differ, and only then stop for a
-  function inside. A text inside is shown as a script would write it.
+  written. Unless they compare a list with an empty one, `==` and `!=` read both operands to the
+  end, even if they differ, and only then stop for a function inside. A text inside is shown as a
+  script would write it.
 - An Int has 64 bits, and overflow stops the script. `/` rounds toward zero, and `%` has the sign of
   its left side. `and` and `or` skip their right side when the left one settles the answer. A
   number is read without its sign, so the smallest Int is written `-9223372036854775807 - 1`.

@@ -77,7 +77,8 @@ and `!=` read everything. So the radio's name is never checked, and the run ends
 | `{b: Int#1}#1 then {a: Text#2, b: _}#2` | Two merged tests for fields. A field's own check is written where it's first named |
 
 `show` and `print` quote the texts inside a value, and sort its fields by name. `==` and `!=` compare
-contents.
+contents. If both operands are lists and either is empty, they read no item, so no item's check
+fails, and no function inside stops the run. That doesn't go for a list inside an operand.
 
 Crossing a boundary copies no item and no field. Its time goes by the types of the boundaries that
 the value has crossed, and not by how often it has, or by what it holds. Finding a field is a binary
@@ -168,6 +169,8 @@ of them that has been waiting longest.
   field, and naming the same wrong value, or else with the same fault at the same place. This also
   covers what the operators work out, and the order in which `show`, `print`, `==` and `!=` read.
   src/plain.stet defines the run that merges nothing.
+- **Comparing a list with an empty one** always has an answer, and takes at most 10 steps however
+  long the list is, in Stet's model of a program's work.
 - **The explicit program has no two checks in a row,** even through an `if` or a `let`, **and no
   test that can't fail,** going by the types on either side of the check. Each test is judged
   alone, so a wrapper that's sure to refuse its argument may still have one for the result. A test
@@ -196,8 +199,8 @@ a type. They say nothing of a run that uses up its memory.
   model that runs the script as it was written, and so are 3,000 more with lists and records, and
   some 3,500 whose records have more fields than are asked for. So is what their reports say.
 - That crossing a boundary takes no longer for a long list or a wide record, that reading is no
-  slower after many crossings, and that no value is too long or too deep to show or compare.
-  test/lists.sh tries these at full size.
+  slower after many crossings, that a loop which ends on `stall == []` is quick, and that no value
+  is too long or too deep to show or compare. test/lists.sh tries these at full size.
 - That a `[]` which takes a type gives the same explicit program as one that's followed by `as`.
 - The brackets, commas and escapes with which a list or a record is shown.
 - That the printed program is the one that runs. It's read back from its text and its list of

@@ -46,7 +46,7 @@ pub fn shown(value: Value) -> Text {
   text
 }
 
-// Whether the two have the same contents, or none if either holds a function.
+// Whether the two have the same contents, or none if a function is read in either.
 pub fn are_equal(left: Value, right: Value) -> Bool? {
   claim if succeeds {
     compare_as(
@@ -69,6 +69,11 @@ pub fn are_equal(left: Value, right: Value) -> Bool? {
   claim if succeeds { not (are_lists and has_empty) or cost.steps() <= 10 }
 
   if left is :constant(a) and right is :constant(b) { return a == b }
+  if left.kind() is :list
+      and right.kind() is :list
+      and not (left.has_items() and right.has_items()) {
+    return left.has_items() == right.has_items()
+  }
 
   (first, second) = (pieces_of(left), pieces_of(right))
   proof pieces_look_alike_only_if_equal(first, second)
