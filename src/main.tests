@@ -696,3 +696,14 @@ test "comparing a list with an empty one reads no item" with scenarios {
     """
   expect_run(script, 1, "false\ntrue\nfalse\ntrue\n", report)
 }
+
+test "an ESC in the script's name is written as an escape" with scenarios {
+  with_tool(() => {
+    write_file("a\u{1b}[31m.flea", "print 1 + true\n")
+    run = run_command("-q 'a\u{1b}[31m.flea'")
+    expect run.exit_code == 3 and run.stdout.is_empty()
+    expect run.stderr.starts_with(
+      `a\x1b[31m.flea:1:11: ` + "an operand of `+` has to be Int, but this is Bool\n"
+    )
+  })
+}
