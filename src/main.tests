@@ -1,5 +1,6 @@
 // These tests run the real main on a simulated machine.
 import random
+import shlex
 import server/scenarios { CommandResult, run_command, write_file }
 import ./lexer
 
@@ -705,5 +706,34 @@ test "an ESC in the script's name is written as an escape" with scenarios {
     expect run.stderr.starts_with(
       `a\x1b[31m.flea:1:11: ` + "an operand of `+` has to be Int, but this is Bool\n"
     )
+  })
+}
+
+// Between them, these have each kind of message that names the script.
+const failing_scripts: List<Text> = [
+  "print 1 +",
+  "print 1 / 0",
+  "let x = true  print x + 1",
+  `let a: {n: Int} = {n: 1, rule: fn(p: Int) => p}  let b = a`,
+]
+
+test "every message escapes in a name just what the one for a missing file does" (text: Text)
+    with scenarios {
+  // A file's name has no slash or NUL, and a limit on its size.
+  drawn = text.replace("/", "").replace("\u{0}", "").first_bytes(100)
+  start = each("a", "\{\"", "a \\ \"机\"", "\u{1b}[8m", "a\nb\tc\r", "\u{9b}8m\u{7f}", "\u{202e}")
+  name = "{start}{drawn}.flea"
+  with_tool(() => {
+    // That message also puts the name in quotes, and so escapes a quote or a backslash.
+    missing = run_command(shlex.join(["-q", name])).stderr
+    quoted = missing.trim_prefix("checks: ").trim_suffix(": no such file or folder\n")
+    escaped = quoted[1..quoted.size - 1].replace(`\x22`, `"`).replace(`\x5c`, `\`)
+
+    for script in failing_scripts {
+      write_file("./{name}", script)
+      said = run_command(shlex.join(["-q", name])).stderr
+      expect said == run_command("-q", input: script).stderr.replace("<stdin>", escaped)
+      expect said.char_list().all(c => c == '\n' or not c.is_unsafe_to_print())
+    }
   })
 }
