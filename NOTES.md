@@ -22,6 +22,7 @@ None.
     same explicit program as it did then, and gives the same answers. The exceptions are a `[]` that
     takes its type from the branch or the items beside it, and a comparison with an empty list.
 11. Comparing a list with an empty one takes the same time however long it is.
+12. Nothing in a message can steer a terminal, whatever the script holds or is called.
 
 Rules 1 to 7 also hold for lists, records and all that's inside them.
 
@@ -84,3 +85,5 @@ Rules 1 to 7 also hold for lists, records and all that's inside them.
 - The explicit program is for reading. It leaves out comments and `as`, and `check<…>` can't be
   written in a script. Nor can `\u{1b}`, which is how it and a report show a control character or a
   direction mark in a text. What the script itself prints is left as it is.
+- In a script's name, every message writes a control character or a direction mark by its bytes, as
+  in `\x1b`, and so a tab or a line break too. The rest of the name is left as it is.

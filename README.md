@@ -216,7 +216,8 @@ a type. They say nothing of a run that uses up its memory.
   too deep when the model does, and at the same place. Taking types out of a recursion, which adds
   checks and wrappers, changes neither. test/deep.sh tries the real limit.
 - That a tail call across a boundary takes no room on the stack.
-- That nothing in the explicit program or a message can steer a terminal, whatever a script holds.
+- That nothing in the explicit program or a message can steer a terminal, whatever a script holds or
+  is called.
 - Reading a script, the numbers and places of boundaries, the wording of messages, writing the
   output, and the exit codes.
 

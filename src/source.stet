@@ -1,6 +1,7 @@
 // Places in a script's text, and messages that point at them.
 import printf
 import scan
+import system
 import unicode
 
 // The bytes from `start` up to `end`.
@@ -28,7 +29,7 @@ pub fn Script.point_at(self, span: Span, message: Str) -> Text {
   margin = " ".repeat("{at.line}".size)
   carets = "^".repeat(max(unicode.display_width(marked), 1))
   """
-    {@name}:{at.line}:{at.column}: {message}
+    {escaped(@name)}:{at.line}:{at.column}: {message}
       {at.line} | {lead}{printable(rest_of_line)}
       {margin} | {" ".repeat(unicode.display_width(lead))}{carets}
     """
@@ -38,6 +39,13 @@ pub fn Script.explain(self, rejection: Rejection) -> Text {
   said = @point_at(rejection.span, rejection.message)
   (span, message) = rejection.cause else return said
   "{said}\n{@point_at(span, message)}"
+}
+
+// Writes each control character as an io.Error does. `unquoted_line` keeps a tab, and if it were
+// given the whole name, it would also escape a brace at the start.
+fn escaped(name: Str) -> Text {
+  written = name.char_list().map(character => system.unquoted_line("{character}").unquoted())
+  written.join("").replace("\t", `\x09`)
 }
 
 // A tab becomes spaces, so that the underline is in the right place on any terminal.
