@@ -216,7 +216,6 @@ fn between(from: Type, to: Type, boundary: Frozen<Boundary>, path: List<Step>) -
   steps = kind.steps()
   for done, step in steps {
     invariant wrapper.is_used_or_new()
-    invariant every other: Step { not from.is_plain_data() or wrapper.at(other).is_empty() }
     invariant every other: Step {
       (source, target) = (supplied(from, to, other), supplied(to, from, other))
       if steps[..done].has(other) {

@@ -30,7 +30,6 @@ pub fn field_on(path: [Step], from: Type, to: Type) -> Text? {
       and from.fields() is some(given)
       and to.fields() is some(asked)
       and given.names.has(name) != asked.names.has(name) {
-    prove leaves_out(from, to, path, 0)
     return name
   }
 

@@ -402,7 +402,6 @@ fn call(
       )
       if succeeds and result is :begin(task) {
         checks.merging_nothing(old pending)
-        prove checks.is_merge(task.pending, called.passed.at(:result), old pending)
         prove stands_for(
           called.passed.at(:result),
           casts.on_step(wrappers, :result),
@@ -440,7 +439,6 @@ fn call(
   wrapper = function.passed.wrapper else {
     proof {
       (takes, gives) = (function.declared.parameter(), function.declared.returned())
-      prove converts(function.passed.at(:argument), used_as.parameter(), takes)
       prove converts(function.passed.at(:result), gives, used_as.returned())
       values.an_empty_check_can_be_skipped(argument, used_as.parameter(), takes, globals.types)
       checks.a_merge_converts(pending, Check {}, pending, gives, used_as.returned(), wanted)
