@@ -59,7 +59,8 @@ Rules 1 to 7 also hold for lists, records and all that's inside them.
   it's used as `Any` right where it's written, with no field left out. A script with a use like this
   also has its other wrappers dropped, on fields that untyped code can't get.
 - The cause that such a rejection shows is where a record is used as `Any`, and not a use on the way
-  there. Of two that start at the same place, the shorter is the first.
+  there. Of two that start at the same place, the shorter is the first. If it takes two uses
+  together, it's the one for the outer record.
 - A name at the top of the script is defined once, and can be used anywhere in it. Functions are
   defined first. Using a `let` before it has run stops the script, with exit code 4.
 - `==`, `!=`, `show` and `print` take a value as it is, with no check. Untyped values of different

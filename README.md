@@ -86,9 +86,9 @@ search among the record's names.
 
 ### The type of `[]`
 A `[]` has the list type that's asked of it. Where nothing asks for a type, a branch or an item
-that's a written `[]` takes the type of the other branch, or of the items that aren't a written `[]`,
-if that's one list type. `..more` counts as its item type. The script is treated as if `as` and that
-type followed the `[]`, so this has no checks:
+that's a written `[]` takes the type of the other branch, or of the items that aren't a written
+`[]`, if that's one list type. `..more` counts as its item type. The script is treated as if `as`
+and that type followed the `[]`, so this has no checks:
 
     fn pick(stall: [Int], open: Bool) -> Int =
       let shown = if open then stall else [] in first(shown)
@@ -123,8 +123,8 @@ rejected. Write `as Any` after the value, and it gets the wrapper:
     let offer: {from: Int} = sale as Any    // Only the next line makes `as Any` necessary.
     print (offer as Any).rule(40)
 
-Whether a record may go on to untyped code is judged by its field names, over the whole script. So an
-unrelated record can set off the rejection, even a written one that's first given a type. After
+Whether a record may go on to untyped code is judged by its field names, over the whole script. So
+an unrelated record can set off the rejection, even a written one that's first given a type. After
 `let plain: {from: Int} = {from: 3}`, `let copy = plain` does. The message goes on to show the use
 that causes it, or the first in the script if several would:
 
@@ -170,7 +170,8 @@ of them that has been waiting longest.
   covers what the operators work out, and the order in which `show`, `print`, `==` and `!=` read.
   src/plain.stet defines the run that merges nothing.
 - **Comparing a list with an empty one** always has an answer, and takes at most 10 steps however
-  long the list is, in Stet's model of a program's work.
+  long the list is, in Stet's model of a program's work. That's the comparison alone, once its
+  operands are worked out.
 - **The explicit program has no two checks in a row,** even through an `if` or a `let`, **and no
   test that can't fail,** going by the types on either side of the check. Each test is judged
   alone, so a wrapper that's sure to refuse its argument may still have one for the result. A test

@@ -5,8 +5,8 @@
 // typed code gets no checks.
 import ./boundaries { Boundaries, described }
 import ./checks { Check, leaves_out, type_at }
-import ./fully_typed { has_no_checks, is_typed_term }
 import ./fields { Names }
+import ./fully_typed { has_no_checks, is_typed_term }
 import ./seals { Seals }
 import ./source { Rejection, Span }
 import ./terms { Item, Term }
