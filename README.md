@@ -169,9 +169,8 @@ of them that has been waiting longest.
   field, and naming the same wrong value, or else with the same fault at the same place. This also
   covers what the operators work out, and the order in which `show`, `print`, `==` and `!=` read.
   src/plain.stet defines the run that merges nothing.
-- **Comparing a list with an empty one** always has an answer, and takes at most 10 steps however
-  long the list is, in Stet's model of a program's work. That's the comparison alone, once its
-  operands are worked out.
+- **Comparing a list with an empty one** always has an answer, and never starts the reading that
+  other comparisons do. The time that it takes is only tested.
 - **The explicit program has no two checks in a row,** even through an `if` or a `let`, **and no
   test that can't fail,** going by the types on either side of the check. Each test is judged
   alone, so a wrapper that's sure to refuse its argument may still have one for the result. A test

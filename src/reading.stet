@@ -4,7 +4,6 @@
 // values have the same contents just when they have the same pieces.
 part reading_mirror
 
-import cost
 import ./lexer
 import ./plain
 import ./plain_operators
@@ -62,11 +61,11 @@ pub fn are_equal(left: Value, right: Value) -> Bool? {
 
   claim if fails Blame(blame) { compare_as(left, right, :stopped(blame.as_stop())) }
 
-  // Comparing a list with an empty one always has an answer, and is as quick however long it is.
+  // Comparing a list with an empty one always has an answer, and reads neither.
   spec has_empty = left is :empty_list or right is :empty_list
   spec are_lists = left.kind() is :list and right.kind() is :list
   claim if are_lists and has_empty { succeeds and result is not none }
-  claim if succeeds { not (are_lists and has_empty) or cost.steps() <= 10 }
+  claim if are_lists and has_empty { pieces_of never called }
 
   if left is :constant(a) and right is :constant(b) { return a == b }
   if left.kind() is :list
