@@ -1,6 +1,4 @@
-import ./boundaries { Boundaries }
-import ./parser
-import ./printer
+import ./stages { compiled, printed }
 
 // The role of each boundary that has a promise in the check.
 fn roles_in(check: checks.Check) -> List<Text> {
@@ -15,9 +13,7 @@ fn checks_in(term: Term) -> List<Text> {
   if check.is_empty() { inner } else { inner + [roles_in(check).join(" and ")] }
 }
 
-fn checks_for(script: Str) -> List<Text> {
-  compile(parser.parse(script)).flat_map(item => checks_in(item.term))
-}
+fn checks_for(script: Str) -> List<Text> { compiled(script).flat_map(item => checks_in(item.term)) }
 
 fn rejection_of(script: Str) -> Text {
   _ = checks_for(script) catch rejection { return rejection.message }
@@ -123,9 +119,7 @@ test "each part of a written list is its own boundary" {
   expect checks_for("fn f(a: Int) -> [[Int]] = [[], [a, ..[]]]").is_empty()
 }
 
-fn type_of(expression: Str) -> Text {
-  compile(parser.parse("print {expression}"))[0].term.gives.written()
-}
+fn type_of(expression: Str) -> Text { compiled("print {expression}")[0].term.gives.written() }
 
 test "items mix as branches do" {
   expect type_of("[1, ..[2]]") == "[Int]"
@@ -162,10 +156,8 @@ const neighbors: List<(Text, Text)> = [
   ("1", "Int"),
 ]
 
-// The explicit program for a `print` of this expression, or why it's rejected.
-fn compiled(expression: Str, after: Str) -> Text {
-  program = compile(parser.parse("print {expression}  {after}")) catch e { return e.message }
-  printer.explicit_program(program, Boundaries.of(program))
+fn printed_or_rejected(script: Str) -> Text {
+  printed(script) catch rejection { rejection.message }
 }
 
 test "a [] is as if `as` followed it, with the one list type that's beside it or else [Any]" {
@@ -192,7 +184,8 @@ test "a [] is as if `as` followed it, with the one list type that's beside it or
             with_as.replace(placeholder, if item == "[]" { "([] as {taken})" } else { item })
         }
 
-        expect (written, compiled(written, after)) == (written, compiled(with_as, after))
+        expect (written, printed_or_rejected("print {written}  {after}"))
+          == (written, printed_or_rejected("print {with_as}  {after}"))
       }
     }
   }

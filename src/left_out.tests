@@ -1,8 +1,4 @@
-import ./compiler
-import ./machine
-import ./parser
-import ./values { Blame }
-import ./operators
+import ./stages { compiled, outcome }
 
 const sale = """
   fn halve(price: Int) -> Int = price / 2
@@ -11,22 +7,10 @@ const sale = """
 
   """
 
-// What the script prints after `sale`, and then what stops it or why it's rejected.
-fn outcome(script: Str) -> List<Text> {
-  var lines = List<Text>()
-  machine.run(compiler.compile(parser.parse(sale + script)), line => lines.push(line)) catch e {
-    lines.push(match e {
-      Blame(blame) => "blame {blame.promise.boundary.role} for {blame.value.described()}"
-      operators.Fault(fault) => fault.problem.name
-      Rejection(rejected) => rejected.message
-    })
-  }
-
-  lines
-}
+fn after_sale(script: Str) -> List<Text> { outcome(sale + script) }
 
 fn is_refused(script: Str) -> Bool {
-  outcome(script) is [message] and message.contains("leaves out a function")
+  after_sale(script) is [message] and message.contains("leaves out a function")
 }
 
 // Each defines `offer` as a sale whose rule is left out, in fully typed code.
@@ -48,19 +32,20 @@ test "fully typed code can't leave out a function that untyped code may call" {
 
 test "a use that leaves out a function is checked in code that has an Any" {
   head = each("let offer = sale as", "let offer: \{from: Int} = sale as Any as")
-  expect outcome("{head} \{from: Int}  print (offer as Any).rule(8)  print misuse(offer)")
+  expect after_sale("{head} \{from: Int}  print (offer as Any).rule(8)  print misuse(offer)")
       is ["4", blame]
     and blame.starts_with("blame the value before `as`")
-  expect outcome(`fn f(unused) -> {from: Int} = sale  print misuse(f(1))`)
+  expect after_sale(`fn f(unused) -> {from: Int} = sale  print misuse(f(1))`)
     == [`blame the result of f for "free"`]
-  expect outcome(`let offer: {from: Int} = {from: 1, rule: halve, tags: []}  print misuse(offer)`)
-    == [`blame the value of offer for "free"`]
+  expect after_sale(
+    `let offer: {from: Int} = {from: 1, rule: halve, tags: []}  print misuse(offer)`
+  ) == [`blame the value of offer for "free"`]
 }
 
 test "a field that needs no wrapper can always be left out" {
-  expect outcome(`let offer: {from: Int} = {from: 1, rule: fn(p) => p}  print misuse(offer)`)
+  expect after_sale(`let offer: {from: Int} = {from: 1, rule: fn(p) => p}  print misuse(offer)`)
     == ["free"]
-  expect outcome(`let offer: {rule: fn(Int) -> Int} = sale  print misuse(offer)`)
+  expect after_sale(`let offer: {rule: fn(Int) -> Int} = sale  print misuse(offer)`)
     == [`blame argument 1 of misuse for "free"`]
 }
 
@@ -69,9 +54,9 @@ test "fully typed code leaves out a function with no check, if no untyped code c
   beside = each("", "print (sale as Any).rule(8)  print twice(offer.from)  fn twice(a) = 2 * a")
   own = `let made = {from: 3}  let other: {from: Int} = made  print [other.from, {from: 4}]`
   script = "{each(ways_to_leave_out)}  print offer  {beside}  {each("", own)}"
-  expect outcome(script)[0] == `{from: 10, rule: <function>}`
+  expect after_sale(script)[0] == `{from: 10, rule: <function>}`
 
-  program = compiler.compile(parser.parse(sale + script))
+  program = compiled(sale + script)
   expect program.all(item => item.purpose.defined_name() != "offer" or not has_checks(item.term))
 }
 
@@ -103,7 +88,7 @@ test "only the use whose record gets to untyped code is rejected" {
     let lost: \{to: Int} = \{to: 1, rule: halve}
     print misuse(lost)
     """
-  expect outcome(script) is [message] and message.starts_with("the value of lost: ")
+  expect after_sale(script) is [message] and message.starts_with("the value of lost: ")
 }
 
 test "a sealed field is still shown and compared, with the checks that it has" {
@@ -113,6 +98,6 @@ test "a sealed field is still shown and compared, with the checks that it has" {
     let offer: \{from: Int} = full
     let other: \{from: Int} = sale
     """
-  expect outcome("{script}  print offer") == [`blame field asks of the value of full for "free"`]
-  expect outcome("{script}  print other == \{from: 10}") == ["compared_function"]
+  expect after_sale("{script}  print offer") == [`blame field asks of the value of full for "free"`]
+  expect after_sale("{script}  print other == \{from: 10}") == ["compared_function"]
 }

@@ -1,21 +1,4 @@
-import ./compiler
-import ./parser
-import ./source
-import ./values { Blame }
-
-// What the script prints, and then what stopped it, if anything did.
-fn outcome(script: Str, max_waiting: Depth = default_max_waiting) -> List<Text> {
-  var lines = List<Text>()
-  run(compiler.compile(parser.parse(script)), line => lines.push(line), max_waiting) catch e {
-    lines.push(match e {
-      Blame(blame) => "blame {blame.promise.boundary.role} for {blame.value.described()}"
-      Fault(fault) => fault.problem.name
-      source.Rejection(rejection) => rejection.message
-    })
-  }
-
-  lines
-}
+import ./stages { compiled, outcome }
 
 fn value_of(expression: Str) -> Text { outcome("print {expression}").join(" ") }
 
@@ -176,7 +159,7 @@ data Peak { frames: Int = 0, check_size: Int = 0 }
 
 // The most room that the script's last line needs at any step. The others define functions.
 fn peak_of(script: Str) -> Peak {
-  program = compiler.compile(parser.parse(script))
+  program = compiled(script)
   var globals = Globals { held: [], types: proof_only([]), max_waiting: default_max_waiting }
   var peak = Peak {}
   for item in program[..program.size - 1] { globals.held.push(evaluate(item.term, globals)) }

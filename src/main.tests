@@ -596,7 +596,7 @@ fn some_print(edit rng: random.Rng, forms: [Text]) -> Text {
 }
 
 // The lines of the message, if the script is rejected.
-fn rejection_of(prints: [Text]) -> List<Text> {
+fn message_lines(prints: [Text]) -> List<Text> {
   definitions = "fn halve(p: Int) -> Int = p / 2"
     + ["a", "b", "c"].map(name => "  let v{name}: \{{name}: Int} = \{{name}: 1}").join("")
   run = run_command("-n", input: "{prints.join("\n")}\n{definitions}")
@@ -613,7 +613,7 @@ test "the use that's shown is the first that would cause the rejection alone" wi
       for _ in 0..4 { prints.push(some_print(edit rng, using_as_any)) }
       rng.shuffle(edit prints)
 
-      said = rejection_of(prints)
+      said = message_lines(prints)
       if said.is_empty() { continue }
 
       uses_any = prints.map(line => line.contains("Any") or line.contains("fn(it)"))
@@ -624,7 +624,7 @@ test "the use that's shown is the first that would cause the rejection alone" wi
           prints[at]
         })
 
-        rejection_of(alone).first() == said[0]
+        message_lines(alone).first() == said[0]
       }) else panic("no use causes it alone")
 
       expect (seed, said.size) == (seed, 6)

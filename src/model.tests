@@ -3,7 +3,6 @@
 // one more wrapper at every boundary, and each item or field one more check to make. It shares only
 // the parser and the names of types with the real code.
 import ./boundaries { Boundaries }
-import ./compiler
 import ./fields { Layout }
 import ./machine
 import ./operators { Fault }
@@ -11,6 +10,7 @@ import ./parser
 import ./random_scripts { random_narrowing, random_recursion, random_script }
 import ./report
 import ./source { Script, Span }
+import ./stages { compiled, listed }
 import ./syntax { Expression, Function, Items, Record }
 import ./types { Step, Type }
 import ./values { Blame }
@@ -521,7 +521,7 @@ table letter(step: Step) -> Str {
 
 fn by_machine(text: Str, max_waiting: machine.Depth = 2_000_000) -> Outcome {
   var outcome = Outcome {}
-  program = compiler.compile(parser.parse(text))
+  program = compiled(text)
   machine.run(program, line => outcome.printed.push(line), max_waiting) catch e {
     match e {
       Blame(blame) => outcome.broken = as_reported(blame, text, Boundaries.of(program))
@@ -651,7 +651,7 @@ test "typed code whose records have more fields gets no checks, and prints the s
 
   for seed in 0..300 {
     script = random_script(seed, blur: 0.0, mistakes: 0.0, compounds: 0.4, extras: 0.3)
-    expect Boundaries.of(compiler.compile(parser.parse(script))).listing(script) == "none\n"
+    expect listed(script) == "none\n"
 
     typed = by_machine(script)
     expect typed.broken is none and typed == by_model(script)

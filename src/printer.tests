@@ -1,12 +1,7 @@
 import scan
-import ./compiler
 import ./parser
 import ./source
-
-fn printed(script: Str) -> Text {
-  program = compiler.compile(parser.parse(script))
-  explicit_program(program, Boundaries.of(program))
-}
+import ./stages { listed, printed }
 
 test "each type is written out, and a function's body has lines of its own" {
   script = """
@@ -81,7 +76,7 @@ test "a record's check is written like its type" {
 
 test "the boundaries that are checked are listed in the script's order" {
   script = "let x = 1\nprint x(\"é\" ++ x) as Int"
-  expect Boundaries.of(compiler.compile(parser.parse(script))).listing(script) == """
+  expect listed(script) == """
     #1 at 2:7, a function that's called: Any is used as fn(Any) -> Any
     #2 at 2:7, the value before `as`: Any is used as Int
     #3 at 2:16, an operand of `++`: Any is used as Text
@@ -111,7 +106,7 @@ test "a boundary is listed at its line and column, in any layout" (layout: List<
     script.add("x(1) + 1")
   }
 
-  listing = Boundaries.of(compiler.compile(parser.parse(script))).listing(script)
+  listing = listed(script)
   if places.is_empty() { places.push("none") }
   expect listing.lines().map(line => "{line.cut(',').0}") == places
 }

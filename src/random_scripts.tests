@@ -1,13 +1,11 @@
 // Makes random scripts that compile. Each expression is made for a type that has no Any. Parts of
 // its annotations are then blurred to Any, and a few values are swapped for ones of another type.
 import random
-import ./boundaries
-import ./compiler
 import ./fields { Fields, Layout }
 import ./machine
 import ./operators { Fault }
-import ./parser
 import ./source { Span }
+import ./stages { compiled, listed, run_of }
 import ./terms { Term }
 import ./types { Type, function_type, list_type, record_type }
 
@@ -439,13 +437,10 @@ fn Writer.altered(edit self, meant: Type) -> Type {
 
 // A script with no mistakes can still have a fault, but no check may stop it.
 fn output_of(script: Str) -> List<Text> {
-  var lines = List<Text>()
-  machine.run(compiler.compile(parser.parse(script)), line => lines.push(line)) catch Fault(fault) {
-    expect fault.problem is :overflow | :division_by_zero | :empty_list
-    lines.push(fault.problem.name)
-  }
-
-  lines
+  run = run_of(script)
+  expect run.ending is :finished
+    | :faulted(Fault { problem: :overflow | :division_by_zero | :empty_list, .. })
+  run.summary()
 }
 
 test "taking types out of a correct script doesn't change what it prints" {
@@ -466,7 +461,7 @@ fn spans_in(term: Term) -> List<Span> {
 
 // Which of its expressions the report points at, if the script goes too deep.
 fn too_deep_at(script: Str, max_waiting: machine.Depth) -> Int? {
-  program = compiler.compile(parser.parse(script))
+  program = compiled(script)
   machine.run(program, _ => {}, max_waiting) catch Fault(fault) {
     expect fault.problem is :too_deep
     spans = program.flat_map(item => spans_in(item.term))
@@ -488,6 +483,5 @@ test "checks and wrappers don't change whether a run is too deep, or where" {
 
 test "a fully typed script has no boundary to check" (seed: Int) {
   script = random_script(seed, blur: 0.0, mistakes: 0.0, compounds: each(0.0, 0.4))
-  expect boundaries.Boundaries.of(compiler.compile(parser.parse(script))).listing(script)
-    == "none\n"
+  expect listed(script) == "none\n"
 }

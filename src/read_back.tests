@@ -4,11 +4,11 @@
 import scan
 import ./boundaries { Boundaries }
 import ./checks { Check }
-import ./compiler
 import ./parser
 import ./printer
 import ./random_scripts { random_script }
 import ./some_types { SomeType }
+import ./stages { compiled }
 import ./syntax { Expression, Items, Record, Statement }
 import ./terms { Term }
 import ./types { Kind }
@@ -186,7 +186,7 @@ fn Page.outlines(self, parts: [Frozen<Expression>], locals: [Text]) -> Text {
 }
 
 fn expect_printed_as_run(script: Str) {
-  program = compiler.compile(parser.parse(script))
+  program = compiled(script)
   numbered = Boundaries.of(program)
   page = Page.read(printer.explicit_program(program, numbered), numbered.listing(script))
   expect page.statements.size == program.size

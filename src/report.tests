@@ -1,16 +1,10 @@
-import ./compiler
-import ./machine
-import ./parser
+import ./stages { compiled, run_of }
 
 // The report of the check that stops this script.
 fn report_of(text: Str) -> List<Text> {
-  program = compiler.compile(parser.parse(text))
-  machine.run(program, _ => {}) catch Blame(blame) {
-    report = blame_report(blame, Script { name: "a", text }, Boundaries.of(program))
-    return report.lines().map(line => "{line}")
-  }
-
-  panic("no check failed")
+  :blamed(blame) = run_of(text).ending else panic("no check failed")
+  report = blame_report(blame, Script { name: "a", text }, Boundaries.of(compiled(text)))
+  report.lines().map(line => "{line}")
 }
 
 const giver = "  to blame: the underlined code"
