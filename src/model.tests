@@ -5,7 +5,7 @@
 import ./fields { Layout }
 import ./parser
 import ./source { Span }
-import ./syntax { Expression, Function, Items, Record }
+import ./syntax { Binary, Expression, Function, Items, Record, Unary }
 import ./types { Type }
 
 type Plain =
@@ -221,9 +221,14 @@ fn Model.type_of(self, expression: Expression, locals: [Named]) -> Type {
   }
 }
 
-// The expressions that are waiting once this one is too. The first has been waiting longest.
-fn Model.and_one_more(self, waiting: [Span], whole: Expression) -> List<Span> {
-  if waiting.size < @max_waiting { return waiting + [whole.span] }
+// Where an expression runs: its local names, and the expressions that are waiting. The first of
+// those has been waiting longest.
+data Place { locals: Frozen<List<Named>> = Frozen.of([]), waiting: List<Span> = [] }
+
+// The place where a part of `whole` runs, while that waits for it.
+fn Model.inside(self, whole: Expression, place: Place) -> Place {
+  waiting = place.waiting
+  if waiting.size < @max_waiting { return Place { ..place, waiting: waiting + [whole.span] } }
 
   var span = waiting[0]
   for other in waiting {
@@ -234,143 +239,154 @@ fn Model.and_one_more(self, waiting: [Span], whole: Expression) -> List<Span> {
 }
 
 // Runs an expression whose value is used as `wanted`, or else as it is.
-fn Model.run(
-  self,
-  expression: Expression,
-  locals: [Named],
-  wanted: Type?,
-  waiting: [Span],
-) -> Plain {
-  own = @type_of(expression, locals)
-  value: Plain = match expression.form {
-    :branch(condition, yes, no) => {
-      :bool(truth) = @run(condition.value, locals, :bool, @and_one_more(waiting, expression))
-        else panic("not a Bool")
-      if wanted is not none {
-        return @run(if truth { yes.value } else { no.value }, locals, wanted, waiting)
-      }
-
-      // Nothing around it asks for a type, so the branch as a whole is used as the `if`'s own.
-      chosen = copy @with_as([yes.value, no.value], false, locals)[if truth { 0 } else { 1 }]
-      site = Site { span: chosen.span }
-      cast(@run(chosen, locals, none, waiting), @type_of(chosen, locals), own, site)
-    }
+fn Model.run(self, whole: Expression, place: Place, wanted: Type?) -> Plain {
+  value: Plain = match whole.form {
+    // These four hand the use on to their parts.
+    :branch(condition, yes, no) =>
+      return @branch(whole, condition.value, yes.value, no.value, place, wanted)
     :bind(name, given, bound, body) => {
-      declared = given else @type_of(bound.value, locals)
-      held = @run(bound.value, locals, given, @and_one_more(waiting, expression))
-      return @run(body.value, locals + [Named { name, declared, held }], wanted, waiting)
+      declared = given else @type_of(bound.value, place.locals.value)
+      held = @run(bound.value, @inside(whole, place), given)
+      locals = Frozen.of(place.locals.value + [Named { name, declared, held }])
+      return @run(body.value, Place { ..place, locals }, wanted)
     }
-    :list(Items { parts, has_more }) => {
-      item = item_of(wanted else own)
-      var items = List<Part>()
-      for index, part in if wanted is none {
-        @with_as(parts, has_more, locals)
-      } else {
-        copy parts
-      } {
-        is_more = has_more and index == parts.size - 1
-        to = if is_more { list_of(item) } else { item }
-        held = if wanted is none {
-          as_it_is = @run(part, locals, none, @and_one_more(waiting, expression))
-          cast(as_it_is, @type_of(part, locals), to, Site { span: part.span })
-        } else {
-          @run(part, locals, to, @and_one_more(waiting, expression))
-        }
+    :list(items) => return @list(whole, items, place, wanted)
+    :record(record) => return @record(whole, record, place, wanted)
 
-        if is_more and held is :list(more) { items.extend(more) } else { items.push(Part { held }) }
-      }
-
-      return :list(items)
-    }
-    :record(Record { layout, parts }) => {
-      var fields = List<(Text, Part)>()
-      for index, name in layout.written {
-        is_asked = wanted is some(whole) and (whole is :untyped or names_in(whole).has(name))
-        to: Type? = if is_asked { field_of(wanted else own, name) } else { none }
-        var part = Part { held: @run(parts[index], locals, to, @and_one_more(waiting, expression)) }
-
-        // Any other field keeps its own type, until the record as a whole is used without it.
-        if wanted is some(whole) and not is_asked {
-          site = Site { span: expression.span }.at_field(name, own, whole)
-          part = part.across(field_of(own, name), :untyped, site)
-        }
-
-        fields.push((name, part))
-      }
-
-      return :record(fields.sorted_by(field => field.0[..]))
-    }
-    :field(record, name) => {
-      held = @run(record.value, locals, none, @and_one_more(waiting, expression))
-      to = Type.record(Frozen.of(Layout.of([name]).fill([Type.untyped])))
-      :record(fields) = @if_untyped(held, record.value, locals, to) else panic("not a record")
-      (fields.first_where(field => field.0 == name) else panic("no such field")).1.read()
-    }
-    :call(callee, list) if @built_in(callee.value, locals) is some(name) => {
-      held = @run(list.value, locals, none, @and_one_more(waiting, expression))
-      :list(items) =
-        @if_untyped(held, list.value, locals, list_of(:untyped)) else panic("not a list")
-      match (name, items.is_empty()) {
-        ("empty", is_empty) => :bool(is_empty)
-        (_, true) => fail Stopped { problem: "empty_list", span: expression.span }
-        ("first", _) => items[0].read()
-        else => :list(copy items[1..])
-      }
-    }
     :constant(:int(number)) => :int(number)
     :constant(:bool(truth)) => :bool(truth)
     :constant(:text(text)) => :text(text.value)
-    :name(name) => @find(name, locals).held
-      else fail Stopped { problem: "not_set_yet", span: expression.span }
-    :function(function) => :function(function.value, Frozen.of(copy locals))
-    :used_as(inner, given) => @run(inner.value, locals, given, waiting)
+    :name(name) => @find(name, place.locals.value).held
+      else fail Stopped { problem: "not_set_yet", span: whole.span }
+    :function(function) => :function(function.value, place.locals)
+    :used_as(inner, given) => @run(inner.value, place, given)
+    :field(record, name) => @field(record.value, name, @inside(whole, place))
+    :call(callee, list) if @built_in(callee.value, place.locals.value) is some(name) =>
+      @look_into(name, list.value, @inside(whole, place), whole.span)
     :call(callee, argument) => {
-      callee_type = @type_of(callee.value, locals)
-      var function = @run(callee.value, locals, none, @and_one_more(waiting, expression))
-      (takes, gives) = halves(callee_type)
-      function = cast(function, callee_type, arrow(takes, gives), Site { span: callee.span })
-      @call(
-        function,
-        @run(argument.value, locals, takes, @and_one_more(waiting, expression)),
-        waiting,
-      )
+      inside = @inside(whole, place)
+      (takes, gives) = halves(@type_of(callee.value, place.locals.value))
+      function = @as_a_whole(callee.value, inside, arrow(takes, gives))
+      @call(function, @run(argument.value, inside, takes), place.waiting)
     }
-    :unary(:show, operand) =>
-      :text(shown(@run(operand.value, locals, none, @and_one_more(waiting, expression))))
-    :unary(:negate, operand) => {
-      :int(number) = @run(operand.value, locals, :int, @and_one_more(waiting, expression))
-        else panic("not an Int")
-      fitted(-i128(number), expression.span)
-    }
-    :unary(:invert, operand) =>
-      :bool(@run(operand.value, locals, :bool, @and_one_more(waiting, expression)) is :bool(false))
-    :binary(operator, left, right) => @operate(
-      operator,
-      left.value,
-      right.value,
-      locals,
-      expression.span,
-      @and_one_more(waiting, expression),
-    )
+    :unary(operator, operand) => @unary(operator, operand.value, @inside(whole, place), whole.span)
+    :binary(operator, left, right) =>
+      @binary(operator, left.value, right.value, @inside(whole, place), whole.span)
   }
 
-  if wanted is some(to) { cast(value, own, to, Site { span: expression.span }) } else { value }
+  to = wanted else return value
+  cast(value, @type_of(whole, place.locals.value), to, Site { span: whole.span })
 }
 
-// Uses the value of this expression as a `to`, if the expression is untyped.
-fn Model.if_untyped(self, value: Plain, source: Expression, locals: [Named], to: Type) -> Plain {
-  if @type_of(source, locals) is not :untyped { return value }
-  cast(value, :untyped, to, Site { span: source.span })
+// Runs an expression with nothing asked of it, and then uses its value as a `to`.
+fn Model.as_a_whole(self, whole: Expression, place: Place, to: Type) -> Plain {
+  cast(@run(whole, place, none), @type_of(whole, place.locals.value), to, Site { span: whole.span })
 }
 
-fn Model.operate(
+// The same, but a value that has a type is left as it is.
+fn Model.if_untyped(self, whole: Expression, place: Place, to: Type) -> Plain {
+  if @type_of(whole, place.locals.value) is :untyped {
+    @as_a_whole(whole, place, to)
+  } else {
+    @run(whole, place, none)
+  }
+}
+
+fn Model.branch(
   self,
-  operator: syntax.Binary,
+  whole: Expression,
+  condition: Expression,
+  yes: Expression,
+  no: Expression,
+  place: Place,
+  wanted: Type?,
+) -> Plain {
+  :bool(truth) = @run(condition, @inside(whole, place), :bool) else panic("not a Bool")
+  if wanted is not none {
+    return @run(if truth { yes } else { no }, place, wanted)
+  }
+
+  // Nothing around it asks for a type, so the branch as a whole is used as the `if`'s own.
+  both = @with_as([yes, no], false, place.locals.value)
+  @as_a_whole(both[if truth { 0 } else { 1 }], place, @type_of(whole, place.locals.value))
+}
+
+fn Model.list(self, whole: Expression, written: Items, place: Place, wanted: Type?) -> Plain {
+  Items { parts, has_more } = written
+  item = item_of(wanted else @type_of(whole, place.locals.value))
+  typed_parts = if wanted is none {
+    @with_as(parts, has_more, place.locals.value)
+  } else {
+    copy parts
+  }
+
+  var items = List<Part>()
+  for index, part in typed_parts {
+    is_more = has_more and index == parts.size - 1
+    to = if is_more { list_of(item) } else { item }
+    inside = @inside(whole, place)
+    held = if wanted is none { @as_a_whole(part, inside, to) } else { @run(part, inside, to) }
+    if is_more and held is :list(more) { items.extend(more) } else { items.push(Part { held }) }
+  }
+
+  :list(items)
+}
+
+fn Model.record(self, whole: Expression, written: Record, place: Place, wanted: Type?) -> Plain {
+  own = @type_of(whole, place.locals.value)
+  var fields = List<(Text, Part)>()
+  for index, name in written.layout.written {
+    is_asked = wanted is some(asked) and (asked is :untyped or names_in(asked).has(name))
+    to: Type? = if is_asked { field_of(wanted else own, name) } else { none }
+    var part = Part { held: @run(written.parts[index], @inside(whole, place), to) }
+
+    // Any other field keeps its own type, until the record as a whole is used without it.
+    if wanted is some(asked) and not is_asked {
+      site = Site { span: whole.span }.at_field(name, own, asked)
+      part = part.across(field_of(own, name), :untyped, site)
+    }
+
+    fields.push((name, part))
+  }
+
+  :record(fields.sorted_by(field => field.0[..]))
+}
+
+fn Model.field(self, record: Expression, name: Text, place: Place) -> Plain {
+  to = Type.record(Frozen.of(Layout.of([name]).fill([Type.untyped])))
+  :record(fields) = @if_untyped(record, place, to) else panic("not a record")
+  (fields.first_where(field => field.0 == name) else panic("no such field")).1.read()
+}
+
+// Runs `first`, `rest` or `empty`.
+fn Model.look_into(self, name: Str, list: Expression, place: Place, span: Span) -> Plain {
+  :list(items) = @if_untyped(list, place, list_of(:untyped)) else panic("not a list")
+  match (name, items.is_empty()) {
+    ("empty", is_empty) => :bool(is_empty)
+    (_, true) => fail Stopped { problem: "empty_list", span }
+    ("first", _) => items[0].read()
+    else => :list(copy items[1..])
+  }
+}
+
+fn Model.unary(self, operator: Unary, operand: Expression, place: Place, span: Span) -> Plain {
+  match operator {
+    :show => :text(shown(@run(operand, place, none)))
+    :invert => :bool(@run(operand, place, :bool) is :bool(false))
+    :negate => {
+      :int(number) = @run(operand, place, :int) else panic("not an Int")
+      fitted(-i128(number), span)
+    }
+  }
+}
+
+fn Model.binary(
+  self,
+  operator: Binary,
   left: Expression,
   right: Expression,
-  locals: [Named],
+  place: Place,
   span: Span,
-  waiting: [Span],
 ) -> Plain {
   takes: Type? = match operator {
     :equal | :unequal => none
@@ -379,10 +395,10 @@ fn Model.operate(
     else => :int
   }
 
-  first = @run(left, locals, takes, waiting)
+  first = @run(left, place, takes)
   if (operator, first) is (:either, :bool(true)) | (:both, :bool(false)) { return first }
 
-  match (operator, first, @run(right, locals, takes, waiting)) {
+  match (operator, first, @run(right, place, takes)) {
     (:either | :both, :bool(_), :bool(b)) => :bool(b)
     (:join, :text(a), :text(b)) => :text(a + b)
     (:add, :int(a), :int(b)) => fitted(i128(a) + b, span)
@@ -432,7 +448,8 @@ fn Model.call(self, callee: Plain, argument: Plain, waiting: [Span]) -> Plain {
   match callee {
     :function(function, locals) => {
       parameter = Named { name: function.parameter, declared: function.takes, held: argument }
-      @run(function.body, locals.value + [parameter], function.gives, waiting)
+      place = Place { locals: Frozen.of(locals.value + [parameter]), waiting }
+      @run(function.body, place, function.gives)
     }
     :wrapped(inner, from, to, site) => {
       inside = site.inside("function", "a")
@@ -468,7 +485,7 @@ pub fn by_model(text: Str, max_waiting: Int = 2_000_000) -> Outcome {
     statement = script[slot]
     name = statement.purpose.defined_name()
     {
-      value = model.run(statement.value, [], name.map(_ => statement.declared), [])
+      value = model.run(statement.value, Place {}, name.map(_ => statement.declared))
       model.globals[slot].held = value
       if name is none { outcome.printed.push(shown(value)) }
     } catch e {
