@@ -125,12 +125,12 @@ test "records with more fields give the same output and the same blame as in the
 test "untyped code that misuses a field that's left out is stopped as in the model" {
   var rejected = 0, blamed_where_left_out = 0
   for seed in 0..3_000 {
-    script = random_narrowing(seed, blur: [0.0, 0.2][seed % 2])
+    blur = [0.0, 0.2][seed % 2]
+    script = random_narrowing(seed, blur)
     outcome = if_accepted(script) else {
       // The way out that the message gives always works.
       rejected += 1
-      through_any =
-        script.replace("\nlet v", " as Any\nlet v").replace("\nprint v", " as Any\nprint v")
+      through_any = random_narrowing(seed, blur, handover: :through_any)
       expect (seed, by_machine(through_any)) == (seed, by_model(through_any))
       continue
     }
@@ -151,13 +151,8 @@ test "a report names the field that's left out, as the model's does" {
 
   var paths = List<Text>()
   for seed in 0..6_000 {
-    // With an Any in each statement, a use that leaves out a function is checked, and not rejected.
-    var script = random_narrowing(seed, blur: 0.0)
-    for stage in 0..3 {
-      script = script.replace(" = v{stage}\n", " = let unused = 0 as Any in v{stage}\n")
-    }
-
-    outcome = if_accepted(script) else continue
+    script = random_narrowing(seed, blur: 0.0, handover: :beside_any)
+    outcome = by_machine(script)
     expect (seed, outcome) == (seed, by_model(script))
     if outcome.broken is some(broken) and broken.culprit.ends_with("leaves out") {
       paths.push(broken.path)

@@ -79,20 +79,32 @@ fn Writer.countdown(
   "fn {name}{head} = if n == 0 then {last} else {again}\n"
 }
 
+// What's written around the value of each stage of a narrowing. With an Any in its statement, a use
+// that leaves out a function is checked, and not rejected.
+pub table Handover | before: Str                 | after: Str {
+  direct           | ""                          | ""
+  through_any      | ""                          | " as Any"
+  beside_any       | "let unused = 0 as Any in " | ""
+}
+
+fn Handover.around(self, value: Str) -> Text { "{@before}{value}{@after}" }
+
 // A record that loses fields from its type, a statement at a time. Untyped code is then handed it
 // at one of those stages, and uses it as if it had its first type, or nearly.
-pub fn random_narrowing(seed: Int, blur: F64) -> Text {
+pub fn random_narrowing(seed: Int, blur: F64, handover: Handover = :direct) -> Text {
   var writer = Writer(seed, blur: 0.0, mistakes: 0.0, compounds: 0.3)
   rule = function_type(writer.some_type(1), writer.some_type(1))
   record = record_type(writer.some_fields(2).with_field(writer.some_label(), rule))
   places = [record, list_type(record), function_type(:int, record), function_type(record, :int)]
   whole = places[writer.shapes.below(places.size)]
 
-  var script = "let v0: {whole.written()} = {writer.plain(whole, [], 1)}\n", meant = whole
+  var script = "let v0: {whole.written()} = {handover.around(writer.plain(whole, [], 1))}\n"
+  var meant = whole
   writer.blur = blur
   for stage in 1..=3 {
     meant = writer.resized(meant, is_wider: false)
-    script.add("let v{stage}: {writer.blurred(meant).written()} = v{stage - 1}\n")
+    value = handover.around("v{stage - 1}")
+    script.add("let v{stage}: {writer.blurred(meant).written()} = {value}\n")
   }
 
   script.add("print v3\nlet untyped = v{writer.shapes.below(4)}\n")
