@@ -6,6 +6,11 @@ import ./lexer
 
 pub fn with_tool(scene: fn()) { scenarios.run(main, autostart: false, scene) }
 
+// Runs a script with these options, and expects exactly this of it.
+pub fn expect_result(options: Str, script: Str, expected: CommandResult) {
+  with_tool(() => { expect run_command(options, input: script) == expected })
+}
+
 // Runs a script quietly, and expects its exit code, all that it prints and a part of its report.
 pub fn expect_run(script: Str, exit_code: u8, stdout: Str, reported: Str) {
   with_tool(() => {
@@ -77,10 +82,7 @@ test "a value that breaks its promise is blamed" with scenarios {
       to blame: the underlined code
 
     """
-  with_tool(() => {
-    expect run_command("-q", input: lamp.replace("40", `"free"`))
-      == CommandResult { exit_code: 1, stderr }
-  })
+  expect_result("-q", lamp.replace("40", `"free"`), CommandResult { exit_code: 1, stderr })
 }
 
 test "code that misuses a typed function is blamed, at the place where it got it" with scenarios {
@@ -98,18 +100,14 @@ test "code that misuses a typed function is blamed, at the place where it got it
       to blame: the code that the underlined function was handed to
 
     """
-  with_tool(() => {
-    expect run_command("-q", input: script) == CommandResult { exit_code: 1, stdout: "4\n", stderr }
-  })
+  expect_result("-q", script, CommandResult { exit_code: 1, stdout: "4\n", stderr })
 }
 
 // A run that stops for another reason.
 
 test "a failure that's no boundary's fault has its own exit code" with scenarios {
   stderr = "<stdin>:1:7: this divides by zero\n  1 | print 1 / 0\n    |       ^^^^^\n"
-  with_tool(() => {
-    expect run_command("-q", input: "print 1 / 0") == CommandResult { exit_code: 4, stderr }
-  })
+  expect_result("-q", "print 1 / 0", CommandResult { exit_code: 4, stderr })
 }
 
 test "each failure that's no boundary's fault has its own message" with scenarios {
@@ -134,10 +132,7 @@ test "a script that's rejected prints nothing but the reason" with scenarios {
         |           ^^^^^^
 
     """
-  with_tool(() => {
-    expect run_command("", input: "print 1\nprint 1 + \"free\"\n")
-      == CommandResult { exit_code: 3, stderr }
-  })
+  expect_result("", "print 1\nprint 1 + \"free\"\n", CommandResult { exit_code: 3, stderr })
 }
 
 test "a mixed if is rejected with the way out, which works" with scenarios {

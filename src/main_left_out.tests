@@ -1,6 +1,6 @@
 // Runs the real main on scripts that leave a function out of a record's type.
 import server/scenarios { CommandResult, run_command }
-import ./main { expect_run, with_tool }
+import ./main { expect_result, expect_run, with_tool }
 import ./random_leaks { random_prints, with_definitions }
 
 // A function that gets a wrapper.
@@ -95,9 +95,7 @@ test "a rejection for a function that's left out points at the use that causes i
         |            ^^^^^
 
     """
-  with_tool(() => {
-    expect run_command("-q", input: script) == CommandResult { exit_code: 3, stderr }
-  })
+  expect_result("-q", script, CommandResult { exit_code: 3, stderr })
 }
 
 test "of several uses that would cause a rejection, the first is shown" with scenarios {

@@ -1,6 +1,6 @@
 // Runs the real main on scripts that have lists and records.
-import server/scenarios { CommandResult, run_command }
-import ./main { expect_run, with_tool }
+import server/scenarios { CommandResult }
+import ./main { expect_result, expect_run }
 
 // What they do.
 
@@ -147,9 +147,7 @@ test "typed lists and records get no checks" with scenarios {
     [40, 2]
 
     """
-  with_tool(() => {
-    expect run_command("", input: script) == CommandResult { stdout }
-  })
+  expect_result("", script, CommandResult { stdout })
 }
 
 test "a [] beside a typed list gets no checks, and sets off no rejection" with scenarios {
@@ -188,7 +186,5 @@ test "a [] beside a typed list gets no checks, and sets off no rejection" with s
     8
 
     """
-  with_tool(() => {
-    expect run_command("", input: script) == CommandResult { stdout }
-  })
+  expect_result("", script, CommandResult { stdout })
 }

@@ -1,6 +1,6 @@
 // Runs the real main on scripts whose records have more fields than are asked for.
-import server/scenarios { CommandResult, run_command }
-import ./main { expect_run, with_tool }
+import server/scenarios { CommandResult }
+import ./main { expect_result, expect_run }
 
 // In typed code.
 
@@ -25,9 +25,7 @@ test "a typed record with more fields than are asked for gets no checks" with sc
     42
 
     """
-  with_tool(() => {
-    expect run_command("", input: script) == CommandResult { stdout }
-  })
+  expect_result("", script, CommandResult { stdout })
 }
 
 test "a record may have more fields in a list, a field or a function's type" with scenarios {
