@@ -62,8 +62,9 @@ test "either half of the output can be left out" with scenarios {
 
 test "a script that can't be read" with scenarios {
   with_tool(() => {
-    expect run_command("x")
-      == CommandResult { exit_code: 2, stderr: "checks: \"x\": no such file or folder\n" }
+    stderr = "checks: \"absent.flea\": no such file or folder\n"
+    expect run_command(each("absent.flea", "-q absent.flea"))
+      == CommandResult { exit_code: 2, stderr }
 
     write_file("binary", [u8(255)])
     expect run_command("binary")
@@ -103,6 +104,75 @@ test "code that misuses a typed function is blamed, at the place where it got it
   expect_result("-q", script, CommandResult { exit_code: 1, stdout: "4\n", stderr })
 }
 
+test "merged checks are printed as one, and blame the boundary that's broken" with scenarios {
+  script = """
+    fn halve(price: Int) -> Int = price / 2
+    fn apply(rule, price) = rule(price)
+    let deposit = 10
+    print deposit as Int as Any as Int
+    print 7 as Any as Int
+    print apply(halve, deposit)
+    print deposit as Int as Any as Text
+    """
+  stdout = """
+    -- explicit program
+    fn halve(price: Int) -> Int =
+      price / 2
+
+    fn apply(rule: Any, price: Any) -> Any =
+      check<fn#1>(rule)(price)
+
+    let deposit: Any = 10
+    print check<Int#2>(deposit)
+    print 7
+    print apply(check<fn(Int#3) -> _>(halve), deposit)
+    print check<Int#4 then Text#5>(deposit)
+
+    -- checked boundaries
+    #1 at 2:25, a function that's called: Any is used as fn(Any) -> Any
+    #2 at 4:7, the value before `as`: Any is used as Int
+    #3 at 6:13, argument 1 of apply: fn(Int) -> Int is used as Any
+    #4 at 7:7, the value before `as`: Any is used as Int
+    #5 at 7:7, the value before `as`: Any is used as Text
+
+    -- output
+    10
+    7
+    5
+
+    """
+  stderr = """
+    <stdin>:7:7: check #5 failed: this has to be Text, but is 10
+      7 | print deposit as Int as Any as Text
+        |       ^^^^^^^^^^^^^^^^^^^^^
+      boundary: the value before `as`: Any is used as Text
+      to blame: the underlined code
+
+    """
+  expect_result("", script, CommandResult { exit_code: 1, stdout, stderr })
+}
+
+test "a function that goes back and forth is blamed where it first entered typed code"
+    with scenarios {
+  script = """
+    fn seller(rule: fn(Int) -> Int, rounds: Int) -> Int =
+      if rounds == 0 then rule(40) else buyer(rule, rounds - 1)
+    fn buyer(rule, rounds) = seller(rule, rounds)
+    let fair = fn(price) => price - 5
+    let rude = fn(price) => "no deal"
+    print buyer(fair, 100000)
+    print seller(rude, 100000)
+    """
+  report = """
+    failed: the result of this function has to be Int, but is "no deal"
+      7 | print seller(rude, 100000)
+        |              ^^^^
+      boundary: argument 1 of seller: Any is used as fn(Int) -> Int
+      to blame: the underlined code
+    """
+  expect_run(script, 1, "35\n", report)
+}
+
 // A run that stops for another reason.
 
 test "a failure that's no boundary's fault has its own exit code" with scenarios {
@@ -121,6 +191,18 @@ test "each failure that's no boundary's fault has its own message" with scenario
     run = run_command("-q", input: script)
     expect run.exit_code == 4 and run.stderr.starts_with("<stdin>:{first_line}\n")
   })
+}
+
+test "a run stops at a let that hasn't run, and not at a division that's skipped" with scenarios {
+  script = """
+    print -7 / 2
+    print -7 % 2
+    print false and 1 / 0 == 0
+    print fee(40)
+    let rate = 10
+    fn fee(price: Int) -> Int = price / rate
+    """
+  expect_run(script, 4, "-3\n-1\nfalse\n", "<stdin>:6:37: this is used before its `let` has run")
 }
 
 // A script that's rejected.

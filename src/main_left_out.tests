@@ -60,6 +60,40 @@ test "a report names the field that's left out, deep inside a parameter" with sc
   expect_run(script, 1, "", report)
 }
 
+test "only the use that untyped code can get a function through wraps it" with scenarios {
+  script = """
+    let sale: \{from: Int, rule: fn(Int) -> Int} = \{from: 10, rule: fn(p: Int) => p / 2}
+    let offer: \{from: Int} = sale
+    let loose = \{from: 3}
+    let whole = sale
+    print offer
+    print loose.from + whole.rule(offer.from)
+    """
+  stdout = """
+    -- explicit program
+    let sale: \{from: Int, rule: fn(Int) -> Int} = \{from: 10, rule: fn(p: Int) -> Int => p / 2}
+    let offer: \{from: Int} = sale
+    let loose: Any = \{from: 3}
+    let whole: Any = check<\{rule: fn(Int#1) -> _}>(sale)
+    print offer
+    print check<Int#3>(check<\{from: _}#2>(loose).from) + check<Int#6>(check<fn#5>(check<\{rule: _}#4>(whole).rule)(offer.from))
+
+    -- checked boundaries
+    #1 at 4:13, the value of whole: \{from: Int, rule: fn(Int) -> Int} is used as Any
+    #2 at 6:7, an operand of `.from`: Any is used as \{from: Any}
+    #3 at 6:7, an operand of `+`: Any is used as Int
+    #4 at 6:20, an operand of `.rule`: Any is used as \{rule: Any}
+    #5 at 6:20, a function that's called: Any is used as fn(Any) -> Any
+    #6 at 6:20, an operand of `+`: Any is used as Int
+
+    -- output
+    \{from: 10, rule: <function>}
+    8
+
+    """
+  expect_result("", script, CommandResult { stdout })
+}
+
 // A use that's rejected.
 
 test "leaving out a function is rejected with the way out, which works" with scenarios {
@@ -93,6 +127,26 @@ test "a rejection for a function that's left out points at the use that causes i
     <stdin>:5:12: this is where such a record may reach untyped code
       5 | let copy = plain
         |            ^^^^^
+
+    """
+  expect_result("-q", script, CommandResult { exit_code: 3, stderr })
+}
+
+test "a record that's hidden in another gets to untyped code with it" with scenarios {
+  script = """
+    let sale: \{from: Int, rule: fn(Int) -> Int} = \{from: 10, rule: fn(p: Int) => p / 2}
+    let offer: \{from: Int} = sale
+    let box: \{id: Int} = \{id: 7, offers: [offer]}
+    print box.id
+    let shipped = box
+    """
+  stderr = """
+    <stdin>:2:26: the value of offer: \{from: Int, rule: fn(Int) -> Int} is used as \{from: Int}, which leaves out a function that untyped code may call: to have it checked, write `as Any` after this
+      2 | let offer: \{from: Int} = sale
+        |                          ^^^^
+    <stdin>:5:15: this is where such a record may reach untyped code
+      5 | let shipped = box
+        |               ^^^
 
     """
   expect_result("-q", script, CommandResult { exit_code: 3, stderr })

@@ -124,6 +124,18 @@ test "a record whose type has the wrong field is rejected" with scenarios {
   expect_run(script, 3, "", "<stdin>:3:16: ")
 }
 
+test "typed code only mixes items if one of them is Any" with scenarios {
+  script = """
+    fn loose(x) = [40, "free"]
+    fn mended(n: Int) -> Text = show([n, "free", true as Any])
+    fn strict(n: Int) -> Text = show([[], [n], ["free"]])
+    """
+  report = """
+    <stdin>:3:34: one item is [Int], but another is [Text]: to mix them, write `as Any` after one
+    """
+  expect_run(script, 3, "", report)
+}
+
 test "typed lists and records get no checks" with scenarios {
   script = """
     fn prices(stall: [\{name: Text, price: Int}]) -> [Int] =
@@ -187,4 +199,28 @@ test "a [] beside a typed list gets no checks, and sets off no rejection" with s
 
     """
   expect_result("", script, CommandResult { stdout })
+}
+
+test "a [] with no list type beside it is [Any], and may bring checks" with scenarios {
+  script = """
+    let none: fn(Int) -> [Int] = fn(p: Int) => []
+    let typed: fn(Int) -> [Int] = fn(p: Int) => [] as [Int]
+    print let a = [1, ..[]] in first(a) + 1
+    print let b = [([]), [2]] in first(first(rest(b))) + 1
+    print let c = if true then [] else [] in c
+    """
+  stdout = """
+    -- explicit program
+    let none: fn(Int) -> [Int] = check<fn(_) -> [Int#1]>(fn(p: Int) -> [Any] => [])
+    let typed: fn(Int) -> [Int] = fn(p: Int) -> [Int] => []
+    print let a: [Any] = [1, ..[]] in check<Int#2>(first(a)) + 1
+    print let b: [[Int]] = [[], [2]] in first(first(rest(b))) + 1
+    print let c: [Any] = if true then [] else [] in c
+
+    -- checked boundaries
+    #1 at 1:30, the value of none: fn(Int) -> [Any] is used as fn(Int) -> [Int]
+    #2 at 3:28, an operand of `+`: Any is used as Int
+
+    """
+  expect_result("-n", script, CommandResult { stdout })
 }
