@@ -1,14 +1,7 @@
 #!/bin/sh
 # Runs long, deep and large scripts through the built program, $PROGRAM.
 set -eu
-
-# Runs the file `script`, and checks the last line of the output. Each takes a few seconds at most,
-# so only time that grows faster than the script should reach the limit.
-expect_last_line() {
-  timeout 30 "$PROGRAM" script > out || { echo "$2: exit code $?"; exit 1; }
-  last=$(tail -n 1 out)
-  [ "$last" = "$1" ] || { echo "$2: expected $1, but got $last"; exit 1; }
-}
+. "$(dirname "$0")/helpers.sh"
 
 repeat() {
   awk -v text="$1" -v count="$2" 'BEGIN { for (i = 0; i < count; i++) printf "%s", text }'

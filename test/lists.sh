@@ -1,14 +1,7 @@
 #!/bin/sh
 # Runs long, deep and wide lists and records through the built program, $PROGRAM.
 set -eu
-
-# Runs the file `script`, and checks the last line of the output. Each takes a few seconds at most,
-# so only time that grows faster than the script or its values should reach the limit.
-expect_last_line() {
-  timeout 30 "$PROGRAM" script > out || { echo "$2: exit code $?"; exit 1; }
-  last=$(tail -n 1 out)
-  [ "$last" = "$1" ] || { echo "$2: expected $1, but got $last" | cut -c 1-200; exit 1; }
-}
+. "$(dirname "$0")/helpers.sh"
 
 # Prints a printf format once for each number from $2 down to 1.
 count_down() {
@@ -109,9 +102,7 @@ awk 'BEGIN {
 expect_last_line 7 'many shapes of record that are sealed'
 
 echo 'let untyped = v50000' >> script
-timeout 30 "$PROGRAM" script 2> out && exit 1
-grep -q '^script:1:21: .* leaves out a function' out || { echo 'many shapes that open'; exit 1; }
-grep -q '^script:50003:15: this is where' out || { echo 'what opens many shapes'; exit 1; }
+expect_left_out 1:21 50003:15 'many shapes of record that get to untyped code'
 
 {
   echo 'print wide as {'; count_down 'k%d: Int, ' 50000; echo 'last: Int} == kept'
@@ -122,5 +113,4 @@ grep -q '^script:50003:15: this is where' out || { echo 'what opens many shapes'
   echo 'last: Int} = {'; count_down 'f%d: halve, ' 50000; count_down 'k%d: 7, ' 50000
   echo 'last: 7}'
 } > script
-timeout 30 "$PROGRAM" script 2> out && exit 1
-grep -q '^script:3:15: this is where' out || { echo 'what opens a wide shape'; exit 1; }
+expect_left_out 1:7 3:15 'a wide shape of record that gets to untyped code'
