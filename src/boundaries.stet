@@ -1,16 +1,16 @@
 // Numbers the boundaries that a program checks, in the order of the script.
 import scan
 import ./checks { Boundary, Check }
-import ./terms { Item, Term }
+import ./terms { CompiledStatement, Term }
 
 // An expression is used in only one way, so its span identifies its boundary.
 type Place = (Size, Size)
 
 pub type Boundaries { pub readonly in_order: List<Frozen<Boundary>>, numbers: Map<Place, Int> }
 
-pub fn Boundaries.of(program: [Item]) -> Boundaries {
+pub fn Boundaries.of(program: [CompiledStatement]) -> Boundaries {
   var found = Map<Place, Frozen<Boundary>>()
-  for item in program { find_in_term(item.term, edit found) }
+  for statement in program { find_in_term(statement.term, edit found) }
 
   in_order = found.values().sorted_by(boundary => place_of(boundary.value))
   var numbers = Map<Place, Int>()

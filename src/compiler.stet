@@ -12,7 +12,7 @@ import ./lean { is_lean }
 import ./seals { Seals }
 import ./source { Rejection, Span }
 import ./syntax { Binary, Expression, Function, Items, Record, Statement, max_nesting }
-import ./terms { Access, Action, Item, Term }
+import ./terms { Access, Action, CompiledStatement, Term }
 import ./types { Kind, Type, are_consistent, function_type, list_type, record_type }
 import ./typing { is_well_typed, is_well_typed_program }
 
@@ -100,12 +100,12 @@ spec fn Context.is_compiled(self, term: Term, is_static: Bool) -> Bool {
     and (not is_static or @globals.pass.is_static_term(term))
 }
 
-pub fn compile(script: [Statement]) -> List<Item> {
+pub fn compile(script: [Statement]) -> List<CompiledStatement> {
   claim if succeeds { is_well_typed_program(result) and result.size == script.size }
 
   // No check follows another, and none is left that the types say can't fail.
   claim if succeeds {
-    every item in result { is_lean(item.term) }
+    every compiled in result { is_lean(compiled.term) }
   }
 
   // Fully typed code gets no checks.
@@ -121,11 +121,12 @@ pub fn compile(script: [Statement]) -> List<Item> {
 }
 
 // A function that's left out needs no wrapper, so long as untyped code can't get it.
-fn compile_sealed(script: [Statement]) -> List<Item> {
+fn compile_sealed(script: [Statement]) -> List<CompiledStatement> {
   claim if succeeds { is_well_typed_program(result) and result.size == script.size }
   claim if succeeds {
-    every i, item in result {
-      is_lean(item.term) and (not is_fully_typed(script[i], script) or has_no_checks(item.term))
+    every i, compiled in result {
+      is_lean(compiled.term)
+        and (not is_fully_typed(script[i], script) or has_no_checks(compiled.term))
     }
   }
 
@@ -133,23 +134,23 @@ fn compile_sealed(script: [Statement]) -> List<Item> {
   possible = Seals.possible_in(unmerged)
   heads_sealed = script.map(each => Statement { ..each, declared: possible.put_on(each.declared) })
   sealed = compile_in(:sealing(possible), heads_sealed)
-  for slot, item in sealed {
-    if left_out.has_checks(item.term) and not left_out.has_any(unmerged[slot].term) {
-      fail left_out.rejection(item, possible)
+  for slot, compiled in sealed {
+    if left_out.has_checks(compiled.term) and not left_out.has_any(unmerged[slot].term) {
+      fail left_out.rejection(compiled, possible)
     }
   }
 
   sealed
 }
 
-fn compile_in(pass: Pass, script: [Statement]) -> List<Item> {
+fn compile_in(pass: Pass, script: [Statement]) -> List<CompiledStatement> {
   claim if succeeds { is_well_typed_program(result) and result.size == script.size }
   claim if succeeds {
-    every i, item in result {
-      pass.leaves_lean(item.term)
+    every i, compiled in result {
+      pass.leaves_lean(compiled.term)
         and (pass is :sealing(_)
           or not is_fully_typed(script[i], script)
-          or pass.is_static_term(item.term))
+          or pass.is_static_term(compiled.term))
     }
   }
 
@@ -159,17 +160,17 @@ fn compile_in(pass: Pass, script: [Statement]) -> List<Item> {
   prove all_are_typed
     == every other in script { other.purpose is :print or other.declared.has_no_any() }
 
-  var items = List<Item>()
+  var program = List<CompiledStatement>()
   for done, statement in script {
-    invariant items.size == done
+    invariant program.size == done
     invariant every i in 0..done {
-      is_well_typed(items[i].term, [], globals.types())
-        and pass.leaves_lean(items[i].term)
-        and items[i].declared == script[i].declared
-        and typing.fits_its_slot(items[i])
+      is_well_typed(program[i].term, [], globals.types())
+        and pass.leaves_lean(program[i].term)
+        and program[i].declared == script[i].declared
+        and typing.fits_its_slot(program[i])
         and (pass is :sealing(_)
           or not is_fully_typed(script[i], script)
-          or pass.is_static_term(items[i].term))
+          or pass.is_static_term(program[i].term))
     }
 
     is_typed = if statement.purpose is :print {
@@ -180,10 +181,10 @@ fn compile_in(pass: Pass, script: [Statement]) -> List<Item> {
 
     context = Context { globals, locals: Frozen.of(Locals.empty), is_typed }
     prove context.setting() == Setting { script, locals: [], rejects_mixes: is_typed }
-    items.push(context.item(statement))
+    program.push(context.statement(statement))
   }
 
-  items
+  program
 }
 
 fn globals_of(script: [Statement], pass: Pass) -> Globals {
@@ -202,7 +203,7 @@ fn globals_of(script: [Statement], pass: Pass) -> Globals {
   Globals { script, slots, pass }
 }
 
-fn Context.item(self, statement: Statement) -> Item {
+fn Context.statement(self, statement: Statement) -> CompiledStatement {
   spec asked =
     statement.purpose.defined_name().map(_ => Use { wanted: statement.declared, role: "" })
   claim if succeeds {
@@ -218,7 +219,7 @@ fn Context.item(self, statement: Statement) -> Item {
     fail Rejection { span: statement.span, message: syntax.too_deep() }
   }
 
-  Item { purpose: statement.purpose, declared: statement.declared, term }
+  CompiledStatement { purpose: statement.purpose, declared: statement.declared, term }
 }
 
 // Compiles an expression. With no use, it keeps the type that it has.

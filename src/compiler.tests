@@ -13,7 +13,9 @@ fn checks_in(term: Term) -> List<Text> {
   if check.is_empty() { inner } else { inner + [roles_in(check).join(" and ")] }
 }
 
-fn checks_for(script: Str) -> List<Text> { compiled(script).flat_map(item => checks_in(item.term)) }
+fn checks_for(script: Str) -> List<Text> {
+  compiled(script).flat_map(statement => checks_in(statement.term))
+}
 
 fn rejection_of(script: Str) -> Text {
   _ = checks_for(script) catch rejection { return rejection.message }

@@ -9,7 +9,7 @@ import ./fields { Names }
 import ./fully_typed { has_no_checks, is_typed_term }
 import ./seals { Seals }
 import ./source { Rejection, Span }
-import ./terms { Item, Term }
+import ./terms { CompiledStatement, Term }
 import ./types { Step, Type, fits, supplied }
 
 // The field that the path goes into, if one side's record type names it and the other's doesn't.
@@ -59,11 +59,12 @@ pub fn has_any(unmerged: Term) -> Bool {
 }
 
 // Why a fully typed statement that has checks is rejected.
-pub fn rejection(item: Item, possible: Seals) -> Rejection {
-  boundary = Boundaries.of([item]).in_order.first() else panic("each check has a boundary")
+pub fn rejection(statement: CompiledStatement, possible: Seals) -> Rejection {
+  boundary = Boundaries.of([statement]).in_order.first() else panic("each check has a boundary")
   message = "{described(boundary.value)}, which leaves out a function that untyped code may call"
     + ": to have it checked, write `as Any` after this"
-  uses = narrowed_in(item.term, boundary.span).filter_map(names => possible.broken_at(names.value))
+  uses =
+    narrowed_in(statement.term, boundary.span).filter_map(names => possible.broken_at(names.value))
   first = uses.min_by(use => use.place()) else panic("a sealed record needs no check")
   cause = (first, "this is where such a record may reach untyped code")
   Rejection { span: boundary.span, message, cause }

@@ -3,7 +3,7 @@
 // The machine keeps its own stack, with one frame for each expression that's waiting. A check on a
 // result takes no room there. It's merged into the task's pending check, so a call in tail position
 // stays one, even across a boundary.
-part machine_mirror, machine_soundness, machine_turns, wrapper_limit
+part machine_mirror, machine_soundness, machine_turns, machine_wrapper_limit
 
 import ./casts
 import ./checks { Check, converts, stands_for }
@@ -13,7 +13,7 @@ import ./plain_program { after_turns, ends, prints, slot_due }
 import ./plain_reading
 import ./reading
 import ./source { Span }
-import ./terms { Item, Term }
+import ./terms { CompiledStatement, Term }
 import ./types { Type }
 import ./typing { is_well_typed, is_well_typed_program }
 import ./values { Blame, Scope, Value }
@@ -42,7 +42,11 @@ data Globals { held: List<Value?>, types: ProofOnly<List<Type>>, max_waiting: De
 data Stack { frames: List<Frame> = [], answer: ProofOnly<Type> }
 
 // Functions are defined first, so that they can call each other. The rest runs in order.
-pub fn run<E>(program: [Item], print: fn(Str) fails E, max_waiting: Depth = default_max_waiting) {
+pub fn run<E>(
+  program: [CompiledStatement],
+  print: fn(Str) fails E,
+  max_waiting: Depth = default_max_waiting,
+) {
   proved require is_well_typed_program(program)
 
   // It prints the same lines as it would with no check merged or dropped, and ends the same way.
@@ -79,33 +83,33 @@ pub fn run<E>(program: [Item], print: fn(Str) fails E, max_waiting: Depth = defa
   }
 
   prove globals.mirror_run(0, after_turns(program, max_waiting, 0, Steps { count: 0 }))
-  for slot, item in program {
+  for slot, statement in program {
     invariant globals.types == types and globals.max_waiting == max_waiting and globals.is_sound()
     invariant is_in_step(program, slot, globals, 0)
     invariant every limit: Size {
       if is_program_within(program, limit) { globals.is_within(limit) }
     }
 
-    if item.purpose is :define_function(_) {
+    if statement.purpose is :define_function(_) {
       proof a_stop_ends_the_run(program, slot, slot, globals, 0)
-      value = evaluate(item.term, globals)
+      value = evaluate(statement.term, globals)
       proof an_answer_ends_the_turn(program, slot, slot, value, globals, 0)
       globals.held[slot] = value
     }
   }
 
-  for slot, item in program {
+  for slot, statement in program {
     invariant globals.types == types and globals.max_waiting == max_waiting and globals.is_sound()
     invariant is_in_step(program, program.size + slot, globals, print_line.calls.size)
     invariant every limit: Size {
       if is_program_within(program, limit) { globals.is_within(limit) }
     }
 
-    if item.purpose is :define_function(_) { continue }
+    if statement.purpose is :define_function(_) { continue }
     spec lines = print_line.calls.size
     proof a_stop_ends_the_run(program, program.size + slot, slot, globals, lines)
-    value = evaluate(item.term, globals)
-    if item.purpose is :print {
+    value = evaluate(statement.term, globals)
+    if statement.purpose is :print {
       proof a_print_ends_the_turn(program, program.size + slot, slot, value, globals, lines)
       print_line(reading.shown(value), print)
     } else {

@@ -162,7 +162,9 @@ fn peak_of(script: Str) -> Peak {
   program = compiled(script)
   var globals = Globals { held: [], types: proof_only([]), max_waiting: default_max_waiting }
   var peak = Peak {}
-  for item in program[..program.size - 1] { globals.held.push(evaluate(item.term, globals)) }
+  for statement in program[..program.size - 1] {
+    globals.held.push(evaluate(statement.term, globals))
+  }
 
   var stack = Stack { answer: proof_only(:untyped) }
   var state = State.begin(Task { term: Frozen.of(program[program.size - 1].term), scope: :empty })

@@ -5,7 +5,7 @@ spec fn Globals.mirror_run(self, lines: Int, twin: plain_program.Run) -> Bool {
   twin.ending is :finished and twin.printed.size == lines and @mirror(twin.globals)
 }
 
-spec fn is_in_step(program: [Item], turns: Int, globals: Globals, lines: Int) -> Bool {
+spec fn is_in_step(program: [CompiledStatement], turns: Int, globals: Globals, lines: Int) -> Bool {
   any limit: Steps {
     globals.mirror_run(lines, after_turns(program, globals.max_waiting, turns, limit))
   }
@@ -17,7 +17,7 @@ spec fn larger(a: Steps, b: Steps) -> Steps {
 
 // With the larger of two limits, both the earlier turns and this one go as they did.
 proof fn one_limit_serves(
-  program: [Item],
+  program: [CompiledStatement],
   max_waiting: Int,
   turn: Int,
   term: Term,
@@ -42,7 +42,13 @@ proof fn one_limit_serves(
   plain.more_steps_change_nothing(term, before.globals, own, larger(earlier, own))
 }
 
-proof fn a_stop_ends_the_run(program: [Item], turn: Int, slot: Size, globals: Globals, lines: Int) {
+proof fn a_stop_ends_the_run(
+  program: [CompiledStatement],
+  turn: Int,
+  slot: Size,
+  globals: Globals,
+  lines: Int,
+) {
   require slot_due(program, turn) == slot, is_in_step(program, turn, globals, lines)
   claim every stop: plain.Stop {
     if plainly_stops(program[slot].term, globals, stop) {
@@ -74,7 +80,7 @@ proof fn a_stop_ends_the_run(program: [Item], turn: Int, slot: Size, globals: Gl
 }
 
 proof fn an_answer_ends_the_turn(
-  program: [Item],
+  program: [CompiledStatement],
   turn: Int,
   slot: Size,
   value: Value,
@@ -110,7 +116,7 @@ proof fn an_answer_ends_the_turn(
 
 // A `print` reads all of its value, so it either writes a line or stops the run.
 proof fn a_print_ends_the_turn(
-  program: [Item],
+  program: [CompiledStatement],
   turn: Int,
   slot: Size,
   value: Value,
@@ -152,7 +158,7 @@ proof fn a_print_ends_the_turn(
 }
 
 spec fn follows_print(
-  program: [Item],
+  program: [CompiledStatement],
   turn: Int,
   globals: Globals,
   lines: Int,

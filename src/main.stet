@@ -11,7 +11,7 @@ import ./parser
 import ./printer
 import ./report
 import ./source { Script }
-import ./terms { Item }
+import ./terms { CompiledStatement }
 import ./typing { is_well_typed_program }
 import ./values { Blame }
 
@@ -57,7 +57,12 @@ fn read_script(file: cli.File?) -> Script {
   Script { name, text: text.trim_prefix("\u{feff}") }
 }
 
-fn print_and_run(program: [Item], boundaries: Boundaries, script: Script, options: Options) {
+fn print_and_run(
+  program: [CompiledStatement],
+  boundaries: Boundaries,
+  script: Script,
+  options: Options,
+) {
   proved require is_well_typed_program(program)
   claim before machine.run(_, _, max_waiting) { max_waiting == 2_000_000 }
 

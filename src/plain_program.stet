@@ -1,20 +1,25 @@
 // How the plain machine runs a whole program. This is only for proofs.
 import ./plain { Globals, Steps, Stop }
 import ./plain_reading
-import ./terms { Item }
+import ./terms { CompiledStatement }
 
 pub spec type Ending = finished | stopped(Stop) | out_of_steps
 
 pub spec data Run { printed: List<List<u8>>, ending: Ending, globals: Globals }
 
 // Each statement may take up to `limit` steps.
-pub spec fn run(program: [Item], max_waiting: Int, limit: Steps) -> Run {
+pub spec fn run(program: [CompiledStatement], max_waiting: Int, limit: Steps) -> Run {
   after_turns(program, max_waiting, 2 * program.size, limit)
 }
 
 // Each statement has two turns. A function is defined in its first, and the rest run in their
 // second.
-pub spec fn after_turns(program: [Item], max_waiting: Int, turns: Int, limit: Steps) -> Run {
+pub spec fn after_turns(
+  program: [CompiledStatement],
+  max_waiting: Int,
+  turns: Int,
+  limit: Steps,
+) -> Run {
   if turns <= 0 {
     globals = Globals { held: program.map(_ => none), max_waiting }
     return Run { printed: [], ending: :finished, globals }
@@ -39,7 +44,7 @@ pub spec fn after_turns(program: [Item], max_waiting: Int, turns: Int, limit: St
   }
 }
 
-pub spec fn slot_due(program: [Item], turn: Int) -> Int? {
+pub spec fn slot_due(program: [CompiledStatement], turn: Int) -> Int? {
   is_first_round = turn < program.size
   slot = if is_first_round { turn } else { turn - program.size }
   if not (0 <= slot < program.size) { return none }
@@ -47,12 +52,17 @@ pub spec fn slot_due(program: [Item], turn: Int) -> Int? {
 }
 
 // Whether this is the line that the plain machine prints after `index` others.
-pub spec fn prints(program: [Item], max_waiting: Int, index: Int, line: [u8]) -> Bool {
+pub spec fn prints(program: [CompiledStatement], max_waiting: Int, index: Int, line: [u8]) -> Bool {
   any limit: Steps { run(program, max_waiting, limit).printed.get(index) == line }
 }
 
 // Whether the plain machine prints this many lines, and then ends like this.
-pub spec fn ends(program: [Item], max_waiting: Int, lines: Int, ending: Ending) -> Bool {
+pub spec fn ends(
+  program: [CompiledStatement],
+  max_waiting: Int,
+  lines: Int,
+  ending: Ending,
+) -> Bool {
   any limit: Steps {
     run(program, max_waiting, limit).printed.size == lines
       and run(program, max_waiting, limit).ending == ending
@@ -61,7 +71,7 @@ pub spec fn ends(program: [Item], max_waiting: Int, lines: Int, ending: Ending) 
 
 // So it doesn't matter which limit shows a line or an ending: there's only one plain run.
 pub proof fn a_higher_limit_only_goes_further(
-  program: [Item],
+  program: [CompiledStatement],
   max_waiting: Int,
   turns: Int,
   limit: Steps,
@@ -80,7 +90,7 @@ pub proof fn a_higher_limit_only_goes_further(
 }
 
 pub proof fn a_higher_limit_changes_nothing(
-  program: [Item],
+  program: [CompiledStatement],
   max_waiting: Int,
   turns: Int,
   limit: Steps,
@@ -102,7 +112,7 @@ pub proof fn a_higher_limit_changes_nothing(
 }
 
 pub proof fn later_turns_only_add(
-  program: [Item],
+  program: [CompiledStatement],
   max_waiting: Int,
   turns: Int,
   later: Int,

@@ -3,7 +3,7 @@ import ./boundaries { Boundaries }
 import ./checks { Check }
 import ./lexer
 import ./syntax { Binary }
-import ./terms { Item, Term }
+import ./terms { CompiledStatement, Term }
 
 // How tightly each form binds. The operators lie between the first two.
 const loosest = 0
@@ -13,36 +13,39 @@ const not_level = level_of(:both) + 1
 
 type Printer { boundaries: read Boundaries, out: Text = "" }
 
-pub fn explicit_program(program: [Item], boundaries: Boundaries) -> Text {
+pub fn explicit_program(program: [CompiledStatement], boundaries: Boundaries) -> Text {
   var printer = Printer { boundaries }
-  for index, item in program {
+  for index, statement in program {
     // A blank line sets off each function.
-    if index > 0 and (is_function(item) or is_function(program[index - 1])) { printer.add("\n") }
-    printer.item(item)
+    if index > 0 and (is_function(statement) or is_function(program[index - 1])) {
+      printer.add("\n")
+    }
+
+    printer.statement(statement)
   }
 
   printer.out
 }
 
-fn is_function(item: Item) -> Bool { item.purpose is :define_function(_) }
+fn is_function(statement: CompiledStatement) -> Bool { statement.purpose is :define_function(_) }
 
 fn Printer.add(edit self, text: Str) { @out.add(text) }
 
-fn Printer.item(edit self, item: Item) {
-  match item.purpose {
+fn Printer.statement(edit self, statement: CompiledStatement) {
+  match statement.purpose {
     :define_function(name) => {
       @add("fn {name}")
-      body = @head(item.term)
+      body = @head(statement.term)
       @add(" =")
       @block(body, 1)
     }
     :define_value(name) => {
-      @add("let {name}: {item.term.gives.written()} = ")
-      @term(item.term, loosest)
+      @add("let {name}: {statement.term.gives.written()} = ")
+      @term(statement.term, loosest)
     }
     :print => {
       @add("print ")
-      @term(item.term, loosest)
+      @term(statement.term, loosest)
     }
   }
 

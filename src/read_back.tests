@@ -190,11 +190,11 @@ fn expect_printed_as_run(script: Str) {
   numbered = Boundaries.of(program)
   page = Page.read(printer.explicit_program(program, numbered), numbered.listing(script))
   expect page.statements.size == program.size
-  for slot, item in program {
-    statement = page.statements[slot]
-    expect (statement.purpose, statement.declared) == (item.purpose, item.declared)
-    expect (script, page.outline(statement.value, []))
-      == (script, outline_of_term(item.term, script))
+  for slot, statement in program {
+    read = page.statements[slot]
+    expect (read.purpose, read.declared) == (statement.purpose, statement.declared)
+    expect (script, page.outline(read.value, []))
+      == (script, outline_of_term(statement.term, script))
   }
 }
 

@@ -5,7 +5,7 @@
 // sealed record can't be used as Any.
 import ./fields { Fields, Names }
 import ./source { Span }
-import ./terms { Item, Term }
+import ./terms { CompiledStatement, Term }
 import ./types { Type, function_type, list_type, record_type, supplied }
 
 type Shape = List<Text>
@@ -45,9 +45,9 @@ type Search {
   waiting: Map<Shape, List<Narrowing>> = Map(),
 }
 
-pub fn Seals.possible_in(unmerged: [Item]) -> Seals {
+pub fn Seals.possible_in(unmerged: [CompiledStatement]) -> Seals {
   var search = Search {}
-  for item in unmerged { search.look_in(item.term) }
+  for statement in unmerged { search.look_in(statement.term) }
 
   // Each use opens all that it can before a later one has its turn.
   search.due.sort_by(leak => leak.use.place())

@@ -6,10 +6,10 @@ import ./operators { Fault }
 import ./parser
 import ./printer
 import ./source { Rejection }
-import ./terms { Item }
+import ./terms { CompiledStatement }
 import ./values { Blame }
 
-pub fn compiled(script: Str) -> List<Item> { compiler.compile(parser.parse(script)) }
+pub fn compiled(script: Str) -> List<CompiledStatement> { compiler.compile(parser.parse(script)) }
 
 // The explicit program.
 pub fn printed(script: Str) -> Text {

@@ -7,7 +7,7 @@ import ./syntax { Binary, Constant, Purpose, Unary }
 import ./types { Type, list_type, record_type }
 
 // A statement at the top of the program. A global's slot is its statement's position.
-pub data Item { purpose: Purpose, declared: Type, term: Term }
+pub data CompiledStatement { purpose: Purpose, declared: Type, term: Term }
 
 pub data Term { action: Action, gives: Type, span: Span }
 

@@ -2,19 +2,23 @@
 // relies on nothing else. They know no Any that's used as an Int: only a check changes a type,
 // and it has to do what the casts that it stands for would.
 import ./checks { converts, stands_for }
-import ./terms { Compound, Item, Term, binary_signature, constant_type, unary_signature }
+import ./terms {
+  CompiledStatement, Compound, Term, binary_signature, constant_type, unary_signature,
+}
 import ./types { Type }
 
-pub spec fn is_well_typed_program(program: [Item]) -> Bool {
-  every item in program {
-    is_well_typed(item.term, [], slot_types(program)) and fits_its_slot(item)
+pub spec fn is_well_typed_program(program: [CompiledStatement]) -> Bool {
+  every statement in program {
+    is_well_typed(statement.term, [], slot_types(program)) and fits_its_slot(statement)
   }
 }
 
-pub spec fn slot_types(program: [Item]) -> [Type] { program.map(item => item.declared) }
+pub spec fn slot_types(program: [CompiledStatement]) -> [Type] {
+  program.map(statement => statement.declared)
+}
 
-pub spec fn fits_its_slot(item: Item) -> Bool {
-  item.purpose is :print or item.term.gives == item.declared
+pub spec fn fits_its_slot(statement: CompiledStatement) -> Bool {
+  statement.purpose is :print or statement.term.gives == statement.declared
 }
 
 // `locals` has the innermost first.

@@ -1,8 +1,8 @@
 // What it means for no check anywhere in the machine to nest deeper than a limit.
 part of machine
 
-spec fn is_program_within(program: [Item], limit: Int) -> Bool {
-  every item in program { item.term.is_within(limit) }
+spec fn is_program_within(program: [CompiledStatement], limit: Int) -> Bool {
+  every statement in program { statement.term.is_within(limit) }
 }
 
 spec fn Globals.is_within(self, limit: Int) -> Bool {
