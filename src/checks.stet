@@ -18,7 +18,7 @@ pub data Boundary {
   to: Type,
 }
 
-pub fn Boundary.is_fully_typed(self) -> Bool { @from.is_fully_typed() and @to.is_fully_typed() }
+pub fn Boundary.has_any(self) -> Bool { @from.has_any() or @to.has_any() }
 
 // What a boundary promised of one value. If `path` is empty, that's the value that crossed it.
 // Otherwise the path leads from there to a value that's passed or read later.
@@ -49,7 +49,8 @@ pub data Wrapper {
   fields: Fields<Check>? = none,
 }
 
-// Whether it's the side that received a function that has to keep this promise.
+// Whether this promise has to be kept by the side that received what crossed, be it a function, a
+// list or a record. That side supplies the arguments of any function that it finds there.
 pub fn Promise.blames_receiver(self) -> Bool {
   claim result == flows_back(@path)
 

@@ -1,11 +1,11 @@
 // Works out a script's types, and inserts a check wherever a value is used as another type.
-part compiler_compounds
+part compiler_claims, compiler_compounds
 
 import ./casts { Cast }
 import ./checks { Boundary, Check }
 import ./fully_typed {
-  Local, Setting, has_no_any_if_given, is_written_empty, has_no_checks, is_fully_typed, own_type,
-  part_type,
+  Local, Setting, has_no_any_if_given, is_written_empty, has_no_checks, is_fully_typed_statement,
+  own_type, part_type,
 }
 import ./left_out
 import ./lean { is_lean }
@@ -37,68 +37,12 @@ type Globals { script: List<Statement>, slots: Map<Text, Size>, pass: Pass }
 // The local names that are in scope, innermost first.
 type Locals = empty | bound(name: Text, declared: Type, outer: Frozen<Locals>)
 
-// What a statement's code can see. `is_typed` says whether the statement is fully typed.
-data Context { globals: Frozen<Globals>, locals: Frozen<Locals>, is_typed: Bool }
+// What a statement's code can see. `rejects_mixes` says whether branches or items that can't agree
+// are rejected there, or else mixed as Any. It goes by heads alone, so the code may have an Any.
+data Context { globals: Frozen<Globals>, locals: Frozen<Locals>, rejects_mixes: Bool }
 
 // What the code around an expression needs of it, and what for.
 data Use { wanted: Type, role: Text }
-
-spec fn Globals.types(self) -> [Type] { @script.map(statement => statement.declared) }
-
-spec fn Locals.types(self) -> [Type] {
-  :bound(_, declared, outer) = self else return []
-  [declared] + outer.types()
-}
-
-spec fn Locals.all(self) -> [Local] {
-  :bound(name, declared, outer) = self else return []
-  [Local { name, declared }] + outer.all()
-}
-
-// Whether the term is well typed here, and fits its use.
-spec fn Context.allows(self, term: Term, use: Use?) -> Bool {
-  is_well_typed(term, @locals.types(), @globals.types())
-    and (use is none or use?.wanted == term.gives)
-}
-
-spec fn Locals.has_no_any(self) -> Bool {
-  :bound(_, declared, outer) = self else return true
-  declared.has_no_any() and outer.has_no_any()
-}
-
-spec fn Context.setting(self) -> Setting {
-  Setting { script: @globals.script, locals: @locals.all(), rejects_mixes: @is_typed }
-}
-
-// Whether the expression is fully typed here, and so is its use.
-spec fn Context.is_static(self, expression: Expression, use: Use?) -> Bool {
-  @globals.pass is not :sealing(_)
-    and @locals.has_no_any()
-    and fully_typed.is_typed_code(expression, use?.wanted, @setting())
-    and has_no_any_if_given(use?.wanted)
-}
-
-// What fully typed code compiles to.
-spec fn Pass.is_static_term(self, term: Term) -> Bool {
-  term.gives.has_no_any()
-    and if self is :direct { has_no_checks(term) } else { fully_typed.is_typed_term(term) }
-}
-
-spec fn Pass.leaves_lean(self, term: Term) -> Bool { self is :unmerged or is_lean(term) }
-
-// Whether the term is well typed and lean, and is what the expression gives if that's fully typed.
-spec fn Context.compiles(self, expression: Expression, use: Use?, term: Term) -> Bool {
-  @is_compiled(term, @is_static(expression, use))
-    and (use is not none
-      or not @is_static(expression, none)
-      or term.gives == own_type(expression, @setting()))
-}
-
-spec fn Context.is_compiled(self, term: Term, is_static: Bool) -> Bool {
-  @allows(term, none)
-    and @globals.pass.leaves_lean(term)
-    and (not is_static or @globals.pass.is_static_term(term))
-}
 
 pub fn compile(script: [Statement]) -> List<CompiledStatement> {
   claim if succeeds { is_well_typed_program(result) and result.size == script.size }
@@ -111,7 +55,7 @@ pub fn compile(script: [Statement]) -> List<CompiledStatement> {
   // Fully typed code gets no checks.
   claim if succeeds {
     every i, statement in script {
-      if is_fully_typed(statement, script) { has_no_checks(result[i].term) }
+      if is_fully_typed_statement(statement, script) { has_no_checks(result[i].term) }
     }
   }
 
@@ -126,7 +70,7 @@ fn compile_sealed(script: [Statement]) -> List<CompiledStatement> {
   claim if succeeds {
     every i, compiled in result {
       is_lean(compiled.term)
-        and (not is_fully_typed(script[i], script) or has_no_checks(compiled.term))
+        and (not is_fully_typed_statement(script[i], script) or has_no_checks(compiled.term))
     }
   }
 
@@ -135,7 +79,7 @@ fn compile_sealed(script: [Statement]) -> List<CompiledStatement> {
   heads_sealed = script.map(each => Statement { ..each, declared: possible.put_on(each.declared) })
   sealed = compile_in(:sealing(possible), heads_sealed)
   for slot, compiled in sealed {
-    if left_out.has_checks(compiled.term) and not left_out.has_any(unmerged[slot].term) {
+    if left_out.has_checks(compiled.term) and not left_out.has_any_inside(unmerged[slot].term) {
       fail left_out.rejection(compiled, possible)
     }
   }
@@ -149,15 +93,15 @@ fn compile_in(pass: Pass, script: [Statement]) -> List<CompiledStatement> {
     every i, compiled in result {
       pass.leaves_lean(compiled.term)
         and (pass is :sealing(_)
-          or not is_fully_typed(script[i], script)
-          or pass.is_static_term(compiled.term))
+          or not is_fully_typed_statement(script[i], script)
+          or pass.keeps_typed(compiled.term))
     }
   }
 
   globals = Frozen.of(globals_of(script, pass))
-  all_are_typed = script.all(each => each.purpose is :print or each.declared.is_fully_typed())
+  no_head_has_any = script.all(each => each.purpose is :print or not each.declared.has_any())
 
-  prove all_are_typed
+  prove no_head_has_any
     == every other in script { other.purpose is :print or other.declared.has_no_any() }
 
   var program = List<CompiledStatement>()
@@ -169,18 +113,18 @@ fn compile_in(pass: Pass, script: [Statement]) -> List<CompiledStatement> {
         and program[i].declared == script[i].declared
         and typing.fits_its_slot(program[i])
         and (pass is :sealing(_)
-          or not is_fully_typed(script[i], script)
-          or pass.is_static_term(program[i].term))
+          or not is_fully_typed_statement(script[i], script)
+          or pass.keeps_typed(program[i].term))
     }
 
-    is_typed = if statement.purpose is :print {
-      all_are_typed
+    rejects_mixes = if statement.purpose is :print {
+      no_head_has_any
     } else {
-      statement.declared.is_fully_typed()
+      not statement.declared.has_any()
     }
 
-    context = Context { globals, locals: Frozen.of(Locals.empty), is_typed }
-    prove context.setting() == Setting { script, locals: [], rejects_mixes: is_typed }
+    context = Context { globals, locals: Frozen.of(Locals.empty), rejects_mixes }
+    prove context.setting() == Setting { script, locals: [], rejects_mixes }
     program.push(context.statement(statement))
   }
 
@@ -207,7 +151,7 @@ fn Context.statement(self, statement: Statement) -> CompiledStatement {
   spec asked =
     statement.purpose.defined_name().map(_ => Use { wanted: statement.declared, role: "" })
   claim if succeeds {
-    @is_compiled(result.term, @is_static(statement.value, asked))
+    @keeps_guarantees(result.term, @owes_no_checks(statement.value, asked))
   }
 
   claim if succeeds {
@@ -225,7 +169,10 @@ fn Context.statement(self, statement: Statement) -> CompiledStatement {
 // Compiles an expression. With no use, it keeps the type that it has.
 fn Context.term(self, expression: Expression, use: Use?) -> Term {
   max_depth max_nesting
-  claim if succeeds { @allows(result, use) and @compiles(expression, use, result) }
+  claim if succeeds {
+    @is_well_typed_as(result, use) and @is_valid_output(expression, use, result)
+  }
+
   claim if succeeds and use is none and expression.form is :list(_) { result.gives is :list(_) }
 
   span = expression.span
@@ -260,12 +207,12 @@ fn Context.sealed(self, written: Type) -> Type {
 
 // Makes a term fit its use.
 fn Context.convert(self, take term: Term, use: Use, span: Span) -> Term {
-  proved require @allows(term, none)
-  claim if succeeds { @allows(result, use) }
+  proved require @is_well_typed_as(term, none)
+  claim if succeeds { @is_well_typed_as(result, use) }
   claim if succeeds and (old term).gives.kind() is some(kind) { use.wanted.admits(kind) }
   claim if succeeds and @globals.pass.leaves_lean(old term) { @globals.pass.leaves_lean(result) }
   claim if succeeds and @globals.pass is not :sealing(_) and use.wanted.has_no_any() {
-    not @globals.pass.is_static_term(old term) or @globals.pass.is_static_term(result)
+    not @globals.pass.keeps_typed(old term) or @globals.pass.keeps_typed(result)
   }
 
   if term.gives == use.wanted { return term }
@@ -283,7 +230,7 @@ fn Context.convert(self, take term: Term, use: Use, span: Span) -> Term {
 
   boundary = Frozen.of(Boundary { span, role: use.role, from, to })
   check = checks.at_boundary(boundary)
-  if @globals.pass is :direct and not check.is_empty() and boundary.is_fully_typed() {
+  if @globals.pass is :direct and not check.is_empty() and not boundary.has_any() {
     fail LeavesOutFunction {}
   }
 
@@ -298,9 +245,9 @@ fn Context.convert(self, take term: Term, use: Use, span: Span) -> Term {
 // Puts a check on each part that can give the term's value, so that it meets any that's there
 // already. The two then become one.
 fn Context.followed_by(self, term: Term, check: Check, to: Type, cast: ProofOnly<Cast>) -> Term {
-  proved require checks.stands_for(check, [cast], term.gives, to) and @allows(term, none)
+  proved require checks.stands_for(check, [cast], term.gives, to) and @is_well_typed_as(term, none)
   proved require checks.converts(check, term.gives, to)
-  claim result.gives == to and @allows(result, none)
+  claim result.gives == to and @is_well_typed_as(result, none)
   claim adds_cast(result, term, cast)
   claim if is_lean(term) and checks.is_all_needed(check, term.gives, to) { is_lean(result) }
   claim if has_no_checks(term) and check.is_empty() { has_no_checks(result) }
@@ -358,7 +305,7 @@ spec fn adds_cast(new: Term, term: Term, cast: Cast) -> Bool {
 
 fn Context.variable(self, name: Str, span: Span) -> Term {
   claim if succeeds {
-    @compiles(Expression { form: :name(name), span }, none, result)
+    @is_valid_output(Expression { form: :name(name), span }, none, result)
   }
 
   if @locals.find(name) is some((distance, declared)) {
@@ -386,7 +333,7 @@ fn Context.with_local(self, name: Str, declared: Type) -> Context {
 
 fn Context.function(self, function: Function, span: Span) -> Term {
   spec whole = Expression { form: :function(Frozen.of(function)), span }
-  claim if succeeds { @compiles(whole, none, result) }
+  claim if succeeds { @is_valid_output(whole, none, result) }
 
   owner = function.name else "a function"
   takes = @sealed(function.takes)
@@ -405,7 +352,7 @@ fn limit_nesting(worked_out: Type, span: Span) {
 fn Context.call(self, callee: Expression, argument: Expression, span: Span) -> Term {
   spec whole = Expression { form: :call(Frozen.of(callee), Frozen.of(argument)), span }
   proved require not fully_typed.is_built_in(callee, @setting())
-  claim if succeeds { @compiles(whole, none, result) }
+  claim if succeeds { @is_valid_output(whole, none, result) }
 
   var called = @term(callee, none)
   if called.gives is :untyped {
@@ -433,7 +380,7 @@ fn argument_role(callee: Expression, number: Int) -> Text {
 
 fn Context.unary(self, operator: syntax.Unary, operand: Expression, span: Span) -> Term {
   spec whole = Expression { form: :unary(operator, Frozen.of(operand)), span }
-  claim if succeeds { @compiles(whole, none, result) }
+  claim if succeeds { @is_valid_output(whole, none, result) }
 
   signature = terms.unary_signature(operator)
   inner = @term(operand, operand_use(operator.symbol, signature.takes))
@@ -442,7 +389,7 @@ fn Context.unary(self, operator: syntax.Unary, operand: Expression, span: Span) 
 
 fn Context.binary(self, operator: Binary, left: Expression, right: Expression, span: Span) -> Term {
   spec whole = Expression { form: :binary(operator, Frozen.of(left), Frozen.of(right)), span }
-  claim if succeeds { @compiles(whole, none, result) }
+  claim if succeeds { @is_valid_output(whole, none, result) }
 
   signature = terms.binary_signature(operator)
   use = operand_use(operator.symbol, signature.takes)
@@ -476,7 +423,7 @@ fn Context.branch(
     span,
   }
 
-  claim if succeeds { @compiles(whole, use, result) }
+  claim if succeeds { @is_valid_output(whole, use, result) }
 
   test = @term(condition, Use { wanted: :bool, role: "the condition of `if`" })
   var first = @term(yes, use), second = @term(no, use)
@@ -490,7 +437,7 @@ fn Context.branch(
 
   if first.gives != second.gives {
     // Untyped code may mix what it likes. In typed code, a mix would bring in an Any unasked.
-    if @is_typed and not are_consistent(first.gives, second.gives) {
+    if @rejects_mixes and not are_consistent(first.gives, second.gives) {
       message = "one branch is {first.gives.written()}, but the other is {second.gives.written()}"
         + how_to_mix
       fail Rejection { span, message }
@@ -515,7 +462,7 @@ fn Context.bind(
   span: Span,
 ) -> Term {
   spec whole = Expression { form: :bind(name, declared, Frozen.of(bound), Frozen.of(body)), span }
-  claim if succeeds { @compiles(whole, use, result) }
+  claim if succeeds { @is_valid_output(whole, use, result) }
 
   value = @term(bound, declared.map(written => value_use(name, @sealed(written))))
   rest = @with_local(name, value.gives).term(body, use)

@@ -4,11 +4,14 @@ part of compiler
 fn Context.list(self, items: Items, use: Use?, span: Span) -> Term {
   spec whole = Expression { form: :list(items), span }
   spec fits = use?.wanted.admits(:list) else true
-  claim if succeeds { @is_compiled(result, false) and result.gives is :list(_) }
-  claim if succeeds and fits { @compiles(whole, use, result) }
+  claim if succeeds {
+    @keeps_guarantees(result, false) and result.gives is :list(_)
+  }
+
+  claim if succeeds and fits { @is_valid_output(whole, use, result) }
 
   Items { parts, has_more } = items
-  spec is_static = @is_static(whole, use) and fits
+  spec owes_no_checks = @owes_no_checks(whole, use) and fits
 
   // A use that no list can fit isn't handed on, so that the whole list is rejected.
   asked = if use is some(given) and given.wanted.admits(:list) { given } else { none }
@@ -16,11 +19,11 @@ fn Context.list(self, items: Items, use: Use?, span: Span) -> Term {
   for index, part in parts {
     invariant compiled.size == index
     invariant every done, term in compiled {
-      @is_compiled(term, is_static and (use is not none or not items.is_empty_item(done)))
+      @keeps_guarantees(term, owes_no_checks and (use is not none or not items.is_empty_item(done)))
     }
 
     invariant every done, term in compiled {
-      if is_static and use is none {
+      if owes_no_checks and use is none {
         if items.is_empty_item(done) {
           term.gives is :list(_)
         } else {
@@ -33,7 +36,7 @@ fn Context.list(self, items: Items, use: Use?, span: Span) -> Term {
   }
 
   item = asked?.wanted.item() else @item_type(items, offered_types(compiled, items), span)
-  prove if is_static
+  prove if owes_no_checks
       and use is none
       and (not has_more or compiled[parts.size - 1].gives is :list(_)) {
     list_type(item) == own_type(whole, @setting()) and item.has_no_any()
@@ -45,12 +48,12 @@ fn Context.list(self, items: Items, use: Use?, span: Span) -> Term {
   var fitted = List<Frozen<Term>>()
   for index, term in compiled {
     invariant fitted.size == index
-    invariant if is_static and has_more and index == parts.size {
+    invariant if owes_no_checks and has_more and index == parts.size {
       compiled[index - 1].gives is :list(_)
     }
 
     invariant every fit in fitted {
-      @is_compiled(fit.value, is_static and own.wanted.has_no_any())
+      @keeps_guarantees(fit.value, owes_no_checks and own.wanted.has_no_any())
     }
 
     invariant every done, fit in fitted { fit.gives == part_type(own.wanted.item(), items, done) }
@@ -96,7 +99,7 @@ fn offered_types(parts: [Term], items: Items) -> List<Type> {
 fn Context.item_type(self, items: Items, offered: [Type], span: Span) -> Type {
   require offered.size == items.parts.size
   claim if succeeds
-      and (offered.size == 1 or @is_typed)
+      and (offered.size == 1 or @rejects_mixes)
       and items.parts.find_where(part => not is_written_empty(part)) is some(at)
       and every index, each in offered {
         if items.is_empty_item(index) {
@@ -123,7 +126,7 @@ fn Context.mixed(self, offered: [Type], span: Span) -> Type {
     result == offered[0]
   }
 
-  claim if succeeds and @is_typed and not offered.has(:untyped) {
+  claim if succeeds and @rejects_mixes and not offered.has(:untyped) {
     every a in offered {
       every b in offered { a == b or types.agree(a, b) }
     }
@@ -131,7 +134,7 @@ fn Context.mixed(self, offered: [Type], span: Span) -> Type {
 
   [first, ..] = offered else return :untyped
   if offered.all(other => other == first) { return first }
-  if not @is_typed or offered.has(:untyped) { return :untyped }
+  if not @rejects_mixes or offered.has(:untyped) { return :untyped }
 
   var distinct = List<Type>()
   for done, later in offered {
@@ -154,9 +157,9 @@ fn Context.mixed(self, offered: [Type], span: Span) -> Type {
 fn Context.record(self, record: Record, use: Use?, span: Span) -> Term {
   spec whole = Expression { form: :record(record), span }
   spec fits = use?.wanted.admits(:record(record.layout.places.names)) else true
-  claim if succeeds { @is_compiled(result, false) }
+  claim if succeeds { @keeps_guarantees(result, false) }
   claim if succeeds { result.gives.kind() == :record(record.layout.places.names) }
-  claim if succeeds and fits { @compiles(whole, use, result) }
+  claim if succeeds and fits { @is_valid_output(whole, use, result) }
 
   Record { layout, parts } = record
 
@@ -164,13 +167,13 @@ fn Context.record(self, record: Record, use: Use?, span: Span) -> Term {
   own: Kind = :record(layout.places.names)
   asked = if use is some(given) and given.wanted.admits(own) { given } else { none }
 
-  spec is_static = @is_static(whole, use) and fits
+  spec owes_no_checks = @owes_no_checks(whole, use) and fits
   var compiled = List<Frozen<Term>>()
   for index, part in parts {
     invariant compiled.size == index
-    invariant every term in compiled { @is_compiled(term.value, is_static) }
+    invariant every term in compiled { @keeps_guarantees(term.value, owes_no_checks) }
     invariant every done, term in compiled {
-      use is not none or not is_static or term.gives == own_type(parts[done], @setting())
+      use is not none or not owes_no_checks or term.gives == own_type(parts[done], @setting())
     }
 
     compiled.push(Frozen.of(@term(part, field_use(asked, layout.written[index]))))
@@ -179,7 +182,7 @@ fn Context.record(self, record: Record, use: Use?, span: Span) -> Term {
   is_sealed = @globals.pass is :sealing(possible) and possible.covers(layout.places.names.value)
   gives = record_type(layout.fill(compiled.map(term => term.gives)), is_sealed)
   limit_nesting(gives, span)
-  prove if is_static { gives.has_no_any() }
+  prove if owes_no_checks { gives.has_no_any() }
   Term { action: :build(:record(layout), compiled), gives, span }
 }
 
@@ -201,8 +204,8 @@ fn Context.built_in(self, callee: Expression) -> Access? {
 }
 
 fn Context.access(self, access: Access, operand: Expression, span: Span) -> Term {
-  claim if succeeds { @is_compiled(result, @is_static(operand, none)) }
-  claim if succeeds and @is_static(operand, none) {
+  claim if succeeds { @keeps_guarantees(result, @owes_no_checks(operand, none)) }
+  claim if succeeds and @owes_no_checks(operand, none) {
     result.gives == access.gives(own_type(operand, @setting()))
   }
 

@@ -17,79 +17,80 @@ spec fn Setting.local(self, name: Str) -> Type? {
 }
 
 // A `print` has no head to give its type. It may mix while any definition's head has an Any.
-pub spec fn is_fully_typed(statement: Statement, script: [Statement]) -> Bool {
+pub spec fn is_fully_typed_statement(statement: Statement, script: [Statement]) -> Bool {
   if statement.purpose is :print {
     rejects_mixes = every other in script { other.purpose is :print or other.declared.has_no_any() }
-    is_typed_code(statement.value, none, Setting { script, locals: [], rejects_mixes })
+    is_fully_typed(statement.value, none, Setting { script, locals: [], rejects_mixes })
   } else {
-    statement.declared.has_no_any() and is_typed_code(statement.value, statement.declared, Setting {
-      script,
-      locals: [],
-      rejects_mixes: true,
-    })
+    statement.declared.has_no_any()
+      and is_fully_typed(statement.value, statement.declared, Setting {
+        script,
+        locals: [],
+        rejects_mixes: true,
+      })
   }
 }
 
 // Whether each parameter has a type, no type that's written has an Any, no name stands for a
 // definition with an Any, and no Any is implied. `asked` is the type that the code around the
 // expression asks for, if any. A local `let` and a `fn(…) =>` needn't say what they give.
-pub spec fn is_typed_code(expression: Expression, asked: Type?, setting: Setting) -> Bool {
+pub spec fn is_fully_typed(expression: Expression, asked: Type?, setting: Setting) -> Bool {
   match expression.form {
     :constant(_) => true
     :name(name) => setting.local(name) is not none
       or every other in setting.script { not defines(other, name) or other.declared.has_no_any() }
     :function(function) => function.takes.has_no_any()
       and has_no_any_if_given(function.gives)
-      and is_typed_code(
+      and is_fully_typed(
         function.body,
         function.gives,
         setting.with_local(function.parameter, function.takes),
       )
-    :call(callee, argument) => is_typed_code(callee.value, none, setting)
+    :call(callee, argument) => is_fully_typed(callee.value, none, setting)
       and if is_built_in(callee.value, setting) {
-        is_typed_code(argument.value, none, setting)
+        is_fully_typed(argument.value, none, setting)
       } else {
-        is_typed_code(argument.value, own_type(callee.value, setting).parameter(), setting)
+        is_fully_typed(argument.value, own_type(callee.value, setting).parameter(), setting)
       }
     :unary(operator, operand) =>
-      is_typed_code(operand.value, unary_signature(operator).takes, setting)
+      is_fully_typed(operand.value, unary_signature(operator).takes, setting)
     :binary(operator, left, right) => {
       takes = binary_signature(operator).takes
-      is_typed_code(left.value, takes, setting) and is_typed_code(right.value, takes, setting)
+      is_fully_typed(left.value, takes, setting) and is_fully_typed(right.value, takes, setting)
     }
 
     // A `[]` takes the type of the other branch, if that's a list's.
-    :branch(condition, yes, no) => is_typed_code(condition.value, :bool, setting)
+    :branch(condition, yes, no) => is_fully_typed(condition.value, :bool, setting)
       and if asked is none and (is_written_empty(yes.value) or is_written_empty(no.value)) {
-        (is_typed_code(yes.value, none, setting) or is_typed_code(no.value, none, setting))
+        (is_fully_typed(yes.value, none, setting) or is_fully_typed(no.value, none, setting))
           and own_type(expression, setting) is :list(_)
       } else {
         (asked is not none or setting.rejects_mixes)
-          and is_typed_code(yes.value, asked, setting)
-          and is_typed_code(no.value, asked, setting)
+          and is_fully_typed(yes.value, asked, setting)
+          and is_fully_typed(no.value, asked, setting)
       }
     :bind(name, declared, bound, body) => {
       inside = setting.with_local(name, declared else own_type(bound.value, setting))
       has_no_any_if_given(declared)
-        and is_typed_code(bound.value, declared, setting)
-        and is_typed_code(body.value, asked, inside)
+        and is_fully_typed(bound.value, declared, setting)
+        and is_fully_typed(body.value, asked, inside)
     }
-    :used_as(inner, wanted) => wanted.has_no_any() and is_typed_code(inner.value, wanted, setting)
+    :used_as(inner, wanted) => wanted.has_no_any() and is_fully_typed(inner.value, wanted, setting)
 
     // If nothing asks for a type, `[]` is `[Any]`, unless it's an item beside lists.
     :list(items) => (asked is not none
         or items.parts.size == 1
         or (items.parts.size > 1 and setting.rejects_mixes))
       and every index, part in items.parts {
-        is_typed_code(part, asked.map(whole => part_type(whole.item(), items, index)), setting)
+        is_fully_typed(part, asked.map(whole => part_type(whole.item(), items, index)), setting)
           or (is_written_empty(part)
             and not (items.has_more and index == items.parts.size - 1)
             and own_type(expression, setting).item() is :list(_))
       }
     :record(Record { layout, parts }) => every index, part in parts {
-      is_typed_code(part, asked_of_field(asked, layout.written[index]), setting)
+      is_fully_typed(part, asked_of_field(asked, layout.written[index]), setting)
     }
-    :field(record, _) => is_typed_code(record.value, none, setting)
+    :field(record, _) => is_fully_typed(record.value, none, setting)
   }
 }
 
@@ -173,15 +174,17 @@ pub spec fn has_no_checks(term: Term) -> Bool {
   }
 }
 
-pub spec fn is_typed_term(term: Term) -> Bool {
+// Whether there's no Any in the type of the term, or of any part of it.
+pub spec fn has_no_any_inside(term: Term) -> Bool {
   term.gives.has_no_any() and match term.action {
     :constant(_) | :local(_, _) | :global(_, _) => true
     :function(_, inner) | :unary(_, inner) | :access(_, inner) | :checked(inner, _, _) =>
-      is_typed_term(inner.value)
-    :build(_, parts) => every part in parts { is_typed_term(part.value) }
+      has_no_any_inside(inner.value)
+    :build(_, parts) => every part in parts { has_no_any_inside(part.value) }
     :call(left, right) | :binary(_, left, right) | :bind(_, left, right) =>
-      is_typed_term(left.value) and is_typed_term(right.value)
-    :branch(condition, yes, no) =>
-      is_typed_term(condition.value) and is_typed_term(yes.value) and is_typed_term(no.value)
+      has_no_any_inside(left.value) and has_no_any_inside(right.value)
+    :branch(condition, yes, no) => has_no_any_inside(condition.value)
+      and has_no_any_inside(yes.value)
+      and has_no_any_inside(no.value)
   }
 }

@@ -6,7 +6,7 @@
 import ./boundaries { Boundaries, described }
 import ./checks { Check, leaves_out, type_at }
 import ./fields { Names }
-import ./fully_typed { has_no_checks, is_typed_term }
+import ./fully_typed { has_no_checks, has_no_any_inside }
 import ./seals { Seals }
 import ./source { Rejection, Span }
 import ./terms { CompiledStatement, Term }
@@ -52,10 +52,10 @@ pub fn has_checks(term: Term) -> Bool {
 }
 
 // Whether there's an Any in the type of any part. Merging checks can hide one.
-pub fn has_any(unmerged: Term) -> Bool {
-  claim result == not is_typed_term(unmerged)
+pub fn has_any_inside(unmerged: Term) -> Bool {
+  claim result == not has_no_any_inside(unmerged)
 
-  not unmerged.gives.is_fully_typed() or unmerged.parts().any(part => has_any(part.value))
+  unmerged.gives.has_any() or unmerged.parts().any(part => has_any_inside(part.value))
 }
 
 // Why a fully typed statement that has checks is rejected.

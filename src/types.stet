@@ -227,15 +227,15 @@ pub spec fn Type.is_plain_data(self) -> Bool {
   }
 }
 
-pub fn Type.is_fully_typed(self) -> Bool {
-  claim result == @has_no_any()
+pub fn Type.has_any(self) -> Bool {
+  claim result == not @has_no_any()
 
   match self {
-    :untyped | :sealed | :nothing => false
-    :int | :bool | :text => true
-    :function(parameter, returned) => parameter.is_fully_typed() and returned.is_fully_typed()
-    :list(item) => item.is_fully_typed()
-    :record(fields) | :sealed_record(fields) => fields.values.all(each => each.is_fully_typed())
+    :untyped | :sealed | :nothing => true
+    :int | :bool | :text => false
+    :function(parameter, returned) => parameter.has_any() or returned.has_any()
+    :list(item) => item.has_any()
+    :record(fields) | :sealed_record(fields) => fields.values.any(each => each.has_any())
   }
 }
 

@@ -70,7 +70,7 @@ test "consistency goes both ways, and is equality for types with no Any" (
   (a, b) = (x.made(), y.made())
   expect are_consistent(a, a)
   expect are_consistent(a, b) == are_consistent(b, a)
-  if a.is_fully_typed() and b.is_fully_typed() { expect are_consistent(a, b) == (a == b) }
+  if not a.has_any() and not b.has_any() { expect are_consistent(a, b) == (a == b) }
 }
 
 test "a function that returns a function is written with several parameters" {
