@@ -75,12 +75,13 @@ fn compile_sealed(script: [Statement]) -> List<CompiledStatement> {
   }
 
   unmerged = compile_in(:unmerged, script)
-  possible = Seals.possible_in(unmerged)
-  heads_sealed = script.map(each => Statement { ..each, declared: possible.put_on(each.declared) })
-  sealed = compile_in(:sealing(possible), heads_sealed)
+  found = Seals.of(unmerged)
+  heads_sealed =
+    script.map(each => Statement { ..each, declared: found.seal_records_in(each.declared) })
+  sealed = compile_in(:sealing(found), heads_sealed)
   for slot, compiled in sealed {
     if left_out.has_checks(compiled.term) and not left_out.has_any_inside(unmerged[slot].term) {
-      fail left_out.rejection(compiled, possible)
+      fail left_out.rejection(compiled, found)
     }
   }
 
@@ -202,7 +203,7 @@ fn Context.term(self, expression: Expression, use: Use?) -> Term {
 }
 
 fn Context.sealed(self, written: Type) -> Type {
-  if @globals.pass is :sealing(possible) { possible.put_on(written) } else { written }
+  if @globals.pass is :sealing(found) { found.seal_records_in(written) } else { written }
 }
 
 // Makes a term fit its use.
@@ -217,11 +218,7 @@ fn Context.convert(self, take term: Term, use: Use, span: Span) -> Term {
 
   if term.gives == use.wanted { return term }
 
-  // A record that's written right here has left nothing out yet.
-  if term.action is :build(_, _) and term.gives is :sealed_record(fields) {
-    term.gives = :record(fields)
-  }
-
+  term.gives = seals.type_at_use(term, use.wanted)
   (from, to) = (term.gives, use.wanted)
   if not from.can_be_used_as(to) {
     message = "{use.role} has to be {to.written()}, but this is {from.written()}"

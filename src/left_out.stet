@@ -59,12 +59,12 @@ pub fn has_any_inside(unmerged: Term) -> Bool {
 }
 
 // Why a fully typed statement that has checks is rejected.
-pub fn rejection(statement: CompiledStatement, possible: Seals) -> Rejection {
+pub fn rejection(statement: CompiledStatement, found: Seals) -> Rejection {
   boundary = Boundaries.of([statement]).in_order.first() else panic("each check has a boundary")
   message = "{described(boundary.value)}, which leaves out a function that untyped code may call"
     + ": to have it checked, write `as Any` after this"
   uses =
-    narrowed_in(statement.term, boundary.span).filter_map(names => possible.broken_at(names.value))
+    narrowed_in(statement.term, boundary.span).filter_map(names => found.first_leak(names.value))
   first = uses.min_by(use => use.place()) else panic("a sealed record needs no check")
   cause = (first, "this is where such a record may reach untyped code")
   Rejection { span: boundary.span, message, cause }

@@ -1,8 +1,7 @@
 // Works out which record types can be sealed, because no record gets from them to untyped code.
+// compiler_passes.stet says why, and what's done with the answer.
 //
 // Types with the same field names are sealed together, so sealing never makes two types differ.
-// Nothing relies on this search for safety: the script is compiled again with its answer, and a
-// sealed record can't be used as Any.
 import ./fields { Fields, Names }
 import ./source { Span }
 import ./terms { CompiledStatement, Term }
@@ -10,24 +9,41 @@ import ./types { Type, function_type, list_type, record_type, supplied }
 
 type Shape = List<Text>
 
-// Every record type is sealed but those with these names.
-pub type Seals { open: Frozen<Map<Shape, Span>> }
+// Every record type is sealed but those whose shape leaks, which means that it may get to untyped
+// code.
+pub type Seals { leaked: Frozen<Map<Shape, Span>> }
 
 // The first use in the script by which a record with these names may reach untyped code.
-pub fn Seals.broken_at(self, names: Names) -> Span? { @open.get(names.sorted) }
+pub fn Seals.first_leak(self, names: Names) -> Span? { @leaked.get(names.sorted) }
 
-pub fn Seals.covers(self, names: Names) -> Bool { @broken_at(names) is none }
+pub fn Seals.is_sealed(self, names: Names) -> Bool { @first_leak(names) is none }
 
 // Seals the records in a type that the script has written.
-pub fn Seals.put_on(self, written: Type) -> Type {
+pub fn Seals.seal_records_in(self, written: Type) -> Type {
   match written {
-    :function(takes, gives) => function_type(@put_on(takes.value), @put_on(gives.value))
-    :list(item) => list_type(@put_on(item.value))
+    :function(takes, gives) =>
+      function_type(@seal_records_in(takes.value), @seal_records_in(gives.value))
+    :list(item) => list_type(@seal_records_in(item.value))
     :record(Fields { names, values }) => {
-      inside = Fields { names, values: values.map(each => @put_on(each)) }
-      record_type(inside, @covers(names.value))
+      inside = Fields { names, values: values.map(each => @seal_records_in(each)) }
+      record_type(inside, @is_sealed(names.value))
     }
     :untyped | :int | :bool | :text | :sealed_record(_) | :sealed | :nothing => written
+  }
+}
+
+// The one exception to sealing by names. A record that's used as Any right where it's written hides
+// no field. So it doesn't make its shape leak, and it may go to untyped code though that's sealed.
+fn is_exempt(term: Term, to: Type) -> Bool {
+  term.action is :build(:record(_), _) and to is :untyped
+}
+
+// The type that a term has where it's used as a `to`, which is its own unless it's exempt.
+pub fn type_at_use(term: Term, to: Type) -> Type {
+  if is_exempt(term, to) and term.gives is :sealed_record(fields) {
+    :record(fields)
+  } else {
+    term.gives
   }
 }
 
@@ -37,29 +53,29 @@ data Narrowing { own: Frozen<Fields<Type>>, asked: Frozen<Names> }
 // A shape that gets to untyped code, by way of the use at this place.
 data Leak { shape: Shape, use: Span }
 
-// `open` has the shapes that get to untyped code, and `due` those that have yet to be added to it.
-// A narrowing waits for its new shape to open, and then opens its old one.
+// `leaked` has the shapes that get to untyped code, and `due` those that have yet to be added.
+// A narrowing waits for its new shape to leak, and then its old one leaks too.
 type Search {
-  open: Map<Shape, Span> = Map(),
+  leaked: Map<Shape, Span> = Map(),
   due: List<Leak> = [],
   waiting: Map<Shape, List<Narrowing>> = Map(),
 }
 
-pub fn Seals.possible_in(unmerged: [CompiledStatement]) -> Seals {
+// Searches every use in a program whose checks aren't merged.
+pub fn Seals.of(unmerged: [CompiledStatement]) -> Seals {
   var search = Search {}
   for statement in unmerged { search.look_in(statement.term) }
 
-  // Each use opens all that it can before a later one has its turn.
+  // Each use leaks all that it can before a later one has its turn.
   search.due.sort_by(leak => leak.use.place())
   search.due.reverse()
-  while search.due.pop() is some(leak) { search.open_up(leak) }
-  Seals { open: Frozen.of(search.open) }
+  while search.due.pop() is some(leak) { search.follow(leak) }
+  Seals { leaked: Frozen.of(search.leaked) }
 }
 
 fn Search.look_in(edit self, term: Term) {
   if term.action is :checked(inner, _, _) {
-    // A record that's written right here has no other fields, so its shape can stay sealed.
-    if inner.action is :build(_, _) and term.gives is :untyped {
+    if is_exempt(inner.value, term.gives) {
       @note_inside(inner.gives, term.gives, term.span)
     } else {
       @note(inner.gives, term.gives, term.span)
@@ -89,11 +105,11 @@ fn Search.note_inside(edit self, from: Type, to: Type, use: Span) {
   }
 }
 
-fn Search.open_up(edit self, leak: Leak) {
+fn Search.follow(edit self, leak: Leak) {
   Leak { shape, use } = leak
-  if @open.has(shape) { return }
+  if @leaked.has(shape) { return }
 
-  @open[shape] = use
+  @leaked[shape] = use
   for narrowing in @waiting.swap_remove(shape) else [] {
     Fields { names, values } = narrowing.own.value
     @due.push(Leak { shape: names.sorted, use })
