@@ -1,8 +1,9 @@
 // Works out a script's types, and inserts a check wherever a value is used as another type.
-part compiler_claims, compiler_compounds
+part compiler_claims, compiler_compounds, compiler_passes
 
 import ./casts { Cast }
 import ./checks { Boundary, Check }
+import ./fields { Names }
 import ./fully_typed {
   Local, Setting, has_no_any_if_given, is_written_empty, has_no_checks, is_fully_typed_statement,
   own_type, part_type,
@@ -17,13 +18,6 @@ import ./types { Kind, Type, are_consistent, function_type, list_type, record_ty
 import ./typing { is_well_typed, is_well_typed_program }
 
 const how_to_mix = ": to mix them, write `as Any` after one"
-
-// Most scripts are compiled in one pass, which gives up if a use with no Any needs a check. The
-// script then gets a pass that merges no checks, so that every use shows, and then one that seals
-// what it can.
-type Pass = direct | unmerged | sealing(Seals)
-
-type LeavesOutFunction {}
 
 // The script's statements, and the slot of each name that they define.
 type Globals { script: List<Statement>, slots: Map<Text, Size>, pass: Pass }
@@ -59,35 +53,10 @@ pub fn compile(script: [Statement]) -> List<CompiledStatement> {
     }
   }
 
-  compile_in(:direct, script) catch LeavesOutFunction(_) {
-    compile_sealed(script) catch LeavesOutFunction(_) { panic("only the direct pass gives up") }
-  }
+  compile_directly(script) else compile_sealed(script)
 }
 
-// A function that's left out needs no wrapper, so long as untyped code can't get it.
-fn compile_sealed(script: [Statement]) -> List<CompiledStatement> {
-  claim if succeeds { is_well_typed_program(result) and result.size == script.size }
-  claim if succeeds {
-    every i, compiled in result {
-      is_lean(compiled.term)
-        and (not is_fully_typed_statement(script[i], script) or has_no_checks(compiled.term))
-    }
-  }
-
-  unmerged = compile_in(:unmerged, script)
-  found = Seals.of(unmerged)
-  heads_sealed =
-    script.map(each => Statement { ..each, declared: found.seal_records_in(each.declared) })
-  sealed = compile_in(:sealing(found), heads_sealed)
-  for slot, compiled in sealed {
-    if left_out.has_checks(compiled.term) and not left_out.has_any_inside(unmerged[slot].term) {
-      fail left_out.rejection(compiled, found)
-    }
-  }
-
-  sealed
-}
-
+// Takes the whole script through one pass.
 fn compile_in(pass: Pass, script: [Statement]) -> List<CompiledStatement> {
   claim if succeeds { is_well_typed_program(result) and result.size == script.size }
   claim if succeeds {
@@ -189,8 +158,10 @@ fn Context.term(self, expression: Expression, use: Use?) -> Term {
     :unary(operator, operand) => @unary(operator, operand.value, span)
     :binary(operator, left, right) => @binary(operator, left.value, right.value, span)
     :field(record, name) => @access(:field(name), record.value, span)
-    :used_as(inner, written) =>
-      @term(inner.value, Use { wanted: @sealed(written), role: "the value before `as`" })
+    :used_as(inner, written) => @term(inner.value, Use {
+      wanted: @globals.pass.type_for(written),
+      role: "the value before `as`",
+    })
 
     // These hand the use on, so that the blame falls on the very part that gave the value.
     :branch(condition, yes, no) => @branch(condition.value, yes.value, no.value, use, span)
@@ -200,10 +171,6 @@ fn Context.term(self, expression: Expression, use: Use?) -> Term {
   }
 
   if use is some(given) { @convert(term, given, span) } else { term }
-}
-
-fn Context.sealed(self, written: Type) -> Type {
-  if @globals.pass is :sealing(found) { found.seal_records_in(written) } else { written }
 }
 
 // Makes a term fit its use.
@@ -226,11 +193,7 @@ fn Context.convert(self, take term: Term, use: Use, span: Span) -> Term {
   }
 
   boundary = Frozen.of(Boundary { span, role: use.role, from, to })
-  check = checks.at_boundary(boundary)
-  if @globals.pass is :direct and not check.is_empty() and not boundary.has_any() {
-    fail LeavesOutFunction {}
-  }
-
+  check = @globals.pass.check_at(boundary)
   spec cast = casts.cast_at(boundary)
   if @globals.pass is :unmerged {
     return Term { action: :checked(Frozen.of(term), check, proof_only([cast])), gives: to, span }
@@ -333,8 +296,12 @@ fn Context.function(self, function: Function, span: Span) -> Term {
   claim if succeeds { @is_valid_output(whole, none, result) }
 
   owner = function.name else "a function"
-  takes = @sealed(function.takes)
-  use = function.gives.map(given => Use { wanted: @sealed(given), role: "the result of {owner}" })
+  takes = @globals.pass.type_for(function.takes)
+  use = function.gives.map(given => Use {
+    wanted: @globals.pass.type_for(given),
+    role: "the result of {owner}",
+  })
+
   body = @with_local(function.parameter, takes).term(function.body, use)
   gives = function_type(takes, body.gives)
   limit_nesting(gives, span)
@@ -461,7 +428,7 @@ fn Context.bind(
   spec whole = Expression { form: :bind(name, declared, Frozen.of(bound), Frozen.of(body)), span }
   claim if succeeds { @is_valid_output(whole, use, result) }
 
-  value = @term(bound, declared.map(written => value_use(name, @sealed(written))))
+  value = @term(bound, declared.map(written => value_use(name, @globals.pass.type_for(written))))
   rest = @with_local(name, value.gives).term(body, use)
   gives = rest.gives
   Term { action: :bind(name, Frozen.of(value), Frozen.of(rest)), gives, span }

@@ -179,7 +179,7 @@ fn Context.record(self, record: Record, use: Use?, span: Span) -> Term {
     compiled.push(Frozen.of(@term(part, field_use(asked, layout.written[index]))))
   }
 
-  is_sealed = @globals.pass is :sealing(found) and found.is_sealed(layout.places.names.value)
+  is_sealed = @globals.pass.seals(layout.places.names.value)
   gives = record_type(layout.fill(compiled.map(term => term.gives)), is_sealed)
   limit_nesting(gives, span)
   prove if owes_no_checks { gives.has_no_any() }

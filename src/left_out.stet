@@ -1,64 +1,15 @@
-// Finds the field that a use leaves out of a record's type, and the fully typed code that would
-// need a check for one.
-//
-// Untyped code may read such a field, so a typed function inside it has to be wrapped. But fully
-// typed code gets no checks.
+// The message for fully typed code that leaves out a function which untyped code may call.
+// compiler_passes.stet says how such code is found.
 import ./boundaries { Boundaries, described }
-import ./checks { Check, leaves_out, type_at }
+import ./checks { Check }
 import ./fields { Names }
-import ./fully_typed { has_no_checks, has_no_any_inside }
 import ./seals { Seals }
 import ./source { Rejection, Span }
 import ./terms { CompiledStatement, Term }
-import ./types { Step, Type, fits, supplied }
+import ./types { Type, supplied }
 
-// The field that the path goes into, if one side's record type names it and the other's doesn't.
-pub fn field_on(path: [Step], from: Type, to: Type) -> Text? {
-  claim every at in 0..path.size {
-    if leaves_out(from, to, path, at) { result is some(name) and path[at] == :field(name) }
-  }
-
-  claim result is none or any at in 0..path.size { leaves_out(from, to, path, at) }
-  claim if loses_type(from, to, path) or loses_type(to, from, path) { result is not none }
-
-  step = try path.first()
-  prove every at in 1..path.size {
-    leaves_out(from, to, path, at) == leaves_out(from.at(step), to.at(step), path[1..], at - 1)
-  }
-
-  if step is :field(name)
-      and from.fields() is some(given)
-      and to.fields() is some(asked)
-      and given.names.has(name) != asked.names.has(name) {
-    return name
-  }
-
-  field_on(path[1..], from.at(step), to.at(step))
-}
-
-// Whether one side's type has no Any, and still says nothing of a value that the other side types.
-spec fn loses_type(own: Type, other: Type, path: [Step]) -> Bool {
-  (fits(own, other) or fits(other, own))
-    and own.has_no_any()
-    and type_at(own, path) is :untyped
-    and type_at(other, path).kind() is not none
-}
-
-pub fn has_checks(term: Term) -> Bool {
-  claim result == not has_no_checks(term)
-
-  (term.action is :checked(_, check, _) and not check.is_empty())
-    or term.parts().any(part => has_checks(part.value))
-}
-
-// Whether there's an Any in the type of any part. Merging checks can hide one.
-pub fn has_any_inside(unmerged: Term) -> Bool {
-  claim result == not has_no_any_inside(unmerged)
-
-  unmerged.gives.has_any() or unmerged.parts().any(part => has_any_inside(part.value))
-}
-
-// Why a fully typed statement that has checks is rejected.
+// Points at the first boundary that has a check in this statement, and at the use that keeps its
+// record from being sealed.
 pub fn rejection(statement: CompiledStatement, found: Seals) -> Rejection {
   boundary = Boundaries.of([statement]).in_order.first() else panic("each check has a boundary")
   message = "{described(boundary.value)}, which leaves out a function that untyped code may call"

@@ -57,9 +57,9 @@ test "fully typed code leaves out a function with no check, if no untyped code c
   expect after_sale(script)[0] == `{from: 10, rule: <function>}`
 
   program = compiled(sale + script)
-  expect program.all(
-    statement => statement.purpose.defined_name() != "offer" or not has_checks(statement.term)
-  )
+  offer = program.first_where(each => each.purpose.defined_name() == "offer")
+    else panic("each way defines it")
+  expect Boundaries.of([offer]).in_order.is_empty()
 }
 
 test "a record gets to untyped code through any other type, and from any depth" {

@@ -1,9 +1,8 @@
 // Says which boundary broke its promise, and which side of it is to blame.
 import ./boundaries { Boundaries, described }
 import ./checks { leaves_out, type_at }
-import ./left_out
 import ./source { Script }
-import ./types { Kind, Step, Type }
+import ./types { Kind, Step, Type, fits }
 import ./values { Blame }
 
 pub fn blame_report(blame: Blame, script: Script, numbered: Boundaries) -> Text {
@@ -45,7 +44,7 @@ pub fn blame_report(blame: Blame, script: Script, numbered: Boundaries) -> Text 
   boundary = promise.boundary.value
   proof checks.the_supplier_is_one_side(boundary.from, boundary.to, promise.path)
   proof checks.the_supplier_is_one_side(boundary.to, boundary.from, promise.path)
-  culprit = if left_out.field_on(promise.path, boundary.from, boundary.to) is some(name) {
+  culprit = if field_left_out(promise.path, boundary.from, boundary.to) is some(name) {
     "untyped code that got field {name}, which this boundary leaves out"
   } else if promise.blames_receiver() {
     handed_to(promise.path[0])
@@ -58,6 +57,38 @@ pub fn blame_report(blame: Blame, script: Script, numbered: Boundaries) -> Text 
       boundary: {described(boundary)}
       to blame: {culprit}
     """
+}
+
+// The field that the path goes into, if one side's record type names it and the other's doesn't.
+fn field_left_out(path: [Step], from: Type, to: Type) -> Text? {
+  claim every at in 0..path.size {
+    if leaves_out(from, to, path, at) { result is some(name) and path[at] == :field(name) }
+  }
+
+  claim result is none or any at in 0..path.size { leaves_out(from, to, path, at) }
+  claim if loses_type(from, to, path) or loses_type(to, from, path) { result is not none }
+
+  step = try path.first()
+  prove every at in 1..path.size {
+    leaves_out(from, to, path, at) == leaves_out(from.at(step), to.at(step), path[1..], at - 1)
+  }
+
+  if step is :field(name)
+      and from.fields() is some(given)
+      and to.fields() is some(asked)
+      and given.names.has(name) != asked.names.has(name) {
+    return name
+  }
+
+  field_left_out(path[1..], from.at(step), to.at(step))
+}
+
+// Whether one side's type has no Any, and still says nothing of a value that the other side types.
+spec fn loses_type(own: Type, other: Type, path: [Step]) -> Bool {
+  (fits(own, other) or fits(other, own))
+    and own.has_no_any()
+    and type_at(own, path) is :untyped
+    and type_at(other, path).kind() is not none
 }
 
 fn problem(blame: Blame) -> Text {

@@ -86,7 +86,7 @@ pub type Type =
   | list(item: Frozen<Type>)
   | record(Frozen<Fields<Type>>)
   // No script can write the rest. A sealed record never gets to untyped code, so it holds its other
-  // fields as sealed, and not as Any.
+  // fields as sealed, and not as Any. compiler_passes.stet says what that's for.
   | sealed_record(Frozen<Fields<Type>>)
   | sealed   // Such a value can only be shown or compared.
   | nothing  // No value has this type, which is what a sealed function takes.
