@@ -1,5 +1,5 @@
 // Works out a script's types, and inserts a check wherever a value is used as another type.
-part compiler_claims, compiler_compounds, compiler_passes
+part compiler_claims, compiler_compounds, compiler_mixing, compiler_passes
 
 import ./casts { Cast }
 import ./checks { Boundary, Check }
@@ -16,8 +16,6 @@ import ./syntax { Binary, Expression, Function, Items, Record, Statement, max_ne
 import ./terms { Access, Action, CompiledStatement, Term }
 import ./types { Kind, Type, are_consistent, function_type, list_type, record_type }
 import ./typing { is_well_typed, is_well_typed_program }
-
-const how_to_mix = ": to mix them, write `as Any` after one"
 
 // The script's statements, and the slot of each name that they define.
 type Globals { script: List<Statement>, slots: Map<Text, Size>, pass: Pass }
@@ -144,6 +142,9 @@ fn Context.term(self, expression: Expression, use: Use?) -> Term {
   }
 
   claim if succeeds and use is none and expression.form is :list(_) { result.gives is :list(_) }
+  claim if succeeds and use is none and is_written_empty(expression) {
+    result.gives.item() is :untyped
+  }
 
   span = expression.span
   term = match expression.form {
@@ -391,25 +392,13 @@ fn Context.branch(
 
   test = @term(condition, Use { wanted: :bool, role: "the condition of `if`" })
   var first = @term(yes, use), second = @term(no, use)
-  if use is none {
-    if yes.is_empty_list() and second.gives is :list(_) {
-      first = empty_list(second.gives, yes.span)
-    }
 
-    if no.is_empty_list() and first.gives is :list(_) { second = empty_list(first.gives, no.span) }
-  }
-
+  // They can only differ if nothing asks for a type.
   if first.gives != second.gives {
-    // Untyped code may mix what it likes. In typed code, a mix would bring in an Any unasked.
-    if @rejects_mixes and not are_consistent(first.gives, second.gives) {
-      message = "one branch is {first.gives.written()}, but the other is {second.gives.written()}"
-        + how_to_mix
-      fail Rejection { span, message }
-    }
-
-    mixed = Use { wanted: :untyped, role: "a branch of `if`" }
-    first = @convert(first, mixed, yes.span)
-    second = @convert(second, mixed, no.span)
+    offers = [offer(yes, first.gives), offer(no, second.gives)]
+    shared = Use { wanted: @shared_type(offers, :branches, span), role: "a branch of `if`" }
+    first = @fit(first, offers[0], shared, yes.span)
+    second = @fit(second, offers[1], shared, no.span)
   }
 
   gives = first.gives

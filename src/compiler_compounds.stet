@@ -9,72 +9,87 @@ fn Context.list(self, items: Items, use: Use?, span: Span) -> Term {
   }
 
   claim if succeeds and fits { @is_valid_output(whole, use, result) }
-
-  Items { parts, has_more } = items
-  spec owes_no_checks = @owes_no_checks(whole, use) and fits
+  claim if succeeds and use is none and items.parts.is_empty() { result.gives.item() is :untyped }
 
   // A use that no list can fit isn't handed on, so that the whole list is rejected.
-  asked = if use is some(given) and given.wanted.admits(:list) { given } else { none }
-  var compiled = List<Term>()
-  for index, part in parts {
-    invariant compiled.size == index
-    invariant every done, term in compiled {
-      @keeps_guarantees(term, owes_no_checks and (use is not none or not items.is_empty_item(done)))
-    }
-
-    invariant every done, term in compiled {
-      if owes_no_checks and use is none {
-        if items.is_empty_item(done) {
-          term.gives is :list(_)
-        } else {
-          term.gives == own_type(parts[done], @setting())
-        }
-      }
-    }
-
-    compiled.push(@term(part, asked.map(outer => part_use(outer, items.is_more(index)))))
+  if use is some(given) and given.wanted.admits(:list) {
+    @list_as_asked(items, given, span)
+  } else {
+    @list_of_own_type(items, span)
   }
-
-  item = asked?.wanted.item() else @item_type(items, offered_types(compiled, items), span)
-  prove if owes_no_checks
-      and use is none
-      and (not has_more or compiled[parts.size - 1].gives is :list(_)) {
-    list_type(item) == own_type(whole, @setting()) and item.has_no_any()
-  }
-
-  own = Use { wanted: list_type(item), role: "a list" }
-  limit_nesting(own.wanted, span)
-
-  var fitted = List<Frozen<Term>>()
-  for index, term in compiled {
-    invariant fitted.size == index
-    invariant if owes_no_checks and has_more and index == parts.size {
-      compiled[index - 1].gives is :list(_)
-    }
-
-    invariant every fit in fitted {
-      @keeps_guarantees(fit.value, owes_no_checks and own.wanted.has_no_any())
-    }
-
-    invariant every done, fit in fitted { fit.gives == part_type(own.wanted.item(), items, done) }
-
-    fitted.push(
-      Frozen.of(
-        if items.is_empty_item(index) and item is :list(_) {
-          empty_list(item, parts[index].span)
-        } else {
-          @convert(term, part_use(own, items.is_more(index)), parts[index].span)
-        }
-      )
-    )
-  }
-
-  Term { action: :build(:list(has_more), fitted), gives: own.wanted, span }
 }
 
-// A written `[]` that takes this type.
-fn empty_list(gives: Type, span: Span) -> Term {
-  Term { action: :build(:list(false), []), gives, span }
+// A list whose parts each take their type from its use.
+fn Context.list_as_asked(self, items: Items, use: Use, span: Span) -> Term {
+  spec whole = Expression { form: :list(items), span }
+  proved require use.wanted.admits(:list)
+  claim if succeeds {
+    @is_valid_output(whole, use, result) and result.gives is :list(_)
+  }
+
+  var parts = List<Frozen<Term>>()
+  for index, part in items.parts {
+    invariant parts.size == index
+    invariant every done, term in parts {
+      @keeps_guarantees(term.value, @owes_no_checks(whole, use))
+        and term.gives == part_type(use.wanted.item(), items, done)
+    }
+
+    parts.push(Frozen.of(@term(part, part_use(use, items.is_more(index)))))
+  }
+
+  gives = list_type(use.wanted.item())
+  limit_nesting(gives, span)
+  Term { action: :build(:list(items.has_more), parts), gives, span }
+}
+
+// A list that nothing asks a type of, so that its items have to find one to share.
+fn Context.list_of_own_type(self, items: Items, span: Span) -> Term {
+  spec whole = Expression { form: :list(items), span }
+  claim if succeeds {
+    @is_valid_output(whole, none, result) and result.gives is :list(_)
+  }
+
+  claim if succeeds and items.parts.is_empty() { result.gives.item() is :untyped }
+
+  spec owes_no_checks = @owes_no_checks(whole, none)
+  terms = @parts_alone(items)
+  offers = List.filled_by(terms.size, index => item_offer(items, index, terms[index].gives))
+  own = Use { wanted: list_type(@shared_type(offers, :items, span)), role: "a list" }
+  limit_nesting(own.wanted, span)
+  prove if owes_no_checks and (not items.has_more or terms[terms.size - 1].gives is :list(_)) {
+    own.wanted == own_type(whole, @setting()) and own.wanted.has_no_any()
+  }
+
+  var parts = List<Frozen<Term>>()
+  for index, term in terms {
+    invariant parts.size == index
+    invariant if owes_no_checks and items.has_more and index == terms.size {
+      terms[index - 1].gives is :list(_)
+    }
+
+    invariant every done, part in parts {
+      @keeps_guarantees(part.value, owes_no_checks and own.wanted.has_no_any())
+        and part.gives == part_type(own.wanted.item(), items, done)
+    }
+
+    use = part_use(own, items.is_more(index))
+    parts.push(Frozen.of(@fit(term, offers[index], use, items.parts[index].span)))
+  }
+
+  Term { action: :build(:list(items.has_more), parts), gives: own.wanted, span }
+}
+
+// Compiles each part of a list with nothing asked of it.
+fn Context.parts_alone(self, items: Items) -> List<Term> {
+  claim if succeeds {
+    result.size == items.parts.size and every index, term in result {
+      @is_valid_output(items.parts[index], none, term)
+        and (not is_written_empty(items.parts[index]) or term.gives is :list(_))
+    }
+  }
+
+  items.parts.map(part => @term(part, none))
 }
 
 // What a list's use needs of one of its items, or of the list that follows `..`.
@@ -87,71 +102,13 @@ fn part_use(whole: Use, is_more: Bool) -> Use {
   Use { wanted: item, role: "an item of {whole.role}" }
 }
 
-// The type of the items that each part gives to its list.
-fn offered_types(parts: [Term], items: Items) -> List<Type> {
-  List.filled_by(parts.size, index => {
-    if items.is_more(index) { parts[index].gives.item() } else { parts[index].gives }
-  })
-}
-
-// The item type of a list that nothing asks a type of. Each `[]` takes the type of the other items,
-// if that's one list type.
-fn Context.item_type(self, items: Items, offered: [Type], span: Span) -> Type {
-  require offered.size == items.parts.size
-  claim if succeeds
-      and (offered.size == 1 or @rejects_mixes)
-      and items.parts.find_where(part => not is_written_empty(part)) is some(at)
-      and every index, each in offered {
-        if items.is_empty_item(index) {
-          each is :list(_) and offered[at] is :list(_)
-        } else {
-          each.has_no_any()
-        }
-      } {
-    result == offered[at]
+// What follows `..` isn't an item, and offers the type of its own items.
+fn item_offer(items: Items, index: Size, gives: Type) -> Offer {
+  if items.is_more(index) {
+    Offer { gives: gives.item(), is_empty_list: false }
+  } else {
+    offer(items.parts[index], gives)
   }
-
-  if items.parts.find_where(part => not part.is_empty_list()) is some(at)
-      and offered[at] is :list(_)
-      and every index, other in offered { other == offered[at] or items.is_empty_item(index) } {
-    return offered[at]
-  }
-
-  @mixed(offered, span)
-}
-
-// Items mix as the branches of an `if` do.
-fn Context.mixed(self, offered: [Type], span: Span) -> Type {
-  claim if succeeds and offered.size > 0 and every each in offered { each == offered[0] } {
-    result == offered[0]
-  }
-
-  claim if succeeds and @rejects_mixes and not offered.has(:untyped) {
-    every a in offered {
-      every b in offered { a == b or types.agree(a, b) }
-    }
-  }
-
-  [first, ..] = offered else return :untyped
-  if offered.all(other => other == first) { return first }
-  if not @rejects_mixes or offered.has(:untyped) { return :untyped }
-
-  var distinct = List<Type>()
-  for done, later in offered {
-    invariant every earlier in offered[..done] { distinct.has(earlier) }
-    invariant every a in distinct {
-      every b in distinct { a == b or types.agree(a, b) }
-    }
-
-    if distinct.first_where(earlier => not are_consistent(earlier, later)) is some(earlier) {
-      message = "one item is {earlier.written()}, but another is {later.written()}{how_to_mix}"
-      fail Rejection { span, message }
-    }
-
-    distinct.push_unique(later)
-  }
-
-  :untyped
 }
 
 fn Context.record(self, record: Record, use: Use?, span: Span) -> Term {

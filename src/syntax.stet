@@ -76,11 +76,6 @@ pub fn Expression.is_empty_list(self) -> Bool { @form is :list(items) and items.
 
 pub fn Items.is_more(self, index: Int) -> Bool { @has_more and index == @parts.size - 1 }
 
-// Whether this part is an item that's a written `[]`. What follows `..` isn't an item.
-pub fn Items.is_empty_item(self, index: Size) -> Bool {
-  @parts[index].is_empty_list() and not @is_more(index)
-}
-
 pub fn Constant.shown(self) -> Text {
   match self {
     :int(number) => "{number}"
