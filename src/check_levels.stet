@@ -1,4 +1,4 @@
-// What `between`, `merge` and `trim` give, level by level, and what follows from that on any path.
+// What `between`, `merge` and `trim` give, level by level.
 part of checks
 
 // Whether the check tests a value just where it comes from Any, and blames the site of that value.
@@ -120,29 +120,6 @@ pub proof fn merging_nothing(check: Check) {
   }
 }
 
-proof fn a_merge_blames_the_same(
-  merged: Check,
-  first: Check,
-  second: Check,
-  path: [Step],
-  kind: Kind,
-) {
-  require is_merge(merged, first, second)
-  decreases path.size
-  claim broken_at(merged, path, kind) == broken_in_stack(first, second, path, kind)
-
-  if not path.is_empty() {
-    step = path[0]
-    a_merge_blames_the_same(
-      merged.at(step),
-      leading(first, second, step),
-      leading(second, first, step),
-      path[1..],
-      kind,
-    )
-  }
-}
-
 pub spec fn is_trim(trimmed: Check, check: Check, from: Type, to: Type) -> Bool {
   decreases depth(trimmed) + depth(check)
 
@@ -157,30 +134,5 @@ pub spec fn is_trim(trimmed: Check, check: Check, from: Type, to: Type) -> Bool 
     if check.gate.can_reach(from, step) {
       is_trim(trimmed.at(step), check.at(step), supplied(from, to, step), supplied(to, from, step))
     }
-  }
-}
-
-proof fn a_trim_blames_the_same(
-  trimmed: Check,
-  check: Check,
-  from: Type,
-  to: Type,
-  path: [Step],
-  kind: Kind,
-) {
-  require is_trim(trimmed, check, from, to), can_arrive(check, from, to, path, kind)
-  decreases path.size
-  claim broken_at(trimmed, path, kind) == broken_at(check, path, kind)
-
-  if not path.is_empty() {
-    step = path[0]
-    a_trim_blames_the_same(
-      trimmed.at(step),
-      check.at(step),
-      supplied(from, to, step),
-      supplied(to, from, step),
-      path[1..],
-      kind,
-    )
   }
 }

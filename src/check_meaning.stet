@@ -15,20 +15,6 @@ pub spec fn flows_back(path: [Step]) -> Bool {
   not path.is_empty() and (path[0] is :argument) != flows_back(path[1..])
 }
 
-// The same as `broken_at`, for two checks that are stacked and not merged.
-pub spec fn broken_in_stack(
-  first: Check,
-  second: Check,
-  path: [Step],
-  kind: Kind,
-) -> Frozen<Promise>? {
-  if flows_back(path) {
-    broken_at(second, path, kind) else broken_at(first, path, kind)
-  } else {
-    broken_at(first, path, kind) else broken_at(second, path, kind)
-  }
-}
-
 // How far wrappers nest. Each level has one check for each step, and a gate keeps no promise that
 // adds nothing, so this and the number of field names in the script limit a check's size.
 pub spec fn depth(check: Check) -> Int {
@@ -81,23 +67,6 @@ proof fn one_level_more_than_its_steps(check: Check, limit: Int) {
 // Whether the types allow a value of this kind to get past the check's gates.
 pub spec fn lets_through(check: Check, from: Type, kind: Kind) -> Bool {
   from.admits(kind) and check.gate.broken_by(kind) is none
-}
-
-// Whether a value of this kind can turn up at the end of the path, if the supplier keeps to `from`
-// and the receiver keeps to `to`.
-pub spec fn can_arrive(check: Check, from: Type, to: Type, path: [Step], kind: Kind) -> Bool {
-  decreases path.size
-
-  if path.is_empty() { return from.admits(kind) }
-  step = path[0]
-  check.gate.can_reach(from, step)
-    and can_arrive(
-      check.at(step),
-      supplied(from, to, step),
-      supplied(to, from, step),
-      path[1..],
-      kind,
-    )
 }
 
 // Whether each test is the first to stop some value that the types allow, and each wrapper has such

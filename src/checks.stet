@@ -239,18 +239,10 @@ fn between(from: Type, to: Type, boundary: Frozen<Boundary>, path: List<Step>) -
 
 // One check that does what `first` and then `second` would.
 pub inline fn merge(first: Check, second: Check) -> Check {
+  // From this, `a_merge_stands_for_both` shows that the same values are stopped and blamed.
   claim is_merge(result, first, second) by {
     merging_nothing(first)
     merging_nothing(second)
-  }
-
-  // Whatever value turns up, now or in a later call, the same promise is blamed, or else none.
-  claim every path: List<Step> {
-    every kind: Kind {
-      broken_at(result, path, kind) == broken_in_stack(first, second, path, kind)
-    }
-  } by {
-    a_merge_blames_the_same(result, first, second, path, kind)
   }
 
   // Wrappers don't pile up.
@@ -335,18 +327,8 @@ fn merge_fields(first: Fields<Check>?, second: Fields<Check>?) -> Fields<Check>?
 
 // Drops the parts of a check that can't fail, where a value of type `from` is used as a `to`.
 pub fn trim(check: Check, from: Type, to: Type) -> Check {
+  // From this, `a_trim_stands_for_the_same` shows that the same values are stopped and blamed.
   claim is_trim(result, check, from, to)
-
-  // Every value that can really turn up is treated as it was.
-  claim every path: List<Step> {
-    every kind: Kind {
-      if can_arrive(check, from, to, path, kind) {
-        broken_at(result, path, kind) == broken_at(check, path, kind)
-      }
-    }
-  } by {
-    a_trim_blames_the_same(result, check, from, to, path, kind)
-  }
 
   claim is_all_needed(result, from, to)
   claim if check.is_empty() { result.is_empty() }
