@@ -1,4 +1,8 @@
 // What a check does for types.
+//
+// `stands_for` says more than `converts`, so it's all that the compiler proves. What `converts`
+// adds is that it needs no list of casts. A value or a task keeps none as it runs, so this is how
+// its type is stated, and why a merge has a second proof here.
 part of checks
 
 // Whether every value of type `from` that gets through the check can be trusted as a `to`. That
@@ -113,34 +117,7 @@ pub proof fn merged_wrappers_convert(
   }
 }
 
-proof fn a_trim_converts(trimmed: Check, check: Check, from: Type, to: Type) {
-  require is_trim(trimmed, check, from, to), converts(check, from, to)
-  decreases depth(trimmed) + from.weight() + to.weight()
-  claim converts(trimmed, from, to)
-
-  if depth(trimmed) + from.weight() + to.weight() > 0 {
-    prove every kind: Kind {
-      if lets_through(trimmed, from, kind) {
-        to.admits(kind) and converts_inside(trimmed, kind, from, to)
-      }
-    } by {
-      prove every step: Step {
-        if kind.may_have(step) {
-          converts(trimmed.at(step), supplied(from, to, step), supplied(to, from, step))
-        }
-      } by {
-        a_trim_converts(
-          trimmed.at(step),
-          check.at(step),
-          supplied(from, to, step),
-          supplied(to, from, step),
-        )
-      }
-    }
-  }
-}
-
-proof fn standing_for_casts_converts(check: Check, row: [Cast], from: Type, to: Type) {
+pub proof fn standing_for_casts_converts(check: Check, row: [Cast], from: Type, to: Type) {
   require stands_for(check, row, from, to)
   decreases depth(check) + from.weight() + to.weight()
   claim converts(check, from, to)

@@ -140,7 +140,6 @@ fn check_of(take gate: Gate, take wrapper: Wrapper) -> Check {
 // The check that holds a boundary to its promise.
 pub fn at_boundary(boundary: Frozen<Boundary>) -> Check {
   proved require fits(boundary.from, boundary.to)
-  claim converts(result, boundary.from, boundary.to)
   claim stands_for(result, [casts.cast_at(boundary)], boundary.from, boundary.to)
   claim is_all_needed(result, boundary.from, boundary.to)
 
@@ -185,12 +184,7 @@ pub fn at_boundary(boundary: Frozen<Boundary>) -> Check {
   }
 
   check = between(boundary.from, boundary.to, boundary, [])
-  proof {
-    cast = casts.cast_at(boundary)
-    a_boundary_stands_for_its_cast(check, cast)
-    standing_for_casts_converts(check, [cast], boundary.from, boundary.to)
-  }
-
+  proof a_boundary_stands_for_its_cast(check, casts.cast_at(boundary))
   check
 }
 
@@ -248,6 +242,7 @@ pub inline fn merge(first: Check, second: Check) -> Check {
   // Wrappers don't pile up.
   claim depth(result) <= max(depth(first), depth(second))
 
+  // The machine merges checks with no casts at hand, and relies on this for the types of values.
   claim every a: Type {
     every b: Type {
       every c: Type {
@@ -334,10 +329,6 @@ pub fn trim(check: Check, from: Type, to: Type) -> Check {
   claim if check.is_empty() { result.is_empty() }
   claim depth(result) <= depth(check) by {
     if result.wrapper is not none { one_level_more_than_its_steps(result, depth(check)) }
-  }
-
-  claim if converts(check, from, to) { converts(result, from, to) } by {
-    a_trim_converts(result, check, from, to)
   }
 
   var wrapper = Wrapper {}

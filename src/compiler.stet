@@ -207,7 +207,6 @@ fn Context.convert(self, take term: Term, use: Use, span: Span) -> Term {
 // already. The two then become one.
 fn Context.followed_by(self, term: Term, check: Check, to: Type, cast: ProofOnly<Cast>) -> Term {
   proved require checks.stands_for(check, [cast], term.gives, to) and @is_well_typed_as(term, none)
-  proved require checks.converts(check, term.gives, to)
   claim result.gives == to and @is_well_typed_as(result, none)
   claim adds_cast(result, term, cast)
   claim if is_lean(term) and checks.is_all_needed(check, term.gives, to) { is_lean(result) }

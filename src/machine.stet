@@ -251,8 +251,10 @@ fn begin(take task: Task, edit stack: Stack, globals: Globals) -> State {
       spec own = task.term.gives
       finish(values.object_of(:closure(body, task.scope), proof_only(own)), task.pending)
     }
-    :checked(inner, check, _) =>
+    :checked(inner, check, unmerged) => {
+      proof checks.standing_for_casts_converts(check, unmerged, inner.gives, task.term.gives)
       :begin(Task { term: inner, scope: task.scope, pending: checks.merge(check, task.pending) })
+    }
     :build(compound, []) => finish(
       operators.build(compound, [], proof_only([]), proof_only(task.term.gives)),
       task.pending,

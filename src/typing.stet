@@ -1,7 +1,7 @@
 // The typing rules of the explicit program. The compiler is proved to keep them, and the machine
 // relies on nothing else. They know no Any that's used as an Int: only a check changes a type,
 // and it has to do what the casts that it stands for would.
-import ./checks { converts, stands_for }
+import ./checks { stands_for }
 import ./terms {
   CompiledStatement, Compound, Term, binary_signature, constant_type, unary_signature,
 }
@@ -57,8 +57,7 @@ pub spec fn is_well_typed(term: Term, locals: [Type], globals: [Type]) -> Bool {
     :access(access, whole) => access.suits(whole.gives)
       and term.gives == access.gives(whole.gives)
       and is_well_typed(whole.value, locals, globals)
-    :checked(inner, check, unmerged) => converts(check, inner.gives, term.gives)
-      and stands_for(check, unmerged, inner.gives, term.gives)
+    :checked(inner, check, unmerged) => stands_for(check, unmerged, inner.gives, term.gives)
       and is_well_typed(inner.value, locals, globals)
   }
 }
