@@ -2,14 +2,13 @@
 import ./boundaries { Boundaries }
 import ./machine
 import ./model { Broken, Outcome, Stopped, by_model }
-import ./operators { Fault }
 import ./random_scripts { random_narrowing, random_recursion, random_script }
 import ./report
 import ./source { Script }
 import ./stages { compiled, listed }
+import ./stops { Blame, Problem, Stop }
 import ./syntax
 import ./types { Step }
-import ./values { Blame }
 
 // What follows the first `lead` in the text, up to the end of its line.
 fn rest_of_line(text: Str, lead: Str) -> Text {
@@ -44,10 +43,10 @@ table letter(step: Step) -> Str {
 fn by_machine(text: Str, max_waiting: machine.Depth = 2_000_000) -> Outcome {
   var outcome = Outcome {}
   program = compiled(text)
-  machine.run(program, line => outcome.printed.push(line), max_waiting) catch e {
-    match e {
-      Blame(blame) => outcome.broken = as_reported(blame, text, Boundaries.of(program))
-      Fault(fault) => outcome.stopped = Stopped { problem: fault.problem.name, span: fault.span }
+  machine.run(program, line => outcome.printed.push(line), max_waiting) catch Stop(stop) {
+    match stop {
+      :blamed(blame) => outcome.broken = as_reported(blame, text, Boundaries.of(program))
+      :fault(problem, span) => outcome.stopped = Stopped { problem: problem.name, span }
     }
   }
 
@@ -86,7 +85,7 @@ test "merged checks give the same output and the same blame as separate ones" {
   // The scripts have to reach every ending, and blame deep inside wrappers.
   expect 500 < finished < 2_500
   expect ["", "a", "r", "aa", "ar", "ra", "rr"].all(path => paths.has(path))
-  expect operators.Problem.all.all(problem => problem is :empty_list or problems.has(problem.name))
+  expect Problem.all.all(problem => problem is :empty_list or problems.has(problem.name))
   if compounds > 0.0 {
     expect problems.has("empty_list") and problems.has("no field")
     expect ["i", "f", "if", "fi", "ia", "fa", "ir", "fr", "ai", "af", "ri", "rf"].all(

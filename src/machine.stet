@@ -7,16 +7,17 @@ part machine_mirror, machine_soundness, machine_turns, machine_wrapper_limit
 
 import ./casts
 import ./checks { Check, converts, stands_for }
-import ./operators { Fault }
+import ./operators
 import ./plain { Steps }
 import ./plain_program { after_turns, ends, prints, slot_due }
 import ./plain_reading
 import ./reading
 import ./source { Span }
+import ./stops { Stop }
 import ./terms { CompiledStatement, Term }
 import ./types { Type }
 import ./typing { is_well_typed, is_well_typed_program }
-import ./values { Blame, Scope, Value }
+import ./values { Scope, Value }
 
 // How many expressions may be waiting at once. Only tests ask for a lower limit.
 pub type Depth = Size where it >= 1
@@ -55,12 +56,8 @@ pub fn run<E>(
   }
 
   claim if succeeds { ends(program, max_waiting, print_line.calls.size, :finished) }
-  claim if fails Blame(blame) {
-    ends(program, max_waiting, print_line.calls.size, :stopped(blame.as_stop()))
-  }
-
-  claim if fails Fault(fault) {
-    ends(program, max_waiting, print_line.calls.size, :stopped(fault.as_stop()))
+  claim if fails Stop(stop) {
+    ends(program, max_waiting, print_line.calls.size, :stopped(stop.twin()))
   }
 
   // However it recurses, there are never too many expressions waiting.
@@ -130,8 +127,7 @@ fn evaluate(term: Term, globals: Globals) -> Value {
   }
 
   claim if succeeds { plainly_gives(term, globals, result) }
-  claim if fails Blame(blame) { plainly_stops(term, globals, blame.as_stop()) }
-  claim if fails Fault(fault) { plainly_stops(term, globals, fault.as_stop()) }
+  claim if fails Stop(stop) { plainly_stops(term, globals, stop.twin()) }
 
   // No operand is of the wrong kind, and no name is missing, since either would be a panic.
   claim never panics except ["deep recursion"]
@@ -180,10 +176,8 @@ fn step(take state: State, edit stack: Stack, globals: Globals) -> State {
       next = plain.step(twin, twins)
       if succeeds {
         result.mirrors(stack, next)
-      } else if fails Blame(blame) {
-        next.state == :stopped(blame.as_stop())
       } else {
-        fails Fault(fault) and next.state == :stopped(fault.as_stop())
+        fails Stop(stop) and next.state == :stopped(stop.twin())
       }
     }
   }
@@ -216,10 +210,8 @@ fn begin(take task: Task, edit stack: Stack, globals: Globals) -> State {
       next = plain.step(twin, twins)
       if succeeds {
         result.mirrors(stack, next)
-      } else if fails Blame(blame) {
-        next.state == :stopped(blame.as_stop())
       } else {
-        fails Fault(fault) and next.state == :stopped(fault.as_stop())
+        fails Stop(stop) and next.state == :stopped(stop.twin())
       }
     }
   } by {
@@ -244,7 +236,7 @@ fn begin(take task: Task, edit stack: Stack, globals: Globals) -> State {
     :constant(constant) => finish(:constant(constant), task.pending)
     :local(_, distance) => finish(task.scope.local(distance), task.pending)
     :global(_, slot) => {
-      value = globals.held[slot] else fail Fault { problem: :not_set_yet, span: task.term.span }
+      value = globals.held[slot] else fail Stop.fault(:not_set_yet, task.term.span)
       finish(value, task.pending)
     }
     :function(_, body) => {
@@ -268,7 +260,7 @@ fn begin(take task: Task, edit stack: Stack, globals: Globals) -> State {
         | :bind(_, part, _) => {
       if stack.frames.size == globals.max_waiting {
         waiting = stack.frames.map(frame => frame.task.term.span)
-        fail Fault { problem: :too_deep, span: commonest(waiting) }
+        fail Stop.fault(:too_deep, commonest(waiting))
       }
 
       wait_for(part, Frame { task }, edit stack)
@@ -309,10 +301,8 @@ inline fn resume(
       next = plain.unlimited_step(twin, twins)
       if succeeds {
         result.mirrors(stack, next)
-      } else if fails Blame(blame) {
-        next.state == :stopped(blame.as_stop())
       } else {
-        fails Fault(fault) and next.state == :stopped(fault.as_stop())
+        fails Stop(stop) and next.state == :stopped(stop.twin())
       }
     }
   }
@@ -395,7 +385,7 @@ fn call(
       if succeeds {
         result is :begin(task) and next is :begin(other) and task.mirrors(other, wanted)
       } else {
-        fails Blame(blame) and next == :stopped(blame.as_stop())
+        fails Stop(stop) and next == :stopped(stop.twin())
       }
     }
   } by {

@@ -6,14 +6,13 @@ import io
 import ./boundaries { Boundaries }
 import ./compiler
 import ./machine
-import ./operators { Fault }
 import ./parser
 import ./printer
 import ./report
 import ./source { Script }
+import ./stops { Stop }
 import ./terms { CompiledStatement }
 import ./typing { is_well_typed_program }
-import ./values { Blame }
 
 // Prints a partly typed script with its checks written out, and runs it.
 data Options {
@@ -41,8 +40,8 @@ fn main() -> u8 {
   boundaries = Boundaries.of(program)
   print_and_run(program, boundaries, script, options) catch e {
     return match e {
-      Blame(blame) => stop(check_failed, report.blame_report(blame, script, boundaries))
-      Fault(fault) => stop(script_faulted, script.point_at(fault.span, fault.problem.message))
+      Stop(:blamed(blame)) => stop(check_failed, report.blame_report(blame, script, boundaries))
+      Stop(:fault(problem, span)) => stop(script_faulted, script.point_at(span, problem.message))
       io.Error(reason) => io.report(io_failed, "checks: the output is incomplete: {reason}")
     }
   }

@@ -3,25 +3,12 @@ import ./plain
 import ./plain_operators
 import ./reading
 import ./source { Span }
+import ./stops { Stop }
 import ./syntax { Binary, Unary }
 import ./terms { Access, Compound, Term, binary_signature, unary_signature }
 import ./types { Type }
 import ./typing
-import ./values { Blame, Value }
-
-// What can stop a script, apart from a check.
-pub table Problem   | message: Str {
-  overflow          | "the result is too large for an Int"
-  division_by_zero  | "this divides by zero"
-  compared_function | "a function can't be compared"
-  empty_list        | "this list is empty"
-  not_set_yet       | "this is used before its `let` has run"
-  too_deep          | "this recursion goes too deep"
-}
-
-pub data Fault { problem: Problem, span: Span }
-
-pub spec fn Fault.as_stop(self) -> plain.Stop { :fault(@problem, @span) }
+import ./values { Value }
 
 // Whether an operand is of the type that its operator needs, if it needs one.
 spec fn is_fit(operand: Value, takes: Type?) -> Bool {
@@ -39,10 +26,8 @@ pub fn unary(operator: Unary, operand: Value, span: Span) -> Value {
       plainly = plain.unary(operator, twin, span)
       if succeeds {
         plainly == :ready(:constant(result.seen()))
-      } else if fails Blame(blame) {
-        plainly == :stopped(blame.as_stop())
       } else {
-        fails Fault(fault) and plainly == :stopped(fault.as_stop())
+        fails Stop(stop) and plainly == :stopped(stop.twin())
       }
     }
   }
@@ -74,10 +59,8 @@ pub fn binary(operator: Binary, left: Value, right: Value, span: Span) -> Value 
       plainly = plain.binary(operator, first, second, span)
       if succeeds {
         plainly == :ready(:constant(result.seen()))
-      } else if fails Blame(blame) {
-        plainly == :stopped(blame.as_stop())
       } else {
-        fails Fault(fault) and plainly == :stopped(fault.as_stop())
+        fails Stop(stop) and plainly == :stopped(stop.twin())
       }
     }
   }
@@ -204,17 +187,15 @@ pub fn look_into(access: Access, whole: Value, span: Span, held_as: ProofOnly<Ty
       plainly = plain.look_into(access, twin, span)
       if succeeds {
         plainly is :ready(other) and result.mirrors(other, access.gives(held_as))
-      } else if fails Blame(blame) {
-        plainly == :stopped(blame.as_stop())
       } else {
-        fails Fault(fault) and plainly == :stopped(fault.as_stop())
+        fails Stop(stop) and plainly == :stopped(stop.twin())
       }
     }
   }
 
   match access {
     :empty => bool(whole is :empty_list)
-    :first | :rest if whole is :empty_list => fail Fault { problem: :empty_list, span }
+    :first | :rest if whole is :empty_list => fail Stop.fault(:empty_list, span)
     :first => whole.first()
     :rest => whole.rest()
     :field(name) => {
@@ -225,16 +206,16 @@ pub fn look_into(access: Access, whole: Value, span: Span, held_as: ProofOnly<Ty
 }
 
 fn are_equal(left: Value, right: Value, span: Span) -> Bool {
-  reading.are_equal(left, right) else fail Fault { problem: :compared_function, span }
+  reading.are_equal(left, right) else fail Stop.fault(:compared_function, span)
 }
 
 fn divisor(number: Int, span: Span) -> Int {
-  if number == 0 { fail Fault { problem: :division_by_zero, span } }
+  if number == 0 { fail Stop.fault(:division_by_zero, span) }
   number
 }
 
 fn int(exact: Int?, span: Span) -> Value {
-  :constant(:int(exact else fail Fault { problem: :overflow, span }))
+  :constant(:int(exact else fail Stop.fault(:overflow, span)))
 }
 
 fn bool(truth: Bool) -> Value { :constant(:bool(truth)) }

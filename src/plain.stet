@@ -4,10 +4,10 @@
 // can't fail, and a function, a list or a record gets one more wrapper from each.
 import ./casts { Cast, Site }
 import ./fields { Names }
-import ./operators { Problem }
 import ./plain_operators { Answer, Seen }
 import ./plain_reading
 import ./source { Span }
+import ./stops { Problem }
 import ./syntax { Binary, Unary }
 import ./terms { Access, Compound, Term }
 

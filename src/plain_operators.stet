@@ -1,7 +1,7 @@
 // What the operators mean, in exact arithmetic. This is only for proofs. `show`, `==` and `!=` read
 // all of their operands, so they're in plain_reading.stet.
 import ./fields { Names }
-import ./operators { Problem }
+import ./stops { Problem }
 import ./syntax { Binary, Constant, Unary }
 import ./types { Kind }
 

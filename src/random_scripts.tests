@@ -3,7 +3,6 @@
 import random
 import ./fields { Fields, Layout }
 import ./machine
-import ./operators { Fault }
 import ./source { Span }
 import ./stages { compiled, listed, run_of }
 import ./terms { Term }
@@ -450,8 +449,7 @@ fn Writer.altered(edit self, meant: Type) -> Type {
 // A script with no mistakes can still have a fault, but no check may stop it.
 fn output_of(script: Str) -> List<Text> {
   run = run_of(script)
-  expect run.ending is :finished
-    | :faulted(Fault { problem: :overflow | :division_by_zero | :empty_list, .. })
+  expect run.ending is :finished | :stopped(:fault(:overflow | :division_by_zero | :empty_list, _))
   run.summary()
 }
 
@@ -473,14 +471,12 @@ fn spans_in(term: Term) -> List<Span> {
 
 // Which of its expressions the report points at, if the script goes too deep.
 fn too_deep_at(script: Str, max_waiting: machine.Depth) -> Int? {
-  program = compiled(script)
-  machine.run(program, _ => {}, max_waiting) catch Fault(fault) {
-    expect fault.problem is :too_deep
-    spans = program.flat_map(item => spans_in(item.term))
-    return spans.find(fault.span) else panic("the report points at no expression")
-  }
+  ending = run_of(script, max_waiting).ending
+  if ending is :finished { return none }
 
-  none
+  :stopped(:fault(:too_deep, span)) = ending else panic("only its depth can stop this script")
+  spans = compiled(script).flat_map(statement => spans_in(statement.term))
+  spans.find(span) else panic("the report points at no expression")
 }
 
 test "checks and wrappers don't change whether a run is too deep, or where" {

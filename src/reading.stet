@@ -8,8 +8,9 @@ import ./lexer
 import ./plain
 import ./plain_operators
 import ./plain_reading { Compared, Shown }
+import ./stops { Stop }
 import ./syntax { Constant }
-import ./values { Blame, Value }
+import ./values { Value }
 
 pub table Mark | written: Str {
   open_list    | "["
@@ -30,7 +31,7 @@ type Reader { pieces: List<Piece> = [], places: List<Place> = [] }
 // The value as `print` and `show` give it. Only a text that's inside it is quoted.
 pub fn shown(value: Value) -> Text {
   claim if succeeds { is_shown_as(value, :text(result.bytes)) }
-  claim if fails Blame(blame) { is_shown_as(value, :stopped(blame.as_stop())) }
+  claim if fails Stop(stop) { is_shown_as(value, :stopped(stop.twin())) }
 
   if value is :constant(constant) { return constant.shown() }
 
@@ -59,7 +60,7 @@ pub fn are_equal(left: Value, right: Value) -> Bool? {
     )
   }
 
-  claim if fails Blame(blame) { compare_as(left, right, :stopped(blame.as_stop())) }
+  claim if fails Stop(stop) { compare_as(left, right, :stopped(stop.twin())) }
 
   // Comparing a list with an empty one always has an answer, and reads neither.
   spec has_empty = left is :empty_list or right is :empty_list
@@ -87,7 +88,7 @@ fn pieces_of(value: Value) -> List<Piece> {
       if succeeds {
         plainly.stop is none and plainly.pieces == seen(result)
       } else {
-        fails Blame(blame) and plainly.stop == blame.as_stop()
+        fails Stop(stop) and plainly.stop == stop.twin()
       }
     }
   }
@@ -130,7 +131,7 @@ fn Reader.go_on(edit self) {
   claim every other: plain_reading.Reader {
     if (old self).mirrors(other) {
       next = other.go_on()
-      if succeeds { @mirrors(next) } else { fails Blame(blame) and next.stop == blame.as_stop() }
+      if succeeds { @mirrors(next) } else { fails Stop(stop) and next.stop == stop.twin() }
     }
   }
 

@@ -2,8 +2,8 @@
 import ./boundaries { Boundaries, described }
 import ./checks { leaves_out, type_at }
 import ./source { Script }
+import ./stops { Blame }
 import ./types { Kind, Step, Type, fits }
-import ./values { Blame }
 
 pub fn blame_report(blame: Blame, script: Script, numbered: Boundaries) -> Text {
   spec crossed = blame.promise.boundary.value

@@ -2,7 +2,7 @@ import ./stages { compiled, run_of }
 
 // The report of the check that stops this script.
 fn report_of(text: Str) -> List<Text> {
-  :blamed(blame) = run_of(text).ending else panic("no check failed")
+  :stopped(:blamed(blame)) = run_of(text).ending else panic("no check failed")
   report = blame_report(blame, Script { name: "a", text }, Boundaries.of(compiled(text)))
   report.lines().map(line => "{line}")
 }

@@ -2,12 +2,11 @@
 import ./boundaries { Boundaries }
 import ./compiler
 import ./machine { Depth, default_max_waiting }
-import ./operators { Fault }
 import ./parser
 import ./printer
 import ./source { Rejection }
+import ./stops { Stop }
 import ./terms { CompiledStatement }
-import ./values { Blame }
 
 pub fn compiled(script: Str) -> List<CompiledStatement> { compiler.compile(parser.parse(script)) }
 
@@ -20,7 +19,7 @@ pub fn printed(script: Str) -> Text {
 // The list of checked boundaries that follows the explicit program.
 pub fn listed(script: Str) -> Text { Boundaries.of(compiled(script)).listing(script) }
 
-pub type Ending = finished | rejected(Rejection) | blamed(Blame) | faulted(Fault)
+pub type Ending = finished | rejected(Rejection) | stopped(Stop)
 
 pub data Run { lines: List<Text>, ending: Ending }
 
@@ -29,8 +28,7 @@ pub fn run_of(script: Str, max_waiting: Depth = default_max_waiting) -> Run {
   machine.run(compiled(script), line => lines.push(line), max_waiting) catch e {
     ending: Ending = match e {
       Rejection(rejection) => :rejected(rejection)
-      Blame(blame) => :blamed(blame)
-      Fault(fault) => :faulted(fault)
+      Stop(stop) => :stopped(stop)
     }
 
     return Run { lines, ending }
@@ -48,8 +46,8 @@ pub fn Run.summary(self) -> List<Text> {
   reason = match @ending {
     :finished => return @lines
     :rejected(rejection) => rejection.message
-    :blamed(blame) => "blame {blame.promise.boundary.role} for {blame.value.described()}"
-    :faulted(fault) => fault.problem.name
+    :stopped(:blamed(blame)) => "blame {blame.promise.boundary.role} for {blame.value.described()}"
+    :stopped(:fault(problem, _)) => problem.name
   }
 
   @lines + [reason]

@@ -1,10 +1,11 @@
 // Values at run time, and what a check does to one.
 import ./casts { Cast }
-import ./checks { Check, Promise, converts, converts_inside, stands_for, stands_inside }
+import ./checks { Check, converts, converts_inside, stands_for, stands_inside }
 import ./fields { Fields }
 import ./lexer
 import ./plain
 import ./plain_operators { Seen }
+import ./stops { Blame, Stop }
 import ./syntax { Constant }
 import ./terms { Term }
 import ./types { Kind, Type }
@@ -25,9 +26,6 @@ pub type Contents =
 // The values of the local names, innermost first.
 pub type Scope = empty | bound(Frozen<Binding>)
 pub data Binding { held: Value, declared: ProofOnly<Type>, outer: Scope }
-
-// A promise, and the value that broke it.
-pub data Blame { promise: Frozen<Promise>, value: Value }
 
 // Whether the value can be trusted as this type, in a program whose globals have these types.
 pub spec fn Value.has_type(self, wanted: Type, globals: [Type]) -> Bool {
@@ -223,8 +221,6 @@ pub proof fn an_empty_check_can_be_skipped(value: Value, from: Type, to: Type, g
   wrapping_converts(value, value, Check {}, from, to, globals)
 }
 
-pub spec fn Blame.as_stop(self) -> plain.Stop { :blamed(@promise.site(), @value.seen()) }
-
 pub spec fn Value.seen(self) -> Seen {
   if self is :constant(constant) { return plain_operators.seen_constant(constant) }
   match @kind() {
@@ -275,8 +271,10 @@ pub inline fn Value.checked(take self, check: Check) -> Value {
     result is :object(after) and after.contents == before.contents
   }
 
-  claim if fails Blame(blame) {
-    blame.value == old self and check.gate.broken_by(blame.value.kind()) == blame.promise
+  claim if fails Stop(stop) {
+    stop is :blamed(blame)
+      and blame.value == old self
+      and check.gate.broken_by(blame.value.kind()) == blame.promise
   }
 
   // Most checks are empty, and those aren't worth a call.
@@ -285,7 +283,10 @@ pub inline fn Value.checked(take self, check: Check) -> Value {
 }
 
 fn Value.tested(take self, check: Check) -> Value {
-  if check.gate.broken_by(@kind()) is some(promise) { fail Blame { promise, value: self } }
+  if check.gate.broken_by(@kind()) is some(promise) {
+    fail Stop.blamed(Blame { promise, value: self })
+  }
+
   @wrapped(check)
 }
 
@@ -366,7 +367,7 @@ pub fn Value.first(self) -> Value {
       if succeeds {
         plain.first(twin) is :ready(item) and result.mirrors(item, held_as.item())
       } else {
-        fails Blame(blame) and plain.first(twin) == :stopped(blame.as_stop())
+        fails Stop(stop) and plain.first(twin) == :stopped(stop.twin())
       }
     }
   }
@@ -431,7 +432,7 @@ pub fn Value.field_at(self, index: Size) -> Value {
         plain.field_at(twin, index) is :ready(field)
           and result.mirrors(field, held_as.at(:field(name)))
       } else {
-        fails Blame(blame) and plain.field_at(twin, index) == :stopped(blame.as_stop())
+        fails Stop(stop) and plain.field_at(twin, index) == :stopped(stop.twin())
       }
     }
   }
