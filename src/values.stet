@@ -1,4 +1,6 @@
 // Values at run time, and what a check does to one.
+part value_mirror, value_soundness, value_wrapper_limit, value_wrapping
+
 import ./casts { Cast }
 import ./checks { Check, converts, converts_inside, stands_for, stands_inside }
 import ./fields { Fields }
@@ -26,209 +28,6 @@ pub type Contents =
 // The values of the local names, innermost first.
 pub type Scope = empty | bound(Frozen<Binding>)
 pub data Binding { held: Value, declared: ProofOnly<Type>, outer: Scope }
-
-// Whether the value can be trusted as this type, in a program whose globals have these types.
-pub spec fn Value.has_type(self, wanted: Type, globals: [Type]) -> Bool {
-  :object(object) = self else return wanted.admits(@kind())
-  own = object.declared
-  wanted.admits(@kind())
-    and converts_inside(object.passed, @kind(), own, wanted)
-    and match object.contents {
-      :closure(body, scope) => own is :function(_, _)
-        and body.gives == own.returned()
-        and is_well_typed(body.value, [own.parameter()] + scope.types(), globals)
-        and scope.is_sound(globals)
-      :cell(head, tail) =>
-        own is :list(_) and head.has_type(own.item(), globals) and tail.has_type(own, globals)
-      :record(fields) => every index, value in fields.values {
-        value.has_type(own.field(fields.names.sorted[index]), globals)
-      }
-    }
-}
-
-pub spec fn Scope.types(self) -> [Type] {
-  :bound(binding) = self else return []
-  [binding.declared] + binding.outer.types()
-}
-
-// Whether each local has the type that it was declared with.
-pub spec fn Scope.is_sound(self, globals: [Type]) -> Bool {
-  :bound(binding) = self else return true
-  binding.held.has_type(binding.declared, globals) and binding.outer.is_sound(globals)
-}
-
-// Whether no check that the value holds, or can reach, nests deeper than the limit.
-pub spec fn Value.is_within(self, limit: Int) -> Bool {
-  :object(object) = self else return true
-  checks.depth(object.passed) <= limit and match object.contents {
-    :closure(body, scope) => body.is_within(limit) and scope.is_within(limit)
-    :cell(head, tail) => head.is_within(limit) and tail.is_within(limit)
-    :record(fields) => every value in fields.values { value.is_within(limit) }
-  }
-}
-
-pub spec fn Scope.is_within(self, limit: Int) -> Bool {
-  :bound(binding) = self else return true
-  binding.held.is_within(limit) and binding.outer.is_within(limit)
-}
-
-// Whether this is the plain machine's value, with its wrappers merged, where it's held as this
-// type.
-pub spec fn Value.mirrors(self, twin: plain.Value, held_as: Type) -> Bool {
-  held_as.admits(@kind()) and match self {
-    :constant(_) => twin == :constant(@seen())
-    :empty_list => twin is :empty_list
-    :object(object) => twin is :object(contents, wrappers)
-      and object.contents.mirror(contents, object.declared)
-      and stands_inside(object.passed, wrappers, @kind(), object.declared, held_as)
-  }
-}
-
-pub spec fn Contents.mirror(self, twin: plain.Contents, own: Type) -> Bool {
-  match self {
-    :closure(body, scope) => twin is :closure(same, other) and same == body and scope.mirrors(other)
-    :cell(head, tail) => twin is :cell(other_head, other_tail)
-      and own is :list(_)
-      and head.mirrors(other_head, own.item())
-      and tail.mirrors(other_tail, own)
-    :record(fields) => twin is :record(names, others)
-      and names == fields.names
-      and others.size == fields.values.size
-      and every index, value in fields.values {
-        value.mirrors(others[index], own.field(names.sorted[index]))
-      }
-  }
-}
-
-// The same, for code that needn't know the type.
-pub spec fn Value.resembles(self, twin: plain.Value) -> Bool {
-  any held_as: Type { @mirrors(twin, held_as) }
-}
-
-pub spec fn Scope.mirrors(self, twin: plain.Scope) -> Bool {
-  :bound(binding) = self else return twin is :empty
-  twin is :bound(innermost, outer)
-    and binding.held.mirrors(innermost, binding.declared)
-    and binding.outer.mirrors(outer)
-}
-
-// Whether this is what the check makes of a value that gets through it.
-pub spec fn Value.comes_from(self, before: Value, check: Check) -> Bool {
-  check.gate.broken_by(before.kind()) is none and @is_wrapped(before, check)
-}
-
-// Whether this is the value with the check's wrapper merged into its own.
-pub spec fn Value.is_wrapped(self, before: Value, check: Check) -> Bool {
-  :object(given) = before else return self == before
-  self is :object(object)
-    and (object.contents, object.declared) == (given.contents, given.declared)
-    and checks.is_merge_inside(object.passed, given.passed, check)
-}
-
-proof fn an_empty_check_changes_nothing(value: Value) {
-  claim value.comes_from(value, Check {})
-
-  if value is :object(object) { checks.merging_nothing(object.passed) }
-}
-
-proof fn wrapping_converts(
-  after: Value,
-  before: Value,
-  check: Check,
-  from: Type,
-  to: Type,
-  globals: [Type],
-) {
-  require after.is_wrapped(before, check), before.has_type(from, globals)
-  require to.admits(before.kind()), converts_inside(check, before.kind(), from, to)
-  claim after.has_type(to, globals)
-
-  if before is :object(given) and after is :object(object) {
-    checks.merged_wrappers_convert(
-      object.passed,
-      given.passed,
-      check,
-      before.kind(),
-      given.declared,
-      from,
-      to,
-    )
-  }
-}
-
-proof fn the_twin_is_wrapped_too(
-  after: Value,
-  before: Value,
-  check: Check,
-  twin: plain.Value,
-  row: [Cast],
-  from: Type,
-  to: Type,
-) {
-  require after.is_wrapped(before, check), before.mirrors(twin, from)
-  require to.admits(before.kind()), stands_inside(check, row, before.kind(), from, to)
-  claim after.mirrors(plain.wrapped(twin, row), to)
-
-  if before is :object(given) and after is :object(object) and twin is :object(_, wrappers) {
-    checks.merged_wrappers_stand_for_both(
-      object.passed,
-      given.passed,
-      check,
-      wrappers,
-      row,
-      before.kind(),
-      given.declared,
-      from,
-      to,
-    )
-  }
-}
-
-pub proof fn twins_look_the_same(value: Value, twin: plain.Value, held_as: Type) {
-  about value.mirrors(twin, held_as)
-
-  require value.mirrors(twin, held_as)
-
-  claim twin.seen() == value.seen() and twin.seen().kind() == value.kind()
-}
-
-pub proof fn the_twin_passes_too(
-  after: Value,
-  before: Value,
-  check: Check,
-  twin: plain.Value,
-  row: [Cast],
-  from: Type,
-  to: Type,
-) {
-  about after.comes_from(before, check), stands_for(check, row, from, to), plain.through(twin, row)
-
-  require after.comes_from(before, check), before.mirrors(twin, from)
-  require stands_for(check, row, from, to)
-
-  claim plain.through(twin, row) is :ready(passed) and after.mirrors(passed, to)
-
-  checks.what_gets_through_passes_the_casts(check, row, before.kind(), from, to)
-  the_twin_is_wrapped_too(after, before, check, twin, row, from, to)
-}
-
-// A value that skips an empty check is as good as one that went through it.
-pub proof fn an_empty_check_can_be_skipped(value: Value, from: Type, to: Type, globals: [Type]) {
-  require value.has_type(from, globals), converts(Check {}, from, to)
-  claim value.has_type(to, globals) and value.comes_from(value, Check {})
-
-  an_empty_check_changes_nothing(value)
-  wrapping_converts(value, value, Check {}, from, to, globals)
-}
-
-pub spec fn Value.seen(self) -> Seen {
-  if self is :constant(constant) { return plain_operators.seen_constant(constant) }
-  match @kind() {
-    :list => :list
-    :record(names) => :record(names)
-    else => :function
-  }
-}
 
 pub fn Value.kind(self) -> Kind {
   match self {
