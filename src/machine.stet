@@ -389,65 +389,27 @@ fn call(
       }
     }
   } by {
-    if callee is :object(called) and twin is :object(_, wrappers) {
-      prove stands_for(
-        called.passed.at(:argument),
-        casts.on_step(wrappers, :argument),
-        used_as.parameter(),
-        called.declared.parameter(),
-      )
-      if succeeds and result is :begin(task) {
-        checks.merging_nothing(old pending)
-        prove stands_for(
-          called.passed.at(:result),
-          casts.on_step(wrappers, :result),
-          called.declared.returned(),
-          used_as.returned(),
-        )
-        if task.scope is :bound(binding) {
-          values.the_twin_passes_too(
-            binding.held,
-            old argument,
-            called.passed.at(:argument),
-            passed,
-            casts.on_step(wrappers, :argument),
-            used_as.parameter(),
-            called.declared.parameter(),
-          )
-        }
-
-        checks.a_merge_stands_for_both(
-          task.pending,
-          called.passed.at(:result),
-          old pending,
-          casts.on_step(wrappers, :result),
-          caller.pending,
-          called.declared.returned(),
-          used_as.returned(),
-          wanted,
-        )
-      }
+    a_wrapper_stands_for_its_casts(callee, twin, used_as)
+    if succeeds and result is :begin(task) {
+      the_twin_is_called_too(task, callee, old argument, old pending, used_as, wanted)
     }
   }
 
   function = callee.as_object()
   :closure(body, outer) = function.contents else panic("a check lets only a function get here")
-  wrapper = function.passed.wrapper else {
-    proof {
-      (takes, gives) = (function.declared.parameter(), function.declared.returned())
-      prove converts(function.passed.at(:result), gives, used_as.returned())
-      values.an_empty_check_can_be_skipped(argument, used_as.parameter(), takes, globals.types)
-      checks.a_merge_converts(pending, Check {}, pending, gives, used_as.returned(), wanted)
-    }
+  spec takes = function.declared.parameter()
+  proof a_wrapper_converts(callee, argument, pending, used_as, wanted, globals.types)
 
-    scope = outer.with_local(argument, proof_only(function.declared.parameter()))
+  // This path is only for speed. Most functions have no wrapper, and going through two empty checks
+  // would add a few percent to a run's instructions.
+  wrapper = function.passed.wrapper else {
+    scope = outer.with_local(argument, proof_only(takes))
     return :begin(Task { term: body, scope, pending })
   }
 
   prove wrapper.argument == function.passed.at(:argument)
     and wrapper.result == function.passed.at(:result)
-  given = argument.checked(wrapper.argument)
-  scope = outer.with_local(given, proof_only(function.declared.parameter()))
+  scope = outer.with_local(argument.checked(wrapper.argument), proof_only(takes))
   :begin(Task { term: body, scope, pending: checks.merge(wrapper.result, pending) })
 }
 

@@ -44,6 +44,82 @@ spec fn State.mirrors(self, stack: Stack, twin: plain.Machine) -> Bool {
   }
 }
 
+// A function's one wrapper does to an argument and a result what its twin's wrappers do.
+proof fn a_wrapper_stands_for_its_casts(callee: Value, twin: plain.Value, used_as: Type) {
+  require callee.mirrors(twin, used_as), used_as is :function(_, _)
+  claim callee is :object(called)
+    and twin is :object(_, wrappers)
+    and stands_for(
+      called.passed.at(:argument),
+      casts.on_step(wrappers, :argument),
+      used_as.parameter(),
+      called.declared.parameter(),
+    )
+    and stands_for(
+      called.passed.at(:result),
+      casts.on_step(wrappers, :result),
+      called.declared.returned(),
+      used_as.returned(),
+    )
+}
+
+// Whether this is the callee's body, with the argument through the wrapper, and with the wrapper's
+// check on the result ahead of the one that was pending.
+spec fn Task.is_call_of(self, callee: Value, argument: Value, pending: Check) -> Bool {
+  callee is :object(called)
+    and called.contents is :closure(body, outer)
+    and @term == body
+    and @scope is :bound(binding)
+    and binding.outer == outer
+    and binding.declared == called.declared.parameter()
+    and binding.held.comes_from(argument, called.passed.at(:argument))
+    and checks.is_merge(@pending, called.passed.at(:result), pending)
+}
+
+proof fn the_twin_is_called_too(
+  task: Task,
+  callee: Value,
+  argument: Value,
+  pending: Check,
+  used_as: Type,
+  wanted: Type,
+) {
+  require task.is_call_of(callee, argument, pending), used_as is :function(_, _)
+  require callee is :object(called) and task.term.gives == called.declared.returned()
+  claim every twin: plain.Value, passed: plain.Value, caller: plain.Task {
+    if callee.mirrors(twin, used_as)
+        and argument.mirrors(passed, used_as.parameter())
+        and stands_for(pending, caller.pending, used_as.returned(), wanted) {
+      plain.call(twin, passed, caller.pending) is :begin(other) and task.mirrors(other, wanted)
+    }
+  } by {
+    a_wrapper_stands_for_its_casts(callee, twin, used_as)
+    if callee is :object(called)
+        and twin is :object(_, wrappers)
+        and task.scope is :bound(binding) {
+      values.the_twin_passes_too(
+        binding.held,
+        argument,
+        called.passed.at(:argument),
+        passed,
+        casts.on_step(wrappers, :argument),
+        used_as.parameter(),
+        called.declared.parameter(),
+      )
+      checks.a_merge_stands_for_both(
+        task.pending,
+        called.passed.at(:result),
+        pending,
+        casts.on_step(wrappers, :result),
+        caller.pending,
+        called.declared.returned(),
+        used_as.returned(),
+        wanted,
+      )
+    }
+  }
+}
+
 // Whether the plain machine gives the same answer for the term.
 spec fn plainly_gives(term: Term, globals: Globals, value: Value) -> Bool {
   every twins: plain.Globals {

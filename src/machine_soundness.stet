@@ -66,3 +66,38 @@ spec fn State.is_sound(self, stack: Stack, globals: Globals) -> Bool {
     :ready(value) => value.has_type(wanted, globals.types)
   }
 }
+
+// A function's wrapper makes its argument and its result fit. If it has none, they fit as they are.
+proof fn a_wrapper_converts(
+  callee: Value,
+  argument: Value,
+  pending: Check,
+  used_as: Type,
+  wanted: Type,
+  globals: [Type],
+) {
+  spec function = callee.as_object()
+  spec takes = function.declared.parameter()
+  spec gives = function.declared.returned()
+
+  require used_as is :function(_, _), callee.has_type(used_as, globals)
+  require argument.has_type(used_as.parameter(), globals)
+  require converts(pending, used_as.returned(), wanted)
+
+  claim converts(function.passed.at(:argument), used_as.parameter(), takes)
+  claim converts(function.passed.at(:result), gives, used_as.returned())
+  claim if function.passed.wrapper is none {
+    argument.has_type(takes, globals)
+      and argument.comes_from(argument, Check {})
+      and checks.is_merge(pending, Check {}, pending)
+      and converts(pending, gives, wanted)
+  }
+
+  prove converts(function.passed.at(:argument), used_as.parameter(), takes)
+  prove converts(function.passed.at(:result), gives, used_as.returned())
+  if function.passed.wrapper is none {
+    values.an_empty_check_can_be_skipped(argument, used_as.parameter(), takes, globals)
+    checks.merging_nothing(pending)
+    checks.a_merge_converts(pending, Check {}, pending, gives, used_as.returned(), wanted)
+  }
+}
