@@ -186,7 +186,7 @@ fn Context.convert(self, take term: Term, use: Use, span: Span) -> Term {
 
   if term.gives == use.wanted { return term }
 
-  term.gives = seals.type_at_use(term, use.wanted)
+  seals.unseal_if_exempt(edit term, use.wanted)
   (from, to) = (term.gives, use.wanted)
   if not from.can_be_used_as(to) {
     message = "{use.role} has to be {to.written()}, but this is {from.written()}"

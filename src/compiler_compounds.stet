@@ -61,11 +61,12 @@ fn Context.list_of_own_type(self, items: Items, span: Span) -> Term {
     own.wanted == own_type(whole, @setting()) and own.wanted.has_no_any()
   }
 
+  spec alone = terms
   var parts = List<Frozen<Term>>()
-  for index, term in terms {
+  for index, term in take terms {
     invariant parts.size == index
-    invariant if owes_no_checks and items.has_more and index == terms.size {
-      terms[index - 1].gives is :list(_)
+    invariant if owes_no_checks and items.has_more and index == alone.size {
+      alone[index - 1].gives is :list(_)
     }
 
     invariant every done, part in parts {

@@ -38,13 +38,9 @@ fn is_exempt(term: Term, to: Type) -> Bool {
   term.action is :build(:record(_), _) and to is :untyped
 }
 
-// The type that a term has where it's used as a `to`, which is its own unless it's exempt.
-pub fn type_at_use(term: Term, to: Type) -> Type {
-  if is_exempt(term, to) and term.gives is :sealed_record(fields) {
-    :record(fields)
-  } else {
-    term.gives
-  }
+// Takes the seal off a term that's about to be used as a `to`, if it's exempt.
+pub fn unseal_if_exempt(edit term: Term, to: Type) {
+  if is_exempt(term, to) and term.gives is :sealed_record(fields) { term.gives = :record(fields) }
 }
 
 // A record that's used as a type with some or all of its fields.
