@@ -30,9 +30,8 @@
 - When an `if` or a `let` is used as a type, the boundary is at the branch or the body that gives
   the value. One that's called is a boundary as a whole.
 - When a written list or record is used as a type, even `Any`, each item, `..more` and field is its
-  own boundary, so it's tested as the list or record is made. Nothing asks a type of a field that a
-  record type doesn't name. A written record that lacks a field that's asked for is rejected as a
-  whole.
+  own boundary, so it's tested as the list or record is made. A written record that lacks a field
+  that's asked for is rejected as a whole.
 - Branches or items that nothing asks a type of mix by one rule, in which `..more` counts as its
   item type. If their types differ, each is a whole boundary to `Any`. If two can't agree and none
   is `Any`, they're rejected in a definition whose head has no `Any`, and in a `print` once no
@@ -69,16 +68,13 @@
   it, even in a list that's compared with `[]`. Otherwise, unless they compare a list with an empty
   one, `==` and `!=` read both operands to the end, even if they differ, and only then stop the
   script for a function in either.
-- An Int has 64 bits, and overflow stops the script. `/` rounds toward zero, and `%` has the sign of
-  its left side. `and` and `or` skip their right side when the left one settles the answer.
+- `/` rounds toward zero, and `%` has the sign of its left side. `and` and `or` skip their right
+  side when the left one settles the answer.
 
 ### Reading a script, and messages
 - A line ends at LF or CR LF. A lone CR doesn't end a comment.
 - A number is read without its sign, so the smallest Int is written `-9223372036854775807 - 1`.
 - `[..more]` is a list too. No list or record ends with a comma, and no field is named by a keyword.
-- Expressions and types nest 2,000 levels deep at most, where each operator in a chain is a level.
-  That keeps the compiler within its stack. A list or record is one level, however many parts it has.
-  A type that's worked out has no limit on its size.
 - Only one mistake in a script is reported. A bad character, number or text comes first, wherever it
   is, then a mistake of grammar or a field that's named twice, then a name that's defined twice, and
   then the first of the rest. A function that's left out comes last.

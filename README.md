@@ -1,23 +1,70 @@
 # checks
 
-A compiler for partly typed scripts. It puts a check wherever an untyped value enters typed code,
-and wraps functions, lists and records, whose insides can only be checked later. It merges checks
-that come in a row, and drops those that can't fail. Then it prints the explicit program and runs
-it. If a check fails, it points at the boundary that broke its promise.
+This program is for scripts that get their types one function at a time. While some functions have
+types and others don't, untyped code can hand a typed function a value of the wrong type. The
+program finds each place where that could happen, and puts a check there. It prints the script with
+those checks written out, and then runs it. If a check fails, it tells you which code is at fault.
 
-    stet build                          # writes tmp/main
-    tmp/main examples/stall.flea        # prints the explicit program, and runs it
-    tmp/main -n examples/haggle.flea    # only prints it
-    echo 'print 6 * 7' | tmp/main -q    # only runs it
+It uses three words of its own:
+- A **boundary** is a place in the script where a value of one type is used as another, as when an
+  untyped value is passed to a function that takes an Int. Whatever is untyped has the type `Any`.
+- A **wrapper** holds the checks that have to wait. Looking at a function doesn't show what it will
+  be given or return, so a boundary wraps it, and the wrapper checks each call. A list or a record
+  gets a wrapper too, which checks each item or field when it's read.
+- To **blame** is to name the boundary whose check failed, and the side of it that supplied the
+  wrong value. That may be far from where the script was running.
 
-In examples/stall.flea, the typed function `halve` is handed to untyped code. In the explicit
-program, that line reads:
+## Running a script
+In examples/stall.flea, only the function `halve` has its types so far:
 
+    // The old script, with no types.
+    fn asking(item) = if item == "lamp" then 40 else "make an offer"
+    fn on_sale(rule, item) = rule(asking(item))
+
+    // The first function to get them.
+    fn halve(price: Int) -> Int = price / 2
+
+    print halve(asking("lamp"))
+    print on_sale(halve, "lamp")
+    print on_sale(halve, "radio")
+
+From the top of this project, build the program and give it the script:
+
+    stet build
+    tmp/main examples/stall.flea
+
+It prints the *explicit program*, which is the script with every type and check written out. Then it
+lists the boundaries that are checked, and runs the script:
+
+    -- explicit program
+    fn asking(item: Any) -> Any =
+      if item == "lamp" then
+        40
+      else
+        "make an offer"
+
+    fn on_sale(rule: Any, item: Any) -> Any =
+      check<fn#1>(rule)(asking(item))
+
+    fn halve(price: Int) -> Int =
+      price / 2
+
+    print halve(check<Int#2>(asking("lamp")))
+    print on_sale(check<fn(Int#3) -> _>(halve), "lamp")
     print on_sale(check<fn(Int#4) -> _>(halve), "radio")
 
-A check is written like a type. `Int#4` tests for an Int, and blames boundary 4, which is listed
-below the program. `_` tests nothing. `fn#1` tests for a function, and `fn(…) -> …` wraps one.
-`Int#1 then Text#2` is two merged checks that no value can pass. The run ends with:
+    -- checked boundaries
+    #1 at 3:26, a function that's called: Any is used as fn(Any) -> Any
+    #2 at 8:13, argument 1 of halve: Any is used as Int
+    #3 at 9:15, argument 1 of on_sale: fn(Int) -> Int is used as Any
+    #4 at 10:15, argument 1 of on_sale: fn(Int) -> Int is used as Any
+
+    -- output
+    20
+    20
+
+The radio has no price, so the last line fails. The report goes to standard error. It points at the
+boundary where `halve` was handed to untyped code, and blames that code, which is `on_sale`:
 
     examples/stall.flea:10:15: check #4 failed: argument 1 of this function has to be Int, but is "make an offer"
       10 | print on_sale(halve, "radio")
@@ -25,13 +72,32 @@ below the program. `_` tests nothing. `fn#1` tests for a function, and `fn(…) 
       boundary: argument 1 of on_sale: fn(Int) -> Int is used as Any
       to blame: the code that the underlined function was handed to
 
+With `-n` the program only prints the explicit program and its boundaries, and with `-q` it only
+runs the script. With no file, it reads standard input, so `echo 'print 6 * 7' | tmp/main -q`
+prints 42.
+
 The exit code is 1 if a check fails, 2 for a wrong option or a failed read or write, 3 if the script
-doesn't compile, and 4 if it stops for another reason, such as dividing by zero or going too
-deep. A run has no limit on its memory. One that uses it all up ends with 102, unless the system
-kills it first.
+doesn't compile, and 4 if it stops for another reason, such as dividing by zero or going too deep.
+
+### Reading a check
+A check is written like a type, with the number of the boundary that each test would blame. Checks
+that come in a row are merged into one, and those that can't fail are dropped, as
+examples/haggle.flea shows.
+
+| Check | Meaning |
+|-|-|
+| `Int#4` | Boundary 4 tests for an Int |
+| `_` | Nothing is tested |
+| `Int#1 then Text#2` | Two checks are merged, and no value can pass both |
+| `fn#1` | Boundary 1 tests for a function |
+| `fn(Int#4) -> _` | A function gets a wrapper, in which boundary 4 tests each argument |
+| `[Int#2]#1` | Boundary 1 tests for a list, and boundary 2 tests each item that's read |
+| `{name: _, price: Int#2}#1` | Boundary 1 tests for a record with both fields, and boundary 2 tests the price when it's read |
+| `[Int#2]` or `{price: Int#2}` | With no number after it, only what's read later is tested |
+| `{b: Int#1}#1 then {a: Text#2, b: _}#2` | Two tests for fields are merged. A field's own check is written where it's first named |
 
 ## The language
-A script is a list of these, with `//` comments. Every type is optional.
+A script is a list of statements like these three, with `//` comments. Every type is optional.
 
     fn discount(price: Int, percent) -> Int = price - price * percent / 100
     let fee: Int = 2
@@ -48,6 +114,9 @@ A script is a list of these, with `//` comments. Every type is optional.
 
 A missing type is `Any` on a parameter and on anything that's defined at the top of the script. A
 local `let` and a `fn(…) =>` get theirs from their value. NOTES.md has the finer rules.
+
+A statement is *fully typed* if it has no `Any`, written or implied, and uses no definition whose
+head has one. The head is what comes before its `=`. Fully typed code gets no checks.
 
 ### Lists and records
 In examples/listings.flea, an untyped stall is handed to a typed function:
@@ -68,13 +137,6 @@ boundary that it has crossed, earliest first. `first` and `.` read one, and `sho
 and `!=` read everything. So the radio's name is never checked, and the run ends at its price:
 
     examples/listings.flea:7:13: check #3 failed: field price of an item of this list has to be Int, but is "make an offer"
-
-| Check | Meaning |
-|-|-|
-| `[Int#2]#1` | Boundary 1 tests for a list, and boundary 2 tests each item that's read |
-| `{name: _, price: Int#2}#1` | Boundary 1 tests for a record with both fields, and boundary 2 tests the price when it's read |
-| `[Int#2]` or `{price: Int#2}` | With no number after it, only what's read later is tested |
-| `{b: Int#1}#1 then {a: Text#2, b: _}#2` | Two merged tests for fields. A field's own check is written where it's first named |
 
 `show` and `print` quote the texts inside a value, and sort its fields by name. `==` and `!=` compare
 contents. If both operands are lists and either is empty, they read no item, so no item's check
@@ -123,102 +185,83 @@ rejected. Write `as Any` after the value, and it gets the wrapper:
     let offer: {from: Int} = sale as Any    // Only the next line makes `as Any` necessary.
     print (offer as Any).rule(40)
 
-Whether a record may go on to untyped code is judged by its field names, over the whole script. So
-an unrelated record can set off the rejection, even a written one that's first given a type. After
-`let plain: {from: Int} = {from: 3}`, `let copy = plain` does. The message goes on to show the use
-that causes it, or the first in the script if several would:
-
-    copy.flea:5:12: this is where such a record may reach untyped code
-      5 | let copy = plain
-        |            ^^^^^
+Without `as Any`, the message goes on to show the use by which such a record may reach untyped code,
+or the first in the script if several would cause the rejection.
 
 Code that has an `Any` gets the wrapper where the field is left out. If its check fails, the typed
 code that passed the record on isn't at fault, and the report ends:
 
       to blame: untyped code that got field rule, which this boundary leaves out
 
-### How deep a recursion can go
-At most 2,000,000 expressions may be waiting at once. An expression waits for an operand (also of
-`show`, `first`, `rest`, `empty` and `.`, and on the right of `and` or `or`), the condition of an
-`if`, the value of a local `let`, a call's function or argument, or a part of a written list or
-record. Nothing waits for a branch, the body of a `let` or the body of a called function, so a loop
-of tail calls runs for as long as it likes. An `as`, a check, a wrapper and a statement never count.
-
-When one more would have to wait, the run stops with `this recursion goes too deep`. The report
-points at the expression that occurs most often among those that are waiting, or on a tie, the one
-of them that has been waiting longest.
+## Limits
+- **At most 2,000,000 expressions may be waiting at once.** An expression waits for an operand (also
+  of `show`, `first`, `rest`, `empty` and `.`, and on the right of `and` or `or`), the condition of
+  an `if`, the value of a local `let`, a call's function or argument, or a part of a written list or
+  record. Nothing waits for a branch, the body of a `let` or the body of a called function, so a
+  loop of tail calls is never too deep. An `as`, a check, a wrapper and a statement never count.
+  When one more would have to wait, the run stops with `this recursion goes too deep`. The report
+  points at the expression that occurs most often among those that are waiting, or on a tie, the one
+  of them that has been waiting longest.
+- **Expressions and types nest 2,000 levels deep at most.** Each operator in a chain is a level. A
+  list or a record is one level, however many parts it has.
+- **An Int has 64 bits,** and overflow stops the script.
+- **A run has no limit on its memory.** One that uses it all up ends with exit code 102, unless the
+  system kills it first.
+- **A tail loop that makes a function in each round keeps them all.** That took 125 MB for 1,000,000
+  rounds.
+- **Building a long text by `++` in a loop takes quadratic time.**
+- **Very large worked-out types compile slowly,** and nothing limits their size. So do thousands of
+  items with different types.
+- **`as` binds tightly.** Where a message says to write `as Any` after something that has an
+  operator, that takes parentheses, as in `(40 + 2) as Any`.
+- **A correct script can be rejected for a function that's left out.** Whether a record may go on to
+  untyped code is judged by its field names, over the whole script. So an unrelated record can set
+  off the rejection, even a written one that's first given a type. After
+  `let plain: {from: Int} = {from: 3}`, `let copy = plain` does.
+- **Deleting a type can get a correct script rejected,** if it's that of a local `let` or of the
+  result of a `fn(…) =>`. Records with different fields may then meet in a list, an `if` or a
+  comparison.
 
 ## What's proved
-- **Typed code never operates on a value of the wrong type.** In any script that's accepted, every
-  operator, `if`, call, `first`, `rest` and `empty` gets the kind of value it needs, and every field
-  that's read is there. This covers a function in a field that a type has left out.
-- **Fully typed code gets no checks,** even beside untyped code. In a script that leaves out a
-  function, this rule is checked on every compile, and the script is rejected if it fails.
-  - A definition or a `print` is fully typed if it has no `Any`, written or implied, and uses no
-    definition whose head has one. A `[]` implies an `Any` if nothing asks for its type, unless it
-    takes one from the branch or the items beside it.
-  - While any definition's head has an `Any`, a `print` may mix types. So the proof then leaves out
-    a `print` with a list of several parts that nothing asks a type of, or such an `if`, unless one
-    branch is `[]`.
-- **Plain data needs no check.** A boundary tests nothing if the value's own type has no `Any` and
-  no function, whatever fields are left out.
-- **A record keeps all its fields** through every check, whatever types it's used as.
-- **Merging and dropping checks changes neither the result nor the boundary that's blamed.** A run
-  prints the same lines as one that tests each value at every boundary in turn, and merges nothing.
-  If it ends, it ends the same way: at the same boundary, for the same argument, result, item or
-  field, and naming the same wrong value, or else with the same fault at the same place. This also
-  covers what the operators work out, and the order in which `show`, `print`, `==` and `!=` read.
-  src/plain.stet defines the run that merges nothing.
+- **Typed code never operates on a value of the wrong type,** or reads a field that isn't there.
+- **Fully typed code gets no checks.** In a script that leaves out a function, this rule is checked
+  on every compile. While any definition's head has an `Any`, a `print` may mix types. The proof
+  then leaves out a `print` that has a list of several parts, or an `if` with no `[]` for a branch,
+  that nothing asks a type of.
+- **Merging and dropping checks changes neither the result nor the blame.** A run prints the same
+  lines as one that tests each value at every boundary in turn. If it ends, it ends the same way.
+- **A boundary's check stops exactly the values that its types rule out,** at once or in a later
+  call or read. It tests nothing if the value's own type has no `Any` and no function.
+- **A report blames the side that has `Any` for the wrong value,** or else names the field that was
+  left out and blames the untyped code that got it. It says what was asked for.
+- **The explicit program has no two checks in a row, and no test that can't fail,** judging each
+  test alone by the types on either side. A test for a record's fields counts as one.
+- **Wrappers don't pile up.** A value has one merged check, which never gets deeper than the deepest
+  one in the explicit program, and keeps no test that those before it have made needless.
+- **A record keeps all its fields** through every check.
 - **Comparing a list with an empty one** always has an answer, and never starts the reading that
-  other comparisons do. The time that it takes is only tested.
-- **The explicit program has no two checks in a row,** even through an `if` or a `let`, **and no
-  test that can't fail,** going by the types on either side of the check. Each test is judged
-  alone, so a wrapper that's sure to refuse its argument may still have one for the result. A test
-  for a record's fields is one test, and stays if any of them may be missing.
-- **A boundary's check stops exactly the values that break its promise,** at once or in any later
-  call or read. It names that boundary and that argument, result, item or field.
-- **A report blames the side that has `Any` for the wrong value,** and never the side that gave it a
-  type. It names the kind of value that was asked for, or the first field that's missing. If the
-  wrong value is inside a field that the boundary leaves out, it names that field, and blames the
-  untyped code that got it. So a side whose type has no `Any` is never blamed.
-- **Wrappers don't pile up.** A function, a list or a record has one merged check, and however long
-  a script runs, no check that it holds gets deeper than the deepest one in its explicit program. No
-  check keeps a test that those before it have made needless.
-- **No more than 2,000,000 expressions ever wait at once,** and a check is never one of them. A run
-  is only stopped for its depth when one more would have to wait, and the report then points at the
-  commonest of them, as above. Merging or dropping checks changes neither.
+  other comparisons do.
+- **No more than 2,000,000 expressions ever wait at once.** A run is only stopped for its depth when
+  one more would have to, and checks change neither that nor where the report points.
 
-All of these start from the expressions, types and boundaries that the compiler found. That those
-are the ones you wrote is only tested, and so is that a correct script is accepted. The proofs take
-the small helpers in src/types.stet, such as which kinds of value a type admits, as their meaning of
-a type. They say nothing of a run that uses up its memory.
+The proofs start from the expressions, types and boundaries that the compiler found, and take the
+helpers in src/types.stet as their meaning of a type. They say nothing of a run that uses up its
+memory.
 
 ## What's only tested
-- That the compiler turns a script into the right expressions, names and boundaries. 3,000 random
-  scripts, with every operator, hidden names and functions that call each other, are compared with a
-  model that runs the script as it was written, and so are 3,000 more with lists and records, and
-  some 3,500 whose records have more fields than are asked for. So is what their reports say.
-- That crossing a boundary takes no longer for a long list or a wide record, that reading is no
-  slower after many crossings, that a loop which ends on `stall == []` is quick, and that no value
-  is too long or too deep to show or compare. test/lists.sh tries these at full size.
-- That a `[]` which takes a type gives the same explicit program as one that's followed by `as`.
-- The brackets, commas and escapes with which a list or a record is shown.
-- That the printed program is the one that runs. It's read back from its text and its list of
-  boundaries, for random scripts, for checks between generated types and for each pair of operators.
+- That a script is read correctly and gets the right boundaries, and which of its expressions wait.
+  Thousands of random scripts are compared with a model that runs them as they were written.
 - That a correct, fully typed script is accepted, and prints the same with any of its types changed
-  to `Any`, unless it's then rejected for a function that's left out. Deleting the type of a local
-  `let`, or of the result of a `fn(…) =>`, isn't the same. Records with different fields may then
-  meet in a list, an `if` or a comparison, and be rejected.
-- Which records may go on to untyped code. If the search missed a record, the script would be
-  rejected, and never run unchecked. In random scripts, the use that a rejection shows is compared
-  with the first that causes it when the others are taken out.
-- Which of a script's expressions wait. Under low limits, those scripts and 600 random recursions go
-  too deep when the model does, and at the same place. Taking types out of a recursion, which adds
-  checks and wrappers, changes neither. test/deep.sh tries the real limit.
-- That a tail call across a boundary takes no room on the stack.
-- That nothing in the explicit program or a message can steer a terminal, whatever a script holds or
-  is called.
-- Reading a script, the numbers and places of boundaries, the wording of messages, writing the
-  output, and the exit codes.
+  to `Any`, unless it's rejected for a function that's left out.
+- Which records may go on to untyped code, and which use a rejection shows. A mistake there could
+  get a script rejected, but never run unchecked.
+- That a `[]` which takes a type is compiled as if `as` followed it.
+- That the explicit program that's printed is the one that runs.
+- That crossing a boundary, reading after many crossings and comparing with `[]` stay quick for
+  large values, that no value is too long or too deep to show or compare, and that a tail call across
+  a boundary takes no room on the stack.
+- That nothing in the explicit program or a message can steer a terminal.
+- The numbers and places of boundaries, the rest of each message, the punctuation with which a value
+  is shown, writing the output, and the exit codes.
 
 Overflow and division by zero are checked as the script runs.

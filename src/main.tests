@@ -303,13 +303,24 @@ test "every message escapes in a name just what the one for a missing file does"
 
 const stall: [u8] = embed "../examples/stall.flea"
 
-test "the example in README.md" with scenarios {
+const readme: [u8] = embed "../README.md"
+
+// Whether README.md shows all of this text, as one indented block.
+fn readme_shows(text: [u8]) -> Bool {
+  lines = text.utf8_lossy().lines().map(line => "    {line}".trim_end() + "\n")
+  readme.contains("\n\n{lines.join("")}\n")
+}
+
+test "the example in README.md runs as it's shown" with scenarios {
   with_tool(() => {
-    write_file("stall.flea", stall)
-    run = run_command("stall.flea")
+    write_file("examples/stall.flea", stall)
+    run = run_command("examples/stall.flea")
+    expect readme_shows(stall) and readme_shows(run.stdout) and readme_shows(run.stderr)
     expect run.exit_code == 1 and run.stdout.ends_with("-- output\n20\n20\n")
     expect run.stdout.contains(`print on_sale(check<fn(Int#4) -> _>(halve), "radio")`)
-    expect run.stderr.starts_with("stall.flea:10:15: check #4 failed: argument 1 of this function")
+    expect run.stderr.starts_with(
+      "examples/stall.flea:10:15: check #4 failed: argument 1 of this function"
+    )
   })
 }
 
