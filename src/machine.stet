@@ -389,7 +389,6 @@ fn call(
       }
     }
   } by {
-    a_wrapper_stands_for_its_casts(callee, twin, used_as)
     if succeeds and result is :begin(task) {
       the_twin_is_called_too(task, callee, old argument, old pending, used_as, wanted)
     }

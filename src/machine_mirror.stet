@@ -94,18 +94,7 @@ proof fn the_twin_is_called_too(
     }
   } by {
     a_wrapper_stands_for_its_casts(callee, twin, used_as)
-    if callee is :object(called)
-        and twin is :object(_, wrappers)
-        and task.scope is :bound(binding) {
-      values.the_twin_passes_too(
-        binding.held,
-        argument,
-        called.passed.at(:argument),
-        passed,
-        casts.on_step(wrappers, :argument),
-        used_as.parameter(),
-        called.declared.parameter(),
-      )
+    if callee is :object(called) and twin is :object(_, wrappers) {
       checks.a_merge_stands_for_both(
         task.pending,
         called.passed.at(:result),
