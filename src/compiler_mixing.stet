@@ -19,6 +19,10 @@ fn offer(written: Expression, gives: Type) -> Offer {
 // Those that aren't a `[]` decide, if they have one list type. Otherwise a `[]` counts as `[Any]`.
 fn Context.shared_type(self, offers: [Offer], siblings: Siblings, span: Span) -> Type {
   claim if succeeds and offers.is_empty() { result is :untyped }
+  claim if succeeds and offers.size > 0 and every each in offers { each.gives == offers[0].gives } {
+    result == offers[0].gives
+  }
+
   claim if succeeds
       and (offers.size == 1 or @rejects_mixes)
       and offers.find_where(each => not each.is_empty_list) is some(at)
