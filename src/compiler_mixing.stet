@@ -1,6 +1,6 @@
 // The one rule for the branches of an `if` and the items of a list, where nothing asks a type of
 // them. Each is compiled alone and offers its type. `shared_type` chooses one for them all, and
-// `fit` then gives it to each.
+// `fit` then gives it to each. Both are inlined, which saves copying each type and term.
 part of compiler
 
 // How a message names two that can't agree.
@@ -17,7 +17,7 @@ fn offer(written: Expression, gives: Type) -> Offer {
 }
 
 // Those that aren't a `[]` decide, if they have one list type. Otherwise a `[]` counts as `[Any]`.
-fn Context.shared_type(self, offers: [Offer], siblings: Siblings, span: Span) -> Type {
+inline fn Context.shared_type(self, offers: [Offer], siblings: Siblings, span: Span) -> Type {
   claim if succeeds and offers.is_empty() { result is :untyped }
   claim if succeeds and offers.size > 0 and every each in offers { each.gives == offers[0].gives } {
     result == offers[0].gives
@@ -76,7 +76,7 @@ fn reject_disagreement(offers: [Offer], siblings: Siblings, span: Span) {
 }
 
 // Gives a branch or an item the shared type. A `[]` takes any list type, with no check.
-fn Context.fit(self, take term: Term, offered: Offer, shared: Use, span: Span) -> Term {
+inline fn Context.fit(self, take term: Term, offered: Offer, shared: Use, span: Span) -> Term {
   proved require @is_well_typed_as(term, none)
 
   if offered.is_empty_list and shared.wanted is :list(_) {
